@@ -1,0 +1,85 @@
+// Records, and the exact totals of their counts and amounts.
+
+// One row. It has an amount for each of the plan's measures, in the plan's order and in the
+// measure's smallest unit, such as cents.
+pub data Record { id: Text, amounts: List<Int> = [] }
+
+Record is Ordered
+
+// A count of records and a total for each measure, or a change in those. The totals are wider than
+// a record's amounts, so that no number of records can overflow them.
+pub data Totals { records: Int, amounts: List<i128> }
+
+// One column of a bridge. Claims use this to speak of the count and of each amount at once.
+pub type Figure = count | amount(Size)
+
+pub spec fn Record.figure(self, figure: Figure) -> Int {
+  match figure {
+    :count => 1
+    :amount(measure) => if measure < @amounts.size { @amounts[measure] } else { 0 }
+  }
+}
+
+pub spec fn Totals.figure(self, figure: Figure) -> Int {
+  match figure {
+    :count => @records
+    :amount(measure) => if measure < @amounts.size { @amounts[measure] } else { 0 }
+  }
+}
+
+pub spec fn total(records: [Record], figure: Figure) -> Int {
+  records.sum(record => record.figure(figure))
+}
+
+internal fn Totals.zero(width: Size) -> Totals {
+  claim result.amounts.size == width
+  claim every figure: Figure { result.figure(figure) == 0 }
+
+  Totals { records: 0, amounts: List.filled(width, i128(0)) }
+}
+
+internal fn Totals.of(records: [Record], width: Size) -> Totals {
+  claim result.amounts.size == width
+  claim every figure: Figure { result.figure(figure) == total(records, figure) }
+
+  var totals = Totals.zero(width)
+  for record in records { totals.include(record) }
+  totals
+}
+
+fn Totals.include(edit self, record: Record) {
+  require record.amounts.size == @amounts.size
+  claim @amounts.size == old @amounts.size
+  claim every figure: Figure {
+    @figure(figure) == (old self).figure(figure) + record.figure(figure)
+  }
+
+  @records += 1
+  for measure, amount in record.amounts { @amounts[measure] += amount }
+}
+
+pub fn Totals.plus(self, other: Totals) -> Totals {
+  require other.amounts.size == @amounts.size
+  claim result.amounts.size == @amounts.size
+  claim every figure: Figure {
+    result.figure(figure) == @figure(figure) + other.figure(figure)
+  }
+
+  Totals {
+    records: @records + other.records,
+    amounts: List.filled_by(@amounts.size, measure => @amounts[measure] + other.amounts[measure]),
+  }
+}
+
+pub fn Totals.minus(self, other: Totals) -> Totals {
+  require other.amounts.size == @amounts.size
+  claim result.amounts.size == @amounts.size
+  claim every figure: Figure {
+    result.figure(figure) == @figure(figure) - other.figure(figure)
+  }
+
+  Totals {
+    records: @records - other.records,
+    amounts: List.filled_by(@amounts.size, measure => @amounts[measure] - other.amounts[measure]),
+  }
+}
