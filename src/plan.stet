@@ -1,0 +1,56 @@
+// What a conversion is meant to do: its stages, and what each is permitted.
+
+// Something that a stage can do to records, other than pass them on as they are.
+pub type Action =
+  | rename
+  | split
+  | merge
+  | regroup  // Turn several records into several others.
+  | reject(reason: Text)
+  | create(reason: Text)
+  | change(measure: Text)  // Every measure that a stage may not change has to be conserved.
+
+pub data Stage { name: Text, may: List<Action> = [] }
+
+// `measures` names the amounts that each record has. Each stage reads what the one before it wrote.
+pub data Plan { measures: List<Text> = [], stages: List<Stage> }
+
+pub type PlanError =
+  | no_stages
+  | repeated_stage(name: Text)
+  | repeated_measure(name: Text)
+  | unknown_measure(stage: Text, measure: Text)
+
+PlanError is Shown {
+  fn text(self) -> Text {
+    match self {
+      :no_stages => "the plan has no stages"
+      :repeated_stage(name) => "the plan has two stages called {name}"
+      :repeated_measure(name) => "the plan has two measures called {name}"
+      :unknown_measure(stage, measure) => "{stage} may change {measure}, which isn't a measure"
+    }
+  }
+}
+
+internal fn Plan.check(self) fails PlanError {
+  if @stages.is_empty() { fail :no_stages }
+  if first_repeat(@stages.map(stage => stage.name)) is some(name) { fail :repeated_stage(name) }
+  if first_repeat(@measures) is some(name) { fail :repeated_measure(name) }
+
+  for stage in @stages {
+    for action in stage.may {
+      if action is :change(measure) and not @measures.has(measure) {
+        fail :unknown_measure(stage.name, measure)
+      }
+    }
+  }
+}
+
+fn first_repeat(names: [Text]) -> Text? {
+  var seen = Set<Text>()
+  for name in names {
+    if not seen.add(name) { return name }
+  }
+
+  none
+}
