@@ -3,15 +3,25 @@
 
 pub module
 
+import ./src/ledger
 import ./src/plan
+import ./src/report
 import ./src/totals
 
-pub type Figure = totals.Figure
-
-pub type Record = totals.Record
-pub type Totals = totals.Totals
-
+// Say what each stage may do.
 pub type Plan = plan.Plan
 pub type Stage = plan.Stage
 pub type Action = plan.Action
 pub type PlanError = plan.PlanError
+
+// Submit what each stage did.
+pub type Ledger = ledger.Ledger
+pub type Report = report.Report
+pub type Record = totals.Record
+pub type Claim = report.Claim
+pub type Receipt = ledger.Receipt
+pub type ReportError = ledger.ReportError
+
+// Read the result.
+pub type Totals = totals.Totals
+pub type Figure = totals.Figure

@@ -10,6 +10,20 @@ pub type Action =
   | create(reason: Text)
   | change(measure: Text)  // Every measure that a stage may not change has to be conserved.
 
+Action is Shown {
+  fn text(self) -> Text {
+    match self {
+      :rename => "renamed"
+      :split => "split"
+      :merge => "merged"
+      :regroup => "regrouped"
+      :reject(reason) => "rejected ({reason})"
+      :create(reason) => "created ({reason})"
+      :change(measure) => "changed {measure}"
+    }
+  }
+}
+
 pub data Stage { name: Text, may: List<Action> = [] }
 
 // `measures` names the amounts that each record has. Each stage reads what the one before it wrote.

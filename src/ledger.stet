@@ -1,0 +1,91 @@
+// Collects the stages' reports, and keeps only the latest attempt at each batch.
+
+import ./plan { Plan, PlanError }
+import ./report { Report, Work }
+import ./totals { Record }
+
+data Batch { attempt: Int, work: Work }
+
+// The batches are keyed by their stage's name and their own.
+pub type Ledger { plan: Plan, batches: Map<(Text, Text), Batch> }
+
+// What became of a report. Only the first two change the ledger.
+pub type Receipt =
+  | accepted  // It's the first report of its batch.
+  | replaced  // It takes the place of an earlier attempt.
+  | repeated  // The ledger already has it.
+  | outdated  // The ledger has a later attempt.
+
+pub type ReportError =
+  | unknown_stage(name: Text)
+  | wrong_amounts(id: Text, found: Size, expected: Size)
+  // Two reports of one attempt differ. Keeping either in silence could hide what really happened.
+  | conflict(stage: Text, batch: Text, attempt: Int)
+
+ReportError is Shown {
+  fn text(self) -> Text {
+    match self {
+      :unknown_stage(name) => "the plan has no stage called {name}"
+      :wrong_amounts(id, found, expected) =>
+        "record {id} has {found.with_noun("amount", "amounts")}, but the plan calls for {expected}"
+      :conflict(stage, batch, attempt) =>
+        "{stage} has already reported attempt {attempt} of batch \"{batch}\", with other contents"
+    }
+  }
+}
+
+pub fn Ledger.new(take plan: Plan) -> Ledger fails PlanError {
+  plan.check()
+  Ledger { plan, batches: Map() }
+}
+
+// Takes a report, which may come in any order and any number of times. What it claims isn't judged
+// here, since a false claim belongs in the bridge.
+pub fn Ledger.submit(edit self, report: Report) -> Receipt fails ReportError {
+  spec key = (report.stage, report.batch)
+
+  claim if succeeds and result is :accepted | :replaced {
+    @batches.get(key) is some(batch)
+      and batch.attempt == report.attempt
+      and batch.work == report.work()
+  } else {
+    identical(self, old self)
+  }
+
+  // No report disturbs another batch, or takes its own back to an earlier attempt.
+  claim every other: (Text, Text) {
+    other == key or @batches.get(other) == (old @batches).get(other)
+  }
+
+  claim if (old @batches).get(key) is some(held) and held.attempt >= report.attempt {
+    identical(self, old self)
+  }
+
+  @check(report)
+  batch = Batch { attempt: report.attempt, work: report.work() }
+  receipt = receipt_for(batch, @batches.get((report.stage, report.batch)))
+    else fail :conflict(report.stage, report.batch, report.attempt)
+
+  if receipt is :accepted | :replaced { @batches[(report.stage, report.batch)] = batch }
+  receipt
+}
+
+fn Ledger.check(self, report: Report) fails ReportError {
+  if not @plan.stages.any(stage => stage.name == report.stage) { fail :unknown_stage(report.stage) }
+  check_amounts(report.inputs, @plan.measures.size)
+  check_amounts(report.outputs, @plan.measures.size)
+}
+
+fn check_amounts(records: [Record], expected: Size) fails ReportError {
+  if records.first_where(record => record.amounts.size != expected) is some(record) {
+    fail :wrong_amounts(record.id, record.amounts.size, expected)
+  }
+}
+
+// Returns none if the two are different accounts of the same attempt.
+fn receipt_for(offered: Batch, held: read Batch?) -> Receipt? {
+  earlier = held else return :accepted
+  if offered.attempt > earlier.attempt { return :replaced }
+  if offered.attempt < earlier.attempt { return :outdated }
+  if offered.work == earlier.work { :repeated } else { none }
+}
