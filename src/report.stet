@@ -32,6 +32,11 @@ pub fn Report.extract(stage: Str, records: [Record]) -> Report {
 // Every kind of claim in one form: the inputs with these ids became the outputs with those.
 internal data Transfer { action: Action, sources: List<Text>, results: List<Text> }
 
+// Whether it splits a record into nothing, or merges one from nothing.
+internal fn Transfer.is_hollow(self) -> Bool {
+  @action is :split | :merge | :regroup and (@sources.is_empty() or @results.is_empty())
+}
+
 fn Claim.transfer(self) -> Transfer {
   match self {
     :renamed(from, to) => Transfer { action: :rename, sources: [from], results: [to] }

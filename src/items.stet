@@ -1,0 +1,144 @@
+// The items of a bridge, and the rules that decide which of them are discrepancies.
+
+import ./matching { Claimed, Link, link_records }
+import ./plan { Action, Stage }
+import ./report { Transfer }
+import ./totals { Record, Totals }
+
+// Where in a stage something was found.
+pub type Place =
+  | arrival  // Between what the stage before wrote and what this one read.
+  | within   // Between what this stage read and what it wrote.
+
+// Why the totals changed. Every cause but the first is a discrepancy.
+pub type Cause =
+  | permitted(Action)
+  | forbidden(Action)
+  | lost
+  | unexpected
+  | duplicated
+  // A claim names inputs that the stage didn't read, or that another claim has accounted for.
+  | unread(ids: List<Text>)
+  // A claim names outputs that aren't there. The item has the amounts that the claim falls short
+  // by.
+  | unwritten(ids: List<Text>)
+
+// One adjustment on the way from the opening totals to the closing ones. `sources` are the ids of
+// the records that went in, and `results` those of the records that came out.
+pub data Item {
+  stage: Text,
+  place: Place,
+  cause: Cause,
+  sources: List<Text>,
+  results: List<Text>,
+  change: Totals,
+}
+
+pub fn Item.is_discrepancy(self) -> Bool { @cause is not :permitted(_) }
+
+// A place where two lists of records are compared.
+internal data Checkpoint { stage: Stage, place: Place, measures: List<Text> }
+
+// Lists every difference between the two sides.
+internal fn Checkpoint.compare(
+  self,
+  inputs: [Record],
+  outputs: [Record],
+  transfers: [Transfer],
+) -> List<Item> {
+  var items = List<Item>()
+  for link in link_records(inputs, outputs, transfers) { items.append(@judge(link)) }
+  items
+}
+
+fn Checkpoint.judge(self, link: Link) -> List<Item> {
+  match link {
+    :claimed(claimed) => @judge_claim(claimed)
+    :kept(before, after) => if before == after { [] } else { @changed_amounts([before], [after]) }
+    :lost(record) => [@whole_item(:lost, [record], [])]
+    :unexpected(record) => [@whole_item(:unexpected, [], [record])]
+    :duplicated(record) => [@whole_item(:duplicated, [], [record])]
+  }
+}
+
+fn Checkpoint.judge_claim(self, claimed: Claimed) -> List<Item> {
+  Claimed { transfer, sources, results, unread, unwritten } = claimed
+  var items = List<Item>()
+  if not unread.is_empty() {
+    items.push(@item(:unread(unread), sources, results, Totals.zero(@measures.size)))
+    if sources.is_empty() { return items }
+  }
+
+  // No stage may make a hollow claim, which would get round the need for a permitted reason.
+  cause = if transfer.is_hollow() {
+    Cause.forbidden(transfer.action)
+  } else {
+    @ruling(transfer.action)
+  }
+
+  // Only a rejection or a creation explains amounts. Other claims explain just the count.
+  if transfer.action is :reject(_) | :create(_) and unwritten.is_empty() {
+    items.push(@whole_item(cause, sources, results))
+    return items
+  }
+
+  claimed_change = Totals {
+    ..Totals.zero(@measures.size),
+    records: results.size + unwritten.size - sources.size,
+  }
+
+  items.push(@item(cause, sources, results, claimed_change))
+  if unwritten.is_empty() {
+    items.append(@changed_amounts(sources, results))
+  } else {
+    shortfall = @difference(sources, results).minus(claimed_change)
+    items.push(@item(:unwritten(unwritten), sources, results, shortfall))
+  }
+
+  items
+}
+
+// A stage's permissions start once it has read its records.
+fn Checkpoint.ruling(self, action: Action) -> Cause {
+  if @place == :within and @stage.may.has(action) { :permitted(action) } else { :forbidden(action) }
+}
+
+// Returns an item for each measure whose total differs.
+fn Checkpoint.changed_amounts(self, sources: [Record], results: [Record]) -> List<Item> {
+  difference = @difference(sources, results)
+  var items = List<Item>()
+  for measure, amount in difference.amounts {
+    if amount == 0 { continue }
+    var change = Totals.zero(@measures.size)
+    change.amounts[measure] = amount
+    items.push(@item(@ruling(:change(@measures[measure])), sources, results, change))
+  }
+
+  items
+}
+
+// Returns an item for the whole difference, in the count and in every amount.
+fn Checkpoint.whole_item(self, cause: Cause, sources: [Record], results: [Record]) -> Item {
+  @item(cause, sources, results, @difference(sources, results))
+}
+
+fn Checkpoint.difference(self, sources: [Record], results: [Record]) -> Totals {
+  Totals.of(results, @measures.size).minus(Totals.of(sources, @measures.size))
+}
+
+fn Checkpoint.item(
+  self,
+  cause: Cause,
+  sources: [Record],
+  results: [Record],
+  take change: Totals,
+) -> Item {
+  Item {
+    stage: @stage.name,
+    place: @place,
+    cause,
+    sources: sources.map(record => record.id),
+    results: results.map(record => record.id),
+    change,
+  }
+}
