@@ -3,6 +3,8 @@
 
 pub module
 
+import ./src/bridge
+import ./src/items
 import ./src/ledger
 import ./src/plan
 import ./src/report
@@ -23,5 +25,10 @@ pub type Receipt = ledger.Receipt
 pub type ReportError = ledger.ReportError
 
 // Read the result.
+pub type Bridge = bridge.Bridge
+pub type Item = items.Item
+pub type Cause = items.Cause
+pub type Place = items.Place
 pub type Totals = totals.Totals
 pub type Figure = totals.Figure
+pub type Unreported = ledger.Unreported

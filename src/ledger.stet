@@ -1,5 +1,6 @@
 // Collects the stages' reports, and keeps only the latest attempt at each batch.
 
+import ./bridge { Bridge }
 import ./plan { Plan, PlanError }
 import ./report { Report, Work }
 import ./totals { Record }
@@ -88,4 +89,31 @@ fn receipt_for(offered: Batch, held: read Batch?) -> Receipt? {
   if offered.attempt > earlier.attempt { return :replaced }
   if offered.attempt < earlier.attempt { return :outdated }
   if offered.work == earlier.work { :repeated } else { none }
+}
+
+// A stage has sent no report. One that really had no records says so with an empty report.
+pub data Unreported { stage: Text }
+
+Unreported is Shown {
+  fn text(self) -> Text { "{@stage} hasn't reported" }
+}
+
+// Reconciles the reports so far. More can be submitted afterward, for a new bridge.
+pub fn Ledger.bridge(self) -> Bridge fails Unreported {
+  Bridge.of(@plan, @plan.stages.map(stage => @work_of(stage.name)))
+}
+
+// A stage's batches are taken together, so a claim may name records from any of them.
+fn Ledger.work_of(self, stage: Str) -> Work fails Unreported {
+  if not @batches.any((key, _) => key.0 == stage) { fail Unreported { stage } }
+
+  var work = Work { inputs: [], outputs: [], transfers: [] }
+  for (owner, _), batch in @batches {
+    if owner != stage { continue }
+    work.inputs.extend(batch.work.inputs)
+    work.outputs.extend(batch.work.outputs)
+    work.transfers.extend(batch.work.transfers)
+  }
+
+  work.sorted()
 }

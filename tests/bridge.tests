@@ -1,0 +1,105 @@
+// Whole conversions, as a user of the package sees them.
+
+import reconcile { Bridge, Cause, Claim, Ledger, Place, Plan, Report, Stage, Totals, Unreported }
+import ../src/samples { rows }
+
+fn new_ledger() -> Ledger {
+  Ledger(Plan {
+    measures: ["cents"],
+    stages: [
+      Stage { name: "clean", may: [:reject("test"), :merge] },
+      Stage { name: "shape", may: [:split, :rename, :create("fee")] },
+      Stage { name: "load" },
+    ],
+  })
+}
+
+fn report(stage: Str, inputs: Str, outputs: Str, claims: [Claim] = []) -> Report {
+  Report { stage, inputs: rows(inputs), outputs: rows(outputs), claims }
+}
+
+fn passed(stage: Str, records: Str) -> Report { Report.extract(stage, rows(records)) }
+
+fn bridge_of(reports: [Report]) -> Bridge {
+  var ledger = new_ledger()
+  for each in reports { _ = ledger.submit(each) }
+  ledger.bridge()
+}
+
+fn found(bridge: Bridge) -> List<(Text, Place, Cause, Int, i128)> {
+  bridge.discrepancies()
+    .map(item => (item.stage, item.place, item.cause, item.change.records, item.change.amounts[0]))
+}
+
+test "a conversion that explains itself is clean" {
+  bridge = bridge_of([
+    report("clean", "a=1 b=2 c=4 t=8", "ab=3 c=4", [
+      :merged(["a", "b"], "ab"),
+      :rejected("t", "test"),
+    ]),
+    report("shape", "ab=3 c=4", "ab=3 c1=1 c2=3", [:split("c", ["c1", "c2"])]),
+    passed("load", "ab=3 c1=1 c2=3"),
+  ])
+
+  expect bridge.is_clean() and bridge.discrepancies().is_empty()
+  expect bridge.opening == Totals { records: 4, amounts: [15] }
+  expect bridge.closing == Totals { records: 3, amounts: [7] }
+  expect bridge.items.map(item => (item.stage, item.cause, item.sources, item.results)) == [
+    ("clean", :permitted(:merge), ["a", "b"], ["ab"]),
+    ("clean", :permitted(:reject("test")), ["t"], []),
+    ("shape", :permitted(:split), ["c"], ["c1", "c2"]),
+  ]
+}
+
+test "later stages aren't blamed for a discrepancy that they carry along" {
+  rest = "a=2 c=4 c=4"
+  bridge =
+    bridge_of([report("clean", "a=1 b=2 c=4", rest), passed("shape", rest), passed("load", rest)])
+  expect found(bridge) == [
+    ("clean", :within, :forbidden(:change("cents")), 0, 1),
+    ("clean", :within, :lost, -1, -2),
+    ("clean", :within, :duplicated, 1, 4),
+  ]
+}
+
+test "what goes wrong between two stages is found on arrival at the second" {
+  bridge =
+    bridge_of([passed("clean", "a=1 b=2"), passed("shape", "a=1 b=2"), passed("load", "a=3")])
+  expect found(bridge)
+    == [("load", :arrival, :forbidden(:change("cents")), 0, 2), ("load", :arrival, :lost, -1, -2)]
+}
+
+test "an error that a later stage undoes is reported at both" {
+  bridge =
+    bridge_of([report("clean", "a=1", "a=6"), passed("shape", "a=6"), report("load", "a=6", "a=1")])
+  expect bridge.opening == bridge.closing and not bridge.is_clean()
+  expect found(bridge) == [
+    ("clean", :within, :forbidden(:change("cents")), 0, 5),
+    ("load", :within, :forbidden(:change("cents")), 0, -5),
+  ]
+}
+
+test "only the latest attempt at a batch is counted, and only once" {
+  first = report("clean", "a=1 b=2", "a=1")
+  retry = Report { ..passed("clean", "a=1 b=2"), attempt: 2 }
+  shape = passed("shape", "a=1 b=2")
+  bridge = bridge_of([passed("load", "a=1 b=2"), first, shape, retry, shape, retry, first])
+  expect bridge.items.is_empty()
+  expect bridge.opening == Totals { records: 2, amounts: [3] }
+}
+
+test "a claim can name records from another batch of its stage" {
+  bridge = bridge_of([
+    Report { ..report("clean", "a=1", ""), batch: "1" },
+    Report { ..report("clean", "b=2", "ab=3", [:merged(["a", "b"], "ab")]), batch: "2" },
+    passed("shape", "ab=3"),
+    passed("load", "ab=3"),
+  ])
+
+  expect bridge.is_clean() and bridge.opening == Totals { records: 2, amounts: [3] }
+}
+
+test "there's no bridge until every stage has reported" {
+  expect bridge_of([passed("clean", ""), passed("load", "")]) fails Unreported { stage: "shape" }
+  expect bridge_of([passed("clean", ""), passed("shape", ""), passed("load", "")]).is_clean()
+}
