@@ -23,7 +23,9 @@ internal fn Bridge.of(plan: Plan, works: [Work]) -> Bridge {
   for at, work in works {
     within = Checkpoint { stage: plan.stages[at], place: :within, measures: plan.measures }
     arrival = Checkpoint { ..within, place: :arrival }
-    if at > 0 {
+    if at == 0 {
+      items.append(arrival.check_opening(work.inputs))
+    } else {
       items.append(arrival.compare(works[at - 1].outputs, work.inputs, []))
     }
 

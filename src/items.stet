@@ -3,6 +3,7 @@
 import ./matching { Claimed, Link, link_records }
 import ./plan { Action, Stage }
 import ./report { Transfer }
+import ./shared_ids { newly_shared, shared_among }
 import ./totals { Record, Totals }
 
 // Where in a stage something was found.
@@ -17,10 +18,10 @@ pub type Cause =
   | lost
   | unexpected
   | duplicated
+  | shared_id  // Different records have the same id. This changes no total.
   // A claim names inputs that the stage didn't read, or that another claim has accounted for.
   | unread(ids: List<Text>)
-  // A claim names outputs that aren't there. The item has the amounts that the claim falls short
-  // by.
+  // A claim names outputs that aren't there. The item takes the claim's missing amounts.
   | unwritten(ids: List<Text>)
 
 // One adjustment on the way from the opening totals to the closing ones. `sources` are the ids of
@@ -46,9 +47,20 @@ internal fn Checkpoint.compare(
   outputs: [Record],
   transfers: [Transfer],
 ) -> List<Item> {
+  links = link_records(inputs, outputs, transfers)
   var items = List<Item>()
-  for link in link_records(inputs, outputs, transfers) { items.append(@judge(link)) }
+  for link in links { items.append(@judge(link)) }
+  for id in newly_shared(links) { items.push(@shared_id(id)) }
   items
+}
+
+// The opening records have nothing to be compared with, but they still need ids of their own.
+internal fn Checkpoint.check_opening(self, records: [Record]) -> List<Item> {
+  shared_among(records).map(id => @shared_id(id))
+}
+
+fn Checkpoint.shared_id(self, id: Str) -> Item {
+  Item { ..@item(:shared_id, [], [], Totals.zero(@measures.size)), results: [id] }
 }
 
 fn Checkpoint.judge(self, link: Link) -> List<Item> {

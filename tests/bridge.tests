@@ -99,6 +99,27 @@ test "a claim can name records from another batch of its stage" {
   expect bridge.is_clean() and bridge.opening == Totals { records: 2, amounts: [3] }
 }
 
+test "batches that overlap can't pass as a larger opening" {
+  bridge = bridge_of([
+    Report { ..passed("clean", "a=1"), batch: "1" },
+    Report { ..passed("clean", "a=1"), batch: "2" },
+    passed("shape", "a=1 a=1"),
+    passed("load", "a=1 a=1"),
+  ])
+
+  expect found(bridge) == [("clean", :arrival, :shared_id, 0, 0)]
+}
+
+test "a stage that gives two records one id is the only one blamed" {
+  bridge = bridge_of([
+    passed("clean", "a=1 b=2"),
+    report("shape", "a=1 b=2", "b=1 b=2", [:renamed("a", "b")]),
+    passed("load", "b=1 b=2"),
+  ])
+
+  expect found(bridge) == [("shape", :within, :shared_id, 0, 0)]
+}
+
 test "there's no bridge until every stage has reported" {
   expect bridge_of([passed("clean", ""), passed("load", "")]) fails Unreported { stage: "shape" }
   expect bridge_of([passed("clean", ""), passed("shape", ""), passed("load", "")]).is_clean()
