@@ -29,6 +29,7 @@ pub type Bridge = bridge.Bridge
 pub type Item = items.Item
 pub type Cause = items.Cause
 pub type Place = items.Place
+pub type Trail = bridge.Trail
 pub type Totals = totals.Totals
 pub type Figure = totals.Figure
 pub type Unreported = ledger.Unreported

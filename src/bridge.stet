@@ -1,6 +1,8 @@
 // The result: a bridge from a conversion's opening totals to its closing ones.
 
 import ./items { Checkpoint, Item }
+import ./lineage { Hop }
+import ./matching { Link, link_records }
 import ./plan { Plan }
 import ./report { Work }
 import ./totals { Totals }
@@ -12,6 +14,8 @@ pub type Bridge {
   pub readonly opening: Totals,
   pub readonly items: List<Item>,
   pub readonly closing: Totals,
+  opening_ids: Set<Text>,
+  hops: List<Hop>,  // Each stage has two: one for its arrival, and one for what it did.
 }
 
 // Each stage is compared with what it really got, and not with what it should have got, so that a
@@ -19,17 +23,18 @@ pub type Bridge {
 internal fn Bridge.of(plan: Plan, works: [Work]) -> Bridge {
   require works.size == plan.stages.size and works.size > 0
 
-  var items = List<Item>()
+  var items = List<Item>(), hops = List<Hop>()
   for at, work in works {
     within = Checkpoint { stage: plan.stages[at], place: :within, measures: plan.measures }
     arrival = Checkpoint { ..within, place: :arrival }
     if at == 0 {
       items.append(arrival.check_opening(work.inputs))
+      hops.push(Hop.of(items, 0, []))
     } else {
-      items.append(arrival.compare(works[at - 1].outputs, work.inputs, []))
+      hops.push(cross(arrival, link_records(works[at - 1].outputs, work.inputs, []), edit items))
     }
 
-    items.append(within.compare(work.inputs, work.outputs, work.transfers))
+    hops.push(cross(within, link_records(work.inputs, work.outputs, work.transfers), edit items))
   }
 
   Bridge {
@@ -37,7 +42,16 @@ internal fn Bridge.of(plan: Plan, works: [Work]) -> Bridge {
     opening: Totals.of(works[0].inputs, plan.measures.size),
     items,
     closing: Totals.of(works[works.size - 1].outputs, plan.measures.size),
+    opening_ids: Set.of(works[0].inputs.map(record => record.id)),
+    hops,
   }
+}
+
+// Adds a checkpoint's items, and returns their index.
+fn cross(checkpoint: Checkpoint, links: [Link], edit items: List<Item>) -> Hop {
+  first = items.size
+  items.append(checkpoint.compare(links))
+  Hop.of(items, first, links)
 }
 
 // The items that no permitted action explains, each under the first stage where it appears.
@@ -45,3 +59,30 @@ pub fn Bridge.discrepancies(self) -> List<Item> { @items.filter(item => item.is_
 
 // Whether there are no discrepancies. Equal totals don't show that, since errors can cancel.
 pub fn Bridge.is_clean(self) -> Bool { not @items.any(item => item.is_discrepancy()) }
+
+// The items that touched an opening record or anything made from it, in the bridge's order, and
+// the ids of the closing records that it ended up in.
+pub data Trail { items: List<Item>, closing_ids: List<Text> }
+
+// Follows an opening record to the end. Returns none if no opening record has this id.
+pub fn Bridge.trail(self, id: Str) -> Trail? {
+  if not @opening_ids.has(id) { return none }
+
+  var ids = Set<Text>(), touched = Set<Size>()
+  ids.add(id)
+  for hop in @hops { ids = hop.forward(@items, ids, edit touched) }
+  Trail { items: touched.keys().sorted().map(at => @items[at]), closing_ids: ids.keys().sorted() }
+}
+
+// Follows one of this bridge's items back, and returns the ids of the opening records that its
+// records came from, in order.
+pub fn Bridge.origins(self, item: Item) -> List<Text> {
+  stage = @plan.stages.find_where(stage => stage.name == item.stage)
+    else panic("the item is from another bridge")
+  own_hop = 2 * stage + if item.place == :within { 1 } else { 0 }
+
+  var ids = Set.of(item.sources)
+  if ids.is_empty() { ids = @hops[own_hop].backward(@items, Set.of(item.results)) }
+  for hop in reverse @hops[..own_hop] { ids = hop.backward(@items, ids) }
+  ids.keys().sorted()
+}

@@ -1,8 +1,7 @@
 // The items of a bridge, and the rules that decide which of them are discrepancies.
 
-import ./matching { Claimed, Link, link_records }
+import ./matching { Claimed, Link }
 import ./plan { Action, Stage }
-import ./report { Transfer }
 import ./shared_ids { newly_shared, shared_among }
 import ./totals { Record, Totals }
 
@@ -40,14 +39,8 @@ pub fn Item.is_discrepancy(self) -> Bool { @cause is not :permitted(_) }
 // A place where two lists of records are compared.
 internal data Checkpoint { stage: Stage, place: Place, measures: List<Text> }
 
-// Lists every difference between the two sides.
-internal fn Checkpoint.compare(
-  self,
-  inputs: [Record],
-  outputs: [Record],
-  transfers: [Transfer],
-) -> List<Item> {
-  links = link_records(inputs, outputs, transfers)
+// Lists every difference between the two sides of these links.
+internal fn Checkpoint.compare(self, links: [Link]) -> List<Item> {
   var items = List<Item>()
   for link in links { items.append(@judge(link)) }
   for id in newly_shared(links) { items.push(@shared_id(id)) }

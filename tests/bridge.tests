@@ -1,6 +1,8 @@
 // Whole conversions, as a user of the package sees them.
 
-import reconcile { Bridge, Cause, Claim, Ledger, Place, Plan, Report, Stage, Totals, Unreported }
+import reconcile {
+  Bridge, Cause, Claim, Ledger, Place, Plan, Report, Stage, Totals, Trail, Unreported,
+}
 import ../src/samples { rows }
 
 fn new_ledger() -> Ledger {
@@ -123,4 +125,45 @@ test "a stage that gives two records one id is the only one blamed" {
 test "there's no bridge until every stage has reported" {
   expect bridge_of([passed("clean", ""), passed("load", "")]) fails Unreported { stage: "shape" }
   expect bridge_of([passed("clean", ""), passed("shape", ""), passed("load", "")]).is_clean()
+}
+
+test "a lost part is followed back through a split and a merge" {
+  bridge = bridge_of([
+    report("clean", "a=1 b=2 c=4", "ab=3 c=4", [:merged(["a", "b"], "ab")]),
+    report("shape", "ab=3 c=4", "x=1 y=2 c=4", [:split("ab", ["x", "y"])]),
+    report("load", "x=1 y=2 c=4", "x=1 c=4"),
+  ])
+
+  expect bridge.discrepancies().map(item => bridge.origins(item)) == [["a", "b"]]
+  expect bridge.trail("a") == Trail { items: bridge.items, closing_ids: ["x"] }
+  expect bridge.trail("c") == Trail { items: [], closing_ids: ["c"] }
+  expect bridge.trail("ab") is none
+}
+
+test "a trail follows the record, and not an id that's used again" {
+  bridge = bridge_of([
+    passed("clean", "1=1 2=2"),
+    report("shape", "1=1 2=2", "1=9 2=1 3=2", [
+      :renamed("1", "2"),
+      :renamed("2", "3"),
+      :created("1", "fee"),
+    ]),
+    report("load", "1=9 2=1 3=2", "3=2"),
+  ])
+
+  expect bridge.discrepancies().map(item => bridge.origins(item)) == [[], ["1"]]
+  expect bridge.trail("1")?.items.map(item => item.cause) == [:permitted(:rename), :lost]
+  expect bridge.trail("2")?.closing_ids == ["3"]
+}
+
+test "a trail goes on if a rejected record was written anyway, or only one copy was rejected" {
+  inputs = each("a=1", "a=1 a=1")
+  bridge = bridge_of([
+    report("clean", inputs, "a=1", [:rejected("a", "test")]),
+    passed("shape", "a=1"),
+    report("load", "a=1", "a=2"),
+  ])
+
+  expect bridge.trail("a") == Trail { items: bridge.items, closing_ids: ["a"] }
+  expect bridge.items.map(item => bridge.origins(item)) == [["a"], ["a"], ["a"]]
 }

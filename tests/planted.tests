@@ -48,6 +48,7 @@ type Conversion {
   ids_used: Int = 0,
   reports: List<Report> = [],
   expected: List<Item> = [],
+  origins: Map<Text, List<Text>> = Map(),  // The opening ids behind each row. No id is used twice.
 }
 
 fn Conversion.new_row(edit self, cents: Int, kg: Int) -> Row {
@@ -76,9 +77,18 @@ fn Conversion.note(edit self, cause: Cause, from: [Row], to: [Row], change: (Int
   })
 }
 
+fn Conversion.origins_of(self, row_ids: [Text]) -> List<Text> {
+  Set.of(row_ids.flat_map(id => copy @origins.get(id) else [])).keys().sorted()
+}
+
+fn Conversion.descend(edit self, from: [Row], to: [Row]) {
+  for row in to { @origins[row.id] = @origins_of(ids(from)) }
+}
+
 fn Conversion.transform(edit self, action: Action, stated: Claim, from: [Row], to: [Row]) {
   @claims.push(stated)
   @done.extend(to)
+  @descend(from, to)
   @note(:permitted(action), from, to, (to.size - from.size, 0, 0))
 }
 
@@ -163,6 +173,7 @@ fn Conversion.lie(edit self, lie: Lie, row: Row) {
       (kept, dropped) = (@new_row(row.cents - part, row.kg), @new_row(part, 0))
       @claims.push(:split(row.id, [kept.id, dropped.id]))
       @done.push(kept)
+      @descend([row], [kept])
       @note(:permitted(:split), [row], [kept], (1, 0, 0))
       @note(:unwritten([dropped.id]), [row], [kept], (-1, -part, 0))
     }
@@ -195,6 +206,7 @@ fn convert(opening: [Amount], scripts: [Script]) -> Conversion {
   for cents in opening {
     row = conversion.new_row(cents, 5)
     conversion.done.push(row)
+    conversion.origins[row.id] = [row.id]
   }
 
   for at, script in scripts {
@@ -260,4 +272,23 @@ test "an honest conversion is clean" (opening: [Amount; 6], steps: [List<Honest>
   scripts =
     steps.map(honest => Script { on_arrival: [], within: honest.map(step => Step.honest(step)) })
   expect deliver(convert(opening, scripts).reports, seed).is_clean()
+}
+
+test "records are followed in both directions" (
+  opening: [Amount; 6],
+  scripts: [Script; 3],
+  seed: u32,
+) {
+  conversion = convert(opening, scripts)
+  bridge = deliver(conversion.reports, seed)
+  for item in bridge.items {
+    expect bridge.origins(item) == conversion.origins_of(item.sources + item.results)
+  }
+
+  for record in conversion.reports[0].inputs {
+    trail = bridge.trail(record.id) else panic("it's an opening record")
+    expect trail.items == bridge.items.filter(item => bridge.origins(item).has(record.id))
+    closing = ids(conversion.done).filter(id => conversion.origins_of([id]).has(record.id))
+    expect trail.closing_ids == Set.of(closing).keys()
+  }
 }

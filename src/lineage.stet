@@ -1,0 +1,75 @@
+// Follows records from one stage to the next. A record that no item mentions keeps its id, so the
+// items are nearly all that this needs.
+
+import ./items { Item }
+import ./matching { Link }
+
+// An index of the items that were found at one checkpoint, by their positions in the bridge.
+internal type Hop {
+  by_source: Map<Text, List<Size>> = Map(),
+  by_result: Map<Text, List<Size>> = Map(),
+  // The ids that came through as they were, even though an item mentions them.
+  carried: Set<Text> = Set(),
+}
+
+// Indexes the items from `first` on, which were found in these links.
+internal fn Hop.of(items: [Item], first: Size, links: [Link]) -> Hop {
+  var hop = Hop {}
+  for at in first..items.size {
+    for id in items[at].sources { hop.by_source.get_or_insert(id, []).push(at) }
+    for id in items[at].results { hop.by_result.get_or_insert(id, []).push(at) }
+  }
+
+  for link in links {
+    match link {
+      :kept(_, record) => if hop.by_source.has(record.id) or hop.by_result.has(record.id) {
+        hop.carried.add(record.id)
+      }
+      // A claim said that this record was gone, but it was written anyway.
+      :unexpected(record) => if hop.by_source.has(record.id) { hop.carried.add(record.id) }
+      :claimed(_) | :lost(_) | :duplicated(_) => {}
+    }
+  }
+
+  hop
+}
+
+// Returns the ids that these records had after the hop, and notes the items that touched them.
+internal fn Hop.forward(self, items: [Item], ids: Set<Text>, edit touched: Set<Size>) -> Set<Text> {
+  var next = Set<Text>()
+  for id in ids {
+    if @carried.has(id) or not @by_source.has(id) { next.add(id) }
+    positions = @by_source.get(id) else continue
+    for at in positions {
+      if touched.add(at) { next.extend(items[at].results) }
+    }
+  }
+
+  // These items have no sources, but they're about records that have the same id.
+  for id in next {
+    positions = @by_result.get(id) else continue
+    for at in positions {
+      if items[at].cause is :unexpected | :duplicated | :shared_id { touched.add(at) }
+    }
+  }
+
+  next
+}
+
+// Returns the ids that these records, or the ones that they were made from, had before the hop.
+internal fn Hop.backward(self, items: [Item], ids: Set<Text>) -> Set<Text> {
+  var previous = Set<Text>(), seen = Set<Size>()
+  for id in ids {
+    positions = @by_result.get(id) else {
+      previous.add(id)
+      continue
+    }
+
+    if @carried.has(id) or positions.all(at => items[at].cause is :shared_id) { previous.add(id) }
+    for at in positions {
+      if seen.add(at) { previous.extend(items[at].sources) }
+    }
+  }
+
+  previous
+}
