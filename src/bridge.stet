@@ -5,6 +5,7 @@ import ./lineage { Hop }
 import ./matching { Link, link_records }
 import ./plan { Plan }
 import ./report { Work }
+import ./statement
 import ./totals { Totals }
 
 // `opening` totals what the first stage read, and `closing` what the last one wrote. The items are
@@ -59,6 +60,10 @@ pub fn Bridge.discrepancies(self) -> List<Item> { @items.filter(item => item.is_
 
 // Whether there are no discrepancies. Equal totals don't show that, since errors can cancel.
 pub fn Bridge.is_clean(self) -> Bool { not @items.any(item => item.is_discrepancy()) }
+
+// Shows the opening totals, and then each stage's items and the totals after it. A permitted action
+// gets one line for the whole stage. Discrepancies get a line each, so that they can't cancel.
+pub fn Bridge.statement(self) -> Text { statement.format(@plan, @opening, @items, @closing) }
 
 // The items that touched an opening record or anything made from it, in the bridge's order, and
 // the ids of the closing records that it ended up in.

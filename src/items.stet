@@ -36,6 +36,28 @@ pub data Item {
 
 pub fn Item.is_discrepancy(self) -> Bool { @cause is not :permitted(_) }
 
+Item is Shown {
+  fn text(self) -> Text {
+    (sources, results) = (listed(@sources), listed(@results))
+    what = match @cause {
+      :permitted(action) => "{action}, {sources} -> {results}"
+      :forbidden(action) => "{action} without permission, {sources} -> {results}"
+      :lost => "lost {sources}"
+      :unexpected => "{results} came from nowhere"
+      :duplicated => "an extra copy of {results}"
+      :shared_id => "several records have the id {results}"
+      :unread(ids) => "claims {listed(ids)}, which it didn't read or has already accounted for"
+      :unwritten(ids) => "never wrote {listed(ids)}, which it claims to have made from {sources}"
+    }
+
+    if @place == :arrival { "{@stage}, on arrival: {what}" } else { "{@stage}: {what}" }
+  }
+}
+
+fn listed(ids: [Text]) -> Text {
+  if ids.is_empty() { "nothing" } else { ids.join(" + ") }
+}
+
 // A place where two lists of records are compared.
 internal data Checkpoint { stage: Stage, place: Place, measures: List<Text> }
 

@@ -1,0 +1,63 @@
+import reconcile { Ledger, Plan, Record, Report, Stage }
+import ../src/samples { rows }
+
+test "a statement totals what's permitted, and lists each discrepancy" {
+  var ledger = Ledger(Plan {
+    measures: ["cents"],
+    stages: [Stage { name: "clean", may: [:reject("test"), :split] }, Stage { name: "load" }],
+  })
+
+  _ = ledger.submit(Report {
+    stage: "clean",
+    inputs: rows("a=10 b=20 c=30 s=1 t=2"),
+    outputs: rows("a=15 b=15 c1=12"),
+    claims: [
+      :rejected("s", "test"),
+      :rejected("t", "test"),
+      :rejected("u", "test"),
+      :split("c", ["c1", "c2"]),
+    ],
+  })
+
+  _ = ledger.submit(Report {
+    stage: "load",
+    inputs: rows("a=15 b=15"),
+    outputs: rows("b=15 b=15 b=15 z=3"),
+    claims: [:renamed("a", "b")],
+  })
+
+  expect ledger.bridge().statement() == """
+    records  cents
+          5     63  Opening
+         +1      0    clean: split, 1 time
+         -2     -3    clean: rejected (test), 2 times
+         -1    -18  ! clean: never wrote c2, which it claims to have made from c
+          0      0  ! clean: claims u, which it didn't read or has already accounted for
+          0     +5  ! clean: changed cents without permission, a -> a
+          0     -5  ! clean: changed cents without permission, b -> b
+          3     42  After clean
+         -1    -12  ! load, on arrival: lost c1
+          0      0  ! load: renamed without permission, a -> b
+         +1    +15  ! load: an extra copy of b
+         +1     +3  ! load: z came from nowhere
+          0      0  ! load: several records have the id b
+          4     48  After load
+          4     48  Closing
+    9 discrepancies
+
+    """
+}
+
+test "records need no amounts, and an id can't forge a line" {
+  var ledger = Ledger(Plan { stages: [Stage { name: "load" }] })
+  _ = ledger.submit(Report { stage: "load", inputs: [Record { id: "a\nb" }], outputs: [] })
+  expect ledger.bridge().statement() == """
+    records
+          1  Opening
+         -1  ! load: lost a\u{fffd}b
+          0  After load
+          0  Closing
+    1 discrepancy
+
+    """
+}
