@@ -26,7 +26,7 @@ internal fn Bridge.of(plan: Plan, works: [Work]) -> Bridge {
 
   var items = List<Item>(), hops = List<Hop>()
   for at, work in works {
-    within = Checkpoint { stage: plan.stages[at], place: :within, measures: plan.measures }
+    within = Checkpoint { stage: plan.stages[at], place: :within, measures: copy plan.measures }
     arrival = Checkpoint { ..within, place: :arrival }
     if at == 0 {
       items.append(arrival.check_opening(work.inputs))

@@ -1,0 +1,85 @@
+// Reconciles large conversions, in the shapes that could make the work grow faster than the rows.
+// It takes the number of rows as an optional argument.
+
+import reconcile { Bridge, Claim, Ledger, Plan, Record, Report, Stage }
+
+data WrongAnswer { case: Text }
+
+fn rows(prefix: Str, count: Size) -> List<Record> {
+  List.filled_by(count, at => Record { id: "{prefix}{at}", amounts: [at] })
+}
+
+fn ids(records: [Record]) -> List<Text> { records.map(record => record.id) }
+
+fn bridge_of(reports: [Report]) -> Bridge {
+  stages = ["first", "second"].map(name => Stage { name, may: [:split, :merge, :rename] })
+  var ledger = Ledger(Plan { measures: ["cents"], stages })
+  for report in reports {
+    _ = ledger.submit(report)
+    _ = ledger.submit(report)
+  }
+
+  ledger.bridge()
+}
+
+// Every row is renamed in a batch of ten, and then a tenth are lost and have to be followed back.
+fn renames_and_losses(count: Size) -> Bool {
+  (before, after) = (rows("a", count), rows("b", count))
+  var reports = List<Report>()
+  for start in 0..count by 10 {
+    end = min(start + 10, count)
+    reports.push(Report {
+      stage: "first",
+      batch: "{start}",
+      inputs: before[start..end],
+      outputs: after[start..end],
+      claims: List.filled_by(end - start, at => Claim.renamed("a{start + at}", "b{start + at}")),
+    })
+  }
+
+  reports.push(Report { stage: "second", inputs: after, outputs: after[count / 10..] })
+  bridge = bridge_of(reports)
+  origins = bridge.discrepancies().flat_map(item => bridge.origins(item))
+  origins.sorted() == ids(before[..count / 10]).sorted()
+    and bridge.statement().ends_with("{(count / 10).with_commas()} discrepancies\n")
+}
+
+fn one_merge_and_one_split(count: Size) -> Bool {
+  parts = rows("a", count)
+  whole: List<Record> = [Record { id: "all", amounts: [parts.sum(part => part.amounts[0])] }]
+  bridge = bridge_of([
+    Report { stage: "first", inputs: parts, outputs: whole, claims: [:merged(ids(parts), "all")] },
+    Report { stage: "second", inputs: whole, outputs: parts, claims: [:split("all", ids(parts))] },
+  ])
+
+  bridge.is_clean() and bridge.trail("a0")?.closing_ids.size == count
+}
+
+fn one_id_for_every_row(count: Size) -> Bool {
+  copies = List.filled_by(count, at => Record { id: "a", amounts: [at] })
+  bridge = bridge_of([
+    Report.extract("first", copies),
+    Report { stage: "second", inputs: copies, outputs: copies[1..] },
+  ])
+
+  bridge.items.map(item => item.cause) == [:shared_id, :lost]
+    and bridge.items[1].change.amounts == [0]
+}
+
+fn check<E>(case: Str, run: fn() -> Bool fails E) {
+  start = Clock.monotonic()
+  if not run() { fail WrongAnswer { case } }
+  Console.print("{case}: {Clock.monotonic() - start}")
+}
+
+fn main() {
+  count = if Env.args() is [arg] {
+    Size.of(arg.to_int() else -1) else panic("not a count")
+  } else {
+    100_000
+  }
+
+  check("renames and losses", () => renames_and_losses(count))
+  check("one merge and one split", () => one_merge_and_one_split(count))
+  check("one id for every row", () => one_id_for_every_row(count))
+}
