@@ -1,12 +1,12 @@
 // The result: a bridge from a conversion's opening totals to its closing ones.
 
-import ./items { Checkpoint, Item }
+import ./items { Checkpoint, Item, adjustment }
 import ./lineage { Hop }
-import ./matching { Link, link_records }
+import ./matching { Link, link_records, net }
 import ./plan { Plan }
 import ./report { Work }
 import ./statement
-import ./totals { Totals }
+import ./totals { Figure, Totals, total }
 
 // `opening` totals what the first stage read, and `closing` what the last one wrote. The items are
 // in the order of their stages.
@@ -18,14 +18,31 @@ pub type Bridge {
   opening_ids: Set<Text>,
   hops: List<Hop>,  // Each stage has two: one for its arrival, and one for what it did.
 }
+  // The opening count and amounts, adjusted by every item, equal the closing ones.
+  claim every figure: Figure {
+    @opening.figure(figure) + adjustment(@items, figure) == @closing.figure(figure)
+  }
 
 // Each stage is compared with what it really got, and not with what it should have got, so that a
 // discrepancy is only listed where it first appears.
 internal fn Bridge.of(plan: Plan, works: [Work]) -> Bridge {
   require works.size == plan.stages.size and works.size > 0
+  claim every figure: Figure {
+    result.opening.figure(figure) == total(works[0].inputs, figure)
+      and result.closing.figure(figure) == total(works[works.size - 1].outputs, figure)
+  }
 
   var items = List<Item>(), hops = List<Hop>()
   for at, work in works {
+    invariant every figure: Figure {
+      adjustment(items, figure)
+        == if at == 0 {
+          0
+        } else {
+          total(works[at - 1].outputs, figure) - total(works[0].inputs, figure)
+        }
+    }
+
     within = Checkpoint { stage: plan.stages[at], place: :within, measures: copy plan.measures }
     arrival = Checkpoint { ..within, place: :arrival }
     if at == 0 {
@@ -50,6 +67,10 @@ internal fn Bridge.of(plan: Plan, works: [Work]) -> Bridge {
 
 // Adds a checkpoint's items, and returns their index.
 fn cross(checkpoint: Checkpoint, links: [Link], edit items: List<Item>) -> Hop {
+  claim every figure: Figure {
+    adjustment(items, figure) == adjustment(old items, figure) + net(links, figure)
+  }
+
   first = items.size
   items.append(checkpoint.compare(links))
   Hop.of(items, first, links)

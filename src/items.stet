@@ -1,9 +1,9 @@
 // The items of a bridge, and the rules that decide which of them are discrepancies.
 
-import ./matching { Claimed, Link }
+import ./matching { Claimed, Link, net }
 import ./plan { Action, Stage }
 import ./shared_ids { newly_shared, shared_among }
-import ./totals { Record, Totals }
+import ./totals { Figure, Record, Totals, rise }
 
 // Where in a stage something was found.
 pub type Place =
@@ -36,6 +36,10 @@ pub data Item {
 
 pub fn Item.is_discrepancy(self) -> Bool { @cause is not :permitted(_) }
 
+pub spec fn adjustment(items: [Item], figure: Figure) -> Int {
+  items.sum(item => item.change.figure(figure))
+}
+
 Item is Shown {
   fn text(self) -> Text {
     (sources, results) = (listed(@sources), listed(@results))
@@ -63,6 +67,8 @@ internal data Checkpoint { stage: Stage, place: Place, measures: List<Text> }
 
 // Lists every difference between the two sides of these links.
 internal fn Checkpoint.compare(self, links: [Link]) -> List<Item> {
+  claim every figure: Figure { adjustment(result, figure) == net(links, figure) }
+
   var items = List<Item>()
   for link in links { items.append(@judge(link)) }
   for id in newly_shared(links) { items.push(@shared_id(id)) }
@@ -71,6 +77,8 @@ internal fn Checkpoint.compare(self, links: [Link]) -> List<Item> {
 
 // The opening records have nothing to be compared with, but they still need ids of their own.
 internal fn Checkpoint.check_opening(self, records: [Record]) -> List<Item> {
+  claim every figure: Figure { adjustment(result, figure) == 0 }
+
   shared_among(records).map(id => @shared_id(id))
 }
 
@@ -79,6 +87,8 @@ fn Checkpoint.shared_id(self, id: Str) -> Item {
 }
 
 fn Checkpoint.judge(self, link: Link) -> List<Item> {
+  claim every figure: Figure { adjustment(result, figure) == link.net(figure) }
+
   match link {
     :claimed(claimed) => @judge_claim(claimed)
     :kept(before, after) => if before == after { [] } else { @changed_amounts([before], [after]) }
@@ -89,11 +99,15 @@ fn Checkpoint.judge(self, link: Link) -> List<Item> {
 }
 
 fn Checkpoint.judge_claim(self, claimed: Claimed) -> List<Item> {
+  claim every figure: Figure {
+    adjustment(result, figure) == rise(claimed.sources, claimed.results, figure)
+  }
+
   Claimed { transfer, sources, results, unread, unwritten } = claimed
   var items = List<Item>()
   if not unread.is_empty() {
     items.push(@item(:unread(unread), sources, results, Totals.zero(@measures.size)))
-    if sources.is_empty() { return items }
+    if sources.is_empty() and results.is_empty() { return items }
   }
 
   // No stage may make a hollow claim, which would get round the need for a permitted reason.
@@ -132,9 +146,18 @@ fn Checkpoint.ruling(self, action: Action) -> Cause {
 
 // Returns an item for each measure whose total differs.
 fn Checkpoint.changed_amounts(self, sources: [Record], results: [Record]) -> List<Item> {
+  claim every figure: Figure {
+    adjustment(result, figure) == if figure is :count { 0 } else { rise(sources, results, figure) }
+  }
+
   difference = @difference(sources, results)
   var items = List<Item>()
   for measure, amount in difference.amounts {
+    invariant every figure: Figure {
+      adjustment(items, figure)
+        == if figure is :amount(done) and done < measure { difference.figure(figure) } else { 0 }
+    }
+
     if amount == 0 { continue }
     var change = Totals.zero(@measures.size)
     change.amounts[measure] = amount
@@ -150,6 +173,9 @@ fn Checkpoint.whole_item(self, cause: Cause, sources: [Record], results: [Record
 }
 
 fn Checkpoint.difference(self, sources: [Record], results: [Record]) -> Totals {
+  claim result.amounts.size == @measures.size
+  claim every figure: Figure { result.figure(figure) == rise(sources, results, figure) }
+
   Totals.of(results, @measures.size).minus(Totals.of(sources, @measures.size))
 }
 

@@ -31,6 +31,11 @@ pub spec fn total(records: [Record], figure: Figure) -> Int {
   records.sum(record => record.figure(figure))
 }
 
+// How much a figure rose from one list of records to another.
+pub spec fn rise(before: [Record], after: [Record], figure: Figure) -> Int {
+  total(after, figure) - total(before, figure)
+}
+
 internal fn Totals.zero(width: Size) -> Totals {
   claim result.amounts.size == width
   claim every figure: Figure { result.figure(figure) == 0 }
