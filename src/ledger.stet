@@ -3,7 +3,7 @@
 import ./bridge { Bridge }
 import ./plan { Plan, PlanError }
 import ./report { Report, Work }
-import ./totals { Record }
+import ./totals { Figure, Record, total }
 
 data Batch { attempt: Int, work: Work }
 
@@ -58,8 +58,12 @@ pub fn Ledger.submit(edit self, report: Report) -> Receipt fails ReportError {
     other == key or @batches.get(other) == (old @batches).get(other)
   }
 
-  claim if (old @batches).get(key) is some(held) and held.attempt >= report.attempt {
-    identical(self, old self)
+  claim if (old self).has_reached(report) { identical(self, old self) }
+  claim if succeeds { @has_reached(report) }
+
+  // A report that fits the plan is always taken, if it's news.
+  claim if (old self).fits(report) and not (old self).has_reached(report) {
+    succeeds and result is :accepted | :replaced
   }
 
   @check(report)
@@ -69,6 +73,18 @@ pub fn Ledger.submit(edit self, report: Report) -> Receipt fails ReportError {
 
   if receipt is :accepted | :replaced { @batches[(report.stage, report.batch)] = batch }
   receipt
+}
+
+// Whether the ledger has this attempt at the report's batch, or a later one.
+pub spec fn Ledger.has_reached(self, report: Report) -> Bool {
+  @batches.get((report.stage, report.batch)) is some(held) and held.attempt >= report.attempt
+}
+
+spec fn Ledger.fits(self, report: Report) -> Bool {
+  (any stage in @plan.stages { stage.name == report.stage })
+    and every record in report.inputs + report.outputs {
+      record.amounts.size == @plan.measures.size
+    }
 }
 
 fn Ledger.check(self, report: Report) fails ReportError {
@@ -100,15 +116,41 @@ Unreported is Shown {
 
 // Reconciles the reports so far. More can be submitted afterward, for a new bridge.
 pub fn Ledger.bridge(self) -> Bridge fails Unreported {
+  claim fails == any stage in @plan.stages { not @has_reported(stage.name) }
+
+  // The opening and closing figures count each batch once.
+  claim if succeeds {
+    every figure: Figure {
+      result.opening.figure(figure) == read_by(@batches.entry_list(), @plan.stages[0].name, figure)
+        and result.closing.figure(figure)
+          == written_by(@batches.entry_list(), @plan.stages[@plan.stages.size - 1].name, figure)
+    }
+  }
+
   Bridge.of(@plan, @plan.stages.map(stage => @work_of(stage.name)))
 }
 
 // A stage's batches are taken together, so a claim may name records from any of them.
 fn Ledger.work_of(self, stage: Str) -> Work fails Unreported {
+  claim fails == not @has_reported(stage)
+  claim if succeeds {
+    every figure: Figure {
+      total(result.inputs, figure) == read_by(@batches.entry_list(), stage, figure)
+        and total(result.outputs, figure) == written_by(@batches.entry_list(), stage, figure)
+    }
+  }
+
   if not @batches.any((key, _) => key.0 == stage) { fail Unreported { stage } }
 
   var work = Work { inputs: [], outputs: [], transfers: [] }
   for (owner, _), batch in @batches {
+    invariant every figure: Figure {
+      total(work.inputs, figure) + read_by(_rest.entry_list(), stage, figure)
+          == read_by(@batches.entry_list(), stage, figure)
+        and total(work.outputs, figure) + written_by(_rest.entry_list(), stage, figure)
+          == written_by(@batches.entry_list(), stage, figure)
+    }
+
     if owner != stage { continue }
     work.inputs.extend(batch.work.inputs)
     work.outputs.extend(batch.work.outputs)
@@ -116,4 +158,24 @@ fn Ledger.work_of(self, stage: Str) -> Work fails Unreported {
   }
 
   work.sorted()
+}
+
+spec fn Ledger.has_reported(self, stage: Str) -> Bool {
+  any key, _ in @batches { key.0 == stage }
+}
+
+spec fn read_by(batches: [MapEntry<(Text, Text), Batch>], stage: Str, figure: Figure) -> Int {
+  batches.sum(entry => if entry.key.0 == stage {
+    total(entry.value.work.inputs, figure)
+  } else {
+    0
+  })
+}
+
+spec fn written_by(batches: [MapEntry<(Text, Text), Batch>], stage: Str, figure: Figure) -> Int {
+  batches.sum(entry => if entry.key.0 == stage {
+    total(entry.value.work.outputs, figure)
+  } else {
+    0
+  })
 }
