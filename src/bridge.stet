@@ -22,6 +22,10 @@ pub type Bridge {
   claim every figure: Figure {
     @opening.figure(figure) + adjustment(@items, figure) == @closing.figure(figure)
   }
+  // Nothing is shown as explained unless its stage is permitted to do it.
+  claim every item in @items {
+    any stage in @plan.stages { item.is_justified(stage, @plan.measures) }
+  }
 
 // Each stage is compared with what it really got, and not with what it should have got, so that a
 // discrepancy is only listed where it first appears.

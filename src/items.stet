@@ -40,6 +40,21 @@ pub spec fn adjustment(items: [Item], figure: Figure) -> Int {
   items.sum(item => item.change.figure(figure))
 }
 
+// The item belongs to this stage. If it's shown as explained, then the stage may do that, and it
+// moves no amount that has to be conserved, except by a rejection or a creation.
+pub spec fn Item.is_justified(self, stage: Stage, measures: [Text]) -> Bool {
+  @stage == stage.name
+    and if @cause is :permitted(action) {
+      @place == :within and stage.may.has(action) and every at, measure in measures {
+        @change.figure(:amount(at)) == 0
+          or action is :reject(_) | :create(_)
+          or action == :change(measure)
+      }
+    } else {
+      true
+    }
+}
+
 Item is Shown {
   fn text(self) -> Text {
     (sources, results) = (listed(@sources), listed(@results))
@@ -67,6 +82,7 @@ internal data Checkpoint { stage: Stage, place: Place, measures: List<Text> }
 
 // Lists every difference between the two sides of these links.
 internal fn Checkpoint.compare(self, links: [Link]) -> List<Item> {
+  claim every item in result { item.is_justified(@stage, @measures) }
   claim every figure: Figure { adjustment(result, figure) == net(links, figure) }
 
   var items = List<Item>()
@@ -77,6 +93,7 @@ internal fn Checkpoint.compare(self, links: [Link]) -> List<Item> {
 
 // The opening records have nothing to be compared with, but they still need ids of their own.
 internal fn Checkpoint.check_opening(self, records: [Record]) -> List<Item> {
+  claim every item in result { item.is_justified(@stage, @measures) }
   claim every figure: Figure { adjustment(result, figure) == 0 }
 
   shared_among(records).map(id => @shared_id(id))
@@ -87,6 +104,7 @@ fn Checkpoint.shared_id(self, id: Str) -> Item {
 }
 
 fn Checkpoint.judge(self, link: Link) -> List<Item> {
+  claim every item in result { item.is_justified(@stage, @measures) }
   claim every figure: Figure { adjustment(result, figure) == link.net(figure) }
 
   match link {
@@ -99,6 +117,7 @@ fn Checkpoint.judge(self, link: Link) -> List<Item> {
 }
 
 fn Checkpoint.judge_claim(self, claimed: Claimed) -> List<Item> {
+  claim every item in result { item.is_justified(@stage, @measures) }
   claim every figure: Figure {
     adjustment(result, figure) == rise(claimed.sources, claimed.results, figure)
   }
@@ -146,6 +165,7 @@ fn Checkpoint.ruling(self, action: Action) -> Cause {
 
 // Returns an item for each measure whose total differs.
 fn Checkpoint.changed_amounts(self, sources: [Record], results: [Record]) -> List<Item> {
+  claim every item in result { item.is_justified(@stage, @measures) }
   claim every figure: Figure {
     adjustment(result, figure) == if figure is :count { 0 } else { rise(sources, results, figure) }
   }
