@@ -1,12 +1,12 @@
 // The result: a bridge from a conversion's opening totals to its closing ones.
 
-import ./items { Checkpoint, Item, adjustment }
+import ./items { Checkpoint, Item, Place, adjustment, flags_input, flags_output }
 import ./lineage { Hop }
-import ./matching { Link, link_records, net }
+import ./matching { link_records }
 import ./plan { Plan }
-import ./report { Work }
+import ./report { Transfer, Work, is_claimed }
 import ./statement
-import ./totals { Figure, Totals, total }
+import ./totals { Figure, Record, Totals, rise, total }
 
 // `opening` totals what the first stage read, and `closing` what the last one wrote. The items are
 // in the order of their stages.
@@ -27,10 +27,43 @@ pub type Bridge {
     any stage in @plan.stages { item.is_justified(stage, @plan.measures) }
   }
 
+// Each record that's on only one side has an item to itself, unless a claim names its id. So no
+// error in another record can offset it.
+spec fn flags_each(
+  items: [Item],
+  stage: Str,
+  place: Place,
+  inputs: [Record],
+  outputs: [Record],
+  transfers: [Transfer],
+) -> Bool {
+  (every record in inputs {
+    outputs.has(record)
+      or is_claimed(transfers, record.id)
+      or flags_input(items, stage, place, record.id)
+  })
+    and every record in outputs {
+      inputs.has(record)
+        or is_claimed(transfers, record.id)
+        or flags_output(items, stage, place, record.id)
+    }
+}
+
+spec fn flags_stage(items: [Item], stage: Str, works: [Work], at: Int) -> Bool {
+  if 0 <= at < works.size {
+    work = works[at]
+    flags_each(items, stage, :within, work.inputs, work.outputs, work.transfers)
+      and (at == 0 or flags_each(items, stage, :arrival, works[at - 1].outputs, work.inputs, []))
+  } else {
+    true
+  }
+}
+
 // Each stage is compared with what it really got, and not with what it should have got, so that a
 // discrepancy is only listed where it first appears.
 internal fn Bridge.of(plan: Plan, works: [Work]) -> Bridge {
   require works.size == plan.stages.size and works.size > 0
+  claim every at, stage in plan.stages { flags_stage(result.items, stage.name, works, at) }
   claim every figure: Figure {
     result.opening.figure(figure) == total(works[0].inputs, figure)
       and result.closing.figure(figure) == total(works[works.size - 1].outputs, figure)
@@ -38,6 +71,7 @@ internal fn Bridge.of(plan: Plan, works: [Work]) -> Bridge {
 
   var items = List<Item>(), hops = List<Hop>()
   for at, work in works {
+    invariant every done in 0..at { flags_stage(items, plan.stages[done].name, works, done) }
     invariant every figure: Figure {
       adjustment(items, figure)
         == if at == 0 {
@@ -53,10 +87,10 @@ internal fn Bridge.of(plan: Plan, works: [Work]) -> Bridge {
       items.append(arrival.check_opening(work.inputs))
       hops.push(Hop.of(items, 0, []))
     } else {
-      hops.push(cross(arrival, link_records(works[at - 1].outputs, work.inputs, []), edit items))
+      hops.push(cross(arrival, works[at - 1].outputs, work.inputs, [], edit items))
     }
 
-    hops.push(cross(within, link_records(work.inputs, work.outputs, work.transfers), edit items))
+    hops.push(cross(within, work.inputs, work.outputs, work.transfers, edit items))
   }
 
   Bridge {
@@ -70,11 +104,20 @@ internal fn Bridge.of(plan: Plan, works: [Work]) -> Bridge {
 }
 
 // Adds a checkpoint's items, and returns their index.
-fn cross(checkpoint: Checkpoint, links: [Link], edit items: List<Item>) -> Hop {
+fn cross(
+  checkpoint: Checkpoint,
+  inputs: [Record],
+  outputs: [Record],
+  transfers: [Transfer],
+  edit items: List<Item>,
+) -> Hop {
+  claim (old items).is_prefix_of(items)
+  claim flags_each(items, checkpoint.stage.name, checkpoint.place, inputs, outputs, transfers)
   claim every figure: Figure {
-    adjustment(items, figure) == adjustment(old items, figure) + net(links, figure)
+    adjustment(items, figure) == adjustment(old items, figure) + rise(inputs, outputs, figure)
   }
 
+  links = link_records(inputs, outputs, transfers)
   first = items.size
   items.append(checkpoint.compare(links))
   Hop.of(items, first, links)
@@ -84,7 +127,11 @@ fn cross(checkpoint: Checkpoint, links: [Link], edit items: List<Item>) -> Hop {
 pub fn Bridge.discrepancies(self) -> List<Item> { @items.filter(item => item.is_discrepancy()) }
 
 // Whether there are no discrepancies. Equal totals don't show that, since errors can cancel.
-pub fn Bridge.is_clean(self) -> Bool { not @items.any(item => item.is_discrepancy()) }
+pub fn Bridge.is_clean(self) -> Bool {
+  claim result == every item in @items { item.cause is :permitted(_) }
+
+  not @items.any(item => item.is_discrepancy())
+}
 
 // Shows the opening totals, and then each stage's items and the totals after it. A permitted action
 // gets one line for the whole stage. Discrepancies get a line each, so that they can't cancel.

@@ -55,6 +55,28 @@ pub spec fn Item.is_justified(self, stage: Stage, measures: [Text]) -> Bool {
     }
 }
 
+// The item reports a difference at this place, and no excuse but a permitted change of an amount.
+spec fn Item.is_flag(self, stage: Str, place: Place) -> Bool {
+  @stage == stage
+    and @place == place
+    and (@cause is not :permitted(_) or @cause is :permitted(:change(_)))
+}
+
+internal spec fn flags_input(items: [Item], stage: Str, place: Place, id: Str) -> Bool {
+  any item in items { item.is_flag(stage, place) and item.sources == [id] }
+}
+
+internal spec fn flags_output(items: [Item], stage: Str, place: Place, id: Str) -> Bool {
+  any item in items { item.is_flag(stage, place) and item.results == [id] }
+}
+
+internal spec fn Checkpoint.flags(self, items: [Item], link: Link) -> Bool {
+  every record: Record {
+    (not link.misses(record) or flags_input(items, @stage.name, @place, record.id))
+      and (not link.adds(record) or flags_output(items, @stage.name, @place, record.id))
+  }
+}
+
 Item is Shown {
   fn text(self) -> Text {
     (sources, results) = (listed(@sources), listed(@results))
@@ -82,6 +104,7 @@ internal data Checkpoint { stage: Stage, place: Place, measures: List<Text> }
 
 // Lists every difference between the two sides of these links.
 internal fn Checkpoint.compare(self, links: [Link]) -> List<Item> {
+  claim every link in links { @flags(result, link) }
   claim every item in result { item.is_justified(@stage, @measures) }
   claim every figure: Figure { adjustment(result, figure) == net(links, figure) }
 
@@ -104,16 +127,30 @@ fn Checkpoint.shared_id(self, id: Str) -> Item {
 }
 
 fn Checkpoint.judge(self, link: Link) -> List<Item> {
+  claim @flags(result, link)
   claim every item in result { item.is_justified(@stage, @measures) }
   claim every figure: Figure { adjustment(result, figure) == link.net(figure) }
 
   match link {
     :claimed(claimed) => @judge_claim(claimed)
-    :kept(before, after) => if before == after { [] } else { @changed_amounts([before], [after]) }
+    :kept(before, after) => @judge_kept(before, after)
     :lost(record) => [@whole_item(:lost, [record], [])]
     :unexpected(record) => [@whole_item(:unexpected, [], [record])]
     :duplicated(record) => [@whole_item(:duplicated, [], [record])]
   }
+}
+
+fn Checkpoint.judge_kept(self, before: Record, after: Record) -> List<Item> {
+  claim @flags(result, :kept(before, after))
+
+  if before == after { return [] }
+  items = @changed_amounts([before], [after])
+  prove every at in 0..@measures.size {
+    rise([before], [after], :amount(at)) == after.amounts[at] - before.amounts[at]
+  }
+
+  prove before.amounts == after.amounts or not items.is_empty()
+  items
 }
 
 fn Checkpoint.judge_claim(self, claimed: Claimed) -> List<Item> {
@@ -165,6 +202,17 @@ fn Checkpoint.ruling(self, action: Action) -> Cause {
 
 // Returns an item for each measure whose total differs.
 fn Checkpoint.changed_amounts(self, sources: [Record], results: [Record]) -> List<Item> {
+  claim every at in 0..@measures.size {
+    rise(sources, results, :amount(at)) == 0 or not result.is_empty()
+  }
+
+  claim every item in result {
+    item.is_flag(@stage.name, @place)
+      and item.sources == sources.map(record => record.id)
+      and item.results == results.map(record => record.id)
+  }
+
+  claim every record in sources + results { record.amounts.size == @measures.size }
   claim every item in result { item.is_justified(@stage, @measures) }
   claim every figure: Figure {
     adjustment(result, figure) == if figure is :count { 0 } else { rise(sources, results, figure) }
@@ -193,6 +241,7 @@ fn Checkpoint.whole_item(self, cause: Cause, sources: [Record], results: [Record
 }
 
 fn Checkpoint.difference(self, sources: [Record], results: [Record]) -> Totals {
+  claim every record in sources + results { record.amounts.size == @measures.size }
   claim result.amounts.size == @measures.size
   claim every figure: Figure { result.figure(figure) == rise(sources, results, figure) }
 

@@ -1,7 +1,7 @@
 // Works out which of a stage's outputs came from which of its inputs. Each record ends up in
 // exactly one link, so that an error in one can't be offset by an error in another.
 
-import ./report { Transfer }
+import ./report { Transfer, is_claimed }
 import ./totals { Figure, Record, rise, total }
 
 internal type Link =
@@ -31,12 +31,47 @@ internal spec fn Link.net(self, figure: Figure) -> Int {
 
 internal spec fn net(links: [Link], figure: Figure) -> Int { links.sum(link => link.net(figure)) }
 
+// The link shows that this input didn't come out as it was.
+internal spec fn Link.misses(self, record: Record) -> Bool {
+  self == :lost(record)
+    or (self is :kept(before, after)
+      and before == record
+      and after.id == record.id
+      and after != record)
+}
+
+// The link shows that this output didn't go in as it is.
+internal spec fn Link.adds(self, record: Record) -> Bool {
+  self == :unexpected(record)
+    or self == :duplicated(record)
+    or (self is :kept(before, after)
+      and after == record
+      and before.id == record.id
+      and before != record)
+}
+
 // The claims take their records first, and what's left is paired by id.
 internal fn link_records(inputs: [Record], outputs: [Record], transfers: [Transfer]) -> List<Link> {
   claim every figure: Figure { net(result, figure) == rise(inputs, outputs, figure) }
+  claim every record in inputs {
+    outputs.has(record)
+      or is_claimed(transfers, record.id)
+      or any link in result { link.misses(record) }
+  }
+
+  claim every record in outputs {
+    inputs.has(record)
+      or is_claimed(transfers, record.id)
+      or any link in result { link.adds(record) }
+  }
 
   var pool = Pool.of(inputs, outputs), links = List<Link>()
+  spec whole = pool
   for transfer in transfers {
+    invariant every id: Text {
+      is_claimed(transfers, id) or pool.by_id.get(id) == whole.by_id.get(id)
+    }
+
     invariant every figure: Figure {
       net(links, figure) + pool.net(figure) == rise(inputs, outputs, figure)
     }
@@ -45,6 +80,7 @@ internal fn link_records(inputs: [Record], outputs: [Record], transfers: [Transf
   }
 
   for _, copies in pool.by_id {
+    invariant every id, done in pool.by_id { _rest.has(id) or done.is_shown_by(id, links) }
     invariant every figure: Figure {
       net(links, figure) + _rest.entry_list().sum(entry => entry.value.net(figure))
         == rise(inputs, outputs, figure)
@@ -73,23 +109,56 @@ spec fn pooled(by_id: Map<Text, Copies>, figure: Figure) -> Int {
   by_id.entry_list().sum(entry => entry.value.net(figure))
 }
 
+// Each record is filed under its id, and nothing else is.
+spec fn files(by_id: Map<Text, Copies>, inputs: [Record], outputs: [Record]) -> Bool {
+  (every record in inputs {
+    by_id.get(record.id) is some(copies) and copies.inputs.has(record)
+  })
+    and (every record in outputs {
+      by_id.get(record.id) is some(copies) and copies.outputs.has(record)
+    })
+    and every id, copies in by_id {
+      (every record in copies.inputs { record.id == id and inputs.has(record) })
+        and every record in copies.outputs { record.id == id and outputs.has(record) }
+    }
+}
+
+// Each copy that's only on one side has a link that shows it.
+spec fn Copies.is_shown_by(self, id: Str, links: [Link]) -> Bool {
+  if (every record in @inputs { record.id == id })
+      and (every record in @outputs { record.id == id }) {
+    (every record in @inputs {
+      @outputs.has(record) or any link in links { link.misses(record) }
+    })
+      and every record in @outputs {
+        @inputs.has(record) or any link in links { link.adds(record) }
+      }
+  } else {
+    true
+  }
+}
+
 fn Pool.of(inputs: [Record], outputs: [Record]) -> Pool {
+  claim files(result.by_id, inputs, outputs)
   claim every figure: Figure { result.net(figure) == rise(inputs, outputs, figure) }
 
   var by_id = Map<Text, Copies>()
   for at, record in inputs {
+    invariant files(by_id, inputs[..at], [])
     invariant every figure: Figure { pooled(by_id, figure) == -total(inputs[..at], figure) }
 
     by_id.get_or_insert(record.id, Copies {}).inputs.push(record)
   }
 
   for at, record in outputs {
+    invariant files(by_id, inputs, outputs[..at])
     invariant every figure: Figure { pooled(by_id, figure) == rise(inputs, outputs[..at], figure) }
 
     by_id.get_or_insert(record.id, Copies {}).outputs.push(record)
   }
 
   for _, edit copies in by_id {
+    invariant files(by_id, inputs, outputs)
     invariant every figure: Figure { pooled(by_id, figure) == rise(inputs, outputs, figure) }
 
     copies.align()
@@ -99,6 +168,10 @@ fn Pool.of(inputs: [Record], outputs: [Record]) -> Pool {
 }
 
 fn Pool.take_claimed(edit self, transfer: Transfer) -> Claimed {
+  claim every id: Text {
+    transfer.sources.has(id) or transfer.results.has(id) or @by_id.get(id) == (old @by_id).get(id)
+  }
+
   claim every figure: Figure {
     @net(figure) + rise(result.sources, result.results, figure) == (old self).net(figure)
   }
@@ -127,6 +200,7 @@ fn Pool.take_claimed(edit self, transfer: Transfer) -> Claimed {
 }
 
 fn Pool.take_input(edit self, id: Str) -> Record? {
+  claim every other: Text { other == id or @by_id.get(other) == (old @by_id).get(other) }
   claim every figure: Figure {
     @net(figure)
       == (old self).net(figure) + if result is some(record) { record.figure(figure) } else { 0 }
@@ -137,6 +211,7 @@ fn Pool.take_input(edit self, id: Str) -> Record? {
 }
 
 fn Pool.take_output(edit self, id: Str) -> Record? {
+  claim every other: Text { other == id or @by_id.get(other) == (old @by_id).get(other) }
   claim every figure: Figure {
     @net(figure)
       == (old self).net(figure) - if result is some(record) { record.figure(figure) } else { 0 }
@@ -181,6 +256,8 @@ fn Copies.align(edit self) {
 }
 
 fn Copies.pair_off(self, edit links: List<Link>) {
+  claim (old links).is_prefix_of(links)
+  claim every id: Text { @is_shown_by(id, links) }
   claim every figure: Figure { net(links, figure) == net(old links, figure) + @net(figure) }
 
   pairs = min(@inputs.size, @outputs.size)

@@ -37,6 +37,10 @@ internal fn Transfer.is_hollow(self) -> Bool {
   @action is :split | :merge | :regroup and (@sources.is_empty() or @results.is_empty())
 }
 
+internal spec fn is_claimed(transfers: [Transfer], id: Str) -> Bool {
+  any transfer in transfers { transfer.sources.has(id) or transfer.results.has(id) }
+}
+
 fn Claim.transfer(self) -> Transfer {
   match self {
     :renamed(from, to) => Transfer { action: :rename, sources: [from], results: [to] }

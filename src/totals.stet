@@ -45,6 +45,7 @@ internal fn Totals.zero(width: Size) -> Totals {
 
 internal fn Totals.of(records: [Record], width: Size) -> Totals {
   claim result.amounts.size == width
+  claim every record in records { record.amounts.size == width }
   claim every figure: Figure { result.figure(figure) == total(records, figure) }
 
   var totals = Totals.zero(width)
