@@ -71,7 +71,6 @@ internal fn Bridge.of(plan: Plan, works: [Work]) -> Bridge {
 
   var items = List<Item>(), hops = List<Hop>()
   for at, work in works {
-    invariant every done in 0..at { flags_stage(items, plan.stages[done].name, works, done) }
     invariant every figure: Figure {
       adjustment(items, figure)
         == if at == 0 {

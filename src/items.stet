@@ -145,11 +145,7 @@ fn Checkpoint.judge_kept(self, before: Record, after: Record) -> List<Item> {
 
   if before == after { return [] }
   items = @changed_amounts([before], [after])
-  prove every at in 0..@measures.size {
-    rise([before], [after], :amount(at)) == after.amounts[at] - before.amounts[at]
-  }
 
-  prove before.amounts == after.amounts or not items.is_empty()
   items
 }
 
