@@ -27,38 +27,6 @@ pub type Bridge {
     any stage in @plan.stages { item.is_justified(stage, @plan.measures) }
   }
 
-// Each record that's on only one side has an item to itself, unless a claim names its id. So no
-// error in another record can offset it.
-spec fn flags_each(
-  items: [Item],
-  stage: Str,
-  place: Place,
-  inputs: [Record],
-  outputs: [Record],
-  transfers: [Transfer],
-) -> Bool {
-  (every record in inputs {
-    outputs.has(record)
-      or is_claimed(transfers, record.id)
-      or flags_input(items, stage, place, record.id)
-  })
-    and every record in outputs {
-      inputs.has(record)
-        or is_claimed(transfers, record.id)
-        or flags_output(items, stage, place, record.id)
-    }
-}
-
-spec fn flags_stage(items: [Item], stage: Str, works: [Work], at: Int) -> Bool {
-  if 0 <= at < works.size {
-    work = works[at]
-    flags_each(items, stage, :within, work.inputs, work.outputs, work.transfers)
-      and (at == 0 or flags_each(items, stage, :arrival, works[at - 1].outputs, work.inputs, []))
-  } else {
-    true
-  }
-}
-
 // Each stage is compared with what it really got, and not with what it should have got, so that a
 // discrepancy is only listed where it first appears.
 internal fn Bridge.of(plan: Plan, works: [Work]) -> Bridge {
@@ -161,4 +129,39 @@ pub fn Bridge.origins(self, item: Item) -> List<Text> {
   if ids.is_empty() { ids = @hops[own_hop].backward(@items, Set.of(item.results)) }
   for hop in reverse @hops[..own_hop] { ids = hop.backward(@items, ids) }
   ids.keys().sorted()
+}
+
+// The claims above are written in terms of these definitions.
+
+// Each record that's on only one side has an item to itself, unless a claim names its id. So no
+// error in another record can offset it.
+spec fn flags_each(
+  items: [Item],
+  stage: Str,
+  place: Place,
+  inputs: [Record],
+  outputs: [Record],
+  transfers: [Transfer],
+) -> Bool {
+  (every record in inputs {
+    outputs.has(record)
+      or is_claimed(transfers, record.id)
+      or flags_input(items, stage, place, record.id)
+  })
+    and every record in outputs {
+      inputs.has(record)
+        or is_claimed(transfers, record.id)
+        or flags_output(items, stage, place, record.id)
+    }
+}
+
+// The same, both on arrival at a stage and within it.
+spec fn flags_stage(items: [Item], stage: Str, works: [Work], at: Int) -> Bool {
+  if 0 <= at < works.size {
+    work = works[at]
+    flags_each(items, stage, :within, work.inputs, work.outputs, work.transfers)
+      and (at == 0 or flags_each(items, stage, :arrival, works[at - 1].outputs, work.inputs, []))
+  } else {
+    true
+  }
 }

@@ -36,47 +36,6 @@ pub data Item {
 
 pub fn Item.is_discrepancy(self) -> Bool { @cause is not :permitted(_) }
 
-pub spec fn adjustment(items: [Item], figure: Figure) -> Int {
-  items.sum(item => item.change.figure(figure))
-}
-
-// The item belongs to this stage. If it's shown as explained, then the stage may do that, and it
-// moves no amount that has to be conserved, except by a rejection or a creation.
-pub spec fn Item.is_justified(self, stage: Stage, measures: [Text]) -> Bool {
-  @stage == stage.name
-    and if @cause is :permitted(action) {
-      @place == :within and stage.may.has(action) and every at, measure in measures {
-        @change.figure(:amount(at)) == 0
-          or action is :reject(_) | :create(_)
-          or action == :change(measure)
-      }
-    } else {
-      true
-    }
-}
-
-// The item reports a difference at this place, and no excuse but a permitted change of an amount.
-spec fn Item.is_flag(self, stage: Str, place: Place) -> Bool {
-  @stage == stage
-    and @place == place
-    and (@cause is not :permitted(_) or @cause is :permitted(:change(_)))
-}
-
-internal spec fn flags_input(items: [Item], stage: Str, place: Place, id: Str) -> Bool {
-  any item in items { item.is_flag(stage, place) and item.sources == [id] }
-}
-
-internal spec fn flags_output(items: [Item], stage: Str, place: Place, id: Str) -> Bool {
-  any item in items { item.is_flag(stage, place) and item.results == [id] }
-}
-
-internal spec fn Checkpoint.flags(self, items: [Item], link: Link) -> Bool {
-  every record: Record {
-    (not link.misses(record) or flags_input(items, @stage.name, @place, record.id))
-      and (not link.adds(record) or flags_output(items, @stage.name, @place, record.id))
-  }
-}
-
 Item is Shown {
   fn text(self) -> Text {
     (sources, results) = (listed(@sources), listed(@results))
@@ -144,9 +103,7 @@ fn Checkpoint.judge_kept(self, before: Record, after: Record) -> List<Item> {
   claim @flags(result, :kept(before, after))
 
   if before == after { return [] }
-  items = @changed_amounts([before], [after])
-
-  items
+  @changed_amounts([before], [after])
 }
 
 fn Checkpoint.judge_claim(self, claimed: Claimed) -> List<Item> {
@@ -155,12 +112,22 @@ fn Checkpoint.judge_claim(self, claimed: Claimed) -> List<Item> {
     adjustment(result, figure) == rise(claimed.sources, claimed.results, figure)
   }
 
-  Claimed { transfer, sources, results, unread, unwritten } = claimed
-  var items = List<Item>()
-  if not unread.is_empty() {
-    items.push(@item(:unread(unread), sources, results, Totals.zero(@measures.size)))
-    if sources.is_empty() and results.is_empty() { return items }
+  Claimed { sources, results, unread, .. } = claimed
+  if unread.is_empty() { return @judge_found(claimed) }
+
+  var items: List<Item> = [@item(:unread(unread), sources, results, Totals.zero(@measures.size))]
+  if sources.size + results.size > 0 { items.append(@judge_found(claimed)) }
+  items
+}
+
+// Judges a claim by the inputs that were found for it.
+fn Checkpoint.judge_found(self, claimed: Claimed) -> List<Item> {
+  claim every item in result { item.is_justified(@stage, @measures) }
+  claim every figure: Figure {
+    adjustment(result, figure) == rise(claimed.sources, claimed.results, figure)
   }
+
+  Claimed { transfer, sources, results, unwritten, .. } = claimed
 
   // No stage may make a hollow claim, which would get round the need for a permitted reason.
   cause = if transfer.is_hollow() {
@@ -171,8 +138,7 @@ fn Checkpoint.judge_claim(self, claimed: Claimed) -> List<Item> {
 
   // Only a rejection or a creation explains amounts. Other claims explain just the count.
   if transfer.action is :reject(_) | :create(_) and unwritten.is_empty() {
-    items.push(@whole_item(cause, sources, results))
-    return items
+    return [@whole_item(cause, sources, results)]
   }
 
   claimed_change = Totals {
@@ -180,7 +146,7 @@ fn Checkpoint.judge_claim(self, claimed: Claimed) -> List<Item> {
     records: results.size + unwritten.size - sources.size,
   }
 
-  items.push(@item(cause, sources, results, claimed_change))
+  var items: List<Item> = [@item(cause, sources, results, claimed_change)]
   if unwritten.is_empty() {
     items.append(@changed_amounts(sources, results))
   } else {
@@ -258,5 +224,49 @@ fn Checkpoint.item(
     sources: sources.map(record => record.id),
     results: results.map(record => record.id),
     change,
+  }
+}
+
+// The claims above are written in terms of these definitions.
+
+pub spec fn adjustment(items: [Item], figure: Figure) -> Int {
+  items.sum(item => item.change.figure(figure))
+}
+
+// The item belongs to this stage. If it's shown as explained, then the stage may do that, and it
+// moves no amount that has to be conserved, except by a rejection or a creation.
+pub spec fn Item.is_justified(self, stage: Stage, measures: [Text]) -> Bool {
+  @stage == stage.name
+    and if @cause is :permitted(action) {
+      @place == :within and stage.may.has(action) and every at, measure in measures {
+        @change.figure(:amount(at)) == 0
+          or action is :reject(_) | :create(_)
+          or action == :change(measure)
+      }
+    } else {
+      true
+    }
+}
+
+// The item was found at this place, and is a discrepancy or a permitted change of an amount.
+spec fn Item.is_flag(self, stage: Str, place: Place) -> Bool {
+  @stage == stage
+    and @place == place
+    and (@cause is not :permitted(_) or @cause is :permitted(:change(_)))
+}
+
+internal spec fn flags_input(items: [Item], stage: Str, place: Place, id: Str) -> Bool {
+  any item in items { item.is_flag(stage, place) and item.sources == [id] }
+}
+
+internal spec fn flags_output(items: [Item], stage: Str, place: Place, id: Str) -> Bool {
+  any item in items { item.is_flag(stage, place) and item.results == [id] }
+}
+
+// If the link shows a record that's on only one side, then an item is about that record alone.
+internal spec fn Checkpoint.flags(self, items: [Item], link: Link) -> Bool {
+  every record: Record {
+    (not link.misses(record) or flags_input(items, @stage.name, @place, record.id))
+      and (not link.adds(record) or flags_output(items, @stage.name, @place, record.id))
   }
 }

@@ -75,18 +75,6 @@ pub fn Ledger.submit(edit self, report: Report) -> Receipt fails ReportError {
   receipt
 }
 
-// Whether the ledger has this attempt at the report's batch, or a later one.
-pub spec fn Ledger.has_reached(self, report: Report) -> Bool {
-  @batches.get((report.stage, report.batch)) is some(held) and held.attempt >= report.attempt
-}
-
-spec fn Ledger.fits(self, report: Report) -> Bool {
-  (any stage in @plan.stages { stage.name == report.stage })
-    and every record in report.inputs + report.outputs {
-      record.amounts.size == @plan.measures.size
-    }
-}
-
 fn Ledger.check(self, report: Report) fails ReportError {
   if not @plan.stages.any(stage => stage.name == report.stage) { fail :unknown_stage(report.stage) }
   check_amounts(report.inputs, @plan.measures.size)
@@ -158,6 +146,20 @@ fn Ledger.work_of(self, stage: Str) -> Work fails Unreported {
   }
 
   work.sorted()
+}
+
+// The claims above are written in terms of these definitions.
+
+// Whether the ledger has this attempt at the report's batch, or a later one.
+pub spec fn Ledger.has_reached(self, report: Report) -> Bool {
+  @batches.get((report.stage, report.batch)) is some(held) and held.attempt >= report.attempt
+}
+
+spec fn Ledger.fits(self, report: Report) -> Bool {
+  (any stage in @plan.stages { stage.name == report.stage })
+    and every record in report.inputs + report.outputs {
+      record.amounts.size == @plan.measures.size
+    }
 }
 
 spec fn Ledger.has_reported(self, stage: Str) -> Bool {

@@ -20,36 +20,6 @@ internal data Claimed {
   unwritten: List<Text> = [],
 }
 
-internal spec fn Link.net(self, figure: Figure) -> Int {
-  match self {
-    :claimed(claimed) => rise(claimed.sources, claimed.results, figure)
-    :kept(before, after) => after.figure(figure) - before.figure(figure)
-    :lost(record) => -record.figure(figure)
-    :unexpected(record) | :duplicated(record) => record.figure(figure)
-  }
-}
-
-internal spec fn net(links: [Link], figure: Figure) -> Int { links.sum(link => link.net(figure)) }
-
-// The link shows that this input didn't come out as it was.
-internal spec fn Link.misses(self, record: Record) -> Bool {
-  self == :lost(record)
-    or (self is :kept(before, after)
-      and before == record
-      and after.id == record.id
-      and after != record)
-}
-
-// The link shows that this output didn't go in as it is.
-internal spec fn Link.adds(self, record: Record) -> Bool {
-  self == :unexpected(record)
-    or self == :duplicated(record)
-    or (self is :kept(before, after)
-      and after == record
-      and before.id == record.id
-      and before != record)
-}
-
 // The claims take their records first, and what's left is paired by id.
 internal fn link_records(inputs: [Record], outputs: [Record], transfers: [Transfer]) -> List<Link> {
   claim every figure: Figure { net(result, figure) == rise(inputs, outputs, figure) }
@@ -100,42 +70,6 @@ type Copies {
   inputs: List<Record> = [],
   outputs: List<Record> = [],
   has_claimed_output: Bool = false,
-}
-
-spec fn Copies.net(self, figure: Figure) -> Int { rise(@inputs, @outputs, figure) }
-spec fn Pool.net(self, figure: Figure) -> Int { pooled(@by_id, figure) }
-
-spec fn pooled(by_id: Map<Text, Copies>, figure: Figure) -> Int {
-  by_id.entry_list().sum(entry => entry.value.net(figure))
-}
-
-// Each record is filed under its id, and nothing else is.
-spec fn files(by_id: Map<Text, Copies>, inputs: [Record], outputs: [Record]) -> Bool {
-  (every record in inputs {
-    by_id.get(record.id) is some(copies) and copies.inputs.has(record)
-  })
-    and (every record in outputs {
-      by_id.get(record.id) is some(copies) and copies.outputs.has(record)
-    })
-    and every id, copies in by_id {
-      (every record in copies.inputs { record.id == id and inputs.has(record) })
-        and every record in copies.outputs { record.id == id and outputs.has(record) }
-    }
-}
-
-// Each copy that's only on one side has a link that shows it.
-spec fn Copies.is_shown_by(self, id: Str, links: [Link]) -> Bool {
-  if (every record in @inputs { record.id == id })
-      and (every record in @outputs { record.id == id }) {
-    (every record in @inputs {
-      @outputs.has(record) or any link in links { link.misses(record) }
-    })
-      and every record in @outputs {
-        @inputs.has(record) or any link in links { link.adds(record) }
-      }
-  } else {
-    true
-  }
 }
 
 fn Pool.of(inputs: [Record], outputs: [Record]) -> Pool {
@@ -266,5 +200,74 @@ fn Copies.pair_off(self, edit links: List<Link>) {
   for at in pairs..@outputs.size {
     is_first = at == 0 and not @has_claimed_output
     links.push(if is_first { :unexpected(@outputs[at]) } else { :duplicated(@outputs[at]) })
+  }
+}
+
+// The claims above are written in terms of these definitions.
+
+// How much a figure rises across the link.
+internal spec fn Link.net(self, figure: Figure) -> Int {
+  match self {
+    :claimed(claimed) => rise(claimed.sources, claimed.results, figure)
+    :kept(before, after) => after.figure(figure) - before.figure(figure)
+    :lost(record) => -record.figure(figure)
+    :unexpected(record) | :duplicated(record) => record.figure(figure)
+  }
+}
+
+internal spec fn net(links: [Link], figure: Figure) -> Int { links.sum(link => link.net(figure)) }
+
+// The link shows that this input didn't come out as it was.
+internal spec fn Link.misses(self, record: Record) -> Bool {
+  self == :lost(record)
+    or (self is :kept(before, after)
+      and before == record
+      and after.id == record.id
+      and after != record)
+}
+
+// The link shows that this output didn't go in as it is.
+internal spec fn Link.adds(self, record: Record) -> Bool {
+  self == :unexpected(record)
+    or self == :duplicated(record)
+    or (self is :kept(before, after)
+      and after == record
+      and before.id == record.id
+      and before != record)
+}
+
+spec fn Copies.net(self, figure: Figure) -> Int { rise(@inputs, @outputs, figure) }
+spec fn Pool.net(self, figure: Figure) -> Int { pooled(@by_id, figure) }
+
+spec fn pooled(by_id: Map<Text, Copies>, figure: Figure) -> Int {
+  by_id.entry_list().sum(entry => entry.value.net(figure))
+}
+
+// Each record is filed under its id, and nothing else is.
+spec fn files(by_id: Map<Text, Copies>, inputs: [Record], outputs: [Record]) -> Bool {
+  (every record in inputs {
+    by_id.get(record.id) is some(copies) and copies.inputs.has(record)
+  })
+    and (every record in outputs {
+      by_id.get(record.id) is some(copies) and copies.outputs.has(record)
+    })
+    and every id, copies in by_id {
+      (every record in copies.inputs { record.id == id and inputs.has(record) })
+        and every record in copies.outputs { record.id == id and outputs.has(record) }
+    }
+}
+
+// Each copy that's only on one side has a link that shows it.
+spec fn Copies.is_shown_by(self, id: Str, links: [Link]) -> Bool {
+  if (every record in @inputs { record.id == id })
+      and (every record in @outputs { record.id == id }) {
+    (every record in @inputs {
+      @outputs.has(record) or any link in links { link.misses(record) }
+    })
+      and every record in @outputs {
+        @inputs.has(record) or any link in links { link.adds(record) }
+      }
+  } else {
+    true
   }
 }
