@@ -2,7 +2,8 @@
 // exactly one link, so that an error in one can't be offset by an error in another.
 
 import ./report { Transfer, is_claimed }
-import ./totals { Figure, Record, rise, total }
+import ./totals { Figure, Record, Totals, rise, total }
+import ./turns { Wish, in_turn }
 
 internal type Link =
   | claimed(Claimed)
@@ -35,7 +36,7 @@ internal fn link_records(inputs: [Record], outputs: [Record], transfers: [Transf
       or any link in result { link.adds(record) }
   }
 
-  var pool = Pool.of(inputs, outputs), links = List<Link>()
+  var pool = Pool.of(inputs, outputs, transfers), links = List<Link>()
   spec whole = pool
   for transfer in transfers {
     invariant every id: Text {
@@ -72,7 +73,7 @@ type Copies {
   has_claimed_output: Bool = false,
 }
 
-fn Pool.of(inputs: [Record], outputs: [Record]) -> Pool {
+fn Pool.of(inputs: [Record], outputs: [Record], transfers: [Transfer]) -> Pool {
   claim files(result.by_id, inputs, outputs)
   claim every figure: Figure { result.net(figure) == rise(inputs, outputs, figure) }
 
@@ -91,14 +92,54 @@ fn Pool.of(inputs: [Record], outputs: [Record]) -> Pool {
     by_id.get_or_insert(record.id, Copies {}).outputs.push(record)
   }
 
-  for _, edit copies in by_id {
+  input_wishes = wishes(by_id, transfers, :inputs)
+  output_wishes = wishes(by_id, transfers, :outputs)
+  for id, edit copies in by_id {
     invariant files(by_id, inputs, outputs)
     invariant every figure: Figure { pooled(by_id, figure) == rise(inputs, outputs, figure) }
 
     copies.align()
+    if input_wishes.get(id) is some(wished) { copies.inputs = in_turn(copies.inputs, wished) }
+    if output_wishes.get(id) is some(wished) { copies.outputs = in_turn(copies.outputs, wished) }
   }
 
   Pool { by_id }
+}
+
+type Side = inputs | outputs
+
+fn Copies.on(self, side: Side) -> [Record] {
+  if side == :inputs { @inputs } else { @outputs }
+}
+
+// For each id that has several copies on this side, returns a wish for each time a claim names it.
+fn wishes(by_id: Map<Text, Copies>, transfers: [Transfer], side: Side) -> Map<Text, List<Wish>> {
+  other_side = if side == :inputs { Side.outputs } else { Side.inputs }
+  var by_shared_id = Map<Text, List<Wish>>()
+  for transfer in transfers {
+    (ids, other_ids) = if side == :inputs {
+      (transfer.sources[..], transfer.results[..])
+    } else {
+      (transfer.results[..], transfer.sources[..])
+    }
+
+    for id in ids {
+      copies = by_id.get(id) else continue
+      if copies.on(side).size < 2 { continue }
+
+      // A record that's alone on its side of a claim has to have the other side's total.
+      wish = if ids.size == 1 { amounts_of(by_id, other_ids, other_side) } else { none }
+      by_shared_id.get_or_insert(id, []).push(wish)
+    }
+  }
+
+  by_shared_id
+}
+
+fn amounts_of(by_id: Map<Text, Copies>, ids: [Text], side: Side) -> Wish {
+  var records = List<Record>()
+  for id in ids { records.push(try (try by_id.get(id)).on(side).last()) }
+  Totals.of(records, (try records.first()).amounts.size).amounts
 }
 
 fn Pool.take_claimed(edit self, transfer: Transfer) -> Claimed {

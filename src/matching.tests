@@ -55,3 +55,19 @@ test "of two records with one id, the one that didn't come through is the one th
   expect links("a=1 a=2", stays, [:rejected("a", "copy")])
     == ["[{goes}] -> []", "kept [{stays} {stays}]"]
 }
+
+test "of two inputs with one id, a claim takes the one whose amounts it carries on" {
+  (first, second) = each((1, 2), (2, 1))
+  expect links("a=1 a=2", "x={first} y={second}", [:renamed("a", "x"), :renamed("a", "y")])
+    == ["[a={first}] -> [x={first}]", "[a={second}] -> [y={second}]"]
+  expect links("a=1 a=2", "x={first} y=0", [:rejected("a", "copy"), :split("a", ["x", "y"])])
+    == ["[a={second}] -> []", "[a={first}] -> [x={first} y=0]"]
+  expect links("a=1 a=2 a=3", "a=3 x={first}", [:renamed("a", "x")])
+    == ["[a={first}] -> [x={first}]", "kept [a=3 a=3]", "lost [a={second}]"]
+}
+
+test "of two outputs with one id, a claim takes the one that has its amounts" {
+  (first, second) = each((1, 2), (2, 1))
+  expect links("a={first} b={second}", "x=1 x=2", [:renamed("a", "x"), :renamed("b", "x")])
+    == ["[a={first}] -> [x={first}]", "[b={second}] -> [x={second}]"]
+}

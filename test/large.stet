@@ -66,6 +66,18 @@ fn one_id_for_every_row(count: Size) -> Bool {
     and bridge.items[1].change.amounts == [0]
 }
 
+fn one_id_renamed_to_many(count: Size) -> Bool {
+  copies = List.filled_by(count, at => Record { id: "a", amounts: [at] })
+  renamed = rows("b", count)
+  claims = renamed.map(record => Claim.renamed("a", record.id))
+  bridge = bridge_of([
+    Report.extract("first", copies),
+    Report { stage: "second", inputs: copies, outputs: renamed, claims },
+  ])
+
+  bridge.discrepancies().map(item => item.cause) == [:shared_id]
+}
+
 fn check<E>(case: Str, run: fn() -> Bool fails E) {
   start = Clock.monotonic()
   if not run() { fail WrongAnswer { case } }
@@ -82,4 +94,5 @@ fn main() {
   check("renames and losses", () => renames_and_losses(count))
   check("one merge and one split", () => one_merge_and_one_split(count))
   check("one id for every row", () => one_id_for_every_row(count))
+  check("one id renamed to many", () => one_id_renamed_to_many(count))
 }
