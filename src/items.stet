@@ -1,5 +1,7 @@
 // The items of a bridge, and the rules that decide which of them are discrepancies.
 
+import json { Json }
+
 import ./matching { Claimed, Link, net }
 import ./plan { Action, Stage }
 import ./shared_ids { newly_shared, shared_among }
@@ -33,6 +35,8 @@ pub data Item {
   results: List<Text>,
   change: Totals,
 }
+
+Item is Json
 
 pub fn Item.is_discrepancy(self) -> Bool { @cause is not :permitted(_) }
 

@@ -1,5 +1,7 @@
 // What a conversion is meant to do: its stages, and what each is permitted.
 
+import json { Json }
+
 // Something that a stage can do to records, other than pass them on as they are.
 pub type Action =
   | rename
@@ -9,6 +11,8 @@ pub type Action =
   | reject(reason: Text)
   | create(reason: Text)
   | change(measure: Text)  // Every measure that a stage may not change has to be conserved.
+
+pub Action is Json
 
 Action is Shown {
   fn text(self) -> Text {
@@ -28,6 +32,8 @@ pub data Stage { name: Text, may: List<Action> = [] }
 
 // `measures` names the amounts that each record has. Each stage reads what the one before it wrote.
 pub data Plan { measures: List<Text> = [], stages: List<Stage> }
+
+Plan is Json
 
 pub type PlanError =
   | no_stages

@@ -1,5 +1,7 @@
 // What a stage says that it did.
 
+import json { Json }
+
 import ./plan { Action }
 import ./totals { Figure, Record, total }
 
@@ -23,6 +25,8 @@ pub data Report {
   outputs: List<Record>,
   claims: List<Claim> = [],
 }
+
+Report is Json
 
 // The report of a stage that only lists what's there, such as an extract of the source or target.
 pub fn Report.extract(stage: Str, records: [Record]) -> Report {

@@ -1,14 +1,19 @@
 // Records, and the exact totals of their counts and amounts.
 
+import json { Json }
+
 // One row. It has an amount for each of the plan's measures, in the plan's order and in the
 // measure's smallest unit, such as cents.
 pub data Record { id: Text, amounts: List<Int> = [] }
 
 Record is Ordered
+Record is Json
 
 // A count of records and a total for each measure, or a change in those. The totals are wider than
 // a record's amounts, so that no number of records can overflow them.
 pub data Totals { records: Int, amounts: List<i128> }
+
+Totals is Json
 
 // One column of a bridge. Claims use this to speak of the count and of each amount at once.
 pub type Figure = count | amount(Size)

@@ -1,0 +1,20 @@
+import json
+import reconcile { Ledger, Plan, Report }
+
+test "a plan and a report can come as JSON, and the items can leave as JSON" {
+  plan = `{"measures":["cents"],"stages":[{"name":"clean","may":["merge",{"reject":"test"}]}]}`
+  report = `{"stage":"clean","inputs":[{"id":"a","amounts":[1]},{"id":"b","amounts":[2]}],`
+    + `"outputs":[],"claims":[{"rejected":["a","test"]}]}`
+
+  var ledger = Ledger(json.decode_strict<Plan>(plan))
+  _ = ledger.submit(json.decode_strict<Report>(report))
+  bridge = ledger.bridge()
+  expect json.encode(bridge.opening) == `{"records":2,"amounts":["3"]}`
+  expect json.encode(bridge.discrepancies())
+    == `[{"stage":"clean","place":"within","cause":"lost","sources":["b"],"results":[],`
+      + `"change":{"records":-1,"amounts":["-2"]}}]`
+}
+
+test "a report reads back as it was written" (report: Report) {
+  expect json.decode<Report>(json.encode(report)) == report
+}
