@@ -10,6 +10,10 @@
   what the last stage wrote. An independent extract of the source or the target is one more stage.
 - **Whose fault is a record that one stage wrote and the next never read?** We list it under the
   stage that should have read it, and mark it as found on arrival.
+- **Which record does a claim mean, if several share its id?** The shared id is a discrepancy in
+  itself. We go by the amounts where the record is alone on its side of the claim. Among a merge's
+  sources, a split's parts or a regrouping we may guess wrong, and then list further changes of
+  amount there, which is an exception to rule 5.
 
 ## Rules that must always hold
 1. The opening count and amounts, adjusted by every listed item, equal the closing ones exactly.
@@ -20,3 +24,18 @@
    along aren't blamed.
 6. A conversion that did only what it may, and said so, has no discrepancies.
 7. The order in which reports arrive, or list their records, doesn't change the bridge.
+
+## Other rules
+- Amounts are conserved exactly, with no allowance for rounding.
+- Only the total of a split, merge or regrouping is checked, since a claim doesn't say how the
+  amounts were divided.
+- Ids, names and reasons are compared byte for byte.
+- A stage's batches are judged together, so a claim may name records from any of them.
+- A higher attempt replaces the whole batch. To withdraw a batch, send an empty higher attempt.
+- A split or merge of one record into one is allowed. One with an empty side is always forbidden.
+- A claim whose outputs are missing still gets its own item. The missing outputs share one more,
+  which takes the claim's whole difference in amounts.
+- A claim none of whose inputs were read accounts for no output.
+- If two claims name one input, the one whose ids sort first gets it.
+- A record that's rejected and written anyway is listed as both rejected and unexpected.
+- Opening records that share an id are all counted, and are reported on arrival at the first stage.
