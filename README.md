@@ -102,7 +102,7 @@ An item's place is `:within` its stage, or `:arrival` if the stage didn't read w
 | `:unread(ids)` | A claim names inputs that weren't read, or that another claim has used. |
 | `:shared_id` | Different records have the same id. |
 
-Everything is kept in memory. Two stages of 10,000 rows take about 40 ms, and of a million about 7 s and 2.5 GB.
+Everything is kept in memory. Two stages of 10,000 rows take about 50 ms, and of a million about 10 s and 2.5 GB.
 
 ## What's proved
 These hold for every call that returns:
