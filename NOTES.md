@@ -11,9 +11,10 @@
 - **Whose fault is a record that one stage wrote and the next never read?** We list it under the
   stage that should have read it, and mark it as found on arrival.
 - **Which record does a claim mean, if several share its id?** The shared id is a discrepancy in
-  itself. We go by the amounts where the record is alone on its side of the claim. Among a merge's
-  sources, a split's parts or a regrouping we may guess wrong, and then list further changes of
-  amount there, which is an exception to rule 5.
+  itself. We go by the amounts where the record is alone on its side of the claim, or by those that
+  have to be conserved if the stage changed the rest. Among a merge's sources, a split's parts or a
+  regrouping we may guess wrong, and then list further changes of amount there, which is an
+  exception to rule 5.
 
 ## Rules that must always hold
 1. The opening count and amounts, adjusted by every listed item, equal the closing ones exactly.

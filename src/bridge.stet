@@ -84,7 +84,7 @@ fn cross(
     adjustment(items, figure) == adjustment(old items, figure) + rise(inputs, outputs, figure)
   }
 
-  links = link_records(inputs, outputs, transfers)
+  links = link_records(inputs, outputs, transfers, checkpoint.changeable())
   first = items.size
   items.append(checkpoint.compare(links))
   Hop.of(items, first, links)

@@ -166,6 +166,13 @@ fn Checkpoint.ruling(self, action: Action) -> Cause {
   if @place == :within and @stage.may.has(action) { :permitted(action) } else { :forbidden(action) }
 }
 
+// The positions of the measures that may change here.
+internal fn Checkpoint.changeable(self) -> List<Size> {
+  List<Size>
+    .filled_by(@measures.size, at => at)
+    .filter(at => @ruling(:change(@measures[at])) is :permitted(_))
+}
+
 // Returns an item for each measure whose total differs.
 fn Checkpoint.changed_amounts(self, sources: [Record], results: [Record]) -> List<Item> {
   claim every at in 0..@measures.size {

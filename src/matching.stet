@@ -3,7 +3,7 @@
 
 import ./report { Transfer, is_claimed }
 import ./totals { Figure, Record, Totals, rise, total }
-import ./turns { Wish, in_turn }
+import ./turns { Wish, alike_first, in_turn }
 
 internal type Link =
   | claimed(Claimed)
@@ -21,8 +21,14 @@ internal data Claimed {
   unwritten: List<Text> = [],
 }
 
-// The claims take their records first, and what's left is paired by id.
-internal fn link_records(inputs: [Record], outputs: [Record], transfers: [Transfer]) -> List<Link> {
+// The claims take their records first, and what's left is paired by id. `changeable` has the
+// positions of the measures that the stage may change.
+internal fn link_records(
+  inputs: [Record],
+  outputs: [Record],
+  transfers: [Transfer],
+  changeable: [Size] = [],
+) -> List<Link> {
   claim every figure: Figure { net(result, figure) == rise(inputs, outputs, figure) }
   claim every record in inputs {
     outputs.has(record)
@@ -36,7 +42,7 @@ internal fn link_records(inputs: [Record], outputs: [Record], transfers: [Transf
       or any link in result { link.adds(record) }
   }
 
-  var pool = Pool.of(inputs, outputs, transfers), links = List<Link>()
+  var pool = Pool.of(inputs, outputs, transfers, changeable), links = List<Link>()
   spec whole = pool
   for transfer in transfers {
     invariant every id: Text {
@@ -73,7 +79,7 @@ type Copies {
   has_claimed_output: Bool = false,
 }
 
-fn Pool.of(inputs: [Record], outputs: [Record], transfers: [Transfer]) -> Pool {
+fn Pool.of(inputs: [Record], outputs: [Record], transfers: [Transfer], changeable: [Size]) -> Pool {
   claim files(result.by_id, inputs, outputs)
   claim every figure: Figure { result.net(figure) == rise(inputs, outputs, figure) }
 
@@ -92,15 +98,28 @@ fn Pool.of(inputs: [Record], outputs: [Record], transfers: [Transfer]) -> Pool {
     by_id.get_or_insert(record.id, Copies {}).outputs.push(record)
   }
 
-  input_wishes = wishes(by_id, transfers, :inputs)
-  output_wishes = wishes(by_id, transfers, :outputs)
-  for id, edit copies in by_id {
+  for _, edit copies in by_id {
     invariant files(by_id, inputs, outputs)
     invariant every figure: Figure { pooled(by_id, figure) == rise(inputs, outputs, figure) }
 
-    copies.align()
-    if input_wishes.get(id) is some(wished) { copies.inputs = in_turn(copies.inputs, wished) }
-    if output_wishes.get(id) is some(wished) { copies.outputs = in_turn(copies.outputs, wished) }
+    copies.align(changeable)
+  }
+
+  // The outputs are put in turn after the inputs, so that they follow what the inputs were given.
+  for side in Side.all {
+    invariant files(by_id, inputs, outputs)
+    invariant every figure: Figure { pooled(by_id, figure) == rise(inputs, outputs, figure) }
+
+    for id, wished in wishes(by_id, transfers, side) {
+      invariant files(by_id, inputs, outputs)
+      invariant every figure: Figure { pooled(by_id, figure) == rise(inputs, outputs, figure) }
+
+      edit copies = by_id.get(id) else panic("a wish is for a record")
+      match side {
+        :inputs => copies.inputs = in_turn(copies.inputs, wished, changeable)
+        :outputs => copies.outputs = in_turn(copies.outputs, wished, changeable)
+      }
+    }
   }
 
   Pool { by_id }
@@ -114,8 +133,11 @@ fn Copies.on(self, side: Side) -> [Record] {
 
 // For each id that has several copies on this side, returns a wish for each time a claim names it.
 fn wishes(by_id: Map<Text, Copies>, transfers: [Transfer], side: Side) -> Map<Text, List<Wish>> {
-  other_side = if side == :inputs { Side.outputs } else { Side.inputs }
   var by_shared_id = Map<Text, List<Wish>>()
+  if not by_id.any((_, copies) => copies.on(side).size > 1) { return by_shared_id }
+
+  other_side = if side == :inputs { Side.outputs } else { Side.inputs }
+  var taken = Map<Text, Int>()
   for transfer in transfers {
     (ids, other_ids) = if side == :inputs {
       (transfer.sources[..], transfer.results[..])
@@ -123,22 +145,28 @@ fn wishes(by_id: Map<Text, Copies>, transfers: [Transfer], side: Side) -> Map<Te
       (transfer.results[..], transfer.sources[..])
     }
 
+    // A record that's alone on its side of a claim has to have the other side's total.
+    others = other_ids.filter_map(id => next_copy(by_id, id, other_side, edit taken))
+    is_known = ids.size == 1 and others.size == other_ids.size
     for id in ids {
       copies = by_id.get(id) else continue
       if copies.on(side).size < 2 { continue }
-
-      // A record that's alone on its side of a claim has to have the other side's total.
-      wish = if ids.size == 1 { amounts_of(by_id, other_ids, other_side) } else { none }
-      by_shared_id.get_or_insert(id, []).push(wish)
+      by_shared_id.get_or_insert(id, []).push(if is_known { amounts_of(others) } else { none })
     }
   }
 
   by_shared_id
 }
 
-fn amounts_of(by_id: Map<Text, Copies>, ids: [Text], side: Side) -> Wish {
-  var records = List<Record>()
-  for id in ids { records.push(try (try by_id.get(id)).on(side).last()) }
+// The copy that the next claim to name this id will take. `taken` counts the claims so far.
+fn next_copy(by_id: Map<Text, Copies>, id: Str, side: Side, edit taken: Map<Text, Int>) -> Record? {
+  records = (try by_id.get(id)).on(side)
+  if records.size < 2 { return records.last() }
+  taken.increment(id)
+  records.get(records.size - taken[id])
+}
+
+fn amounts_of(records: [Record]) -> Wish {
   Totals.of(records, (try records.first()).amounts.size).amounts
 }
 
@@ -200,8 +228,9 @@ fn Pool.take_output(edit self, id: Str) -> Record? {
 
 // Moves the copies that are the same on both sides to the front, in the same order. Claims take
 // from the back and the rest are paired from the front, so a copy that passed through untouched
-// isn't mistaken for the one that was rejected or lost. Both sides have to be sorted.
-fn Copies.align(edit self) {
+// isn't mistaken for the one that was rejected or lost. Next come those that only differ in what
+// may change. Both sides have to be sorted.
+fn Copies.align(edit self, changeable: [Size]) {
   claim is_permutation(@inputs, old @inputs) and is_permutation(@outputs, old @outputs)
   claim every figure: Figure { @net(figure) == (old self).net(figure) }
 
@@ -226,8 +255,10 @@ fn Copies.align(edit self) {
     }
   }
 
-  @inputs = same + only_in + @inputs[at_in..]
-  @outputs = same + only_out + @outputs[at_out..]
+  only_in.extend(@inputs[at_in..])
+  only_out.extend(@outputs[at_out..])
+  @inputs = same + alike_first(only_in, only_out, changeable)
+  @outputs = same + alike_first(only_out, only_in, changeable)
 }
 
 fn Copies.pair_off(self, edit links: List<Link>) {

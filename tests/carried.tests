@@ -1,0 +1,62 @@
+// Records that share an id are one discrepancy, and an honest stage that gets them adds no other.
+
+import reconcile { Claim, Ledger, Plan, Record, Report, Stage }
+
+type Amount = Int where 0 <= it <= 3
+type Fate = kept | renamed_to_x | renamed_to_y | rejected
+
+// A record with the id "a", and what the stage does to it.
+data Row { cents: Amount, kg: Amount, fate: Fate = :kept, new_cents: Amount? = none }
+
+// The stage may change cents, but has to conserve kg.
+fn blame_for(copies: [Row]) -> List<Text> {
+  var report = Report { stage: "price", inputs: [], outputs: [] }
+  for each in copies {
+    report.inputs.push(Record { id: "a", amounts: [each.cents, each.kg] })
+    id = match each.fate {
+      :kept => "a"
+      :renamed_to_x => "x"
+      :renamed_to_y => "y"
+      :rejected => {
+        report.claims.push(Claim.rejected("a", "copy"))
+        continue
+      }
+    }
+
+    if id != "a" { report.claims.push(Claim.renamed("a", id)) }
+    report.outputs.push(Record { id, amounts: [each.new_cents else each.cents, each.kg] })
+  }
+
+  stage = Stage { name: "price", may: [:rename, :reject("copy"), :change("cents")] }
+  var ledger = Ledger(Plan { measures: ["cents", "kg"], stages: [stage] })
+  _ = ledger.submit(report)
+  ledger.bridge().discrepancies().filter(item => item.place == :within).map(item => "{item}")
+}
+
+test "new prices that put the copies in another order aren't taken for new weights" {
+  fate = each(Fate.kept, Fate.renamed_to_x)
+  expect blame_for([Row { cents: 1, kg: 1, fate, new_cents: 3 }, Row { cents: 2, kg: 2, fate }])
+    == []
+  expect blame_for([
+    Row { cents: 1, kg: 1, fate, new_cents: 3 },
+    Row { cents: 2, kg: 2, fate, new_cents: 0 },
+  ]) == []
+}
+
+test "a rejection doesn't take the copy that was repriced" {
+  expect blame_for([
+    Row { cents: 1, kg: 1, fate: :rejected },
+    Row { cents: 2, kg: 2, new_cents: 3 },
+  ]) == []
+}
+
+test "copies may be renamed to ids that they still share" {
+  fates: List<Fate> = [:renamed_to_x, :renamed_to_x, :renamed_to_y, :renamed_to_y]
+  expect blame_for([0, 1, 2, 3].map(kg => Row { cents: 0, kg, fate: fates[kg] })) == []
+}
+
+test "an honest stage isn't blamed for keeping, repricing, renaming or rejecting copies" (
+  copies: List<Row>,
+) {
+  expect blame_for(copies) == []
+}
