@@ -2,13 +2,17 @@
 
 import ./bridge { Bridge }
 import ./plan { Plan, PlanError }
-import ./report { Report, Work }
+import ./report { Report, Work, one_order }
 import ./totals { Figure, Record, total }
 
-data Batch { attempt: Int, work: Work }
+// What the ledger keeps of a report. The report itself is only there for claims to speak of.
+type Batch { attempt: Int, work: Work, report: ProofOnly<Report> }
+  claim @attempt == @report.attempt
+  claim @work.holds(@report.inputs, @report.outputs, @report.transfers()) and @work.is_in_order()
 
 // The batches are keyed by their stage's name and their own.
 pub type Ledger { plan: Plan, batches: Map<(Text, Text), Batch> }
+  claim every key, batch in @batches { key == (batch.report.stage, batch.report.batch) }
 
 // What became of a report. Only the first two change the ledger.
 pub type Receipt =
@@ -36,6 +40,8 @@ ReportError is Shown {
 }
 
 pub fn Ledger.new(take plan: Plan) -> Ledger fails PlanError {
+  claim if succeeds { result.plan == old plan and result.batches.is_empty() }
+
   plan.check()
   Ledger { plan, batches: Map() }
 }
@@ -43,19 +49,34 @@ pub fn Ledger.new(take plan: Plan) -> Ledger fails PlanError {
 // Takes a report, which may come in any order and any number of times. What it claims isn't judged
 // here, since a false claim belongs in the bridge.
 pub fn Ledger.submit(edit self, report: Report) -> Receipt fails ReportError {
-  spec key = (report.stage, report.batch)
+  // Each report gets the answer in README.md's table.
+  claim if not (old self).fits(report) {
+    fails :unknown_stage(_) or fails :wrong_amounts(_, _, _)
+  } else if (old self).standing(report.stage, report.batch) is some(held) {
+    if report.attempt > held.attempt {
+      succeeds and result == :replaced
+    } else if report.attempt < held.attempt {
+      succeeds and result == :outdated
+    } else if report.agrees_with(held) {
+      succeeds and result == :repeated
+    } else {
+      fails :conflict(report.stage, report.batch, report.attempt)
+    }
+  } else {
+    succeeds and result == :accepted
+  }
 
   claim if succeeds and result is :accepted | :replaced {
-    @batches.get(key) is some(batch)
-      and batch.attempt == report.attempt
-      and batch.work == report.work()
+    @standing(report.stage, report.batch) == report
   } else {
     identical(self, old self)
   }
 
-  // No report disturbs another batch, or takes its own back to an earlier attempt.
+  // No report disturbs the plan or another batch, or takes its own back to an earlier attempt.
+  claim @plan == old @plan
   claim every other: (Text, Text) {
-    other == key or @batches.get(other) == (old @batches).get(other)
+    other == (report.stage, report.batch)
+      or identical(@batches.get(other), (old @batches).get(other))
   }
 
   claim if (old self).has_reached(report) { identical(self, old self) }
@@ -67,7 +88,7 @@ pub fn Ledger.submit(edit self, report: Report) -> Receipt fails ReportError {
   }
 
   @check(report)
-  batch = Batch { attempt: report.attempt, work: report.work() }
+  batch = Batch { attempt: report.attempt, work: report.work(), report: proof_only(report) }
   receipt = receipt_for(batch, @batches.get((report.stage, report.batch)))
     else fail :conflict(report.stage, report.batch, report.attempt)
 
@@ -89,7 +110,15 @@ fn check_amounts(records: [Record], expected: Size) fails ReportError {
 
 // Returns none if the two are different accounts of the same attempt.
 fn receipt_for(offered: Batch, held: read Batch?) -> Receipt? {
+  claim if held is some(earlier) and offered.attempt == earlier.attempt {
+    result == if offered.report.agrees_with(earlier.report) { Receipt.repeated } else { none }
+  }
+
   earlier = held else return :accepted
+  prove if offered.report.agrees_with(earlier.report) { offered.work == earlier.work } by {
+    one_order(offered.work, earlier.work)
+  }
+
   if offered.attempt > earlier.attempt { return :replaced }
   if offered.attempt < earlier.attempt { return :outdated }
   if offered.work == earlier.work { :repeated } else { none }
@@ -149,6 +178,11 @@ fn Ledger.work_of(self, stage: Str) -> Work fails Unreported {
 }
 
 // The claims above are written in terms of these definitions.
+
+// The report that counts for this batch, if there is one.
+pub spec fn Ledger.standing(self, stage: Text, batch: Text) -> Report? {
+  if @batches.get((stage, batch)) is some(held) { held.report } else { none }
+}
 
 // Whether the ledger has this attempt at the report's batch, or a later one.
 pub spec fn Ledger.has_reached(self, report: Report) -> Bool {

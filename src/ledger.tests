@@ -45,6 +45,7 @@ test "a different account of the same attempt is refused, and the first stands" 
   _ = ledger.submit(first)
   second = each(
     Report { ..first, inputs: rows("a=2") },
+    Report { ..first, inputs: rows("a=1 a=1") },
     Report { ..first, outputs: [] },
     Report { ..first, claims: [:rejected("a", "late")] },
   )

@@ -28,6 +28,19 @@ Action is Shown {
   }
 }
 
+// Different actions have different keys.
+internal fn Action.sort_key(self) -> (Int, Str) {
+  match self {
+    :change(measure) => (0, measure[..])
+    :create(reason) => (1, reason[..])
+    :merge => (2, "")
+    :regroup => (3, "")
+    :reject(reason) => (4, reason[..])
+    :rename => (5, "")
+    :split => (6, "")
+  }
+}
+
 pub data Stage { name: Text, may: List<Action> = [] }
 
 // `measures` names the amounts that each record has. Each stage reads what the one before it wrote.

@@ -41,11 +41,19 @@ internal fn Transfer.is_hollow(self) -> Bool {
   @action is :split | :merge | :regroup and (@sources.is_empty() or @results.is_empty())
 }
 
+fn Transfer.is_before(self, other: Transfer) -> Bool {
+  if @sources != other.sources { return @sources < other.sources }
+  if @results != other.results { return @results < other.results }
+  @action.sort_key() < other.action.sort_key()
+}
+
 internal spec fn is_claimed(transfers: [Transfer], id: Str) -> Bool {
   any transfer in transfers { transfer.sources.has(id) or transfer.results.has(id) }
 }
 
 fn Claim.transfer(self) -> Transfer {
+  claim result == @meaning()
+
   match self {
     :renamed(from, to) => Transfer { action: :rename, sources: [from], results: [to] }
     :split(from, into) => Transfer { action: :split, sources: [from], results: into.sorted() }
@@ -65,23 +73,92 @@ fn Claim.transfer(self) -> Transfer {
 internal data Work { inputs: List<Record>, outputs: List<Record>, transfers: List<Transfer> }
 
 internal fn Work.sorted(take self) -> Work {
-  claim is_permutation(result.inputs, old @inputs)
-  claim is_permutation(result.outputs, old @outputs)
+  claim result.holds(old @inputs, old @outputs, old @transfers)
+  claim result.is_in_order()
 
   var work = self
   work.inputs.sort()
   work.outputs.sort()
-  work.transfers.sort_by(each => (each.sources[..], each.results[..], each.action.text()))
+  work.transfers.sort_with((a, b) => a.is_before(b))
   work
 }
 
 internal fn Report.work(self) -> Work {
-  claim is_permutation(result.inputs, @inputs)
-  claim is_permutation(result.outputs, @outputs)
+  claim result.holds(@inputs, @outputs, @transfers())
+  claim result.is_in_order()
 
   Work {
     inputs: @inputs,
     outputs: @outputs,
     transfers: @claims.map(each => each.transfer()),
   }.sorted()
+}
+
+// The claims above are written in terms of these definitions.
+
+pub spec fn Claim.action(self) -> Action {
+  match self {
+    :renamed(_, _) => :rename
+    :split(_, _) => :split
+    :merged(_, _) => :merge
+    :regrouped(_, _) => :regroup
+    :rejected(_, reason) => :reject(reason)
+    :created(_, reason) => :create(reason)
+  }
+}
+
+pub spec fn Claim.sources(self) -> List<Text> {
+  match self {
+    :renamed(id, _) | :split(id, _) | :rejected(id, _) => [id]
+    :merged(ids, _) | :regrouped(ids, _) => ids.sorted()
+    :created(_, _) => []
+  }
+}
+
+pub spec fn Claim.results(self) -> List<Text> {
+  match self {
+    :renamed(_, id) | :merged(_, id) | :created(id, _) => [id]
+    :split(_, ids) | :regrouped(_, ids) => ids.sorted()
+    :rejected(_, _) => []
+  }
+}
+
+spec fn Claim.meaning(self) -> Transfer {
+  Transfer { action: @action(), sources: @sources(), results: @results() }
+}
+
+internal spec fn Report.transfers(self) -> [Transfer] { @claims.map(each => each.meaning()) }
+
+// The two have the same records and claims, each as many times, in any order.
+pub spec fn Report.agrees_with(self, other: Report) -> Bool {
+  is_permutation(@inputs, other.inputs)
+    and is_permutation(@outputs, other.outputs)
+    and is_permutation(@transfers(), other.transfers())
+}
+
+internal spec fn Work.holds(
+  self,
+  inputs: [Record],
+  outputs: [Record],
+  transfers: [Transfer],
+) -> Bool {
+  is_permutation(@inputs, inputs)
+    and is_permutation(@outputs, outputs)
+    and is_permutation(@transfers, transfers)
+}
+
+internal spec fn Work.is_in_order(self) -> Bool {
+  @inputs.sorted((a, b) => a < b)
+    and @outputs.sorted((a, b) => a < b)
+    and @transfers.sorted((a, b) => a.is_before(b))
+}
+
+// Sorting leaves no trace of the order that things were in.
+internal proof fn one_order(a: Work, b: Work) {
+  require a.is_in_order(), b.is_in_order(), a.holds(b.inputs, b.outputs, b.transfers)
+  claim a == b
+
+  permutation_sorted(a.inputs, b.inputs, (x, y) => x < y)
+  permutation_sorted(a.outputs, b.outputs, (x, y) => x < y)
+  permutation_sorted(a.transfers, b.transfers, (x, y) => x.is_before(y))
 }
