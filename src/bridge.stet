@@ -31,6 +31,7 @@ pub type Bridge {
 // discrepancy is only listed where it first appears.
 internal fn Bridge.of(plan: Plan, works: [Work]) -> Bridge {
   require works.size == plan.stages.size and works.size > 0
+  claim result.plan == plan
   claim every at, stage in plan.stages { flags_stage(result.items, stage.name, works, at) }
   claim every figure: Figure {
     result.opening.figure(figure) == total(works[0].inputs, figure)

@@ -2,7 +2,7 @@
 
 import ./bridge { Bridge }
 import ./plan { Plan, PlanError }
-import ./report { Report, Work, one_order }
+import ./report { Report, Work, claimed_by, one_order, read_by, written_by }
 import ./totals { Figure, Record, total }
 
 // What the ledger keeps of a report. The report itself is only there for claims to speak of.
@@ -135,12 +135,12 @@ Unreported is Shown {
 pub fn Ledger.bridge(self) -> Bridge fails Unreported {
   claim fails == any stage in @plan.stages { not @has_reported(stage.name) }
 
-  // The opening and closing figures count each batch once.
+  // The opening and closing figures count each report that stands once.
   claim if succeeds {
-    every figure: Figure {
-      result.opening.figure(figure) == read_by(@batches.entry_list(), @plan.stages[0].name, figure)
+    result.plan == @plan and every figure: Figure {
+      result.opening.figure(figure) == total(read_by(@reports(), @plan.stages[0].name), figure)
         and result.closing.figure(figure)
-          == written_by(@batches.entry_list(), @plan.stages[@plan.stages.size - 1].name, figure)
+          == total(written_by(@reports(), @plan.stages[@plan.stages.size - 1].name), figure)
     }
   }
 
@@ -150,24 +150,28 @@ pub fn Ledger.bridge(self) -> Bridge fails Unreported {
 // A stage's batches are taken together, so a claim may name records from any of them.
 fn Ledger.work_of(self, stage: Str) -> Work fails Unreported {
   claim fails == not @has_reported(stage)
+  claim if succeeds { result.is_work_of(@reports(), stage) }
   claim if succeeds {
     every figure: Figure {
-      total(result.inputs, figure) == read_by(@batches.entry_list(), stage, figure)
-        and total(result.outputs, figure) == written_by(@batches.entry_list(), stage, figure)
+      total(result.inputs, figure) == total(read_by(@reports(), stage), figure)
+        and total(result.outputs, figure) == total(written_by(@reports(), stage), figure)
     }
   }
 
   if not @batches.any((key, _) => key.0 == stage) { fail Unreported { stage } }
 
   var work = Work { inputs: [], outputs: [], transfers: [] }
+  spec var done = 0
   for (owner, _), batch in @batches {
-    invariant every figure: Figure {
-      total(work.inputs, figure) + read_by(_rest.entry_list(), stage, figure)
-          == read_by(@batches.entry_list(), stage, figure)
-        and total(work.outputs, figure) + written_by(_rest.entry_list(), stage, figure)
-          == written_by(@batches.entry_list(), stage, figure)
-    }
+    invariant done == @batches.size - _rest.size()
+    invariant work.holds(
+      read_by(@reports()[..done], stage),
+      written_by(@reports()[..done], stage),
+      claimed_by(@reports()[..done], stage),
+    )
 
+    prove @reports()[..done + 1] == @reports()[..done] + [batch.report]
+    spec done += 1
     if owner != stage { continue }
     work.inputs.extend(batch.work.inputs)
     work.outputs.extend(batch.work.outputs)
@@ -200,18 +204,12 @@ spec fn Ledger.has_reported(self, stage: Str) -> Bool {
   any key, _ in @batches { key.0 == stage }
 }
 
-spec fn read_by(batches: [MapEntry<(Text, Text), Batch>], stage: Str, figure: Figure) -> Int {
-  batches.sum(entry => if entry.key.0 == stage {
-    total(entry.value.work.inputs, figure)
-  } else {
-    0
-  })
+// The reports that stand, one for each batch.
+pub spec fn Ledger.reports(self) -> [Report] {
+  @batches.entry_list().map(entry => entry.value.report)
 }
 
-spec fn written_by(batches: [MapEntry<(Text, Text), Batch>], stage: Str, figure: Figure) -> Int {
-  batches.sum(entry => if entry.key.0 == stage {
-    total(entry.value.work.outputs, figure)
-  } else {
-    0
-  })
+pub proof fn each_batch_once(ledger: Ledger, report: Report) {
+  claim ledger.reports().count_of(report)
+    == if ledger.standing(report.stage, report.batch) == report { 1 } else { 0 }
 }

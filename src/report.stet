@@ -147,6 +147,24 @@ internal spec fn Work.holds(
     and is_permutation(@transfers, transfers)
 }
 
+// All that these reports say a stage read, wrote and claimed.
+pub spec fn read_by(reports: [Report], stage: Str) -> [Record] {
+  reports.flat_map(report => if report.stage == stage { report.inputs } else { [] })
+}
+
+pub spec fn written_by(reports: [Report], stage: Str) -> [Record] {
+  reports.flat_map(report => if report.stage == stage { report.outputs } else { [] })
+}
+
+internal spec fn claimed_by(reports: [Report], stage: Str) -> [Transfer] {
+  reports.flat_map(report => if report.stage == stage { report.transfers() } else { [] })
+}
+
+internal spec fn Work.is_work_of(self, reports: [Report], stage: Str) -> Bool {
+  @holds(read_by(reports, stage), written_by(reports, stage), claimed_by(reports, stage))
+    and @is_in_order()
+}
+
 internal spec fn Work.is_in_order(self) -> Bool {
   @inputs.sorted((a, b) => a < b)
     and @outputs.sorted((a, b) => a < b)
