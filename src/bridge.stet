@@ -2,11 +2,12 @@
 
 import ./items { Checkpoint, Item, Place, adjustment, flags_input, flags_output }
 import ./lineage { Hop }
+import ./links { matching_balances, matching_shows_each, net }
 import ./matching { link_records }
 import ./plan { Plan }
 import ./report { Transfer, Work, is_claimed }
 import ./statement
-import ./totals { Figure, Record, Totals, rise, total }
+import ./totals { Figure, Record, Totals, is_in_order, rise, total }
 
 // `opening` totals what the first stage read, and `closing` what the last one wrote. The items are
 // in the order of their stages.
@@ -31,6 +32,7 @@ pub type Bridge {
 // discrepancy is only listed where it first appears.
 internal fn Bridge.of(plan: Plan, works: [Work]) -> Bridge {
   require works.size == plan.stages.size and works.size > 0
+  proved require every work in works { work.is_in_order() }
   claim result.plan == plan
   claim every at, stage in plan.stages { flags_stage(result.items, stage.name, works, at) }
   claim every figure: Figure {
@@ -79,6 +81,7 @@ fn cross(
   transfers: [Transfer],
   edit items: List<Item>,
 ) -> Hop {
+  proved require is_in_order(inputs) and is_in_order(outputs)
   claim (old items).is_prefix_of(items)
   claim flags_each(items, checkpoint.stage.name, checkpoint.place, inputs, outputs, transfers)
   claim every figure: Figure {
@@ -86,6 +89,26 @@ fn cross(
   }
 
   links = link_records(inputs, outputs, transfers, checkpoint.changeable())
+  prove every figure: Figure { net(links, figure) == rise(inputs, outputs, figure) } by {
+    matching_balances(links, inputs, outputs, transfers, figure)
+  }
+
+  prove every record in inputs {
+    outputs.has(record)
+      or is_claimed(transfers, record.id)
+      or any link in links { link.misses(record) }
+  } by {
+    matching_shows_each(links, inputs, outputs, transfers, record)
+  }
+
+  prove every record in outputs {
+    inputs.has(record)
+      or is_claimed(transfers, record.id)
+      or any link in links { link.adds(record) }
+  } by {
+    matching_shows_each(links, inputs, outputs, transfers, record)
+  }
+
   first = items.size
   items.append(checkpoint.compare(links))
   Hop.of(items, first, links)

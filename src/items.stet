@@ -2,7 +2,7 @@
 
 import json { Json }
 
-import ./matching { Claimed, Link, net }
+import ./links { Claimed, Link, net }
 import ./plan { Action, Stage }
 import ./shared_ids { newly_shared, shared_among }
 import ./totals { Figure, Record, Totals, rise }

@@ -2,7 +2,7 @@
 // items are nearly all that this needs.
 
 import ./items { Item }
-import ./matching { Link }
+import ./links { Link }
 
 // An index of the items that were found at one checkpoint, by their positions in the bridge.
 internal type Hop {

@@ -1,25 +1,14 @@
 // Works out which of a stage's outputs came from which of its inputs. Each record ends up in
 // exactly one link, so that an error in one can't be offset by an error in another.
 
-import ./report { Transfer, is_claimed }
-import ./totals { Figure, Record, Totals, rise, total }
-import ./turns { Wish, alike_first, in_turn }
-
-internal type Link =
-  | claimed(Claimed)
-  | kept(before: Record, after: Record)  // It kept its id, though maybe not its amounts.
-  | lost(Record)
-  | unexpected(Record)
-  | duplicated(Record)  // An unexpected output whose id another output has too.
-
-// A claim, with the records that were found for its ids, and the ids for which none was left.
-internal data Claimed {
-  transfer: Transfer,
-  sources: List<Record> = [],
-  results: List<Record> = [],
-  unread: List<Text> = [],
-  unwritten: List<Text> = [],
+import ./copies { Copies, Side, gains, pairs_by_role, pairs_gain, pairs_take_all }
+import ./links {
+  Claimed, Link, Role, divides, is_matching, net, results_of, sources_of, tally, transfers_of,
+  wastes_nothing,
 }
+import ./report { Transfer, is_claimed }
+import ./totals { Figure, Record, Totals, ids_of, is_in_order, rise, with_id }
+import ./turns { Wish, in_turn }
 
 // The claims take their records first, and what's left is paired by id. `changeable` has the
 // positions of the measures that the stage may change.
@@ -29,41 +18,22 @@ internal fn link_records(
   transfers: [Transfer],
   changeable: [Size] = [],
 ) -> List<Link> {
-  claim every figure: Figure { net(result, figure) == rise(inputs, outputs, figure) }
-  claim every record in inputs {
-    outputs.has(record)
-      or is_claimed(transfers, record.id)
-      or any link in result { link.misses(record) }
-  }
+  proved require is_in_order(inputs) and is_in_order(outputs)
+  claim is_matching(result, inputs, outputs, transfers)
 
-  claim every record in outputs {
-    inputs.has(record)
-      or is_claimed(transfers, record.id)
-      or any link in result { link.adds(record) }
-  }
-
-  var pool = Pool.of(inputs, outputs, transfers, changeable), links = List<Link>()
+  var pool = Pool.of(inputs, outputs, transfers, changeable)
   spec whole = pool
-  for transfer in transfers {
-    invariant every id: Text {
-      is_claimed(transfers, id) or pool.by_id.get(id) == whole.by_id.get(id)
-    }
-
-    invariant every figure: Figure {
-      net(links, figure) + pool.net(figure) == rise(inputs, outputs, figure)
-    }
-
-    links.push(:claimed(pool.take_claimed(transfer)))
+  var links = pool.take_all_claimed(transfers)
+  spec claimed = links
+  pool.pair_off(edit links)
+  prove every id: Text { wastes_nothing(links, id) }
+  prove every record: Record { claimed.count_of(:kept(record, record)) == 0 }
+  prove every record: Record {
+    sources_of(links).count_of(record) == inputs.count_of(record)
   }
 
-  for _, copies in pool.by_id {
-    invariant every id, done in pool.by_id { _rest.has(id) or done.is_shown_by(id, links) }
-    invariant every figure: Figure {
-      net(links, figure) + _rest.entry_list().sum(entry => entry.value.net(figure))
-        == rise(inputs, outputs, figure)
-    }
-
-    copies.pair_off(edit links)
+  prove every record: Record {
+    results_of(links).count_of(record) == outputs.count_of(record)
   }
 
   links
@@ -71,36 +41,22 @@ internal fn link_records(
 
 // The records that aren't in a link yet.
 type Pool { by_id: Map<Text, Copies> }
-
-// The records that have one id. There's normally at most one on each side.
-type Copies {
-  inputs: List<Record> = [],
-  outputs: List<Record> = [],
-  has_claimed_output: Bool = false,
-}
+  claim every id, copies in @by_id { copies.all_have(id) }
 
 fn Pool.of(inputs: [Record], outputs: [Record], transfers: [Transfer], changeable: [Size]) -> Pool {
+  proved require is_in_order(inputs) and is_in_order(outputs)
   claim files(result.by_id, inputs, outputs)
-  claim every figure: Figure { result.net(figure) == rise(inputs, outputs, figure) }
-
-  var by_id = Map<Text, Copies>()
-  for at, record in inputs {
-    invariant files(by_id, inputs[..at], [])
-    invariant every figure: Figure { pooled(by_id, figure) == -total(inputs[..at], figure) }
-
-    by_id.get_or_insert(record.id, Copies {}).inputs.push(record)
+  claim every id: Text {
+    is_claimed(transfers, id) or under(result.by_id, id).is_aligned()
   }
 
-  for at, record in outputs {
-    invariant files(by_id, inputs, outputs[..at])
-    invariant every figure: Figure { pooled(by_id, figure) == rise(inputs, outputs[..at], figure) }
-
-    by_id.get_or_insert(record.id, Copies {}).outputs.push(record)
-  }
-
+  var by_id = file_by_id(inputs, outputs)
+  spec filed = by_id
   for _, edit copies in by_id {
     invariant files(by_id, inputs, outputs)
-    invariant every figure: Figure { pooled(by_id, figure) == rise(inputs, outputs, figure) }
+    invariant every id, each in by_id {
+      if _rest.has(id) { each == under(filed, id) } else { each.is_aligned() }
+    }
 
     copies.align(changeable)
   }
@@ -108,11 +64,13 @@ fn Pool.of(inputs: [Record], outputs: [Record], transfers: [Transfer], changeabl
   // The outputs are put in turn after the inputs, so that they follow what the inputs were given.
   for side in Side.all {
     invariant files(by_id, inputs, outputs)
-    invariant every figure: Figure { pooled(by_id, figure) == rise(inputs, outputs, figure) }
+    invariant every id: Text { is_claimed(transfers, id) or under(by_id, id).is_aligned() }
 
     for id, wished in wishes(by_id, transfers, side) {
       invariant files(by_id, inputs, outputs)
-      invariant every figure: Figure { pooled(by_id, figure) == rise(inputs, outputs, figure) }
+      invariant every other: Text {
+        is_claimed(transfers, other) or under(by_id, other).is_aligned()
+      }
 
       edit copies = by_id.get(id) else panic("a wish is for a record")
       match side {
@@ -125,14 +83,36 @@ fn Pool.of(inputs: [Record], outputs: [Record], transfers: [Transfer], changeabl
   Pool { by_id }
 }
 
-type Side = inputs | outputs
+fn file_by_id(inputs: [Record], outputs: [Record]) -> Map<Text, Copies> {
+  proved require is_in_order(inputs) and is_in_order(outputs)
+  claim files(result, inputs, outputs)
+  claim every _, copies in result { is_in_order(copies.inputs) and is_in_order(copies.outputs) }
 
-fn Copies.on(self, side: Side) -> [Record] {
-  if side == :inputs { @inputs } else { @outputs }
+  var by_id = Map<Text, Copies>()
+  for at, record in inputs {
+    invariant every id: Text {
+      under(by_id, id).inputs == with_id(inputs[..at], id) and under(by_id, id).outputs.is_empty()
+    }
+
+    by_id.get_or_insert(record.id, Copies {}).inputs.push(record)
+  }
+
+  for at, record in outputs {
+    invariant every id: Text {
+      under(by_id, id).inputs == with_id(inputs, id)
+        and under(by_id, id).outputs == with_id(outputs[..at], id)
+    }
+
+    by_id.get_or_insert(record.id, Copies {}).outputs.push(record)
+  }
+
+  by_id
 }
 
 // For each id that has several copies on this side, returns a wish for each time a claim names it.
 fn wishes(by_id: Map<Text, Copies>, transfers: [Transfer], side: Side) -> Map<Text, List<Wish>> {
+  claim every id, _ in result { is_claimed(transfers, id) }
+
   var by_shared_id = Map<Text, List<Wish>>()
   if not by_id.any((_, copies) => copies.on(side).size > 1) { return by_shared_id }
 
@@ -170,176 +150,161 @@ fn amounts_of(records: [Record]) -> Wish {
   Totals.of(records, (try records.first()).amounts.size).amounts
 }
 
-fn Pool.take_claimed(edit self, transfer: Transfer) -> Claimed {
+fn Pool.take_all_claimed(edit self, transfers: [Transfer]) -> List<Link> {
+  claim transfers_of(result) == transfers
+  claim every link in result { link is :claimed(_) and link.is_well_formed() }
+  claim @gave(old self, sources_of(result), results_of(result))
+  claim every id: Text { is_claimed(transfers, id) or @at(id) == (old self).at(id) }
+  claim every id: Text { tally(result, :unread, id) == 0 or @at(id).inputs.is_empty() }
   claim every id: Text {
-    transfer.sources.has(id) or transfer.results.has(id) or @by_id.get(id) == (old @by_id).get(id)
+    tally(result, :unwritten, id) == 0 or @at(id).outputs.is_empty()
   }
 
-  claim every figure: Figure {
-    @net(figure) + rise(result.sources, result.results, figure) == (old self).net(figure)
-  }
-
-  var claimed = Claimed { transfer }
-  for id in transfer.sources {
-    if @take_input(id) is some(record) {
-      claimed.sources.push(record)
-    } else {
-      claimed.unread.push(id)
+  var links = List<Link>()
+  for at, transfer in transfers {
+    invariant transfers_of(links) == transfers[..at]
+    invariant every link in links { link is :claimed(_) and link.is_well_formed() }
+    invariant @gave(old self, sources_of(links), results_of(links))
+    invariant every id: Text { is_claimed(transfers, id) or @at(id) == (old self).at(id) }
+    invariant every id: Text { tally(links, :unread, id) == 0 or @at(id).inputs.is_empty() }
+    invariant every id: Text {
+      tally(links, :unwritten, id) == 0 or @at(id).outputs.is_empty()
     }
+
+    links.push(:claimed(@take_claimed(transfer)))
   }
+
+  links
+}
+
+fn Pool.take_claimed(edit self, transfer: Transfer) -> Claimed {
+  claim result.transfer == transfer and result.is_well_formed()
+  claim @gave(old self, result.sources, result.results)
+  claim every id: Text {
+    transfer.sources.has(id) or transfer.results.has(id) or @at(id) == (old self).at(id)
+  }
+
+  claim every id in result.unread { @at(id).inputs.is_empty() }
+  claim every id in result.unwritten { @at(id).outputs.is_empty() }
+
+  (sources, unread) = @take_each(transfer.sources, :inputs)
 
   // If all of a claim's sources are made up, it can't vouch for any output.
-  if claimed.sources.is_empty() and not claimed.unread.is_empty() { return claimed }
+  if sources.is_empty() and not unread.is_empty() { return Claimed { transfer, unread } }
 
-  for id in transfer.results {
-    if @take_output(id) is some(record) {
-      claimed.results.push(record)
-    } else {
-      claimed.unwritten.push(id)
-    }
-  }
-
-  claimed
+  (results, unwritten) = @take_each(transfer.results, :outputs)
+  Claimed { transfer, sources, results, unread, unwritten }
 }
 
-fn Pool.take_input(edit self, id: Str) -> Record? {
-  claim every other: Text { other == id or @by_id.get(other) == (old @by_id).get(other) }
-  claim every figure: Figure {
-    @net(figure)
-      == (old self).net(figure) + if result is some(record) { record.figure(figure) } else { 0 }
+// Returns the records that it found for these ids, and the ids for which none was left.
+fn Pool.take_each(edit self, ids: [Text], side: Side) -> (List<Record>, List<Text>) {
+  claim divides(ids, result.0, result.1)
+  claim if side == :inputs { @gave(old self, result.0, []) } else { @gave(old self, [], result.0) }
+  claim every id: Text { ids.has(id) or @at(id) == (old self).at(id) }
+  claim every id in result.1 { @at(id).on(side).is_empty() }
+
+  var found = List<Record>(), missing = List<Text>()
+  for at, id in ids {
+    invariant divides(ids[..at], found, missing)
+    invariant if side == :inputs { @gave(old self, found, []) } else { @gave(old self, [], found) }
+    invariant every other: Text { ids.has(other) or @at(other) == (old self).at(other) }
+    invariant every other in missing { @at(other).on(side).is_empty() }
+
+    if @take_one(id, side) is some(record) { found.push(record) } else { missing.push(id) }
+  }
+
+  (found, missing)
+}
+
+fn Pool.take_one(edit self, id: Text, side: Side) -> Record? {
+  claim every other: Text { other == id or @at(other) == (old self).at(other) }
+  claim if result is some(record) {
+    record.id == id
+      and if side == :inputs {
+        @gave(old self, [record], [])
+      } else {
+        @gave(old self, [], [record])
+      }
+  } else {
+    @at(id).on(side).is_empty() and @gave(old self, [], [])
   }
 
   edit copies = try @by_id.get(id)
-  copies.inputs.pop()
-}
-
-fn Pool.take_output(edit self, id: Str) -> Record? {
-  claim every other: Text { other == id or @by_id.get(other) == (old @by_id).get(other) }
-  claim every figure: Figure {
-    @net(figure)
-      == (old self).net(figure) - if result is some(record) { record.figure(figure) } else { 0 }
-  }
-
-  edit copies = try @by_id.get(id)
+  if side == :inputs { return copies.inputs.pop() }
   record = try copies.outputs.pop()
   copies.has_claimed_output = true
   record
 }
 
-// Moves the copies that are the same on both sides to the front, in the same order. Claims take
-// from the back and the rest are paired from the front, so a copy that passed through untouched
-// isn't mistaken for the one that was rejected or lost. Next come those that only differ in what
-// may change. Both sides have to be sorted.
-fn Copies.align(edit self, changeable: [Size]) {
-  claim is_permutation(@inputs, old @inputs) and is_permutation(@outputs, old @outputs)
-  claim every figure: Figure { @net(figure) == (old self).net(figure) }
-
-  if @inputs.size <= 1 and @outputs.size <= 1 { return }
-
-  var same = List<Record>(), only_in = List<Record>(), only_out = List<Record>()
-  var at_in = 0, at_out = 0
-  while at_in < @inputs.size and at_out < @outputs.size {
-    invariant is_permutation(same + only_in, @inputs[..at_in])
-    invariant is_permutation(same + only_out, @outputs[..at_out])
-
-    if @inputs[at_in] == @outputs[at_out] {
-      same.push(@inputs[at_in])
-      at_in += 1
-      at_out += 1
-    } else if @inputs[at_in] < @outputs[at_out] {
-      only_in.push(@inputs[at_in])
-      at_in += 1
-    } else {
-      only_out.push(@outputs[at_out])
-      at_out += 1
+fn Pool.pair_off(self, edit links: List<Link>) {
+  claim transfers_of(links) == transfers_of(old links)
+  claim every link in links { (old links).has(link) or link.is_well_formed() }
+  claim every id: Text {
+    every role: Role {
+      tally(links, role, id) == tally(old links, role, id) + @at(id).due(role)
     }
   }
 
-  only_in.extend(@inputs[at_in..])
-  only_out.extend(@outputs[at_out..])
-  @inputs = same + alike_first(only_in, only_out, changeable)
-  @outputs = same + alike_first(only_out, only_in, changeable)
-}
+  claim every record: Record { gains(old links, links, @at(record.id), record) }
 
-fn Copies.pair_off(self, edit links: List<Link>) {
-  claim (old links).is_prefix_of(links)
-  claim every id: Text { @is_shown_by(id, links) }
-  claim every figure: Figure { net(links, figure) == net(old links, figure) + @net(figure) }
+  for own, copies in @by_id {
+    invariant transfers_of(links) == transfers_of(old links)
+    invariant every link in links { (old links).has(link) or link.is_well_formed() }
+    invariant every id: Text {
+      every role: Role {
+        tally(links, role, id)
+          == tally(old links, role, id) + if _rest.has(id) { 0 } else { @at(id).due(role) }
+      }
+    }
 
-  pairs = min(@inputs.size, @outputs.size)
-  for at in 0..pairs { links.push(:kept(@inputs[at], @outputs[at])) }
-  for record in @inputs[pairs..] { links.push(:lost(record)) }
-  for at in pairs..@outputs.size {
-    is_first = at == 0 and not @has_claimed_output
-    links.push(if is_first { :unexpected(@outputs[at]) } else { :duplicated(@outputs[at]) })
+    invariant every record: Record {
+      gains(old links, links, if _rest.has(record.id) { Copies {} } else { @at(record.id) }, record)
+    }
+
+    spec before = links
+    copies.pair_off(edit links)
+    spec added = links[before.size..]
+    prove links == before + added
+    proof pairs_take_all(copies, added)
+    prove every id: Text {
+      every role: Role {
+        tally(added, role, id) == if id == own { copies.due(role) } else { 0 }
+      }
+    } by {
+      pairs_by_role(copies, added, own, role, id)
+    }
+
+    prove every record: Record {
+      gains(before, links, if record.id == own { copies } else { Copies {} }, record)
+    } by {
+      pairs_gain(copies, before, added, own, record)
+    }
   }
 }
 
 // The claims above are written in terms of these definitions.
 
-// How much a figure rises across the link.
-internal spec fn Link.net(self, figure: Figure) -> Int {
-  match self {
-    :claimed(claimed) => rise(claimed.sources, claimed.results, figure)
-    :kept(before, after) => after.figure(figure) - before.figure(figure)
-    :lost(record) => -record.figure(figure)
-    :unexpected(record) | :duplicated(record) => record.figure(figure)
-  }
-}
+spec fn Pool.at(self, id: Text) -> Copies { under(@by_id, id) }
 
-internal spec fn net(links: [Link], figure: Figure) -> Int { links.sum(link => link.net(figure)) }
-
-// The link shows that this input didn't come out as it was.
-internal spec fn Link.misses(self, record: Record) -> Bool {
-  self == :lost(record)
-    or (self is :kept(before, after)
-      and before == record
-      and after.id == record.id
-      and after != record)
-}
-
-// The link shows that this output didn't go in as it is.
-internal spec fn Link.adds(self, record: Record) -> Bool {
-  self == :unexpected(record)
-    or self == :duplicated(record)
-    or (self is :kept(before, after)
-      and after == record
-      and before.id == record.id
-      and before != record)
-}
-
-spec fn Copies.net(self, figure: Figure) -> Int { rise(@inputs, @outputs, figure) }
-spec fn Pool.net(self, figure: Figure) -> Int { pooled(@by_id, figure) }
-
-spec fn pooled(by_id: Map<Text, Copies>, figure: Figure) -> Int {
-  by_id.entry_list().sum(entry => entry.value.net(figure))
-}
+spec fn under(by_id: Map<Text, Copies>, id: Text) -> Copies { by_id.get(id) else Copies {} }
 
 // Each record is filed under its id, and nothing else is.
 spec fn files(by_id: Map<Text, Copies>, inputs: [Record], outputs: [Record]) -> Bool {
-  (every record in inputs {
-    by_id.get(record.id) is some(copies) and copies.inputs.has(record)
-  })
-    and (every record in outputs {
-      by_id.get(record.id) is some(copies) and copies.outputs.has(record)
-    })
-    and every id, copies in by_id {
-      (every record in copies.inputs { record.id == id and inputs.has(record) })
-        and every record in copies.outputs { record.id == id and outputs.has(record) }
-    }
+  (every id, copies in by_id { copies.all_have(id) }) and every record: Record {
+    under(by_id, record.id).inputs.count_of(record) == inputs.count_of(record)
+      and under(by_id, record.id).outputs.count_of(record) == outputs.count_of(record)
+  }
 }
 
-// Each copy that's only on one side has a link that shows it.
-spec fn Copies.is_shown_by(self, id: Str, links: [Link]) -> Bool {
-  if (every record in @inputs { record.id == id })
-      and (every record in @outputs { record.id == id }) {
-    (every record in @inputs {
-      @outputs.has(record) or any link in links { link.misses(record) }
-    })
-      and every record in @outputs {
-        @inputs.has(record) or any link in links { link.adds(record) }
-      }
-  } else {
-    true
-  }
+// The pool has what it had before, less these records.
+spec fn Pool.gave(self, before: Pool, sources: [Record], results: [Record]) -> Bool {
+  (every id: Text {
+    @at(id).inputs.size <= before.at(id).inputs.size
+      and @at(id).outputs.size <= before.at(id).outputs.size
+  })
+    and every record: Record {
+      (now, was) = (@at(record.id), before.at(record.id))
+      now.inputs.count_of(record) + sources.count_of(record) == was.inputs.count_of(record)
+        and now.outputs.count_of(record) + results.count_of(record) == was.outputs.count_of(record)
+    }
 }

@@ -51,6 +51,14 @@ internal spec fn is_claimed(transfers: [Transfer], id: Str) -> Bool {
   any transfer in transfers { transfer.sources.has(id) or transfer.results.has(id) }
 }
 
+internal spec fn times_used(transfers: [Transfer], id: Text) -> Int {
+  transfers.sum(transfer => transfer.sources.count_of(id))
+}
+
+internal spec fn times_made(transfers: [Transfer], id: Text) -> Int {
+  transfers.sum(transfer => transfer.results.count_of(id))
+}
+
 fn Claim.transfer(self) -> Transfer {
   claim result == @meaning()
 

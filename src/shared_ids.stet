@@ -1,7 +1,7 @@
 // Finds where different records come to share an id. No total changes when they do, but errors in
 // such records could cancel unseen, since nothing tells them apart.
 
-import ./matching { Link }
+import ./links { Link }
 import ./totals { Record }
 
 // Returns the ids that several of these records have. The records have to be sorted.

@@ -36,6 +36,19 @@ pub spec fn total(records: [Record], figure: Figure) -> Int {
   records.sum(record => record.figure(figure))
 }
 
+// How many of the records have this id.
+pub spec fn count_id(records: [Record], id: Text) -> Int {
+  records.count(record => record.id == id)
+}
+
+pub spec fn with_id(records: [Record], id: Text) -> [Record] {
+  records.filter(record => record.id == id)
+}
+
+pub spec fn ids_of(records: [Record]) -> [Text] { records.map(record => record.id) }
+
+internal spec fn is_in_order(records: [Record]) -> Bool { records.sorted((a, b) => a < b) }
+
 // How much a figure rose from one list of records to another.
 pub spec fn rise(before: [Record], after: [Record], figure: Figure) -> Int {
   total(after, figure) - total(before, figure)

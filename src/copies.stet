@@ -1,0 +1,199 @@
+// The records that have one id, and how those that no claim takes are paired.
+
+import ./links { Link, Role, results_of, sources_of, tally, transfers_of }
+import ./totals { Record, is_in_order }
+import ./turns { alike_first }
+
+// There's normally at most one on each side.
+internal data Copies {
+  inputs: List<Record> = [],
+  outputs: List<Record> = [],
+  has_claimed_output: Bool = false,
+}
+
+internal type Side = inputs | outputs
+
+internal fn Copies.on(self, side: Side) -> [Record] {
+  if side == :inputs { @inputs } else { @outputs }
+}
+
+// Moves the copies that are the same on both sides to the front, in the same order. Claims take
+// from the back and the rest are paired from the front, so a copy that passed through untouched
+// isn't mistaken for the one that was rejected or lost. Next come those that only differ in what
+// may change. Both sides have to be sorted.
+internal fn Copies.align(edit self, changeable: [Size]) {
+  proved require is_in_order(@inputs) and is_in_order(@outputs)
+  claim is_permutation(@inputs, old @inputs) and is_permutation(@outputs, old @outputs)
+  claim @is_aligned()
+
+  if @inputs.size <= 1 and @outputs.size <= 1 {
+    prove @is_aligned_at(0) or @is_aligned_at(1)
+    return
+  }
+
+  var same = List<Record>(), only_in = List<Record>(), only_out = List<Record>()
+  var at_in = 0, at_out = 0
+  while at_in < @inputs.size and at_out < @outputs.size {
+    invariant is_permutation(same + only_in, @inputs[..at_in])
+    invariant is_permutation(same + only_out, @outputs[..at_out])
+    invariant every record in only_in {
+      not only_out.has(record) and every later in @outputs[at_out..] { record < later }
+    }
+
+    invariant every record in only_out {
+      every later in @inputs[at_in..] { record < later }
+    }
+
+    if @inputs[at_in] == @outputs[at_out] {
+      same.push(@inputs[at_in])
+      at_in += 1
+      at_out += 1
+    } else if @inputs[at_in] < @outputs[at_out] {
+      only_in.push(@inputs[at_in])
+      at_in += 1
+    } else {
+      only_out.push(@outputs[at_out])
+      at_out += 1
+    }
+  }
+
+  only_in.extend(@inputs[at_in..])
+  only_out.extend(@outputs[at_out..])
+  prove every record in only_in { not only_out.has(record) }
+  spec common = same.size
+  @inputs = same + alike_first(only_in, only_out, changeable)
+  @outputs = same + alike_first(only_out, only_in, changeable)
+  prove is_permutation(@inputs[common..], only_in) and is_permutation(@outputs[common..], only_out)
+  prove @is_aligned_at(common)
+}
+
+internal fn Copies.pair_off(self, edit links: List<Link>) {
+  claim (old links).is_prefix_of(links) and @is_paired_by(links[old links.size..])
+
+  pairs = min(@inputs.size, @outputs.size)
+  for at in 0..pairs { links.push(:kept(@inputs[at], @outputs[at])) }
+  for record in @inputs[pairs..] { links.push(:lost(record)) }
+  for at in pairs..@outputs.size {
+    is_first = at == 0 and not @has_claimed_output
+    links.push(if is_first { :unexpected(@outputs[at]) } else { :duplicated(@outputs[at]) })
+  }
+}
+
+// The claims above are written in terms of these definitions.
+
+internal spec fn Copies.all_have(self, id: Text) -> Bool {
+  (every record in @inputs { record.id == id }) and every record in @outputs { record.id == id }
+}
+
+internal spec fn Copies.is_aligned(self) -> Bool {
+  @inputs.is_empty() or any same in 0..=min(@inputs.size, @outputs.size) { @is_aligned_at(same) }
+}
+
+// The two sides start alike, and have nothing in common after that.
+spec fn Copies.is_aligned_at(self, same: Int) -> Bool {
+  0 <= same <= min(@inputs.size, @outputs.size)
+    and @inputs[..same] == @outputs[..same]
+    and every record in @inputs[same..] { not @outputs[same..].has(record) }
+}
+
+internal spec fn Copies.is_paired_by(self, links: [Link]) -> Bool {
+  links.size == max(@inputs.size, @outputs.size) and every at, link in links {
+    if at >= @outputs.size {
+      link == :lost(@inputs[at])
+    } else if at >= @inputs.size {
+      link == :unexpected(@outputs[at]) or link == :duplicated(@outputs[at])
+    } else {
+      link == :kept(@inputs[at], @outputs[at])
+    }
+  }
+}
+
+// How many links in each role it takes to pair these off.
+internal spec fn Copies.due(self, role: Role) -> Int {
+  match role {
+    :kept => min(@inputs.size, @outputs.size)
+    :lost => max(@inputs.size - @outputs.size, 0)
+    :extra => max(@outputs.size - @inputs.size, 0)
+    :used | :made | :unread | :unwritten => 0
+  }
+}
+
+internal spec fn Copies.in_common(self, record: Record) -> Int {
+  min(@inputs.count_of(record), @outputs.count_of(record))
+}
+
+// The links have gained each copy of this record.
+internal spec fn gains(before: [Link], after: [Link], copies: Copies, record: Record) -> Bool {
+  untouched = Link.kept(record, record)
+  sources_of(after).count_of(record)
+      == sources_of(before).count_of(record) + copies.inputs.count_of(record)
+    and results_of(after).count_of(record)
+      == results_of(before).count_of(record) + copies.outputs.count_of(record)
+    and (not copies.is_aligned()
+      or after.count_of(untouched) == before.count_of(untouched) + copies.in_common(record))
+}
+
+internal proof fn pairs_take_all(copies: Copies, links: [Link]) {
+  require copies.is_paired_by(links)
+  claim sources_of(links) == copies.inputs and results_of(links) == copies.outputs
+  claim transfers_of(links).is_empty()
+
+  prove every n in 0..=links.size {
+    sources_of(links[..n]) == copies.inputs[..min(n, copies.inputs.size)]
+  }
+
+  prove every n in 0..=links.size {
+    results_of(links[..n]) == copies.outputs[..min(n, copies.outputs.size)]
+  }
+}
+
+internal proof fn pairs_by_role(copies: Copies, links: [Link], own: Text, role: Role, id: Text) {
+  require copies.is_paired_by(links), copies.all_have(own)
+  claim tally(links, role, id) == if id == own { copies.due(role) } else { 0 }
+
+  spec pairs = min(copies.inputs.size, copies.outputs.size)
+  prove tally(links, role, id) == tally(links[..pairs], role, id) + tally(links[pairs..], role, id)
+  prove tally(links[..pairs], role, id) == if id == own and role == :kept { pairs } else { 0 }
+  prove tally(links[pairs..], role, id)
+    == if id == own and role != :kept { copies.due(role) } else { 0 }
+}
+
+proof fn pairs_keep_the_same(copies: Copies, links: [Link], record: Record) {
+  require copies.is_paired_by(links)
+  claim copies.inputs.has(record) or links.count_of(:kept(record, record)) == 0
+  claim if copies.is_aligned() {
+    links.count_of(:kept(record, record)) == copies.in_common(record)
+  }
+
+  prove every same in 0..=min(copies.inputs.size, copies.outputs.size) {
+    if copies.is_aligned_at(same) {
+      links.count_of(:kept(record, record)) == copies.in_common(record)
+    }
+  } by {
+    prove every n in 0..=same {
+      links[..n].count_of(:kept(record, record)) == copies.inputs[..n].count_of(record)
+    }
+
+    prove not links[same..].has(:kept(record, record))
+    prove links == links[..same] + links[same..]
+    prove copies.inputs == copies.inputs[..same] + copies.inputs[same..]
+    prove copies.outputs == copies.outputs[..same] + copies.outputs[same..]
+  }
+}
+
+internal proof fn pairs_gain(
+  copies: Copies,
+  before: [Link],
+  added: [Link],
+  own: Text,
+  record: Record,
+) {
+  require copies.is_paired_by(added), copies.all_have(own)
+  claim gains(before, before + added, if record.id == own { copies } else { Copies {} }, record)
+
+  pairs_take_all(copies, added)
+  pairs_keep_the_same(copies, added, record)
+  prove sources_of(before + added) == sources_of(before) + copies.inputs
+  prove results_of(before + added) == results_of(before) + copies.outputs
+  cases record.id == own
+}
