@@ -1,11 +1,13 @@
 // The items of a bridge, and the rules that decide which of them are discrepancies.
 
+part entries
+
 import json { Json }
 
 import ./links { Claimed, Link, net }
 import ./plan { Action, Stage }
 import ./shared_ids { newly_shared, shared_among }
-import ./totals { Figure, Record, Totals, rise }
+import ./totals { Figure, Record, Totals, ids_of, rise }
 
 // Where in a stage something was found.
 pub type Place =
@@ -67,13 +69,30 @@ internal data Checkpoint { stage: Stage, place: Place, measures: List<Text> }
 
 // Lists every difference between the two sides of these links.
 internal fn Checkpoint.compare(self, links: [Link]) -> List<Item> {
+  proved require every link in links { link.is_well_formed() }
+  claim any account: Account {
+    links_of(account.entries) == links and @lists(account, result)
+  }
+
   claim every link in links { @flags(result, link) }
   claim every item in result { item.is_justified(@stage, @measures) }
   claim every figure: Figure { adjustment(result, figure) == net(links, figure) }
 
   var items = List<Item>()
-  for link in links { items.append(@judge(link)) }
-  for id in newly_shared(links) { items.push(@shared_id(id)) }
+  spec var entries = List<Entry>()
+  for at, link in links {
+    invariant links_of(entries) == links[..at] and items_of(entries) == items
+    invariant every entry in entries { @tells(entry.link, entry.items) }
+
+    own = @judge(link)
+    spec entries = entries + [Entry { link, items: own }]
+    items.append(own)
+  }
+
+  shared_ids = newly_shared(links).map(id => @shared_id(id))
+  spec account = Account { entries, shared_ids }
+  items.append(shared_ids)
+  proof listed_items_balance(self, account, items)
   items
 }
 
@@ -86,13 +105,15 @@ internal fn Checkpoint.check_opening(self, records: [Record]) -> List<Item> {
 }
 
 fn Checkpoint.shared_id(self, id: Str) -> Item {
+  claim @is_shared_id(result) and result.results[0] == id
+
   Item { ..@item(:shared_id, [], [], Totals.zero(@measures.size)), results: [id] }
 }
 
 fn Checkpoint.judge(self, link: Link) -> List<Item> {
+  proved require link.is_well_formed()
+  claim @tells(link, result)
   claim @flags(result, link)
-  claim every item in result { item.is_justified(@stage, @measures) }
-  claim every figure: Figure { adjustment(result, figure) == link.net(figure) }
 
   match link {
     :claimed(claimed) => @judge_claim(claimed)
@@ -104,6 +125,8 @@ fn Checkpoint.judge(self, link: Link) -> List<Item> {
 }
 
 fn Checkpoint.judge_kept(self, before: Record, after: Record) -> List<Item> {
+  proved require before.id == after.id
+  claim @tells(:kept(before, after), result)
   claim @flags(result, :kept(before, after))
 
   if before == after { return [] }
@@ -111,10 +134,8 @@ fn Checkpoint.judge_kept(self, before: Record, after: Record) -> List<Item> {
 }
 
 fn Checkpoint.judge_claim(self, claimed: Claimed) -> List<Item> {
-  claim every item in result { item.is_justified(@stage, @measures) }
-  claim every figure: Figure {
-    adjustment(result, figure) == rise(claimed.sources, claimed.results, figure)
-  }
+  proved require claimed.is_well_formed()
+  claim @tells(:claimed(claimed), result)
 
   Claimed { sources, results, unread, .. } = claimed
   if unread.is_empty() { return @judge_found(claimed) }
@@ -126,7 +147,12 @@ fn Checkpoint.judge_claim(self, claimed: Claimed) -> List<Item> {
 
 // Judges a claim by the inputs that were found for it.
 fn Checkpoint.judge_found(self, claimed: Claimed) -> List<Item> {
-  claim every item in result { item.is_justified(@stage, @measures) }
+  spec link = Link.claimed(claimed)
+
+  claim every item in result { @is_true_of(item, link) }
+  claim result.count(item => item.is_move()) == 1
+  claim not link.must_conserve() or @shows_changes(link, result)
+  claim claimed.unwritten.is_empty() or any item in result { item.cause is :unwritten(_) }
   claim every figure: Figure {
     adjustment(result, figure) == rise(claimed.sources, claimed.results, figure)
   }
@@ -176,7 +202,15 @@ internal fn Checkpoint.changeable(self) -> List<Size> {
 // Returns an item for each measure whose total differs.
 fn Checkpoint.changed_amounts(self, sources: [Record], results: [Record]) -> List<Item> {
   claim every at in 0..@measures.size {
-    rise(sources, results, :amount(at)) == 0 or not result.is_empty()
+    rise(sources, results, :amount(at)) == 0
+      or any item in result { @is_change(item, at, rise(sources, results, :amount(at))) }
+  }
+
+  claim every item in result {
+    any at in 0..@measures.size {
+      rise(sources, results, :amount(at)) != 0
+        and @is_change(item, at, rise(sources, results, :amount(at)))
+    }
   }
 
   claim every item in result {
@@ -186,7 +220,6 @@ fn Checkpoint.changed_amounts(self, sources: [Record], results: [Record]) -> Lis
   }
 
   claim every record in sources + results { record.amounts.size == @measures.size }
-  claim every item in result { item.is_justified(@stage, @measures) }
   claim every figure: Figure {
     adjustment(result, figure) == if figure is :count { 0 } else { rise(sources, results, figure) }
   }
@@ -199,10 +232,24 @@ fn Checkpoint.changed_amounts(self, sources: [Record], results: [Record]) -> Lis
         == if figure is :amount(done) and done < measure { difference.figure(figure) } else { 0 }
     }
 
+    invariant every at in 0..measure {
+      rise(sources, results, :amount(at)) == 0
+        or any item in items { @is_change(item, at, rise(sources, results, :amount(at))) }
+    }
+
+    invariant every item in items {
+      any at in 0..@measures.size {
+        rise(sources, results, :amount(at)) != 0
+          and @is_change(item, at, rise(sources, results, :amount(at)))
+      }
+    }
+
     if amount == 0 { continue }
     var change = Totals.zero(@measures.size)
     change.amounts[measure] = amount
-    items.push(@item(@ruling(:change(@measures[measure])), sources, results, change))
+    item = @item(@ruling(:change(@measures[measure])), sources, results, change)
+    prove @is_change(item, measure, rise(sources, results, :amount(measure)))
+    items.push(item)
   }
 
   items
@@ -215,7 +262,7 @@ fn Checkpoint.whole_item(self, cause: Cause, sources: [Record], results: [Record
 
 fn Checkpoint.difference(self, sources: [Record], results: [Record]) -> Totals {
   claim every record in sources + results { record.amounts.size == @measures.size }
-  claim result.amounts.size == @measures.size
+  claim result.amounts.size == @measures.size and result.records == results.size - sources.size
   claim every figure: Figure { result.figure(figure) == rise(sources, results, figure) }
 
   Totals.of(results, @measures.size).minus(Totals.of(sources, @measures.size))

@@ -115,6 +115,25 @@ internal spec fn Link.results(self) -> List<Record> {
   }
 }
 
+// Whether records came or went. None do if a claim's inputs are all made up.
+internal spec fn Link.is_move(self) -> Bool {
+  match self {
+    :claimed(claimed) =>
+      claimed.unread.is_empty() or claimed.sources.size + claimed.results.size > 0
+    :kept(_, _) => false
+    :lost(_) | :unexpected(_) | :duplicated(_) => true
+  }
+}
+
+// Whether its two sides ought to have the same amounts. They needn't if an output is missing.
+internal spec fn Link.must_conserve(self) -> Bool {
+  match self {
+    :claimed(claimed) => claimed.transfer.action.conserves() and claimed.unwritten.is_empty()
+    :kept(_, _) => true
+    :lost(_) | :unexpected(_) | :duplicated(_) => false
+  }
+}
+
 internal spec fn Link.transfers(self) -> List<Transfer> {
   if self is :claimed(claimed) { [claimed.transfer] } else { [] }
 }

@@ -28,6 +28,9 @@ Action is Shown {
   }
 }
 
+// Only a rejection or a creation explains amounts.
+pub spec fn Action.conserves(self) -> Bool { self is not :reject(_) | :create(_) }
+
 // Different actions have different keys.
 internal fn Action.sort_key(self) -> (Int, Str) {
   match self {

@@ -34,7 +34,18 @@ pub fn Report.extract(stage: Str, records: [Record]) -> Report {
 }
 
 // Every kind of claim in one form: the inputs with these ids became the outputs with those.
-internal data Transfer { action: Action, sources: List<Text>, results: List<Text> }
+internal type Transfer {
+  pub readonly action: Action,
+  pub readonly sources: List<Text>,
+  pub readonly results: List<Text>,
+}
+  claim match @action {
+    :rename => @sources.size == 1 and @results.size == 1
+    :reject(_) => @sources.size == 1 and @results.is_empty()
+    :create(_) => @sources.is_empty() and @results.size == 1
+    :split | :merge | :regroup => true
+    :change(_) => false
+  }
 
 // Whether it splits a record into nothing, or merges one from nothing.
 internal fn Transfer.is_hollow(self) -> Bool {
@@ -45,6 +56,11 @@ fn Transfer.is_before(self, other: Transfer) -> Bool {
   if @sources != other.sources { return @sources < other.sources }
   if @results != other.results { return @results < other.results }
   @action.sort_key() < other.action.sort_key()
+}
+
+// A claim that has to conserve amounts needs somewhere for them to come from and to go.
+internal spec fn Transfer.has_both_sides(self) -> Bool {
+  not @action.conserves() or (@sources.size > 0 and @results.size > 0)
 }
 
 internal spec fn is_claimed(transfers: [Transfer], id: Str) -> Bool {

@@ -63,6 +63,7 @@ internal fn Totals.zero(width: Size) -> Totals {
 
 internal fn Totals.of(records: [Record], width: Size) -> Totals {
   claim result.amounts.size == width
+  claim result.records == records.size
   claim every record in records { record.amounts.size == width }
   claim every figure: Figure { result.figure(figure) == total(records, figure) }
 

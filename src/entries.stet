@@ -1,0 +1,136 @@
+// What a checkpoint's items have to say about its links. This is only here for claims.
+
+part of items
+
+// A link, and the items that are about it alone.
+internal spec data Entry { link: Link, items: List<Item> }
+
+// All of a checkpoint's items, divided among its links. Those on shared ids belong to no one link.
+internal spec data Account { entries: List<Entry>, shared_ids: List<Item> }
+
+internal spec fn links_of(entries: [Entry]) -> [Link] { entries.map(entry => entry.link) }
+internal spec fn items_of(entries: [Entry]) -> [Item] { entries.flat_map(entry => entry.items) }
+
+internal spec fn Checkpoint.lists(self, account: Account, items: [Item]) -> Bool {
+  items == items_of(account.entries) + account.shared_ids
+    and (every entry in account.entries { @tells(entry.link, entry.items) })
+    and every item in account.shared_ids { @is_shared_id(item) }
+}
+
+// Each link balances by itself, so nothing in one can offset an error in another.
+internal spec fn Checkpoint.tells(self, link: Link, items: [Item]) -> Bool {
+  (every item in items { @is_true_of(item, link) })
+    and (every figure: Figure { adjustment(items, figure) == link.net(figure) })
+    and items.count(item => item.is_move()) == Int(link.is_move())
+    and (not link.must_conserve() or @shows_changes(link, items))
+    and match link {
+      :claimed(claimed) => (claimed.unread.is_empty()
+          or any item in items { item.cause is :unread(_) })
+        and (claimed.unwritten.is_empty() or any item in items { item.cause is :unwritten(_) })
+      :kept(before, after) => before == after or not items.is_empty()
+      :lost(_) | :unexpected(_) | :duplicated(_) => true
+    }
+}
+
+internal spec fn Checkpoint.shows_changes(self, link: Link, items: [Item]) -> Bool {
+  every at in 0..@measures.size {
+    link.net(:amount(at)) == 0 or any item in items { @is_change(item, at, link.net(:amount(at))) }
+  }
+}
+
+internal spec fn Checkpoint.is_true_of(self, item: Item, link: Link) -> Bool {
+  @has_found(item)
+    and item.sources == ids_of(link.sources())
+    and item.results == ids_of(link.results())
+    and match item.cause {
+      :permitted(:change(_)) | :forbidden(:change(_)) => link.must_conserve()
+        and any at in 0..@measures.size {
+          link.net(:amount(at)) != 0 and @is_change(item, at, link.net(:amount(at)))
+        }
+      :permitted(_) | :forbidden(_) => link is :claimed(claimed) and @is_ruling(item, claimed)
+      :lost => link is :lost(_)
+      :unexpected => link is :unexpected(_)
+      :duplicated => link is :duplicated(_)
+      :unread(ids) => link is :claimed(claimed) and ids == claimed.unread and not ids.is_empty()
+      :unwritten(ids) =>
+        link is :claimed(claimed) and ids == claimed.unwritten and not ids.is_empty()
+      :shared_id => false
+    }
+}
+
+// The item shows that one measure rose by this much, and says whether that's permitted.
+internal spec fn Checkpoint.is_change(self, item: Item, at: Int, rise: Int) -> Bool {
+  @measures.get(at) is some(measure)
+    and item.rules_on(:change(measure), @allows(:change(measure)))
+    and every figure: Figure {
+      item.change.figure(figure) == if figure is :amount(each) and each == at { rise } else { 0 }
+    }
+}
+
+// The item shows what a claim said that it did, and says whether that's permitted.
+internal spec fn Checkpoint.is_ruling(self, item: Item, claimed: Claimed) -> Bool {
+  action = claimed.transfer.action
+  item.rules_on(action, @allows(action) and claimed.transfer.has_both_sides())
+    and item.change.records == claimed.results.size + claimed.unwritten.size - claimed.sources.size
+    and every at: Size {
+      item.change.figure(:amount(at))
+        == if not action.conserves() and claimed.unwritten.is_empty() {
+          Link.claimed(claimed).net(:amount(at))
+        } else {
+          0
+        }
+    }
+}
+
+internal spec fn Checkpoint.is_shared_id(self, item: Item) -> Bool {
+  @has_found(item)
+    and item.cause == :shared_id
+    and item.sources.is_empty()
+    and item.results.size == 1
+    and every figure: Figure { item.change.figure(figure) == 0 }
+}
+
+internal spec fn Checkpoint.has_found(self, item: Item) -> Bool {
+  item.stage == @stage.name and item.place == @place
+}
+
+internal spec fn Checkpoint.allows(self, action: Action) -> Bool {
+  @place == :within and @stage.may.has(action)
+}
+
+internal spec fn Item.rules_on(self, action: Action, is_permitted: Bool) -> Bool {
+  if is_permitted { @cause == :permitted(action) } else { @cause == :forbidden(action) }
+}
+
+// Whether the item stands for records that came or went. Others add remarks on the same records.
+internal spec fn Item.is_move(self) -> Bool {
+  match @cause {
+    :permitted(action) | :forbidden(action) => action is not :change(_)
+    :lost | :unexpected | :duplicated => true
+    :shared_id | :unread(_) | :unwritten(_) => false
+  }
+}
+
+proof fn listed_items_balance(checkpoint: Checkpoint, account: Account, items: [Item]) {
+  require checkpoint.lists(account, items)
+  claim every item in items { item.is_justified(checkpoint.stage, checkpoint.measures) }
+  claim every figure: Figure {
+    adjustment(items, figure) == net(links_of(account.entries), figure)
+  }
+
+  prove every entry in account.entries {
+    every item in entry.items { item.is_justified(checkpoint.stage, checkpoint.measures) }
+  }
+
+  prove every figure: Figure {
+    adjustment(items, figure) == net(links_of(account.entries), figure)
+  } by {
+    entries_balance(account.entries, figure)
+    prove adjustment(account.shared_ids, figure) == 0
+  }
+}
+
+proof fn entries_balance(entries: [Entry], figure: Figure) {
+  require every entry in entries { adjustment(entry.items, figure) == entry.link.net(figure) }
+  claim adjustment(items_of(entries), figure) == net(links_of(entries), figure)
+}
