@@ -1,11 +1,14 @@
 // The result: a bridge from a conversion's opening totals to its closing ones.
 
-import ./items { Checkpoint, Item, Place, adjustment, flags_input, flags_output }
+part proofs/bridge
+
+import ./items { Account, Checkpoint, Item, links_of, adjustment }
 import ./lineage { Hop }
-import ./links { matching_balances, matching_shows_each, net }
+import ./links { matching_balances, net }
 import ./matching { link_records }
 import ./plan { Plan }
-import ./report { Transfer, Work, is_claimed }
+import ./report { Report, Transfer, Work }
+import ./rules { Crossing, checkpoint_at, crossings, reordered }
 import ./statement
 import ./totals { Figure, Record, Totals, is_in_order, rise, total }
 
@@ -33,8 +36,9 @@ pub type Bridge {
 internal fn Bridge.of(plan: Plan, works: [Work]) -> Bridge {
   require works.size == plan.stages.size and works.size > 0
   proved require every work in works { work.is_in_order() }
+  proved require plan.stages.all_distinct(stage => stage.name)
   claim result.plan == plan
-  claim every at, stage in plan.stages { flags_stage(result.items, stage.name, works, at) }
+  claim every at in 0..works.size { reconciles(plan, works, result.items, at) }
   claim every figure: Figure {
     result.opening.figure(figure) == total(works[0].inputs, figure)
       and result.closing.figure(figure) == total(works[works.size - 1].outputs, figure)
@@ -42,6 +46,11 @@ internal fn Bridge.of(plan: Plan, works: [Work]) -> Bridge {
 
   var items = List<Item>(), hops = List<Hop>()
   for at, work in works {
+    invariant every done in 0..at { reconciles(plan, works, items, done) }
+    invariant every item in items {
+      any done in 0..at { item.is_justified(plan.stages[done], plan.measures) }
+    }
+
     invariant every figure: Figure {
       adjustment(items, figure)
         == if at == 0 {
@@ -53,6 +62,7 @@ internal fn Bridge.of(plan: Plan, works: [Work]) -> Bridge {
 
     within = Checkpoint { stage: plan.stages[at], place: :within, measures: copy plan.measures }
     arrival = Checkpoint { ..within, place: :arrival }
+    spec earlier = items
     if at == 0 {
       items.append(arrival.check_opening(work.inputs))
       hops.push(Hop.of(items, 0, []))
@@ -60,7 +70,27 @@ internal fn Bridge.of(plan: Plan, works: [Work]) -> Bridge {
       hops.push(cross(arrival, works[at - 1].outputs, work.inputs, [], edit items))
     }
 
+    spec arrived = items[earlier.size..]
+    prove items == earlier + arrived
+    spec so_far = items
     hops.push(cross(within, work.inputs, work.outputs, work.transfers, edit items))
+    spec inside = items[so_far.size..]
+    prove items == earlier + arrived + inside
+    prove every item in earlier { item.stage != plan.stages[at].name }
+    prove every item in arrived {
+      arrival.has_found(item) and item.is_justified(plan.stages[at], plan.measures)
+    }
+
+    proof own_items(arrival, earlier, arrived, inside)
+    proof own_items(within, earlier + arrived, inside, [])
+    prove within == checkpoint_at(plan, at, :within)
+      and arrival == checkpoint_at(plan, at, :arrival)
+    prove within.own(items) == inside and arrival.own(items) == arrived
+    prove reconciles(plan, works, items, at)
+    prove items == earlier + (arrived + inside)
+    prove every done in 0..at { reconciles(plan, works, items, done) } by {
+      still_reconciles(plan, works, earlier, arrived + inside, done)
+    }
   }
 
   Bridge {
@@ -83,7 +113,18 @@ fn cross(
 ) -> Hop {
   proved require is_in_order(inputs) and is_in_order(outputs)
   claim (old items).is_prefix_of(items)
-  claim flags_each(items, checkpoint.stage.name, checkpoint.place, inputs, outputs, transfers)
+  claim Crossing {
+    checkpoint,
+    inputs,
+    outputs,
+    transfers,
+    items: items[old items.size..],
+  }.is_reconciled()
+
+  claim every item in items[old items.size..] {
+    checkpoint.has_found(item) and item.is_justified(checkpoint.stage, checkpoint.measures)
+  }
+
   claim every figure: Figure {
     adjustment(items, figure) == adjustment(old items, figure) + rise(inputs, outputs, figure)
   }
@@ -93,24 +134,18 @@ fn cross(
     matching_balances(links, inputs, outputs, transfers, figure)
   }
 
-  prove every record in inputs {
-    outputs.has(record)
-      or is_claimed(transfers, record.id)
-      or any link in links { link.misses(record) }
-  } by {
-    matching_shows_each(links, inputs, outputs, transfers, record)
-  }
-
-  prove every record in outputs {
-    inputs.has(record)
-      or is_claimed(transfers, record.id)
-      or any link in links { link.adds(record) }
-  } by {
-    matching_shows_each(links, inputs, outputs, transfers, record)
-  }
-
   first = items.size
-  items.append(checkpoint.compare(links))
+  found = checkpoint.compare(links)
+  spec crossing = Crossing { checkpoint, inputs, outputs, transfers, items: found }
+  prove every account: Account {
+    if links_of(account.entries) == links and checkpoint.lists(account, found) {
+      crossing.is_shown_by(account)
+    }
+  }
+
+  prove crossing.is_reconciled()
+  items.append(found)
+  prove items[first..] == crossing.items
   Hop.of(items, first, links)
 }
 
@@ -153,39 +188,4 @@ pub fn Bridge.origins(self, item: Item) -> List<Text> {
   if ids.is_empty() { ids = @hops[own_hop].backward(@items, Set.of(item.results)) }
   for hop in reverse @hops[..own_hop] { ids = hop.backward(@items, ids) }
   ids.keys().sorted()
-}
-
-// The claims above are written in terms of these definitions.
-
-// Each record that's on only one side has an item to itself, unless a claim names its id. So no
-// error in another record can offset it.
-spec fn flags_each(
-  items: [Item],
-  stage: Str,
-  place: Place,
-  inputs: [Record],
-  outputs: [Record],
-  transfers: [Transfer],
-) -> Bool {
-  (every record in inputs {
-    outputs.has(record)
-      or is_claimed(transfers, record.id)
-      or flags_input(items, stage, place, record.id)
-  })
-    and every record in outputs {
-      inputs.has(record)
-        or is_claimed(transfers, record.id)
-        or flags_output(items, stage, place, record.id)
-    }
-}
-
-// The same, both on arrival at a stage and within it.
-spec fn flags_stage(items: [Item], stage: Str, works: [Work], at: Int) -> Bool {
-  if 0 <= at < works.size {
-    work = works[at]
-    flags_each(items, stage, :within, work.inputs, work.outputs, work.transfers)
-      and (at == 0 or flags_each(items, stage, :arrival, works[at - 1].outputs, work.inputs, []))
-  } else {
-    true
-  }
 }

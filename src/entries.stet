@@ -94,6 +94,10 @@ internal spec fn Checkpoint.has_found(self, item: Item) -> Bool {
   item.stage == @stage.name and item.place == @place
 }
 
+internal spec fn Checkpoint.own(self, items: [Item]) -> [Item] {
+  items.filter(item => @has_found(item))
+}
+
 internal spec fn Checkpoint.allows(self, action: Action) -> Bool {
   @place == :within and @stage.may.has(action)
 }
@@ -113,13 +117,18 @@ internal spec fn Item.is_move(self) -> Bool {
 
 proof fn listed_items_balance(checkpoint: Checkpoint, account: Account, items: [Item]) {
   require checkpoint.lists(account, items)
-  claim every item in items { item.is_justified(checkpoint.stage, checkpoint.measures) }
+  claim every item in items {
+    checkpoint.has_found(item) and item.is_justified(checkpoint.stage, checkpoint.measures)
+  }
+
   claim every figure: Figure {
     adjustment(items, figure) == net(links_of(account.entries), figure)
   }
 
   prove every entry in account.entries {
-    every item in entry.items { item.is_justified(checkpoint.stage, checkpoint.measures) }
+    every item in entry.items {
+      checkpoint.has_found(item) and item.is_justified(checkpoint.stage, checkpoint.measures)
+    }
   }
 
   prove every figure: Figure {

@@ -74,8 +74,7 @@ internal fn Checkpoint.compare(self, links: [Link]) -> List<Item> {
     links_of(account.entries) == links and @lists(account, result)
   }
 
-  claim every link in links { @flags(result, link) }
-  claim every item in result { item.is_justified(@stage, @measures) }
+  claim every item in result { @has_found(item) and item.is_justified(@stage, @measures) }
   claim every figure: Figure { adjustment(result, figure) == net(links, figure) }
 
   var items = List<Item>()
@@ -98,7 +97,7 @@ internal fn Checkpoint.compare(self, links: [Link]) -> List<Item> {
 
 // The opening records have nothing to be compared with, but they still need ids of their own.
 internal fn Checkpoint.check_opening(self, records: [Record]) -> List<Item> {
-  claim every item in result { item.is_justified(@stage, @measures) }
+  claim every item in result { @is_shared_id(item) }
   claim every figure: Figure { adjustment(result, figure) == 0 }
 
   shared_among(records).map(id => @shared_id(id))
@@ -113,7 +112,6 @@ fn Checkpoint.shared_id(self, id: Str) -> Item {
 fn Checkpoint.judge(self, link: Link) -> List<Item> {
   proved require link.is_well_formed()
   claim @tells(link, result)
-  claim @flags(result, link)
 
   match link {
     :claimed(claimed) => @judge_claim(claimed)
@@ -127,7 +125,6 @@ fn Checkpoint.judge(self, link: Link) -> List<Item> {
 fn Checkpoint.judge_kept(self, before: Record, after: Record) -> List<Item> {
   proved require before.id == after.id
   claim @tells(:kept(before, after), result)
-  claim @flags(result, :kept(before, after))
 
   if before == after { return [] }
   @changed_amounts([before], [after])
@@ -214,7 +211,7 @@ fn Checkpoint.changed_amounts(self, sources: [Record], results: [Record]) -> Lis
   }
 
   claim every item in result {
-    item.is_flag(@stage.name, @place)
+    @has_found(item)
       and item.sources == sources.map(record => record.id)
       and item.results == results.map(record => record.id)
   }
@@ -306,25 +303,7 @@ pub spec fn Item.is_justified(self, stage: Stage, measures: [Text]) -> Bool {
     }
 }
 
-// The item was found at this place, and is a discrepancy or a permitted change of an amount.
-spec fn Item.is_flag(self, stage: Str, place: Place) -> Bool {
-  @stage == stage
-    and @place == place
-    and (@cause is not :permitted(_) or @cause is :permitted(:change(_)))
-}
-
-internal spec fn flags_input(items: [Item], stage: Str, place: Place, id: Str) -> Bool {
-  any item in items { item.is_flag(stage, place) and item.sources == [id] }
-}
-
-internal spec fn flags_output(items: [Item], stage: Str, place: Place, id: Str) -> Bool {
-  any item in items { item.is_flag(stage, place) and item.results == [id] }
-}
-
-// If the link shows a record that's on only one side, then an item is about that record alone.
-internal spec fn Checkpoint.flags(self, items: [Item], link: Link) -> Bool {
-  every record: Record {
-    (not link.misses(record) or flags_input(items, @stage.name, @place, record.id))
-      and (not link.adds(record) or flags_output(items, @stage.name, @place, record.id))
-  }
+// The item is a discrepancy, or a permitted change of an amount.
+internal spec fn Item.is_flag(self) -> Bool {
+  @cause is not :permitted(_) or @cause is :permitted(:change(_))
 }

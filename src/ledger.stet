@@ -1,8 +1,9 @@
 // Collects the stages' reports, and keeps only the latest attempt at each batch.
 
-import ./bridge { Bridge }
+import ./bridge { Bridge, crossings_are_reconciled }
 import ./plan { Plan, PlanError }
 import ./report { Report, Work, claimed_by, one_order, read_by, written_by }
+import ./rules { crossings, rules_follow }
 import ./totals { Figure, Record, total }
 
 // What the ledger keeps of a report. The report itself is only there for claims to speak of.
@@ -13,6 +14,7 @@ type Batch { attempt: Int, work: Work, report: ProofOnly<Report> }
 // The batches are keyed by their stage's name and their own.
 pub type Ledger { plan: Plan, batches: Map<(Text, Text), Batch> }
   claim every key, batch in @batches { key == (batch.report.stage, batch.report.batch) }
+  claim @plan.stages.all_distinct(stage => stage.name)
 
 // What became of a report. Only the first two change the ledger.
 pub type Receipt =
@@ -144,7 +146,23 @@ pub fn Ledger.bridge(self) -> Bridge fails Unreported {
     }
   }
 
-  Bridge.of(@plan, @plan.stages.map(stage => @work_of(stage.name)))
+  // The rules in rules.stet hold within each stage, and from each to the next.
+  claim if succeeds {
+    every crossing in crossings(@plan, @reports(), result.items) {
+      crossing.is_reconciled() and crossing.balances_each_id() and crossing.flags_each_copy()
+    }
+  }
+
+  works = @plan.stages.map(stage => @work_of(stage.name))
+  bridge = Bridge.of(@plan, works)
+  proof crossings_are_reconciled(@plan, @reports(), works, bridge.items)
+  prove every crossing in crossings(@plan, @reports(), bridge.items) {
+    crossing.balances_each_id() and crossing.flags_each_copy()
+  } by {
+    rules_follow(crossing)
+  }
+
+  bridge
 }
 
 // A stage's batches are taken together, so a claim may name records from any of them.

@@ -69,6 +69,8 @@ PlanError is Shown {
 }
 
 internal fn Plan.check(self) fails PlanError {
+  claim if succeeds { @stages.all_distinct(stage => stage.name) }
+
   if @stages.is_empty() { fail :no_stages }
   if first_repeat(@stages.map(stage => stage.name)) is some(name) { fail :repeated_stage(name) }
   if first_repeat(@measures) is some(name) { fail :repeated_measure(name) }
@@ -83,8 +85,13 @@ internal fn Plan.check(self) fails PlanError {
 }
 
 fn first_repeat(names: [Text]) -> Text? {
+  claim (result is none) == names.all_distinct(name => name)
+
   var seen = Set<Text>()
-  for name in names {
+  for at, name in names {
+    invariant every other: Text { seen.has(other) == names[..at].has(other) }
+    invariant names[..at].all_distinct(other => other)
+
     if not seen.add(name) { return name }
   }
 

@@ -1,0 +1,90 @@
+// Why each stage's items can be told from the others'.
+
+part of bridge
+
+// The items reconcile this stage's work, and its arrival from the stage before.
+internal spec fn reconciles(plan: Plan, works: [Work], items: [Item], at: Int) -> Bool {
+  if 0 <= at < works.size {
+    Work { inputs, outputs, transfers } = works[at]
+    (within, arrival) = (checkpoint_at(plan, at, :within), checkpoint_at(plan, at, :arrival))
+    Crossing {
+      checkpoint: within,
+      inputs,
+      outputs,
+      transfers,
+      items: within.own(items),
+    }.is_reconciled()
+      and (at == 0
+        or Crossing {
+          checkpoint: arrival,
+          inputs: works[at - 1].outputs,
+          outputs: inputs,
+          transfers: [],
+          items: arrival.own(items),
+        }.is_reconciled())
+  } else {
+    true
+  }
+}
+
+// Items that were found elsewhere make no difference to a checkpoint.
+proof fn own_items(checkpoint: Checkpoint, before: [Item], found: [Item], after: [Item]) {
+  require every item in before + after { not checkpoint.has_found(item) }
+  require every item in found { checkpoint.has_found(item) }
+  claim checkpoint.own(before + found + after) == found
+
+  filter_none(before, item => checkpoint.has_found(item))
+  filter_all(found, item => checkpoint.has_found(item))
+  filter_none(after, item => checkpoint.has_found(item))
+}
+
+proof fn still_reconciles(plan: Plan, works: [Work], items: [Item], later: [Item], at: Int) {
+  require reconciles(plan, works, items, at), 0 <= at < plan.stages.size
+  require every item in later { item.stage != plan.stages[at].name }
+  claim reconciles(plan, works, items + later, at)
+
+  filter_none(later, item => checkpoint_at(plan, at, :within).has_found(item))
+  filter_none(later, item => checkpoint_at(plan, at, :arrival).has_found(item))
+  prove checkpoint_at(plan, at, :within).own(items + later)
+    == checkpoint_at(plan, at, :within).own(items)
+  prove checkpoint_at(plan, at, :arrival).own(items + later)
+    == checkpoint_at(plan, at, :arrival).own(items)
+}
+
+internal proof fn crossings_are_reconciled(
+  plan: Plan,
+  reports: [Report],
+  works: [Work],
+  items: [Item],
+) {
+  require works.size == plan.stages.size
+  require every at, work in works {
+    work.is_work_of(reports, plan.stages[at].name) and reconciles(plan, works, items, at)
+  }
+
+  claim every crossing in crossings(plan, reports, items) { crossing.is_reconciled() }
+
+  prove every at in 0..works.size { rules.within(plan, reports, items, at).is_reconciled() } by {
+    spec crossing = rules.within(plan, reports, items, at)
+    prove works[at].is_work_of(reports, plan.stages[at].name) and reconciles(plan, works, items, at)
+    reordered(
+      Crossing {
+        ..crossing,
+        inputs: works[at].inputs,
+        outputs: works[at].outputs,
+        transfers: works[at].transfers,
+      },
+      crossing,
+    )
+  }
+
+  prove every at in 1..works.size { rules.arrival(plan, reports, items, at).is_reconciled() } by {
+    spec crossing = rules.arrival(plan, reports, items, at)
+    prove works[at].is_work_of(reports, plan.stages[at].name) and reconciles(plan, works, items, at)
+    prove works[at - 1].is_work_of(reports, plan.stages[at - 1].name)
+    reordered(
+      Crossing { ..crossing, inputs: works[at - 1].outputs, outputs: works[at].inputs },
+      crossing,
+    )
+  }
+}
