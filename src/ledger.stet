@@ -148,16 +148,14 @@ pub fn Ledger.bridge(self) -> Bridge fails Unreported {
 
   // The rules in rules.stet hold within each stage, and from each to the next.
   claim if succeeds {
-    every crossing in crossings(@plan, @reports(), result.items) {
-      crossing.is_reconciled() and crossing.balances_each_id() and crossing.flags_each_copy()
-    }
+    every crossing in crossings(@plan, @reports(), result.items) { crossing.keeps_the_rules() }
   }
 
   works = @plan.stages.map(stage => @work_of(stage.name))
   bridge = Bridge.of(@plan, works)
   proof crossings_are_reconciled(@plan, @reports(), works, bridge.items)
   prove every crossing in crossings(@plan, @reports(), bridge.items) {
-    crossing.balances_each_id() and crossing.flags_each_copy()
+    crossing.keeps_the_rules()
   } by {
     rules_follow(crossing)
   }

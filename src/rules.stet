@@ -4,7 +4,7 @@ part proofs/rules
 
 import ./items { Account, Checkpoint, Entry, Item, Place, items_of, links_of }
 import ./links {
-  Claimed, Link, is_matching, results_of, sources_of, tally, transfers_of, wastes_nothing,
+  Claimed, Link, Role, is_matching, results_of, sources_of, tally, transfers_of, wastes_nothing,
   matching_shows_each,
 }
 import ./plan { Action, Plan, Stage }
@@ -54,6 +54,12 @@ internal spec fn checkpoint_at(plan: Plan, at: Int, place: Place) -> Checkpoint 
   Checkpoint { stage: plan.stages.get(at) else Stage { name: "" }, place, measures: plan.measures }
 }
 
+internal spec fn Crossing.keeps_the_rules(self) -> Bool {
+  opaque
+
+  @is_reconciled() and @balances_each_id() and @flags_each_copy() and @shows_each_change()
+}
+
 // The records and claims can be divided into links, and the items among those links, so that each
 // link's items tell the truth about it and add up to its own difference. The other rules follow.
 internal spec fn Crossing.is_reconciled(self) -> Bool {
@@ -86,4 +92,49 @@ internal spec fn Crossing.flags_each_copy(self) -> Bool {
       or (@items.count(item => item.is_flag() and item.sources == [record.id]) >= surplus
         and @items.count(item => item.is_flag() and item.results == [record.id]) >= -surplus)
   }
+}
+
+// If a rename, split, merge or regrouping doesn't conserve a measure, then an item names just its
+// records and shows the exact difference. So does one for a record that no claim names.
+internal spec fn Crossing.shows_each_change(self) -> Bool {
+  (every transfer in @transfers {
+    if transfer.action.conserves() and @names_one_each(transfer) {
+      @shows_changes(transfer.sources, transfer.results)
+    }
+  })
+    and every id: Text {
+      if not is_claimed(@transfers, id)
+          and count_id(@inputs, id) == 1
+          and count_id(@outputs, id) == 1 {
+        @shows_changes([id], [id])
+      }
+    }
+}
+
+spec fn Crossing.shows_changes(self, sources: [Text], results: [Text]) -> Bool {
+  every at in 0..@checkpoint.measures.size {
+    rise = @rise(sources, results, :amount(at))
+    rise == 0 or any item in @items {
+      item.sources == sources and item.results == results and @checkpoint.is_change(item, at, rise)
+    }
+  }
+}
+
+// Each of the claim's ids has exactly one record, which no other claim names.
+spec fn Crossing.names_one_each(self, transfer: Transfer) -> Bool {
+  (every id in transfer.sources {
+    count_id(@inputs, id) == 1 and times_used(@transfers, id) == 1
+  })
+    and every id in transfer.results {
+      count_id(@outputs, id) == 1 and times_made(@transfers, id) == 1
+    }
+}
+
+// How much a figure rose from the inputs with these ids to the outputs with those.
+spec fn Crossing.rise(self, sources: [Text], results: [Text], figure: Figure) -> Int {
+  total_named(@outputs, results, figure) - total_named(@inputs, sources, figure)
+}
+
+spec fn total_named(records: [Record], ids: [Text], figure: Figure) -> Int {
+  ids.sum(id => total(with_id(records, id), figure))
 }

@@ -81,6 +81,39 @@ test "an error that a later stage undoes is reported at both" {
   ]
 }
 
+test "two merges or two splits that are out by opposite amounts are both reported" {
+  bridge = bridge_of([
+    report("clean", "a=1 b=2 c=4 d=8", "ab=8 cd=7", [
+      :merged(["a", "b"], "ab"),
+      :merged(["c", "d"], "cd"),
+    ]),
+    report("shape", "ab=8 cd=7", "w=1 x=2 y=4 z=8", [
+      :split("ab", ["w", "x"]),
+      :split("cd", ["y", "z"]),
+    ]),
+    passed("load", "w=1 x=2 y=4 z=8"),
+  ])
+
+  expect bridge.opening == bridge.closing
+  expect found(bridge) == [
+    ("clean", :within, :forbidden(:change("cents")), 0, 5),
+    ("clean", :within, :forbidden(:change("cents")), 0, -5),
+    ("shape", :within, :forbidden(:change("cents")), 0, -5),
+    ("shape", :within, :forbidden(:change("cents")), 0, 5),
+  ]
+}
+
+test "an extra copy doesn't make up for the loss of one of two equal copies" {
+  (before, after) = ("a=1 a=1 b=1", "a=1 b=1 b=1")
+  bridge =
+    bridge_of([passed("clean", before), report("shape", before, after), passed("load", after)])
+  expect found(bridge) == [
+    ("clean", :arrival, :shared_id, 0, 0),
+    ("shape", :within, :lost, -1, -1),
+    ("shape", :within, :duplicated, 1, 1),
+  ]
+}
+
 test "only the latest attempt at a batch is counted, and only once" {
   first = report("clean", "a=1 b=2", "a=1")
   retry = Report { ..passed("clean", "a=1 b=2"), attempt: 2 }

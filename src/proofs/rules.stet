@@ -23,7 +23,13 @@ internal proof fn reordered(sorted: Crossing, crossing: Crossing) {
 
 internal proof fn rules_follow(crossing: Crossing) {
   require crossing.is_reconciled()
-  claim crossing.balances_each_id() and crossing.flags_each_copy()
+  claim crossing.keeps_the_rules()
+
+  prove every account: Account {
+    if crossing.is_shown_by(account) { crossing.shows_each_change() }
+  } by {
+    changes_are_shown(crossing, account)
+  }
 
   prove every account: Account {
     if crossing.is_shown_by(account) { crossing.balances_each_id() }
@@ -202,5 +208,155 @@ proof fn link_is_flagged(checkpoint: Checkpoint, entry: Entry, record: Record) {
   if entry.link.misses(record) or entry.link.adds(record) {
     prove entry.items.size > 0
     prove checkpoint.is_true_of(entry.items[0], entry.link)
+  }
+}
+
+// What's in a link was reported, and what's said of it is listed.
+proof fn entry_is_real(crossing: Crossing, account: Account, entry: Entry) {
+  require crossing.is_shown_by(account), account.entries.has(entry)
+  claim links_of(account.entries).has(entry.link) and entry.link.is_well_formed()
+  claim crossing.checkpoint.tells(entry.link, entry.items)
+  claim every record in entry.link.sources() { crossing.inputs.has(record) }
+  claim every record in entry.link.results() { crossing.outputs.has(record) }
+  claim if entry.link is :claimed(claimed) { crossing.transfers.has(claimed.transfer) }
+  claim every item in entry.items { crossing.items.has(item) }
+
+  spec links = links_of(account.entries)
+  prove links.has(entry.link)
+  prove every record in entry.link.sources() { sources_of(links).has(record) }
+  prove every record in entry.link.results() { results_of(links).has(record) }
+  prove every transfer in entry.link.transfers() { transfers_of(links).has(transfer) }
+  prove every item in entry.items { items_of(account.entries).has(item) }
+}
+
+proof fn part_of_tally(links: [Link], link: Link, role: Role, id: Text) {
+  require links.has(link)
+  claim link.times(role, id) <= tally(links, role, id)
+}
+
+// A record that has an id to itself is the one that the id names.
+proof fn named_alone(records: [Record], some_of: [Record], figure: Figure) {
+  require every record in some_of { records.has(record) and count_id(records, record.id) == 1 }
+  claim total_named(records, ids_of(some_of), figure) == total(some_of, figure)
+
+  prove every record in some_of {
+    total(with_id(records, record.id), figure) == record.figure(figure)
+  } by {
+    prove with_id(records, record.id) == [record]
+  }
+}
+
+proof fn rise_of_link(crossing: Crossing, account: Account, entry: Entry, figure: Figure) {
+  require crossing.is_shown_by(account), account.entries.has(entry)
+  require every id in ids_of(entry.link.sources()) { count_id(crossing.inputs, id) == 1 }
+  require every id in ids_of(entry.link.results()) { count_id(crossing.outputs, id) == 1 }
+  claim entry.link.net(figure)
+    == crossing.rise(ids_of(entry.link.sources()), ids_of(entry.link.results()), figure)
+
+  entry_is_real(crossing, account, entry)
+  named_alone(crossing.inputs, entry.link.sources(), figure)
+  named_alone(crossing.outputs, entry.link.results(), figure)
+}
+
+proof fn link_shows_changes(crossing: Crossing, account: Account, entry: Entry) {
+  require crossing.is_shown_by(account), account.entries.has(entry), entry.link.must_conserve()
+  require every id in ids_of(entry.link.sources()) { count_id(crossing.inputs, id) == 1 }
+  require every id in ids_of(entry.link.results()) { count_id(crossing.outputs, id) == 1 }
+  claim crossing.shows_changes(ids_of(entry.link.sources()), ids_of(entry.link.results()))
+
+  entry_is_real(crossing, account, entry)
+  spec sources = ids_of(entry.link.sources())
+  spec results = ids_of(entry.link.results())
+  prove every at in 0..crossing.checkpoint.measures.size {
+    entry.link.net(:amount(at)) == crossing.rise(sources, results, :amount(at))
+  } by {
+    rise_of_link(crossing, account, entry, :amount(at))
+  }
+
+  prove every item in entry.items { item.sources == sources and item.results == results }
+  prove crossing.checkpoint.shows_changes(entry.link, entry.items)
+}
+
+// A claim finds all of its records, if there are enough for every claim that names them.
+proof fn claim_finds_all(crossing: Crossing, links: [Link], claimed: Claimed) {
+  require is_matching(links, crossing.inputs, crossing.outputs, crossing.transfers)
+  require links.has(:claimed(claimed)), crossing.names_one_each(claimed.transfer)
+  claim claimed.unread.is_empty() and claimed.unwritten.is_empty()
+  claim ids_of(claimed.sources) == claimed.transfer.sources
+    and ids_of(claimed.results) == claimed.transfer.results
+
+  prove claimed.is_well_formed()
+
+  if claimed.unread.first() is some(id) {
+    prove claimed.unread.count_of(id) > 0
+    prove claimed.transfer.sources.has(id)
+    roles_add_up(crossing, links, id)
+    part_of_tally(links, :claimed(claimed), :unread, id)
+  }
+
+  prove claimed.unread.is_empty()
+  if claimed.unwritten.first() is some(id) {
+    prove claimed.unwritten.count_of(id) > 0
+    prove claimed.transfer.results.has(id)
+    roles_add_up(crossing, links, id)
+    part_of_tally(links, :claimed(claimed), :unwritten, id)
+  }
+}
+
+proof fn unclaimed_id(transfers: [Transfer], id: Text) {
+  claim is_claimed(transfers, id) == (times_used(transfers, id) + times_made(transfers, id) > 0)
+  claim times_used(transfers, id) >= 0 and times_made(transfers, id) >= 0
+}
+
+proof fn entry_of_claim(crossing: Crossing, account: Account, transfer: Transfer) {
+  require crossing.is_shown_by(account), crossing.transfers.has(transfer)
+  claim any entry in account.entries {
+    entry.link is :claimed(claimed) and claimed.transfer == transfer
+  }
+
+  prove transfers_of(links_of(account.entries)).has(transfer)
+  prove any link in links_of(account.entries) { link.transfers().has(transfer) }
+}
+
+proof fn entry_with_role(entries: [Entry], role: Role, id: Text) {
+  require tally(links_of(entries), role, id) > 0
+  claim any entry in entries { entry.link.times(role, id) > 0 }
+}
+
+proof fn changes_are_shown(crossing: Crossing, account: Account) {
+  require crossing.is_shown_by(account)
+  claim crossing.shows_each_change()
+
+  spec links = links_of(account.entries)
+  prove every transfer in crossing.transfers {
+    if transfer.action.conserves() and crossing.names_one_each(transfer) {
+      crossing.shows_changes(transfer.sources, transfer.results)
+    }
+  } by {
+    entry_of_claim(crossing, account, transfer)
+    if account.entries.first_where(
+      entry => entry.link is :claimed(claimed) and claimed.transfer == transfer
+    ) is some(entry) and entry.link is :claimed(claimed) {
+      prove links.has(entry.link)
+      claim_finds_all(crossing, links, claimed)
+      link_shows_changes(crossing, account, entry)
+    }
+  }
+
+  prove every id: Text {
+    if not is_claimed(crossing.transfers, id)
+        and count_id(crossing.inputs, id) == 1
+        and count_id(crossing.outputs, id) == 1 {
+      crossing.shows_changes([id], [id])
+    }
+  } by {
+    roles_add_up(crossing, links, id)
+    unclaimed_id(crossing.transfers, id)
+    entry_with_role(account.entries, :kept, id)
+    if account.entries.first_where(entry => entry.link.times(:kept, id) > 0) is some(entry) {
+      entry_is_real(crossing, account, entry)
+      prove ids_of(entry.link.sources()) == [id] and ids_of(entry.link.results()) == [id]
+      link_shows_changes(crossing, account, entry)
+    }
   }
 }
