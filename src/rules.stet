@@ -57,7 +57,11 @@ internal spec fn checkpoint_at(plan: Plan, at: Int, place: Place) -> Checkpoint 
 internal spec fn Crossing.keeps_the_rules(self) -> Bool {
   opaque
 
-  @is_reconciled() and @balances_each_id() and @flags_each_copy() and @shows_each_change()
+  @is_reconciled()
+    and @balances_each_id()
+    and @flags_each_copy()
+    and @shows_each_change()
+    and @permits_only_claims()
 }
 
 // The records and claims can be divided into links, and the items among those links, so that each
@@ -118,6 +122,55 @@ spec fn Crossing.shows_changes(self, sources: [Text], results: [Text]) -> Bool {
       item.sources == sources and item.results == results and @checkpoint.is_change(item, at, rise)
     }
   }
+}
+
+// Each permitted item is something that the stage claimed, and no more often than it claimed it.
+// A change of an amount needs no claim, and leaves the count alone.
+internal spec fn Crossing.permits_only_claims(self) -> Bool {
+  (every item in @items { @is_backed(item) }) and every action: Action {
+    action is :change(_)
+      or @items.count(item => item.cause == :permitted(action))
+        <= @transfers.count(transfer => transfer.action == action)
+  }
+}
+
+spec fn Crossing.is_backed(self, item: Item) -> Bool {
+  match item.cause {
+    :permitted(:change(_)) => item.change.records == 0
+    :permitted(action) => @has_true_amounts(item, action)
+      and any transfer in @transfers { transfer.action == action and @follows(item, transfer) }
+    else => true
+  }
+}
+
+// The item takes away the inputs that it names, and brings in the outputs that were claimed. If it
+// leaves out any of the claim's ids, then a discrepancy on the same records says so.
+spec fn Crossing.follows(self, item: Item, transfer: Transfer) -> Bool {
+  item.change.records == transfer.results.size - item.sources.size
+    and (every id in item.sources { transfer.sources.has(id) })
+    and (every id in item.results { transfer.results.has(id) })
+    and ((item.sources == transfer.sources and item.results == transfer.results)
+      or any other in @items {
+        other.cause is :unread(_) | :unwritten(_)
+          and other.sources == item.sources
+          and other.results == item.results
+      })
+}
+
+// A rejection or a creation moves exactly the record that it names. Nothing else moves an amount,
+// and nor does the creation of a record that was never written.
+spec fn Crossing.has_true_amounts(self, item: Item, action: Action) -> Bool {
+  if action is :reject(_) {
+    any record in @inputs { item.sources == [record.id] and moves(item, record, -1) }
+  } else if action is :create(_) and not item.results.is_empty() {
+    any record in @outputs { item.results == [record.id] and moves(item, record, 1) }
+  } else {
+    every at: Size { item.change.figure(:amount(at)) == 0 }
+  }
+}
+
+spec fn moves(item: Item, record: Record, sign: Int) -> Bool {
+  every figure: Figure { item.change.figure(figure) == sign * record.figure(figure) }
 }
 
 // Each of the claim's ids has exactly one record, which no other claim names.
