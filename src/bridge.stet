@@ -7,10 +7,10 @@ import ./lineage { Hop }
 import ./links { matching_balances, net }
 import ./matching { link_records }
 import ./plan { Plan }
-import ./report { Report, Transfer, Work }
-import ./rules { Crossing, checkpoint_at, crossings, reordered }
+import ./report { Report, Transfer, Work, read_by }
+import ./rules { Crossing, checkpoint_at, checks_opening, crossings, reordered }
 import ./statement
-import ./totals { Figure, Record, Totals, is_in_order, rise, total }
+import ./totals { Figure, Record, Totals, count_id, is_in_order, rise, total }
 
 // `opening` totals what the first stage read, and `closing` what the last one wrote. The items are
 // in the order of their stages.

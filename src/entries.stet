@@ -14,7 +14,29 @@ internal spec fn items_of(entries: [Entry]) -> [Item] { entries.flat_map(entry =
 internal spec fn Checkpoint.lists(self, account: Account, items: [Item]) -> Bool {
   items == items_of(account.entries) + account.shared_ids
     and (every entry in account.entries { @tells(entry.link, entry.items) })
-    and every item in account.shared_ids { @is_shared_id(item) }
+    and @tells_shared(links_of(account.entries), account.shared_ids)
+}
+
+// An id that claims give to several outputs is listed, unless some inputs already shared an id.
+internal spec fn Checkpoint.tells_shared(self, links: [Link], items: [Item]) -> Bool {
+  (every item in items {
+    @is_shared_id(item) and is_made_twice(links, item.results[0])
+  })
+    and every id: Text {
+      not is_made_twice(links, id)
+        or shares_a_source(links)
+        or any item in items { item.results == [id] }
+    }
+}
+
+// There's an item for each id that several of the records have, and for nothing else.
+internal spec fn Checkpoint.tells_opening(self, records: [Record], items: [Item]) -> Bool {
+  (every item in items {
+    @is_shared_id(item) and count_id(records, item.results[0]) > 1
+  })
+    and every id: Text {
+      count_id(records, id) <= 1 or any item in items { item.results == [id] }
+    }
 }
 
 // Each link balances by itself, so nothing in one can offset an error in another.

@@ -6,8 +6,8 @@ import json { Json }
 
 import ./links { Claimed, Link, net }
 import ./plan { Action, Stage }
-import ./shared_ids { newly_shared, shared_among }
-import ./totals { Figure, Record, Totals, ids_of, rise }
+import ./shared_ids { is_made_twice, newly_shared, shared_among, shares_a_source }
+import ./totals { Figure, Record, Totals, count_id, ids_of, is_in_order, rise }
 
 // Where in a stage something was found.
 pub type Place =
@@ -89,6 +89,7 @@ internal fn Checkpoint.compare(self, links: [Link]) -> List<Item> {
   }
 
   shared_ids = newly_shared(links).map(id => @shared_id(id))
+  prove @tells_shared(links, shared_ids)
   spec account = Account { entries, shared_ids }
   items.append(shared_ids)
   proof listed_items_balance(self, account, items)
@@ -97,7 +98,8 @@ internal fn Checkpoint.compare(self, links: [Link]) -> List<Item> {
 
 // The opening records have nothing to be compared with, but they still need ids of their own.
 internal fn Checkpoint.check_opening(self, records: [Record]) -> List<Item> {
-  claim every item in result { @is_shared_id(item) }
+  proved require is_in_order(records)
+  claim @tells_opening(records, result)
   claim every figure: Figure { adjustment(result, figure) == 0 }
 
   shared_among(records).map(id => @shared_id(id))

@@ -3,7 +3,7 @@
 import ./bridge { Bridge, crossings_are_reconciled }
 import ./plan { Plan, PlanError }
 import ./report { Report, Work, claimed_by, one_order, read_by, written_by }
-import ./rules { crossings, rules_follow }
+import ./rules { checks_opening, crossings, rules_follow }
 import ./totals { Figure, Record, total }
 
 // What the ledger keeps of a report. The report itself is only there for claims to speak of.
@@ -150,6 +150,8 @@ pub fn Ledger.bridge(self) -> Bridge fails Unreported {
   claim if succeeds {
     every crossing in crossings(@plan, @reports(), result.items) { crossing.keeps_the_rules() }
   }
+
+  claim if succeeds { checks_opening(@plan, @reports(), result.items) }
 
   works = @plan.stages.map(stage => @work_of(stage.name))
   bridge = Bridge.of(@plan, works)

@@ -50,6 +50,12 @@ internal spec fn arrival(plan: Plan, reports: [Report], items: [Item], at: Int) 
   }
 }
 
+// What's listed on arrival at the first stage is each id that several opening records have.
+internal spec fn checks_opening(plan: Plan, reports: [Report], items: [Item]) -> Bool {
+  checkpoint = checkpoint_at(plan, 0, :arrival)
+  checkpoint.tells_opening(read_by(reports, checkpoint.stage.name), checkpoint.own(items))
+}
+
 internal spec fn checkpoint_at(plan: Plan, at: Int, place: Place) -> Checkpoint {
   Checkpoint { stage: plan.stages.get(at) else Stage { name: "" }, place, measures: plan.measures }
 }

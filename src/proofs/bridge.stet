@@ -14,14 +14,17 @@ internal spec fn reconciles(plan: Plan, works: [Work], items: [Item], at: Int) -
       transfers,
       items: within.own(items),
     }.is_reconciled()
-      and (at == 0
-        or Crossing {
+      and if at == 0 {
+        arrival.tells_opening(inputs, arrival.own(items))
+      } else {
+        Crossing {
           checkpoint: arrival,
           inputs: works[at - 1].outputs,
           outputs: inputs,
           transfers: [],
           items: arrival.own(items),
-        }.is_reconciled())
+        }.is_reconciled()
+      }
   } else {
     true
   }
@@ -63,6 +66,20 @@ internal proof fn crossings_are_reconciled(
   }
 
   claim every crossing in crossings(plan, reports, items) { crossing.is_reconciled() }
+  claim works.is_empty() or checks_opening(plan, reports, items)
+
+  if works.size > 0 {
+    prove works[0].is_work_of(reports, plan.stages[0].name) and reconciles(plan, works, items, 0)
+    prove every id: Text {
+      count_id(works[0].inputs, id) == count_id(read_by(reports, plan.stages[0].name), id)
+    } by {
+      permutation_sum(
+        works[0].inputs,
+        read_by(reports, plan.stages[0].name),
+        record => Int(record.id == id),
+      )
+    }
+  }
 
   prove every at in 0..works.size { rules.within(plan, reports, items, at).is_reconciled() } by {
     spec crossing = rules.within(plan, reports, items, at)
