@@ -1,6 +1,6 @@
 // What a bridge promises about the reports that it was built from. This is only here for claims.
 
-part proofs/rules
+part proofs/rules, proofs/honest
 
 import ./items { Account, Checkpoint, Entry, Item, Place, items_of, links_of }
 import ./links {
@@ -68,6 +68,8 @@ internal spec fn Crossing.keeps_the_rules(self) -> Bool {
     and @flags_each_copy()
     and @shows_each_change()
     and @permits_only_claims()
+    and @spares_what_is_carried()
+    and (not @is_honest() or @is_clean())
 }
 
 // The records and claims can be divided into links, and the items among those links, so that each
@@ -177,6 +179,54 @@ spec fn Crossing.has_true_amounts(self, item: Item, action: Action) -> Bool {
 
 spec fn moves(item: Item, record: Record, sign: Int) -> Bool {
   every figure: Figure { item.change.figure(figure) == sign * record.figure(figure) }
+}
+
+// Records that only pass through are in no item, whatever went wrong with them earlier, and
+// whatever goes wrong with others here.
+internal spec fn Crossing.spares_what_is_carried(self) -> Bool {
+  every id: Text {
+    if @carries(id) {
+      every item in @items { not item.sources.has(id) and not item.results.has(id) }
+    }
+  }
+}
+
+// No claim names this id, and the two sides have the same records under it.
+spec fn Crossing.carries(self, id: Text) -> Bool {
+  not is_claimed(@transfers, id) and every record: Record {
+    record.id != id or @inputs.count_of(record) == @outputs.count_of(record)
+  }
+}
+
+// The stage did only what it may, and said so. This looks at the reports alone, and not the items.
+// Records that share an id may be carried along, but a claim that names one would be ambiguous.
+internal spec fn Crossing.is_honest(self) -> Bool {
+  (every transfer in @transfers { @may_claim(transfer) }) and every id: Text { @explains(id) }
+}
+
+spec fn Crossing.may_claim(self, transfer: Transfer) -> Bool {
+  @checkpoint.allows(transfer.action)
+    and transfer.has_both_sides()
+    and (not transfer.action.conserves() or @conserves(transfer.sources, transfer.results))
+}
+
+spec fn Crossing.explains(self, id: Text) -> Bool {
+  (read, written) = (count_id(@inputs, id), count_id(@outputs, id))
+  if is_claimed(@transfers, id) {
+    read == times_used(@transfers, id) <= 1 and written == times_made(@transfers, id) <= 1
+  } else {
+    @carries(id) or (read == 1 and written == 1 and @conserves([id], [id]))
+  }
+}
+
+spec fn Crossing.conserves(self, sources: [Text], results: [Text]) -> Bool {
+  every at, measure in @checkpoint.measures {
+    @checkpoint.allows(:change(measure)) or @rise(sources, results, :amount(at)) == 0
+  }
+}
+
+internal spec fn Crossing.is_clean(self) -> Bool {
+  every item in @items { item.cause is :permitted(_) }
 }
 
 // Each of the claim's ids has exactly one record, which no other claim names.

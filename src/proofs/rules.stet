@@ -26,6 +26,18 @@ internal proof fn rules_follow(crossing: Crossing) {
   claim crossing.keeps_the_rules()
 
   prove every account: Account {
+    if crossing.is_shown_by(account) { crossing.spares_what_is_carried() }
+  } by {
+    carried_are_spared(crossing, account)
+  }
+
+  prove every account: Account {
+    if crossing.is_shown_by(account) and crossing.is_honest() { crossing.is_clean() }
+  } by {
+    honest_is_clean(crossing, account)
+  }
+
+  prove every account: Account {
     if crossing.is_shown_by(account) { crossing.permits_only_claims() }
   } by {
     only_claims_are_permitted(crossing, account)
