@@ -3,7 +3,9 @@
 import ./bridge { Bridge, crossings_are_reconciled }
 import ./plan { Plan, PlanError }
 import ./report { Report, Work, claimed_by, one_order, read_by, written_by }
-import ./rules { checks_opening, crossings, rules_follow }
+import ./rules {
+  checks_opening, clean_if_honest, crossings, honest_if_clean, is_honest_conversion, rules_follow,
+}
 import ./totals { Figure, Record, total }
 
 // What the ledger keeps of a report. The report itself is only there for claims to speak of.
@@ -152,6 +154,7 @@ pub fn Ledger.bridge(self) -> Bridge fails Unreported {
   }
 
   claim if succeeds { checks_opening(@plan, @reports(), result.items) }
+  claim if succeeds { result.is_clean() == is_honest_conversion(@plan, @reports()) }
 
   works = @plan.stages.map(stage => @work_of(stage.name))
   bridge = Bridge.of(@plan, works)
@@ -162,6 +165,8 @@ pub fn Ledger.bridge(self) -> Bridge fails Unreported {
     rules_follow(crossing)
   }
 
+  proof clean_if_honest(@plan, @reports(), bridge.items)
+  proof honest_if_clean(@plan, @reports(), bridge.items)
   bridge
 }
 

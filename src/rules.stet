@@ -1,6 +1,6 @@
 // What a bridge promises about the reports that it was built from. This is only here for claims.
 
-part proofs/rules, proofs/honest
+part proofs/rules, proofs/honest, proofs/clean
 
 import ./items { Account, Checkpoint, Entry, Item, Place, items_of, links_of }
 import ./links {
@@ -11,6 +11,7 @@ import ./plan { Action, Plan, Stage }
 import ./report {
   Report, Transfer, claimed_by, is_claimed, read_by, times_made, times_used, written_by,
 }
+import ./shared_ids { is_made_twice }
 import ./totals { Figure, Record, count_id, ids_of, total, with_id }
 
 // The way through a stage, or from one stage to the next: the records on each side, the claims
@@ -54,6 +55,17 @@ internal spec fn arrival(plan: Plan, reports: [Report], items: [Item], at: Int) 
 internal spec fn checks_opening(plan: Plan, reports: [Report], items: [Item]) -> Bool {
   checkpoint = checkpoint_at(plan, 0, :arrival)
   checkpoint.tells_opening(read_by(reports, checkpoint.stage.name), checkpoint.own(items))
+}
+
+// The opening records have ids of their own, each stage reads just what the one before it wrote,
+// and each does only what it may and says so. No items are needed to tell that.
+internal spec fn is_honest_conversion(plan: Plan, reports: [Report]) -> Bool {
+  has_own_ids(read_by(reports, checkpoint_at(plan, 0, :arrival).stage.name))
+    and every crossing in crossings(plan, reports, []) { crossing.is_honest() }
+}
+
+spec fn has_own_ids(records: [Record]) -> Bool {
+  every id: Text { count_id(records, id) <= 1 }
 }
 
 internal spec fn checkpoint_at(plan: Plan, at: Int, place: Place) -> Checkpoint {

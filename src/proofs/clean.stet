@@ -1,0 +1,215 @@
+// Why a bridge is clean exactly when its conversion was honest.
+
+part of rules
+
+// A link whose items are all permitted is a pair, or a permitted claim that found its records.
+proof fn clean_link(checkpoint: Checkpoint, entry: Entry) {
+  require checkpoint.tells(entry.link, entry.items),
+    every item in entry.items { item.cause is :permitted(_) }
+  claim entry.link is :claimed(_) | :kept(_, _) and finds_all(entry.link)
+  claim if entry.link is :claimed(claimed) {
+    checkpoint.allows(claimed.transfer.action) and claimed.transfer.has_both_sides()
+  }
+
+  if entry.items.first_where(item => item.is_move()) is some(item) {
+    prove checkpoint.is_true_of(item, entry.link)
+  }
+}
+
+proof fn clean_counts(crossing: Crossing, account: Account, id: Text) {
+  require crossing.is_shown_by(account), crossing.is_clean(), has_own_ids(crossing.inputs)
+  claim count_id(crossing.outputs, id) <= 1
+  claim if is_claimed(crossing.transfers, id) {
+    crossing.explains(id)
+  } else {
+    count_id(crossing.inputs, id) == count_id(crossing.outputs, id)
+  }
+
+  spec links = links_of(account.entries)
+  prove every entry in account.entries {
+    entry.link is :claimed(_) | :kept(_, _) and finds_all(entry.link)
+  } by {
+    entry_is_real(crossing, account, entry)
+    clean_link(crossing.checkpoint, entry)
+  }
+
+  prove every link in links {
+    finds_all(link) and link.times(:lost, id) == 0 and link.times(:extra, id) == 0
+  }
+
+  prove tally(links, :lost, id) == 0 and tally(links, :extra, id) == 0
+  prove every other: Text { tally(links, :used, other) + tally(links, :kept, other) <= 1 } by {
+    roles_add_up(crossing, links, other)
+  }
+
+  prove every item in account.shared_ids { crossing.items.has(item) and item.cause == :shared_id }
+  prove account.shared_ids.is_empty()
+  prove not is_made_twice(links, id)
+  roles_add_up(crossing, links, id)
+  mentions_are_records(crossing, links, id)
+  unclaimed_id(crossing.transfers, id)
+}
+
+proof fn clean_conserves(crossing: Crossing, sources: [Text], results: [Text]) {
+  require crossing.is_clean(), crossing.shows_changes(sources, results)
+  claim crossing.conserves(sources, results)
+}
+
+proof fn clean_is_honest(crossing: Crossing, account: Account) {
+  require crossing.is_shown_by(account), crossing.is_clean(), has_own_ids(crossing.inputs)
+  claim crossing.is_honest() and has_own_ids(crossing.outputs)
+
+  changes_are_shown(crossing, account)
+  prove every id: Text {
+    count_id(crossing.outputs, id) <= 1 and crossing.explains(id)
+  } by {
+    clean_counts(crossing, account, id)
+    if not is_claimed(crossing.transfers, id) {
+      if count_id(crossing.inputs, id) == 1 {
+        clean_conserves(crossing, [id], [id])
+      } else {
+        prove every record: Record {
+          if record.id == id {
+            not crossing.inputs.has(record) and not crossing.outputs.has(record)
+          }
+        }
+
+        prove crossing.carries(id)
+      }
+    }
+  }
+
+  prove every transfer in crossing.transfers { crossing.may_claim(transfer) } by {
+    honest_ids_are_plain(crossing, transfer)
+    if transfer.action.conserves() {
+      clean_conserves(crossing, transfer.sources, transfer.results)
+    }
+
+    entry_of_claim(crossing, account, transfer)
+    if account.entries.first_where(
+      entry => entry.link is :claimed(claimed) and claimed.transfer == transfer
+    ) is some(entry) {
+      entry_is_real(crossing, account, entry)
+      clean_link(crossing.checkpoint, entry)
+    }
+  }
+}
+
+proof fn clean_crossing(crossing: Crossing) {
+  require crossing.keeps_the_rules(), crossing.is_clean(), has_own_ids(crossing.inputs)
+  claim Crossing { ..crossing, items: [] }.is_honest() and has_own_ids(crossing.outputs)
+
+  prove every account: Account {
+    if crossing.is_shown_by(account) { crossing.is_honest() and has_own_ids(crossing.outputs) }
+  } by {
+    clean_is_honest(crossing, account)
+  }
+
+  honesty_ignores_items(crossing)
+}
+
+proof fn honesty_ignores_items(crossing: Crossing) {
+  claim Crossing { ..crossing, items: [] }.is_honest() == crossing.is_honest()
+
+  spec bare = Crossing { ..crossing, items: [] }
+  prove every id: Text { bare.explains(id) == crossing.explains(id) }
+  prove every transfer in crossing.transfers {
+    bare.may_claim(transfer) == crossing.may_claim(transfer)
+  }
+}
+
+proof fn crossings_at(plan: Plan, reports: [Report], items: [Item], at: Int) {
+  require 0 <= at < plan.stages.size
+  claim crossings(plan, reports, items).has(within(plan, reports, items, at))
+  claim at == 0 or crossings(plan, reports, items).has(arrival(plan, reports, items, at))
+
+  prove crossings(plan, reports, items)[at] == within(plan, reports, items, at)
+  prove at == 0
+    or crossings(plan, reports, items)[plan.stages.size + at - 1]
+      == arrival(plan, reports, items, at)
+}
+
+// Each clean stage hands the next one records with ids of their own.
+proof fn honest_so_far(plan: Plan, reports: [Report], items: [Item], at: Int) {
+  require 0 <= at < plan.stages.size, every item in items { item.cause is :permitted(_) }
+  require has_own_ids(read_by(reports, plan.stages[0].name))
+  require every crossing in crossings(plan, reports, items) { crossing.keeps_the_rules() }
+  claim within(plan, reports, [], at).is_honest()
+    and (at == 0 or arrival(plan, reports, [], at).is_honest())
+  claim has_own_ids(written_by(reports, plan.stages[at].name))
+
+  crossings_at(plan, reports, items, at)
+  if at > 0 {
+    honest_so_far(plan, reports, items, at - 1)
+    clean_crossing(arrival(plan, reports, items, at))
+    prove arrival(plan, reports, [], at)
+      == Crossing { ..arrival(plan, reports, items, at), items: [] }
+  }
+
+  clean_crossing(within(plan, reports, items, at))
+  prove within(plan, reports, [], at) == Crossing { ..within(plan, reports, items, at), items: [] }
+}
+
+internal proof fn honest_if_clean(plan: Plan, reports: [Report], items: [Item]) {
+  require checks_opening(plan, reports, items)
+  require every crossing in crossings(plan, reports, items) { crossing.keeps_the_rules() }
+  claim if every item in items { item.cause is :permitted(_) } {
+    is_honest_conversion(plan, reports)
+  }
+
+  if every item in items { item.cause is :permitted(_) } {
+    prove every item in checkpoint_at(plan, 0, :arrival).own(items) { item.cause is :permitted(_) }
+    prove has_own_ids(read_by(reports, checkpoint_at(plan, 0, :arrival).stage.name))
+    prove every at in 0..plan.stages.size {
+      within(plan, reports, [], at).is_honest()
+        and (at == 0 or arrival(plan, reports, [], at).is_honest())
+    } by {
+      honest_so_far(plan, reports, items, at)
+    }
+  }
+}
+
+internal proof fn clean_if_honest(plan: Plan, reports: [Report], items: [Item]) {
+  require checks_opening(plan, reports, items)
+  require every crossing in crossings(plan, reports, items) { crossing.keeps_the_rules() }
+  require every item in items {
+    any stage in plan.stages { item.stage == stage.name }
+  }
+
+  claim if is_honest_conversion(plan, reports) {
+    every item in items { item.cause is :permitted(_) }
+  }
+
+  if is_honest_conversion(plan, reports) {
+    prove every item in items { item.cause is :permitted(_) } by {
+      if plan.stages.find_where(stage => stage.name == item.stage) is some(at) {
+        honest_stage(plan, reports, items, at)
+        prove checkpoint_at(plan, at, item.place).own(items).has(item)
+      }
+    }
+  }
+}
+
+proof fn honest_stage(plan: Plan, reports: [Report], items: [Item], at: Int) {
+  require 0 <= at < plan.stages.size
+  require every crossing in crossings(plan, reports, items) { crossing.keeps_the_rules() }
+  require every crossing in crossings(plan, reports, []) { crossing.is_honest() }
+  claim within(plan, reports, items, at).is_clean()
+  claim at == 0 or arrival(plan, reports, items, at).is_clean()
+
+  crossings_at(plan, reports, items, at)
+  crossings_at(plan, reports, [], at)
+  honest_crossing(within(plan, reports, items, at), within(plan, reports, [], at))
+  if at > 0 {
+    honest_crossing(arrival(plan, reports, items, at), arrival(plan, reports, [], at))
+  }
+}
+
+proof fn honest_crossing(crossing: Crossing, bare: Crossing) {
+  require crossing.keeps_the_rules(),
+    bare.is_honest(),
+    identical(bare, Crossing { ..crossing, items: [] })
+  claim crossing.is_clean()
+
+  honesty_ignores_items(crossing)
+}
