@@ -2,7 +2,7 @@
 
 import ./bridge { Bridge, crossings_are_reconciled }
 import ./plan { Plan, PlanError }
-import ./report { Report, Work, claimed_by, one_order, read_by, written_by }
+import ./report { Report, Work, claimed_by, one_order, read_by, same_work, tell_alike, written_by }
 import ./rules {
   checks_opening, clean_if_honest, crossings, honest_if_clean, is_honest_conversion, rules_follow,
 }
@@ -156,7 +156,7 @@ pub fn Ledger.bridge(self) -> Bridge fails Unreported {
   claim if succeeds { checks_opening(@plan, @reports(), result.items) }
   claim if succeeds { result.is_clean() == is_honest_conversion(@plan, @reports()) }
 
-  works = @plan.stages.map(stage => @work_of(stage.name))
+  works = @works()
   bridge = Bridge.of(@plan, works)
   proof crossings_are_reconciled(@plan, @reports(), works, bridge.items)
   prove every crossing in crossings(@plan, @reports(), bridge.items) {
@@ -168,6 +168,16 @@ pub fn Ledger.bridge(self) -> Bridge fails Unreported {
   proof clean_if_honest(@plan, @reports(), bridge.items)
   proof honest_if_clean(@plan, @reports(), bridge.items)
   bridge
+}
+
+fn Ledger.works(self) -> List<Work> fails Unreported {
+  claim fails == any stage in @plan.stages { not @has_reported(stage.name) }
+  claim if succeeds {
+    result.size == @plan.stages.size
+      and every at, work in result { work.is_work_of(@reports(), @plan.stages[at].name) }
+  }
+
+  @plan.stages.map(stage => @work_of(stage.name))
 }
 
 // A stage's batches are taken together, so a claim may name records from any of them.
@@ -235,4 +245,20 @@ pub spec fn Ledger.reports(self) -> [Report] {
 pub proof fn each_batch_once(ledger: Ledger, report: Report) {
   claim ledger.reports().count_of(report)
     == if ledger.standing(report.stage, report.batch) == report { 1 } else { 0 }
+}
+
+// The bridge depends only on what each stage read, wrote and claimed, and not on the order of
+// those, or on how they were divided into batches.
+pub proof fn order_is_ignored(a: Ledger, b: Ledger) {
+  require a.plan == b.plan
+  require every stage in a.plan.stages { tell_alike(a.reports(), b.reports(), stage.name) }
+  claim if a.bridge() returns first and b.bridge() returns second { identical(first, second) }
+
+  if a.works() returns first and b.works() returns second {
+    prove every at in 0..first.size { first[at] == second[at] } by {
+      same_work(first[at], second[at], a.reports(), b.reports(), a.plan.stages[at].name)
+    }
+
+    prove first == second
+  }
 }

@@ -184,6 +184,12 @@ internal spec fn claimed_by(reports: [Report], stage: Str) -> [Transfer] {
   reports.flat_map(report => if report.stage == stage { report.transfers() } else { [] })
 }
 
+pub spec fn tell_alike(a: [Report], b: [Report], stage: Str) -> Bool {
+  is_permutation(read_by(a, stage), read_by(b, stage))
+    and is_permutation(written_by(a, stage), written_by(b, stage))
+    and is_permutation(claimed_by(a, stage), claimed_by(b, stage))
+}
+
 internal spec fn Work.is_work_of(self, reports: [Report], stage: Str) -> Bool {
   @holds(read_by(reports, stage), written_by(reports, stage), claimed_by(reports, stage))
     and @is_in_order()
@@ -203,4 +209,26 @@ internal proof fn one_order(a: Work, b: Work) {
   permutation_sorted(a.inputs, b.inputs, (x, y) => x < y)
   permutation_sorted(a.outputs, b.outputs, (x, y) => x < y)
   permutation_sorted(a.transfers, b.transfers, (x, y) => x.is_before(y))
+}
+
+internal proof fn same_work(
+  a: Work,
+  b: Work,
+  a_reports: [Report],
+  b_reports: [Report],
+  stage: Str,
+) {
+  require a.is_work_of(a_reports, stage),
+    b.is_work_of(b_reports, stage),
+    tell_alike(a_reports, b_reports, stage)
+  claim a == b
+
+  prove a.holds(
+    read_by(b_reports, stage),
+    written_by(b_reports, stage),
+    claimed_by(b_reports, stage),
+  )
+  prove a.holds(b.inputs, b.outputs, b.transfers)
+
+  one_order(a, b)
 }
