@@ -150,7 +150,11 @@ fn cross(
 }
 
 // The items that no permitted action explains, each under the first stage where it appears.
-pub fn Bridge.discrepancies(self) -> List<Item> { @items.filter(item => item.is_discrepancy()) }
+pub fn Bridge.discrepancies(self) -> List<Item> {
+  claim result == @items.filter(item => item.cause is not :permitted(_))
+
+  @items.filter(item => item.is_discrepancy())
+}
 
 // Whether there are no discrepancies. Equal totals don't show that, since errors can cancel.
 pub fn Bridge.is_clean(self) -> Bool {

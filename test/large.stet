@@ -1,7 +1,7 @@
 // Reconciles large conversions, in the shapes that could make the work grow faster than the rows.
 // It takes the number of rows as an optional argument.
 
-import reconcile { Bridge, Claim, Ledger, Plan, Record, Report, Stage }
+import reconcile { Action, Bridge, Claim, Ledger, Plan, Record, Report, Stage }
 
 data WrongAnswer { case: Text }
 
@@ -11,9 +11,13 @@ fn rows(prefix: Str, count: Size) -> List<Record> {
 
 fn ids(records: [Record]) -> List<Text> { records.map(record => record.id) }
 
-fn bridge_of(reports: [Report]) -> Bridge {
-  stages = ["first", "second"].map(name => Stage { name, may: [:split, :merge, :rename] })
-  var ledger = Ledger(Plan { measures: ["cents"], stages })
+fn bridge_of(
+  reports: [Report],
+  may: [Action] = [:split, :merge, :rename],
+  measures: [Text] = ["cents"],
+) -> Bridge {
+  stages = ["first", "second"].map(name => Stage { name, may })
+  var ledger = Ledger(Plan { measures, stages })
   for report in reports {
     _ = ledger.submit(report)
     _ = ledger.submit(report)
@@ -78,6 +82,23 @@ fn one_id_renamed_to_many(count: Size) -> Bool {
   bridge.discrepancies().map(item => item.cause) == [:shared_id]
 }
 
+// The new prices put the copies in the opposite order, and every other copy is renamed.
+fn one_id_repriced(count: Size) -> Bool {
+  copies = List.filled_by(count, at => Record { id: "a", amounts: [at, at] })
+  repriced = List.filled_by(count, at => Record {
+    id: if at % 2 == 0 { "a" } else { "b" },
+    amounts: [-1 - at, at],
+  })
+
+  claims = List.filled(count / 2, Claim.renamed("a", "b"))
+  reports = [
+    Report.extract("first", copies),
+    Report { stage: "second", inputs: copies, outputs: repriced, claims },
+  ]
+  bridge = bridge_of(reports, [:rename, :change("cents")], ["cents", "kg"])
+  bridge.discrepancies().map(item => item.cause) == [:shared_id]
+}
+
 fn check<E>(case: Str, run: fn() -> Bool fails E) {
   start = Clock.monotonic()
   if not run() { fail WrongAnswer { case } }
@@ -95,4 +116,5 @@ fn main() {
   check("one merge and one split", () => one_merge_and_one_split(count))
   check("one id for every row", () => one_id_for_every_row(count))
   check("one id renamed to many", () => one_id_renamed_to_many(count))
+  check("one id repriced", () => one_id_repriced(count))
 }

@@ -1,5 +1,5 @@
 import json
-import reconcile { Ledger, Plan, Report }
+import reconcile { Item, Ledger, Plan, Report }
 
 test "a plan and a report can come as JSON, and the items can leave as JSON" {
   plan = `{"measures":["cents"],"stages":[{"name":"clean","may":["merge",{"reject":"test"}]}]}`
@@ -17,4 +17,9 @@ test "a plan and a report can come as JSON, and the items can leave as JSON" {
 
 test "a report reads back as it was written" (report: Report) {
   expect json.decode<Report>(json.encode(report)) == report
+}
+
+test "a plan and an item read back as they were written" (plan: Plan, item: Item) {
+  expect json.decode<Plan>(json.encode(plan)) == plan
+  expect json.decode<Item>(json.encode(item)) == item
 }

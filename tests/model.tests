@@ -154,3 +154,33 @@ test "the order within a report makes no difference" (jumble: Jumble) {
   expect bridge_of([jumble.report("s")], all_but_change).items
     == bridge_of([backward.report("s")], all_but_change).items
 }
+
+test "a statement has a line for each discrepancy, and its lines add up" (
+  first: Jumble,
+  second: Jumble,
+) {
+  bridge = bridge_of([first.report("1"), second.report("2")], all_but_change)
+  lines = bridge.statement().lines()
+  expect lines.filter_map(line => line.cut_text("! ").1).map(label => "{label}")
+    == bridge.discrepancies().map(item => "{item}")
+
+  var records = i128(0), amount = i128(0)
+  for line in lines[1..lines.size - 1] {
+    [count_cell, amount_cell, label, ..] = line.words().list() else panic("a row has three cells")
+    row = (figure_in(count_cell), figure_in(amount_cell))
+    if label is "After" | "Closing" {
+      expect row == (records, amount)
+    } else {
+      records += row.0
+      amount += row.1
+    }
+  }
+
+  expect records == bridge.closing.records and [amount] == bridge.closing.amounts
+}
+
+fn figure_in(cell: Str) -> i128 {
+  var size = i128(0)
+  for digit in cell.trim_chars(ascii_set("+-")).bytes { size = size * 10 + (digit - '0') }
+  if cell.starts_with("-") { -size } else { size }
+}
