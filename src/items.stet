@@ -1,6 +1,6 @@
 // The items of a bridge, and the rules that decide which of them are discrepancies.
 
-part entries
+part entries, proofs/items
 
 import json { Json }
 

@@ -1,6 +1,6 @@
 // What a bridge promises about the reports that it was built from. This is only here for claims.
 
-part proofs/rules, proofs/honest, proofs/clean
+part proofs/rules, proofs/counts, proofs/changes, proofs/permitted, proofs/honest, proofs/clean
 
 import ./items { Account, Checkpoint, Entry, Item, Place, items_of, links_of }
 import ./links {

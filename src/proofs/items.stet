@@ -1,0 +1,32 @@
+// Why a checkpoint's items are justified, and add up to its difference.
+
+part of items
+
+proof fn listed_items_balance(checkpoint: Checkpoint, account: Account, items: [Item]) {
+  require checkpoint.lists(account, items)
+  claim every item in items {
+    checkpoint.has_found(item) and item.is_justified(checkpoint.stage, checkpoint.measures)
+  }
+
+  claim every figure: Figure {
+    adjustment(items, figure) == net(links_of(account.entries), figure)
+  }
+
+  prove every entry in account.entries {
+    every item in entry.items {
+      checkpoint.has_found(item) and item.is_justified(checkpoint.stage, checkpoint.measures)
+    }
+  }
+
+  prove every figure: Figure {
+    adjustment(items, figure) == net(links_of(account.entries), figure)
+  } by {
+    entries_balance(account.entries, figure)
+    prove adjustment(account.shared_ids, figure) == 0
+  }
+}
+
+proof fn entries_balance(entries: [Entry], figure: Figure) {
+  require every entry in entries { adjustment(entry.items, figure) == entry.link.net(figure) }
+  claim adjustment(items_of(entries), figure) == net(links_of(entries), figure)
+}
