@@ -2,7 +2,7 @@
 
 part proofs/bridge
 
-import ./items { Account, Checkpoint, Item, links_of, adjustment }
+import ./items { Checkpoint, Item, adjustment }
 import ./lineage { Hop }
 import ./links { matching_balances, net }
 import ./matching { link_records }
@@ -46,6 +46,7 @@ internal fn Bridge.of(plan: Plan, works: [Work]) -> Bridge {
 
   var items = List<Item>(), hops = List<Hop>()
   for at, work in works {
+    // A stage's items carry its name, so later stages add nothing to what's listed under it.
     invariant every done in 0..at { reconciles(plan, works, items, done) }
     invariant every item in items {
       any done in 0..at { item.is_justified(plan.stages[done], plan.measures) }
@@ -71,23 +72,12 @@ internal fn Bridge.of(plan: Plan, works: [Work]) -> Bridge {
     }
 
     spec arrived = items[earlier.size..]
-    prove items == earlier + arrived
     spec so_far = items
     hops.push(cross(within, work.inputs, work.outputs, work.transfers, edit items))
     spec inside = items[so_far.size..]
-    prove items == earlier + arrived + inside
-    prove every item in earlier { item.stage != plan.stages[at].name }
-    prove every item in arrived {
-      arrival.has_found(item) and item.is_justified(plan.stages[at], plan.measures)
-    }
 
     proof own_items(arrival, earlier, arrived, inside)
     proof own_items(within, earlier + arrived, inside, [])
-    prove within == checkpoint_at(plan, at, :within)
-      and arrival == checkpoint_at(plan, at, :arrival)
-    prove within.own(items) == inside and arrival.own(items) == arrived
-    prove reconciles(plan, works, items, at)
-    prove items == earlier + (arrived + inside)
     prove every done in 0..at { reconciles(plan, works, items, done) } by {
       still_reconciles(plan, works, earlier, arrived + inside, done)
     }
@@ -135,17 +125,7 @@ fn cross(
   }
 
   first = items.size
-  found = checkpoint.compare(links)
-  spec crossing = Crossing { checkpoint, inputs, outputs, transfers, items: found }
-  prove every account: Account {
-    if links_of(account.entries) == links and checkpoint.lists(account, found) {
-      crossing.is_shown_by(account)
-    }
-  }
-
-  prove crossing.is_reconciled()
-  items.append(found)
-  prove items[first..] == crossing.items
+  items.append(checkpoint.compare(links))
   Hop.of(items, first, links)
 }
 

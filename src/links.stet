@@ -2,7 +2,7 @@
 
 part proofs/links
 
-import ./report { Transfer, is_claimed, times_made, times_used }
+import ./report { Transfer, is_claimed }
 import ./totals { Figure, Record, count_id, ids_of, rise }
 
 internal type Link =

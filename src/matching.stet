@@ -3,11 +3,11 @@
 
 import ./copies { Copies, Side, gains, pairs_by_role, pairs_gain, pairs_take_all }
 import ./links {
-  Claimed, Link, Role, divides, is_matching, net, results_of, sources_of, tally, transfers_of,
+  Claimed, Link, Role, divides, is_matching, results_of, sources_of, tally, transfers_of,
   wastes_nothing,
 }
 import ./report { Transfer, is_claimed }
-import ./totals { Figure, Record, Totals, ids_of, is_in_order, rise, with_id }
+import ./totals { Record, Totals, is_in_order, with_id }
 import ./turns { Wish, in_turn }
 
 // The claims take their records first, and what's left is paired by id. `changeable` has the
@@ -22,12 +22,9 @@ internal fn link_records(
   claim is_matching(result, inputs, outputs, transfers)
 
   var pool = Pool.of(inputs, outputs, transfers, changeable)
-  spec whole = pool
   var links = pool.take_all_claimed(transfers)
-  spec claimed = links
   pool.pair_off(edit links)
   prove every id: Text { wastes_nothing(links, id) }
-  prove every record: Record { claimed.count_of(:kept(record, record)) == 0 }
   prove every record: Record {
     sources_of(links).count_of(record) == inputs.count_of(record)
   }
@@ -206,9 +203,6 @@ fn Pool.take_each(edit self, ids: [Text], side: Side) -> (List<Record>, List<Tex
   var found = List<Record>(), missing = List<Text>()
   for at, id in ids {
     invariant divides(ids[..at], found, missing)
-    invariant if side == :inputs { @gave(old self, found, []) } else { @gave(old self, [], found) }
-    invariant every other: Text { ids.has(other) or @at(other) == (old self).at(other) }
-    invariant every other in missing { @at(other).on(side).is_empty() }
 
     if @take_one(id, side) is some(record) { found.push(record) } else { missing.push(id) }
   }

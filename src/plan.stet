@@ -90,7 +90,6 @@ fn first_repeat(names: [Text]) -> Text? {
   var seen = Set<Text>()
   for at, name in names {
     invariant every other: Text { seen.has(other) == names[..at].has(other) }
-    invariant names[..at].all_distinct(other => other)
 
     if not seen.add(name) { return name }
   }

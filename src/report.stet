@@ -5,7 +5,7 @@ part proofs/report
 import json { Json }
 
 import ./plan { Action }
-import ./totals { Figure, Record, total }
+import ./totals { Record }
 
 // A stage's explanation for records that didn't simply leave under the id they came in with. Each
 // names records by their ids.

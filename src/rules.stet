@@ -4,14 +4,13 @@ part proofs/rules, proofs/counts, proofs/changes, proofs/permitted, proofs/hones
 
 import ./items { Account, Checkpoint, Entry, Item, Place, items_of, links_of }
 import ./links {
-  Claimed, Link, Role, is_matching, results_of, sources_of, tally, transfers_of, wastes_nothing,
-  matching_shows_each,
+  Claimed, Link, Role, is_matching, matching_shows_each, results_of, sources_of, tally,
+  transfers_of, wastes_nothing,
 }
 import ./plan { Action, Plan, Stage }
 import ./report {
   Report, Transfer, claimed_by, is_claimed, read_by, times_made, times_used, written_by,
 }
-import ./shared_ids { is_made_twice }
 import ./totals { Figure, Record, count_id, ids_of, total, with_id }
 
 // The way through a stage, or from one stage to the next: the records on each side, the claims

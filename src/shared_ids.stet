@@ -14,11 +14,6 @@ internal fn shared_among(records: [Record]) -> List<Text> {
 
   var shared_ids = List<Text>()
   for at in 1..records.size {
-    invariant every id: Text {
-      shared_ids.has(id)
-        == any each in 1..at { records[each].id == id and records[each - 1].id == id }
-    }
-
     if records[at].id == records[at - 1].id { shared_ids.push(records[at].id) }
   }
 

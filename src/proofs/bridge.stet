@@ -37,21 +37,12 @@ proof fn own_items(checkpoint: Checkpoint, before: [Item], found: [Item], after:
   claim checkpoint.own(before + found + after) == found
 
   filter_none(before, item => checkpoint.has_found(item))
-  filter_all(found, item => checkpoint.has_found(item))
-  filter_none(after, item => checkpoint.has_found(item))
 }
 
 proof fn still_reconciles(plan: Plan, works: [Work], items: [Item], later: [Item], at: Int) {
   require reconciles(plan, works, items, at), 0 <= at < plan.stages.size
   require every item in later { item.stage != plan.stages[at].name }
   claim reconciles(plan, works, items + later, at)
-
-  filter_none(later, item => checkpoint_at(plan, at, :within).has_found(item))
-  filter_none(later, item => checkpoint_at(plan, at, :arrival).has_found(item))
-  prove checkpoint_at(plan, at, :within).own(items + later)
-    == checkpoint_at(plan, at, :within).own(items)
-  prove checkpoint_at(plan, at, :arrival).own(items + later)
-    == checkpoint_at(plan, at, :arrival).own(items)
 }
 
 internal proof fn crossings_are_reconciled(
@@ -69,7 +60,6 @@ internal proof fn crossings_are_reconciled(
   claim works.is_empty() or checks_opening(plan, reports, items)
 
   if works.size > 0 {
-    prove works[0].is_work_of(reports, plan.stages[0].name) and reconciles(plan, works, items, 0)
     prove every id: Text {
       count_id(works[0].inputs, id) == count_id(read_by(reports, plan.stages[0].name), id)
     } by {
@@ -97,8 +87,6 @@ internal proof fn crossings_are_reconciled(
 
   prove every at in 1..works.size { rules.arrival(plan, reports, items, at).is_reconciled() } by {
     spec crossing = rules.arrival(plan, reports, items, at)
-    prove works[at].is_work_of(reports, plan.stages[at].name) and reconciles(plan, works, items, at)
-    prove works[at - 1].is_work_of(reports, plan.stages[at - 1].name)
     reordered(
       Crossing { ..crossing, inputs: works[at - 1].outputs, outputs: works[at].inputs },
       crossing,

@@ -9,8 +9,6 @@ proof fn named_alone(records: [Record], some_of: [Record], figure: Figure) {
 
   prove every record in some_of {
     total(with_id(records, record.id), figure) == record.figure(figure)
-  } by {
-    prove with_id(records, record.id) == [record]
   }
 }
 
@@ -42,7 +40,6 @@ proof fn link_shows_changes(crossing: Crossing, account: Account, entry: Entry) 
   }
 
   prove every item in entry.items { item.sources == sources and item.results == results }
-  prove crossing.checkpoint.shows_changes(entry.link, entry.items)
 }
 
 // A claim finds all of its records, if there are enough for every claim that names them.
@@ -56,16 +53,11 @@ proof fn claim_finds_all(crossing: Crossing, links: [Link], claimed: Claimed) {
   prove claimed.is_well_formed()
 
   if claimed.unread.first() is some(id) {
-    prove claimed.unread.count_of(id) > 0
-    prove claimed.transfer.sources.has(id)
     roles_add_up(crossing, links, id)
     part_of_tally(links, :claimed(claimed), :unread, id)
   }
 
-  prove claimed.unread.is_empty()
   if claimed.unwritten.first() is some(id) {
-    prove claimed.unwritten.count_of(id) > 0
-    prove claimed.transfer.results.has(id)
     roles_add_up(crossing, links, id)
     part_of_tally(links, :claimed(claimed), :unwritten, id)
   }
@@ -85,7 +77,6 @@ proof fn changes_are_shown(crossing: Crossing, account: Account) {
     if account.entries.first_where(
       entry => entry.link is :claimed(claimed) and claimed.transfer == transfer
     ) is some(entry) and entry.link is :claimed(claimed) {
-      prove links.has(entry.link)
       claim_finds_all(crossing, links, claimed)
       link_shows_changes(crossing, account, entry)
     }

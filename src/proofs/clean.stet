@@ -10,10 +10,6 @@ proof fn clean_link(checkpoint: Checkpoint, entry: Entry) {
   claim if entry.link is :claimed(claimed) {
     checkpoint.allows(claimed.transfer.action) and claimed.transfer.has_both_sides()
   }
-
-  if entry.items.first_where(item => item.is_move()) is some(item) {
-    prove checkpoint.is_true_of(item, entry.link)
-  }
 }
 
 proof fn clean_counts(crossing: Crossing, account: Account, id: Text) {
@@ -33,26 +29,15 @@ proof fn clean_counts(crossing: Crossing, account: Account, id: Text) {
     clean_link(crossing.checkpoint, entry)
   }
 
-  prove every link in links {
-    finds_all(link) and link.times(:lost, id) == 0 and link.times(:extra, id) == 0
-  }
-
   prove tally(links, :lost, id) == 0 and tally(links, :extra, id) == 0
   prove every other: Text { tally(links, :used, other) + tally(links, :kept, other) <= 1 } by {
     roles_add_up(crossing, links, other)
   }
 
-  prove every item in account.shared_ids { crossing.items.has(item) and item.cause == :shared_id }
   prove account.shared_ids.is_empty()
-  prove not is_made_twice(links, id)
   roles_add_up(crossing, links, id)
   mentions_are_records(crossing, links, id)
   unclaimed_id(crossing.transfers, id)
-}
-
-proof fn clean_conserves(crossing: Crossing, sources: [Text], results: [Text]) {
-  require crossing.is_clean(), crossing.shows_changes(sources, results)
-  claim crossing.conserves(sources, results)
 }
 
 proof fn clean_is_honest(crossing: Crossing, account: Account) {
@@ -64,26 +49,10 @@ proof fn clean_is_honest(crossing: Crossing, account: Account) {
     count_id(crossing.outputs, id) <= 1 and crossing.explains(id)
   } by {
     clean_counts(crossing, account, id)
-    if not is_claimed(crossing.transfers, id) {
-      if count_id(crossing.inputs, id) == 1 {
-        clean_conserves(crossing, [id], [id])
-      } else {
-        prove every record: Record {
-          if record.id == id {
-            not crossing.inputs.has(record) and not crossing.outputs.has(record)
-          }
-        }
-
-        prove crossing.carries(id)
-      }
-    }
   }
 
   prove every transfer in crossing.transfers { crossing.may_claim(transfer) } by {
     honest_ids_are_plain(crossing, transfer)
-    if transfer.action.conserves() {
-      clean_conserves(crossing, transfer.sources, transfer.results)
-    }
 
     entry_of_claim(crossing, account, transfer)
     if account.entries.first_where(
@@ -104,18 +73,10 @@ proof fn clean_crossing(crossing: Crossing) {
   } by {
     clean_is_honest(crossing, account)
   }
-
-  honesty_ignores_items(crossing)
 }
 
 proof fn honesty_ignores_items(crossing: Crossing) {
   claim Crossing { ..crossing, items: [] }.is_honest() == crossing.is_honest()
-
-  spec bare = Crossing { ..crossing, items: [] }
-  prove every id: Text { bare.explains(id) == crossing.explains(id) }
-  prove every transfer in crossing.transfers {
-    bare.may_claim(transfer) == crossing.may_claim(transfer)
-  }
 }
 
 proof fn crossings_at(plan: Plan, reports: [Report], items: [Item], at: Int) {
@@ -142,12 +103,9 @@ proof fn honest_so_far(plan: Plan, reports: [Report], items: [Item], at: Int) {
   if at > 0 {
     honest_so_far(plan, reports, items, at - 1)
     clean_crossing(arrival(plan, reports, items, at))
-    prove arrival(plan, reports, [], at)
-      == Crossing { ..arrival(plan, reports, items, at), items: [] }
   }
 
   clean_crossing(within(plan, reports, items, at))
-  prove within(plan, reports, [], at) == Crossing { ..within(plan, reports, items, at), items: [] }
 }
 
 internal proof fn honest_if_clean(plan: Plan, reports: [Report], items: [Item]) {
@@ -158,8 +116,6 @@ internal proof fn honest_if_clean(plan: Plan, reports: [Report], items: [Item]) 
   }
 
   if every item in items { item.cause is :permitted(_) } {
-    prove every item in checkpoint_at(plan, 0, :arrival).own(items) { item.cause is :permitted(_) }
-    prove has_own_ids(read_by(reports, checkpoint_at(plan, 0, :arrival).stage.name))
     prove every at in 0..plan.stages.size {
       within(plan, reports, [], at).is_honest()
         and (at == 0 or arrival(plan, reports, [], at).is_honest())
@@ -184,7 +140,6 @@ internal proof fn clean_if_honest(plan: Plan, reports: [Report], items: [Item]) 
     prove every item in items { item.cause is :permitted(_) } by {
       if plan.stages.find_where(stage => stage.name == item.stage) is some(at) {
         honest_stage(plan, reports, items, at)
-        prove checkpoint_at(plan, at, item.place).own(items).has(item)
       }
     }
   }

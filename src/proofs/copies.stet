@@ -21,10 +21,7 @@ internal proof fn pairs_by_role(copies: Copies, links: [Link], own: Text, role: 
   claim tally(links, role, id) == if id == own { copies.due(role) } else { 0 }
 
   spec pairs = min(copies.inputs.size, copies.outputs.size)
-  prove tally(links, role, id) == tally(links[..pairs], role, id) + tally(links[pairs..], role, id)
   prove tally(links[..pairs], role, id) == if id == own and role == :kept { pairs } else { 0 }
-  prove tally(links[pairs..], role, id)
-    == if id == own and role != :kept { copies.due(role) } else { 0 }
 }
 
 proof fn pairs_keep_the_same(copies: Copies, links: [Link], record: Record) {
@@ -44,9 +41,7 @@ proof fn pairs_keep_the_same(copies: Copies, links: [Link], record: Record) {
     }
 
     prove not links[same..].has(:kept(record, record))
-    prove links == links[..same] + links[same..]
     prove copies.inputs == copies.inputs[..same] + copies.inputs[same..]
-    prove copies.outputs == copies.outputs[..same] + copies.outputs[same..]
   }
 }
 
@@ -63,6 +58,4 @@ internal proof fn pairs_gain(
   pairs_take_all(copies, added)
   pairs_keep_the_same(copies, added, record)
   prove sources_of(before + added) == sources_of(before) + copies.inputs
-  prove results_of(before + added) == results_of(before) + copies.outputs
-  cases record.id == own
 }

@@ -18,9 +18,6 @@ proof fn count_by_entries(entries: [Entry], of_item: fn(Item) -> Bool, of_link: 
   if entries.last() is some(last) {
     spec rest = entries[..entries.size - 1]
     count_by_entries(rest, of_item, of_link)
-    prove entries == rest + [last]
-    prove items_of(entries) == items_of(rest) + last.items
-    prove links_of(entries) == links_of(rest) + [last.link]
   }
 }
 
@@ -66,14 +63,8 @@ proof fn one_move(checkpoint: Checkpoint, entry: Entry, id: Text) {
   claim entry.items.sum(item => if item.is_move() { item.results.count_of(id) } else { 0 })
     == entry.link.times(:made, id) + entry.link.times(:extra, id)
 
-  ids_count(entry.link.sources(), id)
-  ids_count(entry.link.results(), id)
   sum_of_moves(entry.items, item => item.sources.count_of(id), count_id(entry.link.sources(), id))
   sum_of_moves(entry.items, item => item.results.count_of(id), count_id(entry.link.results(), id))
-}
-
-proof fn ids_count(records: [Record], id: Text) {
-  claim ids_of(records).count_of(id) == count_id(records, id)
 }
 
 proof fn sum_of_moves(items: [Item], weight: fn(Item) -> Int, each: Int) {
@@ -123,9 +114,4 @@ proof fn link_is_flagged(checkpoint: Checkpoint, entry: Entry, record: Record) {
     or any item in entry.items { item.is_flag() and item.sources == [record.id] }
   claim not entry.link.adds(record)
     or any item in entry.items { item.is_flag() and item.results == [record.id] }
-
-  if entry.link.misses(record) or entry.link.adds(record) {
-    prove entry.items.size > 0
-    prove checkpoint.is_true_of(entry.items[0], entry.link)
-  }
 }

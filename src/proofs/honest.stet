@@ -33,7 +33,6 @@ proof fn carried_are_spared(crossing: Crossing, account: Account) {
     prove every entry in account.entries {
       every item in entry.items { not item.sources.has(id) and not item.results.has(id) }
     } by {
-      prove crossing.checkpoint.is_true_of(item, entry.link)
       if entry.link.sources().first_where(record => record.id == id) is some(record) {
         carried_link(crossing, account, entry, record)
       }
@@ -49,7 +48,6 @@ proof fn carried_are_spared(crossing: Crossing, account: Account) {
 
     roles_add_up(crossing, links_of(account.entries), id)
     unclaimed_id(crossing.transfers, id)
-    prove every item in account.shared_ids { not item.sources.has(id) and not item.results.has(id) }
   }
 }
 
@@ -60,16 +58,6 @@ proof fn honest_ids_are_plain(crossing: Crossing, transfer: Transfer) {
   }
 
   claim crossing.names_one_each(transfer)
-
-  prove every id in transfer.sources {
-    is_claimed(crossing.transfers, id)
-      and times_used(crossing.transfers, id) >= transfer.sources.count_of(id) > 0
-  }
-
-  prove every id in transfer.results {
-    is_claimed(crossing.transfers, id)
-      and times_made(crossing.transfers, id) >= transfer.results.count_of(id) > 0
-  }
 }
 
 spec fn finds_all(link: Link) -> Bool {
@@ -109,7 +97,6 @@ proof fn honest_is_clean(crossing: Crossing, account: Account) {
     }
   }
 
-  prove every link in links { finds_all(link) }
   prove every entry in account.entries {
     every item in entry.items { item.cause is :permitted(_) }
   } by {
@@ -126,12 +113,10 @@ proof fn honest_is_clean(crossing: Crossing, account: Account) {
     }
   }
 
-  prove every item in items_of(account.entries) { item.cause is :permitted(_) }
   if account.shared_ids.first() is some(item) {
     spec id = item.results[0]
     roles_add_up(crossing, links, id)
     unclaimed_id(crossing.transfers, id)
-    prove crossing.explains(id)
   }
 }
 
@@ -166,7 +151,6 @@ proof fn honest_claim(
   entry_is_real(crossing, account, entry)
   honest_ids_are_plain(crossing, claimed.transfer)
   claim_finds_all(crossing, links_of(account.entries), claimed)
-  prove crossing.may_claim(claimed.transfer) and crossing.checkpoint.is_true_of(item, entry.link)
   if claimed.transfer.action.conserves() { honest_change(crossing, account, entry, item) }
 }
 
@@ -191,14 +175,9 @@ proof fn honest_record(
   part_of_tally(links, entry.link, :kept, record.id)
   part_of_tally(links, entry.link, :lost, record.id)
   part_of_tally(links, entry.link, :extra, record.id)
-  prove not is_claimed(crossing.transfers, record.id)
   if crossing.carries(record.id) {
     carried_link(crossing, account, entry, record)
   } else {
-    prove entry.link is :kept(_, _)
-    prove ids_of(entry.link.sources()) == [record.id]
-      and ids_of(entry.link.results()) == [record.id]
     honest_change(crossing, account, entry, item)
-    prove crossing.checkpoint.is_true_of(item, entry.link)
   }
 }

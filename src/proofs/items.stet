@@ -22,7 +22,6 @@ proof fn listed_items_balance(checkpoint: Checkpoint, account: Account, items: [
     adjustment(items, figure) == net(links_of(account.entries), figure)
   } by {
     entries_balance(account.entries, figure)
-    prove adjustment(account.shared_ids, figure) == 0
   }
 }
 

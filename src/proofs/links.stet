@@ -35,13 +35,7 @@ internal proof fn matching_shows_each(
 
   if not is_claimed(transfers, record.id) {
     prove every link in links { link.leaves_out(record) } by {
-      if link is :claimed(claimed) {
-        prove transfers_of(links).has(claimed.transfer)
-        prove transfers.has(claimed.transfer)
-        prove claimed.is_well_formed()
-        prove count_id(claimed.sources, record.id) == 0
-          and count_id(claimed.results, record.id) == 0
-      }
+      if link is :claimed(claimed) { prove transfers_of(links).has(claimed.transfer) }
     }
 
     count_unclaimed(links, record)

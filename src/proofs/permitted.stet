@@ -13,7 +13,6 @@ proof fn only_claims_are_permitted(crossing: Crossing, account: Account) {
   }
 
   prove every item in items_of(account.entries) { crossing.is_backed(item) }
-  prove every item in account.shared_ids { item.cause == :shared_id }
   prove every action: Action {
     if action is not :change(_) {
       crossing.items.count(item => item.cause == :permitted(action))
@@ -28,11 +27,6 @@ proof fn only_claims_are_permitted(crossing: Crossing, account: Account) {
     }
 
     permitted_by_entries(account.entries, action)
-    count_join(
-      items_of(account.entries),
-      account.shared_ids,
-      item => item.cause == :permitted(action),
-    )
     prove transfers_of(links_of(account.entries)).count(transfer => transfer.action == action)
         == crossing.transfers.count(transfer => transfer.action == action) by {
       permutation_sum(
@@ -41,8 +35,6 @@ proof fn only_claims_are_permitted(crossing: Crossing, account: Account) {
         transfer => Int(transfer.action == action),
       )
     }
-
-    prove account.shared_ids.count(item => item.cause == :permitted(action)) == 0
   }
 }
 
@@ -50,14 +42,6 @@ proof fn permitted_once(checkpoint: Checkpoint, entry: Entry, action: Action) {
   require checkpoint.tells(entry.link, entry.items), action is not :change(_)
   claim entry.items.count(item => item.cause == :permitted(action))
     <= entry.link.transfers().count(transfer => transfer.action == action)
-
-  prove entry.items.count(item => item.cause == :permitted(action))
-    <= entry.items.count(item => item.is_move())
-
-  if entry.items.first_where(item => item.cause == :permitted(action)) is some(item) {
-    prove checkpoint.is_true_of(item, entry.link)
-    prove entry.link is :claimed(claimed) and claimed.transfer.action == action
-  }
 }
 
 proof fn permitted_by_entries(entries: [Entry], action: Action) {
@@ -72,10 +56,7 @@ proof fn permitted_by_entries(entries: [Entry], action: Action) {
   if entries.last() is some(last) {
     spec rest = entries[..entries.size - 1]
     permitted_by_entries(rest, action)
-    prove entries == rest + [last]
-    prove items_of(entries) == items_of(rest) + last.items
     prove links_of(entries) == links_of(rest) + [last.link]
-    prove transfers_of(links_of(entries)) == transfers_of(links_of(rest)) + last.link.transfers()
   }
 }
 
@@ -84,13 +65,10 @@ proof fn item_is_backed(crossing: Crossing, account: Account, entry: Entry, item
   claim crossing.is_backed(item)
 
   entry_is_real(crossing, account, entry)
-  prove crossing.checkpoint.is_true_of(item, entry.link)
   if item.cause is :permitted(action) {
     if action is :change(_) {
       prove item.change.figure(:count) == 0
     } else if entry.link is :claimed(claimed) {
-      prove item.is_move()
-      prove entry.link.is_move()
       ruling_follows(crossing, claimed, entry.items, item)
       ruling_has_true_amounts(crossing, claimed, item)
     }
@@ -109,14 +87,6 @@ proof fn ruling_follows(crossing: Crossing, claimed: Claimed, own: [Item], item:
   prove every record in claimed.sources {
     count_id(claimed.sources, record.id) > 0 and claimed.transfer.sources.has(record.id)
   }
-
-  prove every record in claimed.results {
-    count_id(claimed.results, record.id) > 0 and claimed.transfer.results.has(record.id)
-  }
-
-  prove every other in own {
-    other.sources == item.sources and other.results == item.results
-  }
 }
 
 proof fn ruling_has_true_amounts(crossing: Crossing, claimed: Claimed, item: Item) {
@@ -129,10 +99,8 @@ proof fn ruling_has_true_amounts(crossing: Crossing, claimed: Claimed, item: Ite
   claim crossing.has_true_amounts(item, claimed.transfer.action)
 
   if claimed.transfer.action is :reject(_) {
-    prove claimed.sources.size == 1 and claimed.results.is_empty() and claimed.unwritten.is_empty()
     prove moves(item, claimed.sources[0], -1)
   } else if claimed.transfer.action is :create(_) and not item.results.is_empty() {
     prove claimed.results.size == 1 and claimed.sources.is_empty() and claimed.unwritten.is_empty()
-    prove moves(item, claimed.results[0], 1)
   }
 }

@@ -24,12 +24,5 @@ internal proof fn same_work(
     tell_alike(a_reports, b_reports, stage)
   claim a == b
 
-  prove a.holds(
-    read_by(b_reports, stage),
-    written_by(b_reports, stage),
-    claimed_by(b_reports, stage),
-  )
-  prove a.holds(b.inputs, b.outputs, b.transfers)
-
   one_order(a, b)
 }

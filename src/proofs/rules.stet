@@ -15,10 +15,6 @@ internal proof fn reordered(sorted: Crossing, crossing: Crossing) {
   prove every id: Text {
     is_claimed(sorted.transfers, id) == is_claimed(crossing.transfers, id)
   }
-
-  prove every account: Account {
-    if sorted.is_shown_by(account) { crossing.is_shown_by(account) }
-  }
 }
 
 internal proof fn rules_follow(crossing: Crossing) {
@@ -134,9 +130,6 @@ proof fn entry_of_claim(crossing: Crossing, account: Account, transfer: Transfer
   claim any entry in account.entries {
     entry.link is :claimed(claimed) and claimed.transfer == transfer
   }
-
-  prove transfers_of(links_of(account.entries)).has(transfer)
-  prove any link in links_of(account.entries) { link.transfers().has(transfer) }
 }
 
 proof fn entry_with_role(entries: [Entry], role: Role, id: Text) {

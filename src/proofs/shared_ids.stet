@@ -58,20 +58,11 @@ proof fn seen_a_claim(before: Makers, after: Makers, links: [Link], at: Int) {
 
   prove every id: Text {
     every role: Role { steps_on(links, at, role, id) }
-  } by {
-    tally_steps(links, at, role, id)
   }
 
   if links[at] is :claimed(claimed)
       and claimed.sources.first_where(record => before.has_source(record.id)) is some(record) {
     prove count_id(claimed.sources, record.id) > 0
-    prove steps_on(links, at, :used, record.id)
-    prove tally(links, :used, record.id) + tally(links, :kept, record.id) > 1
-    prove shares_a_source(links)
-  }
-
-  prove every id: Text {
-    steps_on(links, at, :used, id) and steps_on(links, at, :made, id)
   }
 }
 
@@ -84,13 +75,6 @@ proof fn seen_a_pair(before: Makers, after: Makers, links: [Link], at: Int) {
   }
 
   claim after.has_seen(links, links.size, at + 1)
-
-  prove every id: Text { steps_on(links, at, :kept, id) } by { tally_steps(links, at, :kept, id) }
-
-  if links[at] is :kept(record, _) and before.has_source(record.id) {
-    prove tally(links, :used, record.id) + tally(links, :kept, record.id) > 1
-    prove shares_a_source(links)
-  }
 }
 
 spec fn steps_on(links: [Link], at: Int, role: Role, id: Text) -> Bool {
@@ -98,14 +82,6 @@ spec fn steps_on(links: [Link], at: Int, role: Role, id: Text) -> Bool {
     and tally(links[..at], role, id) + links[at].times(role, id)
       == tally(links[..at + 1], role, id)
       <= tally(links, role, id)
-}
-
-proof fn tally_steps(links: [Link], at: Int, role: Role, id: Text) {
-  require 0 <= at < links.size
-  claim steps_on(links, at, role, id)
-
-  prove tally(links, role, id)
-    == tally(links[..at + 1], role, id) + tally(links[at + 1..], role, id)
 }
 
 proof fn copies_are_neighbors(records: [Record], id: Text) {
@@ -116,10 +92,5 @@ proof fn copies_are_neighbors(records: [Record], id: Text) {
   if records.size > 1 {
     spec end = records.size - 1
     copies_are_neighbors(records[..end], id)
-    prove count_id(records, id) == count_id(records[..end], id) + Int(records[end].id == id)
-    if records[end].id == id
-        and records[..end].find_where(record => record.id == id) is some(first) {
-      prove records[first].id <= records[end - 1].id <= records[end].id
-    }
   }
 }
