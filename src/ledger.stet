@@ -44,6 +44,7 @@ ReportError is Shown {
 }
 
 pub fn Ledger.new(take plan: Plan) -> Ledger fails PlanError {
+  claim succeeds == (old plan).is_sound()
   claim if succeeds { result.plan == old plan and result.batches.is_empty() }
 
   plan.check()

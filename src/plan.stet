@@ -69,7 +69,7 @@ PlanError is Shown {
 }
 
 internal fn Plan.check(self) fails PlanError {
-  claim if succeeds { @stages.all_distinct(stage => stage.name) }
+  claim succeeds == @is_sound()
 
   if @stages.is_empty() { fail :no_stages }
   if first_repeat(@stages.map(stage => stage.name)) is some(name) { fail :repeated_stage(name) }
@@ -95,4 +95,17 @@ fn first_repeat(names: [Text]) -> Text? {
   }
 
   none
+}
+
+// The claims above are written in terms of this definition.
+
+pub spec fn Plan.is_sound(self) -> Bool {
+  @stages.size > 0
+    and @stages.all_distinct(stage => stage.name)
+    and @measures.all_distinct(name => name)
+    and every stage in @stages {
+      every action in stage.may {
+        if action is :change(measure) { @measures.has(measure) }
+      }
+    }
 }
