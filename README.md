@@ -105,16 +105,34 @@ An item's place is `:within` its stage, or `:arrival` if the stage didn't read w
 Everything is kept in memory. Two stages of 10,000 rows take about 50 ms, and of a million about 10 s and 2.5 GB.
 
 ## What's proved
-These hold for every call that returns:
-- The opening count and amounts, adjusted by every item, equal the closing ones exactly. The opening and closing figures total the ledger's batches for the first and last stages, each once.
-- Once a report has been taken, submitting it again changes nothing, whatever was submitted in between. A valid report of a new batch or a higher attempt is always taken, and leaves other batches alone.
-- If a record is on only one side of a stage, or of the gap between two, and no claim there names its id, then it has an item to itself there. That item is a discrepancy or a permitted change of an amount, whatever other errors would offset it. This is proved of a stage's gathered records. Gathering them from its batches is proved to keep their totals, and is otherwise only tested.
-- An item is only shown as permitted if its stage may do that. A permitted rename, split, merge or regrouping moves no amount, and a permitted change moves no amount but its own.
+These hold for every call that returns. They're claimed of `Ledger.submit` and `Ledger.bridge`, about the reports that were submitted, and src/rules.stet has the definitions. That a call doesn't panic is only tested.
+
+**Reports**
+- `submit` answers just as its table says, so only a report with the same contents is `:repeated`. Once a report has been taken, submitting it again changes nothing, whatever was submitted in between. No report disturbs another batch.
+- Each stage is judged on exactly the records and claims of the reports that stand, one for each batch. The order of those records and claims, and how they're divided among batches, make no difference to the bridge.
+
+**Totals**
+- The opening count and amounts, adjusted by every item, equal the closing ones exactly. The opening figures total what the first stage read, and the closing ones what the last stage wrote.
+
+**Errors can't cancel.** Within each stage, and between each and the next:
+- Every record and every claim belongs to exactly one group: a claim with its records, an input and an output with the same id, or a record by itself. Each group has items of its own, which add up to its own difference. Errors inside one claim can still cancel, such as one part of a split that's over by as much as another is under.
+- The count balances for each id by itself, so an extra copy is listed, and so is the loss of one of two equal copies. If no claim names a record's id, then each copy of it that one side has over the other gets a discrepancy, or a permitted change of an amount.
+- A rename, split, merge or regrouping that doesn't conserve a measure gets an item with the exact difference, if each of its ids has one record that no other claim names. Where ids are shared or claimed twice, the difference is that of the records that the claim was given.
+
+**Permitted items**
+- An item is only shown as permitted if its stage may do that. Unless it's a change of an amount, the stage also claimed it, of those ids, and an action isn't shown more often than it was claimed.
+- A permitted rejection or creation has the amounts of a record with the id that it names, or none if the created record was never written. A permitted rename, split, merge or regrouping moves no amount, and a permitted change moves no amount but its own.
+- A permitted claim changes the count by the outputs that it claimed, less the inputs that were found for it. If any of its ids had no record, a discrepancy says so.
+
+**Blame**
+- A bridge is clean exactly when the conversion was honest: the opening records have ids of their own, each stage reads what the one before it wrote, and each does only what it may, says so, and gives no two outputs one id.
+- A stage that's honest about what it read has no discrepancy within it, whatever went wrong before. That's proved where it leaves alone any records that share an id.
+- If the records with some id pass unchanged through a stage or reach the next unchanged, and no claim there names them, then no item there has them as its sources or results. So a discrepancy that's only carried along isn't listed again.
 
 ## What's only tested
-- Which records a claim accounts for, which cause each item gets, and so that errors in claimed records don't cancel.
-- That an honest conversion is clean, and that later stages aren't blamed for an earlier discrepancy.
-- That the order of reports and records makes no difference, and that conflicting reports are refused.
+- Which of several records with one id is taken by a claim, or paired with a changed output. So it's only tested that an honest stage isn't blamed for renaming, rejecting or changing such records. It can still be blamed for merging, splitting or regrouping them (see NOTES.md).
+- Whether an extra output is called `:unexpected` or `:duplicated`, whether a stage that got records with a shared id is also told of a new one, and the order of the items.
+- That whole runs of reports in different orders end in the same bridge. Each `submit` is proved, as above.
 - `origins`, `trail`, the statement and JSON.
 
 The tests plant faults in made-up conversions, and compare some 60,000 small reports with a plain model. Totals are 128 bits wide, and their arithmetic and the indexes are checked at run time. `origins` panics if an item's stage isn't in the plan.
