@@ -105,7 +105,7 @@ An item's place is `:within` its stage, or `:arrival` if the stage didn't read w
 Everything is kept in memory. Two stages of 10,000 rows take about 50 ms, and of a million about 10 s and 2.5 GB.
 
 ## What's proved
-These hold for every call that returns. They're claimed of `Ledger.submit` and `Ledger.bridge`, about the reports that were submitted, and src/rules.stet has the definitions. That a call doesn't panic is only tested.
+These hold for every call that returns. They're about the reports that `Ledger.submit` was given and the bridge that `Ledger.bridge` returns, and src/rules.stet has the definitions. That a call doesn't panic is only tested.
 
 **Reports**
 - `submit` answers just as its table says, so only a report with the same contents is `:repeated`. Once a report has been taken, submitting it again changes nothing, whatever was submitted in between. No report disturbs another batch.
