@@ -18,9 +18,12 @@ internal spec fn Checkpoint.lists(self, account: Account, items: [Item]) -> Bool
 }
 
 // An id that claims give to several outputs is listed, unless some inputs already shared an id.
+// It's never listed if each record that has it came in with it.
 internal spec fn Checkpoint.tells_shared(self, links: [Link], items: [Item]) -> Bool {
   (every item in items {
-    @is_shared_id(item) and is_made_twice(links, item.results[0])
+    @is_shared_id(item)
+      and is_made_twice(links, item.results[0])
+      and is_handed_out(links, item.results[0])
   })
     and every id: Text {
       not is_made_twice(links, id)

@@ -6,7 +6,7 @@ import json { Json }
 
 import ./links { Claimed, Link, net }
 import ./plan { Action, Stage }
-import ./shared_ids { is_made_twice, newly_shared, shared_among, shares_a_source }
+import ./shared_ids { is_handed_out, is_made_twice, newly_shared, shared_among, shares_a_source }
 import ./totals { Figure, Record, Totals, count_id, ids_of, is_in_order, rise }
 
 // Where in a stage something was found.

@@ -33,7 +33,7 @@ internal fn newly_shared(links: [Link]) -> List<Text> {
   proved require every link in links { link.is_well_formed() }
   claim every id: Text {
     if result.has(id) {
-      is_made_twice(links, id)
+      is_made_twice(links, id) and is_handed_out(links, id)
     } else {
       not is_made_twice(links, id) or shares_a_source(links)
     }
@@ -98,6 +98,11 @@ fn Makers.note(edit self, link: Size, sources: [Record], results: [Record]) {
 // A claim gave an output this id, and another output that's accounted for has it too.
 internal spec fn is_made_twice(links: [Link], id: Text) -> Bool {
   tally(links, :made, id) > 0 and tally(links, :made, id) + tally(links, :kept, id) > 1
+}
+
+// A claim has more outputs than inputs with this id, so it gave the id to a record that lacked it.
+internal spec fn is_handed_out(links: [Link], id: Text) -> Bool {
+  any link in links { link.times(:made, id) > link.times(:used, id) }
 }
 
 internal spec fn shares_a_source(links: [Link]) -> Bool {
