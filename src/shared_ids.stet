@@ -28,7 +28,8 @@ internal fn shared_among(records: [Record]) -> List<Text> {
 }
 
 // Returns the ids that a stage's claims newly gave to several outputs. Outputs that were made from
-// the same ids don't count, since their inputs already shared an id, and that has been reported.
+// the same ids don't count, and nor do those that all kept their id, since their inputs already
+// shared one, and that has been reported.
 internal fn newly_shared(links: [Link]) -> List<Text> {
   proved require every link in links { link.is_well_formed() }
   claim every id: Text {
@@ -59,7 +60,44 @@ internal fn newly_shared(links: [Link]) -> List<Text> {
     proof seen_a_pair(earlier, makers, links, at)
   }
 
-  makers.shared_ids.keys()
+  if makers.shared_ids.is_empty() { return [] }
+  given = handed_out(links)
+  prove every id: Text {
+    given.has(id) or tally(links, :made, id) <= tally(links, :used, id)
+  }
+
+  makers.shared_ids.keys().filter(id => given.has(id))
+}
+
+// Returns the ids that a claim gave to records that didn't come in with them.
+fn handed_out(links: [Link]) -> Set<Text> {
+  claim every id: Text { result.has(id) == is_handed_out(links, id) }
+
+  var ids = Set<Text>()
+  for at, link in links {
+    invariant every id: Text { ids.has(id) == is_handed_out(links[..at], id) }
+
+    if link is :claimed(claimed) { ids.extend(gained_ids(claimed.sources, claimed.results)) }
+  }
+
+  ids
+}
+
+fn gained_ids(sources: [Record], results: [Record]) -> List<Text> {
+  claim every id: Text {
+    result.has(id) == (count_id(results, id) > count_id(sources, id))
+  }
+
+  (before, after) = (id_counts(sources), id_counts(results))
+  after.keys().filter(id => after[id] > (before.get(id) else 0))
+}
+
+fn id_counts(records: [Record]) -> Map<Text, Int> {
+  claim every id: Text { (result.get(id) else 0) == count_id(records, id) }
+
+  var counts = Map<Text, Int>()
+  for record in records { counts.increment(record.id) }
+  counts
 }
 
 // The link that made an output, and a number that stands for the ids that it was made from.
