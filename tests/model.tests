@@ -144,6 +144,22 @@ test "the items lead from the opening to each list that was reported" (
   expect running == bridge.closing
 }
 
+// One shared id among the inputs mustn't excuse every other that the stage goes on to share.
+test "outputs that share an id are reported, unless they come from inputs that shared one" (
+  jumble: Jumble,
+) {
+  plain = jumble.report("s")
+  copies = List.filled(2, Record { id: "copy", amounts: [0] })
+  report = Report { ..plain, inputs: plain.inputs + copies, outputs: plain.outputs + copies }
+  items = bridge_of([report], all_but_change).items.filter(item => item.place == :within)
+  for output in plain.outputs {
+    behind = report.claims.map(parts).filter(each => each.2.has(output.id)).flat_map(each => each.1)
+    expect named(report.outputs, [output.id]).size == 1
+      or (behind + [output.id]).any(id => named(report.inputs, [id]).size > 1)
+      or items.any(item => item.cause is :shared_id | :duplicated and item.results == [output.id])
+  }
+}
+
 test "the order within a report makes no difference" (jumble: Jumble) {
   backward = Jumble {
     inputs: jumble.inputs.reversed(),
