@@ -32,6 +32,33 @@ test "a stage is still blamed for giving a shared id to another record" {
   expect blame("a=2 a=2", "a=2 a=1 a=1", [:split("a", ["a", "a"])]) == again
 }
 
+test "a merge takes the copy that makes it balance" {
+  expect blame("a=1 a=2 b=10", "x=12", [:merged(["a", "b"], "x"), :rejected("a", "copy")]) == []
+  claims: List<Claim> = [:merged(["a", "b"], "a"), :merged(["a", "c"], "a")]
+  expect blame("a=1 a=2 b=10 c=20", "a=11 a=22", claims) == []
+}
+
+test "copies may be split in different ways, into parts that share their ids" {
+  (inputs, outputs) = each(("a=10 a=10", "x=3 y=7 x=6 y=4"), ("a=10 a=20", "x=3 y=7 x=15 y=5"))
+  expect blame(inputs, outputs, List.filled(2, Claim.split("a", ["x", "y"]))) == []
+}
+
+test "a stage that repeats an id is blamed for that, and not for amounts that it kept" {
+  expect blame("a=10", "x=3 x=4 y=7", [:split("a", ["x", "y"])]) == ["s: an extra copy of x"]
+  expect blame("a=10 b=20", "x=3 y=7 x=15 z=5", [:split("a", ["x", "y"]), :split("b", ["x", "z"])])
+    == ["s: several records have the id x"]
+  expect blame("a=1 a=2 c=1", "a=1 a=2", [:rejected("a", "copy"), :renamed("c", "a")])
+    == ["s: several records have the id a"]
+}
+
+test "errors that cancel are both reported, if no choice of copies explains them" {
+  claims: List<Claim> = [:merged(["a", "b"], "x"), :merged(["a", "c"], "y")]
+  expect blame("a=1 a=2 b=10 c=20", "x=16 y=17", claims) == [
+    "s: changed cents without permission, a + b -> x",
+    "s: changed cents without permission, a + c -> y",
+  ]
+}
+
 // The stage may change cents, but has to conserve kg.
 fn blame_for(copies: [Row]) -> List<Text> {
   var report = Report { stage: "price", inputs: [], outputs: [] }
