@@ -1,0 +1,95 @@
+// Draws stages that do every kind of thing to records that share ids, and do it correctly.
+
+import reconcile { Action, Claim, Ledger, Plan, Record, Report, Stage }
+
+// With so few ids and amounts, copies are common, and so are wrong choices that happen to balance.
+type Id = a | b
+type Amount = Int where 0 <= it <= 3
+
+data Row { id: Id, cents: Amount, kg: Amount }
+
+// An output either keeps the id of an input, or gets one that's made from the ids of all of them.
+type Naming = kept | derived
+
+type Step =
+  | pass(Row)
+  | reject(Row)
+  | rename(Row, Naming)
+  | split(Row, part: Amount, Naming)
+  | merge(Row, Row, Naming)
+  | regroup(Row, Row, part: Amount, Naming)
+
+fn Row.record(self) -> Record { Record { id: @id.name, amounts: [@cents, @kg] } }
+
+// Adds the rows and what was made of them, and returns the ids on each side. Each of the `parts`
+// becomes an output, and what's left becomes one more.
+fn convert(
+  edit report: Report,
+  rows: [Row],
+  parts: [Int],
+  naming: Naming,
+) -> (List<Text>, List<Text>) {
+  from = rows.map(row => row.record().id).sorted()
+  stem = from.join("+")
+  var made = parts.map(part => Record { id: "{stem}/part", amounts: [part, part] })
+  made.push(Record {
+    id: if naming == :kept { from[0] } else { "{stem}/rest" },
+    amounts: [
+      rows.sum(row => Int(row.cents)) - parts.sum(),
+      rows.sum(row => Int(row.kg)) - parts.sum(),
+    ],
+  })
+
+  report.inputs.extend(rows.map(row => row.record()))
+  report.outputs.extend(made)
+  (from, made.map(record => record.id))
+}
+
+fn report_of(steps: [Step]) -> Report {
+  var report = Report { stage: "s", inputs: [], outputs: [] }
+  for step in steps {
+    match step {
+      :pass(row) => _ = convert(edit report, [row], [], :kept)
+      :reject(row) => {
+        report.inputs.push(row.record())
+        report.claims.push(Claim.rejected(row.id.name, "copy"))
+      }
+      :rename(row, naming) => {
+        (from, into) = convert(edit report, [row], [], naming)
+        report.claims.push(Claim.renamed(from[0], into[0]))
+      }
+      :split(row, part, naming) => {
+        (from, into) = convert(edit report, [row], [part], naming)
+        report.claims.push(Claim.split(from[0], into))
+      }
+      :merge(first, second, naming) => {
+        (from, into) = convert(edit report, [first, second], [], naming)
+        report.claims.push(Claim.merged(from, into[0]))
+      }
+      :regroup(first, second, part, naming) => {
+        (from, into) = convert(edit report, [first, second], [part], naming)
+        report.claims.push(Claim.regrouped(from, into))
+      }
+    }
+  }
+
+  report
+}
+
+const actions: List<Action> = [:rename, :split, :merge, :regroup, :reject("copy")]
+
+fn blame_for(report: Report, may: [Action]) -> List<Text> {
+  var ledger = Ledger(Plan { measures: ["cents", "kg"], stages: [Stage { name: "s", may }] })
+  _ = ledger.submit(report)
+  ledger.bridge().discrepancies().filter(item => item.place == :within).map(item => "{item}")
+}
+
+test "an honest stage isn't blamed, whatever it does with copies" (steps: [Step; 4]) {
+  expect blame_for(report_of(steps), actions) == []
+}
+
+test "nor is one that reprices them as well" (steps: [Step; 4], prices: [Amount; 8]) {
+  var report = report_of(steps)
+  for at, edit output in report.outputs { output.amounts[0] = prices[at] }
+  expect blame_for(report, actions + [Action.change("cents")]) == []
+}
