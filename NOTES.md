@@ -11,10 +11,10 @@
 - **Whose fault is a record that one stage wrote and the next never read?** We list it under the
   stage that should have read it, and mark it as found on arrival.
 - **Which record does a claim mean, if several share its id?** The shared id is a discrepancy in
-  itself. We go by the amounts where the record is alone on its side of the claim, or by those that
-  have to be conserved if the stage changed the rest. Among a merge's sources, a split's parts or a
-  regrouping we may guess wrong, and then list further changes of amount there, which is an
-  exception to rule 5.
+  itself, and we take whichever records conserve the amounts. That needs a search, which has limits
+  (see README.md). Past them, or beside a real error in the same records, we may guess wrong and list
+  changes of amount that didn't happen, which is an exception to rule 5. The alternatives are to
+  mark those items as uncertain, or to have claims name records by something unique.
 
 ## Rules that must always hold
 1. The opening count and amounts, adjusted by every listed item, equal the closing ones exactly.
@@ -39,4 +39,7 @@
 - A claim none of whose inputs were read accounts for no output.
 - If two claims name one input, the one whose ids sort first gets it.
 - A record that's rejected and written anyway is listed as both rejected and unexpected.
+- A stage isn't told of a shared id that all its records came in with, or that separate claims made
+  from the same ids. It is told if they had different sources, even with one in common, or if one
+  claim gave a new id to several.
 - Opening records that share an id are all counted, and are reported on arrival at the first stage.

@@ -7,6 +7,7 @@ import ./links {
   wastes_nothing,
 }
 import ./report { Transfer, is_claimed }
+import ./tangles { untangled }
 import ./totals { Record, Totals, is_in_order, with_id }
 import ./turns { Wish, in_turn }
 
@@ -74,6 +75,18 @@ fn Pool.of(inputs: [Record], outputs: [Record], transfers: [Transfer], changeabl
         :inputs => copies.inputs = in_turn(copies.inputs, wished, changeable)
         :outputs => copies.outputs = in_turn(copies.outputs, wished, changeable)
       }
+    }
+  }
+
+  // That settles most claims, however many copies there are. The rest take a search.
+  for pile, records in untangled(by_id, transfers, changeable) {
+    invariant files(by_id, inputs, outputs)
+    invariant every id: Text { is_claimed(transfers, id) or under(by_id, id).is_aligned() }
+
+    edit copies = by_id.get(pile.id) else panic("a pile has records")
+    match pile.side {
+      :inputs => copies.inputs = records
+      :outputs => copies.outputs = records
     }
   }
 

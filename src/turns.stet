@@ -87,11 +87,11 @@ internal fn alike_first(copies: [Record], others: [Record], changeable: [Size]) 
   alike + rest
 }
 
-fn conserved(record: Record, changeable: [Size]) -> List<i128> {
+internal fn conserved(record: Record, changeable: [Size]) -> List<i128> {
   without(record.amounts.map(amount => i128(amount)), changeable)
 }
 
-fn without(take amounts: List<i128>, measures: [Size]) -> List<i128> {
+internal fn without(take amounts: List<i128>, measures: [Size]) -> List<i128> {
   var rest = amounts
   for at in measures { rest[at] = 0 }
   rest

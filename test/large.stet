@@ -99,6 +99,26 @@ fn one_id_repriced(count: Size) -> Bool {
   bridge.discrepancies().map(item => item.cause) == [:shared_id]
 }
 
+// Each id has `copies` records, which are split unevenly into parts that share their ids too. The
+// first part of each id is over by `error`.
+fn uneven_splits(count: Size, copies: Size, error: Int) -> Bridge {
+  var inputs = List<Record>(), outputs = List<Record>(), claims = List<Claim>()
+  for at in 0..count {
+    (id, rank) = ("a{at / copies}", at % copies)
+    (first, second) = (1000 * rank, -rank * rank)
+    inputs.push(Record { id, amounts: [first + second] })
+    outputs.push(Record { id: "{id}/1", amounts: [if rank == 0 { first + error } else { first }] })
+    outputs.push(Record { id: "{id}/2", amounts: [second] })
+    claims.push(Claim.split(id, ["{id}/1", "{id}/2"]))
+  }
+
+  bridge_of([Report.extract("first", inputs), Report { stage: "second", inputs, outputs, claims }])
+}
+
+fn is_second_blamed(bridge: Bridge) -> Bool {
+  bridge.discrepancies().any(item => item.stage == "second")
+}
+
 fn check<E>(case: Str, run: fn() -> Bool fails E) {
   start = Clock.monotonic()
   if not run() { fail WrongAnswer { case } }
@@ -117,4 +137,9 @@ fn main() {
   check("one id for every row", () => one_id_for_every_row(count))
   check("one id renamed to many", () => one_id_renamed_to_many(count))
   check("one id repriced", () => one_id_repriced(count))
+  check("copies split unevenly", () => not is_second_blamed(uneven_splits(count, 3, 0)))
+  check("one id split wrongly", () => is_second_blamed(uneven_splits(count, count, 1)))
+
+  // A search for each of these ids could run for years, so this only ends if they give up.
+  check("copies split wrongly", () => is_second_blamed(uneven_splits(count / 10, 25, 1)))
 }

@@ -51,6 +51,16 @@ test "a stage that repeats an id is blamed for that, and not for amounts that it
     == ["s: several records have the id a"]
 }
 
+test "a creation, or a claim that lacks its records, doesn't spoil the choice for the others" {
+  splits = List.filled(2, Claim.split("b", ["x", "y"]))
+  expect blame("b=10 b=20", "x=3 y=7 x=15 y=5", splits + [Claim.renamed("a", "x")])
+    == ["s: claims a, which it didn't read or has already accounted for"]
+  expect blame("b=10 b=20 b=40", "x=3 y=7 x=15 y=5", splits + [Claim.renamed("b", "z")])
+    == ["s: never wrote z, which it claims to have made from b"]
+  expect blame("b=10 b=20", "x=3 y=7 x=15 y=5 x=4", splits + [Claim.created("x", "fee")])
+    == ["s: created (fee) without permission, nothing -> x", "s: several records have the id x"]
+}
+
 test "errors that cancel are both reported, if no choice of copies explains them" {
   claims: List<Claim> = [:merged(["a", "b"], "x"), :merged(["a", "c"], "y")]
   expect blame("a=1 a=2 b=10 c=20", "x=16 y=17", claims) == [

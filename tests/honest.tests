@@ -93,3 +93,17 @@ test "nor is one that reprices them as well" (steps: [Step; 4], prices: [Amount;
   for at, edit output in report.outputs { output.amounts[0] = prices[at] }
   expect blame_for(report, actions + [Action.change("cents")]) == []
 }
+
+// This took too many tries, when copies with the same weight were each tried in turn.
+test "copies that only differ in price don't use up the search" {
+  (one, two) = (Row { id: :a, cents: 0, kg: 1 }, Row { id: :a, cents: 0, kg: 2 })
+  var report = report_of([
+    :merge(one, one, :kept),
+    :regroup(one, two, 2, :kept),
+    :regroup(two, two, 2, :kept),
+    :merge(one, Row { ..two, id: :b }, :kept),
+  ])
+
+  for at, edit output in report.outputs { output.amounts[0] = Int(at == 2) }
+  expect blame_for(report, actions + [Action.change("cents")]) == []
+}
