@@ -7,17 +7,31 @@ import ./links { Link }
 // An index of the items that were found at one checkpoint, by their positions in the bridge.
 internal type Hop {
   by_source: Map<Text, List<Size>> = Map(),
+  // Items in a row that have the same sources are all listed as the first of them. Otherwise each
+  // of many copies would be followed back through the items of all the others.
   by_result: Map<Text, List<Size>> = Map(),
+  // The items that have no sources, but are about whichever records have this id afterward.
+  remarks: Map<Text, List<Size>> = Map(),
   // The ids that came through as they were, even though an item mentions them.
   carried: Set<Text> = Set(),
 }
 
 // Indexes the items from `first` on, which were found in these links.
 internal fn Hop.of(items: [Item], first: Size, links: [Link]) -> Hop {
-  var hop = Hop {}
+  var hop = Hop {}, run_start = first
   for at in first..items.size {
-    for id in items[at].sources { hop.by_source.get_or_insert(id, []).push(at) }
-    for id in items[at].results { hop.by_result.get_or_insert(id, []).push(at) }
+    item = items[at]
+    if item.cause is :unexpected | :duplicated | :shared_id {
+      for id in item.results { hop.remarks.get_or_insert(id, []).push(at) }
+    }
+
+    if item.cause is :shared_id { continue }  // It makes no record.
+    if item.sources != items[run_start].sources { run_start = at }
+    for id in item.sources { hop.by_source.get_or_insert(id, []).push(at) }
+    for id in item.results {
+      edit positions = hop.by_result.get_or_insert(id, [])
+      if positions.last() != run_start { positions.push(run_start) }
+    }
   }
 
   for link in links {
@@ -45,12 +59,8 @@ internal fn Hop.forward(self, items: [Item], ids: Set<Text>, edit touched: Set<S
     }
   }
 
-  // These items have no sources, but they're about records that have the same id.
   for id in next {
-    positions = @by_result.get(id) else continue
-    for at in positions {
-      if items[at].cause is :unexpected | :duplicated | :shared_id { touched.add(at) }
-    }
+    if @remarks.get(id) is some(positions) { touched.extend(positions) }
   }
 
   next
@@ -65,7 +75,7 @@ internal fn Hop.backward(self, items: [Item], ids: Set<Text>) -> Set<Text> {
       continue
     }
 
-    if @carried.has(id) or positions.all(at => items[at].cause is :shared_id) { previous.add(id) }
+    if @carried.has(id) { previous.add(id) }
     for at in positions {
       if seen.add(at) { previous.extend(items[at].sources) }
     }
