@@ -102,7 +102,7 @@ An item's place is `:within` its stage, or `:arrival` if the stage didn't read w
 | `:unread(ids)` | A claim names inputs that weren't read, or that another claim has used. |
 | `:shared_id` | Different records have the same id. |
 
-If a claim names an id that several records have, it takes those that conserve the amounts. Claims that name the same shared ids are solved together, by a search of up to 10,000 tries over up to 100 such records. If that fails, they keep a first guess, which goes by the amounts of any record that's alone on its side of a claim.
+If a claim names an id that several records have, it takes those that conserve the amounts. Claims that name the same shared ids are solved together, by a search of up to 10,000 tries over up to 100 such records. If that fails, they keep a first guess, which goes by the amounts of any record that's alone on its side of a claim. A search that fails takes a few milliseconds at most.
 
 Everything is kept in memory. Two stages of 10,000 rows take about 50 ms, and of a million about 10 s and 2.5 GB.
 
@@ -129,13 +129,13 @@ These hold for every call that returns. They're about the reports that `Ledger.s
 **Blame**
 - A bridge is clean exactly when the conversion was honest: the opening records have ids of their own, each stage reads what the one before it wrote, and each does only what it may, says so, and gives no two outputs one id.
 - A stage that's honest about what it read has no discrepancy within it, whatever went wrong before. That's proved where it leaves alone any records that share an id.
-- A stage is only told of a shared id if one of its claims gave that id to a record that came in without it.
+- `:shared_id` is only listed within a stage if one of its claims gave that id to a record that came in without it.
 - If the records with some id pass unchanged through a stage or reach the next unchanged, and no claim there names them, then no item there has them as its sources or results. So a discrepancy that's only carried along isn't listed again.
 
 ## What's only tested
 - Which of several records with one id is taken by a claim, or paired with a changed output. So it's only tested that an honest stage isn't blamed for changing the amounts of such records. It still can be, if it merges, splits or regroups more of them than the search can handle (see NOTES.md).
 - Whether an extra output is called `:unexpected` or `:duplicated`, whether a stage that got records with a shared id is also told of a new one, and the order of the items.
-- That whole runs of reports in different orders end in the same bridge. Each `submit` is proved, as above.
+- That whole runs of reports in different orders end in the same bridge, if none of them conflict. Each `submit` is proved, as above.
 - `origins`, `trail`, the statement and JSON.
 
 The tests plant faults in made-up conversions, and compare some 60,000 small reports with a plain model. Totals are 128 bits wide, and their arithmetic and the indexes are checked at run time. `origins` panics if an item's stage isn't in the plan.

@@ -123,6 +123,40 @@ test "only the latest attempt at a batch is counted, and only once" {
   expect bridge.opening == Totals { records: 2, amounts: [3] }
 }
 
+test "of two reports that conflict, the bridge has whichever came first" {
+  (first, second) = each(("a=1", "a=2"), ("a=2", "a=1"))
+  var ledger = new_ledger()
+  for stage in ["clean", "shape", "load"] { _ = ledger.submit(passed(stage, first)) }
+  expect ledger.submit(passed("clean", second)) fails :conflict("clean", "", 1)
+  expect ledger.bridge().is_clean()
+}
+
+test "of two claims on one output, the first gets it, whatever the amounts" {
+  bridge = bridge_of([
+    passed("clean", "a=1 b=2"),
+    report("shape", "a=1 b=2", "x=2", [:renamed("b", "x"), :renamed("a", "x")]),
+    passed("load", "x=2"),
+  ])
+
+  expect found(bridge) == [
+    ("shape", :within, :forbidden(:change("cents")), 0, 1),
+    ("shape", :within, :unwritten(["x"]), -1, -2),
+  ]
+  expect bridge.discrepancies().map(item => bridge.origins(item)) == [["a"], ["b"]]
+}
+
+test "a record is only followed through the claim that got it" {
+  bridge = bridge_of([
+    report("clean", "a=1", "", [:rejected("a", "test"), :rejected("a", "test")]),
+    passed("shape", ""),
+    passed("load", ""),
+  ])
+
+  expect bridge.items.map(item => (item.cause, bridge.origins(item)))
+    == [(:permitted(:reject("test")), ["a"]), (:unread(["a"]), [])]
+  expect bridge.trail("a")?.items == bridge.items[..1]
+}
+
 test "a claim can name records from another batch of its stage" {
   bridge = bridge_of([
     Report { ..report("clean", "a=1", ""), batch: "1" },
