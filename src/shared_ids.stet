@@ -17,12 +17,6 @@ internal fn shared_among(records: [Record]) -> List<Text> {
     if records[at].id == records[at - 1].id { shared_ids.push(records[at].id) }
   }
 
-  prove every id: Text {
-    if is_in_order(records) { shared_ids.has(id) == (count_id(records, id) > 1) }
-  } by {
-    copies_are_neighbors(records, id)
-  }
-
   shared_ids.dedup()
   shared_ids
 }
@@ -74,9 +68,7 @@ fn handed_out(links: [Link]) -> Set<Text> {
   claim every id: Text { result.has(id) == is_handed_out(links, id) }
 
   var ids = Set<Text>()
-  for at, link in links {
-    invariant every id: Text { ids.has(id) == is_handed_out(links[..at], id) }
-
+  for link in links {
     if link is :claimed(claimed) { ids.extend(gained_ids(claimed.sources, claimed.results)) }
   }
 

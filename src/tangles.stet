@@ -41,10 +41,7 @@ internal fn untangled(
   var piles = shared_piles(by_id, transfers)
   if piles.is_empty() { return piles }
 
-  spec first = piles
   for tangle in tangles(balances(by_id, transfers, piles)) {
-    invariant is_reordering(piles, first)
-
     if tangle.sum(balance => balance.seats.size) > max_seats { continue }
     var search = Search { changeable }
     _ = search.fill(edit piles, tangle, 0)

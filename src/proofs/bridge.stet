@@ -73,7 +73,6 @@ internal proof fn crossings_are_reconciled(
 
   prove every at in 0..works.size { rules.within(plan, reports, items, at).is_reconciled() } by {
     spec crossing = rules.within(plan, reports, items, at)
-    prove works[at].is_work_of(reports, plan.stages[at].name) and reconciles(plan, works, items, at)
     reordered(
       Crossing {
         ..crossing,

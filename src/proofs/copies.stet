@@ -41,7 +41,6 @@ proof fn pairs_keep_the_same(copies: Copies, links: [Link], record: Record) {
     }
 
     prove not links[same..].has(:kept(record, record))
-    prove copies.inputs == copies.inputs[..same] + copies.inputs[same..]
   }
 }
 

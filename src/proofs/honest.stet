@@ -116,7 +116,6 @@ proof fn honest_is_clean(crossing: Crossing, account: Account) {
   if account.shared_ids.first() is some(item) {
     spec id = item.results[0]
     roles_add_up(crossing, links, id)
-    unclaimed_id(crossing.transfers, id)
   }
 }
 

@@ -56,7 +56,6 @@ proof fn permitted_by_entries(entries: [Entry], action: Action) {
   if entries.last() is some(last) {
     spec rest = entries[..entries.size - 1]
     permitted_by_entries(rest, action)
-    prove links_of(entries) == links_of(rest) + [last.link]
   }
 }
 
@@ -98,6 +97,7 @@ proof fn ruling_has_true_amounts(crossing: Crossing, claimed: Claimed, item: Ite
   require every record in claimed.results { crossing.outputs.has(record) }
   claim crossing.has_true_amounts(item, claimed.transfer.action)
 
+  // A rejection or a creation has just one record, and that's the one that its item moves.
   if claimed.transfer.action is :reject(_) {
     prove moves(item, claimed.sources[0], -1)
   } else if claimed.transfer.action is :create(_) and not item.results.is_empty() {

@@ -83,14 +83,3 @@ spec fn steps_on(links: [Link], at: Int, role: Role, id: Text) -> Bool {
       == tally(links[..at + 1], role, id)
       <= tally(links, role, id)
 }
-
-proof fn copies_are_neighbors(records: [Record], id: Text) {
-  require is_in_order(records)
-  claim (count_id(records, id) > 1)
-    == any at in 1..records.size { records[at].id == id and records[at - 1].id == id }
-
-  if records.size > 1 {
-    spec end = records.size - 1
-    copies_are_neighbors(records[..end], id)
-  }
-}
