@@ -102,7 +102,7 @@ An item's place is `:within` its stage, or `:arrival` if the stage didn't read w
 | `:unread(ids)` | A claim names inputs that weren't read, or that another claim has used. |
 | `:shared_id` | Different records have the same id. |
 
-If a claim names an id that several records have, it takes those that conserve the amounts. Claims that name the same shared ids are solved together, by a search of up to 10,000 tries over up to 100 such records. If that fails, they keep a first guess, which goes by the amounts of any record that's alone on its side of a claim. A search that fails takes a few milliseconds at most.
+If a claim names an id that several records have, it takes those that conserve the amounts. Claims that name the same shared ids are solved together, by a search of up to 10,000 tries over up to 100 such records. If that fails, they keep a first guess, which goes by the amounts of any record that's alone on its side of a claim. A search that uses all its tries takes about 2 ms.
 
 Everything is kept in memory. Two stages of 10,000 rows take about 50 ms, and of a million about 10 s and 2.5 GB.
 

@@ -160,6 +160,7 @@ fn amounts_of(records: [Record]) -> Wish {
   Totals.of(records, (try records.first()).amounts.size).amounts
 }
 
+// `balances` in tangles.stet counts on which copies this takes, so change the two together.
 fn Pool.take_all_claimed(edit self, transfers: [Transfer]) -> List<Link> {
   claim transfers_of(result) == transfers
   claim every link in result { link is :claimed(_) and link.is_well_formed() }
