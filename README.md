@@ -104,6 +104,14 @@ An item's place is `:within` its stage, or `:arrival` if the stage didn't read w
 
 If a claim names an id that several records have, it takes those that conserve the amounts. Claims that name the same shared ids are solved together, by a search of up to 10,000 tries over up to 100 such records. If that fails, they keep a first guess, which goes by the amounts of any record that's alone on its side of a claim. A search that uses all its tries takes about 2 ms.
 
+## Limits
+- Stages form one line, so a conversion can't branch.
+- A report is known by its stage, batch and attempt, so one that's sent again under another batch name counts twice. Its records are then listed as sharing their ids.
+- A record that's lost between two stages is listed on arrival at the second, whichever was at fault.
+- Only the total of a split, merge or regrouping is checked, so two of its outputs can be out by opposite amounts unseen.
+- Past the search's limits, or beside a real error in the same records, the choice among records that share an id is a guess. A wrong one lists changes of amount that didn't happen.
+- An input that two claims name goes to the one whose ids sort first, whatever the amounts.
+
 Everything is kept in memory. Two stages of 10,000 rows take about 50 ms, and of a million about 10 s and 2.5 GB.
 
 ## What's proved
@@ -133,7 +141,7 @@ These hold for every call that returns. They're about the reports that `Ledger.s
 - If the records with some id pass unchanged through a stage or reach the next unchanged, and no claim there names them, then no item there has them as its sources or results. So a discrepancy that's only carried along isn't listed again.
 
 ## What's only tested
-- Which of several records with one id is taken by a claim, or paired with a changed output. So it's only tested that an honest stage isn't blamed for changing the amounts of such records. It still can be, if it merges, splits or regroups more of them than the search can handle (see NOTES.md).
+- Which of several records with one id is taken by a claim, or paired with a changed output. So it's only tested that an honest stage isn't blamed for changing the amounts of such records. It still can be, if it merges, splits or regroups more of them than the search can handle.
 - Whether an extra output is called `:unexpected` or `:duplicated`, whether a stage that got records with a shared id is also told of a new one, and the order of the items.
 - That whole runs of reports in different orders end in the same bridge, if none of them conflict. Each `submit` is proved, as above.
 - `origins`, `trail`, the statement and JSON.
