@@ -227,7 +227,7 @@ pub spec fn Ledger.has_reached(self, report: Report) -> Bool {
   @batches.get((report.stage, report.batch)) is some(held) and held.attempt >= report.attempt
 }
 
-spec fn Ledger.fits(self, report: Report) -> Bool {
+pub spec fn Ledger.fits(self, report: Report) -> Bool {
   (any stage in @plan.stages { stage.name == report.stage })
     and every record in report.inputs + report.outputs {
       record.amounts.size == @plan.measures.size
