@@ -1,10 +1,6 @@
 # Notes
 
 ## Open questions about the spec
-- **Should a refused report show in the bridge?** If two reports of one attempt conflict, `submit`
-  fails and the first stands. A caller that ignores the failure gets a bridge that can be clean, and
-  that depends on which came first, which is an exception to rule 7. The alternative is for
-  `bridge` to fail until a higher attempt settles it.
 - **Which claim gets an output that two claims name?** The one whose ids sort first, whatever the
   amounts. So if two records are renamed to one id and the second overwrites the first, we list the
   first as changed and the second as never written. The alternative is to go by the amounts.
@@ -18,7 +14,9 @@
 5. A discrepancy is listed at the first stage where it appears, and later stages that only carry it
    along aren't blamed. The exception is a wrong guess among records that share an id (see below).
 6. A conversion that did only what it may, and said so, has no discrepancies.
-7. The order in which reports arrive, or list their records, doesn't change the bridge.
+7. The same reports give the same bridge or the same failure, even when some of them conflict. It
+   doesn't matter in what order they arrive or list their records, or how often they're repeated.
+8. There's no bridge while two reports of a batch's highest attempt disagree.
 
 ## Other rules
 - A report is known by its stage, batch and attempt. Equal contents under two batch names both

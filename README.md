@@ -76,12 +76,14 @@ A stage can report in several batches, each with its own `batch` name. Reports c
 | A higher `attempt` | returns `:replaced`, and only the new one counts |
 | A lower `attempt` | returns `:outdated` |
 | The same attempt and contents, in any order | returns `:repeated` |
-| The same attempt with other contents | fails with `:conflict` |
+| The same attempt with other contents | fails with `:conflict`, and puts the batch in dispute |
 
-It also fails for an unknown stage, or a record with the wrong number of amounts. `Plan`, `Report`, `Item` and `Totals` can be read and written as JSON, as in tests/json.tests.
+It also fails for an unknown stage, or a record with the wrong number of amounts. Those reports start no dispute, and nor do outdated ones. Only a higher attempt at the batch settles a dispute, so sending either report again doesn't.
+
+`Plan`, `Report`, `Item` and `Totals` can be read and written as JSON, as in tests/json.tests.
 
 ## The bridge
-`ledger.bridge()` fails until every stage has reported.
+`ledger.bridge()` fails with `Unreported { stage }` until every stage has reported, and then with `Disputed { stage, batch, attempt }` while any batch is in dispute. Of several disputes, it names the one whose stage is first in the plan, and then whose batch name sorts first.
 
 | Use | For |
 |-|-|
@@ -119,6 +121,8 @@ These hold for every call that returns. They're about the reports that `Ledger.s
 
 **Reports**
 - `submit` answers just as its table says, so only a report with the same contents is `:repeated`. Once a report has been taken, submitting it again changes nothing, whatever was submitted in between. No report disturbs another batch.
+- Only a conflict starts a dispute, and only a higher attempt ends one. `bridge` fails exactly when a stage hasn't reported or a batch is in dispute, and names the dispute that's described above.
+- After any run of reports that fit the plan, in any order, there's no bridge if two reports of a batch's highest attempt disagree, and nothing else is called a dispute.
 - Each stage is judged on exactly the records and claims of the reports that stand, one for each batch. The order of those records and claims, and how they're divided among batches, make no difference to the bridge.
 
 **Totals**
@@ -143,7 +147,7 @@ These hold for every call that returns. They're about the reports that `Ledger.s
 ## What's only tested
 - Which of several records with one id is taken by a claim, or paired with a changed output. So it's only tested that an honest stage isn't blamed for changing the amounts of such records. It still can be, if it merges, splits or regroups more of them than the search can handle.
 - Whether an extra output is called `:unexpected` or `:duplicated`, whether a stage that got records with a shared id is also told of a new one, and the order of the items.
-- That whole runs of reports in different orders end in the same bridge, if none of them conflict. Each `submit` is proved, as above.
-- `origins`, `trail`, the statement and JSON.
+- That whole runs of reports in different orders end in the very same bridge or failure. Each `submit` is proved, and so is whether a run ends in a dispute, as above.
+- `origins`, `trail`, the statement, the failures' texts and JSON.
 
 The tests plant faults in made-up conversions, and compare some 60,000 small reports with a plain model. Totals are 128 bits wide, and their arithmetic and the indexes are checked at run time. `origins` panics if an item's stage isn't in the plan.

@@ -1,7 +1,7 @@
 // Laws about several calls. This file is only here for its proofs, and users can't import it.
 
 import ./src/bridge { Bridge }
-import ./src/ledger { Ledger }
+import ./src/ledger { Disputed, Ledger }
 import ./src/report { Report }
 
 // Once a report has been taken, sending it again changes nothing, whatever was sent in between.
@@ -10,7 +10,9 @@ pub fn resubmit(edit ledger: Ledger, report: Report, others: [Report]) -> ProofO
 
   _ = ledger.submit(report)
   for other in others {
-    invariant ledger.has_reached(report)
+    invariant ledger.standing(report.stage, report.batch) is some(held)
+      and (held.attempt > report.attempt
+        or (held.attempt == report.attempt and report.agrees_with(held)))
 
     _ = ledger.submit(other) catch _ { continue }
   }
@@ -29,9 +31,33 @@ pub fn collect(empty: Ledger, reports: [Report]) -> Bridge {
     every report in reports { not is_contested(report, reports) }
   }
 
+  // Only such a disagreement is called a dispute.
+  claim if fails Disputed(dispute) {
+    any report in reports {
+      (report.stage, report.batch, report.attempt)
+          == (dispute.stage, dispute.batch, dispute.attempt)
+        and is_contested(report, reports)
+    }
+  }
+
   var ledger = empty
-  for report in reports {
+  for at, report in reports {
+    invariant every each in reports { ledger.fits(each) }
+    invariant every stage: Text {
+      every batch: Text { sums_up(ledger, reports[..at], stage, batch) }
+    }
+
     _ = ledger.submit(report) catch _ { continue }
+  }
+
+  prove every stage: Text {
+    every batch: Text { sums_up(ledger, reports, stage, batch) }
+  }
+
+  prove every report in reports {
+    not is_contested(report, reports) or ledger.is_disputed(report.stage, report.batch)
+  } by {
+    prove sums_up(ledger, reports, report.stage, report.batch)
   }
 
   ledger.bridge()
@@ -47,6 +73,20 @@ spec fn is_contested(report: Report, reports: [Report]) -> Bool {
         and other.attempt == report.attempt
         and not other.agrees_with(report)
     }
+}
+
+// The ledger has the batch's latest attempt, and it's in dispute if any account of that differs.
+spec fn sums_up(ledger: Ledger, reports: [Report], stage: Text, batch: Text) -> Bool {
+  if ledger.standing(stage, batch) is some(held) {
+    reports.has(held)
+      and (held.stage, held.batch) == (stage, batch)
+      and (every other in reports {
+        not is_same_batch(other, held) or other.attempt <= held.attempt
+      })
+      and ledger.is_disputed(stage, batch) == is_contested(held, reports)
+  } else {
+    every report in reports { (report.stage, report.batch) != (stage, batch) }
+  }
 }
 
 spec fn is_same_batch(a: Report, b: Report) -> Bool { a.stage == b.stage and a.batch == b.batch }

@@ -33,3 +33,4 @@ pub type Trail = bridge.Trail
 pub type Totals = totals.Totals
 pub type Figure = totals.Figure
 pub type Unreported = ledger.Unreported
+pub type Disputed = ledger.Disputed

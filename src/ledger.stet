@@ -8,14 +8,18 @@ import ./rules {
 }
 import ./totals { Figure, Record, total }
 
-// What the ledger keeps of a report. The report itself is only there for claims to speak of.
-type Batch { attempt: Int, work: Work, report: ProofOnly<Report> }
+// What the ledger keeps of a report. The report itself is only there for claims to speak of. A
+// batch is in dispute once another report of the same attempt has differed from it.
+type Batch { attempt: Int, work: Work, is_disputed: Bool = false, report: ProofOnly<Report> }
   claim @attempt == @report.attempt
   claim @work.holds(@report.inputs, @report.outputs, @report.transfers()) and @work.is_in_order()
 
 // The batches are keyed by their stage's name and their own.
 pub type Ledger { plan: Plan, batches: Map<(Text, Text), Batch> }
   claim every key, batch in @batches { key == (batch.report.stage, batch.report.batch) }
+  claim every key, _ in @batches {
+    any stage in @plan.stages { stage.name == key.0 }
+  }
   claim @plan.stages.all_distinct(stage => stage.name)
 
 // What became of a report. Only the first two change the ledger.
@@ -28,7 +32,7 @@ pub type Receipt =
 pub type ReportError =
   | unknown_stage(name: Text)
   | wrong_amounts(id: Text, found: Size, expected: Size)
-  // Two reports of one attempt differ. Keeping either in silence could hide what really happened.
+  // Two reports of one attempt differ. Either could be the true one, so the batch is in dispute.
   | conflict(stage: Text, batch: Text, attempt: Int)
 
 ReportError is Shown {
@@ -71,8 +75,12 @@ pub fn Ledger.submit(edit self, report: Report) -> Receipt fails ReportError {
     succeeds and result == :accepted
   }
 
+  // Only a conflict starts a dispute, and only a higher attempt ends one.
   claim if succeeds and result is :accepted | :replaced {
-    @standing(report.stage, report.batch) == report
+    @standing(report.stage, report.batch) == report and not @is_disputed(report.stage, report.batch)
+  } else if fails :conflict(_, _, _) {
+    @standing(report.stage, report.batch) == (old self).standing(report.stage, report.batch)
+      and @is_disputed(report.stage, report.batch)
   } else {
     identical(self, old self)
   }
@@ -84,7 +92,7 @@ pub fn Ledger.submit(edit self, report: Report) -> Receipt fails ReportError {
       or identical(@batches.get(other), (old @batches).get(other))
   }
 
-  claim if (old self).has_reached(report) { identical(self, old self) }
+  claim if (old self).has_reached(report) { identical(@reports(), (old self).reports()) }
   claim if succeeds { @has_reached(report) }
 
   // A report that fits the plan is always taken, if it's news.
@@ -94,8 +102,10 @@ pub fn Ledger.submit(edit self, report: Report) -> Receipt fails ReportError {
 
   @check(report)
   batch = Batch { attempt: report.attempt, work: report.work(), report: proof_only(report) }
-  receipt = receipt_for(batch, @batches.get((report.stage, report.batch)))
-    else fail :conflict(report.stage, report.batch, report.attempt)
+  receipt = receipt_for(batch, @batches.get((report.stage, report.batch))) else {
+    @batches[(report.stage, report.batch)].is_disputed = true
+    fail :conflict(report.stage, report.batch, report.attempt)
+  }
 
   if receipt is :accepted | :replaced { @batches[(report.stage, report.batch)] = batch }
   receipt
@@ -136,9 +146,25 @@ Unreported is Shown {
   fn text(self) -> Text { "{@stage} hasn't reported" }
 }
 
+// Two reports of the latest attempt at a batch differ, so there's no telling what the stage did.
+pub data Disputed { stage: Text, batch: Text, attempt: Int }
+
+Disputed is Shown {
+  fn text(self) -> Text {
+    "{@stage} sent conflicting reports of attempt {@attempt} of batch \"{@batch}\". "
+      + "A higher attempt will settle it"
+  }
+}
+
 // Reconciles the reports so far. More can be submitted afterward, for a new bridge.
-pub fn Ledger.bridge(self) -> Bridge fails Unreported {
-  claim fails == any stage in @plan.stages { not @has_reported(stage.name) }
+pub fn Ledger.bridge(self) -> Bridge fails Unreported | Disputed {
+  claim if any stage in @plan.stages { not @has_reported(stage.name) } {
+    fails Unreported
+  } else if @has_dispute() {
+    fails Disputed(dispute) and @is_first_dispute(dispute)
+  } else {
+    succeeds
+  }
 
   // The opening and closing figures count each report that stands once.
   claim if succeeds {
@@ -158,6 +184,8 @@ pub fn Ledger.bridge(self) -> Bridge fails Unreported {
   claim if succeeds { result.is_clean() == is_honest_conversion(@plan, @reports()) }
 
   works = @works()
+  if @first_dispute() is some(dispute) { fail dispute }
+
   bridge = Bridge.of(@plan, works)
   proof crossings_are_reconciled(@plan, @reports(), works, bridge.items)
   prove every crossing in crossings(@plan, @reports(), bridge.items) {
@@ -169,6 +197,37 @@ pub fn Ledger.bridge(self) -> Bridge fails Unreported {
   proof clean_if_honest(@plan, @reports(), bridge.items)
   proof honest_if_clean(@plan, @reports(), bridge.items)
   bridge
+}
+
+// Goes by the plan and the batches' names, so that the order of the reports makes no difference.
+fn Ledger.first_dispute(self) -> Disputed? {
+  claim if result is some(dispute) { @is_first_dispute(dispute) } else { not @has_dispute() }
+
+  for at, stage in @plan.stages {
+    invariant every earlier in @plan.stages[..at] {
+      every batch: Text { not @is_disputed(earlier.name, batch) }
+    }
+
+    var names = List<Text>()
+    for (owner, name), batch in @batches {
+      invariant every other: Text {
+        names.has(other) == (@is_disputed(stage.name, other) and not _rest.has((stage.name, other)))
+      }
+
+      if owner == stage.name and batch.is_disputed { names.push(name) }
+    }
+
+    if names.min() is some(name) {
+      return Disputed {
+        stage: stage.name,
+        batch: name,
+        attempt: @batches[(stage.name, name)].attempt,
+      }
+    }
+  }
+
+  prove every key, _ in @batches { not @is_disputed(key.0, key.1) }
+  none
 }
 
 fn Ledger.works(self) -> List<Work> fails Unreported {
@@ -220,6 +279,29 @@ fn Ledger.work_of(self, stage: Str) -> Work fails Unreported {
 // The report that counts for this batch, if there is one.
 pub spec fn Ledger.standing(self, stage: Text, batch: Text) -> Report? {
   if @batches.get((stage, batch)) is some(held) { held.report } else { none }
+}
+
+pub spec fn Ledger.is_disputed(self, stage: Text, batch: Text) -> Bool {
+  @batches.get((stage, batch)) is some(held) and held.is_disputed
+}
+
+spec fn Ledger.has_dispute(self) -> Bool {
+  any _, batch in @batches { batch.is_disputed }
+}
+
+// It gives a disputed batch and its attempt. No stage earlier in the plan has such a batch, and its
+// own stage has none whose name sorts first.
+spec fn Ledger.is_first_dispute(self, dispute: Disputed) -> Bool {
+  @is_disputed(dispute.stage, dispute.batch)
+    and @standing(dispute.stage, dispute.batch)?.attempt == dispute.attempt
+    and (every batch: Text {
+      batch >= dispute.batch or not @is_disputed(dispute.stage, batch)
+    })
+    and any at, stage in @plan.stages {
+      stage.name == dispute.stage and every earlier in @plan.stages[..at] {
+        every batch: Text { not @is_disputed(earlier.name, batch) }
+      }
+    }
 }
 
 // Whether the ledger has this attempt at the report's batch, or a later one.

@@ -39,7 +39,7 @@ test "the highest attempt stands, whenever it arrives" {
   expect ledger.submit(Report { ..loaded("a=3"), attempt: 3 }) == :repeated
 }
 
-test "a different account of the same attempt is refused, and the first stands" {
+test "a different account of the same attempt is refused, and the first is still a repeat" {
   var ledger = new_ledger()
   first = loaded("a=1")
   _ = ledger.submit(first)

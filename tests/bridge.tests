@@ -123,14 +123,6 @@ test "only the latest attempt at a batch is counted, and only once" {
   expect bridge.opening == Totals { records: 2, amounts: [3] }
 }
 
-test "of two reports that conflict, the bridge has whichever came first" {
-  (first, second) = each(("a=1", "a=2"), ("a=2", "a=1"))
-  var ledger = new_ledger()
-  for stage in ["clean", "shape", "load"] { _ = ledger.submit(passed(stage, first)) }
-  expect ledger.submit(passed("clean", second)) fails :conflict("clean", "", 1)
-  expect ledger.bridge().is_clean()
-}
-
 test "of two claims on one output, the first gets it, whatever the amounts" {
   bridge = bridge_of([
     passed("clean", "a=1 b=2"),
