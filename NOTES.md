@@ -1,9 +1,7 @@
 # Notes
 
 ## Open questions about the spec
-- **Which claim gets an output that two claims name?** The one whose ids sort first, whatever the
-  amounts. So if two records are renamed to one id and the second overwrites the first, we list the
-  first as changed and the second as never written. The alternative is to go by the amounts.
+None.
 
 ## Rules that must always hold
 1. The opening count and amounts, adjusted by every listed item, equal the closing ones exactly.
@@ -34,7 +32,10 @@
 - A split or merge of one record into one is allowed. One with an empty side is always forbidden.
 - A claim whose outputs are missing still gets its own item. The missing outputs share one more,
   which takes the claim's whole difference in amounts.
-- A claim none of whose inputs were read accounts for no output.
+- A claim none of whose inputs were read accounts for no output. It still counts as one of the claims
+  that clash on an id. One that lacks only some is matched by the total of those that were read.
+- Where several clashing records match no claim, they normally go largest first to the claims that
+  remain.
 - A record that's rejected and written anyway is listed as both rejected and unexpected.
 - A stage isn't told of a shared id that all its records came in with, or that separate claims made
   from the same ids. It is told if they had different sources, even with one in common, or if one

@@ -106,6 +106,8 @@ An item's place is `:within` its stage, or `:arrival` if the stage didn't read w
 
 If a claim names an id that several records have, it takes those that conserve the amounts. Claims that name the same shared ids are solved together, by a search of up to 10,000 tries over up to 100 such records. If that fails, they keep a first guess, which goes by the amounts of any record that's alone on its side of a claim. A search that uses all its tries takes about 2 ms.
 
+Renames and merges clash if several name one new id, and fewer records were written with it. Each written record then goes to a claim whose inputs add up to its amounts: first in every measure, and failing that in every measure that the stage may not change. Ties, and records that match no claim, go to the remaining claim whose ids sort first. The claims left over are `:unwritten`, and `origins` and `trail` follow the same choice. That takes no search, so it holds however many claims clash.
+
 ## Limits
 - Stages form one line, so a conversion can't branch.
 - A report is known by its stage, batch and attempt, so one that's sent again under another batch name counts twice. Its records are then listed as sharing their ids.
@@ -113,6 +115,7 @@ If a claim names an id that several records have, it takes those that conserve t
 - Only the total of a split, merge or regrouping is checked, so two of its outputs can be out by opposite amounts unseen.
 - Past the search's limits, or beside a real error in the same records, the choice among records that share an id is a guess. A wrong one lists changes of amount that didn't happen.
 - An input that two claims name goes to the one whose ids sort first, whatever the amounts.
+- The rule for clashes doesn't cover an id that a split, regrouping or creation also names, inputs that share an id or are claimed twice, or a rename onto the id of a record that no claim names. There, the wrong record may be called never written.
 
 Everything is kept in memory. Two stages of 10,000 rows take about 50 ms, and of a million about 10 s and 2.5 GB.
 
@@ -146,6 +149,7 @@ These hold for every call that returns. They're about the reports that `Ledger.s
 
 ## What's only tested
 - Which of several records with one id is taken by a claim, or paired with a changed output. So it's only tested that an honest stage isn't blamed for changing the amounts of such records. It still can be, if it merges, splits or regroups more of them than the search can handle.
+- Which of the claims that clash on an id gets each written record. That each record goes to just one, and that the totals still balance, is proved.
 - Whether an extra output is called `:unexpected` or `:duplicated`, whether a stage that got records with a shared id is also told of a new one, and the order of the items.
 - That whole runs of reports in different orders end in the very same bridge or failure. Each `submit` is proved, and so is whether a run ends in a dispute, as above.
 - `origins`, `trail`, the statement, the failures' texts and JSON.

@@ -21,6 +21,9 @@ internal data Claimed {
   unwritten: List<Text> = [],
 }
 
+// Whether it names inputs, and none of them was found. Such a claim can't vouch for any output.
+internal fn Claimed.is_made_up(self) -> Bool { @sources.is_empty() and not @unread.is_empty() }
+
 // Each input, output and claim is in exactly one link. A claim only goes without a record if none
 // is left, and a record is only lost if no output with its id is left.
 internal spec fn is_matching(

@@ -1,6 +1,7 @@
 // Works out which of a stage's outputs came from which of its inputs. Each record ends up in
 // exactly one link, so that an error in one can't be offset by an error in another.
 
+import ./clashes { clashes, share_out }
 import ./copies { Copies, Side, gains, pairs_by_role, pairs_gain, pairs_take_all }
 import ./links {
   Claimed, Link, Role, divides, is_matching, results_of, sources_of, tally, transfers_of,
@@ -23,7 +24,7 @@ internal fn link_records(
   claim is_matching(result, inputs, outputs, transfers)
 
   var pool = Pool.of(inputs, outputs, transfers, changeable)
-  var links = pool.take_all_claimed(transfers)
+  var links = pool.take_all_claimed(transfers, changeable)
   pool.pair_off(edit links)
   prove every id: Text { wastes_nothing(links, id) }
   prove every record: Record {
@@ -72,8 +73,8 @@ fn Pool.of(inputs: [Record], outputs: [Record], transfers: [Transfer], changeabl
 
       edit copies = by_id.get(id) else panic("a wish is for a record")
       match side {
-        :inputs => copies.inputs = in_turn(copies.inputs, wished, changeable)
-        :outputs => copies.outputs = in_turn(copies.outputs, wished, changeable)
+        :inputs => copies.inputs = in_turn(copies.inputs, wished, changeable).copies
+        :outputs => copies.outputs = in_turn(copies.outputs, wished, changeable).copies
       }
     }
   }
@@ -160,8 +161,9 @@ fn amounts_of(records: [Record]) -> Wish {
   Totals.of(records, (try records.first()).amounts.size).amounts
 }
 
-// `balances` in tangles.stet counts on which copies this takes, so change the two together.
-fn Pool.take_all_claimed(edit self, transfers: [Transfer]) -> List<Link> {
+// `balances` in tangles.stet counts on which copies this takes, so change the two together. Claims
+// that clash are the exception, since their outputs are put in a new order here.
+fn Pool.take_all_claimed(edit self, transfers: [Transfer], changeable: [Size]) -> List<Link> {
   claim transfers_of(result) == transfers
   claim every link in result { link is :claimed(_) and link.is_well_formed() }
   claim @gave(old self, sources_of(result), results_of(result))
@@ -171,40 +173,91 @@ fn Pool.take_all_claimed(edit self, transfers: [Transfer]) -> List<Link> {
     tally(result, :unwritten, id) == 0 or @at(id).outputs.is_empty()
   }
 
+  var claims = @take_all_inputs(transfers)
+  @settle_clashes(edit claims, changeable)
+  @take_all_outputs(edit claims)
+  into_links(claims)
+}
+
+fn into_links(take claims: List<Claimed>) -> List<Link> {
+  claim result == (old claims).map(claimed => Link.claimed(claimed))
+  claim every record: Record {
+    sources_of(result).count_of(record) == used(old claims, record)
+      and results_of(result).count_of(record) == made(old claims, record)
+  }
+
   var links = List<Link>()
-  for at, transfer in transfers {
-    invariant transfers_of(links) == transfers[..at]
-    invariant every link in links { link is :claimed(_) and link.is_well_formed() }
-    invariant @gave(old self, sources_of(links), results_of(links))
-    invariant every id: Text { is_claimed(transfers, id) or @at(id) == (old self).at(id) }
-    invariant every id: Text { tally(links, :unread, id) == 0 or @at(id).inputs.is_empty() }
-    invariant every id: Text {
-      tally(links, :unwritten, id) == 0 or @at(id).outputs.is_empty()
+  for at, claimed in take claims {
+    invariant every record: Record {
+      sources_of(links).count_of(record) == used((old claims)[..at], record)
+        and results_of(links).count_of(record) == made((old claims)[..at], record)
     }
 
-    links.push(:claimed(@take_claimed(transfer)))
+    links.push(:claimed(claimed))
   }
 
   links
 }
 
-fn Pool.take_claimed(edit self, transfer: Transfer) -> Claimed {
-  claim result.transfer == transfer and result.is_well_formed()
-  claim @gave(old self, result.sources, result.results)
-  claim every id: Text {
-    transfer.sources.has(id) or transfer.results.has(id) or @at(id) == (old self).at(id)
+fn Pool.take_all_inputs(edit self, transfers: [Transfer]) -> List<Claimed> {
+  claim transfers_in(result) == transfers and @dealt(old self, [], result)
+
+  var claims = List<Claimed>()
+  for at, transfer in transfers {
+    invariant transfers_in(claims) == transfers[..at] and @dealt(old self, [], claims)
+
+    (sources, unread) = @take_each(transfer.sources, :inputs)
+    claims.push(Claimed { transfer, sources, unread })
   }
 
-  claim every id in result.unread { @at(id).inputs.is_empty() }
-  claim every id in result.unwritten { @at(id).outputs.is_empty() }
+  claims
+}
 
-  (sources, unread) = @take_each(transfer.sources, :inputs)
+// Where there aren't enough outputs to go round, the claims that are to have them go first.
+fn Pool.settle_clashes(edit self, edit claims: List<Claimed>, changeable: [Size]) {
+  proved require every claimed in claims { @is_serving(claimed) }
+  claim transfers_in(claims) == transfers_in(old claims) and @dealt(old self, old claims, claims)
 
-  // If all of a claim's sources are made up, it can't vouch for any output.
-  if sources.is_empty() and not unread.is_empty() { return Claimed { transfer, unread } }
+  for id, rivals in clashes(@by_id, claims) {
+    invariant transfers_in(claims) == transfers_in(old claims)
+    invariant @dealt(old self, old claims, claims)
 
-  (results, unwritten) = @take_each(transfer.results, :outputs)
-  Claimed { transfer, sources, results, unread, unwritten }
+    queue = share_out(@by_id[id].outputs, claims, rivals, changeable)
+    @by_id[id].outputs = queue.copies
+    for at in queue.turns {
+      invariant transfers_in(claims) == transfers_in(old claims)
+      invariant @dealt(old self, old claims, claims)
+
+      @take_outputs(edit claims[at])
+    }
+  }
+}
+
+fn Pool.take_all_outputs(edit self, edit claims: List<Claimed>) {
+  proved require every claimed in claims { @is_serving(claimed) }
+  claim transfers_in(claims) == transfers_in(old claims) and @dealt(old self, old claims, claims)
+  claim every claimed in claims { @has_served(claimed) }
+
+  for at in 0..claims.size {
+    invariant transfers_in(claims) == transfers_in(old claims)
+    invariant @dealt(old self, old claims, claims)
+    invariant every claimed in claims[..at] { @has_served(claimed) }
+
+    @take_outputs(edit claims[at])
+  }
+}
+
+// Does nothing if the claim already has some.
+fn Pool.take_outputs(edit self, edit claimed: Claimed) {
+  proved require @is_serving(claimed)
+  claim claimed.transfer == old claimed.transfer and @has_served(claimed)
+  claim @dealt(old self, [old claimed], [claimed])
+
+  if claimed.is_made_up() or not claimed.results.is_empty() { return }
+
+  (results, unwritten) = @take_each(claimed.transfer.results, :outputs)
+  claimed.results = results
+  claimed.unwritten = unwritten
 }
 
 // Returns the records that it found for these ids, and the ids for which none was left.
@@ -304,15 +357,61 @@ spec fn files(by_id: Map<Text, Copies>, inputs: [Record], outputs: [Record]) -> 
   }
 }
 
-// The pool has what it had before, less these records.
-spec fn Pool.gave(self, before: Pool, sources: [Record], results: [Record]) -> Bool {
-  (every id: Text {
+spec fn Pool.has_shrunk(self, before: Pool) -> Bool {
+  every id: Text {
     @at(id).inputs.size <= before.at(id).inputs.size
       and @at(id).outputs.size <= before.at(id).outputs.size
-  })
+  }
+}
+
+// The pool has what it had before, less these records.
+spec fn Pool.gave(self, before: Pool, sources: [Record], results: [Record]) -> Bool {
+  @has_shrunk(before) and every record: Record {
+    (now, was) = (@at(record.id), before.at(record.id))
+    now.inputs.count_of(record) + sources.count_of(record) == was.inputs.count_of(record)
+      and now.outputs.count_of(record) + results.count_of(record) == was.outputs.count_of(record)
+  }
+}
+
+// The pool has what it had before, less what the claims have gained since they were `earlier`. The
+// ids that they don't name are untouched.
+spec fn Pool.dealt(self, before: Pool, earlier: [Claimed], claims: [Claimed]) -> Bool {
+  @has_shrunk(before)
+    and (every claimed in claims { @is_serving(claimed) })
+    and (every id: Text {
+      is_claimed(transfers_in(claims), id) or @at(id) == before.at(id)
+    })
     and every record: Record {
       (now, was) = (@at(record.id), before.at(record.id))
-      now.inputs.count_of(record) + sources.count_of(record) == was.inputs.count_of(record)
-        and now.outputs.count_of(record) + results.count_of(record) == was.outputs.count_of(record)
+      now.inputs.count_of(record) + used(claims, record)
+          == was.inputs.count_of(record) + used(earlier, record)
+        and now.outputs.count_of(record) + made(claims, record)
+          == was.outputs.count_of(record) + made(earlier, record)
     }
+}
+
+// The claim has taken its inputs, and maybe its outputs.
+spec fn Pool.is_serving(self, claimed: Claimed) -> Bool {
+  @has_served(claimed)
+    or (claimed.results.is_empty()
+      and claimed.unwritten.is_empty()
+      and divides(claimed.transfer.sources, claimed.sources, claimed.unread)
+      and every id in claimed.unread { @at(id).inputs.is_empty() })
+}
+
+// The claim has taken all its records, apart from those that the pool has run out of.
+spec fn Pool.has_served(self, claimed: Claimed) -> Bool {
+  claimed.is_well_formed()
+    and (every id in claimed.unread { @at(id).inputs.is_empty() })
+    and every id in claimed.unwritten { @at(id).outputs.is_empty() }
+}
+
+spec fn transfers_in(claims: [Claimed]) -> [Transfer] { claims.map(claimed => claimed.transfer) }
+
+spec fn used(claims: [Claimed], record: Record) -> Int {
+  claims.sum(claimed => claimed.sources.count_of(record))
+}
+
+spec fn made(claims: [Claimed], record: Record) -> Int {
+  claims.sum(claimed => claimed.results.count_of(record))
 }

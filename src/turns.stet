@@ -6,16 +6,22 @@ import ./totals { Record }
 // The amounts that would make a claim balance, if those are known.
 internal type Wish = List<i128>?
 
+// Copies in the order that they're to be taken from the back, and whose turn it is each time.
+internal data Queue { copies: List<Record>, turns: List<Size> }
+
 // Orders the copies so that claims that take them from the back, one for each wish, get what they
 // wished for where possible. The others keep their order. `changeable` has the positions of the
 // measures that the stage may change.
-internal fn in_turn(copies: [Record], wishes: [Wish], changeable: [Size]) -> List<Record> {
-  claim is_permutation(result, copies)
+internal fn in_turn(copies: [Record], wishes: [Wish], changeable: [Size]) -> Queue {
+  claim is_permutation(result.copies, copies)
 
   turns = assign_turns(copies, wishes, changeable)
   var queue = List.filled_by(copies.size, at => (turns[at] else wishes.size, copies[at]))
   queue.sort_by_int(((turn, _)) => -turn)
-  queue.map(((_, record)) => record)
+  Queue {
+    copies: queue.map(((_, record)) => record),
+    turns: turns.filter_map(turn => turn).sorted(),
+  }
 }
 
 // Returns the number of the wish that takes each copy, if one does.

@@ -82,6 +82,19 @@ fn one_id_renamed_to_many(count: Size) -> Bool {
   bridge.discrepancies().map(item => item.cause) == [:shared_id]
 }
 
+// Every row is renamed to one id, and only the last few are written.
+fn renames_that_clash(count: Size, written: Size) -> Bool {
+  inputs = rows("a", count)
+  outputs = inputs[count - written..].map(record => Record { ..record, id: "x" })
+  claims = inputs.map(record => Claim.renamed(record.id, "x"))
+  bridge = bridge_of([
+    Report { stage: "first", inputs, outputs, claims },
+    Report.extract("second", outputs),
+  ])
+  wrong = bridge.discrepancies().filter(item => item.cause != :shared_id)
+  wrong.flat_map(item => bridge.origins(item)).sorted() == ids(inputs[..count - written]).sorted()
+}
+
 // The new prices put the copies in the opposite order, and every other copy is renamed.
 fn one_id_repriced(count: Size) -> Bool {
   copies = List.filled_by(count, at => Record { id: "a", amounts: [at, at] })
@@ -136,6 +149,8 @@ fn main() {
   check("one merge and one split", () => one_merge_and_one_split(count))
   check("one id for every row", () => one_id_for_every_row(count))
   check("one id renamed to many", () => one_id_renamed_to_many(count))
+  check("all but one overwritten", () => renames_that_clash(count, 1))
+  check("half overwritten", () => renames_that_clash(count, count / 2))
   check("one id repriced", () => one_id_repriced(count))
   check("copies split unevenly", () => not is_second_blamed(uneven_splits(count, 3, 0)))
   check("one id split wrongly", () => is_second_blamed(uneven_splits(count, count, 1)))

@@ -123,20 +123,6 @@ test "only the latest attempt at a batch is counted, and only once" {
   expect bridge.opening == Totals { records: 2, amounts: [3] }
 }
 
-test "of two claims on one output, the first gets it, whatever the amounts" {
-  bridge = bridge_of([
-    passed("clean", "a=1 b=2"),
-    report("shape", "a=1 b=2", "x=2", [:renamed("b", "x"), :renamed("a", "x")]),
-    passed("load", "x=2"),
-  ])
-
-  expect found(bridge) == [
-    ("shape", :within, :forbidden(:change("cents")), 0, 1),
-    ("shape", :within, :unwritten(["x"]), -1, -2),
-  ]
-  expect bridge.discrepancies().map(item => bridge.origins(item)) == [["a"], ["b"]]
-}
-
 test "a record is only followed through the claim that got it" {
   bridge = bridge_of([
     report("clean", "a=1", "", [:rejected("a", "test"), :rejected("a", "test")]),

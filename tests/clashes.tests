@@ -1,6 +1,6 @@
 // Several renames or merges name one new id, and fewer records were written with it.
 
-import reconcile { Action, Bridge, Claim, Item, Ledger, Plan, Record, Report, Stage }
+import reconcile { Action, Bridge, Claim, Item, Ledger, Plan, Record, Report, Stage, Totals }
 import ../src/samples { rows }
 
 fn bridge_of(report: Report, measures: [Text], changes: [Text]) -> Bridge {
@@ -18,6 +18,10 @@ fn renames(inputs: Str, outputs: Str) -> Report {
 
 fn line(item: Item) -> Text { "{item}: {item.change.records} {item.change.amounts}" }
 
+fn discrepancies(report: Report) -> List<Text> {
+  bridge_of(report, ["cents"], []).discrepancies().map(line)
+}
+
 test "the record that was overwritten is the one that's called missing" {
   changes: List<Text> = each([], ["cents"])
   bridge = bridge_of(renames("a=100 b=250", "x=250"), ["cents"], changes)
@@ -28,6 +32,84 @@ test "the record that was overwritten is the one that's called missing" {
   ]
   expect bridge.discrepancies().map(item => bridge.origins(item)) == [["a"]]
   expect bridge.trail("a")?.closing_ids == [] and bridge.trail("b")?.closing_ids == ["x"]
+}
+
+test "ties, and records that match no claim, go to the claims whose ids sort first" {
+  expect discrepancies(renames("a=100 b=250", "x=350")) == [
+    "load: changed cents without permission, a -> x: 0 [250]",
+    "load: never wrote x, which it claims to have made from b: -1 [-250]",
+  ]
+  expect discrepancies(renames("a=100 b=100", "x=100"))
+    == ["load: never wrote x, which it claims to have made from b: -1 [-100]"]
+  expect discrepancies(renames("a=1 b=2 c=3 d=4", "x=1 x=50 x=60")) == [
+    "load: changed cents without permission, b -> x: 0 [58]",
+    "load: changed cents without permission, c -> x: 0 [47]",
+    "load: never wrote x, which it claims to have made from d: -1 [-4]",
+    "load: several records have the id x: 0 [0]",
+  ]
+}
+
+test "each of several records goes to its own claim" {
+  report = renames("a=100 b=250 c=40", "x=40 x=250")
+  expect discrepancies(report) == [
+    "load: never wrote x, which it claims to have made from a: -1 [-100]",
+    "load: several records have the id x: 0 [0]",
+  ]
+
+  bridge = bridge_of(report, ["cents"], [])
+  expect bridge.closing == Totals { records: 2, amounts: [290] }
+  expect bridge.discrepancies().map(item => bridge.origins(item)) == [["a"], ["b", "c"]]
+}
+
+test "a merge is matched by the total of its inputs" {
+  claims: List<Claim> = [:merged(["a", "b"], "x"), :merged(["c", "d"], "x")]
+  report = Report { ..renames("a=1 b=2 c=10 d=20", "x=30"), claims }
+  expect bridge_of(report, ["cents"], []).items.map(line) == [
+    "load: merged, a + b -> nothing: -1 [0]",
+    "load: never wrote x, which it claims to have made from a + b: -1 [-3]",
+    "load: merged, c + d -> x: -1 [0]",
+  ]
+}
+
+test "without an exact match, it's enough to match in what may not change" {
+  report = Report {
+    ..renames("a=0 b=0", ""),
+    inputs: [Record { id: "a", amounts: [100, 1] }, Record { id: "b", amounts: [250, 2] }],
+    outputs: [Record { id: "x", amounts: [250, 9] }],
+  }
+
+  expect bridge_of(report, ["cents", "fee"], ["fee"]).items.map(line) == [
+    "load: renamed, a -> nothing: 0 [0, 0]",
+    "load: never wrote x, which it claims to have made from a: -1 [-100, -1]",
+    "load: renamed, b -> x: 0 [0, 0]",
+    "load: changed fee, b -> x: 0 [0, 7]",
+  ]
+}
+
+test "one of the records may have had the id already, if a claim names it" {
+  (written, gone, kept) = each(("x=1", "x", "a"), ("x=2", "a", "x"))
+  bridge = bridge_of(renames("a=1 x=2", written), ["cents"], [])
+  expect bridge.discrepancies().map(item => bridge.origins(item)) == [[gone]]
+  expect bridge.trail(gone)?.closing_ids == [] and bridge.trail(kept)?.closing_ids == ["x"]
+}
+
+test "a clash doesn't take a split's output, or change who gets an input that's claimed twice" {
+  clash = renames("b=1 c=2", "x=2")
+  split = Report {
+    ..clash,
+    inputs: rows("a=2 b=1 c=2"),
+    claims: clash.claims + [Claim.split("a", ["x"])],
+  }
+
+  expect discrepancies(split) == [
+    "load: split without permission, a -> x: 0 [0]",
+    "load: never wrote x, which it claims to have made from b: -1 [-1]",
+    "load: never wrote x, which it claims to have made from c: -1 [-2]",
+  ]
+  expect discrepancies(Report { ..clash, claims: clash.claims + [Claim.renamed("b", "y")] }) == [
+    "load: never wrote x, which it claims to have made from b: -1 [-1]",
+    "load: claims b, which it didn't read or has already accounted for: 0 [0]",
+  ]
 }
 
 // With so few amounts, ties are common, and so are matches in cents alone.
