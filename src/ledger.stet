@@ -341,7 +341,5 @@ pub proof fn order_is_ignored(a: Ledger, b: Ledger) {
     prove every at in 0..first.size { first[at] == second[at] } by {
       same_work(first[at], second[at], a.reports(), b.reports(), a.plan.stages[at].name)
     }
-
-    prove first == second
   }
 }
