@@ -1,12 +1,18 @@
 # Notes
 
 ## Open questions about the spec
-None.
+1. Under the ticket's rule 3, outputs that were never written are counted in "the inputs' account
+   that sorts first". A regrouping of nothing has no inputs, so it uses the first of its outputs'.
+2. "Each pair of accounts has its own line" is read with a direction. Moves from A to B and from B
+   to A get a line each, so that they can't cancel.
+3. "Prefer a choice that needs no move" doesn't tell permitted moves from others. So if every choice
+   among equal records with one id needs a move, the guess may list moves that aren't permitted
+   though another choice had only permitted ones. Should permitted moves be preferred next?
 
 ## Rules that must always hold
 1. The opening count and amounts, adjusted by every listed item, equal the closing ones exactly.
 2. Two errors that cancel in the total are still both reported. Only the total of a split, merge or
-   regrouping is checked, so errors inside one of those can cancel.
+   regrouping is checked, or its total in each account, so errors inside one of those can cancel.
 3. Submitting the same report twice never counts its records twice.
 4. Nothing is shown as explained unless its stage is permitted to do it.
 5. A discrepancy is listed at the first stage where it appears, and later stages that only carry it
@@ -15,6 +21,13 @@ None.
 7. The same reports give the same bridge or the same failure, even when some of them conflict. It
    doesn't matter in what order they arrive or list their records, or how often they're repeated.
 8. There's no bridge while two reports of a batch's highest attempt disagree.
+9. Each account opens with what the first stage read in it, and closes with what the last wrote in
+   it. Its items bridge the two exactly, and the accounts add up to the whole bridge.
+10. Two wrong moves that cancel are both reported, in both accounts. A later stage that only carries
+    them along isn't blamed.
+11. An account that no standing report or item has gets no bridge, and never a clean one.
+12. Reports without accounts get the items, totals and statement that they would if there were no
+    such thing as an account.
 
 ## Other rules
 - A report is known by its stage, batch and attempt. Equal contents under two batch names both
@@ -26,7 +39,7 @@ None.
   limits, or beside a real error in the same records, the choice is a guess.
 - An input that two claims name goes to the one whose ids sort first.
 - Amounts are conserved exactly, with no allowance for rounding.
-- Ids, names and reasons are compared byte for byte.
+- Ids, names, accounts and reasons are compared and sorted byte for byte.
 - A stage's batches are judged together, so a claim may name records from any of them.
 - A higher attempt replaces the whole batch. To withdraw a batch, send an empty higher attempt.
 - A split or merge of one record into one is allowed. One with an empty side is always forbidden.
@@ -34,8 +47,8 @@ None.
   which takes the claim's whole difference in amounts.
 - A claim none of whose inputs were read accounts for no output. It still counts as one of the claims
   that clash on an id. One that lacks only some is matched by the total of those that were read.
-- Where several clashing records match no claim, they normally go largest first to the claims that
-  remain.
+- Where several clashing records match no claim, each goes to a claim in its own account if one
+  remains. Otherwise they normally go largest first to the claims that remain.
 - A record that's rejected and written anyway is listed as both rejected and unexpected.
 - A stage isn't told of a shared id that all its records came in with, or that separate claims made
   from the same ids. It is told if they had different sources, even with one in common, or if one
@@ -43,3 +56,11 @@ None.
 - Opening records that share an id are all counted, and are reported on arrival at the first stage.
 - `origins` and `trail` follow ids, so records that share one share their history. They don't follow
   an id through a claim that didn't get its record.
+- A move is judged by itself, so it can be permitted when its claim is forbidden, or the reverse.
+- A plan may permit moves of accounts that no record has. That doesn't give them a bridge.
+- A shared id is listed in the account of each record that has it afterward.
+- An item that several accounts list counts as a discrepancy in each, and once in the whole bridge.
+- A claim that's checked account by account is listed in each of its records' accounts, even where
+  it changes nothing, and so are its missing inputs and outputs. It names all its records in each.
+  Each of its changes of an amount names only the records in that account.
+- Text shows the account whose name is empty as "(no account)".
