@@ -26,7 +26,7 @@ pub fn resubmit(edit ledger: Ledger, report: Report, others: [Report]) -> ProofO
 pub fn collect(empty: Ledger, reports: [Report]) -> Bridge {
   proved require empty.reports().is_empty() and every report in reports { empty.fits(report) }
 
-  // There's never a bridge while two accounts of a batch's latest attempt disagree.
+  // There's never a bridge while two reports of a batch's latest attempt disagree.
   claim if succeeds {
     every report in reports { not is_contested(report, reports) }
   }
@@ -63,7 +63,7 @@ pub fn collect(empty: Ledger, reports: [Report]) -> Bridge {
   ledger.bridge()
 }
 
-// No attempt at this report's batch is higher, and another account of its own attempt differs.
+// No attempt at this report's batch is higher, and another report of its own attempt differs.
 spec fn is_contested(report: Report, reports: [Report]) -> Bool {
   (every other in reports {
     not is_same_batch(other, report) or other.attempt <= report.attempt
@@ -75,7 +75,7 @@ spec fn is_contested(report: Report, reports: [Report]) -> Bool {
     }
 }
 
-// The ledger has the batch's latest attempt, and it's in dispute if any account of that differs.
+// The ledger has the batch's latest attempt, and it's in dispute if any report of that differs.
 spec fn sums_up(ledger: Ledger, reports: [Report], stage: Text, batch: Text) -> Bool {
   if ledger.standing(stage, batch) is some(held) {
     reports.has(held)

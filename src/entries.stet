@@ -6,15 +6,15 @@ part of items
 internal spec data Entry { link: Link, items: List<Item> }
 
 // All of a checkpoint's items, divided among its links. Those on shared ids belong to no one link.
-internal spec data Account { entries: List<Entry>, shared_ids: List<Item> }
+internal spec data Listing { entries: List<Entry>, shared_ids: List<Item> }
 
 internal spec fn links_of(entries: [Entry]) -> [Link] { entries.map(entry => entry.link) }
 internal spec fn items_of(entries: [Entry]) -> [Item] { entries.flat_map(entry => entry.items) }
 
-internal spec fn Checkpoint.lists(self, account: Account, items: [Item]) -> Bool {
-  items == items_of(account.entries) + account.shared_ids
-    and (every entry in account.entries { @tells(entry.link, entry.items) })
-    and @tells_shared(links_of(account.entries), account.shared_ids)
+internal spec fn Checkpoint.lists(self, listing: Listing, items: [Item]) -> Bool {
+  items == items_of(listing.entries) + listing.shared_ids
+    and (every entry in listing.entries { @tells(entry.link, entry.items) })
+    and @tells_shared(links_of(listing.entries), listing.shared_ids)
 }
 
 // An id that claims give to several outputs is listed, unless some inputs already shared an id.
@@ -46,7 +46,7 @@ internal spec fn Checkpoint.tells_opening(self, records: [Record], items: [Item]
 internal spec fn Checkpoint.tells(self, link: Link, items: [Item]) -> Bool {
   (every item in items { @is_true_of(item, link) })
     and (every figure: Figure { adjustment(items, figure) == link.net(figure) })
-    and items.count(item => item.is_move()) == Int(link.is_move())
+    and items.count(item => item.is_flow()) == Int(link.is_flow())
     and (not link.must_conserve() or @shows_changes(link, items))
     and match link {
       :claimed(claimed) => (claimed.unread.is_empty()
@@ -132,7 +132,7 @@ internal spec fn Item.rules_on(self, action: Action, is_permitted: Bool) -> Bool
 }
 
 // Whether the item stands for records that came or went. Others add remarks on the same records.
-internal spec fn Item.is_move(self) -> Bool {
+internal spec fn Item.is_flow(self) -> Bool {
   match @cause {
     :permitted(action) | :forbidden(action) => action is not :change(_)
     :lost | :unexpected | :duplicated => true

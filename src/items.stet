@@ -70,8 +70,8 @@ internal data Checkpoint { stage: Stage, place: Place, measures: List<Text> }
 // Lists every difference between the two sides of these links.
 internal fn Checkpoint.compare(self, links: [Link]) -> List<Item> {
   proved require every link in links { link.is_well_formed() }
-  claim any account: Account {
-    links_of(account.entries) == links and @lists(account, result)
+  claim any listing: Listing {
+    links_of(listing.entries) == links and @lists(listing, result)
   }
 
   claim every item in result { @has_found(item) and item.is_justified(@stage, @measures) }
@@ -92,9 +92,9 @@ internal fn Checkpoint.compare(self, links: [Link]) -> List<Item> {
 
   shared_ids = newly_shared(links).map(id => @shared_id(id))
   prove @tells_shared(links, shared_ids)
-  spec account = Account { entries, shared_ids }
+  spec listing = Listing { entries, shared_ids }
   items.append(shared_ids)
-  proof listed_items_balance(self, account, items)
+  proof listed_items_balance(self, listing, items)
   items
 }
 
@@ -151,7 +151,7 @@ fn Checkpoint.judge_found(self, claimed: Claimed) -> List<Item> {
   spec link = Link.claimed(claimed)
 
   claim every item in result { @is_true_of(item, link) }
-  claim result.count(item => item.is_move()) == 1
+  claim result.count(item => item.is_flow()) == 1
   claim not link.must_conserve() or @shows_changes(link, result)
   claim claimed.unwritten.is_empty() or any item in result { item.cause is :unwritten(_) }
   claim every figure: Figure {

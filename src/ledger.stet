@@ -123,7 +123,7 @@ fn check_amounts(records: [Record], expected: Size) fails ReportError {
   }
 }
 
-// Returns none if the two are different accounts of the same attempt.
+// Returns none if the two are different reports of the same attempt.
 fn receipt_for(offered: Batch, held: read Batch?) -> Receipt? {
   claim if held is some(earlier) and offered.attempt == earlier.attempt {
     result == if offered.report.agrees_with(earlier.report) { Receipt.repeated } else { none }

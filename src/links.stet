@@ -121,7 +121,7 @@ internal spec fn Link.results(self) -> List<Record> {
 }
 
 // Whether records came or went. None do if a claim's inputs are all made up.
-internal spec fn Link.is_move(self) -> Bool {
+internal spec fn Link.is_flow(self) -> Bool {
   match self {
     :claimed(claimed) =>
       claimed.unread.is_empty() or claimed.sources.size + claimed.results.size > 0

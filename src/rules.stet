@@ -2,7 +2,7 @@
 
 part proofs/rules, proofs/counts, proofs/changes, proofs/permitted, proofs/honest, proofs/clean
 
-import ./items { Account, Checkpoint, Entry, Item, Place, items_of, links_of }
+import ./items { Checkpoint, Entry, Item, Listing, Place, items_of, links_of }
 import ./links {
   Claimed, Link, Role, is_matching, matching_shows_each, results_of, sources_of, tally,
   transfers_of, wastes_nothing,
@@ -88,20 +88,20 @@ internal spec fn Crossing.keeps_the_rules(self) -> Bool {
 internal spec fn Crossing.is_reconciled(self) -> Bool {
   opaque
 
-  any account: Account { @is_shown_by(account) }
+  any listing: Listing { @is_shown_by(listing) }
 }
 
-internal spec fn Crossing.is_shown_by(self, account: Account) -> Bool {
-  is_matching(links_of(account.entries), @inputs, @outputs, @transfers)
-    and @checkpoint.lists(account, @items)
+internal spec fn Crossing.is_shown_by(self, listing: Listing) -> Bool {
+  is_matching(links_of(listing.entries), @inputs, @outputs, @transfers)
+    and @checkpoint.lists(listing, @items)
 }
 
 // The count balances for each id by itself, claimed or not. The records that no item takes away
 // are as many as those that no item brings in.
 internal spec fn Crossing.balances_each_id(self) -> Bool {
   every id: Text {
-    gone = @items.sum(item => if item.is_move() { item.sources.count_of(id) } else { 0 })
-    come = @items.sum(item => if item.is_move() { item.results.count_of(id) } else { 0 })
+    gone = @items.sum(item => if item.is_flow() { item.sources.count_of(id) } else { 0 })
+    come = @items.sum(item => if item.is_flow() { item.results.count_of(id) } else { 0 })
     0 <= count_id(@inputs, id) - gone == count_id(@outputs, id) - come
   }
 }
@@ -180,15 +180,15 @@ spec fn Crossing.follows(self, item: Item, transfer: Transfer) -> Bool {
 // and nor does the creation of a record that was never written.
 spec fn Crossing.has_true_amounts(self, item: Item, action: Action) -> Bool {
   if action is :reject(_) {
-    any record in @inputs { item.sources == [record.id] and moves(item, record, -1) }
+    any record in @inputs { item.sources == [record.id] and amounts_to(item, record, -1) }
   } else if action is :create(_) and not item.results.is_empty() {
-    any record in @outputs { item.results == [record.id] and moves(item, record, 1) }
+    any record in @outputs { item.results == [record.id] and amounts_to(item, record, 1) }
   } else {
     every at: Size { item.change.figure(:amount(at)) == 0 }
   }
 }
 
-spec fn moves(item: Item, record: Record, sign: Int) -> Bool {
+spec fn amounts_to(item: Item, record: Record, sign: Int) -> Bool {
   every figure: Figure { item.change.figure(figure) == sign * record.figure(figure) }
 }
 

@@ -12,8 +12,8 @@ proof fn clean_link(checkpoint: Checkpoint, entry: Entry) {
   }
 }
 
-proof fn clean_counts(crossing: Crossing, account: Account, id: Text) {
-  require crossing.is_shown_by(account), crossing.is_clean(), has_own_ids(crossing.inputs)
+proof fn clean_counts(crossing: Crossing, listing: Listing, id: Text) {
+  require crossing.is_shown_by(listing), crossing.is_clean(), has_own_ids(crossing.inputs)
   claim count_id(crossing.outputs, id) <= 1
   claim if is_claimed(crossing.transfers, id) {
     crossing.explains(id)
@@ -21,11 +21,11 @@ proof fn clean_counts(crossing: Crossing, account: Account, id: Text) {
     count_id(crossing.inputs, id) == count_id(crossing.outputs, id)
   }
 
-  spec links = links_of(account.entries)
-  prove every entry in account.entries {
+  spec links = links_of(listing.entries)
+  prove every entry in listing.entries {
     entry.link is :claimed(_) | :kept(_, _) and finds_all(entry.link)
   } by {
-    entry_is_real(crossing, account, entry)
+    entry_is_real(crossing, listing, entry)
     clean_link(crossing.checkpoint, entry)
   }
 
@@ -34,31 +34,31 @@ proof fn clean_counts(crossing: Crossing, account: Account, id: Text) {
     roles_add_up(crossing, links, other)
   }
 
-  prove account.shared_ids.is_empty()
+  prove listing.shared_ids.is_empty()
   roles_add_up(crossing, links, id)
   mentions_are_records(crossing, links, id)
   unclaimed_id(crossing.transfers, id)
 }
 
-proof fn clean_is_honest(crossing: Crossing, account: Account) {
-  require crossing.is_shown_by(account), crossing.is_clean(), has_own_ids(crossing.inputs)
+proof fn clean_is_honest(crossing: Crossing, listing: Listing) {
+  require crossing.is_shown_by(listing), crossing.is_clean(), has_own_ids(crossing.inputs)
   claim crossing.is_honest() and has_own_ids(crossing.outputs)
 
-  changes_are_shown(crossing, account)
+  changes_are_shown(crossing, listing)
   prove every id: Text {
     count_id(crossing.outputs, id) <= 1 and crossing.explains(id)
   } by {
-    clean_counts(crossing, account, id)
+    clean_counts(crossing, listing, id)
   }
 
   prove every transfer in crossing.transfers { crossing.may_claim(transfer) } by {
     honest_ids_are_plain(crossing, transfer)
 
-    entry_of_claim(crossing, account, transfer)
-    if account.entries.first_where(
+    entry_of_claim(crossing, listing, transfer)
+    if listing.entries.first_where(
       entry => entry.link is :claimed(claimed) and claimed.transfer == transfer
     ) is some(entry) {
-      entry_is_real(crossing, account, entry)
+      entry_is_real(crossing, listing, entry)
       clean_link(crossing.checkpoint, entry)
     }
   }
@@ -68,10 +68,10 @@ proof fn clean_crossing(crossing: Crossing) {
   require crossing.keeps_the_rules(), crossing.is_clean(), has_own_ids(crossing.inputs)
   claim Crossing { ..crossing, items: [] }.is_honest() and has_own_ids(crossing.outputs)
 
-  prove every account: Account {
-    if crossing.is_shown_by(account) { crossing.is_honest() and has_own_ids(crossing.outputs) }
+  prove every listing: Listing {
+    if crossing.is_shown_by(listing) { crossing.is_honest() and has_own_ids(crossing.outputs) }
   } by {
-    clean_is_honest(crossing, account)
+    clean_is_honest(crossing, listing)
   }
 }
 

@@ -21,63 +21,63 @@ proof fn count_by_entries(entries: [Entry], of_item: fn(Item) -> Bool, of_link: 
   }
 }
 
-proof fn ids_balance(crossing: Crossing, account: Account) {
-  require crossing.is_shown_by(account)
+proof fn ids_balance(crossing: Crossing, listing: Listing) {
+  require crossing.is_shown_by(listing)
   claim crossing.balances_each_id()
 
-  spec links = links_of(account.entries)
+  spec links = links_of(listing.entries)
   prove every id: Text {
-    crossing.items.sum(item => if item.is_move() { item.sources.count_of(id) } else { 0 })
+    crossing.items.sum(item => if item.is_flow() { item.sources.count_of(id) } else { 0 })
         == count_id(crossing.inputs, id) - tally(links, :kept, id)
-      and crossing.items.sum(item => if item.is_move() { item.results.count_of(id) } else { 0 })
+      and crossing.items.sum(item => if item.is_flow() { item.results.count_of(id) } else { 0 })
         == count_id(crossing.outputs, id) - tally(links, :kept, id)
   } by {
     roles_add_up(crossing, links, id)
-    prove every entry in account.entries {
-      entry.items.sum(item => if item.is_move() { item.sources.count_of(id) } else { 0 })
+    prove every entry in listing.entries {
+      entry.items.sum(item => if item.is_flow() { item.sources.count_of(id) } else { 0 })
           == entry.link.times(:used, id) + entry.link.times(:lost, id)
-        and entry.items.sum(item => if item.is_move() { item.results.count_of(id) } else { 0 })
+        and entry.items.sum(item => if item.is_flow() { item.results.count_of(id) } else { 0 })
           == entry.link.times(:made, id) + entry.link.times(:extra, id)
     } by {
-      one_move(crossing.checkpoint, entry, id)
+      one_flow(crossing.checkpoint, entry, id)
     }
 
     sum_by_entries(
-      account.entries,
-      item => if item.is_move() { item.sources.count_of(id) } else { 0 },
+      listing.entries,
+      item => if item.is_flow() { item.sources.count_of(id) } else { 0 },
       link => link.times(:used, id) + link.times(:lost, id),
     )
     sum_by_entries(
-      account.entries,
-      item => if item.is_move() { item.results.count_of(id) } else { 0 },
+      listing.entries,
+      item => if item.is_flow() { item.results.count_of(id) } else { 0 },
       link => link.times(:made, id) + link.times(:extra, id),
     )
-    prove every item in account.shared_ids { not item.is_move() }
+    prove every item in listing.shared_ids { not item.is_flow() }
   }
 }
 
-proof fn one_move(checkpoint: Checkpoint, entry: Entry, id: Text) {
+proof fn one_flow(checkpoint: Checkpoint, entry: Entry, id: Text) {
   require checkpoint.tells(entry.link, entry.items)
-  claim entry.items.sum(item => if item.is_move() { item.sources.count_of(id) } else { 0 })
+  claim entry.items.sum(item => if item.is_flow() { item.sources.count_of(id) } else { 0 })
     == entry.link.times(:used, id) + entry.link.times(:lost, id)
-  claim entry.items.sum(item => if item.is_move() { item.results.count_of(id) } else { 0 })
+  claim entry.items.sum(item => if item.is_flow() { item.results.count_of(id) } else { 0 })
     == entry.link.times(:made, id) + entry.link.times(:extra, id)
 
-  sum_of_moves(entry.items, item => item.sources.count_of(id), count_id(entry.link.sources(), id))
-  sum_of_moves(entry.items, item => item.results.count_of(id), count_id(entry.link.results(), id))
+  sum_of_flows(entry.items, item => item.sources.count_of(id), count_id(entry.link.sources(), id))
+  sum_of_flows(entry.items, item => item.results.count_of(id), count_id(entry.link.results(), id))
 }
 
-proof fn sum_of_moves(items: [Item], weight: fn(Item) -> Int, each: Int) {
+proof fn sum_of_flows(items: [Item], weight: fn(Item) -> Int, each: Int) {
   require every item in items { weight(item) == each }
-  claim items.sum(item => if item.is_move() { weight(item) } else { 0 })
-    == each * items.count(item => item.is_move())
+  claim items.sum(item => if item.is_flow() { weight(item) } else { 0 })
+    == each * items.count(item => item.is_flow())
 }
 
-proof fn copies_are_flagged(crossing: Crossing, account: Account) {
-  require crossing.is_shown_by(account)
+proof fn copies_are_flagged(crossing: Crossing, listing: Listing) {
+  require crossing.is_shown_by(listing)
   claim crossing.flags_each_copy()
 
-  spec links = links_of(account.entries)
+  spec links = links_of(listing.entries)
   prove every record: Record {
     if not is_claimed(crossing.transfers, record.id) {
       surplus = crossing.inputs.count_of(record) - crossing.outputs.count_of(record)
@@ -86,7 +86,7 @@ proof fn copies_are_flagged(crossing: Crossing, account: Account) {
     }
   } by {
     matching_shows_each(links, crossing.inputs, crossing.outputs, crossing.transfers, record)
-    prove every entry in account.entries {
+    prove every entry in listing.entries {
       (not entry.link.misses(record)
           or any item in entry.items { item.is_flag() and item.sources == [record.id] })
         and (not entry.link.adds(record)
@@ -96,12 +96,12 @@ proof fn copies_are_flagged(crossing: Crossing, account: Account) {
     }
 
     count_by_entries(
-      account.entries,
+      listing.entries,
       item => item.is_flag() and item.sources == [record.id],
       link => link.misses(record),
     )
     count_by_entries(
-      account.entries,
+      listing.entries,
       item => item.is_flag() and item.results == [record.id],
       link => link.adds(record),
     )

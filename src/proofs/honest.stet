@@ -3,13 +3,13 @@
 part of rules
 
 // A link with a record that's carried along just keeps it as it is, and has no items.
-proof fn carried_link(crossing: Crossing, account: Account, entry: Entry, record: Record) {
-  require crossing.is_shown_by(account), account.entries.has(entry), crossing.carries(record.id)
+proof fn carried_link(crossing: Crossing, listing: Listing, entry: Entry, record: Record) {
+  require crossing.is_shown_by(listing), listing.entries.has(entry), crossing.carries(record.id)
   require entry.link.sources().has(record) or entry.link.results().has(record)
   claim entry.items.is_empty()
 
-  spec links = links_of(account.entries)
-  entry_is_real(crossing, account, entry)
+  spec links = links_of(listing.entries)
+  entry_is_real(crossing, listing, entry)
   roles_add_up(crossing, links, record.id)
   unclaimed_id(crossing.transfers, record.id)
   part_of_tally(links, entry.link, :used, record.id)
@@ -21,8 +21,8 @@ proof fn carried_link(crossing: Crossing, account: Account, entry: Entry, record
   if entry.items.first() is some(item) { prove crossing.checkpoint.is_true_of(item, entry.link) }
 }
 
-proof fn carried_are_spared(crossing: Crossing, account: Account) {
-  require crossing.is_shown_by(account)
+proof fn carried_are_spared(crossing: Crossing, listing: Listing) {
+  require crossing.is_shown_by(listing)
   claim crossing.spares_what_is_carried()
 
   prove every id: Text {
@@ -30,23 +30,23 @@ proof fn carried_are_spared(crossing: Crossing, account: Account) {
       every item in crossing.items { not item.sources.has(id) and not item.results.has(id) }
     }
   } by {
-    prove every entry in account.entries {
+    prove every entry in listing.entries {
       every item in entry.items { not item.sources.has(id) and not item.results.has(id) }
     } by {
       if entry.link.sources().first_where(record => record.id == id) is some(record) {
-        carried_link(crossing, account, entry, record)
+        carried_link(crossing, listing, entry, record)
       }
 
       if entry.link.results().first_where(record => record.id == id) is some(record) {
-        carried_link(crossing, account, entry, record)
+        carried_link(crossing, listing, entry, record)
       }
     }
 
-    prove every item in items_of(account.entries) {
+    prove every item in items_of(listing.entries) {
       not item.sources.has(id) and not item.results.has(id)
     }
 
-    roles_add_up(crossing, links_of(account.entries), id)
+    roles_add_up(crossing, links_of(listing.entries), id)
     unclaimed_id(crossing.transfers, id)
   }
 }
@@ -84,28 +84,28 @@ proof fn found_by_role(links: [Link], id: Text) {
   claim times_made(transfers_of(links), id) == tally(links, :made, id)
 }
 
-proof fn honest_is_clean(crossing: Crossing, account: Account) {
-  require crossing.is_shown_by(account), crossing.is_honest()
+proof fn honest_is_clean(crossing: Crossing, listing: Listing) {
+  require crossing.is_shown_by(listing), crossing.is_honest()
   claim crossing.is_clean()
 
-  spec links = links_of(account.entries)
-  prove every entry in account.entries { finds_all(entry.link) } by {
-    entry_is_real(crossing, account, entry)
+  spec links = links_of(listing.entries)
+  prove every entry in listing.entries { finds_all(entry.link) } by {
+    entry_is_real(crossing, listing, entry)
     if entry.link is :claimed(claimed) {
       honest_ids_are_plain(crossing, claimed.transfer)
       claim_finds_all(crossing, links, claimed)
     }
   }
 
-  prove every entry in account.entries {
+  prove every entry in listing.entries {
     every item in entry.items { item.cause is :permitted(_) }
   } by {
     if entry.link is :claimed(claimed) {
-      honest_claim(crossing, account, entry, claimed, item)
+      honest_claim(crossing, listing, entry, claimed, item)
     } else {
       honest_record(
         crossing,
-        account,
+        listing,
         entry,
         (entry.link.sources() + entry.link.results())[0],
         item,
@@ -113,15 +113,15 @@ proof fn honest_is_clean(crossing: Crossing, account: Account) {
     }
   }
 
-  if account.shared_ids.first() is some(item) {
+  if listing.shared_ids.first() is some(item) {
     spec id = item.results[0]
     roles_add_up(crossing, links, id)
   }
 }
 
 // If a link conserves what it has to, then its changes are permitted.
-proof fn honest_change(crossing: Crossing, account: Account, entry: Entry, item: Item) {
-  require crossing.is_shown_by(account), account.entries.has(entry), entry.items.has(item)
+proof fn honest_change(crossing: Crossing, listing: Listing, entry: Entry, item: Item) {
+  require crossing.is_shown_by(listing), listing.entries.has(entry), entry.items.has(item)
   require every id in ids_of(entry.link.sources()) { count_id(crossing.inputs, id) == 1 }
   require every id in ids_of(entry.link.results()) { count_id(crossing.outputs, id) == 1 }
   require crossing.conserves(ids_of(entry.link.sources()), ids_of(entry.link.results()))
@@ -132,42 +132,42 @@ proof fn honest_change(crossing: Crossing, account: Account, entry: Entry, item:
     entry.link.net(:amount(at)) == 0
       or crossing.checkpoint.allows(:change(crossing.checkpoint.measures[at]))
   } by {
-    rise_of_link(crossing, account, entry, :amount(at))
+    rise_of_link(crossing, listing, entry, :amount(at))
   }
 }
 
 proof fn honest_claim(
   crossing: Crossing,
-  account: Account,
+  listing: Listing,
   entry: Entry,
   claimed: Claimed,
   item: Item,
 ) {
-  require crossing.is_shown_by(account), crossing.is_honest(), account.entries.has(entry)
+  require crossing.is_shown_by(listing), crossing.is_honest(), listing.entries.has(entry)
   require entry.link == :claimed(claimed), entry.items.has(item)
   claim item.cause is :permitted(_)
 
-  entry_is_real(crossing, account, entry)
+  entry_is_real(crossing, listing, entry)
   honest_ids_are_plain(crossing, claimed.transfer)
-  claim_finds_all(crossing, links_of(account.entries), claimed)
-  if claimed.transfer.action.conserves() { honest_change(crossing, account, entry, item) }
+  claim_finds_all(crossing, links_of(listing.entries), claimed)
+  if claimed.transfer.action.conserves() { honest_change(crossing, listing, entry, item) }
 }
 
 proof fn honest_record(
   crossing: Crossing,
-  account: Account,
+  listing: Listing,
   entry: Entry,
   record: Record,
   item: Item,
 ) {
-  require crossing.is_shown_by(account), crossing.explains(record.id), account.entries.has(entry)
-  require every link in links_of(account.entries) { finds_all(link) }
+  require crossing.is_shown_by(listing), crossing.explains(record.id), listing.entries.has(entry)
+  require every link in links_of(listing.entries) { finds_all(link) }
   require entry.link is not :claimed(_), entry.items.has(item)
   require entry.link.sources().has(record) or entry.link.results().has(record)
   claim item.cause is :permitted(_)
 
-  spec links = links_of(account.entries)
-  entry_is_real(crossing, account, entry)
+  spec links = links_of(listing.entries)
+  entry_is_real(crossing, listing, entry)
   roles_add_up(crossing, links, record.id)
   mentions_are_records(crossing, links, record.id)
   unclaimed_id(crossing.transfers, record.id)
@@ -175,8 +175,8 @@ proof fn honest_record(
   part_of_tally(links, entry.link, :lost, record.id)
   part_of_tally(links, entry.link, :extra, record.id)
   if crossing.carries(record.id) {
-    carried_link(crossing, account, entry, record)
+    carried_link(crossing, listing, entry, record)
   } else {
-    honest_change(crossing, account, entry, item)
+    honest_change(crossing, listing, entry, item)
   }
 }

@@ -2,26 +2,26 @@
 
 part of items
 
-proof fn listed_items_balance(checkpoint: Checkpoint, account: Account, items: [Item]) {
-  require checkpoint.lists(account, items)
+proof fn listed_items_balance(checkpoint: Checkpoint, listing: Listing, items: [Item]) {
+  require checkpoint.lists(listing, items)
   claim every item in items {
     checkpoint.has_found(item) and item.is_justified(checkpoint.stage, checkpoint.measures)
   }
 
   claim every figure: Figure {
-    adjustment(items, figure) == net(links_of(account.entries), figure)
+    adjustment(items, figure) == net(links_of(listing.entries), figure)
   }
 
-  prove every entry in account.entries {
+  prove every entry in listing.entries {
     every item in entry.items {
       checkpoint.has_found(item) and item.is_justified(checkpoint.stage, checkpoint.measures)
     }
   }
 
   prove every figure: Figure {
-    adjustment(items, figure) == net(links_of(account.entries), figure)
+    adjustment(items, figure) == net(links_of(listing.entries), figure)
   } by {
-    entries_balance(account.entries, figure)
+    entries_balance(listing.entries, figure)
   }
 }
 

@@ -2,35 +2,35 @@
 
 part of rules
 
-proof fn only_claims_are_permitted(crossing: Crossing, account: Account) {
-  require crossing.is_shown_by(account)
+proof fn only_claims_are_permitted(crossing: Crossing, listing: Listing) {
+  require crossing.is_shown_by(listing)
   claim crossing.permits_only_claims()
 
-  prove every entry in account.entries {
+  prove every entry in listing.entries {
     every item in entry.items { crossing.is_backed(item) }
   } by {
-    item_is_backed(crossing, account, entry, item)
+    item_is_backed(crossing, listing, entry, item)
   }
 
-  prove every item in items_of(account.entries) { crossing.is_backed(item) }
+  prove every item in items_of(listing.entries) { crossing.is_backed(item) }
   prove every action: Action {
     if action is not :change(_) {
       crossing.items.count(item => item.cause == :permitted(action))
         <= crossing.transfers.count(transfer => transfer.action == action)
     }
   } by {
-    prove every entry in account.entries {
+    prove every entry in listing.entries {
       entry.items.count(item => item.cause == :permitted(action))
         <= entry.link.transfers().count(transfer => transfer.action == action)
     } by {
       permitted_once(crossing.checkpoint, entry, action)
     }
 
-    permitted_by_entries(account.entries, action)
-    prove transfers_of(links_of(account.entries)).count(transfer => transfer.action == action)
+    permitted_by_entries(listing.entries, action)
+    prove transfers_of(links_of(listing.entries)).count(transfer => transfer.action == action)
         == crossing.transfers.count(transfer => transfer.action == action) by {
       permutation_sum(
-        transfers_of(links_of(account.entries)),
+        transfers_of(links_of(listing.entries)),
         crossing.transfers,
         transfer => Int(transfer.action == action),
       )
@@ -59,11 +59,11 @@ proof fn permitted_by_entries(entries: [Entry], action: Action) {
   }
 }
 
-proof fn item_is_backed(crossing: Crossing, account: Account, entry: Entry, item: Item) {
-  require crossing.is_shown_by(account), account.entries.has(entry), entry.items.has(item)
+proof fn item_is_backed(crossing: Crossing, listing: Listing, entry: Entry, item: Item) {
+  require crossing.is_shown_by(listing), listing.entries.has(entry), entry.items.has(item)
   claim crossing.is_backed(item)
 
-  entry_is_real(crossing, account, entry)
+  entry_is_real(crossing, listing, entry)
   if item.cause is :permitted(action) {
     if action is :change(_) {
       prove item.change.figure(:count) == 0
@@ -79,7 +79,7 @@ proof fn ruling_follows(crossing: Crossing, claimed: Claimed, own: [Item], item:
     every other in own { crossing.items.has(other) }
   require crossing.checkpoint.is_ruling(item, claimed),
     claimed.is_well_formed(),
-    Link.claimed(claimed).is_move()
+    Link.claimed(claimed).is_flow()
   require item.sources == ids_of(claimed.sources), item.results == ids_of(claimed.results)
   claim crossing.follows(item, claimed.transfer)
 
@@ -91,7 +91,7 @@ proof fn ruling_follows(crossing: Crossing, claimed: Claimed, own: [Item], item:
 proof fn ruling_has_true_amounts(crossing: Crossing, claimed: Claimed, item: Item) {
   require crossing.checkpoint.is_ruling(item, claimed),
     claimed.is_well_formed(),
-    Link.claimed(claimed).is_move()
+    Link.claimed(claimed).is_flow()
   require item.sources == ids_of(claimed.sources), item.results == ids_of(claimed.results)
   require every record in claimed.sources { crossing.inputs.has(record) }
   require every record in claimed.results { crossing.outputs.has(record) }
@@ -99,7 +99,7 @@ proof fn ruling_has_true_amounts(crossing: Crossing, claimed: Claimed, item: Ite
 
   // A rejection or a creation has just one record, and that's the one that its item moves.
   if claimed.transfer.action is :reject(_) {
-    prove moves(item, claimed.sources[0], -1)
+    prove amounts_to(item, claimed.sources[0], -1)
   } else if claimed.transfer.action is :create(_) and not item.results.is_empty() {
     prove claimed.results.size == 1 and claimed.sources.is_empty() and claimed.unwritten.is_empty()
   }

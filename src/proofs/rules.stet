@@ -21,40 +21,40 @@ internal proof fn rules_follow(crossing: Crossing) {
   require crossing.is_reconciled()
   claim crossing.keeps_the_rules()
 
-  prove every account: Account {
-    if crossing.is_shown_by(account) { crossing.spares_what_is_carried() }
+  prove every listing: Listing {
+    if crossing.is_shown_by(listing) { crossing.spares_what_is_carried() }
   } by {
-    carried_are_spared(crossing, account)
+    carried_are_spared(crossing, listing)
   }
 
-  prove every account: Account {
-    if crossing.is_shown_by(account) and crossing.is_honest() { crossing.is_clean() }
+  prove every listing: Listing {
+    if crossing.is_shown_by(listing) and crossing.is_honest() { crossing.is_clean() }
   } by {
-    honest_is_clean(crossing, account)
+    honest_is_clean(crossing, listing)
   }
 
-  prove every account: Account {
-    if crossing.is_shown_by(account) { crossing.permits_only_claims() }
+  prove every listing: Listing {
+    if crossing.is_shown_by(listing) { crossing.permits_only_claims() }
   } by {
-    only_claims_are_permitted(crossing, account)
+    only_claims_are_permitted(crossing, listing)
   }
 
-  prove every account: Account {
-    if crossing.is_shown_by(account) { crossing.shows_each_change() }
+  prove every listing: Listing {
+    if crossing.is_shown_by(listing) { crossing.shows_each_change() }
   } by {
-    changes_are_shown(crossing, account)
+    changes_are_shown(crossing, listing)
   }
 
-  prove every account: Account {
-    if crossing.is_shown_by(account) { crossing.balances_each_id() }
+  prove every listing: Listing {
+    if crossing.is_shown_by(listing) { crossing.balances_each_id() }
   } by {
-    ids_balance(crossing, account)
+    ids_balance(crossing, listing)
   }
 
-  prove every account: Account {
-    if crossing.is_shown_by(account) { crossing.flags_each_copy() }
+  prove every listing: Listing {
+    if crossing.is_shown_by(listing) { crossing.flags_each_copy() }
   } by {
-    copies_are_flagged(crossing, account)
+    copies_are_flagged(crossing, listing)
   }
 }
 
@@ -98,21 +98,21 @@ proof fn results_by_role(links: [Link], id: Text) {
 }
 
 // What's in a link was reported, and what's said of it is listed.
-proof fn entry_is_real(crossing: Crossing, account: Account, entry: Entry) {
-  require crossing.is_shown_by(account), account.entries.has(entry)
-  claim links_of(account.entries).has(entry.link) and entry.link.is_well_formed()
+proof fn entry_is_real(crossing: Crossing, listing: Listing, entry: Entry) {
+  require crossing.is_shown_by(listing), listing.entries.has(entry)
+  claim links_of(listing.entries).has(entry.link) and entry.link.is_well_formed()
   claim crossing.checkpoint.tells(entry.link, entry.items)
   claim every record in entry.link.sources() { crossing.inputs.has(record) }
   claim every record in entry.link.results() { crossing.outputs.has(record) }
   claim if entry.link is :claimed(claimed) { crossing.transfers.has(claimed.transfer) }
   claim every item in entry.items { crossing.items.has(item) }
 
-  spec links = links_of(account.entries)
+  spec links = links_of(listing.entries)
   prove links.has(entry.link)
   prove every record in entry.link.sources() { sources_of(links).has(record) }
   prove every record in entry.link.results() { results_of(links).has(record) }
   prove every transfer in entry.link.transfers() { transfers_of(links).has(transfer) }
-  prove every item in entry.items { items_of(account.entries).has(item) }
+  prove every item in entry.items { items_of(listing.entries).has(item) }
 }
 
 proof fn part_of_tally(links: [Link], link: Link, role: Role, id: Text) {
@@ -125,9 +125,9 @@ proof fn unclaimed_id(transfers: [Transfer], id: Text) {
   claim times_used(transfers, id) >= 0 and times_made(transfers, id) >= 0
 }
 
-proof fn entry_of_claim(crossing: Crossing, account: Account, transfer: Transfer) {
-  require crossing.is_shown_by(account), crossing.transfers.has(transfer)
-  claim any entry in account.entries {
+proof fn entry_of_claim(crossing: Crossing, listing: Listing, transfer: Transfer) {
+  require crossing.is_shown_by(listing), crossing.transfers.has(transfer)
+  claim any entry in listing.entries {
     entry.link is :claimed(claimed) and claimed.transfer == transfer
   }
 }
