@@ -31,6 +31,12 @@ test "a report in another order is the same report" {
   expect ledger.submit(shuffled) == :repeated
 }
 
+test "records that only differ in their accounts may come in any order too" {
+  var ledger = new_ledger()
+  _ = ledger.submit(loaded("a=1@A a=1@B"))
+  expect ledger.submit(loaded("a=1@B a=1@A")) == :repeated
+}
+
 test "the highest attempt stands, whenever it arrives" {
   var ledger = new_ledger()
   expect ledger.submit(loaded("a=1")) == :accepted
@@ -39,13 +45,15 @@ test "the highest attempt stands, whenever it arrives" {
   expect ledger.submit(Report { ..loaded("a=3"), attempt: 3 }) == :repeated
 }
 
-test "a different account of the same attempt is refused, and the first is still a repeat" {
+test "a different report of the same attempt is refused, and the first is still a repeat" {
   var ledger = new_ledger()
   first = loaded("a=1")
   _ = ledger.submit(first)
   second = each(
     Report { ..first, inputs: rows("a=2") },
     Report { ..first, inputs: rows("a=1 a=1") },
+    Report { ..first, inputs: rows("a=1@A") },
+    Report { ..first, outputs: rows("a=1@A") },
     Report { ..first, outputs: [] },
     Report { ..first, claims: [:rejected("a", "late")] },
   )

@@ -3,11 +3,12 @@
 import json { Json }
 
 // One row. It has an amount for each of the plan's measures, in the plan's order and in the
-// measure's smallest unit, such as cents.
-pub data Record { id: Text, amounts: List<Int> = [] }
+// measure's smallest unit, such as cents. If it names no account, it's in the one whose name is
+// empty.
+pub data Record { id: Text, amounts: List<Int> = [], account: Text = "" }
 
 Record is Ordered
-Record is Json
+Record is Json { omits_defaults = true }
 
 // A count of records and a total for each measure, or a change in those. The totals are wider than
 // a record's amounts, so that no number of records can overflow them.

@@ -1,5 +1,6 @@
 import json
-import reconcile { Item, Ledger, Plan, Report }
+import reconcile { Item, Ledger, Plan, Record, Report }
+import ../src/samples { rows }
 
 test "a plan and a report can come as JSON, and the items can leave as JSON" {
   plan = `{"measures":["cents"],"stages":[{"name":"clean","may":["merge",{"reject":"test"}]}]}`
@@ -13,6 +14,12 @@ test "a plan and a report can come as JSON, and the items can leave as JSON" {
   expect json.encode(bridge.discrepancies())
     == `[{"stage":"clean","place":"within","cause":"lost","sources":["b"],"results":[],`
       + `"change":{"records":-1,"amounts":["-2"]}}]`
+}
+
+test "a record only has an account in JSON if it names one" {
+  text = `[{"id":"a","amounts":[1]},{"id":"b","amounts":[2],"account":"B"}]`
+  expect json.decode_strict<List<Record>>(text) == rows("a=1 b=2@B")
+  expect json.encode(rows("a=1 b=2@B")) == text
 }
 
 test "a report reads back as it was written" (report: Report) {
