@@ -125,7 +125,7 @@ fn cross(
   }
 
   first = items.size
-  items.append(checkpoint.compare(links))
+  items.append(checkpoint.compare(links, outputs))
   Hop.of(items, first, links)
 }
 

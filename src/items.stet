@@ -4,6 +4,7 @@ part entries, proofs/items
 
 import json { Json }
 
+import ./accounts { Share, accounts_with, home_of }
 import ./links { Claimed, Link, net }
 import ./plan { Action, Stage }
 import ./shared_ids { is_handed_out, is_made_twice, newly_shared, shared_among, shares_a_source }
@@ -28,7 +29,8 @@ pub type Cause =
   | unwritten(ids: List<Text>)
 
 // One adjustment on the way from the opening totals to the closing ones. `sources` are the ids of
-// the records that went in, and `results` those of the records that came out.
+// the records that went in, and `results` those of the records that came out. `shares` divides the
+// change among accounts, and is left empty if the item only belongs to the empty account.
 pub data Item {
   stage: Text,
   place: Place,
@@ -36,9 +38,29 @@ pub data Item {
   sources: List<Text>,
   results: List<Text>,
   change: Totals,
+  shares: List<Share> = [],
 }
 
-Item is Json
+Item is Json { omits_defaults = true }
+
+// Each account that the item belongs to, with its change to that account.
+pub fn Item.by_account(self) -> List<Share> {
+  if @shares.is_empty() { [Share { account: "", change: @change }] } else { @shares }
+}
+
+// Makes the item belong to one account alone.
+fn Item.in_account(take self, account: Str) -> Item {
+  var item = self
+  if account != "" { item.shares = [Share { account, change: item.change }] }
+  item
+}
+
+// Makes the item belong to these accounts, whose shares have to add up to its change.
+fn Item.with_shares(take self, take shares: List<Share>) -> Item {
+  var item = self
+  if shares.any(share => share.account != "") { item.shares = shares }
+  item
+}
 
 pub fn Item.is_discrepancy(self) -> Bool { @cause is not :permitted(_) }
 
@@ -67,8 +89,9 @@ fn listed(ids: [Text]) -> Text {
 // A place where two lists of records are compared.
 internal data Checkpoint { stage: Stage, place: Place, measures: List<Text> }
 
-// Lists every difference between the two sides of these links.
-internal fn Checkpoint.compare(self, links: [Link]) -> List<Item> {
+// Lists every difference between the two sides of these links. `outputs` are the records on the
+// second side, in order.
+internal fn Checkpoint.compare(self, links: [Link], outputs: [Record]) -> List<Item> {
   proved require every link in links { link.is_well_formed() }
   claim any listing: Listing {
     links_of(listing.entries) == links and @lists(listing, result)
@@ -90,7 +113,7 @@ internal fn Checkpoint.compare(self, links: [Link]) -> List<Item> {
     items.append(own)
   }
 
-  shared_ids = newly_shared(links).map(id => @shared_id(id))
+  shared_ids = newly_shared(links).map(id => @shared_id(id, outputs))
   prove @tells_shared(links, shared_ids)
   spec listing = Listing { entries, shared_ids }
   items.append(shared_ids)
@@ -104,13 +127,15 @@ internal fn Checkpoint.check_opening(self, records: [Record]) -> List<Item> {
   claim @tells_opening(records, result)
   claim every figure: Figure { adjustment(result, figure) == 0 }
 
-  shared_among(records).map(id => @shared_id(id))
+  shared_among(records).map(id => @shared_id(id, records))
 }
 
-fn Checkpoint.shared_id(self, id: Str) -> Item {
+fn Checkpoint.shared_id(self, id: Str, records: [Record]) -> Item {
   claim @is_shared_id(result) and result.results[0] == id
 
-  Item { ..@item(:shared_id, [], [], Totals.zero(@measures.size)), results: [id] }
+  change = Totals.zero(@measures.size)
+  shares = accounts_with(records, id).map(account => Share { account, change })
+  Item { ..@item(:shared_id, [], [], change), results: [id] }.with_shares(shares)
 }
 
 fn Checkpoint.judge(self, link: Link) -> List<Item> {
@@ -120,9 +145,9 @@ fn Checkpoint.judge(self, link: Link) -> List<Item> {
   match link {
     :claimed(claimed) => @judge_claim(claimed)
     :kept(before, after) => @judge_kept(before, after)
-    :lost(record) => [@whole_item(:lost, [record], [])]
-    :unexpected(record) => [@whole_item(:unexpected, [], [record])]
-    :duplicated(record) => [@whole_item(:duplicated, [], [record])]
+    :lost(record) => [@whole_item(:lost, [record], []).in_account(record.account)]
+    :unexpected(record) => [@whole_item(:unexpected, [], [record]).in_account(record.account)]
+    :duplicated(record) => [@whole_item(:duplicated, [], [record]).in_account(record.account)]
   }
 }
 
@@ -131,7 +156,7 @@ fn Checkpoint.judge_kept(self, before: Record, after: Record) -> List<Item> {
   claim @tells(:kept(before, after), result)
 
   if before == after { return [] }
-  @changed_amounts([before], [after])
+  @changed_amounts([before], [after], before.account)
 }
 
 fn Checkpoint.judge_claim(self, claimed: Claimed) -> List<Item> {
@@ -139,15 +164,17 @@ fn Checkpoint.judge_claim(self, claimed: Claimed) -> List<Item> {
   claim @tells(:claimed(claimed), result)
 
   Claimed { sources, results, unread, .. } = claimed
-  if unread.is_empty() { return @judge_found(claimed) }
+  home = home_of(sources, results) else ""
+  if unread.is_empty() { return @judge_found(claimed, home) }
 
-  var items: List<Item> = [@item(:unread(unread), sources, results, Totals.zero(@measures.size))]
-  if sources.size + results.size > 0 { items.append(@judge_found(claimed)) }
+  no_change = Totals.zero(@measures.size)
+  var items: List<Item> = [@item(:unread(unread), sources, results, no_change).in_account(home)]
+  if sources.size + results.size > 0 { items.append(@judge_found(claimed, home)) }
   items
 }
 
 // Judges a claim by the inputs that were found for it.
-fn Checkpoint.judge_found(self, claimed: Claimed) -> List<Item> {
+fn Checkpoint.judge_found(self, claimed: Claimed, home: Str) -> List<Item> {
   spec link = Link.claimed(claimed)
 
   claim every item in result { @is_true_of(item, link) }
@@ -169,7 +196,7 @@ fn Checkpoint.judge_found(self, claimed: Claimed) -> List<Item> {
 
   // Only a rejection or a creation explains amounts. Other claims explain just the count.
   if transfer.action is :reject(_) | :create(_) and unwritten.is_empty() {
-    return [@whole_item(cause, sources, results)]
+    return [@whole_item(cause, sources, results).in_account(home)]
   }
 
   claimed_change = Totals {
@@ -177,12 +204,12 @@ fn Checkpoint.judge_found(self, claimed: Claimed) -> List<Item> {
     records: results.size + unwritten.size - sources.size,
   }
 
-  var items: List<Item> = [@item(cause, sources, results, claimed_change)]
+  var items: List<Item> = [@item(cause, sources, results, claimed_change).in_account(home)]
   if unwritten.is_empty() {
-    items.append(@changed_amounts(sources, results))
+    items.append(@changed_amounts(sources, results, home))
   } else {
     shortfall = @difference(sources, results).minus(claimed_change)
-    items.push(@item(:unwritten(unwritten), sources, results, shortfall))
+    items.push(@item(:unwritten(unwritten), sources, results, shortfall).in_account(home))
   }
 
   items
@@ -201,7 +228,12 @@ internal fn Checkpoint.changeable(self) -> List<Size> {
 }
 
 // Returns an item for each measure whose total differs.
-fn Checkpoint.changed_amounts(self, sources: [Record], results: [Record]) -> List<Item> {
+fn Checkpoint.changed_amounts(
+  self,
+  sources: [Record],
+  results: [Record],
+  account: Str,
+) -> List<Item> {
   claim every at in 0..@measures.size {
     rise(sources, results, :amount(at)) == 0
       or any item in result { @is_change(item, at, rise(sources, results, :amount(at))) }
@@ -237,7 +269,7 @@ fn Checkpoint.changed_amounts(self, sources: [Record], results: [Record]) -> Lis
     var change = Totals.zero(@measures.size)
     change.amounts[measure] = amount
     item = @item(@ruling(:change(@measures[measure])), sources, results, change)
-    items.push(item)
+    items.push(item.in_account(account))
   }
 
   items

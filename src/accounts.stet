@@ -1,0 +1,28 @@
+// Which accounts a claim's records are in, and each account's share of an item.
+
+import ./totals { Record, Totals }
+
+// How much an item changes one account.
+pub data Share { account: Text, change: Totals }
+
+// The account that a claim's items belong to: the one that has all its inputs, or else the one that
+// has all its outputs. Returns none if neither side shows what went where.
+internal fn home_of(sources: [Record], results: [Record]) -> Str? {
+  if sources.is_empty() and results.is_empty() { return "" }
+  only_account(sources) else only_account(results)
+}
+
+// Returns none if there are no records, or if they're in several accounts.
+internal fn only_account(records: [Record]) -> Str? {
+  first = try records.first()
+  if records.all(record => record.account == first.account) { first.account } else { none }
+}
+
+// The accounts of the records that have this id, in order. The records have to be sorted.
+internal fn accounts_with(records: [Record], id: Str) -> List<Text> {
+  start = records.partition_point(record => record.id < id)
+  end = records.partition_point(record => record.id <= id)
+  var accounts = Set<Text>()
+  for record in records[start..end] { accounts.add(record.account) }
+  accounts.keys().sorted()
+}
