@@ -5,6 +5,10 @@ import ./totals { Record, Totals }
 // How much an item changes one account.
 pub data Share { account: Text, change: Totals }
 
+internal fn account_label(account: Str) -> Str {
+  if account == "" { "(no account)" } else { account }
+}
+
 // The account that a claim's items belong to: the one that has all its inputs, or else the one that
 // has all its outputs. Returns none if neither side shows what went where.
 internal fn home_of(sources: [Record], results: [Record]) -> Str? {

@@ -61,8 +61,8 @@ internal fn Bridge.of(plan: Plan, works: [Work]) -> Bridge {
         }
     }
 
-    within = Checkpoint { stage: plan.stages[at], place: :within, measures: copy plan.measures }
-    arrival = Checkpoint { ..within, place: :arrival }
+    within = Checkpoint(plan.stages[at], :within, plan.measures)
+    arrival = Checkpoint(plan.stages[at], :arrival, plan.measures)
     spec earlier = items
     if at == 0 {
       items.append(arrival.check_opening(work.inputs))

@@ -4,7 +4,7 @@ part entries, proofs/items
 
 import json { Json }
 
-import ./accounts { Share, accounts_with, home_of }
+import ./accounts { Share, account_label, accounts_with, home_of }
 import ./links { Claimed, Link, net }
 import ./plan { Action, Stage }
 import ./shared_ids { is_handed_out, is_made_twice, newly_shared, shared_among, shares_a_source }
@@ -67,7 +67,10 @@ pub fn Item.is_discrepancy(self) -> Bool { @cause is not :permitted(_) }
 Item is Shown {
   fn text(self) -> Text {
     (sources, results) = (listed(@sources), listed(@results))
+    moved = if @results.is_empty() { sources } else { results }
     what = match @cause {
+      :permitted(:move(from, to)) => move_text(moved, from, to)
+      :forbidden(:move(from, to)) => "{move_text(moved, from, to)} without permission"
       :permitted(action) => "{action}, {sources} -> {results}"
       :forbidden(action) => "{action} without permission, {sources} -> {results}"
       :lost => "lost {sources}"
@@ -82,12 +85,29 @@ Item is Shown {
   }
 }
 
+fn move_text(id: Str, from: Str, to: Str) -> Text {
+  "moved {id} from {account_label(from)} to {account_label(to)}"
+}
+
 fn listed(ids: [Text]) -> Text {
   if ids.is_empty() { "nothing" } else { ids.join(" + ") }
 }
 
-// A place where two lists of records are compared.
-internal data Checkpoint { stage: Stage, place: Place, measures: List<Text> }
+// A place where two lists of records are compared. A stage may be permitted thousands of moves, so
+// what's allowed here is kept as a set.
+internal type Checkpoint {
+  pub readonly stage: Stage,
+  pub readonly place: Place,
+  pub readonly measures: List<Text>,
+  allowed: Set<Action>,
+}
+  claim every action: Action { @allowed.has(action) == @allows(action) }
+
+// A stage's permissions start once it has read its records.
+internal fn Checkpoint.new(stage: Stage, place: Place, measures: [Text]) -> Checkpoint {
+  allowed = if place == :within { Set.of(stage.may) } else { Set<Action>() }
+  Checkpoint { stage, place, measures, allowed }
+}
 
 // Lists every difference between the two sides of these links. `outputs` are the records on the
 // second side, in order.
@@ -156,15 +176,66 @@ fn Checkpoint.judge_kept(self, before: Record, after: Record) -> List<Item> {
   claim @tells(:kept(before, after), result)
 
   if before == after { return [] }
-  @changed_amounts([before], [after], before.account)
+  var items = @changed_amounts([before], [after], before.account)
+  items.append(@moves_out([before], [after], before.account))
+  items
 }
 
 fn Checkpoint.judge_claim(self, claimed: Claimed) -> List<Item> {
   proved require claimed.is_well_formed()
   claim @tells(:claimed(claimed), result)
 
+  Claimed { sources, results, .. } = claimed
+  home = home_of(sources, results) else return @judge_at_home(claimed, "")
+  var items = @moves_in(sources, home)
+  items.append(@judge_at_home(claimed, home))
+  items.append(@moves_out(sources, results, home))
+  items
+}
+
+// The inputs that are in other accounts move to the claim's before it acts on them.
+fn Checkpoint.moves_in(self, sources: [Record], home: Str) -> List<Item> {
+  var items = List<Item>()
+  for record in sources {
+    if record.account == home { continue }
+    items.push(Item { ..@move_item(record, record.account, home), sources: [record.id] })
+  }
+
+  items
+}
+
+// The outputs that are in other accounts move there afterward.
+fn Checkpoint.moves_out(self, sources: [Record], results: [Record], home: Str) -> List<Item> {
+  // If each of many outputs named each of many inputs, the items would grow as the square of the
+  // records. The claim's own item is enough to follow those back.
+  behind = if sources.size == 1 or results.size == 1 { sources } else { sources[..0] }
+  var items = List<Item>()
+  for record in results {
+    if record.account == home { continue }
+    items.push(Item {
+      ..@move_item(record, home, record.account),
+      sources: behind.map(source => source.id),
+      results: [record.id],
+    })
+  }
+
+  items
+}
+
+// The caller fills in the ids.
+fn Checkpoint.move_item(self, record: Record, from: Str, to: Str) -> Item {
+  Item {
+    ..@item(@ruling(:move(from, to)), [], [], Totals.zero(@measures.size)),
+    shares: [
+      Share { account: from, change: @difference([record], []) },
+      Share { account: to, change: @difference([], [record]) },
+    ],
+  }
+}
+
+// Judges a claim as if all its records were in one account.
+fn Checkpoint.judge_at_home(self, claimed: Claimed, home: Str) -> List<Item> {
   Claimed { sources, results, unread, .. } = claimed
-  home = home_of(sources, results) else ""
   if unread.is_empty() { return @judge_found(claimed, home) }
 
   no_change = Totals.zero(@measures.size)
@@ -215,9 +286,8 @@ fn Checkpoint.judge_found(self, claimed: Claimed, home: Str) -> List<Item> {
   items
 }
 
-// A stage's permissions start once it has read its records.
 fn Checkpoint.ruling(self, action: Action) -> Cause {
-  if @place == :within and @stage.may.has(action) { :permitted(action) } else { :forbidden(action) }
+  if @allowed.has(action) { :permitted(action) } else { :forbidden(action) }
 }
 
 // The positions of the measures that may change here.

@@ -2,6 +2,8 @@
 
 import json { Json }
 
+import ./accounts { account_label }
+
 // Something that a stage can do to records, other than pass them on as they are.
 pub type Action =
   | rename
@@ -10,7 +12,8 @@ pub type Action =
   | regroup  // Turn several records into several others.
   | reject(reason: Text)
   | create(reason: Text)
-  | change(measure: Text)  // Every measure that a stage may not change has to be conserved.
+  | change(measure: Text)       // Every measure that a stage may not change has to be conserved.
+  | move(from: Text, to: Text)  // Put a record in another account, in this direction only.
 
 pub Action is Json
 
@@ -24,6 +27,7 @@ Action is Shown {
       :reject(reason) => "rejected ({reason})"
       :create(reason) => "created ({reason})"
       :change(measure) => "changed {measure}"
+      :move(from, to) => "moved from {account_label(from)} to {account_label(to)}"
     }
   }
 }
@@ -32,15 +36,16 @@ Action is Shown {
 pub spec fn Action.conserves(self) -> Bool { self is not :reject(_) | :create(_) }
 
 // Different actions have different keys.
-internal fn Action.sort_key(self) -> (Int, Str) {
+internal fn Action.sort_key(self) -> (Int, Str, Str) {
   match self {
-    :change(measure) => (0, measure[..])
-    :create(reason) => (1, reason[..])
-    :merge => (2, "")
-    :regroup => (3, "")
-    :reject(reason) => (4, reason[..])
-    :rename => (5, "")
-    :split => (6, "")
+    :change(measure) => (0, measure[..], "")
+    :create(reason) => (1, reason[..], "")
+    :merge => (2, "", "")
+    :regroup => (3, "", "")
+    :reject(reason) => (4, reason[..], "")
+    :rename => (5, "", "")
+    :split => (6, "", "")
+    :move(from, to) => (7, from[..], to[..])
   }
 }
 

@@ -46,7 +46,7 @@ internal type Transfer {
     :reject(_) => @sources.size == 1 and @results.is_empty()
     :create(_) => @sources.is_empty() and @results.size == 1
     :split | :merge | :regroup => true
-    :change(_) => false
+    :change(_) | :move(_, _) => false
   }
 
 // Whether it splits a record into nothing, or merges one from nothing.

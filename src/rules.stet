@@ -68,7 +68,7 @@ spec fn has_own_ids(records: [Record]) -> Bool {
 }
 
 internal spec fn checkpoint_at(plan: Plan, at: Int, place: Place) -> Checkpoint {
-  Checkpoint { stage: plan.stages.get(at) else Stage { name: "" }, place, measures: plan.measures }
+  Checkpoint(plan.stages.get(at) else Stage { name: "" }, place, plan.measures)
 }
 
 internal spec fn Crossing.keeps_the_rules(self) -> Bool {
