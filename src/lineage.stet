@@ -26,8 +26,17 @@ internal fn Hop.of(items: [Item], first: Size, links: [Link]) -> Hop {
     }
 
     if item.cause is :shared_id { continue }  // It makes no record.
-    if item.sources != items[run_start].sources { run_start = at }
     for id in item.sources { hop.by_source.get_or_insert(id, []).push(at) }
+    if is_side_effect(item) {
+      // It may name only outputs, though its claim had inputs.
+      if item.sources.is_empty() and not items[run_start].sources.is_empty() {
+        for id in item.results { hop.remarks.get_or_insert(id, []).push(at) }
+      }
+
+      continue
+    }
+
+    if item.sources != items[run_start].sources { run_start = at }
     for id in item.results {
       edit positions = hop.by_result.get_or_insert(id, [])
       if positions.last() != run_start { positions.push(run_start) }
@@ -46,6 +55,15 @@ internal fn Hop.of(items: [Item], first: Size, links: [Link]) -> Hop {
   }
 
   hop
+}
+
+// A change or a move makes no record. Its records either kept their id, or are followed back
+// through their claim's own item.
+fn is_side_effect(item: Item) -> Bool {
+  match item.cause {
+    :permitted(action) | :forbidden(action) => action is :change(_) | :move(_, _)
+    :lost | :unexpected | :duplicated | :shared_id | :unread(_) | :unwritten(_) => false
+  }
 }
 
 // Returns the ids that these records had after the hop, and notes the items that touched them.

@@ -1,6 +1,6 @@
 // Records that come out in another account than they went in with.
 
-import reconcile { Action, Report }
+import reconcile { Action, Claim, Report, Trail }
 import ./conversions { bridge_of, lines, load, passed }
 
 const a_to_b: List<Action> = [:move("A", "B")]
@@ -90,4 +90,43 @@ test "a claim is judged by the records that were found for it" {
     "load: regrouped, a + b -> x | B (0, 0)",
     "load: never wrote y, which it claims to have made from a + b | B (-1, -2)",
   ]
+}
+
+test "a move comes from just the records behind it, and is only in their trails" {
+  bridge = bridge_of([split_and_merge()])
+  [split, move_q, move_c, merge] = bridge.items else panic("there are four items")
+  expect bridge.origins(move_q) == ["a"] and bridge.origins(move_c) == ["c"]
+  expect bridge.trail("a") == Trail { items: [split, move_q], closing_ids: ["p", "q"] }
+  expect bridge.trail("c") == Trail { items: [move_c, merge], closing_ids: ["m"] }
+  expect bridge.trail("d") == Trail { items: [merge], closing_ids: ["m"] }
+}
+
+test "moves are followed through a regrouping, an arrival and a rename" {
+  bridge = bridge_of(
+    [
+      load("a=1@A b=2@A k=5@A", "x=2@A y=1@B k=5@B", [:regrouped(["a", "b"], ["x", "y"])]),
+      Report {
+        ..load("x=2@A y=1@C k=5@B", "x=2@A k=1@D y=5@B", [:renamed("y", "k"), :renamed("k", "y")]),
+        stage: "swap",
+      },
+    ],
+    [:regroup, :rename],
+  )
+
+  expect bridge.discrepancies().map(item => ("{item}", bridge.origins(item))) == [
+    ("load: moved y from A to B without permission", ["a", "b"]),
+    ("load: moved k from A to B without permission", ["k"]),
+    ("swap, on arrival: moved y from B to C without permission", ["a", "b"]),
+    ("swap: moved k from C to D without permission", ["a", "b"]),
+  ]
+  for (id, closing_ids) in [("a", "k x"), ("b", "k x"), ("k", "y")] {
+    expect bridge.trail(id)?.items == bridge.items.filter(item => bridge.origins(item).has(id))
+    expect bridge.trail(id)?.closing_ids.join(" ") == closing_ids
+  }
+}
+
+test "of two records that were given one id, only the one that moved is behind the move" {
+  claims: List<Claim> = [:renamed("a", "x"), :renamed("b", "x")]
+  bridge = bridge_of([load("a=1@A b=2@A", "x=1@B x=2@A", claims)], [:rename])
+  expect bridge.discrepancies().map(item => bridge.origins(item)) == [["a"], ["a", "b"]]
 }

@@ -21,7 +21,8 @@ test "rows that all came out with one id are followed back" {
 type Making = changed | repeated | renamed | split | merged | created
 
 // The first stage makes every copy of x in the same way, and the second loses them all.
-test "copies are followed back, however they were made" {
+test "copies are followed back, however they were made, and whether or not they moved" {
+  account = each("", "B")
   (inputs, outputs, stated, origins): (List<Text>, List<Text>, Claim?, List<Text>) = match each(
     Making.all
   ) {
@@ -35,7 +36,7 @@ test "copies are followed back, however they were made" {
 
   stages = ["make", "lose"].map(name => Stage { name })
   var ledger = Ledger(Plan { measures: ["cents"], stages })
-  made = copies_of(outputs, 2)
+  made = copies_of(outputs, 2).map(record => Record { ..record, account })
   claims: List<Claim> = if stated is some(one) { List.filled(count, one) } else { [] }
   _ = ledger.submit(Report { stage: "make", inputs: copies_of(inputs, 1), outputs: made, claims })
   _ = ledger.submit(Report { stage: "lose", inputs: made, outputs: [] })
