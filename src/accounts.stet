@@ -22,6 +22,26 @@ internal fn only_account(records: [Record]) -> Str? {
   if records.all(record => record.account == first.account) { first.account } else { none }
 }
 
+// Those of a claim's records that are in one account.
+internal data Part { account: Text, sources: List<Record> = [], results: List<Record> = [] }
+
+// Returns a part for each account that any of the records is in, in order of name.
+internal fn divide(sources: [Record], results: [Record]) -> List<Part> {
+  var parts = Map<Text, Part>()
+  for record in sources {
+    parts.get_or_insert(record.account, Part { account: record.account }).sources.push(record)
+  }
+
+  for record in results {
+    parts.get_or_insert(record.account, Part { account: record.account }).results.push(record)
+  }
+
+  parts.values().sorted_by(part => part.account[..])
+}
+
+// Whether a claim writes to an account that none of its inputs has.
+internal fn has_new_account(parts: [Part]) -> Bool { parts.any(part => part.sources.is_empty()) }
+
 // The accounts of the records that have this id, in order. The records have to be sorted.
 internal fn accounts_with(records: [Record], id: Str) -> List<Text> {
   start = records.partition_point(record => record.id < id)

@@ -4,7 +4,7 @@ part entries, proofs/items
 
 import json { Json }
 
-import ./accounts { Share, account_label, accounts_with, home_of }
+import ./accounts { Share, account_label, accounts_with, divide, has_new_account, home_of }
 import ./links { Claimed, Link, net }
 import ./plan { Action, Stage }
 import ./shared_ids { is_handed_out, is_made_twice, newly_shared, shared_among, shares_a_source }
@@ -71,8 +71,8 @@ Item is Shown {
     what = match @cause {
       :permitted(:move(from, to)) => move_text(moved, from, to)
       :forbidden(:move(from, to)) => "{move_text(moved, from, to)} without permission"
-      :permitted(action) => "{action}, {sources} -> {results}"
-      :forbidden(action) => "{action} without permission, {sources} -> {results}"
+      :permitted(action) => "{@action_text(action)}, {sources} -> {results}"
+      :forbidden(action) => "{@action_text(action)} without permission, {sources} -> {results}"
       :lost => "lost {sources}"
       :unexpected => "{results} came from nowhere"
       :duplicated => "an extra copy of {results}"
@@ -82,6 +82,15 @@ Item is Shown {
     }
 
     if @place == :arrival { "{@stage}, on arrival: {what}" } else { "{@stage}: {what}" }
+  }
+}
+
+// A change says which account it's in, since its claim may balance overall.
+fn Item.action_text(self, action: Action) -> Text {
+  if action is :change(_) and @shares is [share] {
+    "{action} in {share.account}"
+  } else {
+    "{action}"
   }
 }
 
@@ -186,7 +195,7 @@ fn Checkpoint.judge_claim(self, claimed: Claimed) -> List<Item> {
   claim @tells(:claimed(claimed), result)
 
   Claimed { sources, results, .. } = claimed
-  home = home_of(sources, results) else return @judge_at_home(claimed, "")
+  home = home_of(sources, results) else return @judge_by_account(claimed)
   var items = @moves_in(sources, home)
   items.append(@judge_at_home(claimed, home))
   items.append(@moves_out(sources, results, home))
@@ -231,6 +240,55 @@ fn Checkpoint.move_item(self, record: Record, from: Str, to: Str) -> Item {
       Share { account: to, change: @difference([], [record]) },
     ],
   }
+}
+
+// Nothing shows which of this claim's records went where, so each account has to balance by itself.
+fn Checkpoint.judge_by_account(self, claimed: Claimed) -> List<Item> {
+  Claimed { transfer, sources, results, unread, unwritten } = claimed
+  parts = divide(sources, results)
+  no_change = Totals.zero(@measures.size)
+
+  // The outputs that were never written are counted in the first account that has an input.
+  first = parts.find_where(part => not part.sources.is_empty()) else 0
+  claimed_shares = List.filled_by(parts.size, at => Share {
+    account: parts[at].account,
+    change: Totals {
+      ..no_change,
+      records: parts[at].results.size
+        - parts[at].sources.size
+        + if at == first { unwritten.size } else { 0 },
+    },
+  })
+
+  var items = List<Item>()
+  if not unread.is_empty() {
+    shares = parts.map(part => Share { account: part.account, change: no_change })
+    items.push(@item(:unread(unread), sources, results, no_change).with_shares(shares))
+  }
+
+  cause = if transfer.is_hollow() or has_new_account(parts) {
+    Cause.forbidden(transfer.action)
+  } else {
+    @ruling(transfer.action)
+  }
+
+  claimed_change = Totals { ..no_change, records: results.size + unwritten.size - sources.size }
+  items.push(@item(cause, sources, results, claimed_change).with_shares(claimed_shares))
+  if unwritten.is_empty() {
+    for part in parts {
+      items.append(@changed_amounts(part.sources, part.results, part.account))
+    }
+  } else {
+    shortfall = @difference(sources, results).minus(claimed_change)
+    shares = List.filled_by(parts.size, at => Share {
+      account: parts[at].account,
+      change: @difference(parts[at].sources, parts[at].results).minus(claimed_shares[at].change),
+    })
+
+    items.push(@item(:unwritten(unwritten), sources, results, shortfall).with_shares(shares))
+  }
+
+  items
 }
 
 // Judges a claim as if all its records were in one account.

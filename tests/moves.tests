@@ -31,7 +31,7 @@ test "the empty account is like any other" {
 
 test "a change belongs to the input's account, and the move carries what was written" {
   expect lines(bridge_of([load("a=100@A", "a=105@B")], a_to_b).items) == [
-    "load: changed cents without permission, a -> a | A (0, 5)",
+    "load: changed cents in A without permission, a -> a | A (0, 5)",
     "load: moved a from A to B | A (-1, -105) | B (1, 105)",
   ]
 }
@@ -78,7 +78,7 @@ test "a merge of one account's inputs moves its output, and one of several moves
     "load: moved c from A to B | A (-1, -4) | B (1, 4)",
     "load: moved d from C to B without permission | C (-1, -8) | B (1, 8)",
     "load: merged, c + d -> y | B (-1, 0)",
-    "load: changed cents without permission, c + d -> y | B (0, 1)",
+    "load: changed cents in B without permission, c + d -> y | B (0, 1)",
   ]
 }
 

@@ -1,5 +1,6 @@
 // Which accounts each item belongs to.
 
+import reconcile { Action, Bridge }
 import ./conversions { bridge_of, lines, load }
 
 test "a claim's items belong to the account of its records" {
@@ -13,7 +14,7 @@ test "a claim's items belong to the account of its records" {
   expect lines(bridge_of([report], [:split, :regroup, :create("fee")]).items) == [
     "load: created (fee), nothing -> n | N (1, 2)",
     "load: split, a -> x + y | A (1, 0)",
-    "load: changed cents without permission, a -> x + y | A (0, -1)",
+    "load: changed cents in A without permission, a -> x + y | A (0, -1)",
     "load: rejected (late) without permission, b -> nothing | B (-1, -5)",
     "load: claims d, which it didn't read or has already accounted for | C (0, 0)",
     "load: regrouped, c -> z | C (1, 0)",
@@ -46,4 +47,64 @@ test "a shared id belongs to each account that has it, once" {
   expect lines(
     bridge_of([load("a=1@A b=2@B", "b=1@A b=2@B", [:renamed("a", "b")])], [:rename]).discrepancies()
   ) == ["load: several records have the id b | A (0, 0) | B (0, 0)"]
+}
+
+// Neither its inputs nor its outputs are all in one account.
+fn regrouping(
+  outputs: Str,
+  may: [Action] = [:regroup, :move("A", "B"), :move("A", "C")],
+) -> Bridge {
+  bridge_of([load("a=100@A b=50@B", outputs, [:regrouped(["a", "b"], ["c", "d", "e"])])], may)
+}
+
+test "a regrouping across accounts is clean if each account balances" {
+  bridge = regrouping("c=70@A d=30@A e=50@B")
+  expect bridge.is_clean()
+  expect lines(bridge.items) == ["load: regrouped, a + b -> c + d + e | A (1, 0) | B (0, 0)"]
+}
+
+test "each account's change is an item of its own, and no move is listed" {
+  bridge = regrouping("c=70@A d=20@A e=60@B")
+  expect lines(bridge.items) == [
+    "load: regrouped, a + b -> c + d + e | A (1, 0) | B (0, 0)",
+    "load: changed cents in A without permission, a -> c + d | A (0, -10)",
+    "load: changed cents in B without permission, b -> e | B (0, 10)",
+  ]
+  expect bridge.discrepancies().map(item => bridge.origins(item)) == [["a"], ["b"]]
+  expect regrouping("c=70@A d=20@A e=60@B", [:regroup, :change("cents")]).is_clean()
+}
+
+test "it may not write to an account that none of its inputs has" {
+  bridge = regrouping("c=70@A d=30@C e=50@B")
+  expect lines(bridge.items) == [
+    "load: regrouped without permission, a + b -> c + d + e | A (0, 0) | B (0, 0) | C (1, 0)",
+    "load: changed cents in A without permission, a -> c | A (0, -30)",
+    "load: changed cents in C without permission, nothing -> d | C (0, 30)",
+  ]
+  expect bridge.origins(bridge.items[2]) == ["a", "b"]
+  expect bridge.trail("b")?.items == [bridge.items[0], bridge.items[2]]
+  expect regrouping("c=100@A d=0@C e=50@B").items.map(item => item.cause) == [:forbidden(:regroup)]
+}
+
+test "outputs that were never written are counted in the inputs' account that sorts first" {
+  inputs = each("a=1@A b=2@B", "a=2@B b=1@A")
+  expect lines(bridge_of([load(inputs, "", [:merged(["a", "b"], "x")])], [:merge]).items) == [
+    "load: merged, a + b -> nothing | A (0, 0) | B (-1, 0)",
+    "load: never wrote x, which it claims to have made from a + b | A (-1, -1) | B (0, -2)",
+  ]
+}
+
+test "an output's account that sorts earlier doesn't get them, unless there are no inputs" {
+  report = load("b=1@B c=2@C", "x=4@A y=2@C", [:regrouped(["b", "c", "d"], ["x", "y", "z"])])
+  expect lines(bridge_of([report], [:regroup]).items) == [
+    "load: claims d, which it didn't read or has already accounted for | A (0, 0) | B (0, 0) | C (0, 0)",
+    "load: regrouped without permission, b + c -> x + y | A (1, 0) | B (0, 0) | C (0, 0)",
+    "load: never wrote z, which it claims to have made from b + c | A (0, 4) | B (-1, -1) | C (0, 0)",
+  ]
+
+  hollow = load("", "x=1@B y=2@A", [:regrouped([], ["x", "y", "z"])])
+  expect lines(bridge_of([hollow], [:regroup]).items) == [
+    "load: regrouped without permission, nothing -> x + y | A (2, 0) | B (1, 0)",
+    "load: never wrote z, which it claims to have made from nothing | A (-1, 2) | B (0, 1)",
+  ]
 }
