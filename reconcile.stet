@@ -4,6 +4,7 @@
 pub module
 
 import ./src/accounts
+import ./src/books
 import ./src/bridge
 import ./src/items
 import ./src/ledger
@@ -27,6 +28,7 @@ pub type ReportError = ledger.ReportError
 
 // Read the result.
 pub type Bridge = bridge.Bridge
+pub type AccountBridge = books.AccountBridge
 pub type Item = items.Item
 pub type Share = accounts.Share
 pub type Cause = items.Cause

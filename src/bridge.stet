@@ -2,6 +2,7 @@
 
 part proofs/bridge
 
+import ./books { AccountBridge, Book, books_of }
 import ./items { Checkpoint, Item, adjustment }
 import ./lineage { Hop }
 import ./links { matching_balances, net }
@@ -21,6 +22,7 @@ pub type Bridge {
   pub readonly closing: Totals,
   opening_ids: Set<Text>,
   hops: List<Hop>,  // Each stage has two: one for its arrival, and one for what it did.
+  books: Map<Text, Book>,
 }
   // The opening count and amounts, adjusted by every item, equal the closing ones.
   claim every figure: Figure {
@@ -83,13 +85,16 @@ internal fn Bridge.of(plan: Plan, works: [Work]) -> Bridge {
     }
   }
 
+  (opening, closing) = (works[0].inputs[..], works[works.size - 1].outputs[..])
+  books = books_of(opening, items, closing, plan.measures.size)
   Bridge {
     plan,
-    opening: Totals.of(works[0].inputs, plan.measures.size),
+    opening: Totals.of(opening, plan.measures.size),
     items,
-    closing: Totals.of(works[works.size - 1].outputs, plan.measures.size),
-    opening_ids: Set.of(works[0].inputs.map(record => record.id)),
+    closing: Totals.of(closing, plan.measures.size),
+    opening_ids: Set.of(opening.map(record => record.id)),
     hops,
+    books,
   }
 }
 
@@ -146,6 +151,14 @@ pub fn Bridge.is_clean(self) -> Bool {
 // Shows the opening totals, and then each stage's items and the totals after it. A permitted action
 // gets one line for the whole stage. Discrepancies get a line each, so that they can't cancel.
 pub fn Bridge.statement(self) -> Text { statement.format(@plan, @opening, @items, @closing) }
+
+// Returns none if no standing report or item has this account, so that a name that's misspelled
+// can't pass as a clean account.
+pub fn Bridge.account(self, name: Str) -> AccountBridge? {
+  from self
+
+  AccountBridge.of(name, try @books.get(name), @items)
+}
 
 // The items that touched an opening record or anything made from it, in the bridge's order, and
 // the ids of the closing records that it ended up in.

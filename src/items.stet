@@ -49,7 +49,7 @@ pub fn Item.by_account(self) -> List<Share> {
 }
 
 // Makes the item belong to one account alone.
-fn Item.in_account(take self, account: Str) -> Item {
+internal fn Item.in_account(take self, account: Str) -> Item {
   var item = self
   if account != "" { item.shares = [Share { account, change: item.change }] }
   item

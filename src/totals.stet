@@ -73,7 +73,7 @@ internal fn Totals.of(records: [Record], width: Size) -> Totals {
   totals
 }
 
-fn Totals.include(edit self, record: Record) {
+internal fn Totals.include(edit self, record: Record) {
   require record.amounts.size == @amounts.size
   claim @amounts.size == old @amounts.size
   claim every figure: Figure {
