@@ -1,6 +1,8 @@
 // The bridge sorted by account, so that looking at one account doesn't take a pass over the others.
 
 import ./items { Item }
+import ./plan { Plan }
+import ./statement
 import ./totals { Record, Totals }
 
 // The position of one of the bridge's items, and its change to an account.
@@ -49,17 +51,24 @@ pub type AccountBridge {
   pub readonly opening: Totals,
   pub readonly closing: Totals,
   postings: [Posting],
+  plan: read Plan,
   all_items: [Item],
 }
 
-internal fn AccountBridge.of(name: Str, book: Book, all_items: [Item]) -> AccountBridge {
-  from book, all_items
+internal fn AccountBridge.of(
+  name: Str,
+  book: Book,
+  plan: Plan,
+  all_items: [Item],
+) -> AccountBridge {
+  from book, plan, all_items
 
   AccountBridge {
     name,
     opening: book.opening,
     closing: book.closing,
     postings: book.postings,
+    plan,
     all_items,
   }
 }
@@ -73,6 +82,11 @@ pub fn AccountBridge.discrepancies(self) -> List<Item> {
 
 pub fn AccountBridge.is_clean(self) -> Bool {
   not @postings.any(posting => @is_discrepancy(posting))
+}
+
+// Like the whole bridge's, except that permitted moves get a line for each pair of accounts.
+pub fn AccountBridge.statement(self) -> Text {
+  statement.format(@plan, @all_items, @opening, @postings, @closing, :by_pair)
 }
 
 fn AccountBridge.is_discrepancy(self, posting: Posting) -> Bool {

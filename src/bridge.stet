@@ -2,7 +2,7 @@
 
 part proofs/bridge
 
-import ./books { AccountBridge, Book, books_of }
+import ./books { AccountBridge, Book, Posting, books_of }
 import ./items { Checkpoint, Item, adjustment }
 import ./lineage { Hop }
 import ./links { matching_balances, net }
@@ -149,15 +149,19 @@ pub fn Bridge.is_clean(self) -> Bool {
 }
 
 // Shows the opening totals, and then each stage's items and the totals after it. A permitted action
-// gets one line for the whole stage. Discrepancies get a line each, so that they can't cancel.
-pub fn Bridge.statement(self) -> Text { statement.format(@plan, @opening, @items, @closing) }
+// gets one line for the whole stage, and so do all its permitted moves. Discrepancies get a line
+// each, so that they can't cancel.
+pub fn Bridge.statement(self) -> Text {
+  postings = List.filled_by(@items.size, at => Posting { at, change: @items[at].change })
+  statement.format(@plan, @items, @opening, postings, @closing, :together)
+}
 
 // Returns none if no standing report or item has this account, so that a name that's misspelled
 // can't pass as a clean account.
 pub fn Bridge.account(self, name: Str) -> AccountBridge? {
   from self
 
-  AccountBridge.of(name, try @books.get(name), @items)
+  AccountBridge.of(name, try @books.get(name), @plan, @items)
 }
 
 // The items that touched an opening record or anything made from it, in the bridge's order, and

@@ -2,16 +2,28 @@
 
 import unicode
 
+import ./books { Posting }
 import ./items { Item }
 import ./plan { Action, Plan }
 import ./totals { Totals }
 
-internal fn format(plan: Plan, opening: Totals, items: [Item], closing: Totals) -> Text {
+// Whether a stage's permitted moves share one line, or have one for each pair of accounts.
+internal type Moves = together | by_pair
+
+// Lists the items that `postings` refer to, each with its posting's change.
+internal fn format(
+  plan: Plan,
+  items: [Item],
+  opening: Totals,
+  postings: [Posting],
+  closing: Totals,
+  moves: Moves,
+) -> Text {
   var rows: List<List<Text>> = [["records"] + plan.measures]
   var running = opening
   rows.push(balance_row(running, "Opening"))
   for stage in plan.stages {
-    for line in lines_of(items, stage.name) {
+    for line in lines_of(items, postings, stage.name, moves) {
       rows.push(change_row(line.change, line.label))
       running = running.plus(line.change)
     }
@@ -20,7 +32,7 @@ internal fn format(plan: Plan, opening: Totals, items: [Item], closing: Totals) 
   }
 
   rows.push(balance_row(closing, "Closing"))
-  count = items.count(item => item.is_discrepancy())
+  count = postings.count(posting => items[posting.at].is_discrepancy())
   unicode.format_table(rows, List.filled(1 + plan.measures.size, unicode.Align.right))
     + "{count.with_noun("discrepancy", "discrepancies")}\n"
 }
@@ -28,27 +40,30 @@ internal fn format(plan: Plan, opening: Totals, items: [Item], closing: Totals) 
 data Line { change: Totals, label: Text }
 data Tally { change: Totals, times: Int }
 
-fn lines_of(items: [Item], stage: Str) -> List<Line> {
-  var on_arrival = List<Line>(), tallies = Map<Action, Tally>(), within = List<Line>()
-  for item in items {
+fn lines_of(items: [Item], postings: [Posting], stage: Str, moves: Moves) -> List<Line> {
+  // The key is none for moves that share a line.
+  var on_arrival = List<Line>(), tallies = Map<Action?, Tally>(), within = List<Line>()
+  for Posting { at, change } in postings {
+    item = items[at]
     if item.stage != stage { continue }
 
     if item.cause is :permitted(action) {
-      edit tally = tallies.get_or_insert(action, Tally {
-        change: Totals.zero(item.change.amounts.size),
-        times: 0,
-      })
-
-      tally = Tally { change: tally.change.plus(item.change), times: tally.times + 1 }
+      key: Action? = if action is :move(_, _) and moves == :together { none } else { action }
+      edit tally =
+        tallies.get_or_insert(key, Tally { change: Totals.zero(change.amounts.size), times: 0 })
+      tally = Tally { change: tally.change.plus(change), times: tally.times + 1 }
     } else {
       edit lines = if item.place == :arrival { on_arrival } else { within }
-      lines.push(Line { change: item.change, label: "! {item}" })
+      lines.push(Line { change, label: "! {item}" })
     }
   }
 
-  explained = tallies.map((action, tally) => Line {
-    change: tally.change,
-    label: "  {stage}: {action}, {tally.times.with_noun("time", "times")}",
+  explained = tallies.map((key, tally) => {
+    what = key.map(action => "{action}") else "moved between accounts"
+    Line {
+      change: tally.change,
+      label: "  {stage}: {what}, {tally.times.with_noun("time", "times")}",
+    }
   })
 
   on_arrival + explained + within

@@ -1,4 +1,5 @@
-import reconcile { Ledger, Plan, Record, Report, Stage }
+import reconcile { Bridge, Ledger, Plan, Record, Report, Stage }
+import ./conversions { bridge_of, load }
 import ../src/samples { rows }
 
 test "a statement totals what's permitted, and lists each discrepancy" {
@@ -60,4 +61,49 @@ test "records need no amounts, and an id can't forge a line" {
     1 discrepancy
 
     """
+}
+
+fn remapped() -> Bridge {
+  report = load("a=1@A b=2@A c=4@B d=8@C e=16@B f=32@B", "a=1@B b=2@B c=4@A d=8@B e=17@D", [
+    :rejected("f", "test"),
+  ])
+  bridge_of([report], [:move("A", "B"), :move("B", "A"), :move("C", "B"), :reject("test")])
+}
+
+test "in the whole statement, a stage's permitted moves share a line" {
+  expect remapped().statement() == """
+    records  cents
+          6     63  Opening
+         -1    -32    load: rejected (test), 1 time
+          0      0    load: moved between accounts, 4 times
+          0     +1  ! load: changed cents in B without permission, e -> e
+          0      0  ! load: moved e from B to D without permission
+          5     32  After load
+          5     32  Closing
+    2 discrepancies
+
+    """
+}
+
+test "in an account's statement, each pair of accounts has its own" {
+  expect remapped().account("B")?.statement() == """
+    records  cents
+          3     52  Opening
+         -1    -32    load: rejected (test), 1 time
+         +2     +3    load: moved from A to B, 2 times
+         -1     -4    load: moved from B to A, 1 time
+         +1     +8    load: moved from C to B, 1 time
+          0     +1  ! load: changed cents in B without permission, e -> e
+         -1    -17  ! load: moved e from B to D without permission
+          3     11  After load
+          3     11  Closing
+    2 discrepancies
+
+    """
+}
+
+test "without accounts, the empty account's statement is the whole one" {
+  bridge = bridge_of([load("a=1 b=2 t=3", "a=2 z=1", [:rejected("t", "test")])], [:reject("test")])
+  expect bridge.account("")?.statement() == bridge.statement()
+  expect bridge.account("")?.items() == bridge.items
 }
