@@ -10,6 +10,7 @@ import ./src/items
 import ./src/ledger
 import ./src/plan
 import ./src/report
+import ./src/summary
 import ./src/totals
 
 // Say what each stage may do.
@@ -29,6 +30,8 @@ pub type ReportError = ledger.ReportError
 // Read the result.
 pub type Bridge = bridge.Bridge
 pub type AccountBridge = books.AccountBridge
+pub type Summary = summary.Summary
+pub type SummaryRow = summary.SummaryRow
 pub type Item = items.Item
 pub type Share = accounts.Share
 pub type Cause = items.Cause

@@ -11,6 +11,7 @@ import ./plan { Plan }
 import ./report { Report, Transfer, Work, read_by }
 import ./rules { Crossing, checkpoint_at, checks_opening, crossings, reordered }
 import ./statement
+import ./summary { Summary }
 import ./totals { Figure, Record, Totals, count_id, is_in_order, rise, total }
 
 // `opening` totals what the first stage read, and `closing` what the last one wrote. The items are
@@ -163,6 +164,9 @@ pub fn Bridge.account(self, name: Str) -> AccountBridge? {
 
   AccountBridge.of(name, try @books.get(name), @plan, @items)
 }
+
+// Has a row for each account that `account` gives a bridge for.
+pub fn Bridge.summary(self) -> Summary { Summary.of(@plan.measures, @books, @items) }
 
 // The items that touched an opening record or anything made from it, in the bridge's order, and
 // the ids of the closing records that it ended up in.

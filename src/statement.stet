@@ -69,12 +69,15 @@ fn lines_of(items: [Item], postings: [Posting], stage: Str, moves: Moves) -> Lis
   on_arrival + explained + within
 }
 
-fn balance_row(totals: Totals, label: Str) -> List<Text> {
-  ["{totals.records}"] + totals.amounts.map(amount => "{amount}") + [label]
+fn balance_row(totals: Totals, label: Str) -> List<Text> { balance_cells(totals) + [label] }
+fn change_row(change: Totals, label: Str) -> List<Text> { change_cells(change) + [label] }
+
+internal fn balance_cells(totals: Totals) -> List<Text> {
+  ["{totals.records}"] + totals.amounts.map(amount => "{amount}")
 }
 
-fn change_row(change: Totals, label: Str) -> List<Text> {
-  [signed(change.records)] + change.amounts.map(signed) + [label]
+internal fn change_cells(change: Totals) -> List<Text> {
+  [signed(change.records)] + change.amounts.map(signed)
 }
 
 fn signed(number: i128) -> Text {

@@ -77,6 +77,7 @@ test "an account that only a replaced report had is gone" {
   expect ledger.submit(retry) == :replaced and ledger.submit(retry) == :repeated
   bridge = ledger.bridge()
   expect bridge.is_clean() and bridge.account("B") is none
+  expect bridge.summary().rows.map(row => row.account) == ["A"]
   expect shown(bridge, "A") == "(1, 100) (1, 100)"
   kept = try ledger.bridge().account("A")
   expect kept.is_clean()

@@ -22,6 +22,15 @@ test "a record only has an account in JSON if it names one" {
   expect json.encode(rows("a=1 b=2@B")) == text
 }
 
+test "an item from before there were accounts still reads, and belongs to the empty one" {
+  item = json.decode_strict<Item>(
+    `{"stage":"s","place":"within","cause":"lost","sources":["b"],"results":[],`
+      + `"change":{"records":-1,"amounts":["-2"]}}`
+  )
+
+  expect item.by_account().map(share => (share.account, share.change)) == [("", item.change)]
+}
+
 test "a report reads back as it was written" (report: Report) {
   expect json.decode<Report>(json.encode(report)) == report
 }
