@@ -22,6 +22,12 @@ internal fn only_account(records: [Record]) -> Str? {
   if records.all(record => record.account == first.account) { first.account } else { none }
 }
 
+internal fn has_several_accounts(some_records: [Record], others: [Record]) -> Bool {
+  first = some_records.first() else others.first() else return false
+  some_records.any(record => record.account != first.account)
+    or others.any(record => record.account != first.account)
+}
+
 // Those of a claim's records that are in one account.
 internal data Part { account: Text, sources: List<Record> = [], results: List<Record> = [] }
 

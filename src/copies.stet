@@ -4,7 +4,7 @@ part proofs/copies
 
 import ./links { Link, Role, results_of, sources_of, tally, transfers_of }
 import ./totals { Record, is_in_order }
-import ./turns { alike_first }
+import ./turns { line_up }
 
 // There's normally at most one on each side.
 internal data Copies {
@@ -21,8 +21,8 @@ internal fn Copies.on(self, side: Side) -> [Record] {
 
 // Moves the copies that are the same on both sides to the front, in the same order. Claims take
 // from the back and the rest are paired from the front, so a copy that passed through untouched
-// isn't mistaken for the one that was rejected or lost. Next come those that only differ in what
-// may change. Both sides have to be sorted.
+// isn't mistaken for the one that was rejected or lost. Next come those that are most alike.
+// Both sides have to be sorted.
 internal fn Copies.align(edit self, changeable: [Size]) {
   proved require is_in_order(@inputs) and is_in_order(@outputs)
   claim is_permutation(@inputs, old @inputs) and is_permutation(@outputs, old @outputs)
@@ -63,8 +63,9 @@ internal fn Copies.align(edit self, changeable: [Size]) {
   only_out.extend(@outputs[at_out..])
   prove every record in only_in { not only_out.has(record) }
   spec common = same.size
-  @inputs = same + alike_first(only_in, only_out, changeable)
-  @outputs = same + alike_first(only_out, only_in, changeable)
+  (other_inputs, other_outputs) = line_up(only_in, only_out, changeable)
+  @inputs = same + other_inputs
+  @outputs = same + other_outputs
   prove is_permutation(@inputs[common..], only_in) and is_permutation(@outputs[common..], only_out)
   prove @is_aligned_at(common)
 }

@@ -1,6 +1,8 @@
 // A report can't say which of several records with one id became which. This works that out from
-// the amounts, so that a stage isn't blamed for changing amounts that it kept.
+// the amounts, so that a stage isn't blamed for changing amounts that it kept. Where the amounts
+// don't settle it, it goes by the accounts, so that it isn't blamed for moves either.
 
+import ./accounts { has_several_accounts }
 import ./totals { Record }
 
 // The amounts that would make a claim balance, if those are known.
@@ -69,19 +71,63 @@ fn grant(
   }
 }
 
-// Moves to the front each copy that one of the others matches in all that has to be conserved.
-// Doing that for both sides puts those copies opposite each other.
-internal fn alike_first(copies: [Record], others: [Record], changeable: [Size]) -> List<Record> {
-  claim is_permutation(result, copies)
+// Puts inputs and outputs that are alike opposite each other, with the closest matches first. No
+// input may be the same as an output, since those are already paired.
+internal fn line_up(
+  inputs: [Record],
+  outputs: [Record],
+  changeable: [Size],
+) -> (List<Record>, List<Record>) {
+  claim is_permutation(result.0, inputs) and is_permutation(result.1, outputs)
 
-  if changeable.is_empty() { return copies }
+  var left_in = copy inputs, left_out = copy outputs
+  var paired_in = List<Record>(), paired_out = List<Record>()
+  for likeness in likenesses(changeable, has_several_accounts(inputs, outputs)) {
+    invariant is_permutation(paired_in + left_in, inputs)
+    invariant is_permutation(paired_out + left_out, outputs)
 
-  var spare = Map<List<i128>, Int>()
-  for record in others { spare.increment(conserved(record, changeable)) }
+    (alike_in, rest_in) = split_alike(left_in, left_out, likeness)
+    (alike_out, rest_out) = split_alike(left_out, left_in, likeness)
+    paired_in.append(alike_in)
+    paired_out.append(alike_out)
+    left_in = rest_in
+    left_out = rest_out
+  }
+
+  (paired_in + left_in, paired_out + left_out)
+}
+
+// Amounts decide, and accounts only choose among records that are equally close in those.
+fn likenesses(changeable: [Size], by_account: Bool) -> List<Likeness> {
+  var ranked = List<Likeness>()
+  if by_account { ranked.push(Likeness { ignored: [] }) }
+  if not changeable.is_empty() {
+    if by_account {
+      ranked.push(Likeness { ignored: changeable, same_account: true })
+    }
+
+    ranked.push(Likeness { ignored: changeable })
+  }
+
+  if by_account { ranked.push(Likeness { ignored: none, same_account: true }) }
+  ranked
+}
+
+// Returns the copies that each have one of the others that's like them, and then the rest. Doing
+// that for both sides puts the first lists in matching order.
+fn split_alike(
+  copies: [Record],
+  others: [Record],
+  likeness: Likeness,
+) -> (List<Record>, List<Record>) {
+  claim is_permutation(result.0 + result.1, copies)
+
+  var spare = Map<Traits, Int>()
+  for record in others { spare.increment(likeness.key(record)) }
 
   var alike = List<Record>(), rest = List<Record>()
   for record in copies {
-    if edit spare.get(conserved(record, changeable)) is some(count) and count > 0 {
+    if edit spare.get(likeness.key(record)) is some(count) and count > 0 {
       count -= 1
       alike.push(record)
     } else {
@@ -89,8 +135,20 @@ internal fn alike_first(copies: [Record], others: [Record], changeable: [Size]) 
     }
   }
 
-  alike.sort_by(record => conserved(record, changeable))
-  alike + rest
+  alike.sort_by(record => likeness.key(record))
+  (alike, rest)
+}
+
+// What two records need in common to be taken for each other. `ignored` has the positions of the
+// measures that may differ, and is none if they all may.
+data Likeness { ignored: List<Size>?, same_account: Bool = false }
+
+// The amounts and the account, as far as they matter.
+type Traits = (List<i128>, Text)
+
+fn Likeness.key(self, record: Record) -> Traits {
+  amounts = if @ignored is some(ignored) { conserved(record, ignored) } else { List<i128>() }
+  (amounts, if @same_account { record.account } else { "" })
 }
 
 internal fn conserved(record: Record, changeable: [Size]) -> List<i128> {
