@@ -1,6 +1,7 @@
 // Renames and merges clash if they name one new id, and fewer records were written with it. Some of
-// the claims then have to go without, and this works out which from the amounts.
+// the claims then have to go without, and this works out which from the amounts and accounts.
 
+import ./accounts { only_account }
 import ./copies { Copies }
 import ./links { Claimed }
 import ./totals { Record, Totals }
@@ -55,5 +56,9 @@ internal fn share_out(
 }
 
 fn wish(claimed: Claimed, width: Size) -> Wish {
-  if claimed.is_made_up() { none } else { Totals.of(claimed.sources, width).amounts }
+  if claimed.is_made_up() { return Wish {} }
+  Wish {
+    amounts: Totals.of(claimed.sources, width).amounts,
+    account: only_account(claimed.sources),
+  }
 }

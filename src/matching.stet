@@ -1,6 +1,7 @@
 // Works out which of a stage's outputs came from which of its inputs. Each record ends up in
 // exactly one link, so that an error in one can't be offset by an error in another.
 
+import ./accounts { only_account }
 import ./clashes { clashes, share_out }
 import ./copies { Copies, Side, gains, pairs_by_role, pairs_gain, pairs_take_all }
 import ./links {
@@ -139,10 +140,12 @@ fn wishes(by_id: Map<Text, Copies>, transfers: [Transfer], side: Side) -> Map<Te
     // A record that's alone on its side of a claim has to have the other side's total.
     others = other_ids.filter_map(id => next_copy(by_id, id, other_side, edit taken))
     is_known = ids.size == 1 and others.size == other_ids.size
+    account = only_account(others)
     for id in ids {
       copies = by_id.get(id) else continue
       if copies.on(side).size < 2 { continue }
-      by_shared_id.get_or_insert(id, []).push(if is_known { amounts_of(others) } else { none })
+      by_shared_id.get_or_insert(id, [])
+        .push(Wish { amounts: if is_known { amounts_of(others) } else { none }, account })
     }
   }
 
@@ -157,7 +160,7 @@ fn next_copy(by_id: Map<Text, Copies>, id: Str, side: Side, edit taken: Map<Text
   records.get(records.size - taken[id])
 }
 
-fn amounts_of(records: [Record]) -> Wish {
+fn amounts_of(records: [Record]) -> List<i128>? {
   Totals.of(records, (try records.first()).amounts.size).amounts
 }
 

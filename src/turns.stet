@@ -2,11 +2,12 @@
 // the amounts, so that a stage isn't blamed for changing amounts that it kept. Where the amounts
 // don't settle it, it goes by the accounts, so that it isn't blamed for moves either.
 
-import ./accounts { has_several_accounts }
+import ./accounts { has_several_accounts, only_account }
 import ./totals { Record }
 
-// The amounts that would make a claim balance, if those are known.
-internal type Wish = List<i128>?
+// The amounts that would make a claim balance, and the account that would spare it a move, as far
+// as those are known.
+internal data Wish { amounts: List<i128>? = none, account: Text? = none }
 
 // Copies in the order that they're to be taken from the back, and whose turn it is each time.
 internal data Queue { copies: List<Record>, turns: List<Size> }
@@ -32,10 +33,19 @@ fn assign_turns(copies: [Record], wishes: [Wish], changeable: [Size]) -> List<Si
   var unmet = List<Size>.filled_by(wishes.size, turn => turn)
 
   // The copies at the front have outputs of their own, so only the back is searched for an exact
-  // match. After that, it's enough to match in what has to be conserved.
+  // match, or for an account. After that, it's enough to match in what has to be conserved.
   back = max(copies.size - wishes.size, 0)
-  grant(copies[back..], wishes, [], edit turns[back..], edit unmet)
-  if not unmet.is_empty() { grant(copies, wishes, changeable, edit turns, edit unmet) }
+  by_account = do_accounts_differ(copies, wishes)
+  for (likeness, start) in [
+    (Likeness { ignored: [], same_account: true }, back),
+    (Likeness { ignored: [] }, back),
+    (Likeness { ignored: changeable, same_account: true }, back),
+    (Likeness { ignored: changeable }, 0),
+    (Likeness { ignored: none, same_account: true }, back),
+  ] {
+    if unmet.is_empty() or (likeness.same_account and not by_account) { continue }
+    grant(copies[start..], wishes, likeness, edit turns[start..], edit unmet)
+  }
 
   unmet.reverse()
   for at in reverse 0..copies.size {
@@ -45,24 +55,27 @@ fn assign_turns(copies: [Record], wishes: [Wish], changeable: [Size]) -> List<Si
   turns
 }
 
-// Gives each unmet wish the last free copy that has its amounts, apart from the ignored ones.
+fn do_accounts_differ(copies: [Record], wishes: [Wish]) -> Bool {
+  account = only_account(copies) else return true
+  wishes.any(wish => wish.account is some(wished) and wished != account)
+}
+
+// Gives each unmet wish the last free copy that's like it.
 fn grant(
   copies: [Record],
   wishes: [Wish],
-  ignored: [Size],
+  likeness: Likeness,
   edit turns: [Size?],
   edit unmet: List<Size>,
 ) {
-  var by_amounts = Map<List<i128>, List<Size>>()
+  var by_key = Map<Traits, List<Size>>()
   for at, record in copies {
-    if turns[at] is none {
-      by_amounts.get_or_insert(conserved(record, ignored), []).push(at)
-    }
+    if turns[at] is none { by_key.get_or_insert(likeness.key(record), []).push(at) }
   }
 
   for turn in replace(edit unmet, []) {
-    if wishes[turn] is some(amounts)
-        and edit by_amounts.get(without(amounts, ignored)) is some(free)
+    if likeness.wished_key(wishes[turn]) is some(key)
+        and edit by_key.get(key) is some(free)
         and free.pop() is some(at) {
       turns[at] = turn
     } else {
@@ -149,6 +162,17 @@ type Traits = (List<i128>, Text)
 fn Likeness.key(self, record: Record) -> Traits {
   amounts = if @ignored is some(ignored) { conserved(record, ignored) } else { List<i128>() }
   (amounts, if @same_account { record.account } else { "" })
+}
+
+// Returns none if the wish doesn't say enough to be matched in this way.
+fn Likeness.wished_key(self, wish: Wish) -> Traits? {
+  amounts = if @ignored is some(ignored) {
+    without(try wish.amounts, ignored)
+  } else {
+    List<i128>()
+  }
+
+  (amounts, if @same_account { try wish.account } else { "" })
 }
 
 internal fn conserved(record: Record, changeable: [Size]) -> List<i128> {

@@ -63,3 +63,57 @@ test "repriced copies are paired by what's conserved, and then by account" {
       "load: moved k from B to A without permission",
     ]
 }
+
+fn renames_to_x(ids: Str) -> List<Claim> { ids.words().map(id => Claim.renamed(id, "x")) }
+
+test "of clashing claims with equal amounts, the one that needs no move gets the record" {
+  bridge = bridge_of([load("a=100@A b=100@B", "x=100@B", renames_to_x("a b"))], [:rename])
+  expect lines(bridge.discrepancies())
+    == ["load: never wrote x, which it claims to have made from a | A (-1, -100)"]
+  expect bridge.account("B")?.is_clean() == true
+}
+
+test "amounts come first in a clash, and accounts before the order of the ids" {
+  expect blame("a=100@A b=250@B", "x=100@B", renames_to_x("a b")) == [
+    "load: moved x from A to B without permission | A (-1, -100) | B (1, 100)",
+    "load: never wrote x, which it claims to have made from b | B (-1, -250)",
+  ]
+  expect blame("a=100@A b=250@B", "x=251@B", renames_to_x("a b")) == [
+    "load: never wrote x, which it claims to have made from a | A (-1, -100)",
+    "load: changed cents in B without permission, b -> x | B (0, 1)",
+  ]
+  expect blame("a=100@A b=100@B", "x=100@C", renames_to_x("a b")) == [
+    "load: moved x from A to C without permission | A (-1, -100) | C (1, 100)",
+    "load: never wrote x, which it claims to have made from b | B (-1, -100)",
+  ]
+}
+
+test "a clash goes by an exact match, then by what's conserved, and then by account" {
+  inputs = [row("a", 1, 5, "A"), row("b", 2, 5, "B"), row("c", 3, 6, "C")]
+  (written, chosen) =
+    each((row("x", 1, 5, "B"), "a"), (row("x", 9, 5, "B"), "b"), (row("x", 3, 5, "C"), "a"))
+  expect not repriced(inputs, [written], renames_to_x("a b c"))
+    .any(line => line.ends_with("from {chosen}"))
+}
+
+test "claims take the copies in their own accounts, however many there are" {
+  var report = load("", "")
+  for at in 0..300 {
+    account = "{at * 7 % 300}"
+    report.inputs.push(Record { id: "k", amounts: [5], account })
+    match at % 3 {
+      0 => report.claims.push(:rejected("k", "copy"))
+      1 => {
+        report.claims.push(:renamed("k", "x{at}"))
+        report.outputs.push(Record { id: "x{at}", amounts: [5], account })
+      }
+      else => {
+        report.inputs.push(Record { id: "b{at}", amounts: [at], account })
+        report.claims.push(:merged(["k", "b{at}"], "m{at}"))
+        report.outputs.push(Record { id: "m{at}", amounts: [at + 5], account })
+      }
+    }
+  }
+
+  expect bridge_of([report], claims_only).discrepancies().map(item => item.cause) == [:shared_id]
+}
