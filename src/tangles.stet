@@ -1,8 +1,11 @@
 // Searches for the copies that claims mean, where one amount isn't enough to tell. Two splits of
 // one id into parts that also share their ids are an example: each choice depends on the others.
 
+part needless_moves
+
 import graph { UnionFind }
 
+import ./accounts { divide, has_new_account, home_of }
 import ./copies { Copies, Side }
 import ./report { Transfer, is_claimed }
 import ./totals { Record }
@@ -20,13 +23,19 @@ internal data Pile { id: Text, side: Side }
 data Seat { pile: Pile, at: Size }
 
 // A claim or a pair that has to conserve amounts. `seats` are those in which there's a choice, and
-// `rise` is how much the amounts rise over its other records.
-data Balance { seats: List<Seat> = [], rise: List<i128> = [] }
+// `rise` is how much the amounts rise over its other records. `all_seats` has those too, and
+// `tolerance` is the most that a search with a referee may leave wrong with it.
+data Balance {
+  seats: List<Seat> = [],
+  rise: List<i128> = [],
+  all_seats: List<Seat> = [],
+  tolerance: Flaws = Flaws {},
+}
 
 // Returns the copies of each shared id that a claim names, in an order that makes everything
 // balance, if it finds one. A tangle is a group of balances that draw on the same piles, and it's
-// only reordered if that leaves nothing wrong in it. `changeable` has the positions of the measures
-// that the stage may change.
+// only reordered if that leaves nothing wrong in it, or if it has several accounts and a referee
+// finds a better order. `changeable` has the positions of the measures that the stage may change.
 internal fn untangled(
   by_id: Map<Text, Copies>,
   transfers: [Transfer],
@@ -41,10 +50,12 @@ internal fn untangled(
   var piles = shared_piles(by_id, transfers)
   if piles.is_empty() { return piles }
 
+  referee = Referee { by_id, changeable }
   for tangle in tangles(balances(by_id, transfers, piles)) {
     if tangle.sum(balance => balance.seats.size) > max_seats { continue }
     var search = Search { changeable }
     _ = search.fill(edit piles, tangle, 0)
+    referee.settle(edit piles, tangle)
   }
 
   piles
@@ -98,7 +109,7 @@ fn balances(
   for id in Set.of(shared.map((pile, _) => pile.id)) {
     (inputs, outputs) = (Pile { id, side: :inputs }, Pile { id, side: :outputs })
     for at in 0..min(dealer.left(inputs), dealer.left(outputs)) {
-      pair = [Seat { pile: inputs, at }, Seat { pile: outputs, at }]
+      pair: List<Seat> = [Seat { pile: inputs, at }, Seat { pile: outputs, at }]
       if dealer.balance(pair) is some(balance) { found.push(balance) }
     }
   }
@@ -120,7 +131,7 @@ fn Dealer.deal(edit self, pile: Pile) -> Seat? {
 }
 
 // Returns none if there's no choice in any of the seats.
-fn Dealer.balance(self, seats: [Seat]) -> Balance? {
+fn Dealer.balance(self, take seats: List<Seat>) -> Balance? {
   var balance = Balance {}
   for seat in seats {
     if @by_id[seat.pile.id].on(seat.pile.side) is [record] {
@@ -130,7 +141,7 @@ fn Dealer.balance(self, seats: [Seat]) -> Balance? {
     }
   }
 
-  if balance.seats.is_empty() { none } else { balance }
+  if balance.seats.is_empty() { none } else { Balance { ..balance, all_seats: seats } }
 }
 
 fn add_to(edit rise: List<i128>, record: Record, side: Side) {
@@ -154,7 +165,13 @@ fn tangles(balances: [Balance]) -> List<List<Balance>> {
   by_group.values()
 }
 
-type Search { changeable: [Size], filled: Set<Seat> = Set(), tries_left: Size = max_tries }
+// Without a referee, it only looks at the amounts that have to be conserved.
+type Search {
+  changeable: [Size],
+  referee: Referee? = none,
+  filled: Set<Seat> = Set(),
+  tries_left: Size = max_tries,
+}
 
 // Tries each free copy in the first balance's `next` seat, and goes on to the seats after it. The
 // copy that's already there is tried first, and one that's like an earlier one is skipped.
@@ -175,7 +192,7 @@ fn Search.fill(
 
   @filled.add(seat)
   size = piles[seat.pile].size
-  var tried = Set<List<i128>>()
+  var tried = Set<(List<i128>, Text)>()
   for step in 0..size {
     invariant piles == old piles
 
@@ -183,7 +200,7 @@ fn Search.fill(
     if step > 0 and @filled.has(Seat { ..seat, at: other }) { continue }
     if @tries_left == 0 { break }
     @tries_left -= 1
-    if not tried.add(conserved(piles[seat.pile][other], @changeable)) { continue }
+    if not tried.add(@traits(piles[seat.pile][other])) { continue }
     piles[seat.pile].swap(seat.at, other)
     if @fill(edit piles, tangle, next + 1) { return true }
     piles[seat.pile].swap(seat.at, other)
@@ -193,7 +210,20 @@ fn Search.fill(
   false
 }
 
+// All that this search can tell copies apart by.
+fn Search.traits(self, record: Record) -> (List<i128>, Text) {
+  if @referee is none {
+    (conserved(record, @changeable), "")
+  } else {
+    (conserved(record, []), record.account)
+  }
+}
+
 fn Search.is_met(self, piles: Map<Pile, List<Record>>, balance: Balance) -> Bool {
+  if @referee is some(referee) {
+    return referee.flaws(piles, balance).is_within(balance.tolerance)
+  }
+
   var rise = balance.rise
   for seat in balance.seats { add_to(edit rise, piles[seat.pile][seat.at], seat.pile.side) }
   without(rise, @changeable).all(amount => amount == 0)

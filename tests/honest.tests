@@ -107,3 +107,37 @@ test "copies that only differ in price don't use up the search" {
   for at, edit output in report.outputs { output.amounts[0] = Int(at == 2) }
   expect blame_for(report, actions + [Action.change("cents")]) == []
 }
+
+type Account = north | south | west
+
+// Each step's records are all in one account, except that its last output may move to another.
+fn report_in(steps: [(Step, Account, Account?)]) -> Report {
+  var whole = Report { stage: "s", inputs: [], outputs: [] }
+  for (step, account, target) in steps {
+    report = report_of([step])
+    whole.inputs.append(report.inputs.map(record => Record { ..record, account: account.name }))
+    whole.claims.extend(report.claims)
+    for at, record in report.outputs {
+      is_last = at == report.outputs.size - 1
+      whole.outputs.push(Record {
+        ..record,
+        account: if is_last { (target else account).name } else { account.name },
+      })
+    }
+  }
+
+  whole
+}
+
+test "one that keeps each copy in its account is charged with no move" (
+  steps: [(Step, Account); 4],
+) {
+  expect blame_for(report_in(steps.map(((step, account)) => (step, account, none))), actions) == []
+}
+
+test "one that may move copies anywhere isn't blamed for their amounts" (
+  steps: [(Step, Account, Account?); 3],
+) {
+  moves = Account.all.flat_map(from => Account.all.map(to => Action.move(from.name, to.name)))
+  expect blame_for(report_in(steps), actions + moves) == []
+}

@@ -117,3 +117,51 @@ test "claims take the copies in their own accounts, however many there are" {
 
   expect bridge_of([report], claims_only).discrepancies().map(item => item.cause) == [:shared_id]
 }
+
+test "a claim takes the equal copy that needs no move, whatever became of the other" {
+  (own, other) = each(("A", "B"), ("B", "A"))
+  rename = renames_to_x("k")
+  expect blame("k=5@A k=5@B", "x=5@{own}", rename) == ["load: lost k | {other} (-1, -5)"]
+  expect blame("k=5@A k=5@B", "x=5@{own} k=5@C", rename)
+    == ["load: moved k from {other} to C without permission | {other} (-1, -5) | C (1, 5)"]
+  expect blame("k=5@{own}", "x=5@A x=5@B", rename) == ["load: an extra copy of x | {other} (1, 5)"]
+}
+
+test "a claim takes the copy that balances it, even if another would need no move" {
+  claims: List<Claim> = [:merged(["b", "k"], "x"), :rejected("k", "copy")]
+  expect blame("b=1@A k=5@A k=7@B", "x=8@A", claims)
+    == ["load: moved k from B to A without permission | B (-1, -7) | A (1, 7)"]
+  expect blame("b=1@A k=5@A k=7@B", "x=9@A", claims)
+    == ["load: changed cents in A without permission, b + k -> x | A (0, 3)"]
+}
+
+test "an exact match still comes first where the stage may change the amount" {
+  before = [row("k", 5, 0, "A"), row("k", 7, 0, "B")]
+  expect repriced(before, [row("k", 6, 0, "B"), row("x", 7, 0, "A")], renames_to_x("k")) == [
+    "load: moved x from B to A without permission",
+    "load: moved k from A to B without permission",
+  ]
+}
+
+test "two parts can both be in the wrong split" {
+  splits = List.filled(2, Claim.split("k", ["x", "y"]))
+  expect blame(
+    "k=5@A k=5@B k=9@C",
+    "x=1@B y=4@B x=2@A y=3@A",
+    splits + [Claim.rejected("k", "copy")],
+  ) == []
+  expect blame("k=5@A k=5@B", "x=2@B y=3@B x=1@A y=4@A", splits) == []
+}
+
+test "a regrouping across accounts takes the copies that balance each account" {
+  (own, other) = each(("A", "C"), ("C", "A"))
+  claims: List<Claim> = [:regrouped(["b", "k"], ["x", "y"]), :rejected("k", "copy")]
+  expect blame("b=1@B k=5@{own} k=5@{other}", "x=1@B y=5@{own}", claims) == []
+}
+
+// This is the third open question in NOTES.md.
+test "if every choice needs a move, the guess doesn't go by what's permitted" {
+  bridge = bridge_of([load("k=5@A k=5@B", "k=5@C k=5@D")], [:move("A", "D"), :move("B", "C")])
+  expect bridge.items.map(item => item.cause)
+    == [:shared_id, :forbidden(:move("A", "C")), :forbidden(:move("B", "D"))]
+}
