@@ -1,6 +1,7 @@
 // Tries reports that make no particular sense, against plain statements of the rules.
 
-import reconcile { Action, Bridge, Claim, Ledger, Place, Plan, Record, Report, Stage }
+import reconcile { Action, Bridge, Claim, Item, Ledger, Place, Plan, Record, Report, Stage, Totals }
+import ../src/samples { rows }
 
 fn bridge_of(reports: [Report], may: [Action]) -> Bridge {
   stages = reports.map(report => Stage { name: report.stage, may })
@@ -44,8 +45,29 @@ fn is_sound(report: Report, may: [Action]) -> Bool {
       ((action, from, to)) => action is :reject(_) | :create(_)
         or (from.size > 0
           and to.size > 0
-          and cents(named(report.inputs, from)) == cents(named(report.outputs, to)))
+          and is_kept(named(report.inputs, from), named(report.outputs, to), may))
     )
+}
+
+fn within(records: [Record], account: Str) -> List<Record> {
+  records.filter(record => record.account == account)
+}
+
+// Whether the outputs have the inputs' cents, and only got to other accounts by permitted moves.
+fn is_kept(inputs: [Record], outputs: [Record], may: [Action]) -> Bool {
+  if [inputs, outputs].any(side => within(side, side[0].account).size == side.size) {
+    return cents(inputs) == cents(outputs)
+      and inputs.all(
+        input => outputs.all(
+          output => input.account == output.account or may.has(:move(input.account, output.account))
+        )
+      )
+  }
+
+  (inputs + outputs).all(record => {
+    own = within(inputs, record.account)
+    not own.is_empty() and cents(own) == cents(within(outputs, record.account))
+  })
 }
 
 fn up_to_two<T: Owned + Copy>(choices: [T]) -> List<List<T>> {
@@ -103,16 +125,56 @@ test "a small report is clean exactly when it's sound" {
   expect clean_count > 10
 }
 
+test "so is one whose records have accounts" {
+  set_time_limit(120s)
+  records = ["a", "b"].flat_map(id => rows("{id}=0@A {id}=1@A {id}=0@B {id}=1@B {id}=0@C"))
+  stated: List<Claim> = each(
+    [],
+    [:renamed("a", "b")],
+    [:split("a", ["a", "b"])],
+    [:merged(["a", "b"], "a")],
+    [:regrouped(["a", "b"], ["a", "b"])],
+  )
+
+  may = all_but_change + [Action.move("A", "B"), Action.move("B", "C")]
+  var clean_count = 0
+  for inputs in up_to_two(records) {
+    for outputs in up_to_two(records) {
+      report = Report { stage: "s", inputs, outputs, claims: stated }
+      expect (report, bridge_of([report], may).is_clean()) == (report, is_sound(report, may))
+      if is_sound(report, may) { clean_count += 1 }
+    }
+  }
+
+  expect clean_count > 5
+}
+
 // With so few ids, they're often repeated, and claims often overlap.
 type Id = a | b | c | d
 type Said = renamed(Id, Id) | regrouped(List<Id>, List<Id>) | rejected(Id) | created(Id)
-data Jumble { inputs: List<(Id, Int)>, outputs: List<(Id, Int)>, claims: List<Said> }
+type Account = north | south | west
+
+data Row { id: Id, cents: Int, account: Account? }
+data Jumble { inputs: List<Row>, outputs: List<Row>, claims: List<Said> }
+
+fn Row.record(self) -> Record {
+  Record { id: @id.name, amounts: [@cents], account: @account?.name else "" }
+}
+
+// Puts every record in one account.
+fn Jumble.all_in(self, account: Account?) -> Jumble {
+  Jumble {
+    ..self,
+    inputs: @inputs.map(row => Row { ..row, account }),
+    outputs: @outputs.map(row => Row { ..row, account }),
+  }
+}
 
 fn Jumble.report(self, stage: Str) -> Report {
   Report {
     stage,
-    inputs: @inputs.map(((id, amount)) => Record { id: id.name, amounts: [amount] }),
-    outputs: @outputs.map(((id, amount)) => Record { id: id.name, amounts: [amount] }),
+    inputs: @inputs.map(row => row.record()),
+    outputs: @outputs.map(row => row.record()),
     claims: @claims.map(said => match said {
       :renamed(from, to) => Claim.renamed(from.name, to.name)
       :regrouped(from, into) => Claim.regrouped(from.map(id => "{id}"), into.map(id => "{id}"))
@@ -142,6 +204,77 @@ test "the items lead from the opening to each list that was reported" (
   }
 
   expect running == bridge.closing
+}
+
+fn totals_of(records: [Record]) -> Totals {
+  Totals { records: records.size, amounts: [cents(records)] }
+}
+
+fn sum(list: [Totals]) -> Totals {
+  Totals { records: list.sum(each => each.records), amounts: [list.sum(each => each.amounts[0])] }
+}
+
+test "and each account's lead to its part of each list" (first: Jumble, second: Jumble) {
+  reports = [first.report("1"), second.report("2")]
+  bridge = bridge_of(reports, all_but_change + [Action.move("north", "south")])
+  for name in ["", "north", "south", "west"] {
+    is_known = reports.any(report => not within(report.inputs + report.outputs, name).is_empty())
+      or bridge.items.any(item => item.by_account().any(share => share.account == name))
+    expect (bridge.account(name) is not none) == is_known
+    expect bridge.summary().rows.any(row => row.account == name) == is_known
+
+    account = bridge.account(name) else continue
+    expect account.opening == totals_of(within(reports[0].inputs, name))
+    var running = account.opening
+    for report in reports {
+      for (place, records) in [(Place.arrival, report.inputs), (Place.within, report.outputs)] {
+        own = account.items().filter(item => item.stage == report.stage and item.place == place)
+        running = running.plus(sum(own.map(item => item.change)))
+        expect running == totals_of(within(records, name))
+      }
+    }
+
+    expect running == account.closing
+  }
+}
+
+test "the accounts add up to the whole bridge, and the summary agrees with each" (
+  first: Jumble,
+  second: Jumble,
+) {
+  bridge = bridge_of(
+    [first.report("1"), second.report("2")],
+    all_but_change + [Action.move("north", "south")],
+  )
+  summary = bridge.summary().rows
+  expect sum(summary.map(row => row.opening)) == bridge.opening
+  expect sum(summary.map(row => row.closing)) == bridge.closing
+  expect sum(summary.map(row => row.discrepancies))
+    == sum(bridge.discrepancies().map(item => item.change))
+  expect bridge.items.all(item => sum(item.by_account().map(share => share.change)) == item.change)
+  expect summary.all(row => row.discrepancy_count == 0) == bridge.is_clean()
+  for row in summary {
+    account = try bridge.account(row.account)
+    expect (row.opening, row.closing) == (account.opening, account.closing)
+    expect sum([row.opening, row.permitted, row.discrepancies]) == row.closing
+    expect row.discrepancies == sum(account.discrepancies().map(item => item.change))
+    expect row.discrepancy_count == account.discrepancies().size
+    expect account.is_clean() == (row.discrepancy_count == 0)
+  }
+}
+
+test "putting every record in one account only changes where the items belong" (jumble: Jumble) {
+  named_items = bridge_of([jumble.all_in(:north).report("s")], all_but_change).items
+  expect named_items.map(item => Item { ..item, shares: [] })
+    == bridge_of([jumble.all_in(none).report("s")], all_but_change).items
+}
+
+test "a stage that only carries records along lists nothing, whatever came before" (
+  jumble: Jumble,
+) {
+  first = jumble.report("1")
+  expect bridge_of([first, Report.extract("2", first.outputs)], []).items
+    .all(item => item.stage == "1")
 }
 
 // One shared id among the inputs mustn't excuse every other that the stage goes on to share.
@@ -176,9 +309,17 @@ test "a statement has a line for each discrepancy, and its lines add up" (
   second: Jumble,
 ) {
   bridge = bridge_of([first.report("1"), second.report("2")], all_but_change)
-  lines = bridge.statement().lines()
+  check_statement(bridge.statement(), bridge.discrepancies(), bridge.closing)
+  for row in bridge.summary().rows {
+    account = try bridge.account(row.account)
+    check_statement(account.statement(), account.discrepancies(), account.closing)
+  }
+}
+
+fn check_statement(statement: Str, discrepancies: [Item], closing: Totals) {
+  lines = statement.lines()
   expect lines.filter_map(line => line.cut_text("! ").1).map(label => "{label}")
-    == bridge.discrepancies().map(item => "{item}")
+    == discrepancies.map(item => "{item}")
 
   var records = i128(0), amount = i128(0)
   for line in lines[1..lines.size - 1] {
@@ -192,7 +333,7 @@ test "a statement has a line for each discrepancy, and its lines add up" (
     }
   }
 
-  expect records == bridge.closing.records and [amount] == bridge.closing.amounts
+  expect records == closing.records and [amount] == closing.amounts
 }
 
 fn figure_in(cell: Str) -> i128 {
