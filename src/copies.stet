@@ -70,8 +70,15 @@ internal fn Copies.align(edit self, changeable: [Size]) {
   prove @is_aligned_at(common)
 }
 
-internal fn Copies.pair_off(self, edit links: List<Link>) {
-  claim (old links).is_prefix_of(links) and @is_paired_by(links[old links.size..])
+internal fn Copies.pair_off(take self, edit links: List<Link>) {
+  claim (old links).is_prefix_of(links) and (old self).is_paired_by(links[old links.size..])
+
+  // Nearly every id has one record on each side, and those needn't be copied.
+  if @inputs.size == 1 and @outputs.size == 1 {
+    var last = self
+    links.push(:kept(last.inputs.remove(0), last.outputs.remove(0)))
+    return
+  }
 
   pairs = min(@inputs.size, @outputs.size)
   for at in 0..pairs { links.push(:kept(@inputs[at], @outputs[at])) }

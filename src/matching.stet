@@ -26,6 +26,7 @@ internal fn link_records(
 
   var pool = Pool.of(inputs, outputs, transfers, changeable)
   var links = pool.take_all_claimed(transfers, changeable)
+  links.reserve(pool.by_id.size)
   pool.pair_off(edit links)
   prove every id: Text { wastes_nothing(links, id) }
   prove every record: Record {
@@ -101,6 +102,7 @@ fn file_by_id(inputs: [Record], outputs: [Record]) -> Map<Text, Copies> {
   claim every _, copies in result { is_in_order(copies.inputs) and is_in_order(copies.outputs) }
 
   var by_id = Map<Text, Copies>()
+  by_id.reserve(max(inputs.size, outputs.size))
   for at, record in inputs {
     invariant every id: Text {
       under(by_id, id).inputs == with_id(inputs[..at], id) and under(by_id, id).outputs.is_empty()
@@ -300,33 +302,46 @@ fn Pool.take_one(edit self, id: Text, side: Side) -> Record? {
   record
 }
 
-fn Pool.pair_off(self, edit links: List<Link>) {
+// Empties the pool into the links.
+fn Pool.pair_off(edit self, edit links: List<Link>) {
+  spec pool = old self
+
   claim transfers_of(links) == transfers_of(old links)
   claim every link in links { (old links).has(link) or link.is_well_formed() }
   claim every id: Text {
     every role: Role {
-      tally(links, role, id) == tally(old links, role, id) + @at(id).due(role)
+      tally(links, role, id) == tally(old links, role, id) + pool.at(id).due(role)
     }
   }
 
-  claim every record: Record { gains(old links, links, @at(record.id), record) }
+  claim every record: Record { gains(old links, links, pool.at(record.id), record) }
 
-  for own, copies in @by_id {
+  for own, edit filed in @by_id {
+    invariant every id, each in @by_id {
+      each.all_have(id) and (not _rest.has(id) or each == pool.at(id))
+    }
+
     invariant transfers_of(links) == transfers_of(old links)
     invariant every link in links { (old links).has(link) or link.is_well_formed() }
     invariant every id: Text {
       every role: Role {
         tally(links, role, id)
-          == tally(old links, role, id) + if _rest.has(id) { 0 } else { @at(id).due(role) }
+          == tally(old links, role, id) + if _rest.has(id) { 0 } else { pool.at(id).due(role) }
       }
     }
 
     invariant every record: Record {
-      gains(old links, links, if _rest.has(record.id) { Copies {} } else { @at(record.id) }, record)
+      gains(
+        old links,
+        links,
+        if _rest.has(record.id) { Copies {} } else { pool.at(record.id) },
+        record,
+      )
     }
 
     spec before = links
-    copies.pair_off(edit links)
+    spec copies = filed
+    replace(edit filed, Copies {}).pair_off(edit links)
     spec added = links[before.size..]
     prove links == before + added
     proof pairs_take_all(copies, added)

@@ -157,11 +157,11 @@ fn split_alike(
 data Likeness { ignored: List<Size>?, same_account: Bool = false }
 
 // The amounts and the account, as far as they matter.
-type Traits = (List<i128>, Text)
+type Traits = (List<i128>, Str)
 
 fn Likeness.key(self, record: Record) -> Traits {
   amounts = if @ignored is some(ignored) { conserved(record, ignored) } else { List<i128>() }
-  (amounts, if @same_account { record.account } else { "" })
+  (amounts, if @same_account { record.account[..] } else { "" })
 }
 
 // Returns none if the wish doesn't say enough to be matched in this way.
@@ -172,7 +172,7 @@ fn Likeness.wished_key(self, wish: Wish) -> Traits? {
     List<i128>()
   }
 
-  (amounts, if @same_account { try wish.account } else { "" })
+  (amounts, if @same_account { (try wish.account)[..] } else { "" })
 }
 
 internal fn conserved(record: Record, changeable: [Size]) -> List<i128> {
