@@ -1,6 +1,6 @@
 // Which accounts a claim's records are in, and each account's share of an item.
 
-import ./totals { Record, Totals }
+import ./totals { Figure, Record, Totals, rise }
 
 // How much an item changes one account.
 pub data Share { account: Text, change: Totals }
@@ -12,6 +12,12 @@ internal fn account_label(account: Str) -> Str {
 // The account that a claim's items belong to: the one that has all its inputs, or else the one that
 // has all its outputs. Returns none if neither side shows what went where.
 internal fn home_of(sources: [Record], results: [Record]) -> Str? {
+  claim if home(sources, results) is some(account) {
+    result is some(found) and found == account
+  } else {
+    result is none
+  }
+
   if sources.is_empty() and results.is_empty() { return "" }
   only_account(sources) else only_account(results)
 }
@@ -33,12 +39,18 @@ internal data Part { account: Text, sources: List<Record> = [], results: List<Re
 
 // Returns a part for each account that any of the records is in, in order of name.
 internal fn divide(sources: [Record], results: [Record]) -> List<Part> {
+  claim is_division(result, sources, results)
+
   var parts = Map<Text, Part>()
-  for record in sources {
+  for at, record in sources {
+    invariant is_filed(parts, sources[..at], [])
+
     parts.get_or_insert(record.account, Part { account: record.account }).sources.push(record)
   }
 
-  for record in results {
+  for at, record in results {
+    invariant is_filed(parts, sources, results[..at])
+
     parts.get_or_insert(record.account, Part { account: record.account }).results.push(record)
   }
 
@@ -55,4 +67,67 @@ internal fn accounts_with(records: [Record], id: Str) -> List<Text> {
   var accounts = Set<Text>()
   for record in records[start..end] { accounts.add(record.account) }
   accounts.keys().sorted()
+}
+
+// The claims above are written in terms of these definitions.
+
+pub spec fn held_in(records: [Record], account: Text) -> [Record] {
+  records.filter(record => record.account == account)
+}
+
+spec fn are_in_one_account(records: [Record]) -> Bool {
+  records.size > 0 and every record in records { record.account == records[0].account }
+}
+
+// The first two of README.md's rules for what has moved. The third is for when this is none.
+internal spec fn home(sources: [Record], results: [Record]) -> Text? {
+  if are_in_one_account(sources) {
+    sources[0].account
+  } else if are_in_one_account(results) {
+    results[0].account
+  } else if sources.is_empty() and results.is_empty() {
+    ""
+  } else {
+    none
+  }
+}
+
+// It's checked account by account, and one of its outputs is in an account that no input has.
+internal spec fn strays(sources: [Record], results: [Record]) -> Bool {
+  home(sources, results) is none
+    and any record in results { held_in(sources, record.account).is_empty() }
+}
+
+spec fn Part.is_of(self, sources: [Record], results: [Record]) -> Bool {
+  @sources == held_in(sources, @account)
+    and @results == held_in(results, @account)
+    and @sources.size + @results.size > 0
+}
+
+internal spec fn Part.rise(self, figure: Figure) -> Int { rise(@sources, @results, figure) }
+
+spec fn is_filed(parts: Map<Text, Part>, sources: [Record], results: [Record]) -> Bool {
+  (every account: Text {
+    if parts.get(account) is some(part) {
+      part.account == account and part.is_of(sources, results)
+    } else {
+      held_in(sources, account).is_empty() and held_in(results, account).is_empty()
+    }
+  })
+    and every figure: Figure {
+      parts.values().sum(part => part.rise(figure)) == rise(sources, results, figure)
+    }
+}
+
+// Each record is in just one of the parts, which has the other records of its account too.
+internal spec fn is_division(parts: [Part], sources: [Record], results: [Record]) -> Bool {
+  (every part in parts { part.is_of(sources, results) })
+    and parts.all_distinct(part => part.account)
+    and (every account: Text {
+      (held_in(sources, account).is_empty() and held_in(results, account).is_empty())
+        or any part in parts { part.account == account }
+    })
+    and every figure: Figure {
+      parts.sum(part => part.rise(figure)) == rise(sources, results, figure)
+    }
 }

@@ -64,8 +64,8 @@ internal fn Bridge.of(plan: Plan, works: [Work]) -> Bridge {
         }
     }
 
-    within = Checkpoint(plan.stages[at], :within, plan.measures)
-    arrival = Checkpoint(plan.stages[at], :arrival, plan.measures)
+    within = Checkpoint { stage: plan.stages[at], place: :within, measures: copy plan.measures }
+    arrival = Checkpoint { ..within, place: :arrival }
     spec earlier = items
     if at == 0 {
       items.append(arrival.check_opening(work.inputs))

@@ -44,58 +44,183 @@ internal spec fn Checkpoint.tells_opening(self, records: [Record], items: [Item]
 
 // Each link balances by itself, so nothing in one can offset an error in another.
 internal spec fn Checkpoint.tells(self, link: Link, items: [Item]) -> Bool {
+  opaque
+
+  @adds_up(link, items)
+    and (not link.must_conserve() or @shows_differences(link.sources(), link.results(), items))
+    and if link is :kept(before, after) { before == after or not items.is_empty() } else { true }
+}
+
+// The items are true of the link, come to its difference, and say if any of its ids had no record.
+internal spec fn Checkpoint.adds_up(self, link: Link, items: [Item]) -> Bool {
   (every item in items { @is_true_of(item, link) })
     and (every figure: Figure { adjustment(items, figure) == link.net(figure) })
     and items.count(item => item.is_flow()) == Int(link.is_flow())
-    and (not link.must_conserve() or @shows_changes(link, items))
-    and match link {
-      :claimed(claimed) => (claimed.unread.is_empty()
-          or any item in items { item.cause is :unread(_) })
+    and if link is :claimed(claimed) {
+      (claimed.unread.is_empty() or any item in items { item.cause is :unread(_) })
         and (claimed.unwritten.is_empty() or any item in items { item.cause is :unwritten(_) })
-      :kept(before, after) => before == after or not items.is_empty()
-      :lost(_) | :unexpected(_) | :duplicated(_) => true
+    } else {
+      true
     }
 }
 
-internal spec fn Checkpoint.shows_changes(self, link: Link, items: [Item]) -> Bool {
+// The same, for a claim that has some records, apart from its inputs that weren't read.
+spec fn Checkpoint.judges(self, claimed: Claimed, items: [Item]) -> Bool {
+  (every item in items { @is_true_of(item, :claimed(claimed)) })
+    and (every figure: Figure {
+      adjustment(items, figure) == rise(claimed.sources, claimed.results, figure)
+    })
+    and items.count(item => item.is_flow()) == 1
+    and (claimed.unwritten.is_empty() or any item in items { item.cause is :unwritten(_) })
+}
+
+// The items show each change of an amount and each move, as README.md's three rules find them.
+internal spec fn Checkpoint.shows_differences(
+  self,
+  sources: [Record],
+  results: [Record],
+  items: [Item],
+) -> Bool {
+  if home(sources, results) is some(account) {
+    @shows_changes(sources, results, items)
+      and (every record in sources {
+        record.account == account or any item in items { @moves_input(item, record, account) }
+      })
+      and every record in results {
+        record.account == account or any item in items { @moves_output(item, record, account) }
+      }
+  } else {
+    (every account: Text {
+      @shows_changes(held_in(sources, account), held_in(results, account), items)
+    })
+      and (not strays(sources, results)
+        or any item in items { item.names(sources, results) and item.cause is :forbidden(_) })
+  }
+}
+
+internal spec fn Checkpoint.shows_changes(
+  self,
+  sources: [Record],
+  results: [Record],
+  items: [Item],
+) -> Bool {
   every at in 0..@measures.size {
-    link.net(:amount(at)) == 0 or any item in items { @is_change(item, at, link.net(:amount(at))) }
+    rise(sources, results, :amount(at)) == 0 or any item in items {
+      item.names(sources, results) and @is_change(item, at, rise(sources, results, :amount(at)))
+    }
   }
 }
 
 internal spec fn Checkpoint.is_true_of(self, item: Item, link: Link) -> Bool {
-  @has_found(item)
-    and item.sources == ids_of(link.sources())
-    and item.results == ids_of(link.results())
-    and match item.cause {
-      :permitted(:change(_)) | :forbidden(:change(_)) => link.must_conserve()
-        and any at in 0..@measures.size {
-          link.net(:amount(at)) != 0 and @is_change(item, at, link.net(:amount(at)))
+  (sources, results) = (link.sources(), link.results())
+  @has_found(item) and match item.cause {
+    :permitted(:move(_, _)) | :forbidden(:move(_, _)) => @is_move_of(item, sources, results)
+    :permitted(:change(_)) | :forbidden(:change(_)) => link.must_conserve()
+      and if home(sources, results) is none {
+        any account: Text {
+          @is_change_of(item, held_in(sources, account), held_in(results, account))
         }
-      :permitted(_) | :forbidden(_) => link is :claimed(claimed) and @is_ruling(item, claimed)
-      :lost => link is :lost(_)
-      :unexpected => link is :unexpected(_)
-      :duplicated => link is :duplicated(_)
-      :unread(ids) => link is :claimed(claimed) and ids == claimed.unread and not ids.is_empty()
-      :unwritten(ids) =>
-        link is :claimed(claimed) and ids == claimed.unwritten and not ids.is_empty()
-      :shared_id => false
+      } else {
+        @is_change_of(item, sources, results)
+      }
+    else => item.names(sources, results) and @has_cause_in(item, link)
+  }
+}
+
+spec fn Checkpoint.has_cause_in(self, item: Item, link: Link) -> Bool {
+  match item.cause {
+    :permitted(_) | :forbidden(_) => link is :claimed(claimed) and @is_ruling(item, claimed)
+    :lost => link is :lost(_)
+    :unexpected => link is :unexpected(_)
+    :duplicated => link is :duplicated(_)
+    :unread(ids) => link is :claimed(claimed) and ids == claimed.unread and not ids.is_empty()
+    :unwritten(ids) => link is :claimed(claimed) and ids == claimed.unwritten and not ids.is_empty()
+    :shared_id => false
+  }
+}
+
+internal spec fn Item.names(self, sources: [Record], results: [Record]) -> Bool {
+  @sources == ids_of(sources) and @results == ids_of(results)
+}
+
+internal spec fn Checkpoint.is_move_of(
+  self,
+  item: Item,
+  sources: [Record],
+  results: [Record],
+) -> Bool {
+  home(sources, results) is some(account)
+    and ((any record in sources { @moves_input(item, record, account) })
+      or (item.sources == named_behind(sources, results)
+        and any record in results { @moves_output(item, record, account) }))
+}
+
+// The inputs that the move of an output names.
+spec fn named_behind(sources: [Record], results: [Record]) -> [Text] {
+  if sources.size == 1 or results.size == 1 { ids_of(sources) } else { [] }
+}
+
+internal spec fn Checkpoint.moves_input(self, item: Item, record: Record, to: Text) -> Bool {
+  item.sources == [record.id]
+    and item.results.is_empty()
+    and @is_move(item, record, record.account, to)
+}
+
+internal spec fn Checkpoint.moves_output(self, item: Item, record: Record, from: Text) -> Bool {
+  item.results == [record.id] and @is_move(item, record, from, record.account)
+}
+
+// The item takes the record from one account and adds it to another, changes no overall total, and
+// says whether that's permitted.
+internal spec fn Checkpoint.is_move(
+  self,
+  item: Item,
+  record: Record,
+  from: Text,
+  to: Text,
+) -> Bool {
+  from != to
+    and item.rules_on(:move(from, to), @allows(:move(from, to)))
+    and item.shares is [taken, added]
+    and (taken.account, added.account) == (from, to)
+    and every figure: Figure {
+      item.change.figure(figure) == 0
+        and taken.change.figure(figure) == -record.figure(figure)
+        and added.change.figure(figure) == record.figure(figure)
     }
 }
 
+// The item names these records, and shows a measure that they don't conserve.
+internal spec fn Checkpoint.is_change_of(
+  self,
+  item: Item,
+  sources: [Record],
+  results: [Record],
+) -> Bool {
+  item.names(sources, results) and any at in 0..@measures.size {
+    rise(sources, results, :amount(at)) != 0
+      and @is_change(item, at, rise(sources, results, :amount(at)))
+  }
+}
+
 // The item shows that one measure rose by this much, and says whether that's permitted.
-internal spec fn Checkpoint.is_change(self, item: Item, at: Int, rise: Int) -> Bool {
+internal spec fn Checkpoint.is_change(self, item: Item, at: Int, amount: Int) -> Bool {
   @measures.get(at) is some(measure)
     and item.rules_on(:change(measure), @allows(:change(measure)))
     and every figure: Figure {
-      item.change.figure(figure) == if figure is :amount(each) and each == at { rise } else { 0 }
+      item.change.figure(figure) == if figure is :amount(each) and each == at { amount } else { 0 }
     }
 }
 
 // The item shows what a claim said that it did, and says whether that's permitted.
 internal spec fn Checkpoint.is_ruling(self, item: Item, claimed: Claimed) -> Bool {
   action = claimed.transfer.action
-  item.rules_on(action, @allows(action) and claimed.transfer.has_both_sides())
+  item.rules_on(
+    action,
+    @allows(action)
+      and claimed.transfer.has_both_sides()
+      and not strays(claimed.sources, claimed.results),
+  )
     and item.change.records == claimed.results.size + claimed.unwritten.size - claimed.sources.size
     and every at: Size {
       item.change.figure(:amount(at))
@@ -134,7 +259,7 @@ internal spec fn Item.rules_on(self, action: Action, is_permitted: Bool) -> Bool
 // Whether the item stands for records that came or went. Others add remarks on the same records.
 internal spec fn Item.is_flow(self) -> Bool {
   match @cause {
-    :permitted(action) | :forbidden(action) => action is not :change(_)
+    :permitted(action) | :forbidden(action) => action is not :change(_) | :move(_, _)
     :lost | :unexpected | :duplicated => true
     :shared_id | :unread(_) | :unwritten(_) => false
   }

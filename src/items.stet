@@ -1,10 +1,13 @@
 // The items of a bridge, and the rules that decide which of them are discrepancies.
 
-part entries, proofs/items
+part entries, moves, proofs/items
 
 import json { Json }
 
-import ./accounts { Share, account_label, accounts_with, divide, has_new_account, home_of }
+import ./accounts {
+  Part, Share, account_label, accounts_with, divide, has_new_account, held_in, home, home_of,
+  is_division, strays,
+}
 import ./links { Claimed, Link, net }
 import ./plan { Action, Stage }
 import ./shared_ids { is_handed_out, is_made_twice, newly_shared, shared_among, shares_a_source }
@@ -102,20 +105,17 @@ fn listed(ids: [Text]) -> Text {
   if ids.is_empty() { "nothing" } else { ids.join(" + ") }
 }
 
-// A place where two lists of records are compared. A stage may be permitted thousands of moves, so
-// what's allowed here is kept as a set.
-internal type Checkpoint {
-  pub readonly stage: Stage,
-  pub readonly place: Place,
-  pub readonly measures: List<Text>,
-  allowed: Set<Action>,
-}
-  claim every action: Action { @allowed.has(action) == @allows(action) }
+// A place where two lists of records are compared.
+internal data Checkpoint { stage: Stage, place: Place, measures: List<Text> }
+
+// Rules on what was done at a checkpoint. A stage may be permitted thousands of moves, so what's
+// allowed there is kept as a set.
+type Judge { here: Checkpoint, allowed: Set<Action> }
+  claim every action: Action { @allowed.has(action) == @here.allows(action) }
 
 // A stage's permissions start once it has read its records.
-internal fn Checkpoint.new(stage: Stage, place: Place, measures: [Text]) -> Checkpoint {
-  allowed = if place == :within { Set.of(stage.may) } else { Set<Action>() }
-  Checkpoint { stage, place, measures, allowed }
+fn Judge.new(here: Checkpoint) -> Judge {
+  Judge { here, allowed: if here.place == :within { Set.of(here.stage.may) } else { Set() } }
 }
 
 // Lists every difference between the two sides of these links. `outputs` are the records on the
@@ -129,6 +129,7 @@ internal fn Checkpoint.compare(self, links: [Link], outputs: [Record]) -> List<I
   claim every item in result { @has_found(item) and item.is_justified(@stage, @measures) }
   claim every figure: Figure { adjustment(result, figure) == net(links, figure) }
 
+  judge = Judge(self)
   var items = List<Item>()
   spec var entries = List<Entry>()
   for at, link in links {
@@ -137,7 +138,7 @@ internal fn Checkpoint.compare(self, links: [Link], outputs: [Record]) -> List<I
     // Each link is judged alone, which is why errors in two of them can't cancel.
     invariant every entry in entries { @tells(entry.link, entry.items) }
 
-    own = @judge(link)
+    own = judge.items_for(link)
     spec entries = entries + [Entry { link, items: own }]
     items.append(own)
   }
@@ -167,22 +168,22 @@ fn Checkpoint.shared_id(self, id: Str, records: [Record]) -> Item {
   Item { ..@item(:shared_id, [], [], change), results: [id] }.with_shares(shares)
 }
 
-fn Checkpoint.judge(self, link: Link) -> List<Item> {
+fn Judge.items_for(self, link: Link) -> List<Item> {
   proved require link.is_well_formed()
-  claim @tells(link, result)
+  claim @here.tells(link, result)
 
   match link {
     :claimed(claimed) => @judge_claim(claimed)
     :kept(before, after) => @judge_kept(before, after)
-    :lost(record) => [@whole_item(:lost, [record], []).in_account(record.account)]
-    :unexpected(record) => [@whole_item(:unexpected, [], [record]).in_account(record.account)]
-    :duplicated(record) => [@whole_item(:duplicated, [], [record]).in_account(record.account)]
+    :lost(record) => [@here.whole_item(:lost, [record], []).in_account(record.account)]
+    :unexpected(record) => [@here.whole_item(:unexpected, [], [record]).in_account(record.account)]
+    :duplicated(record) => [@here.whole_item(:duplicated, [], [record]).in_account(record.account)]
   }
 }
 
-fn Checkpoint.judge_kept(self, before: Record, after: Record) -> List<Item> {
+fn Judge.judge_kept(self, before: Record, after: Record) -> List<Item> {
   proved require before.id == after.id
-  claim @tells(:kept(before, after), result)
+  claim @here.tells(:kept(before, after), result)
 
   if before == after { return [] }
   var items = @changed_amounts([before], [after], before.account)
@@ -190,129 +191,46 @@ fn Checkpoint.judge_kept(self, before: Record, after: Record) -> List<Item> {
   items
 }
 
-fn Checkpoint.judge_claim(self, claimed: Claimed) -> List<Item> {
+fn Judge.judge_claim(self, claimed: Claimed) -> List<Item> {
   proved require claimed.is_well_formed()
-  claim @tells(:claimed(claimed), result)
+  claim @here.tells(:claimed(claimed), result)
 
   Claimed { sources, results, .. } = claimed
-  home = home_of(sources, results) else return @judge_by_account(claimed)
-  var items = @moves_in(sources, home)
-  items.append(@judge_at_home(claimed, home))
-  items.append(@moves_out(sources, results, home))
-  items
-}
-
-// The inputs that are in other accounts move to the claim's before it acts on them.
-fn Checkpoint.moves_in(self, sources: [Record], home: Str) -> List<Item> {
-  var items = List<Item>()
-  for record in sources {
-    if record.account == home { continue }
-    items.push(Item { ..@move_item(record, record.account, home), sources: [record.id] })
-  }
-
-  items
-}
-
-// The outputs that are in other accounts move there afterward.
-fn Checkpoint.moves_out(self, sources: [Record], results: [Record], home: Str) -> List<Item> {
-  // If each of many outputs named each of many inputs, the items would grow as the square of the
-  // records. The claim's own item is enough to follow those back.
-  behind = if sources.size == 1 or results.size == 1 { sources } else { sources[..0] }
-  var items = List<Item>()
-  for record in results {
-    if record.account == home { continue }
-    items.push(Item {
-      ..@move_item(record, home, record.account),
-      sources: behind.map(source => source.id),
-      results: [record.id],
-    })
-  }
-
-  items
-}
-
-// The caller fills in the ids.
-fn Checkpoint.move_item(self, record: Record, from: Str, to: Str) -> Item {
-  Item {
-    ..@item(@ruling(:move(from, to)), [], [], Totals.zero(@measures.size)),
-    shares: [
-      Share { account: from, change: @difference([record], []) },
-      Share { account: to, change: @difference([], [record]) },
-    ],
-  }
-}
-
-// Nothing shows which of this claim's records went where, so each account has to balance by itself.
-fn Checkpoint.judge_by_account(self, claimed: Claimed) -> List<Item> {
-  Claimed { transfer, sources, results, unread, unwritten } = claimed
-  parts = divide(sources, results)
-  no_change = Totals.zero(@measures.size)
-
-  // The outputs that were never written are counted in the first account that has an input.
-  first = parts.find_where(part => not part.sources.is_empty()) else 0
-  claimed_shares = List.filled_by(parts.size, at => Share {
-    account: parts[at].account,
-    change: Totals {
-      ..no_change,
-      records: parts[at].results.size
-        - parts[at].sources.size
-        + if at == first { unwritten.size } else { 0 },
-    },
-  })
-
-  var items = List<Item>()
-  if not unread.is_empty() {
-    shares = parts.map(part => Share { account: part.account, change: no_change })
-    items.push(@item(:unread(unread), sources, results, no_change).with_shares(shares))
-  }
-
-  cause = if transfer.is_hollow() or has_new_account(parts) {
-    Cause.forbidden(transfer.action)
-  } else {
-    @ruling(transfer.action)
-  }
-
-  claimed_change = Totals { ..no_change, records: results.size + unwritten.size - sources.size }
-  items.push(@item(cause, sources, results, claimed_change).with_shares(claimed_shares))
-  if unwritten.is_empty() {
-    for part in parts {
-      items.append(@changed_amounts(part.sources, part.results, part.account))
-    }
-  } else {
-    shortfall = @difference(sources, results).minus(claimed_change)
-    shares = List.filled_by(parts.size, at => Share {
-      account: parts[at].account,
-      change: @difference(parts[at].sources, parts[at].results).minus(claimed_shares[at].change),
-    })
-
-    items.push(@item(:unwritten(unwritten), sources, results, shortfall).with_shares(shares))
-  }
-
+  account = home_of(sources, results) else return @judge_by_account(claimed)
+  var items = @moves_in(sources, account)
+  spec before = items
+  own = @judge_at_home(claimed, account)
+  after = @moves_out(sources, results, account)
+  proof moves_add_nothing(@here, :claimed(claimed), before, own, after)
+  items.append(own)
+  items.append(after)
   items
 }
 
 // Judges a claim as if all its records were in one account.
-fn Checkpoint.judge_at_home(self, claimed: Claimed, home: Str) -> List<Item> {
-  Claimed { sources, results, unread, .. } = claimed
-  if unread.is_empty() { return @judge_found(claimed, home) }
+fn Judge.judge_at_home(self, claimed: Claimed, account: Str) -> List<Item> {
+  proved require claimed.is_well_formed() and home(claimed.sources, claimed.results) is not none
+  claim @here.adds_up(:claimed(claimed), result)
+  claim not Link.claimed(claimed).must_conserve()
+    or @here.shows_changes(claimed.sources, claimed.results, result)
 
-  no_change = Totals.zero(@measures.size)
-  var items: List<Item> = [@item(:unread(unread), sources, results, no_change).in_account(home)]
-  if sources.size + results.size > 0 { items.append(@judge_found(claimed, home)) }
+  Claimed { sources, results, unread, .. } = claimed
+  if unread.is_empty() { return @judge_found(claimed, account) }
+
+  no_change = Totals.zero(@here.measures.size)
+  var items: List<Item> = [
+    @here.item(:unread(unread), sources, results, no_change).in_account(account),
+  ]
+  if sources.size + results.size > 0 { items.append(@judge_found(claimed, account)) }
   items
 }
 
 // Judges a claim by the inputs that were found for it.
-fn Checkpoint.judge_found(self, claimed: Claimed, home: Str) -> List<Item> {
-  spec link = Link.claimed(claimed)
-
-  claim every item in result { @is_true_of(item, link) }
-  claim result.count(item => item.is_flow()) == 1
-  claim not link.must_conserve() or @shows_changes(link, result)
-  claim claimed.unwritten.is_empty() or any item in result { item.cause is :unwritten(_) }
-  claim every figure: Figure {
-    adjustment(result, figure) == rise(claimed.sources, claimed.results, figure)
-  }
+fn Judge.judge_found(self, claimed: Claimed, account: Str) -> List<Item> {
+  proved require home(claimed.sources, claimed.results) is not none
+  claim @here.judges(claimed, result)
+  claim not Link.claimed(claimed).must_conserve()
+    or @here.shows_changes(claimed.sources, claimed.results, result)
 
   Claimed { transfer, sources, results, unwritten, .. } = claimed
 
@@ -325,67 +243,46 @@ fn Checkpoint.judge_found(self, claimed: Claimed, home: Str) -> List<Item> {
 
   // Only a rejection or a creation explains amounts. Other claims explain just the count.
   if transfer.action is :reject(_) | :create(_) and unwritten.is_empty() {
-    return [@whole_item(cause, sources, results).in_account(home)]
+    return [@here.whole_item(cause, sources, results).in_account(account)]
   }
 
-  claimed_change = Totals {
-    ..Totals.zero(@measures.size),
-    records: results.size + unwritten.size - sources.size,
-  }
-
-  var items: List<Item> = [@item(cause, sources, results, claimed_change).in_account(home)]
+  claimed_change = @here.recount(results.size + unwritten.size - sources.size)
+  var items: List<Item> = [@here.item(cause, sources, results, claimed_change).in_account(account)]
   if unwritten.is_empty() {
-    items.append(@changed_amounts(sources, results, home))
+    items.append(@changed_amounts(sources, results, account))
   } else {
-    shortfall = @difference(sources, results).minus(claimed_change)
-    items.push(@item(:unwritten(unwritten), sources, results, shortfall).in_account(home))
+    shortfall = @here.difference(sources, results).minus(claimed_change)
+    items.push(@here.item(:unwritten(unwritten), sources, results, shortfall).in_account(account))
   }
 
   items
 }
 
-fn Checkpoint.ruling(self, action: Action) -> Cause {
+fn Judge.ruling(self, action: Action) -> Cause {
   if @allowed.has(action) { :permitted(action) } else { :forbidden(action) }
 }
 
 // The positions of the measures that may change here.
 internal fn Checkpoint.changeable(self) -> List<Size> {
+  judge = Judge(self)
   List<Size>
     .filled_by(@measures.size, at => at)
-    .filter(at => @ruling(:change(@measures[at])) is :permitted(_))
+    .filter(at => judge.ruling(:change(@measures[at])) is :permitted(_))
 }
 
 // Returns an item for each measure whose total differs.
-fn Checkpoint.changed_amounts(
-  self,
-  sources: [Record],
-  results: [Record],
-  account: Str,
-) -> List<Item> {
-  claim every at in 0..@measures.size {
-    rise(sources, results, :amount(at)) == 0
-      or any item in result { @is_change(item, at, rise(sources, results, :amount(at))) }
-  }
-
+fn Judge.changed_amounts(self, sources: [Record], results: [Record], account: Str) -> List<Item> {
+  claim @here.shows_changes(sources, results, result)
   claim every item in result {
-    any at in 0..@measures.size {
-      rise(sources, results, :amount(at)) != 0
-        and @is_change(item, at, rise(sources, results, :amount(at)))
-    }
+    @here.has_found(item) and @here.is_change_of(item, sources, results)
   }
 
-  claim every item in result {
-    @has_found(item)
-      and item.sources == sources.map(record => record.id)
-      and item.results == results.map(record => record.id)
-  }
-
-  claim every record in sources + results { record.amounts.size == @measures.size }
+  claim every record in sources + results { record.amounts.size == @here.measures.size }
   claim every figure: Figure {
     adjustment(result, figure) == if figure is :count { 0 } else { rise(sources, results, figure) }
   }
 
-  difference = @difference(sources, results)
+  difference = @here.difference(sources, results)
   var items = List<Item>()
   for measure, amount in difference.amounts {
     invariant every figure: Figure {
@@ -394,9 +291,9 @@ fn Checkpoint.changed_amounts(
     }
 
     if amount == 0 { continue }
-    var change = Totals.zero(@measures.size)
+    var change = Totals.zero(@here.measures.size)
     change.amounts[measure] = amount
-    item = @item(@ruling(:change(@measures[measure])), sources, results, change)
+    item = @here.item(@ruling(:change(@here.measures[measure])), sources, results, change)
     items.push(item.in_account(account))
   }
 
@@ -406,6 +303,11 @@ fn Checkpoint.changed_amounts(
 // Returns an item for the whole difference, in the count and in every amount.
 fn Checkpoint.whole_item(self, cause: Cause, sources: [Record], results: [Record]) -> Item {
   @item(cause, sources, results, @difference(sources, results))
+}
+
+// A change in the count alone.
+fn Checkpoint.recount(self, records: Int) -> Totals {
+  Totals { ..Totals.zero(@measures.size), records }
 }
 
 fn Checkpoint.difference(self, sources: [Record], results: [Record]) -> Totals {
@@ -454,7 +356,28 @@ pub spec fn Item.is_justified(self, stage: Stage, measures: [Text]) -> Bool {
     }
 }
 
-// The item is a discrepancy, or a permitted change of an amount.
+// The item is a discrepancy, or a permitted move or change of an amount.
 internal spec fn Item.is_flag(self) -> Bool {
-  @cause is not :permitted(_) or @cause is :permitted(:change(_))
+  @cause is not :permitted(_) or @cause is :permitted(:change(_) | :move(_, _))
+}
+
+// How much the item changes a figure of one account.
+pub spec fn Item.change_to(self, account: Text, figure: Figure) -> Int {
+  if @shares.is_empty() {
+    if account == "" { @change.figure(figure) } else { 0 }
+  } else {
+    share_of(@shares, account, figure)
+  }
+}
+
+spec fn share_of(shares: [Share], account: Text, figure: Figure) -> Int {
+  shares.sum(share => if share.account == account { share.change.figure(figure) } else { 0 })
+}
+
+pub spec fn Item.belongs_to(self, account: Text) -> Bool {
+  if @shares.is_empty() {
+    account == ""
+  } else {
+    any share in @shares { share.account == account }
+  }
 }

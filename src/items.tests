@@ -9,7 +9,7 @@ fn judged(
   outputs: Str,
   claims: [Claim] = [],
 ) -> List<(Cause, Int, i128)> {
-  checkpoint = Checkpoint(Stage { name: "s", may }, :within, ["cents"])
+  checkpoint = Checkpoint { stage: Stage { name: "s", may }, place: :within, measures: ["cents"] }
   work = Report { stage: "s", inputs: rows(inputs), outputs: rows(outputs), claims }.work()
   checkpoint.compare(link_records(work.inputs, work.outputs, work.transfers), work.outputs)
     .map(item => (item.cause, item.change.records, item.change.amounts[0]))
@@ -66,10 +66,10 @@ test "permission to change one measure covers no other, and nothing on arrival" 
   before = [Record { id: "a", amounts: [10, 7] }]
   after = [Record { id: "a", amounts: [11, 6] }]
   links = link_records(before, after, [])
-  inside = Checkpoint(stage, :within, ["cents", "kg"])
+  inside = Checkpoint { stage, place: :within, measures: ["cents", "kg"] }
   expect inside.compare(links, after).map(item => (item.cause, item.change.amounts))
     == [(:permitted(:change("cents")), [1, 0]), (:forbidden(:change("kg")), [0, -1])]
-  expect Checkpoint(stage, :arrival, ["cents", "kg"]).compare(links, after).map(item => item.cause)
+  expect Checkpoint { ..inside, place: :arrival }.compare(links, after).map(item => item.cause)
     == [:forbidden(:change("cents")), :forbidden(:change("kg"))]
 }
 

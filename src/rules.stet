@@ -2,7 +2,8 @@
 
 part proofs/rules, proofs/counts, proofs/changes, proofs/permitted, proofs/honest, proofs/clean
 
-import ./items { Checkpoint, Entry, Item, Listing, Place, items_of, links_of }
+import ./accounts { held_in, home, strays }
+import ./items { Checkpoint, Entry, Item, Listing, Place, items_of, links_of, still_shown }
 import ./links {
   Claimed, Link, Role, is_matching, matching_shows_each, results_of, sources_of, tally,
   transfers_of, wastes_nothing,
@@ -11,7 +12,7 @@ import ./plan { Action, Plan, Stage }
 import ./report {
   Report, Transfer, claimed_by, is_claimed, read_by, times_made, times_used, written_by,
 }
-import ./totals { Figure, Record, count_id, ids_of, total, with_id }
+import ./totals { Figure, Record, count_id, ids_of, rise, with_id }
 
 // The way through a stage, or from one stage to the next: the records on each side, the claims
 // that were made there, and the items that the bridge lists there.
@@ -68,7 +69,7 @@ spec fn has_own_ids(records: [Record]) -> Bool {
 }
 
 internal spec fn checkpoint_at(plan: Plan, at: Int, place: Place) -> Checkpoint {
-  Checkpoint(plan.stages.get(at) else Stage { name: "" }, place, plan.measures)
+  Checkpoint { stage: plan.stages.get(at) else Stage { name: "" }, place, measures: plan.measures }
 }
 
 internal spec fn Crossing.keeps_the_rules(self) -> Bool {
@@ -77,7 +78,7 @@ internal spec fn Crossing.keeps_the_rules(self) -> Bool {
   @is_reconciled()
     and @balances_each_id()
     and @flags_each_copy()
-    and @shows_each_change()
+    and @shows_each_difference()
     and @permits_only_claims()
     and @spares_what_is_carried()
     and (not @is_honest() or @is_clean())
@@ -107,7 +108,7 @@ internal spec fn Crossing.balances_each_id(self) -> Bool {
 }
 
 // If no claim names a record's id, each copy of it that one side has over the other gets an item
-// to itself. That's a discrepancy or a permitted change of an amount.
+// to itself. That's a discrepancy, or a permitted move or change of an amount.
 internal spec fn Crossing.flags_each_copy(self) -> Bool {
   every record: Record {
     surplus = @inputs.count_of(record) - @outputs.count_of(record)
@@ -118,36 +119,32 @@ internal spec fn Crossing.flags_each_copy(self) -> Bool {
 }
 
 // If a rename, split, merge or regrouping doesn't conserve a measure, then an item names just its
-// records and shows the exact difference. So does one for a record that no claim names.
-internal spec fn Crossing.shows_each_change(self) -> Bool {
+// records and shows the exact difference, and each record that it moves has an item too. The same
+// goes for a record that no claim names.
+internal spec fn Crossing.shows_each_difference(self) -> Bool {
   (every transfer in @transfers {
     if transfer.action.conserves() and @names_one_each(transfer) {
-      @shows_changes(transfer.sources, transfer.results)
+      @shows_differences(transfer.sources, transfer.results)
     }
   })
     and every id: Text {
       if not is_claimed(@transfers, id)
           and count_id(@inputs, id) == 1
           and count_id(@outputs, id) == 1 {
-        @shows_changes([id], [id])
+        @shows_differences([id], [id])
       }
     }
 }
 
-spec fn Crossing.shows_changes(self, sources: [Text], results: [Text]) -> Bool {
-  every at in 0..@checkpoint.measures.size {
-    rise = @rise(sources, results, :amount(at))
-    rise == 0 or any item in @items {
-      item.sources == sources and item.results == results and @checkpoint.is_change(item, at, rise)
-    }
-  }
+spec fn Crossing.shows_differences(self, sources: [Text], results: [Text]) -> Bool {
+  @checkpoint.shows_differences(named(@inputs, sources), named(@outputs, results), @items)
 }
 
 // Each permitted item is something that the stage claimed, and no more often than it claimed it.
-// A change of an amount needs no claim, and leaves the count alone.
+// A move or a change of an amount needs no claim, and leaves the count alone.
 internal spec fn Crossing.permits_only_claims(self) -> Bool {
   (every item in @items { @is_backed(item) }) and every action: Action {
-    action is :change(_)
+    action is :change(_) | :move(_, _)
       or @items.count(item => item.cause == :permitted(action))
         <= @transfers.count(transfer => transfer.action == action)
   }
@@ -156,6 +153,9 @@ internal spec fn Crossing.permits_only_claims(self) -> Bool {
 spec fn Crossing.is_backed(self, item: Item) -> Bool {
   match item.cause {
     :permitted(:change(_)) => item.change.records == 0
+    :permitted(:move(from, to)) => (any record in @inputs {
+      @checkpoint.moves_input(item, record, to)
+    }) or any record in @outputs { @checkpoint.moves_output(item, record, from) }
     :permitted(action) => @has_true_amounts(item, action)
       and any transfer in @transfers { transfer.action == action and @follows(item, transfer) }
     else => true
@@ -218,7 +218,7 @@ internal spec fn Crossing.is_honest(self) -> Bool {
 spec fn Crossing.may_claim(self, transfer: Transfer) -> Bool {
   @checkpoint.allows(transfer.action)
     and transfer.has_both_sides()
-    and (not transfer.action.conserves() or @conserves(transfer.sources, transfer.results))
+    and (not transfer.action.conserves() or @is_faithful(transfer.sources, transfer.results))
 }
 
 spec fn Crossing.explains(self, id: Text) -> Bool {
@@ -226,14 +226,37 @@ spec fn Crossing.explains(self, id: Text) -> Bool {
   if is_claimed(@transfers, id) {
     read == times_used(@transfers, id) <= 1 and written == times_made(@transfers, id) <= 1
   } else {
-    @carries(id) or (read == 1 and written == 1 and @conserves([id], [id]))
+    @carries(id) or (read == 1 and written == 1 and @is_faithful([id], [id]))
   }
 }
 
-spec fn Crossing.conserves(self, sources: [Text], results: [Text]) -> Bool {
-  every at, measure in @checkpoint.measures {
-    @checkpoint.allows(:change(measure)) or @rise(sources, results, :amount(at)) == 0
+spec fn Crossing.is_faithful(self, sources: [Text], results: [Text]) -> Bool {
+  is_faithful(@checkpoint, named(@inputs, sources), named(@outputs, results))
+}
+
+// The results have the sources' amounts and accounts, except as the stage may change or move them.
+spec fn is_faithful(checkpoint: Checkpoint, sources: [Record], results: [Record]) -> Bool {
+  opaque
+
+  if home(sources, results) is some(account) {
+    conserves(checkpoint, sources, results)
+      and (every record in sources { may_move(checkpoint, record.account, account) })
+      and every record in results { may_move(checkpoint, account, record.account) }
+  } else {
+    not strays(sources, results) and every account: Text {
+      conserves(checkpoint, held_in(sources, account), held_in(results, account))
+    }
   }
+}
+
+spec fn conserves(checkpoint: Checkpoint, sources: [Record], results: [Record]) -> Bool {
+  every at, measure in checkpoint.measures {
+    checkpoint.allows(:change(measure)) or rise(sources, results, :amount(at)) == 0
+  }
+}
+
+spec fn may_move(checkpoint: Checkpoint, from: Text, to: Text) -> Bool {
+  from == to or checkpoint.allows(:move(from, to))
 }
 
 internal spec fn Crossing.is_clean(self) -> Bool {
@@ -250,11 +273,7 @@ spec fn Crossing.names_one_each(self, transfer: Transfer) -> Bool {
     }
 }
 
-// How much a figure rose from the inputs with these ids to the outputs with those.
-spec fn Crossing.rise(self, sources: [Text], results: [Text], figure: Figure) -> Int {
-  total_named(@outputs, results, figure) - total_named(@inputs, sources, figure)
-}
-
-spec fn total_named(records: [Record], ids: [Text], figure: Figure) -> Int {
-  ids.sum(id => total(with_id(records, id), figure))
+// The records that have these ids.
+spec fn named(records: [Record], ids: [Text]) -> [Record] {
+  ids.flat_map(id => with_id(records, id))
 }

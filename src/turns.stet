@@ -139,7 +139,9 @@ fn split_alike(
   for record in others { spare.increment(likeness.key(record)) }
 
   var alike = List<Record>(), rest = List<Record>()
-  for record in copies {
+  for at, record in copies {
+    invariant is_permutation(alike + rest, copies[..at])
+
     if edit spare.get(likeness.key(record)) is some(count) and count > 0 {
       count -= 1
       alike.push(record)

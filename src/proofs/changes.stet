@@ -1,45 +1,42 @@
-// Why each change of an amount is listed by itself.
+// Why each move and each change of an amount is listed by itself.
 
 part of rules
 
 // A record that has an id to itself is the one that the id names.
-proof fn named_alone(records: [Record], some_of: [Record], figure: Figure) {
+proof fn named_alone(records: [Record], some_of: [Record]) {
   require every record in some_of { records.has(record) and count_id(records, record.id) == 1 }
-  claim total_named(records, ids_of(some_of), figure) == total(some_of, figure)
+  claim named(records, ids_of(some_of)) == some_of
 
-  prove every record in some_of {
-    total(with_id(records, record.id), figure) == record.figure(figure)
-  }
+  prove every record in some_of { with_id(records, record.id) == [record] }
 }
 
-proof fn rise_of_link(crossing: Crossing, listing: Listing, entry: Entry, figure: Figure) {
+proof fn link_is_named(crossing: Crossing, listing: Listing, entry: Entry) {
   require crossing.is_shown_by(listing), listing.entries.has(entry)
   require every id in ids_of(entry.link.sources()) { count_id(crossing.inputs, id) == 1 }
   require every id in ids_of(entry.link.results()) { count_id(crossing.outputs, id) == 1 }
-  claim entry.link.net(figure)
-    == crossing.rise(ids_of(entry.link.sources()), ids_of(entry.link.results()), figure)
+  claim named(crossing.inputs, ids_of(entry.link.sources())) == entry.link.sources()
+  claim named(crossing.outputs, ids_of(entry.link.results())) == entry.link.results()
 
   entry_is_real(crossing, listing, entry)
-  named_alone(crossing.inputs, entry.link.sources(), figure)
-  named_alone(crossing.outputs, entry.link.results(), figure)
+  named_alone(crossing.inputs, entry.link.sources())
+  named_alone(crossing.outputs, entry.link.results())
 }
 
 proof fn link_shows_changes(crossing: Crossing, listing: Listing, entry: Entry) {
   require crossing.is_shown_by(listing), listing.entries.has(entry), entry.link.must_conserve()
   require every id in ids_of(entry.link.sources()) { count_id(crossing.inputs, id) == 1 }
   require every id in ids_of(entry.link.results()) { count_id(crossing.outputs, id) == 1 }
-  claim crossing.shows_changes(ids_of(entry.link.sources()), ids_of(entry.link.results()))
+  claim crossing.shows_differences(ids_of(entry.link.sources()), ids_of(entry.link.results()))
 
   entry_is_real(crossing, listing, entry)
-  spec sources = ids_of(entry.link.sources())
-  spec results = ids_of(entry.link.results())
-  prove every at in 0..crossing.checkpoint.measures.size {
-    entry.link.net(:amount(at)) == crossing.rise(sources, results, :amount(at))
-  } by {
-    rise_of_link(crossing, listing, entry, :amount(at))
-  }
-
-  prove every item in entry.items { item.sources == sources and item.results == results }
+  link_is_named(crossing, listing, entry)
+  still_shown(
+    crossing.checkpoint,
+    entry.link.sources(),
+    entry.link.results(),
+    entry.items,
+    crossing.items,
+  )
 }
 
 // A claim finds all of its records, if there are enough for every claim that names them.
@@ -65,12 +62,12 @@ proof fn claim_finds_all(crossing: Crossing, links: [Link], claimed: Claimed) {
 
 proof fn changes_are_shown(crossing: Crossing, listing: Listing) {
   require crossing.is_shown_by(listing)
-  claim crossing.shows_each_change()
+  claim crossing.shows_each_difference()
 
   spec links = links_of(listing.entries)
   prove every transfer in crossing.transfers {
     if transfer.action.conserves() and crossing.names_one_each(transfer) {
-      crossing.shows_changes(transfer.sources, transfer.results)
+      crossing.shows_differences(transfer.sources, transfer.results)
     }
   } by {
     entry_of_claim(crossing, listing, transfer)
@@ -86,7 +83,7 @@ proof fn changes_are_shown(crossing: Crossing, listing: Listing) {
     if not is_claimed(crossing.transfers, id)
         and count_id(crossing.inputs, id) == 1
         and count_id(crossing.outputs, id) == 1 {
-      crossing.shows_changes([id], [id])
+      crossing.shows_differences([id], [id])
     }
   } by {
     roles_add_up(crossing, links, id)

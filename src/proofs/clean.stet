@@ -40,6 +40,11 @@ proof fn clean_counts(crossing: Crossing, listing: Listing, id: Text) {
   unclaimed_id(crossing.transfers, id)
 }
 
+proof fn clean_is_faithful(crossing: Crossing, sources: [Text], results: [Text]) {
+  require crossing.is_clean()
+  claim not crossing.shows_differences(sources, results) or crossing.is_faithful(sources, results)
+}
+
 proof fn clean_is_honest(crossing: Crossing, listing: Listing) {
   require crossing.is_shown_by(listing), crossing.is_clean(), has_own_ids(crossing.inputs)
   claim crossing.is_honest() and has_own_ids(crossing.outputs)
@@ -49,10 +54,12 @@ proof fn clean_is_honest(crossing: Crossing, listing: Listing) {
     count_id(crossing.outputs, id) <= 1 and crossing.explains(id)
   } by {
     clean_counts(crossing, listing, id)
+    clean_is_faithful(crossing, [id], [id])
   }
 
   prove every transfer in crossing.transfers { crossing.may_claim(transfer) } by {
     honest_ids_are_plain(crossing, transfer)
+    clean_is_faithful(crossing, transfer.sources, transfer.results)
 
     entry_of_claim(crossing, listing, transfer)
     if listing.entries.first_where(

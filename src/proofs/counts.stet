@@ -68,7 +68,7 @@ proof fn one_flow(checkpoint: Checkpoint, entry: Entry, id: Text) {
 }
 
 proof fn sum_of_flows(items: [Item], weight: fn(Item) -> Int, each: Int) {
-  require every item in items { weight(item) == each }
+  require every item in items { not item.is_flow() or weight(item) == each }
   claim items.sum(item => if item.is_flow() { weight(item) } else { 0 })
     == each * items.count(item => item.is_flow())
 }

@@ -21,6 +21,14 @@ proof fn carried_link(crossing: Crossing, listing: Listing, entry: Entry, record
   if entry.items.first() is some(item) { prove crossing.checkpoint.is_true_of(item, entry.link) }
 }
 
+proof fn names_only_its_link(checkpoint: Checkpoint, entry: Entry, item: Item, id: Text) {
+  require checkpoint.tells(entry.link, entry.items), entry.items.has(item)
+  claim not item.sources.has(id) or any record in entry.link.sources() { record.id == id }
+  claim not item.results.has(id) or any record in entry.link.results() { record.id == id }
+
+  prove checkpoint.is_true_of(item, entry.link)
+}
+
 proof fn carried_are_spared(crossing: Crossing, listing: Listing) {
   require crossing.is_shown_by(listing)
   claim crossing.spares_what_is_carried()
@@ -33,6 +41,7 @@ proof fn carried_are_spared(crossing: Crossing, listing: Listing) {
     prove every entry in listing.entries {
       every item in entry.items { not item.sources.has(id) and not item.results.has(id) }
     } by {
+      names_only_its_link(crossing.checkpoint, entry, item, id)
       if entry.link.sources().first_where(record => record.id == id) is some(record) {
         carried_link(crossing, listing, entry, record)
       }
@@ -119,21 +128,22 @@ proof fn honest_is_clean(crossing: Crossing, listing: Listing) {
   }
 }
 
-// If a link conserves what it has to, then its changes are permitted.
+// If a link is faithful, then its changes and moves are permitted.
 proof fn honest_change(crossing: Crossing, listing: Listing, entry: Entry, item: Item) {
   require crossing.is_shown_by(listing), listing.entries.has(entry), entry.items.has(item)
   require every id in ids_of(entry.link.sources()) { count_id(crossing.inputs, id) == 1 }
   require every id in ids_of(entry.link.results()) { count_id(crossing.outputs, id) == 1 }
-  require crossing.conserves(ids_of(entry.link.sources()), ids_of(entry.link.results()))
-  claim item.cause is not :forbidden(:change(_))
+  require crossing.is_faithful(ids_of(entry.link.sources()), ids_of(entry.link.results()))
+  claim item.cause is not :forbidden(:change(_) | :move(_, _))
+  claim not strays(entry.link.sources(), entry.link.results())
 
-  prove crossing.checkpoint.is_true_of(item, entry.link)
-  prove every at in 0..crossing.checkpoint.measures.size {
-    entry.link.net(:amount(at)) == 0
-      or crossing.checkpoint.allows(:change(crossing.checkpoint.measures[at]))
-  } by {
-    rise_of_link(crossing, listing, entry, :amount(at))
-  }
+  link_is_named(crossing, listing, entry)
+  faithful_link(crossing.checkpoint, entry.link, item)
+}
+
+proof fn faithful_link(checkpoint: Checkpoint, link: Link, item: Item) {
+  require checkpoint.is_true_of(item, link), is_faithful(checkpoint, link.sources(), link.results())
+  claim item.cause is not :forbidden(:change(_) | :move(_, _))
 }
 
 proof fn honest_claim(

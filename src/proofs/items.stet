@@ -29,3 +29,43 @@ proof fn entries_balance(entries: [Entry], figure: Figure) {
   require every entry in entries { adjustment(entry.items, figure) == entry.link.net(figure) }
   claim adjustment(items_of(entries), figure) == net(links_of(entries), figure)
 }
+
+// Moves change no total, so a link's other items still add up with them on either side.
+proof fn moves_add_nothing(
+  checkpoint: Checkpoint,
+  link: Link,
+  before: [Item],
+  own: [Item],
+  after: [Item],
+) {
+  require checkpoint.adds_up(link, own)
+  require every item in before + after {
+    checkpoint.has_found(item) and checkpoint.is_move_of(item, link.sources(), link.results())
+  }
+
+  claim checkpoint.adds_up(link, before + own + after)
+
+  prove every item in before + after {
+    checkpoint.is_true_of(item, link)
+      and not item.is_flow()
+      and every figure: Figure { item.change.figure(figure) == 0 }
+  }
+
+  prove every figure: Figure {
+    adjustment(before, figure) == 0 and adjustment(after, figure) == 0
+  }
+
+  prove before.count(item => item.is_flow()) == 0 and after.count(item => item.is_flow()) == 0
+}
+
+internal proof fn still_shown(
+  checkpoint: Checkpoint,
+  sources: [Record],
+  results: [Record],
+  few: [Item],
+  items: [Item],
+) {
+  require every item in few { items.has(item) }
+  claim not checkpoint.shows_differences(sources, results, few)
+    or checkpoint.shows_differences(sources, results, items)
+}

@@ -14,7 +14,7 @@ proof fn only_claims_are_permitted(crossing: Crossing, listing: Listing) {
 
   prove every item in items_of(listing.entries) { crossing.is_backed(item) }
   prove every action: Action {
-    if action is not :change(_) {
+    if action is not :change(_) | :move(_, _) {
       crossing.items.count(item => item.cause == :permitted(action))
         <= crossing.transfers.count(transfer => transfer.action == action)
     }
@@ -39,7 +39,7 @@ proof fn only_claims_are_permitted(crossing: Crossing, listing: Listing) {
 }
 
 proof fn permitted_once(checkpoint: Checkpoint, entry: Entry, action: Action) {
-  require checkpoint.tells(entry.link, entry.items), action is not :change(_)
+  require checkpoint.tells(entry.link, entry.items), action is not :change(_) | :move(_, _)
   claim entry.items.count(item => item.cause == :permitted(action))
     <= entry.link.transfers().count(transfer => transfer.action == action)
 }
@@ -67,7 +67,7 @@ proof fn item_is_backed(crossing: Crossing, listing: Listing, entry: Entry, item
   if item.cause is :permitted(action) {
     if action is :change(_) {
       prove item.change.figure(:count) == 0
-    } else if entry.link is :claimed(claimed) {
+    } else if action is not :move(_, _) and entry.link is :claimed(claimed) {
       ruling_follows(crossing, claimed, entry.items, item)
       ruling_has_true_amounts(crossing, claimed, item)
     }

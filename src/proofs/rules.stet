@@ -40,7 +40,7 @@ internal proof fn rules_follow(crossing: Crossing) {
   }
 
   prove every listing: Listing {
-    if crossing.is_shown_by(listing) { crossing.shows_each_change() }
+    if crossing.is_shown_by(listing) { crossing.shows_each_difference() }
   } by {
     changes_are_shown(crossing, listing)
   }

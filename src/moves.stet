@@ -1,0 +1,199 @@
+// The items for a claim or a pair whose records aren't all in one account.
+
+part of items
+
+// The inputs that are in other accounts move to the claim's before it acts on them.
+fn Judge.moves_in(self, sources: [Record], account: Str) -> List<Item> {
+  claim every item in result {
+    @here.has_found(item) and any record in sources { @here.moves_input(item, record, account) }
+  }
+
+  claim every record in sources {
+    record.account == account or any item in result { @here.moves_input(item, record, account) }
+  }
+
+  var items = List<Item>()
+  for record in sources {
+    if record.account == account { continue }
+    items.push(@move_item(record, record.account, account, [record], []))
+  }
+
+  items
+}
+
+// The outputs that are in other accounts move there afterward.
+fn Judge.moves_out(self, sources: [Record], results: [Record], account: Str) -> List<Item> {
+  claim every item in result {
+    @here.has_found(item)
+      and item.sources == named_behind(sources, results)
+      and any record in results { @here.moves_output(item, record, account) }
+  }
+
+  claim every record in results {
+    record.account == account or any item in result { @here.moves_output(item, record, account) }
+  }
+
+  // If each of many outputs named each of many inputs, the items would grow as the square of the
+  // records. The claim's own item is enough to follow those back.
+  behind = if sources.size == 1 or results.size == 1 { sources } else { sources[..0] }
+  var items = List<Item>()
+  for record in results {
+    if record.account == account { continue }
+    items.push(@move_item(record, account, record.account, behind, [record]))
+  }
+
+  items
+}
+
+fn Judge.move_item(
+  self,
+  record: Record,
+  from: Str,
+  to: Str,
+  sources: [Record],
+  results: [Record],
+) -> Item {
+  proved require from != to
+  claim @here.has_found(result)
+    and result.names(sources, results)
+    and @here.is_move(result, record, from, to)
+
+  Item {
+    ..@here.item(@ruling(:move(from, to)), sources, results, Totals.zero(@here.measures.size)),
+    shares: [
+      Share { account: from, change: @here.difference([record], []) },
+      Share { account: to, change: @here.difference([], [record]) },
+    ],
+  }
+}
+
+// Nothing shows which of this claim's records went where, so each account has to balance by itself.
+fn Judge.judge_by_account(self, claimed: Claimed) -> List<Item> {
+  proved require claimed.is_well_formed() and home(claimed.sources, claimed.results) is none
+  claim @here.tells(:claimed(claimed), result)
+
+  Claimed { sources, results, unread, .. } = claimed
+  parts = divide(sources, results)
+  found = @judge_parts(claimed, parts)
+  if unread.is_empty() { return found }
+
+  no_change = Totals.zero(@here.measures.size)
+  shares = parts.map(part => Share { account: part.account, change: no_change })
+  var items: List<Item> = [
+    @here.item(:unread(unread), sources, results, no_change).with_shares(shares),
+  ]
+  items.append(found)
+  proof still_shown(@here, sources, results, items[1..], items)
+  items
+}
+
+fn Judge.judge_parts(self, claimed: Claimed, parts: [Part]) -> List<Item> {
+  proved require claimed.is_well_formed() and home(claimed.sources, claimed.results) is none
+  proved require is_division(parts, claimed.sources, claimed.results)
+  claim @here.judges(claimed, result)
+  claim not claimed.unwritten.is_empty()
+    or @here.shows_differences(claimed.sources, claimed.results, result)
+
+  var items: List<Item> = [@claim_by_account(claimed, parts)]
+  if claimed.unwritten.is_empty() {
+    changes = @changes_by_account(parts)
+    prove every item in changes {
+      @here.is_true_of(item, :claimed(claimed)) and not item.is_flow()
+    }
+
+    prove changes.count(item => item.is_flow()) == 0
+    prove every figure: Figure {
+      adjustment(items, figure) + adjustment(changes, figure)
+        == rise(claimed.sources, claimed.results, figure)
+    } by {
+      cases figure
+    }
+
+    items.append(changes)
+  } else {
+    items.push(@here.shortfall_by_account(claimed, parts))
+  }
+
+  items
+}
+
+// The claim's own item, which explains just the count.
+fn Judge.claim_by_account(self, claimed: Claimed, parts: [Part]) -> Item {
+  proved require claimed.is_well_formed() and home(claimed.sources, claimed.results) is none
+  proved require is_division(parts, claimed.sources, claimed.results)
+  claim @here.has_found(result) and result.names(claimed.sources, claimed.results)
+  claim @here.is_ruling(result, claimed) and claimed.transfer.action is :split | :merge | :regroup
+
+  Claimed { transfer, sources, results, unwritten, .. } = claimed
+  cause = if transfer.is_hollow() or has_new_account(parts) {
+    Cause.forbidden(transfer.action)
+  } else {
+    @ruling(transfer.action)
+  }
+
+  shares = parts.map(part => Share {
+    account: part.account,
+    change: @here.recount(part.results.size - part.sources.size),
+  })
+
+  @here.item(cause, sources, results, @here.recount(results.size + unwritten.size - sources.size))
+    .with_shares(counting(shares, parts, unwritten.size))
+}
+
+// The item for the outputs that were never written, which takes each account's missing amounts.
+fn Checkpoint.shortfall_by_account(self, claimed: Claimed, parts: [Part]) -> Item {
+  claim @has_found(result) and result.names(claimed.sources, claimed.results)
+  claim result.cause == :unwritten(claimed.unwritten)
+  claim every figure: Figure {
+    result.change.figure(figure)
+      == if figure is :count {
+        -claimed.unwritten.size
+      } else {
+        rise(claimed.sources, claimed.results, figure)
+      }
+  }
+
+  Claimed { sources, results, unwritten, .. } = claimed
+  shares = parts.map(part => Share {
+    account: part.account,
+    change: Totals { ..@difference(part.sources, part.results), records: 0 },
+  })
+
+  shortfall = Totals { ..@difference(sources, results), records: -unwritten.size }
+  @item(:unwritten(unwritten), sources, results, shortfall)
+    .with_shares(counting(shares, parts, -unwritten.size))
+}
+
+// Outputs that were never written have no account, so they're counted in the first that has an
+// input, or else in the first of all. There's a share for each part.
+fn counting(take shares: List<Share>, parts: [Part], unwritten: Int) -> List<Share> {
+  var counted = shares
+  counted[parts.find_where(part => not part.sources.is_empty()) else 0].change.records += unwritten
+  counted
+}
+
+fn Judge.changes_by_account(self, parts: [Part]) -> List<Item> {
+  claim every part in parts { @here.shows_changes(part.sources, part.results, result) }
+  claim every item in result {
+    @here.has_found(item)
+      and any part in parts { @here.is_change_of(item, part.sources, part.results) }
+  }
+
+  claim every figure: Figure {
+    adjustment(result, figure)
+      == if figure is :count { 0 } else { parts.sum(part => part.rise(figure)) }
+  }
+
+  var items = List<Item>()
+  for at, part in parts {
+    invariant every done in parts[..at] { @here.shows_changes(done.sources, done.results, items) }
+    invariant every figure: Figure {
+      adjustment(items, figure)
+        == if figure is :count { 0 } else { parts[..at].sum(done => done.rise(figure)) }
+    }
+
+    items.append(@changed_amounts(part.sources, part.results, part.account))
+  }
+
+  items
+}
