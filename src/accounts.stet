@@ -39,17 +39,19 @@ internal data Part { account: Text, sources: List<Record> = [], results: List<Re
 
 // Returns a part for each account that any of the records is in, in order of name.
 internal fn divide(sources: [Record], results: [Record]) -> List<Part> {
-  claim is_division(result, sources, results)
+  claim is_division(result, sources, results) and are_totals_divided(result, sources, results)
 
   var parts = Map<Text, Part>()
   for at, record in sources {
     invariant is_filed(parts, sources[..at], [])
+    invariant are_totals_divided(parts.values(), sources[..at], [])
 
     parts.get_or_insert(record.account, Part { account: record.account }).sources.push(record)
   }
 
   for at, record in results {
     invariant is_filed(parts, sources, results[..at])
+    invariant are_totals_divided(parts.values(), sources, results[..at])
 
     parts.get_or_insert(record.account, Part { account: record.account }).results.push(record)
   }
@@ -73,6 +75,17 @@ internal fn accounts_with(records: [Record], id: Str) -> List<Text> {
 
 pub spec fn held_in(records: [Record], account: Text) -> [Record] {
   records.filter(record => record.account == account)
+}
+
+pub spec fn total_in(records: [Record], account: Text, figure: Figure) -> Int {
+  claim figure != :count or result >= 0
+
+  records.sum(record => if record.account == account { record.figure(figure) } else { 0 })
+}
+
+// How much a figure of one account rose from one list of records to another.
+internal spec fn rise_in(before: [Record], after: [Record], account: Text, figure: Figure) -> Int {
+  total_in(after, account, figure) - total_in(before, account, figure)
 }
 
 spec fn are_in_one_account(records: [Record]) -> Bool {
@@ -106,6 +119,10 @@ spec fn Part.is_of(self, sources: [Record], results: [Record]) -> Bool {
 
 internal spec fn Part.rise(self, figure: Figure) -> Int { rise(@sources, @results, figure) }
 
+internal spec fn Part.rise_in(self, account: Text, figure: Figure) -> Int {
+  if @account == account { @rise(figure) } else { 0 }
+}
+
 spec fn is_filed(parts: Map<Text, Part>, sources: [Record], results: [Record]) -> Bool {
   (every account: Text {
     if parts.get(account) is some(part) {
@@ -130,4 +147,12 @@ internal spec fn is_division(parts: [Part], sources: [Record], results: [Record]
     and every figure: Figure {
       parts.sum(part => part.rise(figure)) == rise(sources, results, figure)
     }
+}
+
+internal spec fn are_totals_divided(parts: [Part], sources: [Record], results: [Record]) -> Bool {
+  every account: Text {
+    every figure: Figure {
+      parts.sum(part => part.rise_in(account, figure)) == rise_in(sources, results, account, figure)
+    }
+  }
 }

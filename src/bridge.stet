@@ -2,10 +2,14 @@
 
 part proofs/bridge
 
-import ./books { AccountBridge, Book, Posting, books_of }
-import ./items { Checkpoint, Item, adjustment }
+import ./accounts { total_in }
+import ./books {
+  AccountBridge, Book, Posting, are_postings_of, book_of, books_of, closing_total, has_item,
+  opening_total,
+}
+import ./items { Checkpoint, Item, adjustment, adjustment_to, bridges_accounts }
 import ./lineage { Hop }
-import ./links { matching_balances, net }
+import ./links { matching_balances, net, results_of, sources_of }
 import ./matching { link_records }
 import ./plan { Plan }
 import ./report { Report, Transfer, Work, read_by }
@@ -29,6 +33,22 @@ pub type Bridge {
   claim every figure: Figure {
     @opening.figure(figure) + adjustment(@items, figure) == @closing.figure(figure)
   }
+  // So do each account's, and the accounts add up to the whole.
+  claim every account: Text {
+    every figure: Figure {
+      @opening_in(account, figure) + adjustment_to(@items, account, figure)
+        == @closing_in(account, figure)
+    }
+  }
+  claim every item in @items { item.is_shared_out() }
+  claim every figure: Figure {
+    opening_total(@books, figure) == @opening.figure(figure)
+      and closing_total(@books, figure) == @closing.figure(figure)
+  }
+  claim every account: Text {
+    book = book_of(@books, account)
+    @books.has(account) == book.is_used() and are_postings_of(book.postings, @items, account)
+  }
   // Nothing is shown as explained unless its stage is permitted to do it.
   claim every item in @items {
     any stage in @plan.stages { item.is_justified(stage, @plan.measures) }
@@ -47,6 +67,8 @@ internal fn Bridge.of(plan: Plan, works: [Work]) -> Bridge {
       and result.closing.figure(figure) == total(works[works.size - 1].outputs, figure)
   }
 
+  claim result.spans(works[0].inputs, works[works.size - 1].outputs)
+
   var items = List<Item>(), hops = List<Hop>()
   for at, work in works {
     // A stage's items carry its name, so later stages add nothing to what's listed under it.
@@ -64,6 +86,12 @@ internal fn Bridge.of(plan: Plan, works: [Work]) -> Bridge {
         }
     }
 
+    invariant bridges_accounts(
+      items,
+      works[0].inputs,
+      if at == 0 { works[0].inputs } else { works[at - 1].outputs },
+    )
+
     within = Checkpoint { stage: plan.stages[at], place: :within, measures: copy plan.measures }
     arrival = Checkpoint { ..within, place: :arrival }
     spec earlier = items
@@ -79,6 +107,15 @@ internal fn Bridge.of(plan: Plan, works: [Work]) -> Bridge {
     hops.push(cross(within, work.inputs, work.outputs, work.transfers, edit items))
     spec inside = items[so_far.size..]
 
+    proof bridges_chain(
+      earlier,
+      arrived,
+      inside,
+      works[0].inputs,
+      if at == 0 { works[0].inputs } else { works[at - 1].outputs },
+      work.inputs,
+      work.outputs,
+    )
     proof own_items(arrival, earlier, arrived, inside)
     proof own_items(within, earlier + arrived, inside, [])
     prove every done in 0..at { reconciles(plan, works, items, done) } by {
@@ -125,6 +162,8 @@ fn cross(
     adjustment(items, figure) == adjustment(old items, figure) + rise(inputs, outputs, figure)
   }
 
+  claim bridges_accounts(items[old items.size..], inputs, outputs)
+
   links = link_records(inputs, outputs, transfers, checkpoint.changeable())
   prove every figure: Figure { net(links, figure) == rise(inputs, outputs, figure) } by {
     matching_balances(links, inputs, outputs, transfers, figure)
@@ -132,6 +171,7 @@ fn cross(
 
   first = items.size
   items.append(checkpoint.compare(links, outputs))
+  proof bridges_reordered(items[first..], sources_of(links), results_of(links), inputs, outputs)
   Hop.of(items, first, links)
 }
 
@@ -161,12 +201,43 @@ pub fn Bridge.statement(self) -> Text {
 // can't pass as a clean account.
 pub fn Bridge.account(self, name: Str) -> AccountBridge? {
   from self
+  claim (result is not none) == @has_account(name)
+  claim if result is some(account) {
+    account.name == name and account.whole() == @items and every figure: Figure {
+      account.opening.figure(figure) == @opening_in(name, figure)
+        and account.closing.figure(figure) == @closing_in(name, figure)
+    }
+  }
 
+  proof has_book(self, name)
   AccountBridge.of(name, try @books.get(name), @plan, @items)
 }
 
 // Has a row for each account that `account` gives a bridge for.
-pub fn Bridge.summary(self) -> Summary { Summary.of(@plan.measures, @books, @items) }
+pub fn Bridge.summary(self) -> Summary {
+  claim every account: Text {
+    @has_account(account) == any row in result.rows { row.account == account }
+  }
+
+  claim every row in result.rows {
+    row.is_balanced() and every figure: Figure {
+      row.opening.figure(figure) == @opening_in(row.account, figure)
+        and row.closing.figure(figure) == @closing_in(row.account, figure)
+    }
+  }
+
+  // The accounts add up to the whole bridge.
+  claim every figure: Figure {
+    result.rows.sum(row => row.opening.figure(figure)) == @opening.figure(figure)
+      and result.rows.sum(row => row.closing.figure(figure)) == @closing.figure(figure)
+  }
+
+  prove every account: Text { @books.has(account) == @has_account(account) } by {
+    has_book(self, account)
+  }
+
+  Summary.of(@plan.measures, @books, @items)
+}
 
 // The items that touched an opening record or anything made from it, in the bridge's order, and
 // the ids of the closing records that it ended up in.
@@ -193,4 +264,31 @@ pub fn Bridge.origins(self, item: Item) -> List<Text> {
   if ids.is_empty() { ids = @hops[own_hop].backward(@items, Set.of(item.results)) }
   for hop in reverse @hops[..own_hop] { ids = hop.backward(@items, ids) }
   ids.keys().sorted()
+}
+
+// The claims above are written in terms of these definitions.
+
+pub spec fn Bridge.opening_in(self, account: Text, figure: Figure) -> Int {
+  book_of(@books, account).opening.figure(figure)
+}
+
+pub spec fn Bridge.closing_in(self, account: Text, figure: Figure) -> Int {
+  book_of(@books, account).closing.figure(figure)
+}
+
+// An opening record, a closing record or an item has the account.
+pub spec fn Bridge.has_account(self, account: Text) -> Bool {
+  @opening_in(account, :count) > 0
+    or @closing_in(account, :count) > 0
+    or any item in @items { item.belongs_to(account) }
+}
+
+// Each account opens and closes with its records in these lists.
+pub spec fn Bridge.spans(self, opening: [Record], closing: [Record]) -> Bool {
+  every account: Text {
+    every figure: Figure {
+      @opening_in(account, figure) == total_in(opening, account, figure)
+        and @closing_in(account, figure) == total_in(closing, account, figure)
+    }
+  }
 }

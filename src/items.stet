@@ -5,13 +5,13 @@ part entries, moves, proofs/items
 import json { Json }
 
 import ./accounts {
-  Part, Share, account_label, accounts_with, divide, has_new_account, held_in, home, home_of,
-  is_division, strays,
+  Part, Share, account_label, accounts_with, are_totals_divided, rise_in, total_in, divide,
+  has_new_account, held_in, home, home_of, is_division, strays,
 }
-import ./links { Claimed, Link, net }
+import ./links { Claimed, Link, net, results_of, sources_of }
 import ./plan { Action, Stage }
 import ./shared_ids { is_handed_out, is_made_twice, newly_shared, shared_among, shares_a_source }
-import ./totals { Figure, Record, Totals, count_id, ids_of, is_in_order, rise }
+import ./totals { Figure, Record, Totals, count_id, ids_of, is_in_order, rise, total }
 
 // Where in a stage something was found.
 pub type Place =
@@ -48,11 +48,16 @@ Item is Json { omits_defaults = true }
 
 // Each account that the item belongs to, with its change to that account.
 pub fn Item.by_account(self) -> List<Share> {
+  claim result == @listed_shares()
+
   if @shares.is_empty() { [Share { account: "", change: @change }] } else { @shares }
 }
 
 // Makes the item belong to one account alone.
 internal fn Item.in_account(take self, account: Str) -> Item {
+  proved require @shares.is_empty()
+  claim result == Item { ..old self, shares: result.shares } and result.is_all_in(account)
+
   var item = self
   if account != "" { item.shares = [Share { account, change: item.change }] }
   item
@@ -60,6 +65,15 @@ internal fn Item.in_account(take self, account: Str) -> Item {
 
 // Makes the item belong to these accounts, whose shares have to add up to its change.
 fn Item.with_shares(take self, take shares: List<Share>) -> Item {
+  proved require @shares.is_empty()
+  proved require every figure: Figure { share_total(shares, figure) == @change.figure(figure) }
+  claim result == Item { ..old self, shares: result.shares } and result.is_shared_out()
+  claim every account: Text {
+    every figure: Figure {
+      result.change_to(account, figure) == share_of(old shares, account, figure)
+    }
+  }
+
   var item = self
   if shares.any(share => share.account != "") { item.shares = shares }
   item
@@ -128,24 +142,38 @@ internal fn Checkpoint.compare(self, links: [Link], outputs: [Record]) -> List<I
 
   claim every item in result { @has_found(item) and item.is_justified(@stage, @measures) }
   claim every figure: Figure { adjustment(result, figure) == net(links, figure) }
+  claim bridges_accounts(result, sources_of(links), results_of(links))
 
   judge = Judge(self)
   var items = List<Item>()
   spec var entries = List<Entry>()
   for at, link in links {
     invariant links_of(entries) == links[..at] and items_of(entries) == items
+    invariant bridges_accounts(items, sources_of(links[..at]), results_of(links[..at]))
 
     // Each link is judged alone, which is why errors in two of them can't cancel.
     invariant every entry in entries { @tells(entry.link, entry.items) }
 
     own = judge.items_for(link)
     spec entries = entries + [Entry { link, items: own }]
+    proof bridges_join(
+      items,
+      sources_of(links[..at]),
+      results_of(links[..at]),
+      own,
+      link.sources(),
+      link.results(),
+    )
+    prove sources_of(links[..at + 1]) == sources_of(links[..at]) + link.sources()
+    prove results_of(links[..at + 1]) == results_of(links[..at]) + link.results()
     items.append(own)
   }
 
   shared_ids = newly_shared(links).map(id => @shared_id(id, outputs))
   prove @tells_shared(links, shared_ids)
   spec listing = Listing { entries, shared_ids }
+  proof remarks_bridge_nothing(shared_ids)
+  proof bridges_join(items, sources_of(links), results_of(links), shared_ids, [], [])
   items.append(shared_ids)
   proof listed_items_balance(self, listing, items)
   items
@@ -156,12 +184,15 @@ internal fn Checkpoint.check_opening(self, records: [Record]) -> List<Item> {
   proved require is_in_order(records)
   claim @tells_opening(records, result)
   claim every figure: Figure { adjustment(result, figure) == 0 }
+  claim bridges_accounts(result, [], [])
 
-  shared_among(records).map(id => @shared_id(id, records))
+  items = shared_among(records).map(id => @shared_id(id, records))
+  proof remarks_bridge_nothing(items)
+  items
 }
 
 fn Checkpoint.shared_id(self, id: Str, records: [Record]) -> Item {
-  claim @is_shared_id(result) and result.results[0] == id
+  claim @is_shared_id(result) and result.results[0] == id and result.changes_no_account()
 
   change = Totals.zero(@measures.size)
   shares = accounts_with(records, id).map(account => Share { account, change })
@@ -171,6 +202,7 @@ fn Checkpoint.shared_id(self, id: Str, records: [Record]) -> Item {
 fn Judge.items_for(self, link: Link) -> List<Item> {
   proved require link.is_well_formed()
   claim @here.tells(link, result)
+  claim bridges_accounts(result, link.sources(), link.results())
 
   match link {
     :claimed(claimed) => @judge_claim(claimed)
@@ -184,9 +216,11 @@ fn Judge.items_for(self, link: Link) -> List<Item> {
 fn Judge.judge_kept(self, before: Record, after: Record) -> List<Item> {
   proved require before.id == after.id
   claim @here.tells(:kept(before, after), result)
+  claim bridges_accounts(result, [before], [after])
 
   if before == after { return [] }
   var items = @changed_amounts([before], [after], before.account)
+  proof stay_in_account(items, before.account)
   items.append(@moves_out([before], [after], before.account))
   items
 }
@@ -194,6 +228,7 @@ fn Judge.judge_kept(self, before: Record, after: Record) -> List<Item> {
 fn Judge.judge_claim(self, claimed: Claimed) -> List<Item> {
   proved require claimed.is_well_formed()
   claim @here.tells(:claimed(claimed), result)
+  claim bridges_accounts(result, claimed.sources, claimed.results)
 
   Claimed { sources, results, .. } = claimed
   account = home_of(sources, results) else return @judge_by_account(claimed)
@@ -202,6 +237,7 @@ fn Judge.judge_claim(self, claimed: Claimed) -> List<Item> {
   own = @judge_at_home(claimed, account)
   after = @moves_out(sources, results, account)
   proof moves_add_nothing(@here, :claimed(claimed), before, own, after)
+  proof stay_in_account(own, account)
   items.append(own)
   items.append(after)
   items
@@ -210,7 +246,7 @@ fn Judge.judge_claim(self, claimed: Claimed) -> List<Item> {
 // Judges a claim as if all its records were in one account.
 fn Judge.judge_at_home(self, claimed: Claimed, account: Str) -> List<Item> {
   proved require claimed.is_well_formed() and home(claimed.sources, claimed.results) is not none
-  claim @here.adds_up(:claimed(claimed), result)
+  claim @here.adds_up(:claimed(claimed), result) and are_all_in(result, account)
   claim not Link.claimed(claimed).must_conserve()
     or @here.shows_changes(claimed.sources, claimed.results, result)
 
@@ -228,7 +264,7 @@ fn Judge.judge_at_home(self, claimed: Claimed, account: Str) -> List<Item> {
 // Judges a claim by the inputs that were found for it.
 fn Judge.judge_found(self, claimed: Claimed, account: Str) -> List<Item> {
   proved require home(claimed.sources, claimed.results) is not none
-  claim @here.judges(claimed, result)
+  claim @here.judges(claimed, result) and are_all_in(result, account)
   claim not Link.claimed(claimed).must_conserve()
     or @here.shows_changes(claimed.sources, claimed.results, result)
 
@@ -272,7 +308,7 @@ internal fn Checkpoint.changeable(self) -> List<Size> {
 
 // Returns an item for each measure whose total differs.
 fn Judge.changed_amounts(self, sources: [Record], results: [Record], account: Str) -> List<Item> {
-  claim @here.shows_changes(sources, results, result)
+  claim @here.shows_changes(sources, results, result) and are_all_in(result, account)
   claim every item in result {
     @here.has_found(item) and @here.is_change_of(item, sources, results)
   }
@@ -361,6 +397,10 @@ internal spec fn Item.is_flag(self) -> Bool {
   @cause is not :permitted(_) or @cause is :permitted(:change(_) | :move(_, _))
 }
 
+pub spec fn Item.listed_shares(self) -> [Share] {
+  if @shares.is_empty() { [Share { account: "", change: @change }] } else { @shares }
+}
+
 // How much the item changes a figure of one account.
 pub spec fn Item.change_to(self, account: Text, figure: Figure) -> Int {
   if @shares.is_empty() {
@@ -370,7 +410,7 @@ pub spec fn Item.change_to(self, account: Text, figure: Figure) -> Int {
   }
 }
 
-spec fn share_of(shares: [Share], account: Text, figure: Figure) -> Int {
+internal spec fn share_of(shares: [Share], account: Text, figure: Figure) -> Int {
   shares.sum(share => if share.account == account { share.change.figure(figure) } else { 0 })
 }
 
@@ -379,5 +419,47 @@ pub spec fn Item.belongs_to(self, account: Text) -> Bool {
     account == ""
   } else {
     any share in @shares { share.account == account }
+  }
+}
+
+pub spec fn adjustment_to(items: [Item], account: Text, figure: Figure) -> Int {
+  items.sum(item => item.change_to(account, figure))
+}
+
+// The item's changes to its accounts add up to its whole change.
+pub spec fn Item.is_shared_out(self) -> Bool {
+  @shares.is_empty()
+    or every figure: Figure { share_total(@shares, figure) == @change.figure(figure) }
+}
+
+spec fn share_total(shares: [Share], figure: Figure) -> Int {
+  shares.sum(share => share.change.figure(figure))
+}
+
+// The items lead each account from its total in one list of records to its total in the other.
+internal spec fn bridges_accounts(items: [Item], before: [Record], after: [Record]) -> Bool {
+  (every item in items { item.is_shared_out() }) and every account: Text {
+    every figure: Figure {
+      adjustment_to(items, account, figure) == rise_in(before, after, account, figure)
+    }
+  }
+}
+
+// All that the items change is in this account.
+spec fn are_all_in(items: [Item], account: Text) -> Bool {
+  every item in items { item.is_all_in(account) }
+}
+
+internal spec fn Item.is_all_in(self, account: Text) -> Bool {
+  @is_shared_out() and every other: Text {
+    every figure: Figure {
+      @change_to(other, figure) == if other == account { @change.figure(figure) } else { 0 }
+    }
+  }
+}
+
+spec fn Item.changes_no_account(self) -> Bool {
+  @is_shared_out() and every account: Text {
+    every figure: Figure { @change_to(account, figure) == 0 }
   }
 }

@@ -1,6 +1,6 @@
 // Collects the stages' reports, and keeps only the latest attempt at each batch.
 
-import ./bridge { Bridge, crossings_are_reconciled }
+import ./bridge { Bridge, crossings_are_reconciled, same_totals }
 import ./plan { Plan, PlanError }
 import ./report { Report, Work, claimed_by, one_order, read_by, same_work, tell_alike, written_by }
 import ./rules {
@@ -175,6 +175,13 @@ pub fn Ledger.bridge(self) -> Bridge fails Unreported | Disputed {
     }
   }
 
+  claim if succeeds {
+    result.spans(
+      read_by(@reports(), @plan.stages[0].name),
+      written_by(@reports(), @plan.stages[@plan.stages.size - 1].name),
+    )
+  }
+
   // The rules in rules.stet hold within each stage, and from each to the next.
   claim if succeeds {
     every crossing in crossings(@plan, @reports(), result.items) { crossing.keeps_the_rules() }
@@ -187,6 +194,11 @@ pub fn Ledger.bridge(self) -> Bridge fails Unreported | Disputed {
   if @first_dispute() is some(dispute) { fail dispute }
 
   bridge = Bridge.of(@plan, works)
+  proof same_totals(works[0].inputs, read_by(@reports(), @plan.stages[0].name))
+  proof same_totals(
+    works[works.size - 1].outputs,
+    written_by(@reports(), @plan.stages[works.size - 1].name),
+  )
   proof crossings_are_reconciled(@plan, @reports(), works, bridge.items)
   prove every crossing in crossings(@plan, @reports(), bridge.items) {
     crossing.keeps_the_rules()

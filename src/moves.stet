@@ -12,8 +12,12 @@ fn Judge.moves_in(self, sources: [Record], account: Str) -> List<Item> {
     record.account == account or any item in result { @here.moves_input(item, record, account) }
   }
 
+  claim gathers(result, sources, account, 1)
+
   var items = List<Item>()
-  for record in sources {
+  for at, record in sources {
+    invariant gathers(items, sources[..at], account, 1)
+
     if record.account == account { continue }
     items.push(@move_item(record, record.account, account, [record], []))
   }
@@ -33,11 +37,15 @@ fn Judge.moves_out(self, sources: [Record], results: [Record], account: Str) -> 
     record.account == account or any item in result { @here.moves_output(item, record, account) }
   }
 
+  claim gathers(result, results, account, -1)
+
   // If each of many outputs named each of many inputs, the items would grow as the square of the
   // records. The claim's own item is enough to follow those back.
   behind = if sources.size == 1 or results.size == 1 { sources } else { sources[..0] }
   var items = List<Item>()
-  for record in results {
+  for at, record in results {
+    invariant gathers(items, results[..at], account, -1)
+
     if record.account == account { continue }
     items.push(@move_item(record, account, record.account, behind, [record]))
   }
@@ -57,6 +65,18 @@ fn Judge.move_item(
   claim @here.has_found(result)
     and result.names(sources, results)
     and @here.is_move(result, record, from, to)
+  claim result.is_shared_out() and every account: Text {
+    every figure: Figure {
+      result.change_to(account, figure)
+        == if account == to {
+          record.figure(figure)
+        } else if account == from {
+          -record.figure(figure)
+        } else {
+          0
+        }
+    }
+  }
 
   Item {
     ..@here.item(@ruling(:move(from, to)), sources, results, Totals.zero(@here.measures.size)),
@@ -71,6 +91,7 @@ fn Judge.move_item(
 fn Judge.judge_by_account(self, claimed: Claimed) -> List<Item> {
   proved require claimed.is_well_formed() and home(claimed.sources, claimed.results) is none
   claim @here.tells(:claimed(claimed), result)
+  claim bridges_accounts(result, claimed.sources, claimed.results)
 
   Claimed { sources, results, unread, .. } = claimed
   parts = divide(sources, results)
@@ -82,6 +103,8 @@ fn Judge.judge_by_account(self, claimed: Claimed) -> List<Item> {
   var items: List<Item> = [
     @here.item(:unread(unread), sources, results, no_change).with_shares(shares),
   ]
+  proof remarks_bridge_nothing(items)
+  proof bridges_join(items, [], [], found, sources, results)
   items.append(found)
   proof still_shown(@here, sources, results, items[1..], items)
   items
@@ -90,7 +113,9 @@ fn Judge.judge_by_account(self, claimed: Claimed) -> List<Item> {
 fn Judge.judge_parts(self, claimed: Claimed, parts: [Part]) -> List<Item> {
   proved require claimed.is_well_formed() and home(claimed.sources, claimed.results) is none
   proved require is_division(parts, claimed.sources, claimed.results)
+  proved require are_totals_divided(parts, claimed.sources, claimed.results)
   claim @here.judges(claimed, result)
+  claim bridges_accounts(result, claimed.sources, claimed.results)
   claim not claimed.unwritten.is_empty()
     or @here.shows_differences(claimed.sources, claimed.results, result)
 
@@ -123,6 +148,17 @@ fn Judge.claim_by_account(self, claimed: Claimed, parts: [Part]) -> Item {
   proved require is_division(parts, claimed.sources, claimed.results)
   claim @here.has_found(result) and result.names(claimed.sources, claimed.results)
   claim @here.is_ruling(result, claimed) and claimed.transfer.action is :split | :merge | :regroup
+  claim result.is_shared_out() and every account: Text {
+    every figure: Figure {
+      result.change_to(account, figure)
+        == if figure is :count {
+          parts.sum(part => part.rise_in(account, figure))
+            + unwritten_in(parts, account, claimed.unwritten.size)
+        } else {
+          0
+        }
+    }
+  }
 
   Claimed { transfer, sources, results, unwritten, .. } = claimed
   cause = if transfer.is_hollow() or has_new_account(parts) {
@@ -131,17 +167,41 @@ fn Judge.claim_by_account(self, claimed: Claimed, parts: [Part]) -> Item {
     @ruling(transfer.action)
   }
 
+  change = @here.recount(results.size + unwritten.size - sources.size)
+  prove rise(sources, results, :count) == results.size - sources.size
+  @here.item(cause, sources, results, change)
+    .with_shares(counting(@here.recounts(parts), parts, unwritten.size))
+}
+
+// How each account's count changes, from the records that were found.
+fn Checkpoint.recounts(self, parts: [Part]) -> List<Share> {
+  claim result.size == parts.size
+    and every at, share in result { share.account == parts[at].account }
+  claim are_recounts(result, parts)
+
   shares = parts.map(part => Share {
     account: part.account,
-    change: @here.recount(part.results.size - part.sources.size),
+    change: @recount(part.results.size - part.sources.size),
   })
 
-  @here.item(cause, sources, results, @here.recount(results.size + unwritten.size - sources.size))
-    .with_shares(counting(shares, parts, unwritten.size))
+  proof counts_are_shared(shares, parts)
+  shares
 }
 
 // The item for the outputs that were never written, which takes each account's missing amounts.
 fn Checkpoint.shortfall_by_account(self, claimed: Claimed, parts: [Part]) -> Item {
+  proved require is_division(parts, claimed.sources, claimed.results)
+  claim result.is_shared_out() and every account: Text {
+    every figure: Figure {
+      result.change_to(account, figure)
+        == if figure is :count {
+          -unwritten_in(parts, account, claimed.unwritten.size)
+        } else {
+          parts.sum(part => part.rise_in(account, figure))
+        }
+    }
+  }
+
   claim @has_found(result) and result.names(claimed.sources, claimed.results)
   claim result.cause == :unwritten(claimed.unwritten)
   claim every figure: Figure {
@@ -167,6 +227,21 @@ fn Checkpoint.shortfall_by_account(self, claimed: Claimed, parts: [Part]) -> Ite
 // Outputs that were never written have no account, so they're counted in the first that has an
 // input, or else in the first of all. There's a share for each part.
 fn counting(take shares: List<Share>, parts: [Part], unwritten: Int) -> List<Share> {
+  proved require shares.size == parts.size
+    and every at, share in shares { share.account == parts[at].account }
+  claim every figure: Figure {
+    share_total(result, figure)
+      == share_total(old shares, figure) + if figure is :count { unwritten } else { 0 }
+  }
+
+  claim every account: Text {
+    every figure: Figure {
+      share_of(result, account, figure)
+        == share_of(old shares, account, figure)
+          + if figure is :count { unwritten_in(parts, account, unwritten) } else { 0 }
+    }
+  }
+
   var counted = shares
   counted[parts.find_where(part => not part.sources.is_empty()) else 0].change.records += unwritten
   counted
@@ -184,16 +259,60 @@ fn Judge.changes_by_account(self, parts: [Part]) -> List<Item> {
       == if figure is :count { 0 } else { parts.sum(part => part.rise(figure)) }
   }
 
+  claim changes_parts(result, parts)
+
   var items = List<Item>()
   for at, part in parts {
+    invariant changes_parts(items, parts[..at])
     invariant every done in parts[..at] { @here.shows_changes(done.sources, done.results, items) }
     invariant every figure: Figure {
       adjustment(items, figure)
         == if figure is :count { 0 } else { parts[..at].sum(done => done.rise(figure)) }
     }
 
-    items.append(@changed_amounts(part.sources, part.results, part.account))
+    changes = @changed_amounts(part.sources, part.results, part.account)
+    proof stay_in_account(changes, part.account)
+    items.append(changes)
   }
 
   items
+}
+
+// The claims above are written in terms of these definitions.
+
+// The items take each record from its own account to this one, or the other way if `sign` is -1.
+spec fn gathers(items: [Item], records: [Record], account: Text, sign: Int) -> Bool {
+  (every item in items { item.is_shared_out() }) and every other: Text {
+    every figure: Figure {
+      gain = (if other == account { total(records, figure) } else { 0 })
+        - total_in(records, other, figure)
+      adjustment_to(items, other, figure) == if sign > 0 { gain } else { -gain }
+    }
+  }
+}
+
+spec fn unwritten_in(parts: [Part], account: Text, unwritten: Int) -> Int {
+  first = parts.get(parts.find_where(part => not part.sources.is_empty()) else 0)
+  if first is some(part) and part.account == account { unwritten } else { 0 }
+}
+
+// The items change each part's account by the difference in its amounts.
+spec fn changes_parts(items: [Item], parts: [Part]) -> Bool {
+  (every item in items { item.is_shared_out() }) and every account: Text {
+    every figure: Figure {
+      adjustment_to(items, account, figure)
+        == if figure is :count { 0 } else { parts.sum(part => part.rise_in(account, figure)) }
+    }
+  }
+}
+
+spec fn are_recounts(shares: [Share], parts: [Part]) -> Bool {
+  every figure: Figure {
+    share_total(shares, figure)
+        == (if figure is :count { parts.sum(part => part.rise(figure)) } else { 0 })
+      and every account: Text {
+        share_of(shares, account, figure)
+          == if figure is :count { parts.sum(part => part.rise_in(account, figure)) } else { 0 }
+      }
+  }
 }

@@ -79,6 +79,7 @@ internal spec fn Crossing.keeps_the_rules(self) -> Bool {
     and @balances_each_id()
     and @flags_each_copy()
     and @shows_each_difference()
+    and @flags_each_wrong_move()
     and @permits_only_claims()
     and @spares_what_is_carried()
     and (not @is_honest() or @is_clean())
@@ -138,6 +139,24 @@ internal spec fn Crossing.shows_each_difference(self) -> Bool {
 
 spec fn Crossing.shows_differences(self, sources: [Text], results: [Text]) -> Bool {
   @checkpoint.shows_differences(named(@inputs, sources), named(@outputs, results), @items)
+}
+
+// A record that no claim names never ends up in an account that it may not be moved to, without a
+// discrepancy in both accounts. No other record can make up for it.
+internal spec fn Crossing.flags_each_wrong_move(self) -> Bool {
+  every id: Text {
+    if not is_claimed(@transfers, id)
+        and with_id(@inputs, id) is [before]
+        and with_id(@outputs, id) is [after]
+        and not may_move(@checkpoint, before.account, after.account) {
+      any item in @items {
+        item.cause == :forbidden(:move(before.account, after.account))
+          and item.results == [id]
+          and item.belongs_to(before.account)
+          and item.belongs_to(after.account)
+      }
+    }
+  }
 }
 
 // Each permitted item is something that the stage claimed, and no more often than it claimed it.

@@ -4,10 +4,10 @@ import json { Json }
 import unicode
 
 import ./accounts { account_label }
-import ./books { Book }
+import ./books { Book, closing_total, opening_total, posted }
 import ./items { Item }
 import ./statement { balance_cells, change_cells }
-import ./totals { Totals }
+import ./totals { Figure, Totals }
 
 // The rows are in order of name.
 pub data Summary { measures: List<Text>, rows: List<SummaryRow> }
@@ -26,14 +26,30 @@ pub data SummaryRow {
 }
 
 internal fn Summary.of(measures: [Text], books: Map<Text, Book>, items: [Item]) -> Summary {
+  claim every account: Text {
+    books.has(account) == any row in result.rows { row.account == account }
+  }
+
+  claim every row in result.rows { books.get(row.account) is some(book) and row.sums_up(book) }
+  claim every figure: Figure {
+    result.rows.sum(row => row.opening.figure(figure)) == opening_total(books, figure)
+      and result.rows.sum(row => row.closing.figure(figure)) == closing_total(books, figure)
+  }
+
   rows = books.map((account, book) => SummaryRow.of(account, book, items))
   Summary { measures, rows: rows.sorted_by(row => row.account[..]) }
 }
 
 fn SummaryRow.of(account: Str, book: Book, items: [Item]) -> SummaryRow {
+  claim result.account == account and result.sums_up(book)
+
   zero = Totals.zero(book.opening.amounts.size)
   var permitted = zero, discrepancies = zero, discrepancy_count = 0
-  for posting in book.postings {
+  for at, posting in book.postings {
+    invariant every figure: Figure {
+      permitted.figure(figure) + discrepancies.figure(figure) == posted(book.postings[..at], figure)
+    }
+
     if items[posting.at].is_discrepancy() {
       discrepancies = discrepancies.plus(posting.change)
       discrepancy_count += 1
@@ -76,4 +92,19 @@ fn SummaryRow.cells(self) -> List<Text> {
   cells.append(balance_cells(@closing))
   cells.push("{@discrepancy_count}")
   cells
+}
+
+// The claims above are written in terms of these definitions.
+
+internal spec fn SummaryRow.sums_up(self, book: Book) -> Bool {
+  @opening == book.opening and @closing == book.closing and every figure: Figure {
+    @permitted.figure(figure) + @discrepancies.figure(figure) == posted(book.postings, figure)
+  }
+}
+
+pub spec fn SummaryRow.is_balanced(self) -> Bool {
+  every figure: Figure {
+    @opening.figure(figure) + @permitted.figure(figure) + @discrepancies.figure(figure)
+      == @closing.figure(figure)
+  }
 }

@@ -92,3 +92,51 @@ internal proof fn crossings_are_reconciled(
     )
   }
 }
+
+proof fn bridges_chain(
+  earlier: [Item],
+  arrived: [Item],
+  inside: [Item],
+  opening: [Record],
+  sent: [Record],
+  inputs: [Record],
+  outputs: [Record],
+) {
+  require bridges_accounts(earlier, opening, sent),
+    bridges_accounts(arrived, sent, inputs),
+    bridges_accounts(inside, inputs, outputs)
+  claim bridges_accounts(earlier + arrived + inside, opening, outputs)
+}
+
+proof fn bridges_reordered(
+  items: [Item],
+  sources: [Record],
+  results: [Record],
+  inputs: [Record],
+  outputs: [Record],
+) {
+  require bridges_accounts(items, sources, results),
+    is_permutation(sources, inputs),
+    is_permutation(results, outputs)
+  claim bridges_accounts(items, inputs, outputs)
+
+  same_totals(sources, inputs)
+  same_totals(results, outputs)
+}
+
+internal proof fn same_totals(a: [Record], b: [Record]) {
+  require is_permutation(a, b)
+  claim every account: Text {
+    every figure: Figure { total_in(a, account, figure) == total_in(b, account, figure) }
+  }
+}
+
+proof fn has_book(bridge: Bridge, account: Text) {
+  claim bridge.books.has(account) == bridge.has_account(account)
+
+  spec postings = book_of(bridge.books, account).postings
+  if postings.first() is some(posting) { prove has_item(postings, posting.at) }
+  if bridge.items.find_where(item => item.belongs_to(account)) is some(at) {
+    prove has_item(postings, at)
+  }
+}

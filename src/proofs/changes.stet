@@ -96,3 +96,13 @@ proof fn changes_are_shown(crossing: Crossing, listing: Listing) {
     }
   }
 }
+
+proof fn wrong_moves_are_flagged(crossing: Crossing) {
+  require crossing.shows_each_difference()
+  claim crossing.flags_each_wrong_move()
+
+  prove every id: Text {
+    named(crossing.inputs, [id]) == with_id(crossing.inputs, id)
+      and named(crossing.outputs, [id]) == with_id(crossing.outputs, id)
+  }
+}

@@ -69,3 +69,45 @@ internal proof fn still_shown(
   claim not checkpoint.shows_differences(sources, results, few)
     or checkpoint.shows_differences(sources, results, items)
 }
+
+proof fn bridges_join(
+  items: [Item],
+  before: [Record],
+  after: [Record],
+  more: [Item],
+  more_before: [Record],
+  more_after: [Record],
+) {
+  require bridges_accounts(items, before, after), bridges_accounts(more, more_before, more_after)
+  claim bridges_accounts(items + more, before + more_before, after + more_after)
+}
+
+proof fn remarks_bridge_nothing(items: [Item]) {
+  require every item in items { item.changes_no_account() }
+  claim bridges_accounts(items, [], [])
+}
+
+proof fn stay_in_account(items: [Item], account: Text) {
+  require are_all_in(items, account)
+  claim every other: Text {
+    every figure: Figure {
+      adjustment_to(items, other, figure)
+        == if other == account { adjustment(items, figure) } else { 0 }
+    }
+  }
+}
+
+proof fn counts_are_shared(shares: [Share], parts: [Part]) {
+  require shares.size == parts.size
+  require every at, share in shares {
+    share.account == parts[at].account and every figure: Figure {
+      share.change.figure(figure) == if figure is :count { parts[at].rise(figure) } else { 0 }
+    }
+  }
+
+  claim are_recounts(shares, parts)
+
+  if shares.size > 0 {
+    counts_are_shared(shares[..shares.size - 1], parts[..parts.size - 1])
+  }
+}

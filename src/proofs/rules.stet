@@ -56,6 +56,8 @@ internal proof fn rules_follow(crossing: Crossing) {
   } by {
     copies_are_flagged(crossing, listing)
   }
+
+  wrong_moves_are_flagged(crossing)
 }
 
 // Each record with this id, and each mention of it in a claim, has one role.
