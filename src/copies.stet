@@ -28,10 +28,7 @@ internal fn Copies.align(edit self, changeable: [Size]) {
   claim is_permutation(@inputs, old @inputs) and is_permutation(@outputs, old @outputs)
   claim @is_aligned()
 
-  if @inputs.size <= 1 and @outputs.size <= 1 {
-    prove @is_aligned_at(0) or @is_aligned_at(1)
-    return
-  }
+  if @inputs.size <= 1 and @outputs.size <= 1 { return }
 
   var same = List<Record>(), only_in = List<Record>(), only_out = List<Record>()
   var at_in = 0, at_out = 0
@@ -67,7 +64,6 @@ internal fn Copies.align(edit self, changeable: [Size]) {
   @inputs = same + other_inputs
   @outputs = same + other_outputs
   prove is_permutation(@inputs[common..], only_in) and is_permutation(@outputs[common..], only_out)
-  prove @is_aligned_at(common)
 }
 
 internal fn Copies.pair_off(take self, edit links: List<Link>) {

@@ -5,8 +5,8 @@ part entries, moves, proofs/items
 import json { Json }
 
 import ./accounts {
-  Part, Share, account_label, accounts_with, are_totals_divided, rise_in, total_in, divide,
-  has_new_account, held_in, home, home_of, is_division, strays,
+  Part, Share, account_label, accounts_with, are_totals_divided, divide, has_new_account, held_in,
+  home, home_of, is_division, rise_in, strays, total_in,
 }
 import ./links { Claimed, Link, net, results_of, sources_of }
 import ./plan { Action, Stage }
@@ -149,6 +149,8 @@ internal fn Checkpoint.compare(self, links: [Link], outputs: [Record]) -> List<I
   spec var entries = List<Entry>()
   for at, link in links {
     invariant links_of(entries) == links[..at] and items_of(entries) == items
+
+    // Each link balances every account by itself, so the links so far do too.
     invariant bridges_accounts(items, sources_of(links[..at]), results_of(links[..at]))
 
     // Each link is judged alone, which is why errors in two of them can't cancel.
@@ -164,8 +166,6 @@ internal fn Checkpoint.compare(self, links: [Link], outputs: [Record]) -> List<I
       link.sources(),
       link.results(),
     )
-    prove sources_of(links[..at + 1]) == sources_of(links[..at]) + link.sources()
-    prove results_of(links[..at + 1]) == results_of(links[..at]) + link.results()
     items.append(own)
   }
 

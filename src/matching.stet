@@ -29,13 +29,6 @@ internal fn link_records(
   links.reserve(pool.by_id.size)
   pool.pair_off(edit links)
   prove every id: Text { wastes_nothing(links, id) }
-  prove every record: Record {
-    sources_of(links).count_of(record) == inputs.count_of(record)
-  }
-
-  prove every record: Record {
-    results_of(links).count_of(record) == outputs.count_of(record)
-  }
 
   links
 }

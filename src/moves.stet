@@ -130,8 +130,6 @@ fn Judge.judge_parts(self, claimed: Claimed, parts: [Part]) -> List<Item> {
     prove every figure: Figure {
       adjustment(items, figure) + adjustment(changes, figure)
         == rise(claimed.sources, claimed.results, figure)
-    } by {
-      cases figure
     }
 
     items.append(changes)
@@ -265,10 +263,6 @@ fn Judge.changes_by_account(self, parts: [Part]) -> List<Item> {
   for at, part in parts {
     invariant changes_parts(items, parts[..at])
     invariant every done in parts[..at] { @here.shows_changes(done.sources, done.results, items) }
-    invariant every figure: Figure {
-      adjustment(items, figure)
-        == if figure is :count { 0 } else { parts[..at].sum(done => done.rise(figure)) }
-    }
 
     changes = @changed_amounts(part.sources, part.results, part.account)
     proof stay_in_account(changes, part.account)

@@ -45,11 +45,7 @@ fn SummaryRow.of(account: Str, book: Book, items: [Item]) -> SummaryRow {
 
   zero = Totals.zero(book.opening.amounts.size)
   var permitted = zero, discrepancies = zero, discrepancy_count = 0
-  for at, posting in book.postings {
-    invariant every figure: Figure {
-      permitted.figure(figure) + discrepancies.figure(figure) == posted(book.postings[..at], figure)
-    }
-
+  for posting in book.postings {
     if items[posting.at].is_discrepancy() {
       discrepancies = discrepancies.plus(posting.change)
       discrepancy_count += 1

@@ -96,9 +96,6 @@ internal fn line_up(
   var left_in = copy inputs, left_out = copy outputs
   var paired_in = List<Record>(), paired_out = List<Record>()
   for likeness in likenesses(changeable, has_several_accounts(inputs, outputs)) {
-    invariant is_permutation(paired_in + left_in, inputs)
-    invariant is_permutation(paired_out + left_out, outputs)
-
     (alike_in, rest_in) = split_alike(left_in, left_out, likeness)
     (alike_out, rest_out) = split_alike(left_out, left_in, likeness)
     paired_in.append(alike_in)

@@ -47,7 +47,6 @@ proof fn one_more_item(
       prove has_item(was, posting.at) and has_item(now, posting.at)
     }
 
-    if now.first() is some(posting) { prove has_item(now, posting.at) }
     prove has_item(now, items.size) == item.belongs_to(account)
   }
 

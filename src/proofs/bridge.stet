@@ -119,9 +119,6 @@ proof fn bridges_reordered(
     is_permutation(sources, inputs),
     is_permutation(results, outputs)
   claim bridges_accounts(items, inputs, outputs)
-
-  same_totals(sources, inputs)
-  same_totals(results, outputs)
 }
 
 internal proof fn same_totals(a: [Record], b: [Record]) {
@@ -136,7 +133,4 @@ proof fn has_book(bridge: Bridge, account: Text) {
 
   spec postings = book_of(bridge.books, account).postings
   if postings.first() is some(posting) { prove has_item(postings, posting.at) }
-  if bridge.items.find_where(item => item.belongs_to(account)) is some(at) {
-    prove has_item(postings, at)
-  }
 }

@@ -18,6 +18,8 @@ proof fn link_is_named(crossing: Crossing, listing: Listing, entry: Entry) {
   claim named(crossing.outputs, ids_of(entry.link.results())) == entry.link.results()
 
   entry_is_real(crossing, listing, entry)
+
+  // The same reason holds for both sides.
   named_alone(crossing.inputs, entry.link.sources())
   named_alone(crossing.outputs, entry.link.results())
 }
@@ -28,7 +30,6 @@ proof fn link_shows_changes(crossing: Crossing, listing: Listing, entry: Entry) 
   require every id in ids_of(entry.link.results()) { count_id(crossing.outputs, id) == 1 }
   claim crossing.shows_differences(ids_of(entry.link.sources()), ids_of(entry.link.results()))
 
-  entry_is_real(crossing, listing, entry)
   link_is_named(crossing, listing, entry)
   still_shown(
     crossing.checkpoint,

@@ -59,7 +59,6 @@ proof fn clean_is_honest(crossing: Crossing, listing: Listing) {
 
   prove every transfer in crossing.transfers { crossing.may_claim(transfer) } by {
     honest_ids_are_plain(crossing, transfer)
-    clean_is_faithful(crossing, transfer.sources, transfer.results)
 
     entry_of_claim(crossing, listing, transfer)
     if listing.entries.first_where(
@@ -80,10 +79,6 @@ proof fn clean_crossing(crossing: Crossing) {
   } by {
     clean_is_honest(crossing, listing)
   }
-}
-
-proof fn honesty_ignores_items(crossing: Crossing) {
-  claim Crossing { ..crossing, items: [] }.is_honest() == crossing.is_honest()
 }
 
 proof fn crossings_at(plan: Plan, reports: [Report], items: [Item], at: Int) {
@@ -172,6 +167,4 @@ proof fn honest_crossing(crossing: Crossing, bare: Crossing) {
     bare.is_honest(),
     identical(bare, Crossing { ..crossing, items: [] })
   claim crossing.is_clean()
-
-  honesty_ignores_items(crossing)
 }

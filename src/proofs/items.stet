@@ -54,8 +54,6 @@ proof fn moves_add_nothing(
   prove every figure: Figure {
     adjustment(before, figure) == 0 and adjustment(after, figure) == 0
   }
-
-  prove before.count(item => item.is_flow()) == 0 and after.count(item => item.is_flow()) == 0
 }
 
 internal proof fn still_shown(

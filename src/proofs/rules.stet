@@ -110,7 +110,6 @@ proof fn entry_is_real(crossing: Crossing, listing: Listing, entry: Entry) {
   claim every item in entry.items { crossing.items.has(item) }
 
   spec links = links_of(listing.entries)
-  prove links.has(entry.link)
   prove every record in entry.link.sources() { sources_of(links).has(record) }
   prove every record in entry.link.results() { results_of(links).has(record) }
   prove every transfer in entry.link.transfers() { transfers_of(links).has(transfer) }
