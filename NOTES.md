@@ -35,8 +35,9 @@
 - Stages form one line. The opening figures are what the first read, and the closing ones what the
   last wrote. Records that leave the line are rejections, and those that join it are creations.
 - A record that one stage wrote and the next never read is listed on arrival at the second.
-- A claim that names a shared id takes whichever records conserve the amounts. Past the search's
-  limits, or beside a real error in the same records, the choice is a guess.
+- A claim that names a shared id takes whichever records conserve the amounts, and of those, ones
+  that need no move. Past the search's limits, or beside a real error or move in the same records,
+  the choice is a guess.
 - An input that two claims name goes to the one whose ids sort first.
 - Amounts are conserved exactly, with no allowance for rounding.
 - Ids, names, accounts and reasons are compared and sorted byte for byte.
@@ -63,4 +64,5 @@
 - A claim that's checked account by account is listed in each of its records' accounts, even where
   it changes nothing, and so are its missing inputs and outputs. It names all its records in each.
   Each of its changes of an amount names only the records in that account.
+- The text of a change of an amount names its account, unless that's the empty one.
 - Text shows the account whose name is empty as "(no account)".

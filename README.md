@@ -1,5 +1,5 @@
 # reconcile
-A Stet package that accounts for every record in a conversion, such as a data migration. Each stage reports its inputs, its outputs and its claims, such as "these two were merged". The package checks them, and returns a bridge from the opening totals to the closing ones, with each discrepancy under the first stage where it appears.
+A Stet package that accounts for every record in a conversion, such as a data migration. Each stage reports its inputs, its outputs and its claims, such as "these two were merged". The package checks them, and returns a bridge from the opening totals to the closing ones, with each discrepancy under the first stage where it appears. If the records name their accounts, each account gets a bridge too.
 
 Add it to your project with `stet add PATH_TO_THIS_FOLDER local/reconcile`.
 
@@ -52,9 +52,9 @@ load went wrong with c
 For a migration of 10,000 rows, run `stet run demo/main.stet`.
 
 ## Plans and reports
-A plan lists the stages in order, and names the measures. A record has an id, and a whole-number amount for each measure, in the plan's order. Use a measure for each currency, and row numbers as ids if the source has no unique key.
+A plan lists the stages in order, and names the measures. A record has an id, and a whole-number amount for each measure, in the plan's order. It may also name its `account`. Use a measure for each currency, and row numbers as ids if the source has no unique key.
 
-A record that no claim names has to come out with the id and amounts that it went in with. Anything else needs permission:
+A record that no claim names has to come out with the id, amounts and account that it went in with. Anything else needs permission:
 
 | The stage's `may` | Its claim |
 |-|-|
@@ -65,6 +65,7 @@ A record that no claim names has to come out with the id and amounts that it wen
 | `:reject(reason)` | `:rejected(id, reason)`, with exactly that reason |
 | `:create(reason)` | `:created(id, reason)`, with exactly that reason |
 | `:change(measure)` | None. Each change is still listed. |
+| `:move(from, to)` | None. Each move is still listed. It covers those two accounts, in that direction, with no chaining. |
 
 The first four have to conserve every measure that the stage may not change. To check against an independent list of the source or target, add a stage at that end, and submit `Report.extract(stage, records)`.
 
@@ -80,7 +81,7 @@ A stage can report in several batches, each with its own `batch` name. Reports c
 
 It also fails for an unknown stage, or a record with the wrong number of amounts. Those reports start no dispute, and nor do outdated ones. Only a higher attempt at the batch settles a dispute, so sending either report again doesn't.
 
-`Plan`, `Report`, `Item` and `Totals` can be read and written as JSON, as in tests/json.tests.
+`Plan`, `Report`, `Item`, `Totals` and `Summary` can be read and written as JSON, as in tests/json.tests and tests/summary.tests. A record's account is `"account":"A"`, and a permitted move is `{"move":["A","B"]}`. An empty account, and a record's empty list of amounts, are left out.
 
 ## The bridge
 `ledger.bridge()` fails with `Unreported { stage }` until every stage has reported, and then with `Disputed { stage, batch, attempt }` while any batch is in dispute. Of several disputes, it names the one whose stage is first in the plan, and then whose batch name sorts first.
@@ -93,12 +94,13 @@ It also fails for an unknown stage, or a record with the wrong number of amounts
 | `statement()` | The table above |
 | `origins(item)` | The ids of the opening records behind an item |
 | `trail(id)` | What happened to an opening record, and which closing records it ended up in |
+| `account(name)`, `summary()` | One account's bridge, and a row for every account. See Accounts, below. |
 
 An item's place is `:within` its stage, or `:arrival` if the stage didn't read what the one before it wrote. Its cause is `:permitted(action)`, or one of these discrepancies:
 
 | Cause | Meaning |
 |-|-|
-| `:forbidden(action)` | The stage may not do that. An amount that isn't conserved is `:forbidden(:change(measure))`. |
+| `:forbidden(action)` | The stage may not do that. An amount that isn't conserved is `:forbidden(:change(measure))`, and a record in the wrong account is `:forbidden(:move(from, to))`. |
 | `:lost`, `:unexpected`, `:duplicated` | A record vanished, appeared or was repeated, with no claim. |
 | `:unwritten(ids)` | A claim names outputs that aren't there. |
 | `:unread(ids)` | A claim names inputs that weren't read, or that another claim has used. |
@@ -106,18 +108,82 @@ An item's place is `:within` its stage, or `:arrival` if the stage didn't read w
 
 If a claim names an id that several records have, it takes those that conserve the amounts. Claims that name the same shared ids are solved together, by a search of up to 10,000 tries over up to 100 such records. If that fails, they keep a first guess, which goes by the amounts of any record that's alone on its side of a claim. A search that uses all its tries takes about 2 ms.
 
-Renames and merges clash if several name one new id, and fewer records were written with it. Each written record then goes to a claim whose inputs add up to its amounts: first in every measure, and failing that in every measure that the stage may not change. Ties, and records that match no claim, go to the remaining claim whose ids sort first. The claims left over are `:unwritten`, and `origins` and `trail` follow the same choice. That takes no search, so it holds however many claims clash.
+Renames and merges clash if several name one new id, and fewer records were written with it. Each written record then goes to a claim whose inputs add up to its amounts: first in every measure, and failing that in every measure that the stage may not change. Ties, and records that match no claim, go to a remaining claim whose inputs are in the record's account, and then to the one whose ids sort first. The claims left over are `:unwritten`, and `origins` and `trail` follow the same choice. That takes no search, so it holds however many claims clash.
+
+## Accounts
+A record that names no account is in the one whose name is empty. Here, load may move records from A to B, and one of its two records goes to C instead.
+
+```stet
+import local/reconcile { Ledger, Plan, Record, Report, Stage }
+
+fn row(id: Str, cents: Int, account: Str) -> Record { Record { id, amounts: [cents], account } }
+
+fn main() {
+  var ledger = Ledger(Plan {
+    measures: ["cents"],
+    stages: [Stage { name: "load", may: [:move("A", "B")] }],
+  })
+
+  _ = ledger.submit(Report {
+    stage: "load",
+    inputs: [row("a", 100, "A"), row("b", 20, "A")],
+    outputs: [row("a", 100, "B"), row("b", 20, "C")],
+  })
+
+  bridge = ledger.bridge()
+  Console.print(bridge.summary().to_table())
+  if bridge.account("A") is some(account) { Console.print(account.statement()) }
+}
+```
+```text
+         opening         permitted         discrepancies         closing             number of
+account  records  cents    records  cents        records  cents  records  cents  discrepancies
+A              2    120         -1   -100             -1    -20        0      0              1
+B              0      0         +1   +100              0      0        1    100              0
+C              0      0          0      0             +1    +20        1     20              1
+
+records  cents
+      2    120  Opening
+     -1   -100    load: moved from A to B, 1 time
+     -1    -20  ! load: moved b from A to C without permission
+      0      0  After load
+      0      0  Closing
+1 discrepancy
+```
+
+`bridge.account(name)` returns none if no standing report or item has that account. Otherwise it returns an `AccountBridge`, which borrows the bridge, and has `opening`, `closing`, `items()`, `discrepancies()`, `is_clean()` and `statement()`. Each of its items shows its change to that account alone. On the whole bridge, `item.by_account()` gives an item's share in each of its accounts.
+
+`bridge.summary().rows` has a row for each account, in order of name, with `opening`, `permitted`, `discrepancies`, `closing` and `discrepancy_count`. Errors can cancel in the sum of the discrepancies, so go by their count.
+
+### What has moved
+A move takes one record and its amounts from one account, adds them to another, and changes no overall total. It's a discrepancy unless the stage may make it, and always on arrival. In the whole statement, a stage's permitted moves share one line.
+
+A claim is judged by the records that were found for it, and a record that keeps its id like a rename. The first rule that fits applies:
+1. It has inputs, all in one account. Its items belong there. Each output in another account then moves, with the amounts that were written.
+2. It has outputs, all in one account. Each input in another account first moves there, with the amounts that were read. Its items belong there.
+3. Otherwise nothing shows what went where, so no move is listed, and it's checked account by account. Each account's change of an amount is an item of its own. The claim is forbidden if it writes to an account that none of its inputs has. Outputs that were never written are counted in the inputs' account that sorts first.
+
+Any other item belongs to the accounts of its records, or to the empty account if it has none.
+
+The move of an input has that record as its one source, and no results. The move of an output has it as its one result, and has the inputs that it was made from as its sources, unless its claim had several records on both sides. `origins` finds those either way.
+
+Among clashing claims, and among records that share an id, amounts decide. Where they don't settle it, a choice that needs no move is preferred.
 
 ## Limits
 - Stages form one line, so a conversion can't branch.
 - A report is known by its stage, batch and attempt, so one that's sent again under another batch name counts twice. Its records are then listed as sharing their ids.
 - A record that's lost between two stages is listed on arrival at the second, whichever was at fault.
 - Only the total of a split, merge or regrouping is checked, so two of its outputs can be out by opposite amounts unseen.
+- Under rule 3, only each account's total is checked. Two records with equal amounts can change places unseen, and so can any amounts that leave each account as it was. If the stage may change a measure, then an amount that crosses between accounts shows as two permitted changes.
+- Rule 3 takes no notice of permitted moves, so a regrouping that maps several accounts at once is blamed. Claim each account's records separately, or map the accounts in a stage of their own.
+- Under rule 3, a claim's own item and those for its missing ids name all its records, in every account. If one of those is a discrepancy, printing every account's statement takes time that grows as the claim's records times its accounts: half a second for 20,000 rows and 1,000 accounts.
 - Past the search's limits, or beside a real error in the same records, the choice among records that share an id is a guess. A wrong one lists changes of amount that didn't happen.
+- Preferring no move is a guess too. If two equal records with one id change places, or a clash's survivor moves into its rival's account, no move is seen. Amounts come first, so copies that are repriced to each other's amounts look as if they moved.
+- That guess doesn't look at which moves are permitted. Beside a real move or error in the same records, it can list more moves than happened, or between the wrong accounts. So can a group of claims that share ids and have over 100 records in all, or that need over 10,000 tries.
 - An input that two claims name goes to the one whose ids sort first, whatever the amounts.
 - The rule for clashes doesn't cover an id that a split, regrouping or creation also names, inputs that share an id or are claimed twice, or a rename onto the id of a record that no claim names. There, the wrong record may be called never written.
 
-Everything is kept in memory. Two stages of 10,000 rows take about 50 ms, and of a million about 10 s and 2.5 GB.
+Everything is kept in memory. Two stages of 10,000 rows take about 50 ms, and of a million about 10 s and 3 GB. Taking 200,000 rows through a map of 5,000 accounts, with the summary and every account's statement, takes about a second.
 
 ## What's proved
 These hold for every call that returns. They're about the reports that `Ledger.submit` was given and the bridge that `Ledger.bridge` returns, and src/rules.stet has the definitions. That a call doesn't panic is only tested.
@@ -131,27 +197,36 @@ These hold for every call that returns. They're about the reports that `Ledger.s
 **Totals**
 - The opening count and amounts, adjusted by every item, equal the closing ones exactly. The opening figures total what the first stage read, and the closing ones what the last stage wrote.
 
+**Accounts**
+- Each account opens with what the first stage read in it, and closes with what the last wrote in it. Its items bridge the two exactly, in `account(name)` and in its row of the summary.
+- The accounts add up to the whole bridge, in their openings, their closings and their shares of each item.
+- An account has a bridge and a row exactly when an opening record, a closing record or an item has it. It's clean exactly when no discrepancy belongs to it.
+- If a record has an id to itself that no claim names, and comes out in an account that it may not be moved to, then both accounts list that move as a discrepancy, whatever else happened. So two wrong moves can't cancel.
+- Each move that rules 1 and 2 find for a claim is listed too, if each of its ids has one record that no other claim names. A permitted move has the id and amounts of a record that was read in its first account or written in its second, and changes no overall total.
+
 **Errors can't cancel.** Within each stage, and between each and the next:
 - Every record and every claim belongs to exactly one group: a claim with its records, an input and an output with the same id, or a record by itself. Each group has items of its own, which add up to its own difference. Errors inside one claim can still cancel, such as one part of a split that's over by as much as another is under.
-- The count balances for each id by itself, so an extra copy is listed, and so is the loss of one of two equal copies. If no claim names a record's id, then each copy of it that one side has over the other gets a discrepancy, or a permitted change of an amount.
-- A rename, split, merge or regrouping that doesn't conserve a measure gets an item with the exact difference, if each of its ids has one record that no other claim names. Where ids are shared or claimed twice, the difference is that of the records that the claim was given.
+- The count balances for each id by itself, so an extra copy is listed, and so is the loss of one of two equal copies. If no claim names a record's id, then each copy of it that one side has over the other gets a discrepancy, or a permitted move or change of an amount.
+- A rename, split, merge or regrouping that doesn't conserve a measure gets an item with the exact difference, if each of its ids has one record that no other claim names. Under rule 3, each account's difference gets its own. Where ids are shared or claimed twice, the difference is that of the records that the claim was given.
 
 **Permitted items**
-- An item is only shown as permitted if its stage may do that. Unless it's a change of an amount, the stage also claimed it, of those ids, and an action isn't shown more often than it was claimed.
+- An item is only shown as permitted if its stage may do that. Unless it's a move or a change of an amount, the stage also claimed it, of those ids, and an action isn't shown more often than it was claimed.
 - A permitted rejection or creation has the amounts of a record with the id that it names, or none if the created record was never written. A permitted rename, split, merge or regrouping moves no amount, and a permitted change moves no amount but its own.
 - A permitted claim changes the count by the outputs that it claimed, less the inputs that were found for it. If any of its ids had no record, a discrepancy says so.
 
 **Blame**
-- A bridge is clean exactly when the conversion was honest: the opening records have ids of their own, each stage reads what the one before it wrote, and each does only what it may, says so, and gives no two outputs one id.
+- A bridge is clean exactly when the conversion was honest: the opening records have ids of their own, each stage reads what the one before it wrote, and each does only what it may, with amounts and with accounts, says so, and gives no two outputs one id.
 - A stage that's honest about what it read has no discrepancy within it, whatever went wrong before. That's proved where it leaves alone any records that share an id.
 - `:shared_id` is only listed within a stage if one of its claims gave that id to a record that came in without it.
-- If the records with some id pass unchanged through a stage or reach the next unchanged, and no claim there names them, then no item there has them as its sources or results. So a discrepancy that's only carried along isn't listed again.
+- If the records with some id pass unchanged through a stage or reach the next unchanged, and no claim there names them, then no item there has them as its sources or results. So a discrepancy or a wrong move that's only carried along isn't listed again.
 
 ## What's only tested
-- Which of several records with one id is taken by a claim, or paired with a changed output. So it's only tested that an honest stage isn't blamed for changing the amounts of such records. It still can be, if it merges, splits or regroups more of them than the search can handle.
+- Which of several records with one id is taken by a claim, or paired with a changed output. So it's only tested that an honest stage isn't blamed for changing the amounts of such records, or for moving them if it moved none. It still can be, if it merges, splits or regroups more of them than the search can handle.
 - Which of the claims that clash on an id gets each written record. That each record goes to just one, and that the totals still balance, is proved.
+- Which accounts list an item that doesn't change them, such as a shared id, and how an account's change is divided among a claim's items. That includes where unwritten outputs are counted, and the moves of a claim that lacks some of its records.
+- That an account which only a stage in between has gets a bridge, that `items()` and `discrepancies()` list the right items for an account, and how a summary's row divides them into permitted ones and discrepancies.
 - Whether an extra output is called `:unexpected` or `:duplicated`, whether a stage that got records with a shared id is also told of a new one, and the order of the items.
 - That whole runs of reports in different orders end in the very same bridge or failure. Each `submit` is proved, and so is whether a run ends in a dispute, as above.
-- `origins`, `trail`, the statement, the failures' texts and JSON.
+- `origins`, `trail`, the statements, the summary's order and table, the failures' texts and JSON.
 
-The tests plant faults in made-up conversions, and compare some 60,000 small reports with a plain model. Totals are 128 bits wide, and their arithmetic and the indexes are checked at run time. `origins` panics if an item's stage isn't in the plan.
+The tests plant faults in made-up conversions, and compare some 80,000 small reports with a plain model. Another model checks the three rules for what has moved. Totals are 128 bits wide, and their arithmetic and the indexes are checked at run time. `origins` panics if an item's stage isn't in the plan.
