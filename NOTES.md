@@ -1,7 +1,7 @@
 # Notes
 
 ## Open questions about the spec
-1. Under the ticket's rule 3, outputs that were never written are counted in "the inputs' account
+1. Under README.md's rule 3, outputs that were never written are counted in "the inputs' account
    that sorts first". A regrouping of nothing has no inputs, so it uses the first of its outputs'.
 2. "Each pair of accounts has its own line" is read with a direction. Moves from A to B and from B
    to A get a line each, so that they can't cancel.
@@ -24,7 +24,7 @@
 9. Each account opens with what the first stage read in it, and closes with what the last wrote in
    it. Its items bridge the two exactly, and the accounts add up to the whole bridge.
 10. Two wrong moves that cancel are both reported, in both accounts. A later stage that only carries
-    them along isn't blamed.
+    them along isn't blamed. README.md's limits give the moves that no report can show.
 11. An account that no standing report or item has gets no bridge, and never a clean one.
 12. Reports without accounts get the items, totals and statement that they would if there were no
     such thing as an account.
