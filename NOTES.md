@@ -1,13 +1,10 @@
 # Notes
 
 ## Open questions about the spec
-1. Under README.md's rule 3, outputs that were never written are counted in "the inputs' account
-   that sorts first". A regrouping of nothing has no inputs, so it uses the first of its outputs'.
-2. "Each pair of accounts has its own line" is read with a direction. Moves from A to B and from B
-   to A get a line each, so that they can't cancel.
-3. "Prefer a choice that needs no move" doesn't tell permitted moves from others. So if every choice
-   among equal records with one id needs a move, the guess may list moves that aren't permitted
-   though another choice had only permitted ones. Should permitted moves be preferred next?
+1. The short statement was asked to leave out every line whose figures all come to zero. For a line
+   of discrepancies, that clashes with rules 2, 5 and 10 below: errors of +5 and -5 would vanish, and
+   so would a wrong move, a forbidden rename or a shared id, leaving just a number at the foot. So
+   a line marked "!" always stays, and only permitted lines are left out. Is that what's wanted?
 
 ## Rules that must always hold
 1. The opening count and amounts, adjusted by every listed item, equal the closing ones exactly.
@@ -28,6 +25,10 @@
 11. An account that no standing report or item has gets no bridge, and never a clean one.
 12. Reports without accounts get the items, totals and statement that they would if there were no
     such thing as an account.
+13. In a short statement, the opening totals and the lines add up exactly to each stage's totals, and
+    to the closing ones.
+14. A short statement's totals, and the number of discrepancies at its foot, are those of the full
+    statement.
 
 ## Other rules
 - A report is known by its stage, batch and attempt. Equal contents under two batch names both
@@ -64,5 +65,15 @@
 - A claim that's checked account by account is listed in each of its records' accounts, even where
   it changes nothing, and so are its missing inputs and outputs. It names all its records in each.
   Each of its changes of an amount names only the records in that account.
-- The text of a change of an amount names its account, unless that's the empty one.
+- Under README.md's rule 3, a regrouping with no inputs counts its unwritten outputs in the first of
+  its outputs' accounts.
+- In an account's statement, moves from A to B and from B to A get a line each.
+- In a short statement, discrepancies of one kind, at one stage and place, share a line, which stands
+  where the first of them would. A kind is a cause without its ids. It includes a forbidden action's
+  reason or measure, and wrong moves are grouped as permitted ones are. A kind that occurs once in
+  that statement keeps its full line.
+- A short statement leaves out a permitted line whose figures all come to zero, even if its items
+  only cancel.
+- The text of a change of an amount names its account, unless that's the empty one. A line that
+  several changes share names none.
 - Text shows the account whose name is empty as "(no account)".
