@@ -132,7 +132,12 @@ pub fn AccountBridge.is_clean(self) -> Bool {
 
 // Like the whole bridge's, except that permitted moves get a line for each pair of accounts.
 pub fn AccountBridge.statement(self) -> Text {
-  statement.format(@plan, @all_items, @opening, @postings, @closing, :by_pair)
+  statement.format(@plan, @all_items, @opening, @postings, @closing, :by_pair, :full)
+}
+
+// Like the whole bridge's, except that moves get a line for each pair of accounts.
+pub fn AccountBridge.short_statement(self) -> Text {
+  statement.format(@plan, @all_items, @opening, @postings, @closing, :by_pair, :short)
 }
 
 fn AccountBridge.is_discrepancy(self, posting: Posting) -> Bool {

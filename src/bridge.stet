@@ -193,8 +193,17 @@ pub fn Bridge.is_clean(self) -> Bool {
 // gets one line for the whole stage, and so do all its permitted moves. Discrepancies get a line
 // each, so that they can't cancel.
 pub fn Bridge.statement(self) -> Text {
-  postings = List.filled_by(@items.size, at => Posting { at, change: @items[at].change })
-  statement.format(@plan, @items, @opening, postings, @closing, :together)
+  statement.format(@plan, @items, @opening, @postings(), @closing, :together, :full)
+}
+
+// Like `statement`, except that discrepancies of one kind, at the same stage and place, share a
+// line.
+pub fn Bridge.short_statement(self) -> Text {
+  statement.format(@plan, @items, @opening, @postings(), @closing, :together, :short)
+}
+
+fn Bridge.postings(self) -> List<Posting> {
+  List.filled_by(@items.size, at => Posting { at, change: @items[at].change })
 }
 
 // Returns none if no standing report or item has this account, so that a name that's misspelled

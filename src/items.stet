@@ -18,6 +18,11 @@ pub type Place =
   | arrival  // Between what the stage before wrote and what this one read.
   | within   // Between what this stage read and what it wrote.
 
+// What follows a stage's name, in text.
+internal fn Place.suffix(self) -> Str {
+  if self == :arrival { ", on arrival" } else { "" }
+}
+
 // Why the totals changed. Every cause but the first is a discrepancy.
 pub type Cause =
   | permitted(Action)
@@ -98,7 +103,7 @@ Item is Shown {
       :unwritten(ids) => "never wrote {listed(ids)}, which it claims to have made from {sources}"
     }
 
-    if @place == :arrival { "{@stage}, on arrival: {what}" } else { "{@stage}: {what}" }
+    "{@stage}{@place.suffix()}: {what}"
   }
 }
 

@@ -3,12 +3,15 @@
 import unicode
 
 import ./books { Posting }
-import ./items { Item }
+import ./items { Cause, Item, Place }
 import ./plan { Action, Plan }
 import ./totals { Totals }
 
 // Whether a stage's permitted moves share one line, or have one for each pair of accounts.
 internal type Moves = together | by_pair
+
+// Whether each discrepancy has a line, or those of one kind share one.
+internal type Length = full | short
 
 // Lists the items that `postings` refer to, each with its posting's change.
 internal fn format(
@@ -18,13 +21,14 @@ internal fn format(
   postings: [Posting],
   closing: Totals,
   moves: Moves,
+  length: Length,
 ) -> Text {
   var rows: List<List<Text>> = [["records"] + plan.measures]
   var running = opening
   rows.push(balance_row(running, "Opening"))
   for stage in plan.stages {
-    for line in lines_of(items, postings, stage.name, moves) {
-      rows.push(change_row(line.change, line.label))
+    for line in lines_of(items, postings, stage.name, moves, length) {
+      rows.push(change_row(line.change, line.label(items, moves)))
       running = running.plus(line.change)
     }
 
@@ -37,36 +41,114 @@ internal fn format(
     + "{count.with_noun("discrepancy", "discrepancies")}\n"
 }
 
-data Line { change: Totals, label: Text }
-data Tally { change: Totals, times: Int }
+// What the items that share a line have in common: a cause, without the ids that it names. The
+// action is none for moves that share a line whatever their accounts.
+type Kind =
+  | permitted(Action?)
+  | forbidden(Action?)
+  | lost
+  | unexpected
+  | duplicated
+  | shared_id
+  | unread
+  | unwritten
 
-fn lines_of(items: [Item], postings: [Posting], stage: Str, moves: Moves) -> List<Line> {
-  // The key is none for moves that share a line.
-  var on_arrival = List<Line>(), tallies = Map<Action?, Tally>(), within = List<Line>()
+fn Kind.of(cause: Cause, moves: Moves) -> Kind {
+  match cause {
+    :permitted(:move(_, _)) if moves == :together => :permitted(none)
+    :forbidden(:move(_, _)) if moves == :together => :forbidden(none)
+    :permitted(action) => :permitted(action)
+    :forbidden(action) => :forbidden(action)
+    :lost => :lost
+    :unexpected => :unexpected
+    :duplicated => :duplicated
+    :shared_id => :shared_id
+    :unread(_) => :unread
+    :unwritten(_) => :unwritten
+  }
+}
+
+Kind is Shown {
+  fn text(self) -> Text {
+    match self {
+      :permitted(some(action)) => "{action}"
+      :permitted(none) => "moved between accounts"
+      :forbidden(some(action)) => "{action} without permission"
+      :forbidden(none) => "moved between accounts without permission"
+      :lost => "lost"
+      :unexpected => "came from nowhere"
+      :duplicated => "an extra copy"
+      :shared_id => "several records have one id"
+      :unread => "claims what it didn't read or has already accounted for"
+      :unwritten => "never wrote what it claims to have made"
+    }
+  }
+}
+
+// Some items that share a line: the position of the first, their sum and their number.
+data Line { first: Size, change: Totals, times: Int }
+
+// What went wrong on arrival comes first, then what's permitted, and then what else went wrong.
+fn lines_of(
+  items: [Item],
+  postings: [Posting],
+  stage: Str,
+  moves: Moves,
+  length: Length,
+) -> List<Line> {
+  var on_arrival = List<Line>(), explained = List<Line>(), within = List<Line>()
+  for line in take tally(items, postings, stage, moves, length) {
+    item = items[line.first]
+    if not item.is_discrepancy() {
+      explained.push(line)
+    } else if item.place == :arrival {
+      on_arrival.push(line)
+    } else {
+      within.push(line)
+    }
+  }
+
+  on_arrival + explained + within
+}
+
+// Gathers a stage's items into lines, in the order of their first items.
+fn tally(
+  items: [Item],
+  postings: [Posting],
+  stage: Str,
+  moves: Moves,
+  length: Length,
+) -> List<Line> {
+  var lines = List<Line>(), positions = Map<(Place, Kind), Size>()
   for Posting { at, change } in postings {
     item = items[at]
     if item.stage != stage { continue }
 
-    if item.cause is :permitted(action) {
-      key: Action? = if action is :move(_, _) and moves == :together { none } else { action }
-      edit tally =
-        tallies.get_or_insert(key, Tally { change: Totals.zero(change.amounts.size), times: 0 })
-      tally = Tally { change: tally.change.plus(change), times: tally.times + 1 }
+    position = if length == :full and item.is_discrepancy() {
+      lines.size
     } else {
-      edit lines = if item.place == :arrival { on_arrival } else { within }
-      lines.push(Line { change, label: "! {item}" })
+      positions.get_or_insert((item.place, Kind.of(item.cause, moves)), lines.size)
+    }
+
+    if position == lines.size {
+      lines.push(Line { first: at, change, times: 1 })
+    } else {
+      edit line = lines[position]
+      line.change = line.change.plus(change)
+      line.times += 1
     }
   }
 
-  explained = tallies.map((key, tally) => {
-    what = key.map(action => "{action}") else "moved between accounts"
-    Line {
-      change: tally.change,
-      label: "  {stage}: {what}, {tally.times.with_noun("time", "times")}",
-    }
-  })
+  lines
+}
 
-  on_arrival + explained + within
+fn Line.label(self, items: [Item], moves: Moves) -> Text {
+  item = items[@first]
+  if item.is_discrepancy() and @times == 1 { return "! {item}" }
+
+  mark = if item.is_discrepancy() { "!" } else { " " }
+  kind = Kind.of(item.cause, moves)
+  "{mark} {item.stage}{item.place.suffix()}: {kind}, {@times.with_noun("time", "times")}"
 }
 
 fn balance_row(totals: Totals, label: Str) -> List<Text> { balance_cells(totals) + [label] }

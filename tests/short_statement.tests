@@ -1,0 +1,108 @@
+// The statement that fits on a page.
+
+import reconcile { Ledger, Plan, Record, Report, Stage }
+import ./conversions { bridge_of, load, passed }
+
+test "discrepancies of one kind share a line, but not in the full statement" {
+  bridge = bridge_of([load("a=100 b=20 c=3 d=7", "d=7")])
+  expect bridge.statement().count("! load: lost") == 3
+  expect bridge.short_statement() == """
+    records  cents
+          4    130  Opening
+         -3   -123  ! load: lost, 3 times
+          1      7  After load
+          1      7  Closing
+    3 discrepancies
+
+    """
+}
+
+test "each place has its own line" {
+  reports = [passed("extract", "a=1 b=2 c=4 d=8 e=16"), load("c=4 d=8 e=16", "e=16")]
+  expect bridge_of(reports).short_statement() == """
+    records  cents
+          5     31  Opening
+          5     31  After extract
+         -2     -3  ! load, on arrival: lost, 2 times
+         -2    -12  ! load: lost, 2 times
+          1     16  After load
+          1     16  Closing
+    4 discrepancies
+
+    """
+}
+
+test "so does each measure, and a kind that occurs once keeps its ids" {
+  var ledger = Ledger(Plan { measures: ["cents", "kg"], stages: [Stage { name: "load" }] })
+  _ = ledger.submit(Report {
+    stage: "load",
+    inputs: [Record { id: "a", amounts: [100, 1] }, Record { id: "b", amounts: [20, 2] }],
+    outputs: [Record { id: "a", amounts: [105, 1] }, Record { id: "b", amounts: [22, 4] }],
+  })
+
+  expect ledger.bridge().short_statement() == """
+    records  cents  kg
+          2    120   3  Opening
+          0     +7   0  ! load: changed cents without permission, 2 times
+          0      0  +2  ! load: changed kg without permission, b -> b
+          2    127   5  After load
+          2    127   5  Closing
+    3 discrepancies
+
+    """
+}
+
+test "so does each reason, where its first item would be" {
+  report = load("a=1 b=2 c=4 d=8", "", [
+    :rejected("a", "old"),
+    :rejected("b", "bad"),
+    :rejected("c", "old"),
+    :rejected("d", "bad"),
+  ])
+
+  expect bridge_of([report]).short_statement() == """
+    records  cents
+          4     15  Opening
+         -2     -5  ! load: rejected (old) without permission, 2 times
+         -2    -10  ! load: rejected (bad) without permission, 2 times
+          0      0  After load
+          0      0  Closing
+    4 discrepancies
+
+    """
+}
+
+test "records that appear are told apart from extra copies" {
+  expect bridge_of([load("a=1 b=2", "a=1 a=1 b=2 b=2 y=4 z=8")]).short_statement() == """
+    records  cents
+          2      3  Opening
+         +2     +3  ! load: an extra copy, 2 times
+         +2    +12  ! load: came from nowhere, 2 times
+          6     18  After load
+          6     18  Closing
+    4 discrepancies
+
+    """
+}
+
+test "in an account, wrong moves have a line for each direction of each pair" {
+  bridge = bridge_of([load("a=1@A b=2@A c=4@B d=8@B e=16@A", "a=1@B b=2@B c=4@A d=8@A e=16@C")])
+  expect bridge.account("A")?.short_statement() == """
+    records  cents
+          3     19  Opening
+         -2     -3  ! load: moved from A to B without permission, 2 times
+         +2    +12  ! load: moved from B to A without permission, 2 times
+         -1    -16  ! load: moved e from A to C without permission
+          2     12  After load
+          2     12  Closing
+    5 discrepancies
+
+    """
+}
+
+test "changes in different accounts are of one kind" {
+  bridge = bridge_of([load("a=1@A b=2@B", "a=2@A b=4@B")])
+  expect bridge.short_statement().contains("+3  ! load: changed cents without permission, 2 times")
+  account = try bridge.account("B")
+  expect account.short_statement() == account.statement()
+}
