@@ -197,7 +197,8 @@ pub fn Bridge.statement(self) -> Text {
 }
 
 // Like `statement`, except that discrepancies of one kind, at the same stage and place, share a
-// line.
+// line, and a permitted line whose figures are all zero is left out. A line of discrepancies always
+// stays, so errors that cancel are still shown.
 pub fn Bridge.short_statement(self) -> Text {
   statement.format(@plan, @items, @opening, @postings(), @closing, :together, :short)
 }

@@ -10,7 +10,8 @@ import ./totals { Totals }
 // Whether a stage's permitted moves share one line, or have one for each pair of accounts.
 internal type Moves = together | by_pair
 
-// Whether each discrepancy has a line, or those of one kind share one.
+// A short statement has one line for each kind of discrepancy, and none for permitted items that
+// adjust nothing.
 internal type Length = full | short
 
 // Lists the items that `postings` refer to, each with its posting's change.
@@ -99,8 +100,10 @@ fn lines_of(
   var on_arrival = List<Line>(), explained = List<Line>(), within = List<Line>()
   for line in take tally(items, postings, stage, moves, length) {
     item = items[line.first]
+
+    // Discrepancies keep their line even if it comes to zero, or errors that cancel would vanish.
     if not item.is_discrepancy() {
-      explained.push(line)
+      if length == :full or not line.change.is_zero() { explained.push(line) }
     } else if item.place == :arrival {
       on_arrival.push(line)
     } else {

@@ -62,6 +62,8 @@ internal fn Totals.zero(width: Size) -> Totals {
   Totals { records: 0, amounts: List.filled(width, i128(0)) }
 }
 
+internal fn Totals.is_zero(self) -> Bool { @records == 0 and @amounts.all(amount => amount == 0) }
+
 internal fn Totals.of(records: [Record], width: Size) -> Totals {
   claim result.amounts.size == width
   claim result.records == records.size

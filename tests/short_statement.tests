@@ -106,3 +106,144 @@ test "changes in different accounts are of one kind" {
   account = try bridge.account("B")
   expect account.short_statement() == account.statement()
 }
+
+test "a permitted line that adjusts nothing is left out" {
+  report = load("a=100 b=20 t=1", "x=100 y=20", [
+    :renamed("a", "x"),
+    :renamed("b", "y"),
+    :rejected("t", "test"),
+  ])
+
+  expect bridge_of([report], [:rename, :reject("test")]).short_statement() == """
+    records  cents
+          3    121  Opening
+         -1     -1    load: rejected (test), 1 time
+          2    120  After load
+          2    120  Closing
+    0 discrepancies
+
+    """
+}
+
+test "outputs that were never written are of one kind, whatever their ids" {
+  report = load("a=10 b=20 c=5", "c=5", [:renamed("a", "x"), :renamed("b", "y")])
+  expect bridge_of([report], [:rename]).short_statement() == """
+    records  cents
+          3     35  Opening
+         -2    -30  ! load: never wrote what it claims to have made, 2 times
+          1      5  After load
+          1      5  Closing
+    2 discrepancies
+
+    """
+}
+
+test "a permitted move only has a line in its accounts" {
+  bridge = bridge_of([load("a=100@A b=20@A c=3@A d=5@B", "a=100@B")], [:move("A", "B")])
+  expect bridge.short_statement() == """
+    records  cents
+          4    128  Opening
+         -3    -28  ! load: lost, 3 times
+          1    100  After load
+          1    100  Closing
+    3 discrepancies
+
+    """
+  expect bridge.account("A")?.short_statement() == """
+    records  cents
+          3    123  Opening
+         -1   -100    load: moved from A to B, 1 time
+         -2    -23  ! load: lost, 2 times
+          0      0  After load
+          0      0  Closing
+    2 discrepancies
+
+    """
+  expect bridge.account("B")?.short_statement() == """
+    records  cents
+          1      5  Opening
+         +1   +100    load: moved from A to B, 1 time
+         -1     -5  ! load: lost d
+          1    100  After load
+          1    100  Closing
+    1 discrepancy
+
+    """
+}
+
+test "a permitted line stays if any one of its figures isn't zero" {
+  var ledger = Ledger(Plan {
+    measures: ["cents", "kg"],
+    stages: [Stage { name: "load", may: [:split, :change("cents"), :change("kg")] }],
+  })
+
+  _ = ledger.submit(Report {
+    stage: "load",
+    inputs: [Record { id: "a", amounts: [10, 1] }, Record { id: "b", amounts: [20, 2] }],
+    outputs: [
+      Record { id: "b", amounts: [15, 5] },
+      Record { id: "x", amounts: [15, 1] },
+      Record { id: "y", amounts: [0, 0] },
+    ],
+    claims: [:split("a", ["x", "y"])],
+  })
+
+  // The permitted changes of cents cancel.
+  expect ledger.bridge().short_statement() == """
+    records  cents  kg
+          2     30   3  Opening
+         +1      0   0    load: split, 1 time
+          0      0  +3    load: changed kg, 1 time
+          3     30   6  After load
+          3     30   6  Closing
+    0 discrepancies
+
+    """
+}
+
+test "two errors that cancel are still reported" {
+  expect bridge_of([load("a=10 b=20", "a=15 b=15")]).short_statement() == """
+    records  cents
+          2     30  Opening
+          0      0  ! load: changed cents without permission, 2 times
+          2     30  After load
+          2     30  Closing
+    2 discrepancies
+
+    """
+}
+
+test "so are two wrong moves that cancel, in the whole bridge and in both accounts" {
+  bridge = bridge_of([load("a=5@A b=5@B", "a=5@B b=5@A")])
+  expect bridge.short_statement() == """
+    records  cents
+          2     10  Opening
+          0      0  ! load: moved between accounts without permission, 2 times
+          2     10  After load
+          2     10  Closing
+    2 discrepancies
+
+    """
+  account = try bridge.account(each("A", "B"))
+  expect account.short_statement().count("! load: moved") == 2
+}
+
+test "a discrepancy that adjusts nothing is still listed at its stage" {
+  report = load("a=1 j=2 j=4 k=8 k=16", "x=1 j=2 j=4 k=8 k=16", [
+    :renamed("a", "x"),
+    :rejected("u", "test"),
+    :rejected("v", "test"),
+  ])
+
+  expect bridge_of([report], [:reject("test")]).short_statement() == """
+    records  cents
+          5     31  Opening
+          0      0  ! load, on arrival: several records have one id, 2 times
+          0      0  ! load: renamed without permission, a -> x
+          0      0  ! load: claims what it didn't read or has already accounted for, 2 times
+          5     31  After load
+          5     31  Closing
+    5 discrepancies
+
+    """
+}
