@@ -317,27 +317,106 @@ test "a statement has a line for each discrepancy, and its lines add up" (
 }
 
 fn check_statement(statement: Str, discrepancies: [Item], closing: Totals) {
-  lines = statement.lines()
-  expect lines.filter_map(line => line.cut_text("! ").1).map(label => "{label}")
+  expect statement.lines().filter_map(line => line.cut_text("! ").1).map(label => "{label}")
     == discrepancies.map(item => "{item}")
+  check_sums(statement, closing)
+}
 
+fn check_sums(statement: Str, closing: Totals) {
   var records = i128(0), amount = i128(0)
-  for line in lines[1..lines.size - 1] {
-    [count_cell, amount_cell, label, ..] = line.words().list() else panic("a row has three cells")
-    row = (figure_in(count_cell), figure_in(amount_cell))
-    if label is "After" | "Closing" {
-      expect row == (records, amount)
+  for row in rows_of(statement) {
+    if row.label.starts_with("After") or row.label == "Closing" {
+      expect (row.records, row.cents) == (records, amount)
     } else {
-      records += row.0
-      amount += row.1
+      records += row.records
+      amount += row.cents
     }
   }
 
   expect records == closing.records and [amount] == closing.amounts
 }
 
+data Printed { records: i128, cents: i128, label: Text }
+
+// The rows between a statement's heading and its foot.
+fn rows_of(statement: Str) -> List<Printed> {
+  lines = statement.lines()
+  lines[1..lines.size - 1].map(line => {
+    cells = line.words().list()
+    Printed {
+      records: figure_in(cells[0]),
+      cents: figure_in(cells[1]),
+      label: cells[2..].join(" "),
+    }
+  })
+}
+
 fn figure_in(cell: Str) -> i128 {
   var size = i128(0)
   for digit in cell.trim_chars(ascii_set("+-")).bytes { size = size * 10 + (digit - '0') }
   if cell.starts_with("-") { -size } else { size }
+}
+
+test "a short statement is the full one, with discrepancies gathered and padding left out" (
+  first: Jumble,
+  second: Jumble,
+) {
+  may = each(all_but_change, [:change("cents"), :move("north", "south"), :move("south", "north")])
+  bridge = bridge_of([first.report("1"), second.report("2")], may)
+  check_short(bridge.short_statement(), bridge.statement(), bridge.discrepancies(), false)
+  check_sums(bridge.short_statement(), bridge.closing)
+  for row in bridge.summary().rows {
+    account = try bridge.account(row.account)
+    check_short(account.short_statement(), account.statement(), account.discrepancies(), true)
+    check_sums(account.short_statement(), account.closing)
+  }
+}
+
+fn check_short(short: Str, full: Str, discrepancies: [Item], is_account: Bool) {
+  var expected = List<Printed>(), seen = 0
+  for row in rows_of(full) {
+    if not row.label.starts_with("!") {
+      is_total = row.label.starts_with("After") or row.label is "Opening" | "Closing"
+      if is_total or row.records != 0 or row.cents != 0 { expected.push(row) }
+      continue
+    }
+
+    label = shared_label(discrepancies[seen], is_account)
+    alike = discrepancies.filter(item => shared_label(item, is_account) == label)
+    if alike.size == 1 {
+      expected.push(row)
+    } else if discrepancies[..seen].all(item => shared_label(item, is_account) != label) {
+      change = sum(alike.map(item => item.change))
+      expected.push(Printed {
+        records: change.records,
+        cents: change.amounts[0],
+        label: "{label}, {alike.size.with_commas()} times",
+      })
+    }
+
+    seen += 1
+  }
+
+  expect rows_of(short) == expected
+  expect short.lines().last() == full.lines().last()
+}
+
+fn shared_label(item: Item, is_account: Bool) -> Text {
+  kind: Text = match item.cause {
+    :permitted(_) => panic("it's a discrepancy")
+    :forbidden(:move(_, _)) if not is_account => "moved between accounts without permission"
+    :forbidden(action) => "{action} without permission"
+    :lost => "lost"
+    :unexpected => "came from nowhere"
+    :duplicated => "an extra copy"
+    :shared_id => "several records have one id"
+    :unread(_) => "claims what it didn't read or has already accounted for"
+    :unwritten(_) => "never wrote what it claims to have made"
+  }
+
+  if item.place == :arrival {
+    "! {item.stage}, on arrival: {kind}"
+  } else {
+    "! {item.stage}: {kind}"
+  }
 }
