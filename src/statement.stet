@@ -45,8 +45,8 @@ internal fn format(
 // What the items that share a line have in common: a cause, without the ids that it names. The
 // action is none for moves that share a line whatever their accounts.
 type Kind =
-  | permitted(Action?)
-  | forbidden(Action?)
+  | permitted(read Action?)
+  | forbidden(read Action?)
   | lost
   | unexpected
   | duplicated
