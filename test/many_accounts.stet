@@ -1,5 +1,5 @@
 // Takes large conversions through a map of many accounts, and reads the summary and every account's
-// statement. It takes the number of rows as an optional argument, with an account for each forty.
+// statements. It takes the number of rows as an optional argument, with an account for each forty.
 
 import reconcile { Action, Bridge, Claim, Ledger, Plan, Record, Report, Stage }
 
@@ -39,7 +39,12 @@ fn sign_off(bridge: Bridge) -> (Int, Int) {
   summary = bridge.summary()
   listed = summary.rows.sum(row => {
     account = bridge.account(row.account) else panic("the summary has it")
-    account.statement().count("! ")
+    statement = account.statement()
+    if account.short_statement().lines().last() != statement.lines().last() {
+      panic("the two statements of {row.account} have different feet")
+    }
+
+    statement.count("! ")
   })
 
   (summary.to_table().lines().size - 2, listed)
