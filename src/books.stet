@@ -5,7 +5,7 @@ part proofs/books
 import ./accounts { Share, total_in }
 import ./items { Item, adjustment, adjustment_to, share_of }
 import ./plan { Plan }
-import ./statement
+import ./statement { is_staged }
 import ./totals { Figure, Record, Totals, total }
 
 // The position of one of the bridge's items, and its change to an account.
@@ -87,6 +87,8 @@ pub type AccountBridge {
   all_items: [Item],
 }
   claim are_postings_of(@postings, @all_items, @name)
+  claim every posting in @postings { posting.at < @all_items.size }
+  claim is_staged(@all_items, @plan.stages)
   claim every figure: Figure {
     @opening.figure(figure) + posted(@postings, figure) == @closing.figure(figure)
   }
@@ -99,7 +101,9 @@ internal fn AccountBridge.of(
 ) -> AccountBridge {
   from book, plan, all_items
   proved require are_postings_of(book.postings, all_items, name) and book.is_balanced()
+  proved require is_staged(all_items, plan.stages)
 
+  prove every posting in book.postings { has_item(book.postings, posting.at) }
   AccountBridge {
     name,
     opening: book.opening,

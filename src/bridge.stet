@@ -14,7 +14,7 @@ import ./matching { link_records }
 import ./plan { Plan }
 import ./report { Report, Transfer, Work, read_by }
 import ./rules { Crossing, checkpoint_at, checks_opening, crossings, reordered }
-import ./statement
+import ./statement { is_staged }
 import ./summary { Summary }
 import ./totals { Figure, Record, Totals, count_id, is_in_order, rise, total }
 
@@ -53,6 +53,7 @@ pub type Bridge {
   claim every item in @items {
     any stage in @plan.stages { item.is_justified(stage, @plan.measures) }
   }
+  claim is_staged(@items, @plan.stages)
 
 // Each stage is compared with what it really got, and not with what it should have got, so that a
 // discrepancy is only listed where it first appears.
@@ -204,6 +205,9 @@ pub fn Bridge.short_statement(self) -> Text {
 }
 
 fn Bridge.postings(self) -> List<Posting> {
+  claim result.size == @items.size
+    and every at, posting in result { posting.at == at and posting.change == @items[at].change }
+
   List.filled_by(@items.size, at => Posting { at, change: @items[at].change })
 }
 
