@@ -68,10 +68,8 @@
 - Under README.md's rule 3, a regrouping with no inputs counts its unwritten outputs in the first of
   its outputs' accounts.
 - In an account's statement, moves from A to B and from B to A get a line each.
-- In a short statement, discrepancies of one kind, at one stage and place, share a line, which stands
-  where the first of them would. A kind is a cause without its ids. It includes a forbidden action's
-  reason or measure, and wrong moves are grouped as permitted ones are. A kind that occurs once in
-  that statement keeps its full line.
+- In a short statement, a shared line stands where its first item would. An account's counts only
+  that account's items, so a kind that occurs once there keeps its ids.
 - A short statement leaves out a permitted line whose figures all come to zero, even if its items
   only cancel.
 - The text of a change of an amount names its account, unless that's the empty one. A line that

@@ -92,6 +92,7 @@ It also fails for an unknown stage, or a record with the wrong number of amounts
 | `items` | Each adjustment: its `stage`, `place`, `cause`, the ids that went in and came out, and its `change` to the totals |
 | `discrepancies()`, `is_clean()` | The items that aren't permitted, and whether there are none |
 | `statement()` | The table above |
+| `short_statement()` | The same totals in fewer lines. See below. |
 | `origins(item)` | The ids of the opening records behind an item |
 | `trail(id)` | What happened to an opening record, and which closing records it ended up in |
 | `account(name)`, `summary()` | One account's bridge, and a row for every account. See Accounts, below. |
@@ -109,6 +110,23 @@ An item's place is `:within` its stage, or `:arrival` if the stage didn't read w
 If a claim names an id that several records have, it takes those that conserve the amounts. Claims that name the same shared ids are solved together, by a search of up to 10,000 tries over up to 100 such records. If that fails, they keep a first guess, which goes by the amounts of any record that's alone on its side of a claim. A search that uses all its tries takes about 2 ms.
 
 Renames and merges clash if several name one new id, and fewer records were written with it. Each written record then goes to a claim whose inputs add up to its amounts: first in every measure, and failing that in every measure that the stage may not change. Ties, and records that match no claim, go to a remaining claim whose inputs are in the record's account, and then to the one whose ids sort first. The claims left over are `:unwritten`, and `origins` and `trail` follow the same choice. That takes no search, so it holds however many claims clash.
+
+### The short statement
+`short_statement()` has the totals of `statement()`, and the same number of discrepancies at its foot. Discrepancies of one kind, at the same stage and place, share a line, and a permitted line whose figures are all zero is left out. Here, load has also renamed some records, as it may.
+
+```text
+records   cents
+   5000   75000  Opening
+  -1000  -15000  ! load: lost, 1,000 times
+      0       0  ! load: changed cents without permission, 2 times
+     +1     +40  ! load: z came from nowhere
+   4001   60040  After load
+   4001   60040  Closing
+1,003 discrepancies
+```
+A kind is a cause, whatever ids it names. Each forbidden action, with its reason or measure, is a kind of its own. Wrong moves share one line in the whole bridge, and have one for each pair and direction in an account. A kind that occurs once keeps its ids.
+
+A line marked "!" stays even if it comes to zero, since errors can cancel, and some change no total. For the amounts that make up a shared line, see the full statement.
 
 ## Accounts
 A record that names no account is in the one whose name is empty. Here, load may move records from A to B, and one of its two records goes to C instead.
@@ -151,7 +169,7 @@ records  cents
 1 discrepancy
 ```
 
-`bridge.account(name)` returns none if no standing report or item has that account. Otherwise it returns an `AccountBridge`, which borrows the bridge, and has `opening`, `closing`, `items()`, `discrepancies()`, `is_clean()` and `statement()`. Each of its items shows its change to that account alone. On the whole bridge, `item.by_account()` gives an item's share in each of its accounts.
+`bridge.account(name)` returns none if no standing report or item has that account. Otherwise it returns an `AccountBridge`, which borrows the bridge, and has `opening`, `closing`, `items()`, `discrepancies()`, `is_clean()`, `statement()` and `short_statement()`. Each of its items shows its change to that account alone. On the whole bridge, `item.by_account()` gives an item's share in each of its accounts.
 
 `bridge.summary().rows` has a row for each account, in order of name, with `opening`, `permitted`, `discrepancies`, `closing` and `discrepancy_count`. Errors can cancel in the sum of the discrepancies, so go by their count.
 
@@ -183,7 +201,7 @@ Among clashing claims, and among records that share an id, amounts decide. Where
 - An input that two claims name goes to the one whose ids sort first, whatever the amounts.
 - The rule for clashes doesn't cover an id that a split, regrouping or creation also names, inputs that share an id or are claimed twice, or a rename onto the id of a record that no claim names. There, the wrong record may be called never written.
 
-Everything is kept in memory. Two stages of 10,000 rows take about 50 ms, and of a million about 10 s and 3 GB. Taking 200,000 rows through a map of 5,000 accounts, with the summary and every account's statement, takes about a second.
+Everything is kept in memory. Two stages of 10,000 rows take about 50 ms, and of a million about 10 s and 3 GB. Taking 200,000 rows through a map of 5,000 accounts, with the summary and every account's statement, takes about a second. A short statement of 200,000 discrepancies of one kind takes about 15 ms, against 120 ms for the full one. If no two of them are of one kind, it's no shorter, and looking for matches makes it some 15% slower than the full one.
 
 ## What's proved
 These hold for every call that returns. They're about the reports that `Ledger.submit` was given and the bridge that `Ledger.bridge` returns, and src/rules.stet has the definitions. That a call doesn't panic is only tested.
@@ -203,6 +221,10 @@ These hold for every call that returns. They're about the reports that `Ledger.s
 - An account has a bridge and a row exactly when an opening record, a closing record or an item has it. It's clean exactly when no discrepancy belongs to it.
 - If a record has an id to itself that no claim names, and comes out in an account that it may not be moved to, then both accounts list that move as a discrepancy, whatever else happened. So two wrong moves can't cancel.
 - Each move that rules 1 and 2 find for a claim is listed too, if each of its ids has one record that no other claim names. A permitted move has the id and amounts of a record that was read in its first account or written in its second, and changes no overall total.
+
+**Statements.** These are about the figures in a full or short statement, of the bridge or of an account. Labeling and printing them is only tested.
+- The opening totals and the lines add up exactly to each stage's totals, and to the closing ones. A stage's totals are the opening ones adjusted by every item so far, so they're the same in both statements.
+- A stage's lines of discrepancies count as many as it has, even where they come to zero.
 
 **Errors can't cancel.** Within each stage, and between each and the next:
 - Every record and every claim belongs to exactly one group: a claim with its records, an input and an output with the same id, or a record by itself. Each group has items of its own, which add up to its own difference. Errors inside one claim can still cancel, such as one part of a split that's over by as much as another is under.
@@ -227,6 +249,7 @@ These hold for every call that returns. They're about the reports that `Ledger.s
 - That an account which only a stage in between has gets a bridge, that `items()` and `discrepancies()` list the right items for an account, and how a summary's row divides them into permitted ones and discrepancies.
 - Whether an extra output is called `:unexpected` or `:duplicated`, whether a stage that got records with a shared id is also told of a new one, and the order of the items.
 - That whole runs of reports in different orders end in the very same bridge or failure. Each `submit` is proved, and so is whether a run ends in a dispute, as above.
-- `origins`, `trail`, the statements, the summary's order and table, the failures' texts and JSON.
+- Which items share a line in a statement, that a short one leaves out every permitted line of zeros, the order and text of the lines, and the number at the foot.
+- `origins`, `trail`, the summary's order and table, the failures' texts and JSON.
 
-The tests plant faults in made-up conversions, and compare some 80,000 small reports with a plain model. Another model checks the three rules for what has moved. Totals are 128 bits wide, and their arithmetic and the indexes are checked at run time. `origins` panics if an item's stage isn't in the plan.
+The tests plant faults in made-up conversions, and compare some 80,000 small reports with a plain model. Other models check the three rules for what has moved, and the short statement. Totals are 128 bits wide, and their arithmetic and the indexes are checked at run time. `origins` panics if an item's stage isn't in the plan.

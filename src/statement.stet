@@ -7,7 +7,7 @@ import ./items { Cause, Item, Place }
 import ./plan { Action, Plan, Stage }
 import ./totals { Figure, Totals }
 
-// Whether a stage's permitted moves share one line, or have one for each pair of accounts.
+// Whether moves that are gathered share one line, or have one for each pair of accounts.
 internal type Moves = together | by_pair
 
 // A short statement has one line for each kind of discrepancy, and none for permitted items that
