@@ -206,6 +206,8 @@ Everything is kept in memory. Two stages of 10,000 rows take about 50 ms, and of
 ## What's proved
 These hold for every call that returns. They're about the reports that `Ledger.submit` was given and the bridge that `Ledger.bridge` returns, and src/rules.stet has the definitions. That a call doesn't panic is only tested.
 
+A split, merge or regrouping is only judged by its totals, as the three rules under What has moved say. So wrong amounts can cancel inside one, and under rule 3 so can wrong moves. Nothing below rules that out.
+
 **Reports**
 - `submit` answers just as its table says, so only a report with the same contents is `:repeated`. Once a report has been taken, submitting it again changes nothing, whatever was submitted in between. No report disturbs another batch.
 - Only a conflict starts a dispute, and only a higher attempt ends one. `bridge` fails exactly when a stage hasn't reported or a batch is in dispute, and names the dispute that's described above.
@@ -219,37 +221,41 @@ These hold for every call that returns. They're about the reports that `Ledger.s
 - Each account opens with what the first stage read in it, and closes with what the last wrote in it. Its items bridge the two exactly, in `account(name)` and in its row of the summary.
 - The accounts add up to the whole bridge, in their openings, their closings and their shares of each item.
 - An account has a bridge and a row exactly when an opening record, a closing record or an item has it. It's clean exactly when no discrepancy belongs to it.
-- If a record has an id to itself that no claim names, and comes out in an account that it may not be moved to, then both accounts list that move as a discrepancy, whatever else happened. So two wrong moves can't cancel.
-- Each move that rules 1 and 2 find for a claim is listed too, if each of its ids has one record that no other claim names. A permitted move has the id and amounts of a record that was read in its first account or written in its second, and changes no overall total.
+- A wrong move is a discrepancy in both its accounts, and no other move can cancel it. That's proved for a record that has an id to itself, which no claim names.
+- Each move that rules 1 and 2 find for a claim is listed too, if each of the claim's ids has one record that no other claim names.
+- A permitted move has the id and amounts of a record that was read in its first account or written in its second, and changes no overall total.
 
 **Statements.** These are about the figures in a full or short statement, of the bridge or of an account. Labeling and printing them is only tested.
-- The opening totals and the lines add up exactly to each stage's totals, and to the closing ones. A stage's totals are the opening ones adjusted by every item so far, so they're the same in both statements.
-- A stage's lines of discrepancies count as many as it has, even where they come to zero.
+- The opening totals and the lines add up exactly to each stage's totals, and to the closing ones. A stage's totals are the opening ones adjusted by every item listed so far, so they're the same in both statements.
+- Every discrepancy that's listed for a stage is counted in one of its "!" lines, even if that line comes to zero.
 
-**Errors can't cancel.** Within each stage, and between each and the next:
-- Every record and every claim belongs to exactly one group: a claim with its records, an input and an output with the same id, or a record by itself. Each group has items of its own, which add up to its own difference. Errors inside one claim can still cancel, such as one part of a split that's over by as much as another is under.
-- The count balances for each id by itself, so an extra copy is listed, and so is the loss of one of two equal copies. If no claim names a record's id, then each copy of it that one side has over the other gets a discrepancy, or a permitted move or change of an amount.
+**Errors in separate records or claims can't cancel.** Within each stage, and between each and the next:
+- Every record and every claim belongs to exactly one group: a claim with its records, an input and an output with the same id, or a record by itself. Each group has items of its own, which add up to its own difference.
+- The count balances for each id by itself, so an extra copy is listed, and so is the loss of one of two equal copies.
+- If no claim names a record's id, and it doesn't come out just as it went in, it gets an item: a discrepancy, or a permitted move or change of an amount. So does an output that matches no input.
 - A rename, split, merge or regrouping that doesn't conserve a measure gets an item with the exact difference, if each of its ids has one record that no other claim names. Under rule 3, each account's difference gets its own. Where ids are shared or claimed twice, the difference is that of the records that the claim was given.
 
 **Permitted items**
-- An item is only shown as permitted if its stage may do that. Unless it's a move or a change of an amount, the stage also claimed it, of those ids, and an action isn't shown more often than it was claimed.
-- A permitted rejection or creation has the amounts of a record with the id that it names, or none if the created record was never written. A permitted rename, split, merge or regrouping moves no amount, and a permitted change moves no amount but its own.
+- An item is only shown as permitted if its stage may do that. Unless it's a move or a change of an amount, the stage also made that claim about those ids, and no action is shown more often than it was claimed.
+- A permitted rejection or creation has the amounts of a record with the id that it names, or none if the created record was never written. A permitted rename, split, merge or regrouping changes no amount, and a permitted change of one measure changes no other.
 - A permitted claim changes the count by the outputs that it claimed, less the inputs that were found for it. If any of its ids had no record, a discrepancy says so.
 
 **Blame**
-- A bridge is clean exactly when the conversion was honest: the opening records have ids of their own, each stage reads what the one before it wrote, and each does only what it may, with amounts and with accounts, says so, and gives no two outputs one id.
-- A stage that's honest about what it read has no discrepancy within it, whatever went wrong before. That's proved where it leaves alone any records that share an id.
+- A bridge is clean exactly when the conversion was honest: the opening records have ids of their own, each stage reads what the one before it wrote, and each does only what it may, says so, and gives no two outputs one id. Under rule 3, a regrouping can be blamed even for moves that its stage may make.
+- A stage that does only what it may with the records it read, and says so, has no discrepancy within it, whatever went wrong before. That's only proved if it leaves alone any records that share an id.
 - `:shared_id` is only listed within a stage if one of its claims gave that id to a record that came in without it.
-- If the records with some id pass unchanged through a stage or reach the next unchanged, and no claim there names them, then no item there has them as its sources or results. So a discrepancy or a wrong move that's only carried along isn't listed again.
+- If the records with some id pass unchanged through a stage or reach the next unchanged, and no claim there names them, then no item there has them as its sources or results. So an earlier error in those records isn't listed again.
 
 ## What's only tested
-- Which of several records with one id is taken by a claim, or paired with a changed output. So it's only tested that an honest stage isn't blamed for changing the amounts of such records, or for moving them if it moved none. It still can be, if it merges, splits or regroups more of them than the search can handle.
+- Which of several records with one id is taken by a claim, or paired with a changed output. That choice can be wrong, and an honest stage is then blamed for a change or a move that it never made. It happens in the cases under Limits, and REVIEWS.md has one more, with just three records.
 - Which of the claims that clash on an id gets each written record. That each record goes to just one, and that the totals still balance, is proved.
 - Which accounts list an item that doesn't change them, such as a shared id, and how an account's change is divided among a claim's items. That includes where unwritten outputs are counted, and the moves of a claim that lacks some of its records.
-- That an account which only a stage in between has gets a bridge, that `items()` and `discrepancies()` list the right items for an account, and how a summary's row divides them into permitted ones and discrepancies.
+- That an account lists each of its items just once, with the right change, in `items()`, `discrepancies()` and its statements. Their sum is proved.
+- A summary row's `discrepancy_count`, and how the row divides its change between `permitted` and `discrepancies`.
+- That an account gets a bridge if only a stage in the middle has it.
 - Whether an extra output is called `:unexpected` or `:duplicated`, whether a stage that got records with a shared id is also told of a new one, and the order of the items.
 - That whole runs of reports in different orders end in the very same bridge or failure. Each `submit` is proved, and so is whether a run ends in a dispute, as above.
-- Which items share a line in a statement, that a short one leaves out every permitted line of zeros, the order and text of the lines, and the number at the foot.
+- Which items share a line in a statement, and that each line shows the sum of its own items. Also the order and text of the lines, the number at the foot, and that a short statement leaves out every permitted line of zeros.
 - `origins`, `trail`, the summary's order and table, the failures' texts and JSON.
 
 The tests plant faults in made-up conversions, and compare some 80,000 small reports with a plain model. Other models check the three rules for what has moved, and the short statement. Totals are 128 bits wide, and their arithmetic and the indexes are checked at run time. `origins` panics if an item's stage isn't in the plan.
