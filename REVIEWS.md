@@ -50,3 +50,50 @@ All through a separate caller that reads plans and reports as JSON.
 - Empty reports, empty ids, line breaks and other scripts in ids, and 400,000 discrepancies with their `origins`. An account that's really named "(no account)" prints just like the empty one.
 
 Retries, disputes and the order of reports are proved, so I read those claims and didn't run them.
+
+## 2027-01-09, at 558f74b
+Looked where the review above didn't. Found two more bugs among records that share an id. Both need a stage that may change an amount and doesn't. Neither upsets a total. The code hasn't changed, so the two above are still open.
+
+### Bugs
+**3. A rejection is shown at the wrong amount, and the rest as a permitted change that never happened.** One stage may `:merge`, `:reject("x")` and `:change("cents")`. It reads `k=10 k=400 b=5`, claims `:merged(["k", "b"], "m")` and `:rejected("k", "x")`, and writes `m=15`. There are no accounts.
+
+10 + 5 is 15, so it merged `k=10`, rejected 400 and changed nothing. README.md says that a claim takes the records that conserve the amounts. It only allows "changes of amount that didn't happen" past the search's limits or beside a real error, and neither applies. The program gave:
+
+```text
+     -1      0    s0: merged, 1 time
+      0   -390    s0: changed cents, 1 time
+     -1    -10    s0: rejected (x), 1 time
+```
+Neither wrong line is marked "!", so whoever signs is told that 10 cents were rejected. The only warning is the opening's shared id. The answer is right without the permission to change cents, and also with `k=400` in another account than the rest.
+
+Likewise `k=10 k=400 a=1 b=2`, merged into `x=11` and `y=402`, gets changes of -390 and +390. Of 8,000 small honest reports with shared ids, which changed no amount but were permitted to, 3,555 listed a change. So did 139 of 8,000 that only kept, renamed, rejected and created records.
+
+**4. A permission that isn't used gets an honest stage charged with a wrong move.** One stage may `:rename`, `:reject("x")` and `:change("cents")`. It reads `a=1@B d=1@B d=321@A`, claims `:rejected("d", "x")` and `:renamed("a", "d")`, and writes `d=1@B d=321@A`.
+
+It rejected `d=1@B`, put a in its place, and left `d=321@A` alone. That matches every amount and needs no move, so the only discrepancies should be the two for the shared id. Without `:change("cents")`, that's what it gets. With it, the program gave these as well as those two:
+
+```text
+      0      0    s0: renamed, 1 time
+      0   +320    s0: changed cents, 1 time
+     -1   -321    s0: rejected (x), 1 time
+      0      0  ! s0: moved d from B to A without permission
+```
+Unlike in bug 2, the choice is worse in its amounts too, and no limit in README.md covers it.
+
+Here is one more input for bug 2. A stage may rename, reject and create, and reads `a=2@A a=3@A`. It rejects a, renames a to b, creates b, and writes `b=2@B b=3@A`. It's charged with moving b from A to B, though renaming `a=3@A` needs no move.
+
+### Known gaps, for the owner to decide
+README.md or NOTES.md allows each of these. I ran each, and it could hurt a user.
+
+10. **A retry that's refused leaves a clean bridge of the old attempt.** Attempt 1 reads and writes `a=100`. Attempt 2 reads `a=100 b=20`, and writes only a, with no amount. `submit` fails, but a collector that logs that and goes on gets a clean bridge of attempt 1. A conflict would have stopped the bridge.
+11. **A lost record's amount can pass as permitted.** A stage that may rename and change cents reads `k=10 k=400`, renames k to n, and writes `n=10`. The loss is shown as 10, and the other 390 as a permitted change, though n matches `k=10` exactly. It's a guess beside a real error, but whoever fixes bug 3 should try it. With no shared id, a split of `a=100` into nothing is flagged at 0 cents, and its 100 is a permitted change too.
+12. **Ten records are enough to use up the search.** Ten lines with one id, of 100, 200, 400, … 51,200 cents, are merged five each into x and y. Of the 252 honest ways to do that, 21 get two false "changed cents without permission". With random amounts, 119 of 200 are blamed at 12 lines, and 182 at 14. README.md's "up to 100 such records" suggests far more room.
+13. **Following every record can take time that grows as the square of the rows,** which README.md doesn't mention. After 40,000 rows are merged into one total, their `trail`s took 18 s, against 0.8 s for 10,000. If 10,000 rows are all renamed to "NULL" and the next stage keeps one, README.md's loop over `origins` takes 16 s, and names all 10,000 for each loss.
+14. **An account whose record is claimed twice can be called clean.** A stage reads `a=100@A` and rejects a twice. The discrepancy goes to "(no account)", which no record has, and A has none.
+
+### Also tried, with nothing wrong
+All through a separate caller that imports the package.
+- 5,000 runs of reports with retries, conflicts and the largest and smallest attempts, each shuffled and repeated in two ways. Both ended in the same bridge or failure, and matched the standing reports sent as one batch a stage, or named the right dispute.
+- 32,000 small honest reports with shared ids and no accounts, with one or two measures, and with or without repricing. None was blamed for anything but a shared id.
+- `origins` against `trail`, in 20,000 senseless conversions. They nearly always agreed on which items belong to an opening record. In the 85 exceptions, an item's `origins` named a record whose `trail` left it out. The eight that I read were all creations that took that record's id.
+- 200,000 batches sent twice, 200 stages, one id in 40,000 accounts, and 200,000 renames from one id or clashing on one. Each bridge took under a second. The demo runs too.
