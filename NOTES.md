@@ -1,10 +1,7 @@
 # Notes
 
 ## Open questions about the spec
-1. The short statement was asked to leave out every line whose figures all come to zero. For a line
-   of discrepancies, that clashes with rules 2, 5 and 10 below: errors of +5 and -5 would vanish, and
-   so would a wrong move, a forbidden rename or a shared id, leaving just a number at the foot. So
-   a line marked "!" always stays, and only permitted lines are left out. Is that what's wanted?
+None.
 
 ## Rules that must always hold
 1. The opening count and amounts, adjusted by every listed item, equal the closing ones exactly.

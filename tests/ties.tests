@@ -159,7 +159,6 @@ test "a regrouping across accounts takes the copies that balance each account" {
   expect blame("b=1@B k=5@{own} k=5@{other}", "x=1@B y=5@{own}", claims) == []
 }
 
-// This is the third open question in NOTES.md.
 test "if every choice needs a move, the guess doesn't go by what's permitted" {
   bridge = bridge_of([load("k=5@A k=5@B", "k=5@C k=5@D")], [:move("A", "D"), :move("B", "C")])
   expect bridge.items.map(item => item.cause)
