@@ -2,7 +2,7 @@
 // preferred.
 
 import reconcile { Action, Claim, Ledger, Plan, Record, Report, Stage }
-import ./conversions { bridge_of, lines, load }
+import ./conversions { bridge_of, lines, load, pair }
 
 const claims_only: List<Action> = [:rename, :split, :merge, :regroup, :reject("copy")]
 
@@ -71,6 +71,18 @@ test "of clashing claims with equal amounts, the one that needs no move gets the
   expect lines(bridge.discrepancies())
     == ["load: never wrote x, which it claims to have made from a | A (-1, -100)"]
   expect bridge.account("B")?.is_clean() == true
+}
+
+test "so it does if its rival's inputs are in several accounts" {
+  claims: List<Claim> = [:merged(["a", "b"], "x"), :renamed("c", "x")]
+  bridge = bridge_of([load("a=60@B b=40@C c=100@A", "x=100@A", claims)], [:merge, :rename])
+  expect lines(bridge.items) == [
+    "load: merged, a + b -> nothing | B (0, 0) | C (-1, 0)",
+    "load: never wrote x, which it claims to have made from a + b | B (-1, -60) | C (0, -40)",
+    "load: renamed, c -> x | A (0, 0)",
+  ]
+  expect bridge.discrepancies().map(item => pair(item.change)) == ["(-1, -100)"]
+  expect bridge.account("A")?.is_clean() == true and bridge.trail("c")?.closing_ids == ["x"]
 }
 
 test "amounts come first in a clash, and accounts before the order of the ids" {
