@@ -242,3 +242,41 @@ test "each written record goes to the claim that the rule gives it to" (
     ) == fits_by_rule(rivals, report.outputs, may_change_fee)
   }
 }
+
+type Account = north | south | west
+
+test "claims that fit a record equally well get it by their accounts, and then by their ids" (
+  merges: [(Row, Account, (Row, Account)?); 4],
+  written: Row,
+  home: Account,
+  may_change_fee: Bool,
+) {
+  var report = Report { stage: "load", inputs: [], outputs: [] }, rivals = List<Rival>()
+  for at, (row, account, other) in merges {
+    var inputs: List<Record> = [Record { ..row.record("{at}/0"), account: account.name }]
+    if other is some((second, elsewhere)) {
+      inputs.push(Record { ..second.record("{at}/1"), account: elsewhere.name })
+    }
+
+    rival = Rival { ids: inputs.map(record => record.id), inputs, target: "x" }
+    report.inputs.extend(inputs)
+    report.claims.push(Claim.merged(rival.ids, "x"))
+    rivals.push(rival)
+  }
+
+  record = Record { ..written.record("x"), account: home.name }
+  ranked = rivals.sorted_by(
+    rival => (
+      Int(fits_by_rule([rival], [record], may_change_fee)[0]),
+      rival.inputs.any(input => input.account != home.name),
+    )
+  )
+
+  changes: List<Text> = if may_change_fee { ["fee"] } else { [] }
+  for count in 1..rivals.size {
+    report.outputs = List.filled(count, record)
+    items = bridge_of(report, ["cents", "fee"], changes).items
+    expect items.filter(item => item.cause is :unwritten(_)).map(item => item.sources)
+      == ranked[count..].map(rival => rival.ids).sorted()
+  }
+}
