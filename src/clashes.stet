@@ -1,7 +1,7 @@
 // Renames and merges clash if they name one new id, and fewer records were written with it. Some of
 // the claims then have to go without, and this works out which from the amounts and accounts.
 
-import ./accounts { only_account }
+import ./accounts { has_several_accounts, only_account }
 import ./copies { Copies }
 import ./links { Claimed }
 import ./totals { Record, Totals }
@@ -60,5 +60,6 @@ fn wish(claimed: Claimed, width: Size) -> Wish {
   Wish {
     amounts: Totals.of(claimed.sources, width).amounts,
     account: only_account(claimed.sources),
+    is_spread: has_several_accounts(claimed.sources, []),
   }
 }

@@ -6,8 +6,8 @@ import ./accounts { has_several_accounts, only_account }
 import ./totals { Record }
 
 // The amounts that would make a claim balance, and the account that would spare it a move, as far
-// as those are known.
-internal data Wish { amounts: List<i128>? = none, account: Text? = none }
+// as those are known. No account would if it `is_spread` over several, unlike one with no records.
+internal data Wish { amounts: List<i128>? = none, account: Text? = none, is_spread: Bool = false }
 
 // Copies in the order that they're to be taken from the back, and whose turn it is each time.
 internal data Queue { copies: List<Record>, turns: List<Size> }
@@ -57,7 +57,7 @@ fn assign_turns(copies: [Record], wishes: [Wish], changeable: [Size]) -> List<Si
 
 fn do_accounts_differ(copies: [Record], wishes: [Wish]) -> Bool {
   account = only_account(copies) else return true
-  wishes.any(wish => wish.account is some(wished) and wished != account)
+  wishes.any(wish => wish.is_spread or (wish.account is some(wished) and wished != account))
 }
 
 // Gives each unmet wish the last free copy that's like it.
