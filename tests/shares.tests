@@ -1,7 +1,7 @@
 // Which accounts each item belongs to.
 
 import reconcile { Action, Bridge }
-import ./conversions { bridge_of, lines, load }
+import ./conversions { bridge_of, lines, load, pair }
 
 test "a claim's items belong to the account of its records" {
   report = load("a=10@A b=5@B c=3@C", "x=4@A y=5@A n=2@N z=3@C", [
@@ -106,5 +106,31 @@ test "an output's account that sorts earlier doesn't get them, unless there are 
   expect lines(bridge_of([hollow], [:regroup]).items) == [
     "load: regrouped without permission, nothing -> x + y | A (2, 0) | B (1, 0)",
     "load: never wrote z, which it claims to have made from nothing | A (-1, 2) | B (0, 1)",
+  ]
+}
+
+// It regroups a=100@A and b=20@B into x and y, and only writes x.
+fn without_y(output: Str, moves: [Action]) -> Bridge {
+  report = load("a=100@A b=20@B", output, [:regrouped(["a", "b"], ["x", "y"])])
+  bridge_of([report], [Action.regroup] + moves)
+}
+
+test "a claim that lacks an output, and stays in its inputs' accounts, moves nothing" {
+  moves: List<Action> = each([], [:move("B", "A")])
+  bridge = without_y("x=100@A", moves)
+  expect lines(bridge.items) == [
+    "load: regrouped, a + b -> x | A (1, 0) | B (-1, 0)",
+    "load: never wrote y, which it claims to have made from a + b | A (-1, 0) | B (0, -20)",
+  ]
+  expect bridge.discrepancies().map(item => pair(item.change)) == ["(-1, -20)"]
+  expect bridge.account("A")?.is_clean() == false and bridge.account("B")?.is_clean() == false
+}
+
+test "if it only writes to another account, its inputs move there" {
+  expect lines(without_y("x=100@C", [:move("A", "C"), :move("B", "C")]).items) == [
+    "load: moved a from A to C | A (-1, -100) | C (1, 100)",
+    "load: moved b from B to C | B (-1, -20) | C (1, 20)",
+    "load: regrouped, a + b -> x | C (0, 0)",
+    "load: never wrote y, which it claims to have made from a + b | C (-1, -20)",
   ]
 }
