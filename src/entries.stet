@@ -48,7 +48,19 @@ internal spec fn Checkpoint.tells(self, link: Link, items: [Item]) -> Bool {
 
   @adds_up(link, items)
     and (not link.must_conserve() or @shows_differences(link.sources(), link.results(), items))
+    and (if link is :claimed(claimed) { shows_shortfall(claimed, items) } else { true })
     and if link is :kept(before, after) { before == after or not items.is_empty() } else { true }
+}
+
+// Unless the claim wrote to another account, each of its inputs' is told of any missing outputs.
+spec fn shows_shortfall(claimed: Claimed, items: [Item]) -> Bool {
+  claimed.unwritten.is_empty()
+    or (any record in claimed.results { held_in(claimed.sources, record.account).is_empty() })
+    or every record in claimed.sources { tells_of_unwritten(items, record.account) }
+}
+
+internal spec fn tells_of_unwritten(items: [Item], account: Text) -> Bool {
+  any item in items { item.cause is :unwritten(_) and item.belongs_to(account) }
 }
 
 // The items are true of the link, come to its difference, and say if any of its ids had no record.

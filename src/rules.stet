@@ -3,7 +3,9 @@
 part proofs/rules, proofs/counts, proofs/changes, proofs/permitted, proofs/honest, proofs/clean
 
 import ./accounts { held_in, home, strays }
-import ./items { Checkpoint, Entry, Item, Listing, Place, items_of, links_of, still_shown }
+import ./items {
+  Checkpoint, Entry, Item, Listing, Place, items_of, links_of, still_shown, tells_of_unwritten,
+}
 import ./links {
   Claimed, Link, Role, is_matching, matching_shows_each, results_of, sources_of, tally,
   transfers_of, wastes_nothing,
@@ -80,6 +82,7 @@ internal spec fn Crossing.keeps_the_rules(self) -> Bool {
     and @flags_each_copy()
     and @shows_each_difference()
     and @flags_each_wrong_move()
+    and @flags_each_shortfall()
     and @permits_only_claims()
     and @spares_what_is_carried()
     and (not @is_honest() or @is_clean())
@@ -157,6 +160,31 @@ internal spec fn Crossing.flags_each_wrong_move(self) -> Bool {
       }
     }
   }
+}
+
+// If a claim lacks an output, and writes only to its inputs' accounts, then any of those may have
+// lost the money. Each has a discrepancy that says so.
+internal spec fn Crossing.flags_each_shortfall(self) -> Bool {
+  every transfer in @transfers {
+    if @falls_short_in_place(transfer) {
+      every record in @inputs {
+        not transfer.sources.has(record.id) or tells_of_unwritten(@items, record.account)
+      }
+    }
+  }
+}
+
+// Each of the claim's inputs has an id to itself, which no other claim names.
+spec fn Crossing.falls_short_in_place(self, transfer: Transfer) -> Bool {
+  (every id in transfer.sources {
+    count_id(@inputs, id) == 1 and times_used(@transfers, id) == 1
+  })
+    and (any id in transfer.results { count_id(@outputs, id) == 0 })
+    and every output in @outputs {
+      not transfer.results.has(output.id) or any input in @inputs {
+        transfer.sources.has(input.id) and input.account == output.account
+      }
+    }
 }
 
 // Each permitted item is something that the stage claimed, and no more often than it claimed it.

@@ -1,4 +1,4 @@
-// Why each move and each change of an amount is listed by itself.
+// Why each move, each change of an amount and each shortfall is listed by itself.
 
 part of rules
 
@@ -105,5 +105,58 @@ proof fn wrong_moves_are_flagged(crossing: Crossing) {
   prove every id: Text {
     named(crossing.inputs, [id]) == with_id(crossing.inputs, id)
       and named(crossing.outputs, [id]) == with_id(crossing.outputs, id)
+  }
+}
+
+// Such a claim finds each of its inputs and no others, and can't find the output that's missing.
+proof fn claim_falls_short(crossing: Crossing, listing: Listing, entry: Entry, claimed: Claimed) {
+  require crossing.is_shown_by(listing), listing.entries.has(entry), entry.link == :claimed(claimed)
+  require crossing.falls_short_in_place(claimed.transfer), not claimed.transfer.sources.is_empty()
+  claim every record in crossing.inputs {
+    not claimed.transfer.sources.has(record.id) or claimed.sources.has(record)
+  }
+
+  claim not claimed.unwritten.is_empty()
+  claim every record in claimed.results { not held_in(claimed.sources, record.account).is_empty() }
+
+  spec links = links_of(listing.entries)
+  entry_is_real(crossing, listing, entry)
+  if claimed.unread.first() is some(id) {
+    roles_add_up(crossing, links, id)
+    part_of_tally(links, :claimed(claimed), :unread, id)
+  }
+
+  prove claimed.unread.is_empty()
+  prove every record in claimed.sources { with_id(crossing.inputs, record.id) == [record] }
+  prove every record in crossing.inputs {
+    not claimed.transfer.sources.has(record.id) or claimed.sources.has(record)
+  } by {
+    prove with_id(crossing.inputs, record.id).has(record)
+  }
+
+  prove every record in claimed.results {
+    count_id(claimed.results, record.id) > 0 and claimed.transfer.results.has(record.id)
+  }
+}
+
+proof fn shortfalls_are_flagged(crossing: Crossing, listing: Listing) {
+  require crossing.is_shown_by(listing)
+  claim crossing.flags_each_shortfall()
+
+  prove every transfer in crossing.transfers {
+    if crossing.falls_short_in_place(transfer) and not transfer.sources.is_empty() {
+      every record in crossing.inputs {
+        not transfer.sources.has(record.id) or tells_of_unwritten(crossing.items, record.account)
+      }
+    }
+  } by {
+    entry_of_claim(crossing, listing, transfer)
+    if listing.entries.first_where(
+      entry => entry.link is :claimed(claimed) and claimed.transfer == transfer
+    ) is some(entry) and entry.link is :claimed(claimed) {
+      entry_is_real(crossing, listing, entry)
+      claim_falls_short(crossing, listing, entry, claimed)
+      prove every record in claimed.sources { tells_of_unwritten(entry.items, record.account) }
+    }
   }
 }

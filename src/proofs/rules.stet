@@ -57,6 +57,12 @@ internal proof fn rules_follow(crossing: Crossing) {
     copies_are_flagged(crossing, listing)
   }
 
+  prove every listing: Listing {
+    if crossing.is_shown_by(listing) { crossing.flags_each_shortfall() }
+  } by {
+    shortfalls_are_flagged(crossing, listing)
+  }
+
   wrong_moves_are_flagged(crossing)
 }
 
