@@ -26,6 +26,8 @@ None.
     to the closing ones.
 14. A short statement's totals, and the number of discrepancies at its foot, are those of the full
     statement.
+15. If a claim lacks an output and writes only to its inputs' several accounts, none of them is called
+    clean.
 
 ## Other rules
 - A report is known by its stage, batch and attempt. Equal contents under two batch names both

@@ -178,7 +178,7 @@ A move takes one record and its amounts from one account, adds them to another, 
 
 A claim is judged by the records that were found for it, and a record that keeps its id like a rename. The first rule that fits applies:
 1. It has inputs, all in one account. Its items belong there. Each output in another account then moves, with the amounts that were written.
-2. It has outputs, all in one account. Each input in another account first moves there, with the amounts that were read. Its items belong there.
+2. It has outputs, all in one account. Each input in another account first moves there, with the amounts that were read. Its items belong there. This rule is skipped if the claim lacks an output, and one of its inputs is in that account.
 3. Otherwise nothing shows what went where, so no move is listed, and it's checked account by account. Each account's change of an amount is an item of its own. The claim is forbidden if it writes to an account that none of its inputs has. Outputs that were never written are counted in the inputs' account that sorts first.
 
 Any other item belongs to the accounts of its records, or to the empty account if it has none.
@@ -193,6 +193,7 @@ Among clashing claims, and among records that share an id, amounts decide. Where
 - A record that's lost between two stages is listed on arrival at the second, whichever was at fault.
 - Only the total of a split, merge or regrouping is checked, so two of its outputs can be out by opposite amounts unseen.
 - Under rule 3, only each account's total is checked. Two records with equal amounts can change places unseen, and so can any amounts that leave each account as it was. If the stage may change a measure, then an amount that crosses between accounts shows as two permitted changes.
+- If a claim lacks an output, and its inputs are all in one account or it writes only to one that none of them has, rule 1 or 2 still applies. So if `a@A` and `b@B` are regrouped into x and y, and only `x@C` is written, both inputs move to C and the loss is listed there. If those moves are permitted, A and B are clean.
 - Rule 3 takes no notice of permitted moves, so a regrouping that maps several accounts at once is blamed. Claim each account's records separately, or map the accounts in a stage of their own.
 - Under rule 3, a claim's own item and those for its missing ids name all its records, in every account. If one of those is a discrepancy, printing every account's statement takes time that grows as the claim's records times its accounts: half a second for 20,000 rows and 1,000 accounts.
 - Past the search's limits, or beside a real error in the same records, the choice among records that share an id is a guess. A wrong one lists changes of amount that didn't happen.
@@ -223,6 +224,7 @@ A split, merge or regrouping is only judged by its totals, as the three rules un
 - An account has a bridge and a row exactly when an opening record, a closing record or an item has it. It's clean exactly when no discrepancy belongs to it.
 - A wrong move is a discrepancy in both its accounts, and no other move can cancel it. That's proved for a record that has an id to itself, which no claim names.
 - Each move that rules 1 and 2 find for a claim is listed too, if each of the claim's ids has one record that no other claim names.
+- If a claim lacks an output, and writes only to its inputs' accounts, none of those is clean. That's proved where no record was written with the missing id, and each input has an id to itself that no other claim names. Otherwise it holds for the records that the claim was given.
 - A permitted move has the id and amounts of a record that was read in its first account or written in its second, and changes no overall total.
 
 **Statements.** These are about the figures in a full or short statement, of the bridge or of an account. Labeling and printing them is only tested.

@@ -11,15 +11,19 @@ internal fn account_label(account: Str) -> Str {
 
 // The account that a claim's items belong to: the one that has all its inputs, or else the one that
 // has all its outputs. Returns none if neither side shows what went where.
-internal fn home_of(sources: [Record], results: [Record]) -> Str? {
-  claim if home(sources, results) is some(account) {
+internal fn home_of(sources: [Record], results: [Record], lacks_output: Bool) -> Str? {
+  claim if home(sources, results, lacks_output) is some(account) {
     result is some(found) and found == account
   } else {
     result is none
   }
 
   if sources.is_empty() and results.is_empty() { return "" }
-  only_account(sources) else only_account(results)
+  if only_account(sources) is some(account) { return account }
+
+  // The inputs in other accounts may have gone no further than an output that was never written.
+  account = try only_account(results)
+  if lacks_output and sources.any(record => record.account == account) { none } else { account }
 }
 
 // Returns none if there are no records, or if they're in several accounts.
@@ -93,11 +97,15 @@ spec fn are_in_one_account(records: [Record]) -> Bool {
 }
 
 // The first two of README.md's rules for what has moved. The third is for when this is none.
-internal spec fn home(sources: [Record], results: [Record]) -> Text? {
+internal spec fn home(sources: [Record], results: [Record], lacks_output: Bool) -> Text? {
   if are_in_one_account(sources) {
     sources[0].account
   } else if are_in_one_account(results) {
-    results[0].account
+    if lacks_output and not held_in(sources, results[0].account).is_empty() {
+      none
+    } else {
+      results[0].account
+    }
   } else if sources.is_empty() and results.is_empty() {
     ""
   } else {
@@ -107,7 +115,7 @@ internal spec fn home(sources: [Record], results: [Record]) -> Text? {
 
 // It's checked account by account, and one of its outputs is in an account that no input has.
 internal spec fn strays(sources: [Record], results: [Record]) -> Bool {
-  home(sources, results) is none
+  home(sources, results, lacks_output: false) is none
     and any record in results { held_in(sources, record.account).is_empty() }
 }
 

@@ -93,7 +93,7 @@ internal spec fn Checkpoint.shows_differences(
   results: [Record],
   items: [Item],
 ) -> Bool {
-  if home(sources, results) is some(account) {
+  if home(sources, results, lacks_output: false) is some(account) {
     @shows_changes(sources, results, items)
       and (every record in sources {
         record.account == account or any item in items { @moves_input(item, record, account) }
@@ -126,9 +126,9 @@ internal spec fn Checkpoint.shows_changes(
 internal spec fn Checkpoint.is_true_of(self, item: Item, link: Link) -> Bool {
   (sources, results) = (link.sources(), link.results())
   @has_found(item) and match item.cause {
-    :permitted(:move(_, _)) | :forbidden(:move(_, _)) => @is_move_of(item, sources, results)
+    :permitted(:move(_, _)) | :forbidden(:move(_, _)) => @is_move_of(item, link)
     :permitted(:change(_)) | :forbidden(:change(_)) => link.must_conserve()
-      and if home(sources, results) is none {
+      and if home(sources, results, lacks_output: false) is none {
         any account: Text {
           @is_change_of(item, held_in(sources, account), held_in(results, account))
         }
@@ -155,13 +155,9 @@ internal spec fn Item.names(self, sources: [Record], results: [Record]) -> Bool 
   @sources == ids_of(sources) and @results == ids_of(results)
 }
 
-internal spec fn Checkpoint.is_move_of(
-  self,
-  item: Item,
-  sources: [Record],
-  results: [Record],
-) -> Bool {
-  home(sources, results) is some(account)
+internal spec fn Checkpoint.is_move_of(self, item: Item, link: Link) -> Bool {
+  (sources, results) = (link.sources(), link.results())
+  link.home() is some(account)
     and ((any record in sources { @moves_input(item, record, account) })
       or (item.sources == named_behind(sources, results)
         and any record in results { @moves_output(item, record, account) }))

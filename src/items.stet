@@ -73,6 +73,7 @@ fn Item.with_shares(take self, take shares: List<Share>) -> Item {
   proved require @shares.is_empty()
   proved require every figure: Figure { share_total(shares, figure) == @change.figure(figure) }
   claim result == Item { ..old self, shares: result.shares } and result.is_shared_out()
+  claim every share in old shares { result.belongs_to(share.account) }
   claim every account: Text {
     every figure: Figure {
       result.change_to(account, figure) == share_of(old shares, account, figure)
@@ -235,8 +236,9 @@ fn Judge.judge_claim(self, claimed: Claimed) -> List<Item> {
   claim @here.tells(:claimed(claimed), result)
   claim bridges_accounts(result, claimed.sources, claimed.results)
 
-  Claimed { sources, results, .. } = claimed
-  account = home_of(sources, results) else return @judge_by_account(claimed)
+  Claimed { sources, results, unwritten, .. } = claimed
+  account = home_of(sources, results, lacks_output: not unwritten.is_empty())
+    else return @judge_by_account(claimed)
   var items = @moves_in(sources, account)
   spec before = items
   own = @judge_at_home(claimed, account)
@@ -250,7 +252,7 @@ fn Judge.judge_claim(self, claimed: Claimed) -> List<Item> {
 
 // Judges a claim as if all its records were in one account.
 fn Judge.judge_at_home(self, claimed: Claimed, account: Str) -> List<Item> {
-  proved require claimed.is_well_formed() and home(claimed.sources, claimed.results) is not none
+  proved require claimed.is_well_formed() and Link.claimed(claimed).home() is not none
   claim @here.adds_up(:claimed(claimed), result) and are_all_in(result, account)
   claim not Link.claimed(claimed).must_conserve()
     or @here.shows_changes(claimed.sources, claimed.results, result)
@@ -268,7 +270,7 @@ fn Judge.judge_at_home(self, claimed: Claimed, account: Str) -> List<Item> {
 
 // Judges a claim by the inputs that were found for it.
 fn Judge.judge_found(self, claimed: Claimed, account: Str) -> List<Item> {
-  proved require home(claimed.sources, claimed.results) is not none
+  proved require Link.claimed(claimed).home() is not none
   claim @here.judges(claimed, result) and are_all_in(result, account)
   claim not Link.claimed(claimed).must_conserve()
     or @here.shows_changes(claimed.sources, claimed.results, result)
@@ -456,7 +458,7 @@ spec fn are_all_in(items: [Item], account: Text) -> Bool {
 }
 
 internal spec fn Item.is_all_in(self, account: Text) -> Bool {
-  @is_shared_out() and every other: Text {
+  @is_shared_out() and @belongs_to(account) and every other: Text {
     every figure: Figure {
       @change_to(other, figure) == if other == account { @change.figure(figure) } else { 0 }
     }

@@ -2,6 +2,7 @@
 
 part proofs/links
 
+import ./accounts { home }
 import ./report { Transfer, is_claimed }
 import ./totals { Figure, Record, count_id, ids_of, rise }
 
@@ -137,6 +138,11 @@ internal spec fn Link.must_conserve(self) -> Bool {
     :kept(_, _) => true
     :lost(_) | :unexpected(_) | :duplicated(_) => false
   }
+}
+
+// The account that its items belong to, if README.md's rules for what has moved give it one.
+internal spec fn Link.home(self) -> Text? {
+  home(@sources(), @results(), self is :claimed(claimed) and not claimed.unwritten.is_empty())
 }
 
 internal spec fn Link.transfers(self) -> List<Transfer> {

@@ -89,7 +89,7 @@ fn Judge.move_item(
 
 // Nothing shows which of this claim's records went where, so each account has to balance by itself.
 fn Judge.judge_by_account(self, claimed: Claimed) -> List<Item> {
-  proved require claimed.is_well_formed() and home(claimed.sources, claimed.results) is none
+  proved require claimed.is_well_formed() and Link.claimed(claimed).home() is none
   claim @here.tells(:claimed(claimed), result)
   claim bridges_accounts(result, claimed.sources, claimed.results)
 
@@ -111,10 +111,10 @@ fn Judge.judge_by_account(self, claimed: Claimed) -> List<Item> {
 }
 
 fn Judge.judge_parts(self, claimed: Claimed, parts: [Part]) -> List<Item> {
-  proved require claimed.is_well_formed() and home(claimed.sources, claimed.results) is none
+  proved require claimed.is_well_formed() and Link.claimed(claimed).home() is none
   proved require is_division(parts, claimed.sources, claimed.results)
   proved require are_totals_divided(parts, claimed.sources, claimed.results)
-  claim @here.judges(claimed, result)
+  claim @here.judges(claimed, result) and shows_shortfall(claimed, result)
   claim bridges_accounts(result, claimed.sources, claimed.results)
   claim not claimed.unwritten.is_empty()
     or @here.shows_differences(claimed.sources, claimed.results, result)
@@ -134,7 +134,13 @@ fn Judge.judge_parts(self, claimed: Claimed, parts: [Part]) -> List<Item> {
 
     items.append(changes)
   } else {
-    items.push(@here.shortfall_by_account(claimed, parts))
+    shortfall = @here.shortfall_by_account(claimed, parts)
+    prove every record in claimed.sources {
+      not held_in(claimed.sources, record.account).is_empty()
+        and shortfall.belongs_to(record.account)
+    }
+
+    items.push(shortfall)
   }
 
   items
@@ -142,7 +148,7 @@ fn Judge.judge_parts(self, claimed: Claimed, parts: [Part]) -> List<Item> {
 
 // The claim's own item, which explains just the count.
 fn Judge.claim_by_account(self, claimed: Claimed, parts: [Part]) -> Item {
-  proved require claimed.is_well_formed() and home(claimed.sources, claimed.results) is none
+  proved require claimed.is_well_formed() and Link.claimed(claimed).home() is none
   proved require is_division(parts, claimed.sources, claimed.results)
   claim @here.has_found(result) and result.names(claimed.sources, claimed.results)
   claim @here.is_ruling(result, claimed) and claimed.transfer.action is :split | :merge | :regroup
@@ -202,6 +208,7 @@ fn Checkpoint.shortfall_by_account(self, claimed: Claimed, parts: [Part]) -> Ite
 
   claim @has_found(result) and result.names(claimed.sources, claimed.results)
   claim result.cause == :unwritten(claimed.unwritten)
+  claim every part in parts { result.belongs_to(part.account) }
   claim every figure: Figure {
     result.change.figure(figure)
       == if figure is :count {
@@ -227,6 +234,8 @@ fn Checkpoint.shortfall_by_account(self, claimed: Claimed, parts: [Part]) -> Ite
 fn counting(take shares: List<Share>, parts: [Part], unwritten: Int) -> List<Share> {
   proved require shares.size == parts.size
     and every at, share in shares { share.account == parts[at].account }
+  claim result.size == parts.size
+    and every at, share in result { share.account == parts[at].account }
   claim every figure: Figure {
     share_total(result, figure)
       == share_total(old shares, figure) + if figure is :count { unwritten } else { 0 }

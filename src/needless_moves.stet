@@ -49,7 +49,7 @@ fn Referee.flaws(self, piles: Map<Pile, List<Record>>, balance: Balance) -> Flaw
     side.push(@on(piles, seat.pile)[seat.at])
   }
 
-  if home_of(sources, results) is some(home) {
+  if home_of(sources, results, lacks_output: false) is some(home) {
     moves = sources.count(record => record.account != home)
       + results.count(record => record.account != home)
     return Flaws { ..@in_amounts(sources, results), moves }

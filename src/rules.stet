@@ -285,7 +285,7 @@ spec fn Crossing.is_faithful(self, sources: [Text], results: [Text]) -> Bool {
 spec fn is_faithful(checkpoint: Checkpoint, sources: [Record], results: [Record]) -> Bool {
   opaque
 
-  if home(sources, results) is some(account) {
+  if home(sources, results, lacks_output: false) is some(account) {
     conserves(checkpoint, sources, results)
       and (every record in sources { may_move(checkpoint, record.account, account) })
       and every record in results { may_move(checkpoint, account, record.account) }

@@ -83,12 +83,19 @@ test "a merge of one account's inputs moves its output, and one of several moves
 }
 
 test "a claim is judged by the records that were found for it" {
-  report = load("a=1@A b=2@B", "x=1@B", [:regrouped(["a", "b", "c"], ["x", "y"])])
-  expect lines(bridge_of([report], a_to_b + [Action.regroup]).items) == [
+  may = a_to_b + [Action.merge, Action.regroup]
+  merge = load("a=1@A b=2@B", "x=3@B", [:merged(["a", "b", "c"], "x")])
+  expect lines(bridge_of([merge], may).items) == [
     "load: moved a from A to B | A (-1, -1) | B (1, 1)",
     "load: claims c, which it didn't read or has already accounted for | B (0, 0)",
-    "load: regrouped, a + b -> x | B (0, 0)",
-    "load: never wrote y, which it claims to have made from a + b | B (-1, -2)",
+    "load: merged, a + b -> x | B (-1, 0)",
+  ]
+
+  regrouping = load("a=1@A b=2@B", "x=1@B", [:regrouped(["a", "b", "c"], ["x", "y"])])
+  expect lines(bridge_of([regrouping], may).items) == [
+    "load: claims c, which it didn't read or has already accounted for | A (0, 0) | B (0, 0)",
+    "load: regrouped, a + b -> x | A (0, 0) | B (0, 0)",
+    "load: never wrote y, which it claims to have made from a + b | A (-1, -1) | B (0, -1)",
   ]
 }
 

@@ -123,7 +123,7 @@ fn Model.judge(edit self, group: Group) {
   } else if read_in is [home] {
     @check(home, group, group.unwritten.size)
     for record in group.outputs { @move(record, home, record.account) }
-  } else if written_in is [home] {
+  } else if written_in is [home] and (group.unwritten.is_empty() or not read_in.has(home)) {
     for record in group.inputs { @move(record, record.account, home) }
     @check(home, group, group.unwritten.size)
   } else {

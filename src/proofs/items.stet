@@ -40,7 +40,7 @@ proof fn moves_add_nothing(
 ) {
   require checkpoint.adds_up(link, own)
   require every item in before + after {
-    checkpoint.has_found(item) and checkpoint.is_move_of(item, link.sources(), link.results())
+    checkpoint.has_found(item) and checkpoint.is_move_of(item, link)
   }
 
   claim checkpoint.adds_up(link, before + own + after)
