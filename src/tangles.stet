@@ -130,14 +130,17 @@ fn Dealer.deal(edit self, pile: Pile) -> Seat? {
   Seat { pile, at }
 }
 
-// Returns none if there's no choice in any of the seats.
+// There's no choice in a pile that's taken whole, since the order of a claim's records makes no
+// difference. Returns none if that's true of them all. Each pile's seats have to be together.
 fn Dealer.balance(self, take seats: List<Seat>) -> Balance? {
   var balance = Balance {}
-  for seat in seats {
-    if @by_id[seat.pile.id].on(seat.pile.side) is [record] {
-      add_to(edit balance.rise, record, seat.pile.side)
+  for run in seats.chunks_by(seat => (seat.pile.id[..], seat.pile.side)) {
+    pile = run[0].pile
+    records = @by_id[pile.id].on(pile.side)
+    if run.size < records.size {
+      balance.seats.extend(run)
     } else {
-      balance.seats.push(seat)
+      for record in records { add_to(edit balance.rise, record, pile.side) }
     }
   }
 
