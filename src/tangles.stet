@@ -1,18 +1,17 @@
 // Searches for the copies that claims mean, where one amount isn't enough to tell. Two splits of
 // one id into parts that also share their ids are an example: each choice depends on the others.
 
-part needless_moves
+part referee, seating, search
 
 import graph { UnionFind }
 
-import ./accounts { divide, has_new_account, home_of }
 import ./copies { Copies, Side }
 import ./report { Transfer, is_claimed }
 import ./totals { Record }
-import ./turns { conserved, without }
+import ./turns { without }
 
 // In general this is the subset sum problem, so there has to be a limit. A tangle that has more
-// seats, or that needs more tries, is left as it was. README.md gives both numbers.
+// seats is left as it was, and a search that needs more tries gives up. README.md gives both.
 const max_seats = 100
 const max_tries = 10_000
 
@@ -22,20 +21,14 @@ internal data Pile { id: Text, side: Side }
 // A position in a pile. Which seats a claim or a pair gets is fixed, so it's the records that move.
 data Seat { pile: Pile, at: Size }
 
-// A claim or a pair that has to conserve amounts. `seats` are those in which there's a choice, and
-// `rise` is how much the amounts rise over its other records. `all_seats` has those too, and
-// `tolerance` is the most that a search with a referee may leave wrong with it.
-data Balance {
-  seats: List<Seat> = [],
-  rise: List<i128> = [],
-  all_seats: List<Seat> = [],
-  tolerance: Flaws = Flaws {},
-}
+// A claim or a pair that may be listed with changes or moves. `seats` are those in which there's a
+// choice, and `fixed` totals its other records by account.
+data Balance { seats: List<Seat>, fixed: List<Lot> = [] }
 
 // Returns the copies of each shared id that a claim names, in an order that makes everything
 // balance, if it finds one. A tangle is a group of balances that draw on the same piles, and it's
-// only reordered if that leaves nothing wrong in it, or if it has several accounts and a referee
-// finds a better order. `changeable` has the positions of the measures that the stage may change.
+// only reordered if that leaves nothing wrong in it, or if it has several accounts and a better
+// order is found. `changeable` has the positions of the measures that the stage may change.
 internal fn untangled(
   by_id: Map<Text, Copies>,
   transfers: [Transfer],
@@ -50,15 +43,35 @@ internal fn untangled(
   var piles = shared_piles(by_id, transfers)
   if piles.is_empty() { return piles }
 
-  referee = Referee { by_id, changeable }
   for tangle in tangles(balances(by_id, transfers, piles)) {
-    if tangle.sum(balance => balance.seats.size) > max_seats { continue }
-    var search = Search { changeable }
-    _ = search.fill(edit piles, tangle, 0)
-    referee.settle(edit piles, tangle)
+    untangle(edit piles, tangle, changeable)
   }
 
   piles
+}
+
+fn untangle(edit piles: Map<Pile, List<Record>>, tangle: [Balance], changeable: [Size]) {
+  claim is_reordering(piles, old piles)
+
+  if tangle.sum(balance => balance.seats.size) > max_seats { return }
+  var seating = Seating(piles, tangle, changeable)
+  seating.settle()
+  for pile, span in seating.spans {
+    invariant is_reordering(piles, old piles)
+
+    seated = seating.seated[span.start..span.end]
+    if not seated.is_sorted() { piles[pile] = reordered(piles[pile], seated) }
+  }
+}
+
+// `numbers` has the records' numbers in their new order. The lowest stands for the first record.
+fn reordered(records: [Record], numbers: [Size]) -> List<Record> {
+  claim is_permutation(result, records)
+
+  places = List<Size>.filled_by(numbers.size, at => at).sorted_by(at => numbers[at])
+  var placed = List.filled_by(records.size, at => (places[at], records[at]))
+  placed.sort_by_int(((place, _)) => place)
+  placed.map(((_, record)) => record)
 }
 
 fn shared_piles(by_id: Map<Text, Copies>, transfers: [Transfer]) -> Map<Pile, List<Record>> {
@@ -88,7 +101,7 @@ fn shared_piles(by_id: Map<Text, Copies>, transfers: [Transfer]) -> Map<Pile, Li
 }
 
 // Deals out the seats as matching.stet will: each claim takes from the back, and the rest are
-// paired from the front. Returns the balances that have a seat in one of the `shared` piles.
+// paired from the front. Returns the balances that have a choice in one of the `shared` piles.
 fn balances(
   by_id: Map<Text, Copies>,
   transfers: [Transfer],
@@ -132,26 +145,19 @@ fn Dealer.deal(edit self, pile: Pile) -> Seat? {
 
 // There's no choice in a pile that's taken whole, since the order of a claim's records makes no
 // difference. Returns none if that's true of them all. Each pile's seats have to be together.
-fn Dealer.balance(self, take seats: List<Seat>) -> Balance? {
-  var balance = Balance {}
+fn Dealer.balance(self, seats: [Seat]) -> Balance? {
+  var open = List<Seat>(), fixed = List<Lot>()
   for run in seats.chunks_by(seat => (seat.pile.id[..], seat.pile.side)) {
     pile = run[0].pile
     records = @by_id[pile.id].on(pile.side)
     if run.size < records.size {
-      balance.seats.extend(run)
+      open.extend(run)
     } else {
-      for record in records { add_to(edit balance.rise, record, pile.side) }
+      for record in records { fixed.push(Lot.of(record, pile.side)) }
     }
   }
 
-  if balance.seats.is_empty() { none } else { Balance { ..balance, all_seats: seats } }
-}
-
-fn add_to(edit rise: List<i128>, record: Record, side: Side) {
-  rise.grow_to(record.amounts.size, 0)
-  for at, amount in record.amounts {
-    if side == :inputs { rise[at] -= amount } else { rise[at] += amount }
-  }
+  if open.is_empty() { none } else { Balance { seats: open, fixed: totals_by_account(fixed) } }
 }
 
 // Groups the balances that draw on the same piles, directly or through others.
@@ -168,74 +174,10 @@ fn tangles(balances: [Balance]) -> List<List<Balance>> {
   by_group.values()
 }
 
-// Without a referee, it only looks at the amounts that have to be conserved.
-type Search {
-  changeable: [Size],
-  referee: Referee? = none,
-  filled: Set<Seat> = Set(),
-  tries_left: Size = max_tries,
-}
-
-// Tries each free copy in the first balance's `next` seat, and goes on to the seats after it. The
-// copy that's already there is tried first, and one that's like an earlier one is skipped.
-// allow(may-not-terminate): it goes one call deeper for each seat and each balance, and a tangle
-// has at most `max_seats` of either.
-fn Search.fill(
-  edit self,
-  edit piles: Map<Pile, List<Record>>,
-  tangle: [Balance],
-  next: Size,
-) -> Bool {
-  claim is_reordering(piles, old piles)
-  claim result or piles == old piles
-
-  balance = tangle.first() else return true
-  seat = balance.seats.get(next)
-    else return @is_met(piles, balance) and @fill(edit piles, tangle[1..], 0)
-
-  @filled.add(seat)
-  size = piles[seat.pile].size
-  var tried = Set<(List<i128>, Text)>()
-  for step in 0..size {
-    invariant piles == old piles
-
-    other = (seat.at + step) % size
-    if step > 0 and @filled.has(Seat { ..seat, at: other }) { continue }
-    if @tries_left == 0 { break }
-    @tries_left -= 1
-    if not tried.add(@traits(piles[seat.pile][other])) { continue }
-    piles[seat.pile].swap(seat.at, other)
-    if @fill(edit piles, tangle, next + 1) { return true }
-    piles[seat.pile].swap(seat.at, other)
-  }
-
-  @filled.swap_remove(seat)
-  false
-}
-
-// All that this search can tell copies apart by.
-fn Search.traits(self, record: Record) -> (List<i128>, Text) {
-  if @referee is none {
-    (conserved(record, @changeable), "")
-  } else {
-    (conserved(record, []), record.account)
-  }
-}
-
-fn Search.is_met(self, piles: Map<Pile, List<Record>>, balance: Balance) -> Bool {
-  if @referee is some(referee) {
-    return referee.flaws(piles, balance).is_within(balance.tolerance)
-  }
-
-  var rise = balance.rise
-  for seat in balance.seats { add_to(edit rise, piles[seat.pile][seat.at], seat.pile.side) }
-  without(rise, @changeable).all(amount => amount == 0)
-}
-
 // The claims above are written in terms of this definition.
 
 spec fn is_reordering(now: Map<Pile, List<Record>>, before: Map<Pile, List<Record>>) -> Bool {
-  every pile, records in now {
+  (every pile, _ in before { now.has(pile) }) and every pile, records in now {
     before.get(pile) is some(was) and is_permutation(records, was)
   }
 }

@@ -174,7 +174,7 @@ fn Likeness.wished_key(self, wish: Wish) -> Traits? {
   (amounts, if @same_account { (try wish.account)[..] } else { "" })
 }
 
-internal fn conserved(record: Record, changeable: [Size]) -> List<i128> {
+fn conserved(record: Record, changeable: [Size]) -> List<i128> {
   without(record.amounts.map(amount => i128(amount)), changeable)
 }
 

@@ -1,0 +1,99 @@
+// Counts what items.stet would list for a choice of records, without making the items.
+
+part of tangles
+
+// A record, or the total of several that are in one account and on one side of a claim. `rise` is
+// what it adds to the claim's amounts, so it's negative for an input.
+data Lot { is_input: Bool, account: Text, records: Int, rise: List<i128> }
+
+Lot is Ordered
+
+fn Lot.of(record: Record, side: Side) -> Lot {
+  is_input = side == :inputs
+  rise = record.amounts.map(amount => if is_input { -i128(amount) } else { i128(amount) })
+  Lot { is_input, account: record.account, records: 1, rise }
+}
+
+fn totals_by_account(take lots: List<Lot>) -> List<Lot> {
+  var totals = lots
+  if totals.size < 2 { return totals }
+  totals.sort()
+  totals.chunks_by(lot => (lot.is_input, lot.account[..])).map(total_of)
+}
+
+// The total is on the first lot's side, and in its account.
+fn total_of(lots: [Lot]) -> Lot {
+  Lot {
+    ..lots[0],
+    records: lots.sum(lot => lot.records),
+    rise: List.filled_by(lots[0].rise.size, measure => lots.sum(lot => lot.rise[measure])),
+  }
+}
+
+// What a choice of records leaves to be listed, with what matters most first. `unbalanced` counts
+// the claims and pairs that would be blamed whatever moves are permitted, and `inexact` those that
+// change any amount.
+data Flaws { unbalanced: Int = 0, inexact: Int = 0, moves: Int = 0 }
+
+Flaws is Ordered
+
+fn Flaws.plus(self, other: Flaws) -> Flaws {
+  Flaws {
+    unbalanced: @unbalanced + other.unbalanced,
+    inexact: @inexact + other.inexact,
+    moves: @moves + other.moves,
+  }
+}
+
+fn Flaws.is_within(self, most: Flaws) -> Bool {
+  @unbalanced <= most.unbalanced and @inexact <= most.inexact and @moves <= most.moves
+}
+
+// Unless it goes `by_account`, it only looks at the totals of a claim or a pair.
+data Referee { changeable: [Size], by_account: Bool }
+
+// The lots are those of one claim or pair.
+fn Referee.flaws(self, lots: [read Lot]) -> Flaws {
+  if not @by_account { return @in_amounts(lots) }
+  if home_among(lots) is some(home) {
+    moves = lots.sum(lot => if lot.account == home { 0 } else { lot.records })
+    return Flaws { ..@in_amounts(lots), moves }
+  }
+
+  var flaws = Flaws {}
+  sorted = lots.sorted_by(lot => lot.account[..])
+  for part in sorted.chunks_by(lot => lot.account[..]) {
+    own = @in_amounts(part)
+    flaws.unbalanced = max(flaws.unbalanced, own.unbalanced)
+    flaws.inexact = max(flaws.inexact, own.inexact)
+    if not part.any(lot => lot.is_input) { flaws.unbalanced = 1 }
+  }
+
+  flaws
+}
+
+fn Referee.in_amounts(self, lots: [read Lot]) -> Flaws {
+  var flaws = Flaws {}
+  for measure in 0..lots[0].rise.size {
+    if lots.sum(lot => lot.rise[measure]) == 0 { continue }
+    flaws.inexact = 1
+    if not @changeable.has(measure) { flaws.unbalanced = 1 }
+  }
+
+  flaws
+}
+
+// This is `home_of` in accounts.stet, for lots, so change the two together.
+fn home_among(lots: [read Lot]) -> Str? {
+  side_account(lots, is_input: true) else side_account(lots, is_input: false)
+}
+
+// Returns none if that side has no lots, or has them in several accounts.
+fn side_account(lots: [read Lot], is_input: Bool) -> Str? {
+  first = try lots.first_where(lot => lot.is_input == is_input)
+  if lots.all(lot => lot.is_input != is_input or lot.account == first.account) {
+    first.account
+  } else {
+    none
+  }
+}

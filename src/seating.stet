@@ -1,0 +1,139 @@
+// Which copy is in each of a tangle's seats, and the steps that improve on that.
+
+part of tangles
+
+// The seats and the copies are numbered, pile by pile, so that a try looks nothing up by its id.
+type Seating {
+  referee: Referee,
+  spans: Map<Pile, Span>,
+  copies: List<Lot>,
+  seated: List<Size>,  // The number of the copy in each seat.
+  parties: List<Party>,
+}
+
+// The numbers of one pile's seats, and of its copies.
+data Span { start: Size, end: Size }
+
+// A balance, with its seats numbered.
+data Party { shape: Shape, seats: List<Size> }
+
+// `piles` has the pile of each seat.
+data Shape { piles: List<Span>, fixed: List<Lot> }
+
+fn Seating.new(piles: Map<Pile, List<Record>>, tangle: [Balance], changeable: [Size]) -> Seating {
+  from changeable
+
+  var spans = Map<Pile, Span>(), copies = List<Lot>(), parties = List<Party>()
+  for balance in tangle {
+    for seat in balance.seats {
+      if spans.has(seat.pile) { continue }
+      start = copies.size
+      for record in piles[seat.pile] { copies.push(Lot.of(record, seat.pile.side)) }
+      spans[seat.pile] = Span { start, end: copies.size }
+    }
+  }
+
+  // Each try would take too long if it had to look at thousands of accounts.
+  account = copies[0].account
+  by_account = tangle.all(balance => balance.fixed.size <= max_seats)
+    and (copies.any(lot => lot.account != account)
+      or tangle.any(balance => balance.fixed.any(lot => lot.account != account)))
+
+  for balance in tangle {
+    shape = Shape {
+      piles: balance.seats.map(seat => spans[seat.pile]),
+      fixed: if by_account or balance.fixed.is_empty() {
+        balance.fixed
+      } else {
+        [total_of(balance.fixed)]
+      },
+    }
+
+    seats =
+      List<Size>.filled_by(shape.piles.size, at => shape.piles[at].start + balance.seats[at].at)
+    parties.push(Party { shape, seats })
+  }
+
+  seated = List<Size>.filled_by(copies.size, at => at)
+  Seating { referee: Referee { changeable, by_account }, spans, copies, seated, parties }
+}
+
+fn Seating.lots_of(self, party: Party) -> List<read Lot> {
+  var lots = List<read Lot>()
+  lots.reserve(party.seats.size + party.shape.fixed.size)
+  for seat in party.seats { lots.push(@copies[@seated[seat]]) }
+  for lot in party.shape.fixed { lots.push(lot) }
+  lots
+}
+
+fn Seating.flaws_of(self, party: Party) -> Flaws { @referee.flaws(@lots_of(party)) }
+
+fn Seating.flaws(self) -> Flaws {
+  var flaws = Flaws {}
+  for party in @parties { flaws = flaws.plus(@flaws_of(party)) }
+  flaws
+}
+
+// Makes the totals balance, and then looks for fewer moves, but never at the cost of the amounts.
+fn Seating.settle(edit self) {
+  if @flaws().unbalanced > 0 { _ = @reach(:totals) }
+  if not @referee.by_account { return }
+  @exchange()
+
+  // A split or a merge may only come right if several of its records change at once.
+  flaws = @flaws()
+  if flaws.unbalanced == 0 and flaws.moves == 0 { return }
+  if @reach(@with_moves(0)) { return }
+  if flaws.unbalanced > 0 and @reach(@with_moves(Int.max_value())) { @exchange() }
+}
+
+// Everything balances, what's exact stays so, and each party needs at most this many moves.
+fn Seating.with_moves(self, moves: Int) -> Goal {
+  :within(@parties.map(party => Flaws { inexact: @flaws_of(party).inexact, moves }))
+}
+
+fn Seating.reach(edit self, goal: Goal) -> Bool {
+  @seated = search(self, goal) else return false
+  true
+}
+
+// Exchanges two records of a pile whenever that leaves fewer flaws, until no exchange does.
+fn Seating.exchange(edit self) {
+  var owners = List<Size?>.filled(@seated.size, none)
+  for at, party in @parties {
+    for seat in party.seats { owners[seat] = at }
+  }
+
+  var flaws = @parties.map(party => @flaws_of(party))
+  var tries_left = max_tries, has_improved = true
+  while has_improved {
+    has_improved = false
+    for own, party in @parties {
+      for at, seat in party.seats {
+        pile = party.shape.piles[at]
+        for other in pile.start..pile.end {
+          if flaws[own] == Flaws {} { break }
+          if owners[other] == own { continue }
+          if tries_left == 0 { return }
+          tries_left -= 1
+
+          @seated.swap(seat, other)
+          mine = @flaws_of(party)
+          if mine < flaws[own] {
+            // The other record may have had no claim or pair.
+            rival = owners[other] else own
+            theirs = @flaws_of(@parties[rival])
+            if mine.plus(theirs) < flaws[own].plus(flaws[rival]) {
+              flaws[own] = mine
+              flaws[rival] = theirs
+              has_improved = true
+              continue
+            }
+          }
+
+          @seated.swap(seat, other)
+        }
+      }
+    }
+  }
+}
