@@ -121,3 +121,17 @@ test "an honest stage isn't blamed for keeping, repricing, renaming or rejecting
 ) {
   expect blame_for(copies) == []
 }
+
+// Trying each order of a merge's lines used up the search, and 21 of these were blamed.
+test "ten lines with one id can be merged five each in any way" {
+  amounts = List.filled_by(10, line => 100 << line)
+  inputs = amounts.map(amount => "k={amount}").join(" ")
+  five = List<Text>.filled(5, "k")
+  for chosen in 0..1024 {
+    lines = List.filled_by(10, line => line).filter(line => (chosen >> line) % 2 == 1)
+    if lines.size != 5 { continue }
+    total = lines.sum(line => amounts[line])
+    outputs = "x={total} y={amounts.sum() - total}"
+    expect blame(inputs, outputs, [:merged(five, "x"), :merged(five, "y")]) == []
+  }
+}
