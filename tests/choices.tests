@@ -1,0 +1,82 @@
+// Among records that share an id, a choice that conserves what it must is taken, with the fewest
+// changes of amount, and with no move if that can be done.
+
+import reconcile { Action, Claim, Report }
+import ./conversions { bridge_of, lines, load }
+
+const may_claim: List<Action> = [:rename, :split, :merge, :regroup, :reject("x"), :create("x")]
+
+// The items have to be the same whether or not the stage may change cents.
+fn both_ways(report: Report) -> List<Text> {
+  items = bridge_of([report], may_claim + [Action.change("cents")]).items
+  expect lines(bridge_of([report], may_claim).items) == lines(items)
+  lines(items)
+}
+
+test "a permission to change cents that isn't used makes no difference to a rejection" {
+  expect both_ways(load("k=10 k=400 b=5", "m=15", [:merged(["k", "b"], "m"), :rejected("k", "x")]))
+    == [
+      "load, on arrival: several records have the id k |  (0, 0)",
+      "load: merged, b + k -> m |  (-1, 0)",
+      "load: rejected (x), k -> nothing |  (-1, -400)",
+    ]
+}
+
+test "nor to two merges" {
+  claims: List<Claim> = [:merged(["k", "a"], "x"), :merged(["k", "b"], "y")]
+  expect both_ways(load("k=10 k=400 a=1 b=2", "x=11 y=402", claims)) == [
+    "load, on arrival: several records have the id k |  (0, 0)",
+    "load: merged, a + k -> x |  (-1, 0)",
+    "load: merged, b + k -> y |  (-1, 0)",
+  ]
+}
+
+test "nor does it get a stage charged with a move" {
+  claims: List<Claim> = [:rejected("d", "x"), :renamed("a", "d")]
+  expect both_ways(load("a=1@B d=1@B d=321@A", "d=1@B d=321@A", claims)) == [
+    "load, on arrival: several records have the id d | A (0, 0) | B (0, 0)",
+    "load: renamed, a -> d | B (0, 0)",
+    "load: rejected (x), d -> nothing | B (-1, -1)",
+    "load: several records have the id d | A (0, 0) | B (0, 0)",
+  ]
+}
+
+test "of the choices with one change, the one that needs no move is taken" {
+  report = load("k=10@A k=10@B k=20@B", "n=10@B k=21@B", [:renamed("k", "n"), :rejected("k", "x")])
+  expect lines(bridge_of([report], [:rename, :reject("x"), :change("cents")]).items) == [
+    "load, on arrival: several records have the id k | A (0, 0) | B (0, 0)",
+    "load: rejected (x), k -> nothing | A (-1, -10)",
+    "load: renamed, k -> n | B (0, 0)",
+    "load: changed cents in B, k -> k | B (0, 1)",
+  ]
+}
+
+test "a creation is whichever copy spares the others a move" {
+  expect both_ways(load("a=1@A a=1@B", "n=1@A a=1@A a=1@B", [
+    :renamed("a", "n"),
+    :created("a", "x"),
+  ]))
+    == [
+      "load, on arrival: several records have the id a | A (0, 0) | B (0, 0)",
+      "load: created (x), nothing -> a | A (1, 1)",
+      "load: renamed, a -> n | A (0, 0)",
+      "load: several records have the id a | A (0, 0) | B (0, 0)",
+    ]
+
+  claims: List<Claim> = [:rejected("a", "x"), :renamed("a", "b"), :created("b", "x")]
+  expect both_ways(load("a=2@A a=3@A", "b=2@B b=3@A", claims)) == [
+    "load, on arrival: several records have the id a | A (0, 0)",
+    "load: created (x), nothing -> b | B (1, 2)",
+    "load: rejected (x), a -> nothing | A (-1, -2)",
+    "load: renamed, a -> b | A (0, 0)",
+    "load: several records have the id b | A (0, 0) | B (0, 0)",
+  ]
+}
+
+test "a lost copy's amount doesn't pass as a permitted change" {
+  expect both_ways(load("k=10 k=400", "n=10", [:renamed("k", "n")])) == [
+    "load, on arrival: several records have the id k |  (0, 0)",
+    "load: renamed, k -> n |  (0, 0)",
+    "load: lost k |  (-1, -400)",
+  ]
+}
