@@ -28,6 +28,8 @@ None.
     statement.
 15. If a claim lacks an output and writes only to its inputs' several accounts, none of them is called
     clean.
+16. Within the search's limits, a stage that changed no amount and moved nothing, and whose claims
+    are true, is shown no change and no move, whatever it's permitted to do.
 
 ## Other rules
 - A report is known by its stage, batch and attempt. Equal contents under two batch names both
@@ -35,9 +37,10 @@ None.
 - Stages form one line. The opening figures are what the first read, and the closing ones what the
   last wrote. Records that leave the line are rejections, and those that join it are creations.
 - A record that one stage wrote and the next never read is listed on arrival at the second.
-- A claim that names a shared id takes whichever records conserve the amounts, and of those, ones
-  that need no move. Past the search's limits, or beside a real error or move in the same records,
-  the choice is a guess.
+- Among records that share an id, changes are counted as they're listed: one for each measure, and
+  under README.md's rule 3 for each account too.
+- A regrouping that rule 3 forbids counts there as needing a move, though none is listed. Of choices
+  with equally few changes, one with listed moves is taken before it.
 - An input that two claims name goes to the one whose ids sort first.
 - Amounts are conserved exactly, with no allowance for rounding.
 - Ids, names, accounts and reasons are compared and sorted byte for byte.

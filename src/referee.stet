@@ -31,22 +31,19 @@ fn total_of(lots: [Lot]) -> Lot {
 }
 
 // What a choice of records leaves to be listed, with what matters most first. `unbalanced` counts
-// the claims and pairs that would be blamed whatever moves are permitted, and `inexact` those that
-// change any amount.
-data Flaws { unbalanced: Int = 0, inexact: Int = 0, moves: Int = 0 }
+// the claims and pairs that change a measure that they may not, and `changes` each change of an
+// amount. `strays` counts those that rule 3 forbids for writing to another account.
+data Flaws { unbalanced: Int = 0, changes: Int = 0, strays: Int = 0, moves: Int = 0 }
 
 Flaws is Ordered
 
 fn Flaws.plus(self, other: Flaws) -> Flaws {
   Flaws {
     unbalanced: @unbalanced + other.unbalanced,
-    inexact: @inexact + other.inexact,
+    changes: @changes + other.changes,
+    strays: @strays + other.strays,
     moves: @moves + other.moves,
   }
-}
-
-fn Flaws.is_within(self, most: Flaws) -> Bool {
-  @unbalanced <= most.unbalanced and @inexact <= most.inexact and @moves <= most.moves
 }
 
 // Unless it goes `by_account`, it only looks at the totals of a claim or a pair.
@@ -65,8 +62,8 @@ fn Referee.flaws(self, lots: [read Lot]) -> Flaws {
   for part in sorted.chunks_by(lot => lot.account[..]) {
     own = @in_amounts(part)
     flaws.unbalanced = max(flaws.unbalanced, own.unbalanced)
-    flaws.inexact = max(flaws.inexact, own.inexact)
-    if not part.any(lot => lot.is_input) { flaws.unbalanced = 1 }
+    flaws.changes += own.changes
+    if not part.any(lot => lot.is_input) { flaws.strays = 1 }
   }
 
   flaws
@@ -76,7 +73,7 @@ fn Referee.in_amounts(self, lots: [read Lot]) -> Flaws {
   var flaws = Flaws {}
   for measure in 0..lots[0].rise.size {
     if lots.sum(lot => lot.rise[measure]) == 0 { continue }
-    flaws.inexact = 1
+    flaws.changes += 1
     if not @changeable.has(measure) { flaws.unbalanced = 1 }
   }
 

@@ -1,42 +1,82 @@
 // Looks for a seating that meets a goal. It never tries two that differ only in the order of a
-// party's records, or of copies that are alike.
+// party's records, of parties that have the same shape, or of copies that are alike.
 
 part of tangles
 
-type Goal =
-  | totals               // Each party conserves what it must overall, whatever its accounts.
-  | within(List<Flaws>)  // The most that may be left wrong with each party.
+// Everything has to conserve what it must, with at most this many `changes` in all, if any is
+// given.
+data Goal { changes: Size?, accounts: AccountRule }
+
+type AccountRule =
+  | ignored  // Only a claim's totals have to balance, even under rule 3.
+  | any
+  | no_strays
+  | no_moves  // Nor any strays.
+
+// Leaves out what can make no difference, so that the same search isn't run twice.
+fn Goal.simplified(self, referee: Referee) -> Goal {
+  Goal {
+    changes: if referee.changeable.is_empty() { none } else { @changes },
+    accounts: if referee.by_account { @accounts } else { :ignored },
+  }
+}
+
+fn Goal.is_met_by(self, flaws: Flaws) -> Bool {
+  flaws.unbalanced == 0 and flaws.changes <= (@changes else flaws.changes) and match @accounts {
+    :ignored | :any => true
+    :no_strays => flaws.strays == 0
+    :no_moves => flaws.strays == 0 and flaws.moves == 0
+  }
+}
 
 // Copies of one pile that the goal can't tell apart. `left` counts those that haven't been picked.
 data Kind { copy: Size, left: Size = 0 }
 
+// The parties from `next` up to `end` have one shape, and are to have exactly this many changes.
+data Turn { next: Size, end: Size, changes: Size = 0 }
+
 type Search {
   seating: read Seating,
   goal: Goal,
+  referee: Referee,
   kinds: List<List<Kind>>,     // Each pile's, under the number of its first seat.
   picks: List<List<Size>>,     // The kind in each of each party's seats.
   lots: List<List<read Lot>>,  // Each party's lots, with those picks.
+  turns: List<Turn>,
+  spare_changes: Size,
   tries_left: Size = max_tries,
 }
 
 // Returns the number of the copy for each seat.
 fn search(seating: Seating, goal: Goal) -> List<Size>? {
   (kinds, kind_of) = sort_into_kinds(seating, goal)
+  var turns = List<Turn>()
+  for at, party in seating.parties {
+    if at == 0 or party.shape != seating.parties[at - 1].shape {
+      turns.push(Turn { next: at, end: at })
+    }
+
+    turns[turns.size - 1].end += 1
+  }
+
   var state = Search {
     seating,
     goal,
+    referee: Referee { ..seating.referee, by_account: goal.accounts != :ignored },
     kinds,
     picks: seating.parties.map(party => party.seats),
     lots: seating.parties.map(party => seating.lots_of(party)),
+    turns,
+    spare_changes: goal.changes else 0,
   }
 
-  if state.fill(0, 0, 0) { reseated(seating, state.picks, kind_of) } else { none }
+  if state.start_turn(0) { reseated(seating, state.picks, kind_of) } else { none }
 }
 
 // Returns each pile's kinds, and each copy's place among those. They're in the order that the
 // parties have them now, so that the search starts from the present seating.
 fn sort_into_kinds(seating: Seating, goal: Goal) -> (List<List<Kind>>, List<Size>) {
-  ignored = if goal is :totals {
+  ignored = if goal.changes is none {
     seating.referee.changeable
   } else {
     seating.referee.changeable[..0]
@@ -54,7 +94,7 @@ fn sort_into_kinds(seating: Seating, goal: Goal) -> (List<List<Kind>>, List<Size
     edit own = kinds[pile.start]
     for number in seating.seated[pile.start..pile.end].sorted_by(number => ranks[number]) {
       lot = seating.copies[number]
-      account = if goal is :totals { "" } else { lot.account[..] }
+      account = if goal.accounts == :ignored { "" } else { lot.account[..] }
       kind = by_traits.get_or_insert((without(lot.rise, ignored), account), own.size)
       if kind == own.size { own.push(Kind { copy: number }) }
       own[kind].left += 1
@@ -65,24 +105,59 @@ fn sort_into_kinds(seating: Seating, goal: Goal) -> (List<List<Kind>>, List<Size
   (kinds, kind_of)
 }
 
-// Tries each kind from `lowest` on in one of a party's seats, and goes on to the seats after it.
-// The kinds never fall within a party's seats in one pile.
+fn Search.start_turn(edit self, at: Size) -> Bool {
+  turn = @turns.get(at) else return true
+  @serve(turn, at, 0)
+}
+
+// Fills the turn's next party, or else puts off all that remain until a later turn, in which each
+// has one more change. Few choices leave an amount as it was, so those are cheapest to try first.
+// allow(may-not-terminate): each call that goes deeper uses up a try or a spare change.
+fn Search.serve(edit self, turn: Turn, at: Size, lowest: Size) -> Bool {
+  if turn.next == turn.end { return @start_turn(at + 1) }
+  if @fill(turn, at, 0, lowest) { return true }
+
+  waiting = turn.end - turn.next
+  if waiting > @spare_changes or turn.changes == @most_changes(turn.next) or @tries_left == 0 {
+    return false
+  }
+
+  @spare_changes -= waiting
+  @turns.push(Turn { ..turn, changes: turn.changes + 1 })
+  if @start_turn(at + 1) { return true }
+  _ = @turns.pop()
+  @spare_changes += waiting
+  false
+}
+
+// Under rule 3, each account has changes of its own.
+fn Search.most_changes(self, party: Size) -> Int {
+  lots = @lots[party]
+  inputs = lots.count(lot => lot.is_input)
+  has_home = not @referee.by_account or inputs == 1 or lots.size - inputs == 1
+  @referee.changeable.size * if has_home { 1 } else { lots.size }
+}
+
+// Tries each kind from `lowest` on in one of the next party's seats, and goes on to the seats after
+// it. The kinds never fall within a party's seats in one pile, or from one party of a turn to the
+// next in their first seats.
 // allow(may-not-terminate): each call that goes deeper uses up a try.
-fn Search.fill(edit self, party: Size, seat: Size, lowest: Size) -> Bool {
-  if party == @seating.parties.size { return true }
-  piles = @seating.parties[party].shape.piles[..]
-  pile = piles.get(seat) else return @fits(party) and @fill(party + 1, 0, 0)
+fn Search.fill(edit self, turn: Turn, at: Size, seat: Size, lowest: Size) -> Bool {
+  piles = @seating.parties[turn.next].shape.piles[..]
+  pile = piles.get(seat) else return @fits(turn)
+    and @serve(Turn { ..turn, next: turn.next + 1 }, at, @picks[turn.next][0])
 
   same_pile = piles[seat..].count(each => each == pile)
-  for kind in lowest..leaving(@kinds[pile.start], same_pile) {
+  parties = if seat == 0 { max(turn.end - turn.next - @spare_changes, 1) } else { 1 }
+  for kind in lowest..leaving(@kinds[pile.start], same_pile * parties) {
     if @kinds[pile.start][kind].left == 0 { continue }
     if @tries_left == 0 { break }
     @tries_left -= 1
 
     @kinds[pile.start][kind].left -= 1
-    @picks[party][seat] = kind
-    @lots[party][seat] = @seating.copies[@kinds[pile.start][kind].copy]
-    if @fill(party, seat + 1, if same_pile > 1 { kind } else { 0 }) { return true }
+    @picks[turn.next][seat] = kind
+    @lots[turn.next][seat] = @seating.copies[@kinds[pile.start][kind].copy]
+    if @fill(turn, at, seat + 1, if same_pile > 1 { kind } else { 0 }) { return true }
     @kinds[pile.start][kind].left += 1
   }
 
@@ -100,11 +175,17 @@ fn leaving(kinds: [Kind], needed: Int) -> Size {
   0
 }
 
-fn Search.fits(self, party: Size) -> Bool {
+fn Search.fits(self, turn: Turn) -> Bool {
+  lots = @lots[turn.next][..]
+
   // The totals rule out most choices, and are much quicker to check than each account.
-  if @seating.referee.in_amounts(@lots[party]).unbalanced > 0 { return false }
-  :within(most) = @goal else return true
-  @seating.referee.flaws(@lots[party]).is_within(most[party])
+  totals = @referee.in_amounts(lots)
+  if totals.unbalanced > 0 or (@goal.changes is not none and totals.changes > turn.changes) {
+    return false
+  }
+
+  flaws = @referee.flaws(lots)
+  @goal.is_met_by(flaws) and (@goal.changes is none or flaws.changes == turn.changes)
 }
 
 // Gives each seat a copy of the kind that was picked for it, and leaves the others where it can.

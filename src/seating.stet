@@ -1,4 +1,4 @@
-// Which copy is in each of a tangle's seats, and the steps that improve on that.
+// Which copy is in each of a tangle's seats, and the steps that lead to README.md's rule for that.
 
 part of tangles
 
@@ -9,16 +9,20 @@ type Seating {
   copies: List<Lot>,
   seated: List<Size>,  // The number of the copy in each seat.
   parties: List<Party>,
+  missed: List<Goal> = [],
 }
 
 // The numbers of one pile's seats, and of its copies.
 data Span { start: Size, end: Size }
 
-// A balance, with its seats numbered.
+// A balance, with its seats numbered. Two that have the same shape could change places unseen.
 data Party { shape: Shape, seats: List<Size> }
 
-// `piles` has the pile of each seat.
-data Shape { piles: List<Span>, fixed: List<Lot> }
+// `piles` has the pile of each seat. The order puts the shapes that are easiest to fill first.
+data Shape { size: Size, piles: List<Span>, fixed: List<Lot> }
+
+Span is Ordered
+Shape is Ordered
 
 fn Seating.new(piles: Map<Pile, List<Record>>, tangle: [Balance], changeable: [Size]) -> Seating {
   from changeable
@@ -41,6 +45,7 @@ fn Seating.new(piles: Map<Pile, List<Record>>, tangle: [Balance], changeable: [S
 
   for balance in tangle {
     shape = Shape {
+      size: balance.seats.size,
       piles: balance.seats.map(seat => spans[seat.pile]),
       fixed: if by_account or balance.fixed.is_empty() {
         balance.fixed
@@ -49,11 +54,11 @@ fn Seating.new(piles: Map<Pile, List<Record>>, tangle: [Balance], changeable: [S
       },
     }
 
-    seats =
-      List<Size>.filled_by(shape.piles.size, at => shape.piles[at].start + balance.seats[at].at)
+    seats = List<Size>.filled_by(shape.size, at => shape.piles[at].start + balance.seats[at].at)
     parties.push(Party { shape, seats })
   }
 
+  parties.sort_with((a, b) => a.shape < b.shape)
   seated = List<Size>.filled_by(copies.size, at => at)
   Seating { referee: Referee { changeable, by_account }, spans, copies, seated, parties }
 }
@@ -74,26 +79,46 @@ fn Seating.flaws(self) -> Flaws {
   flaws
 }
 
-// Makes the totals balance, and then looks for fewer moves, but never at the cost of the amounts.
 fn Seating.settle(edit self) {
-  if @flaws().unbalanced > 0 { _ = @reach(:totals) }
-  if not @referee.by_account { return }
-  @exchange()
+  if @flaws() == Flaws {} { return }
 
-  // A split or a merge may only come right if several of its records change at once.
-  flaws = @flaws()
-  if flaws.unbalanced == 0 and flaws.moves == 0 { return }
-  if @reach(@with_moves(0)) { return }
-  if flaws.unbalanced > 0 and @reach(@with_moves(Int.max_value())) { @exchange() }
+  // These steps are the cheapest, and all that can be done beside a real error.
+  if @reach(Goal { changes: none, accounts: :ignored }) or @referee.by_account { @exchange() }
+
+  // A search may pick copies that need more moves than they have to.
+  guess = @seated
+  @follow_rule()
+  if @seated != guess { @exchange() }
 }
 
-// Everything balances, what's exact stays so, and each party needs at most this many moves.
-fn Seating.with_moves(self, moves: Int) -> Goal {
-  :within(@parties.map(party => Flaws { inexact: @flaws_of(party).inexact, moves }))
+// Of the choices that conserve what they must, takes one with the fewest changes, and of those one
+// that needs no move. A search that gives up leaves the best that has been found.
+fn Seating.follow_rule(edit self) {
+  // The strictest goal rules out the most choices, so it can be reached where the others can't.
+  if @reach(Goal { changes: 0, accounts: :no_moves }) { return }
+  if not @reach(Goal { changes: none, accounts: :any }) { return }
+
+  _ = @reach(Goal { changes: 0, accounts: :any })
+  while @flaws().changes > 0 {
+    if not @reach(Goal { changes: @flaws().changes - 1, accounts: :any }) { break }
+  }
+
+  changes = @flaws().changes
+  if not @reach(Goal { changes, accounts: :no_moves }) {
+    _ = @reach(Goal { changes, accounts: :no_strays })
+  }
 }
 
-fn Seating.reach(edit self, goal: Goal) -> Bool {
-  @seated = search(self, goal) else return false
+// Returns whether the seating meets the goal, after a search if it needed one.
+fn Seating.reach(edit self, wanted: Goal) -> Bool {
+  goal = wanted.simplified(@referee)
+  if goal.is_met_by(@flaws()) { return true }
+  if @missed.has(goal) { return false }
+  @seated = search(self, goal) else {
+    @missed.push(goal)
+    return false
+  }
+
   true
 }
 

@@ -25,10 +25,9 @@ data Seat { pile: Pile, at: Size }
 // choice, and `fixed` totals its other records by account.
 data Balance { seats: List<Seat>, fixed: List<Lot> = [] }
 
-// Returns the copies of each shared id that a claim names, in an order that makes everything
-// balance, if it finds one. A tangle is a group of balances that draw on the same piles, and it's
-// only reordered if that leaves nothing wrong in it, or if it has several accounts and a better
-// order is found. `changeable` has the positions of the measures that the stage may change.
+// Returns the copies of each shared id that a claim names, in the order that README.md's rule gives
+// them, as far as a search can find it. A tangle is a group of balances that draw on the same
+// piles. `changeable` has the positions of the measures that the stage may change.
 internal fn untangled(
   by_id: Map<Text, Copies>,
   transfers: [Transfer],
