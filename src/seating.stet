@@ -95,11 +95,12 @@ fn Seating.settle(edit self) {
 // that needs no move. A search that gives up leaves the best that has been found.
 fn Seating.follow_rule(edit self) {
   // The strictest goal rules out the most choices, so it can be reached where the others can't.
-  if @reach(Goal { changes: 0, accounts: :no_moves }) { return }
+  least = @least_changes()
+  if @reach(Goal { changes: least, accounts: :no_moves }) { return }
   if not @reach(Goal { changes: none, accounts: :any }) { return }
 
-  _ = @reach(Goal { changes: 0, accounts: :any })
-  while @flaws().changes > 0 {
+  _ = @reach(Goal { changes: least, accounts: :any })
+  while @flaws().changes > least {
     if not @reach(Goal { changes: @flaws().changes - 1, accounts: :any }) { break }
   }
 
@@ -107,6 +108,40 @@ fn Seating.follow_rule(edit self) {
   if not @reach(Goal { changes, accounts: :no_moves }) {
     _ = @reach(Goal { changes, accounts: :no_strays })
   }
+}
+
+// No seating has fewer changes than this. A party of one input and one output changes a measure
+// unless they have the same amount of it, and there are only so many such matches to go round.
+fn Seating.least_changes(self) -> Size {
+  if @flaws().changes == 0 { return 0 }
+
+  var lots = List<read Lot>(), pairs = 0
+  for lot in @copies { lots.push(lot) }
+  for party in @parties {
+    if @lots_of(party) is [a, b] and a.is_input != b.is_input {
+      pairs += 1
+      for lot in party.shape.fixed { lots.push(lot) }
+    }
+  }
+
+  @referee.changeable.sum(measure => max(pairs - matches(lots, measure), 0))
+}
+
+// How many of the inputs can each be given an output with the same amount of this measure.
+fn matches(lots: [read Lot], measure: Size) -> Int {
+  var spare = Map<i128, Int>(), found = 0
+  for lot in lots {
+    if lot.is_input { spare.increment(-lot.rise[measure]) }
+  }
+
+  for lot in lots {
+    if not lot.is_input and edit spare.get(lot.rise[measure]) is some(count) and count > 0 {
+      count -= 1
+      found += 1
+    }
+  }
+
+  found
 }
 
 // Returns whether the seating meets the goal, after a search if it needed one.

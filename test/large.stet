@@ -112,6 +112,20 @@ fn one_id_repriced(count: Size) -> Bool {
   bridge.discrepancies().map(item => item.cause) == [:shared_id]
 }
 
+// Each id has thirty records, which are all renamed, and every other one gets a new price.
+fn copies_half_repriced(count: Size) -> Bool {
+  inputs = List.filled_by(count, at => Record { id: "a{at / 30}", amounts: [at] })
+  outputs = List.filled_by(count, at => Record {
+    id: "b{at / 30}",
+    amounts: [if at % 2 == 0 { at } else { -at }],
+  })
+
+  claims = List.filled_by(count, at => Claim.renamed(inputs[at].id, outputs[at].id))
+  reports = [Report.extract("first", inputs), Report { stage: "second", inputs, outputs, claims }]
+  bridge = bridge_of(reports, [:rename, :change("cents")])
+  bridge.items.count(item => item.cause == :permitted(:change("cents"))) == count / 2
+}
+
 // Each id has `copies` records, which are split unevenly into parts that share their ids too. The
 // first part of each id is over by `error`.
 fn uneven_splits(count: Size, copies: Size, error: Int) -> Bridge {
@@ -152,6 +166,7 @@ fn main() {
   check("all but one overwritten", () => renames_that_clash(count, 1))
   check("half overwritten", () => renames_that_clash(count, count / 2))
   check("one id repriced", () => one_id_repriced(count))
+  check("copies half repriced", () => copies_half_repriced(count))
   check("copies split unevenly", () => not is_second_blamed(uneven_splits(count, 3, 0)))
   check("one id split wrongly", () => is_second_blamed(uneven_splits(count, count, 1)))
 
