@@ -49,6 +49,29 @@ internal fn untangled(
   piles
 }
 
+// Does the same for the copies of one id that are paired with each other, from the front.
+internal fn best_pairs(
+  take inputs: List<Record>,
+  take outputs: List<Record>,
+  changeable: [Size],
+) -> (List<Record>, List<Record>) {
+  claim is_permutation(result.0, old inputs) and is_permutation(result.1, old outputs)
+
+  count = min(inputs.size, outputs.size)
+  if count == 0 or max(inputs.size, outputs.size) == 1 { return (inputs, outputs) }
+
+  (before, after) = (Pile { id: "", side: :inputs }, Pile { id: "", side: :outputs })
+  var piles = Map<Pile, List<Record>>()
+  piles[before] = inputs
+  piles[after] = outputs
+  pairs = List.filled_by(count, at => Balance {
+    seats: [Seat { pile: before, at }, Seat { pile: after, at }],
+  })
+
+  untangle(edit piles, pairs, changeable)
+  (piles[before], piles[after])
+}
+
 fn untangle(edit piles: Map<Pile, List<Record>>, tangle: [Balance], changeable: [Size]) {
   claim is_reordering(piles, old piles)
 

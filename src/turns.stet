@@ -3,6 +3,7 @@
 // don't settle it, it goes by the accounts, so that it isn't blamed for moves either.
 
 import ./accounts { has_several_accounts, only_account }
+import ./tangles { best_pairs }
 import ./totals { Record }
 
 // The amounts that would make a claim balance, and the account that would spare it a move, as far
@@ -104,7 +105,15 @@ internal fn line_up(
     left_out = rest_out
   }
 
-  (paired_in + left_in, paired_out + left_out)
+  paired_in.append(left_in)
+  paired_out.append(left_out)
+
+  // Those passes can't tell a change in one measure from changes in several.
+  if changeable.size > 1 {
+    best_pairs(paired_in, paired_out, changeable)
+  } else {
+    (paired_in, paired_out)
+  }
 }
 
 // Amounts decide, and accounts only choose among records that are equally close in those.

@@ -205,12 +205,36 @@ fn best(groups: [Group], inputs: [Record], outputs: [Record], changeable: [Int])
 
 test "no choice has fewer changes, and none with as few is spared a move" (
   steps: [(Step, Account, Twist?); 3],
-  may_change_cents: Bool,
+  may_change: [Bool; 2],
 ) {
-  changeable: List<Int> = if may_change_cents { [0] } else { [] }
+  changeable = [0, 1].filter(at => may_change[at])
   var work = Work {}
   for (step, account, twist) in steps { work.add(step, account, twist else Twist {}, changeable) }
 
-  Report { inputs, outputs, .. } = work.report
-  expect shown(bridge_of(work.report, changeable)) == best(work.groups, inputs, outputs, changeable)
+  work.check(changeable)
+}
+
+fn Work.check(self, changeable: [Int]) {
+  expect shown(bridge_of(@report, changeable))
+    == best(@groups, @report.inputs, @report.outputs, changeable)
+}
+
+test "that goes for copies that no claim names, too" (copies: [(Row, Account, Twist); 4]) {
+  var work = Work {}
+  for (row, account, twist) in copies {
+    work.add(:keep(Row { ..row, id: :a }), account, twist, [0, 1])
+  }
+
+  work.check([0, 1])
+}
+
+test "two copies that each changed one measure aren't paired so that each changed two" {
+  report = Report {
+    stage: "s",
+    inputs: [Record { id: "k", amounts: [1, 1] }, Record { id: "k", amounts: [2, 2] }],
+    outputs: [Record { id: "k", amounts: [0, 2] }, Record { id: "k", amounts: [3, 1] }],
+  }
+
+  changes = bridge_of(report, [0, 1]).items.filter(item => item.cause != :shared_id)
+  expect changes.map(item => item.change.amounts).sorted() == [[-2, 0], [2, 0]]
 }
