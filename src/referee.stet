@@ -50,17 +50,17 @@ fn Flaws.plus(self, other: Flaws) -> Flaws {
 data Referee { changeable: [Size], by_account: Bool }
 
 // The lots are those of one claim or pair.
-fn Referee.flaws(self, lots: [read Lot]) -> Flaws {
-  if not @by_account { return @in_amounts(lots) }
-  if home_among(lots) is some(home) {
+fn Referee.flaws(self, lots: [read Lot], lacks_output: Bool) -> Flaws {
+  if not @by_account { return @in_amounts(lots, lacks_output) }
+  if home_among(lots, lacks_output) is some(home) {
     moves = lots.sum(lot => if lot.account == home { 0 } else { lot.records })
-    return Flaws { ..@in_amounts(lots), moves }
+    return Flaws { ..@in_amounts(lots, lacks_output), moves }
   }
 
   var flaws = Flaws {}
   sorted = lots.sorted_by(lot => lot.account[..])
   for part in sorted.chunks_by(lot => lot.account[..]) {
-    own = @in_amounts(part)
+    own = @in_amounts(part, lacks_output)
     flaws.unbalanced = max(flaws.unbalanced, own.unbalanced)
     flaws.changes += own.changes
     if not part.any(lot => lot.is_input) { flaws.strays = 1 }
@@ -69,8 +69,10 @@ fn Referee.flaws(self, lots: [read Lot]) -> Flaws {
   flaws
 }
 
-fn Referee.in_amounts(self, lots: [read Lot]) -> Flaws {
+// A claim that lacks an output is listed with no change, since that output takes the difference.
+fn Referee.in_amounts(self, lots: [read Lot], lacks_output: Bool) -> Flaws {
   var flaws = Flaws {}
+  if lacks_output { return flaws }
   for measure in 0..lots[0].rise.size {
     if lots.sum(lot => lot.rise[measure]) == 0 { continue }
     flaws.changes += 1
@@ -81,8 +83,14 @@ fn Referee.in_amounts(self, lots: [read Lot]) -> Flaws {
 }
 
 // This is `home_of` in accounts.stet, for lots, so change the two together.
-fn home_among(lots: [read Lot]) -> Str? {
-  side_account(lots, is_input: true) else side_account(lots, is_input: false)
+fn home_among(lots: [read Lot], lacks_output: Bool) -> Str? {
+  if side_account(lots, is_input: true) is some(account) { return account }
+  account = try side_account(lots, is_input: false)
+  if lacks_output and lots.any(lot => lot.is_input and lot.account == account) {
+    none
+  } else {
+    account
+  }
 }
 
 // Returns none if that side has no lots, or has them in several accounts.

@@ -176,15 +176,15 @@ fn leaving(kinds: [Kind], needed: Int) -> Size {
 }
 
 fn Search.fits(self, turn: Turn) -> Bool {
-  lots = @lots[turn.next][..]
+  (lots, lacks_output) = (@lots[turn.next][..], @seating.parties[turn.next].shape.lacks_output)
 
   // The totals rule out most choices, and are much quicker to check than each account.
-  totals = @referee.in_amounts(lots)
+  totals = @referee.in_amounts(lots, lacks_output)
   if totals.unbalanced > 0 or (@goal.changes is not none and totals.changes > turn.changes) {
     return false
   }
 
-  flaws = @referee.flaws(lots)
+  flaws = @referee.flaws(lots, lacks_output)
   @goal.is_met_by(flaws) and (@goal.changes is none or flaws.changes == turn.changes)
 }
 

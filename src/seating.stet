@@ -19,7 +19,7 @@ data Span { start: Size, end: Size }
 data Party { shape: Shape, seats: List<Size> }
 
 // `piles` has the pile of each seat. The order puts the shapes that are easiest to fill first.
-data Shape { size: Size, piles: List<Span>, fixed: List<Lot> }
+data Shape { lacks_output: Bool, size: Size, piles: List<Span>, fixed: List<Lot> }
 
 Span is Ordered
 Shape is Ordered
@@ -45,6 +45,7 @@ fn Seating.new(piles: Map<Pile, List<Record>>, tangle: [Balance], changeable: [S
 
   for balance in tangle {
     shape = Shape {
+      lacks_output: balance.lacks_output,
       size: balance.seats.size,
       piles: balance.seats.map(seat => spans[seat.pile]),
       fixed: if by_account or balance.fixed.is_empty() {
@@ -71,7 +72,9 @@ fn Seating.lots_of(self, party: Party) -> List<read Lot> {
   lots
 }
 
-fn Seating.flaws_of(self, party: Party) -> Flaws { @referee.flaws(@lots_of(party)) }
+fn Seating.flaws_of(self, party: Party) -> Flaws {
+  @referee.flaws(@lots_of(party), party.shape.lacks_output)
+}
 
 fn Seating.flaws(self) -> Flaws {
   var flaws = Flaws {}
@@ -118,7 +121,7 @@ fn Seating.least_changes(self) -> Size {
   var lots = List<read Lot>(), pairs = 0
   for lot in @copies { lots.push(lot) }
   for party in @parties {
-    if @lots_of(party) is [a, b] and a.is_input != b.is_input {
+    if not party.shape.lacks_output and @lots_of(party) is [a, b] and a.is_input != b.is_input {
       pairs += 1
       for lot in party.shape.fixed { lots.push(lot) }
     }

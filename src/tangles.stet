@@ -23,7 +23,7 @@ data Seat { pile: Pile, at: Size }
 
 // A claim or a pair that may be listed with changes or moves. `seats` are those in which there's a
 // choice, and `fixed` totals its other records by account.
-data Balance { seats: List<Seat>, fixed: List<Lot> = [] }
+data Balance { seats: List<Seat>, fixed: List<Lot> = [], lacks_output: Bool = false }
 
 // Returns the copies of each shared id that a claim names, in the order that README.md's rule gives
 // them, as far as a search can find it. A tangle is a group of balances that draw on the same
@@ -42,8 +42,17 @@ internal fn untangled(
   var piles = shared_piles(by_id, transfers)
   if piles.is_empty() { return piles }
 
-  for tangle in tangles(balances(by_id, transfers, piles)) {
+  // A claim that lacks an output has no amounts to balance. It joins in last, so that it can't tie
+  // a tangle that has an answer to one that has none.
+  found = balances(by_id, transfers, piles)
+  for tangle in tangles(found.filter(balance => not balance.lacks_output)) {
     untangle(edit piles, tangle, changeable)
+  }
+
+  if found.any(balance => balance.lacks_output) {
+    for tangle in tangles(found) {
+      if tangle.any(balance => balance.lacks_output) { untangle(edit piles, tangle, changeable) }
+    }
   }
 
   piles
@@ -134,11 +143,14 @@ fn balances(
     sources = transfer.sources.filter_map(id => dealer.deal(Pile { id, side: :inputs }))
     if sources.is_empty() and not transfer.sources.is_empty() { continue }
     results = transfer.results.filter_map(id => dealer.deal(Pile { id, side: :outputs }))
-    if transfer.action is :reject(_) | :create(_) or results.size < transfer.results.size {
+    lacks_output = results.size < transfer.results.size
+    if transfer.action is :reject(_) | :create(_) or (lacks_output and results.is_empty()) {
       continue
     }
 
-    if dealer.balance(sources + results) is some(balance) { found.push(balance) }
+    if dealer.balance(sources + results) is some(balance) {
+      found.push(Balance { ..balance, lacks_output })
+    }
   }
 
   for id in Set.of(shared.map((pile, _) => pile.id)) {

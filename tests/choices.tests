@@ -80,3 +80,12 @@ test "a lost copy's amount doesn't pass as a permitted change" {
     "load: lost k |  (-1, -400)",
   ]
 }
+
+test "a claim that lacks an output takes the copy that needs no move, too" {
+  expect both_ways(load("k=3@B k=4@A", "x=1@B", [:split("k", ["x", "y"])])) == [
+    "load, on arrival: several records have the id k | A (0, 0) | B (0, 0)",
+    "load: split, k -> x | B (1, 0)",
+    "load: never wrote y, which it claims to have made from k | B (-1, -2)",
+    "load: lost k | A (-1, -4)",
+  ]
+}

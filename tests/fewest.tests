@@ -66,10 +66,11 @@ fn Step.stated(self, from: [Text], into: [Text]) -> Claim? {
 }
 
 // What else happens to a step's last output.
-data Twist { cents: Amount = 0, kg: Bool = false, moved_to: Account? = none }
+data Twist { cents: Amount = 0, kg: Bool = false, moved_to: Account? = none, is_lost: Bool = false }
 
-// The ids of a claim that has to conserve amounts, or of a record that keeps its id.
-data Group { from: List<Text>, into: List<Text> }
+// The ids that were read and written for a rename, split, merge or regrouping, or for a record that
+// keeps its id.
+data Group { from: List<Text>, into: List<Text>, lacks_output: Bool }
 
 data Work {
   report: Report = Report { stage: "s", inputs: [], outputs: [] },
@@ -87,11 +88,13 @@ fn Work.add(edit self, step: Step, account: Account, twist: Twist, changeable: [
     if twist.moved_to is some(other) { last.account = other.name }
   }
 
+  lacks_output = twist.is_lost and outputs.pop() is not none
   (from, into) = (inputs.map(record => record.id), outputs.map(record => record.id))
+  missing: List<Text> = if lacks_output { ["missing"] } else { [] }
   @report.inputs.extend(inputs)
   @report.outputs.extend(outputs)
-  if step.stated(from, into) is some(stated) { @report.claims.push(stated) }
-  if step is not :reject(_) | :create(_) { @groups.push(Group { from, into }) }
+  if step.stated(from, into + missing) is some(stated) { @report.claims.push(stated) }
+  if step is not :reject(_) | :create(_) { @groups.push(Group { from, into, lacks_output }) }
 }
 
 const measures: List<Text> = ["cents", "kg"]
@@ -152,13 +155,16 @@ test "a stage that changed and moved nothing is shown neither, whatever it may d
 fn accounts_of(records: [Record]) -> Set<Text> { Set.of(records.map(record => record.account)) }
 
 // What README.md's three rules list for a group. Returns none if it doesn't conserve what it must.
-fn judged(inputs: [Record], outputs: [Record], changeable: [Int]) -> Outcome? {
+fn judged(inputs: [Record], outputs: [Record], lacks_output: Bool, changeable: [Int]) -> Outcome? {
   (read_in, written_in) = (accounts_of(inputs), accounts_of(outputs))
   all = read_in.union(written_in)
-  if read_in.size == 1 or written_in.size == 1 {
-    moves = if all.size == 1 { Moves.no_move } else { Moves.listed }
-    return Outcome { changes: try changes_in(inputs, outputs, changeable), moves }
+  if read_in.size == 1 or (written_in.size == 1 and not (lacks_output and all == read_in)) {
+    changes = if lacks_output { 0 } else { try changes_in(inputs, outputs, changeable) }
+    return Outcome { changes, moves: if all.size == 1 { :no_move } else { :listed } }
   }
+
+  moves = if all == read_in { Moves.no_move } else { Moves.forbidden_claim }
+  if lacks_output { return Outcome { changes: 0, moves } }
 
   var changes = 0
   for account in all {
@@ -166,7 +172,7 @@ fn judged(inputs: [Record], outputs: [Record], changeable: [Int]) -> Outcome? {
     changes += try changes_in(own, outputs.filter(record => record.account == account), changeable)
   }
 
-  Outcome { changes, moves: if all == read_in { :no_move } else { :forbidden_claim } }
+  Outcome { changes, moves }
 }
 
 fn changes_in(inputs: [Record], outputs: [Record], changeable: [Int]) -> Int? {
@@ -188,13 +194,13 @@ fn ways(ids: [Text], records: [Record]) -> Set<(List<Record>, List<Record>)> {
   found
 }
 
-// The records that are left at the end were rejected, created or lost.
+// The records that are left at the end were rejected or created.
 fn best(groups: [Group], inputs: [Record], outputs: [Record], changeable: [Int]) -> Outcome? {
   group = groups.first() else return nothing_shown
   var outcomes = List<Outcome>()
   for (sources, inputs_left) in ways(group.from, inputs) {
     for (results, outputs_left) in ways(group.into, outputs) {
-      own = judged(sources, results, changeable) else continue
+      own = judged(sources, results, group.lacks_output, changeable) else continue
       others = best(groups[1..], inputs_left, outputs_left, changeable) else continue
       outcomes.push(own.plus(others))
     }
