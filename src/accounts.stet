@@ -10,7 +10,8 @@ internal fn account_label(account: Str) -> Str {
 }
 
 // The account that a claim's items belong to: the one that has all its inputs, or else the one that
-// has all its outputs. Returns none if neither side shows what went where.
+// has all its outputs. Returns none if neither side shows what went where. `home_among` in
+// referee.stet has to agree with this.
 internal fn home_of(sources: [Record], results: [Record], lacks_output: Bool) -> Str? {
   claim if home(sources, results, lacks_output) is some(account) {
     result is some(found) and found == account

@@ -3,8 +3,7 @@
 
 part of tangles
 
-// Everything has to conserve what it must, with at most this many `changes` in all, if any is
-// given.
+// Each party has to conserve what it must. `changes` is the most that they may have in all.
 data Goal { changes: Size?, accounts: AccountRule }
 
 type AccountRule =
@@ -105,6 +104,7 @@ fn sort_into_kinds(seating: Seating, goal: Goal) -> (List<List<Kind>>, List<Size
   (kinds, kind_of)
 }
 
+// In these methods, `at` is the turn's position in `turns`.
 fn Search.start_turn(edit self, at: Size) -> Bool {
   turn = @turns.get(at) else return true
   @serve(turn, at, 0)
@@ -144,9 +144,13 @@ fn Search.most_changes(self, party: Size) -> Int {
 // allow(may-not-terminate): each call that goes deeper uses up a try.
 fn Search.fill(edit self, turn: Turn, at: Size, seat: Size, lowest: Size) -> Bool {
   piles = @seating.parties[turn.next].shape.piles[..]
-  pile = piles.get(seat) else return @fits(turn)
-    and @serve(Turn { ..turn, next: turn.next + 1 }, at, @picks[turn.next][0])
+  if seat == piles.size {
+    rest = Turn { ..turn, next: turn.next + 1 }
+    return @fits(turn) and @serve(rest, at, @picks[turn.next][0])
+  }
 
+  // There have to be enough copies for its other seats, and for the parties that can't be put off.
+  pile = piles[seat]
   same_pile = piles[seat..].count(each => each == pile)
   parties = if seat == 0 { max(turn.end - turn.next - @spare_changes, 1) } else { 1 }
   for kind in lowest..leaving(@kinds[pile.start], same_pile * parties) {

@@ -9,13 +9,13 @@ type Seating {
   copies: List<Lot>,
   seated: List<Size>,  // The number of the copy in each seat.
   parties: List<Party>,
-  missed: List<Goal> = [],
+  missed: List<Goal> = [],  // The goals that a search has already failed to reach.
 }
 
 // The numbers of one pile's seats, and of its copies.
 data Span { start: Size, end: Size }
 
-// A balance, with its seats numbered. Two that have the same shape could change places unseen.
+// A balance, with its seats numbered. Two that have the same shape are interchangeable.
 data Party { shape: Shape, seats: List<Size> }
 
 // `piles` has the pile of each seat. The order puts the shapes that are easiest to fill first.
