@@ -1,7 +1,8 @@
 // Among records that share an id, a choice that conserves what it must is taken, with the fewest
 // changes of amount, and with no move if that can be done.
 
-import reconcile { Action, Claim, Report }
+import reconcile { Action, Claim, Record, Report }
+import ../src/samples { rows }
 import ./conversions { bridge_of, lines, load }
 
 const may_claim: List<Action> = [:rename, :split, :merge, :regroup, :reject("x"), :create("x")]
@@ -88,4 +89,65 @@ test "a claim that lacks an output takes the copy that needs no move, too" {
     "load: never wrote y, which it claims to have made from k | B (-1, -2)",
     "load: lost k | A (-1, -4)",
   ]
+}
+
+// The rest check the limits that README.md gives.
+
+fn is_shown_nothing(report: Report) -> Bool {
+  both_ways(report).all(line => not line.contains("changed") and not line.contains("moved"))
+}
+
+test "fourteen lines with one id can be divided between two merges" {
+  amounts = List.filled_by(14, line => 100 << line)
+  total = amounts[each(0..=7)..][..7].sum()
+  seven = List<Text>.filled(7, "k")
+  expect is_shown_nothing(
+    load(amounts.map(amount => "k={amount}").join(" "), "x={total} y={amounts.sum() - total}", [
+      :merged(seven, "x"),
+      :merged(seven, "y"),
+    ])
+  )
+}
+
+test "a hundred merges can each take one of the copies, and those that are rejected don't count" {
+  var report = load("", "")
+  for at in 0..150 {
+    cents = at * 37 % 150
+    report.inputs.extend(rows("k={cents}"))
+    if at < 100 {
+      report.inputs.extend(rows("b{at}=1"))
+      report.outputs.extend(rows("m{at}={cents + 1}"))
+    }
+
+    report.claims.push(
+      if at < 100 { :merged(["k", "b{at}"], "m{at}") } else { :rejected("k", "x") }
+    )
+  }
+
+  expect is_shown_nothing(report)
+}
+
+test "a claim's other records don't count either, however many accounts they're in" {
+  accounts = each(1, 200)
+  others =
+    List.filled_by(200, at => Record { id: "b{at}", amounts: [1], account: "{at % accounts}" })
+  var report = load("k=10@0 k=400@0", "m=210@0", [
+    :merged(others.map(record => record.id) + ["k"], "m"),
+    :rejected("k", "x"),
+  ])
+
+  report.inputs.extend(others)
+  expect both_ways(report).has("load: rejected (x), k -> nothing | 0 (-1, -400)")
+}
+
+test "a real error elsewhere doesn't spread through a claim that lacks an output" {
+  claims: List<Claim> = [
+    :merged(["k", "b"], "m"),
+    :regrouped(["j", "k"], ["x", "y"]),
+    :renamed("j", "n"),
+  ]
+
+  report = load("k=10 k=400 b=5 j=1 j=2", "m={each(15, 405)} x=3 n=9", claims)
+  expect lines(bridge_of([report], may_claim).items).filter(line => line.contains("changed")).size
+    == 1
 }
