@@ -10,7 +10,7 @@ None.
 3. Submitting the same report twice never counts its records twice.
 4. Nothing is shown as explained unless its stage is permitted to do it.
 5. A discrepancy is listed at the first stage where it appears, and later stages that only carry it
-   along aren't blamed. The exception is a wrong guess among records that share an id (see below).
+   along aren't blamed. The exception is a wrong choice among records that share an id.
 6. A conversion that did only what it may, and said so, has no discrepancies.
 7. The same reports give the same bridge or the same failure, even when some of them conflict. It
    doesn't matter in what order they arrive or list their records, or how often they're repeated.
@@ -29,7 +29,8 @@ None.
 15. If a claim lacks an output and writes only to its inputs' several accounts, none of them is called
     clean.
 16. Within the search's limits, a stage that changed no amount and moved nothing, and whose claims
-    are true, is shown no change and no move, whatever it's permitted to do.
+    are true, is shown no change and no move, whatever it's permitted to do. README.md gives those
+    limits.
 
 ## Other rules
 - A report is known by its stage, batch and attempt. Equal contents under two batch names both

@@ -107,7 +107,7 @@ An item's place is `:within` its stage, or `:arrival` if the stage didn't read w
 | `:unread(ids)` | A claim names inputs that weren't read, or that another claim has used. |
 | `:shared_id` | Different records have the same id. |
 
-If a claim names an id that several records have, it takes those that conserve the amounts. Claims that name the same shared ids are solved together, by a search of up to 10,000 tries over up to 100 such records. If that fails, they keep a first guess, which goes by the amounts of any record that's alone on its side of a claim. A search that uses all its tries takes about 2 ms.
+If several records have one id, a report can't say which of them a claim took, or which became which. Of the choices that conserve every measure that the stage may not change, the package takes one with the fewest changes of amount, counting those of records that no claim takes. Of those, it takes one that needs no move, if there is one. That takes a search, and past the limits under Limits, below, the choice is a guess.
 
 Renames and merges clash if several name one new id, and fewer records were written with it. Each written record then goes to a claim whose inputs add up to its amounts: first in every measure, and failing that in every measure that the stage may not change. Ties, and records that match no claim, go to a remaining claim whose inputs are in the record's account, and then to the one whose ids sort first. The claims left over are `:unwritten`, and `origins` and `trail` follow the same choice. That takes no search, so it holds however many claims clash.
 
@@ -185,7 +185,7 @@ Any other item belongs to the accounts of its records, or to the empty account i
 
 The move of an input has that record as its one source, and no results. The move of an output has it as its one result, and has the inputs that it was made from as its sources, unless its claim had several records on both sides. `origins` finds those either way.
 
-Among clashing claims, and among records that share an id, amounts decide. Where they don't settle it, a choice that needs no move is preferred.
+Among clashing claims, and among records that share an id, amounts decide. Where they don't settle it, a choice that needs no move is preferred. A claim's inputs are only in a record's account if they all are.
 
 ## Limits
 - Stages form one line, so a conversion can't branch.
@@ -196,13 +196,22 @@ Among clashing claims, and among records that share an id, amounts decide. Where
 - If a claim lacks an output, and its inputs are all in one account or it writes only to one that none of them has, rule 1 or 2 still applies. So if `a@A` and `b@B` are regrouped into x and y, and only `x@C` is written, both inputs move to C and the loss is listed there. If those moves are permitted, A and B are clean.
 - Rule 3 takes no notice of permitted moves, so a regrouping that maps several accounts at once is blamed. Claim each account's records separately, or map the accounts in a stage of their own.
 - Under rule 3, a claim's own item and those for its missing ids name all its records, in every account. If one of those is a discrepancy, printing every account's statement takes time that grows as the claim's records times its accounts: half a second for 20,000 rows and 1,000 accounts.
-- Past the search's limits, or beside a real error in the same records, the choice among records that share an id is a guess. A wrong one lists changes of amount that didn't happen.
-- Preferring no move is a guess too. If two equal records with one id change places, or a clash's survivor moves into its rival's account, no move is seen. Amounts come first, so copies that are repriced to each other's amounts look as if they moved.
-- That guess doesn't look at which moves are permitted. Beside a real move or error in the same records, it can list more moves than happened, or between the wrong accounts. So can a group of claims that share ids and have over 100 records in all, or that need over 10,000 tries.
+- The rule for records that share an id only holds within the search's limits, which are below.
+- That rule can't tell what really happened. If two equal records with one id change places, or a clash's survivor moves into its rival's account, no move is seen. Amounts come first, so copies that are repriced to each other's amounts look as if they moved.
+- It doesn't look at which moves are permitted. If every choice needs a move, the one that's taken is a guess, and can list more moves than happened, or between the wrong accounts.
 - An input that two claims name goes to the one whose ids sort first, whatever the amounts.
-- The rule for clashes doesn't cover an id that a split, regrouping or creation also names, inputs that share an id or are claimed twice, or a rename onto the id of a record that no claim names. There, the wrong record may be called never written.
+- The rule for clashes doesn't cover an id that a split, regrouping or creation also names, inputs that share an id or are claimed twice, or a rename onto the id of a record that no claim names. There, the wrong record may be called never written, and a change or a move may be listed that didn't happen.
 
-Everything is kept in memory. Two stages of 10,000 rows take about 50 ms, and of a million about 10 s and 3 GB. Taking 200,000 rows through a map of 5,000 accounts, with the summary and every account's statement, takes about a second. A short statement of 200,000 discrepancies of one kind takes about 15 ms, against 120 ms for the full one. If no two of them are of one kind, it's no shorter, and looking for matches makes it some 15% slower than the full one.
+Everything is kept in memory. Two stages of 10,000 rows take about 50 ms, and of a million about 10 s and 3 GB. Taking 200,000 rows through a map of 5,000 accounts, with the summary and every account's statement, takes about a second. A short statement of 200,000 discrepancies of one kind takes about 15 ms, against 120 ms for the full one. If no two of them are of one kind, it's no shorter, and looking for matches makes it some 15% slower than the full one. Merging and moving 25,000 invoices of 8 lines, each with its invoice's id, takes about half a second.
+
+### The search's limits
+Claims that name the same shared ids, directly or through other claims, are solved as a group, along with the records that keep those ids. In these cases the choice is a guess, which may list changes and moves that didn't happen. Nothing in the bridge says that it guessed, though the shared ids are always a discrepancy.
+- **No choice conserves what it must,** because of a real error anywhere in the group.
+- **The group has over 100 records to choose.** Each input or output with a shared id counts, even if it passes through untouched. One that's rejected, created, lost or extra doesn't, and nor do those of a claim that takes every input, or every output, with their id. So if records with one id are each split into the same two ids, 33 of them are searched, and 34 aren't.
+- **A search needs over 10,000 tries,** where a try puts one record in one place. That's usually the first limit to be met, and it depends on the amounts. Fourteen lines with one id can be divided between two merges, but with sixteen it fails about half the time. In random groups with one or two ids, counting inputs and outputs, a stage that changed and moved nothing was never shown otherwise with up to 20 records. With 30, about one in 25 was. Where amounts really changed, the first misses came at 16 records. A search that uses all its tries takes about a millisecond, and a group may need several.
+- **A claim's other records are in over 100 accounts,** counting each side separately. Its group then goes by each claim's total amounts alone.
+
+Records with an id that no claim names need no search, however many there are, unless the stage may change several measures.
 
 ## What's proved
 These hold for every call that returns. They're about the reports that `Ledger.submit` was given and the bridge that `Ledger.bridge` returns, and src/rules.stet has the definitions. That a call doesn't panic is only tested.
@@ -249,9 +258,9 @@ A split, merge or regrouping is only judged by its totals, as the three rules un
 - If the records with some id pass unchanged through a stage or reach the next unchanged, and no claim there names them, then no item there has them as its sources or results. So an earlier error in those records isn't listed again.
 
 ## What's only tested
-- Which of several records with one id is taken by a claim, or paired with a changed output. That choice can be wrong, and an honest stage is then blamed for a change or a move that it never made. It happens in the cases under Limits, and REVIEWS.md has one more, with just three records.
+- Which of several records with one id is taken by a claim, or paired with a changed output. That includes the rule of fewest changes, and that a stage that changed and moved nothing is shown neither. In the cases under Limits, an honest stage can be shown a change or a move that it never made.
 - Which of the claims that clash on an id gets each written record. That each record goes to just one, and that the totals still balance, is proved.
-- Which accounts list an item that doesn't change them, such as a shared id, and how an account's change is divided among a claim's items. That includes where unwritten outputs are counted, and the moves of a claim that lacks some of its records.
+- Which accounts list an item that doesn't change them, such as a shared id, apart from the missing outputs above, and how an account's change is divided among a claim's items. That includes where unwritten outputs are counted, and the moves of a claim that lacks some of its records.
 - That an account lists each of its items just once, with the right change, in `items()`, `discrepancies()` and its statements. Their sum is proved.
 - A summary row's `discrepancy_count`, and how the row divides its change between `permitted` and `discrepancies`.
 - That an account gets a bridge if only a stage in the middle has it.
@@ -260,4 +269,4 @@ A split, merge or regrouping is only judged by its totals, as the three rules un
 - Which items share a line in a statement, and that each line shows the sum of its own items. Also the order and text of the lines, the number at the foot, and that a short statement leaves out every permitted line of zeros.
 - `origins`, `trail`, the summary's order and table, the failures' texts and JSON.
 
-The tests plant faults in made-up conversions, and compare some 80,000 small reports with a plain model. Other models check the three rules for what has moved, and the short statement. Totals are 128 bits wide, and their arithmetic and the indexes are checked at run time. `origins` panics if an item's stage isn't in the plan.
+The tests plant faults in made-up conversions, and compare some 80,000 small reports with a plain model. Other models check the three rules for what has moved, the clashes and the short statement, and one tries every choice among records that share an id. Totals are 128 bits wide, and their arithmetic and the indexes are checked at run time. `origins` panics if an item's stage isn't in the plan.
