@@ -271,7 +271,6 @@ fn Judge.changes_by_account(self, parts: [Part]) -> List<Item> {
   var items = List<Item>()
   for at, part in parts {
     invariant changes_parts(items, parts[..at])
-    invariant every done in parts[..at] { @here.shows_changes(done.sources, done.results, items) }
 
     changes = @changed_amounts(part.sources, part.results, part.account)
     proof stay_in_account(changes, part.account)

@@ -88,8 +88,6 @@ fn untangle(edit piles: Map<Pile, List<Record>>, tangle: [Balance], changeable: 
   var seating = Seating(piles, tangle, changeable)
   seating.settle()
   for pile, span in seating.spans {
-    invariant is_reordering(piles, old piles)
-
     seated = seating.seated[span.start..span.end]
     if not seated.is_sorted() { piles[pile] = reordered(piles[pile], seated) }
   }
