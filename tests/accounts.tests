@@ -1,6 +1,6 @@
 // The bridge for one account.
 
-import reconcile { Action, Bridge, Disputed, Ledger, Plan, Report, Stage }
+import reconcile { Bridge, Disputed, Ledger, Plan, Report, Stage }
 import ./conversions { bridge_of, lines, load, pair, passed }
 
 // The account's opening, the change of each item and its closing. Discrepancies are marked.

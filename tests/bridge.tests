@@ -1,31 +1,15 @@
 // Whole conversions, as a user of the package sees them.
 
-import reconcile {
-  Bridge, Cause, Claim, Ledger, Place, Plan, Report, Stage, Totals, Trail, Unreported,
-}
-import ../src/samples { rows }
+import reconcile { Bridge, Cause, Place, Plan, Report, Stage, Totals, Trail, Unreported }
+import ./conversions { bridge_under, passed, report_by }
 
-fn new_ledger() -> Ledger {
-  Ledger(Plan {
-    measures: ["cents"],
-    stages: [
-      Stage { name: "clean", may: [:reject("test"), :merge] },
-      Stage { name: "shape", may: [:split, :rename, :create("fee")] },
-      Stage { name: "load" },
-    ],
-  })
-}
-
-fn report(stage: Str, inputs: Str, outputs: Str, claims: [Claim] = []) -> Report {
-  Report { stage, inputs: rows(inputs), outputs: rows(outputs), claims }
-}
-
-fn passed(stage: Str, records: Str) -> Report { Report.extract(stage, rows(records)) }
-
-fn bridge_of(reports: [Report]) -> Bridge {
-  var ledger = new_ledger()
-  for each in reports { _ = ledger.submit(each) }
-  ledger.bridge()
+const plan = Plan {
+  measures: ["cents"],
+  stages: [
+    Stage { name: "clean", may: [:reject("test"), :merge] },
+    Stage { name: "shape", may: [:split, :rename, :create("fee")] },
+    Stage { name: "load" },
+  ],
 }
 
 fn found(bridge: Bridge) -> List<(Text, Place, Cause, Int, i128)> {
@@ -34,12 +18,12 @@ fn found(bridge: Bridge) -> List<(Text, Place, Cause, Int, i128)> {
 }
 
 test "a conversion that explains itself is clean" {
-  bridge = bridge_of([
-    report("clean", "a=1 b=2 c=4 t=8", "ab=3 c=4", [
+  bridge = bridge_under(plan, [
+    report_by("clean", "a=1 b=2 c=4 t=8", "ab=3 c=4", [
       :merged(["a", "b"], "ab"),
       :rejected("t", "test"),
     ]),
-    report("shape", "ab=3 c=4", "ab=3 c1=1 c2=3", [:split("c", ["c1", "c2"])]),
+    report_by("shape", "ab=3 c=4", "ab=3 c1=1 c2=3", [:split("c", ["c1", "c2"])]),
     passed("load", "ab=3 c1=1 c2=3"),
   ])
 
@@ -55,8 +39,11 @@ test "a conversion that explains itself is clean" {
 
 test "later stages aren't blamed for a discrepancy that they carry along" {
   rest = "a=2 c=4 c=4"
-  bridge =
-    bridge_of([report("clean", "a=1 b=2 c=4", rest), passed("shape", rest), passed("load", rest)])
+  bridge = bridge_under(plan, [
+    report_by("clean", "a=1 b=2 c=4", rest),
+    passed("shape", rest),
+    passed("load", rest),
+  ])
   expect found(bridge) == [
     ("clean", :within, :forbidden(:change("cents")), 0, 1),
     ("clean", :within, :lost, -1, -2),
@@ -65,15 +52,21 @@ test "later stages aren't blamed for a discrepancy that they carry along" {
 }
 
 test "what goes wrong between two stages is found on arrival at the second" {
-  bridge =
-    bridge_of([passed("clean", "a=1 b=2"), passed("shape", "a=1 b=2"), passed("load", "a=3")])
+  bridge = bridge_under(plan, [
+    passed("clean", "a=1 b=2"),
+    passed("shape", "a=1 b=2"),
+    passed("load", "a=3"),
+  ])
   expect found(bridge)
     == [("load", :arrival, :forbidden(:change("cents")), 0, 2), ("load", :arrival, :lost, -1, -2)]
 }
 
 test "an error that a later stage undoes is reported at both" {
-  bridge =
-    bridge_of([report("clean", "a=1", "a=6"), passed("shape", "a=6"), report("load", "a=6", "a=1")])
+  bridge = bridge_under(plan, [
+    report_by("clean", "a=1", "a=6"),
+    passed("shape", "a=6"),
+    report_by("load", "a=6", "a=1"),
+  ])
   expect bridge.opening == bridge.closing and not bridge.is_clean()
   expect found(bridge) == [
     ("clean", :within, :forbidden(:change("cents")), 0, 5),
@@ -82,12 +75,12 @@ test "an error that a later stage undoes is reported at both" {
 }
 
 test "two merges or two splits that are out by opposite amounts are both reported" {
-  bridge = bridge_of([
-    report("clean", "a=1 b=2 c=4 d=8", "ab=8 cd=7", [
+  bridge = bridge_under(plan, [
+    report_by("clean", "a=1 b=2 c=4 d=8", "ab=8 cd=7", [
       :merged(["a", "b"], "ab"),
       :merged(["c", "d"], "cd"),
     ]),
-    report("shape", "ab=8 cd=7", "w=1 x=2 y=4 z=8", [
+    report_by("shape", "ab=8 cd=7", "w=1 x=2 y=4 z=8", [
       :split("ab", ["w", "x"]),
       :split("cd", ["y", "z"]),
     ]),
@@ -105,8 +98,11 @@ test "two merges or two splits that are out by opposite amounts are both reporte
 
 test "an extra copy doesn't make up for the loss of one of two equal copies" {
   (before, after) = ("a=1 a=1 b=1", "a=1 b=1 b=1")
-  bridge =
-    bridge_of([passed("clean", before), report("shape", before, after), passed("load", after)])
+  bridge = bridge_under(plan, [
+    passed("clean", before),
+    report_by("shape", before, after),
+    passed("load", after),
+  ])
   expect found(bridge) == [
     ("clean", :arrival, :shared_id, 0, 0),
     ("shape", :within, :lost, -1, -1),
@@ -115,17 +111,17 @@ test "an extra copy doesn't make up for the loss of one of two equal copies" {
 }
 
 test "only the latest attempt at a batch is counted, and only once" {
-  first = report("clean", "a=1 b=2", "a=1")
+  first = report_by("clean", "a=1 b=2", "a=1")
   retry = Report { ..passed("clean", "a=1 b=2"), attempt: 2 }
   shape = passed("shape", "a=1 b=2")
-  bridge = bridge_of([passed("load", "a=1 b=2"), first, shape, retry, shape, retry, first])
+  bridge = bridge_under(plan, [passed("load", "a=1 b=2"), first, shape, retry, shape, retry, first])
   expect bridge.items.is_empty()
   expect bridge.opening == Totals { records: 2, amounts: [3] }
 }
 
 test "a record is only followed through the claim that got it" {
-  bridge = bridge_of([
-    report("clean", "a=1", "", [:rejected("a", "test"), :rejected("a", "test")]),
+  bridge = bridge_under(plan, [
+    report_by("clean", "a=1", "", [:rejected("a", "test"), :rejected("a", "test")]),
     passed("shape", ""),
     passed("load", ""),
   ])
@@ -136,9 +132,9 @@ test "a record is only followed through the claim that got it" {
 }
 
 test "a claim can name records from another batch of its stage" {
-  bridge = bridge_of([
-    Report { ..report("clean", "a=1", ""), batch: "1" },
-    Report { ..report("clean", "b=2", "ab=3", [:merged(["a", "b"], "ab")]), batch: "2" },
+  bridge = bridge_under(plan, [
+    Report { ..report_by("clean", "a=1", ""), batch: "1" },
+    Report { ..report_by("clean", "b=2", "ab=3", [:merged(["a", "b"], "ab")]), batch: "2" },
     passed("shape", "ab=3"),
     passed("load", "ab=3"),
   ])
@@ -147,7 +143,7 @@ test "a claim can name records from another batch of its stage" {
 }
 
 test "batches that overlap can't pass as a larger opening" {
-  bridge = bridge_of([
+  bridge = bridge_under(plan, [
     Report { ..passed("clean", "a=1"), batch: "1" },
     Report { ..passed("clean", "a=1"), batch: "2" },
     passed("shape", "a=1 a=1"),
@@ -158,9 +154,9 @@ test "batches that overlap can't pass as a larger opening" {
 }
 
 test "a stage that gives two records one id is the only one blamed" {
-  bridge = bridge_of([
+  bridge = bridge_under(plan, [
     passed("clean", "a=1 b=2"),
-    report("shape", "a=1 b=2", "b=1 b=2", [:renamed("a", "b")]),
+    report_by("shape", "a=1 b=2", "b=1 b=2", [:renamed("a", "b")]),
     passed("load", "b=1 b=2"),
   ])
 
@@ -168,15 +164,19 @@ test "a stage that gives two records one id is the only one blamed" {
 }
 
 test "there's no bridge until every stage has reported" {
-  expect bridge_of([passed("clean", ""), passed("load", "")]) fails Unreported { stage: "shape" }
-  expect bridge_of([passed("clean", ""), passed("shape", ""), passed("load", "")]).is_clean()
+  expect bridge_under(plan, [passed("clean", ""), passed("load", "")]) fails Unreported {
+    stage: "shape",
+  }
+
+  expect bridge_under(plan, [passed("clean", ""), passed("shape", ""), passed("load", "")])
+    .is_clean()
 }
 
 test "a lost part is followed back through a split and a merge" {
-  bridge = bridge_of([
-    report("clean", "a=1 b=2 c=4", "ab=3 c=4", [:merged(["a", "b"], "ab")]),
-    report("shape", "ab=3 c=4", "x=1 y=2 c=4", [:split("ab", ["x", "y"])]),
-    report("load", "x=1 y=2 c=4", "x=1 c=4"),
+  bridge = bridge_under(plan, [
+    report_by("clean", "a=1 b=2 c=4", "ab=3 c=4", [:merged(["a", "b"], "ab")]),
+    report_by("shape", "ab=3 c=4", "x=1 y=2 c=4", [:split("ab", ["x", "y"])]),
+    report_by("load", "x=1 y=2 c=4", "x=1 c=4"),
   ])
 
   expect bridge.discrepancies().map(item => bridge.origins(item)) == [["a", "b"]]
@@ -186,14 +186,14 @@ test "a lost part is followed back through a split and a merge" {
 }
 
 test "a trail follows the record, and not an id that's used again" {
-  bridge = bridge_of([
+  bridge = bridge_under(plan, [
     passed("clean", "1=1 2=2"),
-    report("shape", "1=1 2=2", "1=9 2=1 3=2", [
+    report_by("shape", "1=1 2=2", "1=9 2=1 3=2", [
       :renamed("1", "2"),
       :renamed("2", "3"),
       :created("1", "fee"),
     ]),
-    report("load", "1=9 2=1 3=2", "3=2"),
+    report_by("load", "1=9 2=1 3=2", "3=2"),
   ])
 
   expect bridge.discrepancies().map(item => bridge.origins(item)) == [[], ["1"]]
@@ -203,10 +203,10 @@ test "a trail follows the record, and not an id that's used again" {
 
 test "a trail goes on if a rejected record was written anyway, or only one copy was rejected" {
   inputs = each("a=1", "a=1 a=1")
-  bridge = bridge_of([
-    report("clean", inputs, "a=1", [:rejected("a", "test")]),
+  bridge = bridge_under(plan, [
+    report_by("clean", inputs, "a=1", [:rejected("a", "test")]),
     passed("shape", "a=1"),
-    report("load", "a=1", "a=2"),
+    report_by("load", "a=1", "a=2"),
   ])
 
   expect bridge.trail("a") == Trail { items: bridge.items, closing_ids: ["a"] }

@@ -1,13 +1,14 @@
 // Several renames or merges name one new id, and fewer records were written with it.
 
-import reconcile { Action, Bridge, Claim, Item, Ledger, Plan, Record, Report, Stage, Totals }
+import reconcile { Action, Claim, Item, Record, Report, Totals }
 import ../src/samples { rows }
+import ./conversions { bridge_of }
 
-fn bridge_of(report: Report, measures: [Text], changes: [Text]) -> Bridge {
-  may = [Action.rename, Action.merge] + changes.map(measure => Action.change(measure))
-  var ledger = Ledger(Plan { measures, stages: [Stage { name: "load", may }] })
-  _ = ledger.submit(report)
-  ledger.bridge()
+const may_clash: List<Action> = [:rename, :merge]
+const with_fee: List<Text> = ["cents", "fee"]
+
+fn may_change(measures: [Text]) -> List<Action> {
+  may_clash + measures.map(measure => Action.change(measure))
 }
 
 // The stage claims to have renamed each of its inputs to x.
@@ -19,12 +20,12 @@ fn renames(inputs: Str, outputs: Str) -> Report {
 fn line(item: Item) -> Text { "{item}: {item.change.records} {item.change.amounts}" }
 
 fn discrepancies(report: Report) -> List<Text> {
-  bridge_of(report, ["cents"], []).discrepancies().map(line)
+  bridge_of([report], may_clash).discrepancies().map(line)
 }
 
 test "the record that was overwritten is the one that's called missing" {
   changes: List<Text> = each([], ["cents"])
-  bridge = bridge_of(renames("a=100 b=250", "x=250"), ["cents"], changes)
+  bridge = bridge_of([renames("a=100 b=250", "x=250")], may_change(changes))
   expect bridge.items.map(line) == [
     "load: renamed, a -> nothing: 0 [0]",
     "load: never wrote x, which it claims to have made from a: -1 [-100]",
@@ -56,7 +57,7 @@ test "each of several records goes to its own claim" {
     "load: several records have the id x: 0 [0]",
   ]
 
-  bridge = bridge_of(report, ["cents"], [])
+  bridge = bridge_of([report], may_clash)
   expect bridge.closing == Totals { records: 2, amounts: [290] }
   expect bridge.discrepancies().map(item => bridge.origins(item)) == [["a"], ["b", "c"]]
 }
@@ -64,7 +65,7 @@ test "each of several records goes to its own claim" {
 test "a merge is matched by the total of its inputs" {
   claims: List<Claim> = [:merged(["a", "b"], "x"), :merged(["c", "d"], "x")]
   report = Report { ..renames("a=1 b=2 c=10 d=20", "x=30"), claims }
-  expect bridge_of(report, ["cents"], []).items.map(line) == [
+  expect bridge_of([report], may_clash).items.map(line) == [
     "load: merged, a + b -> nothing: -1 [0]",
     "load: never wrote x, which it claims to have made from a + b: -1 [-3]",
     "load: merged, c + d -> x: -1 [0]",
@@ -78,7 +79,7 @@ test "without an exact match, it's enough to match in what may not change" {
     outputs: [Record { id: "x", amounts: [250, 9] }],
   }
 
-  expect bridge_of(report, ["cents", "fee"], ["fee"]).items.map(line) == [
+  expect bridge_of([report], may_change(["fee"]), with_fee).items.map(line) == [
     "load: renamed, a -> nothing: 0 [0, 0]",
     "load: never wrote x, which it claims to have made from a: -1 [-100, -1]",
     "load: renamed, b -> x: 0 [0, 0]",
@@ -88,7 +89,7 @@ test "without an exact match, it's enough to match in what may not change" {
 
 test "one of the records may have had the id already, if a claim names it" {
   (written, gone, kept) = each(("x=1", "x", "a"), ("x=2", "a", "x"))
-  bridge = bridge_of(renames("a=1 x=2", written), ["cents"], [])
+  bridge = bridge_of([renames("a=1 x=2", written)], may_clash)
   expect bridge.discrepancies().map(item => bridge.origins(item)) == [[gone]]
   expect bridge.trail(gone)?.closing_ids == [] and bridge.trail(kept)?.closing_ids == ["x"]
 }
@@ -174,7 +175,7 @@ test "a stage that overwrites records is charged with just those, and with no ch
   }
 
   changes: List<Text> = if may_change_fee { ["fee"] } else { [] }
-  items = bridge_of(report, ["cents", "fee"], changes).items
+  items = bridge_of([report], may_change(changes), with_fee).items
   expect not items.any(item => item.cause is :permitted(:change(_)) | :forbidden(:change(_)))
   expect items.filter(item => item.cause is :unwritten(_)).map(item => item.change.amounts).sorted()
     == gone.sorted()
@@ -234,7 +235,7 @@ test "each written record goes to the claim that the rule gives it to" (
   changes: List<Text> = if may_change_fee { ["fee"] } else { [] }
   for count in 0..named.size {
     report.outputs = written[..count].map(row => row.record("x"))
-    items = bridge_of(report, ["cents", "fee"], changes).items
+    items = bridge_of([report], may_change(changes), with_fee).items
     expect rivals.map(
       rival => fit_shown(
         items.filter(item => item.sources == rival.inputs.map(record => record.id))
@@ -275,7 +276,7 @@ test "claims that fit a record equally well get it by their accounts, and then b
   changes: List<Text> = if may_change_fee { ["fee"] } else { [] }
   for count in 1..rivals.size {
     report.outputs = List.filled(count, record)
-    items = bridge_of(report, ["cents", "fee"], changes).items
+    items = bridge_of([report], may_change(changes), with_fee).items
     expect items.filter(item => item.cause is :unwritten(_)).map(item => item.sources)
       == ranked[count..].map(rival => rival.ids).sorted()
   }

@@ -1,6 +1,7 @@
 // Compares the choice among records that share an id with a model that tries every one.
 
-import reconcile { Action, Bridge, Claim, Ledger, Plan, Record, Report, Stage }
+import reconcile { Action, Bridge, Claim, Record, Report }
+import ./conversions { bridge_of }
 
 // With so few of each, copies are common, and so are wrong choices that happen to balance.
 type Id = a | b
@@ -99,13 +100,10 @@ fn Work.add(edit self, step: Step, account: Account, twist: Twist, changeable: [
 
 const measures: List<Text> = ["cents", "kg"]
 
-fn bridge_of(report: Report, changeable: [Int], moves: [Action] = []) -> Bridge {
-  var may: List<Action> = [:rename, :split, :merge, :regroup, :reject("x"), :create("x")]
-  may.append(changeable.map(at => Action.change(measures[at])))
-  may.extend(moves)
-  var ledger = Ledger(Plan { measures, stages: [Stage { name: "s", may }] })
-  _ = ledger.submit(report)
-  ledger.bridge()
+// The stage may make any claim, and change the measures at these positions.
+fn permissions(changeable: [Int]) -> List<Action> {
+  claims: List<Action> = [:rename, :split, :merge, :regroup, :reject("x"), :create("x")]
+  claims + changeable.map(at => Action.change(measures[at]))
 }
 
 // A claim that rule 3 forbids has moved something too, though it's worse not to know what.
@@ -146,9 +144,10 @@ test "a stage that changed and moved nothing is shown neither, whatever it may d
   for (step, account) in steps { work.add(step, account, Twist {}, []) }
 
   may_move = moves.map(((from, to)) => Action.move(from.name, to.name))
-  permissions: List<List<Int>> = [[], [0], [1], [0, 1]]
-  for changeable in permissions {
-    expect shown(bridge_of(work.report, changeable, may_move)) == nothing_shown
+  choices: List<List<Int>> = [[], [0], [1], [0, 1]]
+  for changeable in choices {
+    expect shown(bridge_of([work.report], permissions(changeable) + may_move, measures))
+      == nothing_shown
   }
 }
 
@@ -221,7 +220,7 @@ test "no choice has fewer changes, and none with as few is spared a move" (
 }
 
 fn Work.check(self, changeable: [Int]) {
-  expect shown(bridge_of(@report, changeable))
+  expect shown(bridge_of([@report], permissions(changeable), measures))
     == best(@groups, @report.inputs, @report.outputs, changeable)
 }
 
@@ -241,6 +240,7 @@ test "two copies that each changed one measure aren't paired so that each change
     outputs: [Record { id: "k", amounts: [0, 2] }, Record { id: "k", amounts: [3, 1] }],
   }
 
-  changes = bridge_of(report, [0, 1]).items.filter(item => item.cause != :shared_id)
+  changes = bridge_of([report], permissions([0, 1]), measures).items
+    .filter(item => item.cause != :shared_id)
   expect changes.map(item => item.change.amounts).sorted() == [[-2, 0], [2, 0]]
 }

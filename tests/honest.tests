@@ -1,6 +1,7 @@
 // Draws stages that do every kind of thing to records that share ids, and do it correctly.
 
-import reconcile { Action, Claim, Ledger, Plan, Record, Report, Stage }
+import reconcile { Action, Claim, Record, Report }
+import ./conversions { blame, cents_and_kg, claims_only }
 
 // With so few ids and amounts, copies are common, and so are wrong choices that happen to balance.
 type Id = a | b
@@ -76,22 +77,14 @@ fn report_of(steps: [Step]) -> Report {
   report
 }
 
-const actions: List<Action> = [:rename, :split, :merge, :regroup, :reject("copy")]
-
-fn blame_for(report: Report, may: [Action]) -> List<Text> {
-  var ledger = Ledger(Plan { measures: ["cents", "kg"], stages: [Stage { name: "s", may }] })
-  _ = ledger.submit(report)
-  ledger.bridge().discrepancies().filter(item => item.place == :within).map(item => "{item}")
-}
-
 test "an honest stage isn't blamed, whatever it does with copies" (steps: [Step; 4]) {
-  expect blame_for(report_of(steps), actions) == []
+  expect blame(report_of(steps), claims_only, cents_and_kg) == []
 }
 
 test "nor is one that reprices them as well" (steps: [Step; 4], prices: [Amount; 8]) {
   var report = report_of(steps)
   for at, edit output in report.outputs { output.amounts[0] = prices[at] }
-  expect blame_for(report, actions + [Action.change("cents")]) == []
+  expect blame(report, claims_only + [Action.change("cents")], cents_and_kg) == []
 }
 
 // This took too many tries, when copies with the same weight were each tried in turn.
@@ -105,7 +98,7 @@ test "copies that only differ in price don't use up the search" {
   ])
 
   for at, edit output in report.outputs { output.amounts[0] = Int(at == 2) }
-  expect blame_for(report, actions + [Action.change("cents")]) == []
+  expect blame(report, claims_only + [Action.change("cents")], cents_and_kg) == []
 }
 
 type Account = north | south | west
@@ -132,12 +125,16 @@ fn report_in(steps: [(Step, Account, Account?)]) -> Report {
 test "one that keeps each copy in its account is charged with no move" (
   steps: [(Step, Account); 4],
 ) {
-  expect blame_for(report_in(steps.map(((step, account)) => (step, account, none))), actions) == []
+  expect blame(
+    report_in(steps.map(((step, account)) => (step, account, none))),
+    claims_only,
+    cents_and_kg,
+  ) == []
 }
 
 test "one that may move copies anywhere isn't blamed for their amounts" (
   steps: [(Step, Account, Account?); 3],
 ) {
   moves = Account.all.flat_map(from => Account.all.map(to => Action.move(from.name, to.name)))
-  expect blame_for(report_in(steps), actions + moves) == []
+  expect blame(report_in(steps), claims_only + moves, cents_and_kg) == []
 }

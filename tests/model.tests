@@ -1,14 +1,8 @@
 // Tries reports that make no particular sense, against plain statements of the rules.
 
-import reconcile { Action, Bridge, Claim, Item, Ledger, Place, Plan, Record, Report, Stage, Totals }
+import reconcile { Action, Claim, Item, Place, Record, Report, Totals }
 import ../src/samples { rows }
-
-fn bridge_of(reports: [Report], may: [Action]) -> Bridge {
-  stages = reports.map(report => Stage { name: report.stage, may })
-  var ledger = Ledger(Plan { measures: ["cents"], stages })
-  for report in reports { _ = ledger.submit(report) }
-  ledger.bridge()
-}
+import ./conversions { bridge_of }
 
 fn parts(stated: Claim) -> (Action, List<Text>, List<Text>) {
   match stated {

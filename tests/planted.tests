@@ -2,9 +2,8 @@
 // goes, so the answer that's expected owes nothing to the package's matching.
 
 import random
-import reconcile {
-  Action, Bridge, Cause, Claim, Item, Ledger, Place, Plan, Record, Report, Stage, Totals,
-}
+import reconcile { Action, Bridge, Cause, Claim, Item, Place, Plan, Record, Report, Stage, Totals }
+import ./conversions { bridge_under }
 
 type Amount = Int where -3 <= it <= 3
 type Error = Amount where it != 0
@@ -246,9 +245,7 @@ fn deliver(reports: [Report], seed: u32) -> Bridge {
 
   rng.shuffle(edit mail)
   stages = reports.map(report => Stage { name: report.stage, may: permitted })
-  var ledger = Ledger(Plan { measures: ["cents", "kg"], stages })
-  for report in mail { _ = ledger.submit(report) }
-  ledger.bridge()
+  bridge_under(Plan { measures: ["cents", "kg"], stages }, mail)
 }
 
 test "every action and every fault is listed once, where it happened" (
