@@ -82,3 +82,12 @@ test "an account that only a replaced report had is gone" {
   kept = try ledger.bridge().account("A")
   expect kept.is_clean()
 }
+
+test "a record that's rejected twice is a discrepancy in the empty account, and not its own" {
+  bridge =
+    bridge_of([load("a=100@A", "", [:rejected("a", "x"), :rejected("a", "x")])], [:reject("x")])
+  expect bridge.items.map(item => item.cause) == [:permitted(:reject("x")), :unread(["a"])]
+  expect bridge.account("A")?.is_clean() == true
+  expect shown(bridge, "A") == "(1, 100) (-1, -100) (0, 0)"
+  expect shown(bridge, "") == "(0, 0) !(0, 0) (0, 0)"
+}

@@ -1,7 +1,7 @@
 // Whole conversions, as a user of the package sees them.
 
 import reconcile { Bridge, Cause, Place, Plan, Report, Stage, Totals, Trail, Unreported }
-import ./conversions { bridge_under, passed, report_by }
+import ./conversions { bridge_of, bridge_under, lines, load, pair, passed, report_by }
 
 const plan = Plan {
   measures: ["cents"],
@@ -94,6 +94,12 @@ test "two merges or two splits that are out by opposite amounts are both reporte
     ("shape", :within, :forbidden(:change("cents")), 0, -5),
     ("shape", :within, :forbidden(:change("cents")), 0, 5),
   ]
+}
+
+test "only the total of a split is checked" {
+  bridge = bridge_of([load("a=100", "x=1000 y=-900", [:split("a", ["x", "y"])])], [:split])
+  expect bridge.is_clean() and pair(bridge.closing) == "(2, 100)"
+  expect lines(bridge.items) == ["load: split, a -> x + y |  (1, 0)"]
 }
 
 test "an extra copy doesn't make up for the loss of one of two equal copies" {

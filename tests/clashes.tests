@@ -2,7 +2,7 @@
 
 import reconcile { Action, Claim, Item, Record, Report, Totals }
 import ../src/samples { rows }
-import ./conversions { bridge_of }
+import ./conversions { bridge_of, load }
 
 const may_clash: List<Action> = [:rename, :merge]
 const with_fee: List<Text> = ["cents", "fee"]
@@ -110,6 +110,15 @@ test "a clash doesn't take a split's output, or change who gets an input that's 
   expect discrepancies(Report { ..clash, claims: clash.claims + [Claim.renamed("b", "y")] }) == [
     "load: never wrote x, which it claims to have made from b: -1 [-1]",
     "load: claims b, which it didn't read or has already accounted for: 0 [0]",
+  ]
+}
+
+test "a rename onto the id of a record that no claim names isn't a clash, and takes the output" {
+  bridge = bridge_of([load("a=100 b=20", "a=100", [:renamed("b", "a")])], [:rename])
+  expect bridge.items.map(line) == [
+    "load: renamed, b -> a: 0 [0]",
+    "load: changed cents without permission, b -> a: 0 [80]",
+    "load: lost a: -1 [-100]",
   ]
 }
 

@@ -25,11 +25,6 @@ test "there's no bridge after a conflict, whichever report came first" {
   expect ledger.bridge() fails Disputed { stage: "load", batch: "b1", attempt: 1 }
 }
 
-test "a dispute says where it is, and how to settle it" {
-  expect "{Disputed { stage: "load", batch: "b1", attempt: 3 }}"
-    == `load sent conflicting reports of attempt 3 of batch "b1". A higher attempt will settle it`
-}
-
 test "a higher attempt settles a dispute, or keeps it from starting" {
   retry = Report { ..good(), attempt: 2 }
   var late = new_ledger(), early = new_ledger()

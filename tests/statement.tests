@@ -63,6 +63,19 @@ test "records need no amounts, and an id can't forge a line" {
     """
 }
 
+test "a statement shows totals and changes beyond the range of one amount" {
+  (most, least) = (Int.max_value(), Int.min_value())
+  expect bridge_of([load("a={most} b={most}", "a={most} b={least}")]).statement() == """
+    records                  cents
+          2   18446744073709551614  Opening
+          0  -18446744073709551615  ! load: changed cents without permission, b -> b
+          2                     -1  After load
+          2                     -1  Closing
+    1 discrepancy
+
+    """
+}
+
 fn remapped() -> Bridge {
   report = load("a=1@A b=2@A c=4@B d=8@C e=16@B f=32@B", "a=1@B b=2@B c=4@A d=8@B e=17@D", [
     :rejected("f", "test"),
