@@ -89,7 +89,7 @@ fn sort_into_kinds(seating: Seating, goal: Goal) -> (List<List<Kind>>, List<Size
   }
 
   for _, pile in seating.spans {
-    var by_traits = Map<(List<i128>, Str), Size>()
+    var by_traits = Map<Traits, Size>()
     edit own = kinds[pile.start]
     for number in seating.seated[pile.start..pile.end].sorted_by(number => ranks[number]) {
       lot = seating.copies[number]

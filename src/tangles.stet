@@ -6,9 +6,9 @@ part referee, seating, search
 import graph { UnionFind }
 
 import ./copies { Copies, Side }
+import ./likeness { Traits, without }
 import ./report { Transfer, is_claimed }
 import ./totals { Record }
-import ./turns { without }
 
 // In general this is the subset sum problem, so there has to be a limit. A tangle that has more
 // seats is left as it was, and a search that needs more tries gives up. README.md gives both.

@@ -3,6 +3,7 @@
 // don't settle it, it goes by the accounts, so that it isn't blamed for moves either.
 
 import ./accounts { has_several_accounts, only_account }
+import ./likeness { Likeness, Traits }
 import ./tangles { best_pairs }
 import ./totals { Record }
 
@@ -33,19 +34,14 @@ fn assign_turns(copies: [Record], wishes: [Wish], changeable: [Size]) -> List<Si
   var turns = List<Size?>.filled(copies.size, none)
   var unmet = List<Size>.filled_by(wishes.size, turn => turn)
 
-  // The copies at the front have outputs of their own, so only the back is searched for an exact
-  // match, or for an account. After that, it's enough to match in what has to be conserved.
   back = max(copies.size - wishes.size, 0)
-  by_account = do_accounts_differ(copies, wishes)
-  for (likeness, start) in [
-    (Likeness { ignored: [], same_account: true }, back),
-    (Likeness { ignored: [] }, back),
-    (Likeness { ignored: changeable, same_account: true }, back),
-    (Likeness { ignored: changeable }, 0),
-    (Likeness { ignored: none, same_account: true }, back),
-  ] {
-    if unmet.is_empty() or (likeness.same_account and not by_account) { continue }
-    grant(copies[start..], wishes, likeness, edit turns[start..], edit unmet)
+  for likeness in Likeness.ranking(by_account: do_accounts_differ(copies, wishes)) {
+    if unmet.is_empty() { break }
+
+    // The copies at the front have outputs of their own, so they're only taken as the last way to
+    // match what has to be conserved.
+    start = if likeness == :repriced_and_moved { 0 } else { back }
+    grant(copies[start..], wishes, likeness, changeable, edit turns[start..], edit unmet)
   }
 
   unmet.reverse()
@@ -66,17 +62,21 @@ fn grant(
   copies: [Record],
   wishes: [Wish],
   likeness: Likeness,
+  changeable: [Size],
   edit turns: [Size?],
   edit unmet: List<Size>,
 ) {
-  var by_key = Map<Traits, List<Size>>()
+  var by_traits = Map<Traits, List<Size>>()
   for at, record in copies {
-    if turns[at] is none { by_key.get_or_insert(likeness.key(record), []).push(at) }
+    if turns[at] is none {
+      by_traits.get_or_insert(likeness.traits_of(record, changeable), []).push(at)
+    }
   }
 
   for turn in replace(edit unmet, []) {
-    if likeness.wished_key(wishes[turn]) is some(key)
-        and edit by_key.get(key) is some(free)
+    wish = wishes[turn]
+    if likeness.traits_for(wish.amounts, wish.account, changeable) is some(traits)
+        and edit by_traits.get(traits) is some(free)
         and free.pop() is some(at) {
       turns[at] = turn
     } else {
@@ -96,9 +96,14 @@ internal fn line_up(
 
   var left_in = copy inputs, left_out = copy outputs
   var paired_in = List<Record>(), paired_out = List<Record>()
-  for likeness in likenesses(changeable, has_several_accounts(inputs, outputs)) {
-    (alike_in, rest_in) = split_alike(left_in, left_out, likeness)
-    (alike_out, rest_out) = split_alike(left_out, left_in, likeness)
+
+  // The closest likeness would only find records that are the same.
+  for likeness in Likeness.ranking(by_account: has_several_accounts(inputs, outputs))[1..] {
+    // If nothing may change, a match in what's conserved is an exact one, which has been tried.
+    if likeness.compared == :conserved_measures and changeable.is_empty() { continue }
+
+    (alike_in, rest_in) = split_alike(left_in, left_out, likeness, changeable)
+    (alike_out, rest_out) = split_alike(left_out, left_in, likeness, changeable)
     paired_in.append(alike_in)
     paired_out.append(alike_out)
     left_in = rest_in
@@ -116,39 +121,24 @@ internal fn line_up(
   }
 }
 
-// Amounts decide, and accounts only choose among records that are equally close in those.
-fn likenesses(changeable: [Size], by_account: Bool) -> List<Likeness> {
-  var ranked = List<Likeness>()
-  if by_account { ranked.push(Likeness { ignored: [] }) }
-  if not changeable.is_empty() {
-    if by_account {
-      ranked.push(Likeness { ignored: changeable, same_account: true })
-    }
-
-    ranked.push(Likeness { ignored: changeable })
-  }
-
-  if by_account { ranked.push(Likeness { ignored: none, same_account: true }) }
-  ranked
-}
-
 // Returns the copies that each have one of the others that's like them, and then the rest. Doing
 // that for both sides puts the first lists in matching order.
 fn split_alike(
   copies: [Record],
   others: [Record],
   likeness: Likeness,
+  changeable: [Size],
 ) -> (List<Record>, List<Record>) {
   claim is_permutation(result.0 + result.1, copies)
 
   var spare = Map<Traits, Int>()
-  for record in others { spare.increment(likeness.key(record)) }
+  for record in others { spare.increment(likeness.traits_of(record, changeable)) }
 
   var alike = List<Record>(), rest = List<Record>()
   for at, record in copies {
     invariant is_permutation(alike + rest, copies[..at])
 
-    if edit spare.get(likeness.key(record)) is some(count) and count > 0 {
+    if edit spare.get(likeness.traits_of(record, changeable)) is some(count) and count > 0 {
       count -= 1
       alike.push(record)
     } else {
@@ -156,39 +146,6 @@ fn split_alike(
     }
   }
 
-  alike.sort_by(record => likeness.key(record))
+  alike.sort_by(record => likeness.traits_of(record, changeable))
   (alike, rest)
-}
-
-// What two records need in common to be taken for each other. `ignored` has the positions of the
-// measures that may differ, and is none if they all may.
-data Likeness { ignored: List<Size>?, same_account: Bool = false }
-
-// The amounts and the account, as far as they matter.
-type Traits = (List<i128>, Str)
-
-fn Likeness.key(self, record: Record) -> Traits {
-  amounts = if @ignored is some(ignored) { conserved(record, ignored) } else { List<i128>() }
-  (amounts, if @same_account { record.account[..] } else { "" })
-}
-
-// Returns none if the wish doesn't say enough to be matched in this way.
-fn Likeness.wished_key(self, wish: Wish) -> Traits? {
-  amounts = if @ignored is some(ignored) {
-    without(try wish.amounts, ignored)
-  } else {
-    List<i128>()
-  }
-
-  (amounts, if @same_account { (try wish.account)[..] } else { "" })
-}
-
-fn conserved(record: Record, changeable: [Size]) -> List<i128> {
-  without(record.amounts.map(amount => i128(amount)), changeable)
-}
-
-internal fn without(take amounts: List<i128>, measures: [Size]) -> List<i128> {
-  var rest = amounts
-  for at in measures { rest[at] = 0 }
-  rest
 }
