@@ -9,9 +9,47 @@ internal fn account_label(account: Str) -> Str {
   if account == "" { "(no account)" } else { account }
 }
 
-// The account that a claim's items belong to: the one that has all its inputs, or else the one that
-// has all its outputs. Returns none if neither side shows what went where. `home_among` in
-// referee.stet has to agree with this.
+// The accounts that some records are in.
+internal type Spread = nowhere | one(account: Str) | several
+
+internal fn Spread.of(records: [Record]) -> Spread {
+  first = records.first() else return :nowhere
+  if records.all(record => record.account == first.account) {
+    :one(first.account)
+  } else {
+    :several
+  }
+}
+
+internal fn Spread.plus(self, other: Spread) -> Spread {
+  if self is :nowhere { return other }
+  if other is :nowhere or other == self { self } else { :several }
+}
+
+// Returns none if there are no records, or if they're in several accounts.
+internal fn Spread.only_account(self) -> Str? {
+  if self is :one(account) { account } else { none }
+}
+
+// A claim's home is the account that its items belong to: the one that has all its inputs, or else
+// the one that has all its outputs. Returns none if neither side shows what went where, and the
+// claim is then checked account by account.
+internal fn choose_home(
+  inputs: Spread,
+  outputs: Spread,
+  lacks_output: Bool,
+  has_input_in: fn(Str) -> Bool,
+) -> Str? {
+  from inputs, outputs
+
+  if inputs is :one(account) { return account }
+  if inputs is :nowhere and outputs is :nowhere { return "" }
+
+  // The inputs in other accounts may have gone no further than an output that was never written.
+  account = try outputs.only_account()
+  if lacks_output and has_input_in(account) { none } else { account }
+}
+
 internal fn home_of(sources: [Record], results: [Record], lacks_output: Bool) -> Str? {
   claim if home(sources, results, lacks_output) is some(account) {
     result is some(found) and found == account
@@ -19,24 +57,12 @@ internal fn home_of(sources: [Record], results: [Record], lacks_output: Bool) ->
     result is none
   }
 
-  if sources.is_empty() and results.is_empty() { return "" }
-  if only_account(sources) is some(account) { return account }
-
-  // The inputs in other accounts may have gone no further than an output that was never written.
-  account = try only_account(results)
-  if lacks_output and sources.any(record => record.account == account) { none } else { account }
-}
-
-// Returns none if there are no records, or if they're in several accounts.
-internal fn only_account(records: [Record]) -> Str? {
-  first = try records.first()
-  if records.all(record => record.account == first.account) { first.account } else { none }
-}
-
-internal fn has_several_accounts(some_records: [Record], others: [Record]) -> Bool {
-  first = some_records.first() else others.first() else return false
-  some_records.any(record => record.account != first.account)
-    or others.any(record => record.account != first.account)
+  choose_home(
+    Spread.of(sources),
+    Spread.of(results),
+    lacks_output,
+    account => sources.any(record => record.account == account),
+  )
 }
 
 // Those of a claim's records that are in one account.
@@ -97,7 +123,7 @@ spec fn are_in_one_account(records: [Record]) -> Bool {
   records.size > 0 and every record in records { record.account == records[0].account }
 }
 
-// The first two of README.md's rules for what has moved. The third is for when this is none.
+// A claim's home, as README.md defines it. If this is none, it's checked account by account.
 internal spec fn home(sources: [Record], results: [Record], lacks_output: Bool) -> Text? {
   if are_in_one_account(sources) {
     sources[0].account
@@ -114,9 +140,21 @@ internal spec fn home(sources: [Record], results: [Record], lacks_output: Bool) 
   }
 }
 
+// The home of a claim whose outputs were all written. That's all that the rules on amounts need,
+// since a claim that lacks an output is never honest, and is never shown a change of an amount.
+internal spec fn home_if_complete(sources: [Record], results: [Record]) -> Text? {
+  home(sources, results, lacks_output: false)
+}
+
 // It's checked account by account, and one of its outputs is in an account that no input has.
 internal spec fn strays(sources: [Record], results: [Record]) -> Bool {
-  home(sources, results, lacks_output: false) is none
+  // A missing output makes no difference. It only costs a claim its home if the outputs that were
+  // found are all in an input's account, and then none of them is in a new one.
+  claim result
+    == (home(sources, results, lacks_output: true) is none
+      and any record in results { held_in(sources, record.account).is_empty() })
+
+  home_if_complete(sources, results) is none
     and any record in results { held_in(sources, record.account).is_empty() }
 }
 

@@ -1,7 +1,7 @@
 // Renames and merges clash if they name one new id, and fewer records were written with it. Some of
 // the claims then have to go without, and this works out which from the amounts and accounts.
 
-import ./accounts { has_several_accounts, only_account }
+import ./accounts { Spread }
 import ./copies { Copies }
 import ./links { Claimed }
 import ./totals { Record, Totals }
@@ -51,7 +51,12 @@ internal fn share_out(
   // A claim that's made up takes nothing, so it's only offered what no other needs.
   line = rivals.sorted_by(at => claims[at].is_made_up())
   width = written[0].amounts.size
-  queue = in_turn(written, line.map(at => wish(claims[at], width)), changeable)
+  wishes = line.map(at => wish(claims[at], width))
+
+  // A rival whose inputs are in several accounts wishes for none, and so yields to one that does.
+  var spread = Spread.of(written)
+  for at in rivals { spread = spread.plus(Spread.of(claims[at].sources)) }
+  queue = in_turn(written, wishes, changeable, by_account: spread is :several)
   Queue { copies: queue.copies, turns: queue.turns.map(turn => line[turn]) }
 }
 
@@ -59,7 +64,6 @@ fn wish(claimed: Claimed, width: Size) -> Wish {
   if claimed.is_made_up() { return Wish {} }
   Wish {
     amounts: Totals.of(claimed.sources, width).amounts,
-    account: only_account(claimed.sources),
-    is_spread: has_several_accounts(claimed.sources, []),
+    account: Spread.of(claimed.sources).only_account(),
   }
 }

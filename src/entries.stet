@@ -93,7 +93,7 @@ internal spec fn Checkpoint.shows_differences(
   results: [Record],
   items: [Item],
 ) -> Bool {
-  if home(sources, results, lacks_output: false) is some(account) {
+  if home_if_complete(sources, results) is some(account) {
     @shows_changes(sources, results, items)
       and (every record in sources {
         record.account == account or any item in items { @moves_input(item, record, account) }
@@ -128,7 +128,7 @@ internal spec fn Checkpoint.is_true_of(self, item: Item, link: Link) -> Bool {
   @has_found(item) and match item.cause {
     :permitted(:move(_, _)) | :forbidden(:move(_, _)) => @is_move_of(item, link)
     :permitted(:change(_)) | :forbidden(:change(_)) => link.must_conserve()
-      and if home(sources, results, lacks_output: false) is none {
+      and if home_if_complete(sources, results) is none {
         any account: Text {
           @is_change_of(item, held_in(sources, account), held_in(results, account))
         }

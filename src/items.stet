@@ -6,7 +6,7 @@ import json { Json }
 
 import ./accounts {
   Part, Share, account_label, accounts_with, are_totals_divided, divide, has_new_account, held_in,
-  home, home_of, is_division, rise_in, strays, total_in,
+  home_if_complete, home_of, is_division, rise_in, strays, total_in,
 }
 import ./links { Claimed, Link, net, results_of, sources_of }
 import ./plan { Action, Stage }

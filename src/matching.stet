@@ -1,7 +1,7 @@
 // Works out which of a stage's outputs came from which of its inputs. Each record ends up in
 // exactly one link, so that an error in one can't be offset by an error in another.
 
-import ./accounts { only_account }
+import ./accounts { Spread }
 import ./clashes { clashes, share_out }
 import ./copies { Copies, Side, gains, pairs_by_role, pairs_gain, pairs_take_all }
 import ./links {
@@ -11,7 +11,7 @@ import ./links {
 import ./report { Transfer, is_claimed }
 import ./tangles { untangled }
 import ./totals { Record, Totals, is_in_order, with_id }
-import ./turns { Wish, in_turn }
+import ./turns { Wish, do_accounts_differ, in_turn }
 
 // The claims take their records first, and what's left is paired by id. `changeable` has the
 // positions of the measures that the stage may change.
@@ -67,9 +67,11 @@ fn Pool.of(inputs: [Record], outputs: [Record], transfers: [Transfer], changeabl
       }
 
       edit copies = by_id.get(id) else panic("a wish is for a record")
+      by_account = do_accounts_differ(copies.on(side), wished)
+      queue = in_turn(copies.on(side), wished, changeable, by_account)
       match side {
-        :inputs => copies.inputs = in_turn(copies.inputs, wished, changeable).copies
-        :outputs => copies.outputs = in_turn(copies.outputs, wished, changeable).copies
+        :inputs => copies.inputs = take queue.copies
+        :outputs => copies.outputs = take queue.copies
       }
     }
   }
@@ -135,7 +137,7 @@ fn wishes(by_id: Map<Text, Copies>, transfers: [Transfer], side: Side) -> Map<Te
     // A record that's alone on its side of a claim has to have the other side's total.
     others = other_ids.filter_map(id => next_copy(by_id, id, other_side, edit taken))
     is_known = ids.size == 1 and others.size == other_ids.size
-    account = only_account(others)
+    account = Spread.of(others).only_account()
     for id in ids {
       copies = by_id.get(id) else continue
       if copies.on(side).size < 2 { continue }

@@ -82,23 +82,17 @@ fn Referee.in_amounts(self, lots: [read Lot], lacks_output: Bool) -> Flaws {
   flaws
 }
 
-// This is `home_of` in accounts.stet, for lots, so change the two together.
 fn home_among(lots: [read Lot], lacks_output: Bool) -> Str? {
-  if side_account(lots, is_input: true) is some(account) { return account }
-  account = try side_account(lots, is_input: false)
-  if lacks_output and lots.any(lot => lot.is_input and lot.account == account) {
-    none
-  } else {
-    account
+  var inputs = Spread.nowhere, outputs = Spread.nowhere
+  for lot in lots {
+    edit side = if lot.is_input { inputs } else { outputs }
+    side = side.plus(:one(lot.account))
   }
-}
 
-// Returns none if that side has no lots, or has them in several accounts.
-fn side_account(lots: [read Lot], is_input: Bool) -> Str? {
-  first = try lots.first_where(lot => lot.is_input == is_input)
-  if lots.all(lot => lot.is_input != is_input or lot.account == first.account) {
-    first.account
-  } else {
-    none
-  }
+  choose_home(
+    inputs,
+    outputs,
+    lacks_output,
+    account => lots.any(lot => lot.is_input and lot.account == account),
+  )
 }

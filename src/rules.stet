@@ -2,7 +2,7 @@
 
 part proofs/rules, proofs/counts, proofs/changes, proofs/permitted, proofs/honest, proofs/clean
 
-import ./accounts { held_in, home, strays }
+import ./accounts { held_in, home_if_complete, strays }
 import ./items {
   Checkpoint, Entry, Item, Listing, Place, items_of, links_of, still_shown, tells_of_unwritten,
 }
@@ -285,7 +285,7 @@ spec fn Crossing.is_faithful(self, sources: [Text], results: [Text]) -> Bool {
 spec fn is_faithful(checkpoint: Checkpoint, sources: [Record], results: [Record]) -> Bool {
   opaque
 
-  if home(sources, results, lacks_output: false) is some(account) {
+  if home_if_complete(sources, results) is some(account) {
     conserves(checkpoint, sources, results)
       and (every record in sources { may_move(checkpoint, record.account, account) })
       and every record in results { may_move(checkpoint, account, record.account) }

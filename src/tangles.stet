@@ -5,6 +5,7 @@ part referee, seating, search
 
 import graph { UnionFind }
 
+import ./accounts { Spread, choose_home }
 import ./copies { Copies, Side }
 import ./likeness { Traits, without }
 import ./report { Transfer, is_claimed }

@@ -2,25 +2,30 @@
 // the amounts, so that a stage isn't blamed for changing amounts that it kept. Where the amounts
 // don't settle it, it goes by the accounts, so that it isn't blamed for moves either.
 
-import ./accounts { has_several_accounts, only_account }
+import ./accounts { Spread }
 import ./likeness { Likeness, Traits }
 import ./tangles { best_pairs }
 import ./totals { Record }
 
 // The amounts that would make a claim balance, and the account that would spare it a move, as far
-// as those are known. No account would if it `is_spread` over several, unlike one with no records.
-internal data Wish { amounts: List<i128>? = none, account: Text? = none, is_spread: Bool = false }
+// as those are known.
+internal data Wish { amounts: List<i128>? = none, account: Text? = none }
 
 // Copies in the order that they're to be taken from the back, and whose turn it is each time.
 internal data Queue { copies: List<Record>, turns: List<Size> }
 
 // Orders the copies so that claims that take them from the back, one for each wish, get what they
 // wished for where possible. The others keep their order. `changeable` has the positions of the
-// measures that the stage may change.
-internal fn in_turn(copies: [Record], wishes: [Wish], changeable: [Size]) -> Queue {
+// measures that the stage may change. Accounts only play a part if it goes `by_account`.
+internal fn in_turn(
+  copies: [Record],
+  wishes: [Wish],
+  changeable: [Size],
+  by_account: Bool,
+) -> Queue {
   claim is_permutation(result.copies, copies)
 
-  turns = assign_turns(copies, wishes, changeable)
+  turns = assign_turns(copies, wishes, changeable, by_account)
   var queue = List.filled_by(copies.size, at => (turns[at] else wishes.size, copies[at]))
   queue.sort_by_int(((turn, _)) => -turn)
   Queue {
@@ -30,12 +35,17 @@ internal fn in_turn(copies: [Record], wishes: [Wish], changeable: [Size]) -> Que
 }
 
 // Returns the number of the wish that takes each copy, if one does.
-fn assign_turns(copies: [Record], wishes: [Wish], changeable: [Size]) -> List<Size?> {
+fn assign_turns(
+  copies: [Record],
+  wishes: [Wish],
+  changeable: [Size],
+  by_account: Bool,
+) -> List<Size?> {
   var turns = List<Size?>.filled(copies.size, none)
   var unmet = List<Size>.filled_by(wishes.size, turn => turn)
 
   back = max(copies.size - wishes.size, 0)
-  for likeness in Likeness.ranking(by_account: do_accounts_differ(copies, wishes)) {
+  for likeness in Likeness.ranking(by_account) {
     if unmet.is_empty() { break }
 
     // The copies at the front have outputs of their own, so they're only taken as the last way to
@@ -52,9 +62,9 @@ fn assign_turns(copies: [Record], wishes: [Wish], changeable: [Size]) -> List<Si
   turns
 }
 
-fn do_accounts_differ(copies: [Record], wishes: [Wish]) -> Bool {
-  account = only_account(copies) else return true
-  wishes.any(wish => wish.is_spread or (wish.account is some(wished) and wished != account))
+internal fn do_accounts_differ(copies: [Record], wishes: [Wish]) -> Bool {
+  account = Spread.of(copies).only_account() else return true
+  wishes.any(wish => wish.account is some(wished) and wished != account)
 }
 
 // Gives each unmet wish the last free copy that's like it.
@@ -96,9 +106,10 @@ internal fn line_up(
 
   var left_in = copy inputs, left_out = copy outputs
   var paired_in = List<Record>(), paired_out = List<Record>()
+  by_account = Spread.of(inputs).plus(Spread.of(outputs)) is :several
 
   // The closest likeness would only find records that are the same.
-  for likeness in Likeness.ranking(by_account: has_several_accounts(inputs, outputs))[1..] {
+  for likeness in Likeness.ranking(by_account)[1..] {
     // If nothing may change, a match in what's conserved is an exact one, which has been tried.
     if likeness.compared == :conserved_measures and changeable.is_empty() { continue }
 
