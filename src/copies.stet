@@ -19,6 +19,37 @@ internal fn Copies.on(self, side: Side) -> [Record] {
   if side == :inputs { @inputs } else { @outputs }
 }
 
+// Claims take their copies from the back. Returns the position of the one that goes next, once this
+// many others have gone.
+fn Copies.next_to_go(self, side: Side, gone: Int) -> Size? { Size.of(@on(side).size - 1 - gone) }
+
+internal fn Copies.take_for_claim(edit self, side: Side) -> Record? {
+  at = try @next_to_go(side, gone: 0)
+  if side == :inputs { return @inputs.remove(at) }
+  @has_claimed_output = true
+  @outputs.remove(at)
+}
+
+// Tells which copies the claims are going to take, without taking any.
+internal type Dealer { by_id: read Map<Text, Copies>, dealt: Map<(Text, Side), Int> }
+
+internal fn Dealer.new(by_id: Map<Text, Copies>) -> Dealer { Dealer { by_id, dealt: Map() } }
+
+// Returns the position of the copy for the next claim to name this id, if there's one left.
+internal fn Dealer.deal(edit self, id: Str, side: Side) -> Size? {
+  copies = try @by_id.get(id)
+  edit gone = @dealt.get_or_insert((id, side), 0)
+  at = try copies.next_to_go(side, gone)
+  gone += 1
+  at
+}
+
+// How many of the copies at the front haven't been dealt.
+internal fn Dealer.left(self, id: Str, side: Side) -> Int {
+  copies = @by_id.get(id) else return 0
+  copies.on(side).size - (@dealt.get((id, side)) else 0)
+}
+
 // Moves the copies that are the same on both sides to the front, in the same order. Claims take
 // from the back and the rest are paired from the front, so a copy that passed through untouched
 // isn't mistaken for the one that was rejected or lost. Next come those that are most alike.

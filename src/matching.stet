@@ -3,7 +3,7 @@
 
 import ./accounts { Spread }
 import ./clashes { clashes, share_out }
-import ./copies { Copies, Side, gains, pairs_by_role, pairs_gain, pairs_take_all }
+import ./copies { Copies, Dealer, Side, gains, pairs_by_role, pairs_gain, pairs_take_all }
 import ./links {
   Claimed, Link, Role, divides, is_matching, results_of, sources_of, tally, transfers_of,
   wastes_nothing,
@@ -126,7 +126,7 @@ fn wishes(by_id: Map<Text, Copies>, transfers: [Transfer], side: Side) -> Map<Te
   if not by_id.any((_, copies) => copies.on(side).size > 1) { return by_shared_id }
 
   other_side = if side == :inputs { Side.outputs } else { Side.inputs }
-  var taken = Map<Text, Int>()
+  var dealer = Dealer(by_id)
   for transfer in transfers {
     (ids, other_ids) = if side == :inputs {
       (transfer.sources[..], transfer.results[..])
@@ -135,7 +135,7 @@ fn wishes(by_id: Map<Text, Copies>, transfers: [Transfer], side: Side) -> Map<Te
     }
 
     // A record that's alone on its side of a claim has to have the other side's total.
-    others = other_ids.filter_map(id => next_copy(by_id, id, other_side, edit taken))
+    others = other_ids.filter_map(id => expected_copy(by_id, id, other_side, edit dealer))
     is_known = ids.size == 1 and others.size == other_ids.size
     account = Spread.of(others).only_account()
     for id in ids {
@@ -149,20 +149,19 @@ fn wishes(by_id: Map<Text, Copies>, transfers: [Transfer], side: Side) -> Map<Te
   by_shared_id
 }
 
-// The copy that the next claim to name this id will take. `taken` counts the claims so far.
-fn next_copy(by_id: Map<Text, Copies>, id: Str, side: Side, edit taken: Map<Text, Int>) -> Record? {
+// An id's only copy is expected by every claim that names it, even if an earlier one will take it.
+fn expected_copy(by_id: Map<Text, Copies>, id: Str, side: Side, edit dealer: Dealer) -> Record? {
   records = (try by_id.get(id)).on(side)
-  if records.size < 2 { return records.last() }
-  taken.increment(id)
-  records.get(records.size - taken[id])
+  if records.size < 2 { return records.first() }
+  records[try dealer.deal(id, side)]
 }
 
 fn amounts_of(records: [Record]) -> List<i128>? {
   Totals.of(records, (try records.first()).amounts.size).amounts
 }
 
-// `balances` in tangles.stet counts on which copies this takes, so change the two together. Claims
-// that clash are the exception, since their outputs are put in a new order here.
+// The claims take their copies in order, as a `Dealer` expects. Claims that clash are the
+// exception, since their outputs are put in a new order here.
 fn Pool.take_all_claimed(edit self, transfers: [Transfer], changeable: [Size]) -> List<Link> {
   claim transfers_of(result) == transfers
   claim every link in result { link is :claimed(_) and link.is_well_formed() }
@@ -291,10 +290,7 @@ fn Pool.take_one(edit self, id: Text, side: Side) -> Record? {
   }
 
   edit copies = try @by_id.get(id)
-  if side == :inputs { return copies.inputs.pop() }
-  record = try copies.outputs.pop()
-  copies.has_claimed_output = true
-  record
+  copies.take_for_claim(side)
 }
 
 // Empties the pool into the links.

@@ -6,7 +6,7 @@ part referee, seating, search
 import graph { UnionFind }
 
 import ./accounts { Spread, choose_home }
-import ./copies { Copies, Side }
+import ./copies { Copies, Dealer, Side }
 import ./likeness { Traits, without }
 import ./report { Transfer, is_claimed }
 import ./totals { Record }
@@ -137,52 +137,43 @@ fn balances(
   transfers: [Transfer],
   shared: Map<Pile, List<Record>>,
 ) -> List<Balance> {
-  var dealer = Dealer { by_id }, found = List<Balance>()
+  var dealer = Dealer(by_id), found = List<Balance>()
   for transfer in transfers {
-    sources = transfer.sources.filter_map(id => dealer.deal(Pile { id, side: :inputs }))
+    sources = transfer.sources.filter_map(id => next_seat(edit dealer, id, :inputs))
     if sources.is_empty() and not transfer.sources.is_empty() { continue }
-    results = transfer.results.filter_map(id => dealer.deal(Pile { id, side: :outputs }))
+    results = transfer.results.filter_map(id => next_seat(edit dealer, id, :outputs))
     lacks_output = results.size < transfer.results.size
     if transfer.action is :reject(_) | :create(_) or (lacks_output and results.is_empty()) {
       continue
     }
 
-    if dealer.balance(sources + results) is some(balance) {
+    if balance_of(by_id, sources + results) is some(balance) {
       found.push(Balance { ..balance, lacks_output })
     }
   }
 
   for id in Set.of(shared.map((pile, _) => pile.id)) {
     (inputs, outputs) = (Pile { id, side: :inputs }, Pile { id, side: :outputs })
-    for at in 0..min(dealer.left(inputs), dealer.left(outputs)) {
+    for at in 0..min(dealer.left(id, :inputs), dealer.left(id, :outputs)) {
       pair: List<Seat> = [Seat { pile: inputs, at }, Seat { pile: outputs, at }]
-      if dealer.balance(pair) is some(balance) { found.push(balance) }
+      if balance_of(by_id, pair) is some(balance) { found.push(balance) }
     }
   }
 
   found
 }
 
-type Dealer { by_id: read Map<Text, Copies>, dealt: Map<Pile, Int> = Map() }
-
-fn Dealer.left(self, pile: Pile) -> Int {
-  copies = @by_id.get(pile.id) else return 0
-  copies.on(pile.side).size - (@dealt.get(pile) else 0)
-}
-
-fn Dealer.deal(edit self, pile: Pile) -> Seat? {
-  at = try Size.of(@left(pile) - 1)
-  @dealt.increment(pile)
-  Seat { pile, at }
+fn next_seat(edit dealer: Dealer, id: Str, side: Side) -> Seat? {
+  Seat { pile: Pile { id, side }, at: try dealer.deal(id, side) }
 }
 
 // There's no choice in a pile that's taken whole, since the order of a claim's records makes no
 // difference. Returns none if that's true of them all. Each pile's seats have to be together.
-fn Dealer.balance(self, seats: [Seat]) -> Balance? {
+fn balance_of(by_id: Map<Text, Copies>, seats: [Seat]) -> Balance? {
   var open = List<Seat>(), fixed = List<Lot>()
   for run in seats.chunks_by(seat => (seat.pile.id[..], seat.pile.side)) {
     pile = run[0].pile
-    records = @by_id[pile.id].on(pile.side)
+    records = by_id[pile.id].on(pile.side)
     if run.size < records.size {
       open.extend(run)
     } else {
