@@ -5,7 +5,7 @@ import ./accounts { Spread }
 import ./copies { Copies }
 import ./links { Claimed }
 import ./totals { Record, Totals }
-import ./turns { Queue, Wish, in_turn }
+import ./wishes { Queue, Wish, in_turn }
 
 // Returns the positions of the claims that clash on each id. An id is left out if a claim of
 // another kind names it too, or if no record was written with it.

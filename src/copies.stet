@@ -2,9 +2,10 @@
 
 part proofs/copies
 
+import ./accounts { Spread }
+import ./likeness { Likeness, Traits }
 import ./links { Link, Role, results_of, sources_of, tally, transfers_of }
 import ./totals { Record, is_in_order }
-import ./turns { line_up }
 
 // There's normally at most one on each side.
 internal data Copies {
@@ -18,6 +19,12 @@ internal type Side = inputs | outputs
 internal fn Copies.on(self, side: Side) -> [Record] {
   if side == :inputs { @inputs } else { @outputs }
 }
+
+internal fn Copies.set(edit self, side: Side, take records: List<Record>) {
+  if side == :inputs { @inputs = records } else { @outputs = records }
+}
+
+internal fn Copies.are_several(self) -> Bool { @inputs.size > 1 or @outputs.size > 1 }
 
 // Claims take their copies from the back. Returns the position of the one that goes next, once this
 // many others have gone.
@@ -56,10 +63,9 @@ internal fn Dealer.left(self, id: Str, side: Side) -> Int {
 // Both sides have to be sorted.
 internal fn Copies.align(edit self, changeable: [Size]) {
   proved require is_in_order(@inputs) and is_in_order(@outputs)
-  claim is_permutation(@inputs, old @inputs) and is_permutation(@outputs, old @outputs)
-  claim @is_aligned()
+  claim @reorders(old self) and @is_aligned()
 
-  if @inputs.size <= 1 and @outputs.size <= 1 { return }
+  if not @are_several() { return }
 
   var same = List<Record>(), only_in = List<Record>(), only_out = List<Record>()
   var at_in = 0, at_out = 0
@@ -97,6 +103,76 @@ internal fn Copies.align(edit self, changeable: [Size]) {
   prove is_permutation(@inputs[common..], only_in) and is_permutation(@outputs[common..], only_out)
 }
 
+// Puts inputs and outputs that are alike opposite each other, with the closest matches first. No
+// input may be the same as an output, since those are already paired.
+fn line_up(
+  inputs: [Record],
+  outputs: [Record],
+  changeable: [Size],
+) -> (List<Record>, List<Record>) {
+  claim is_permutation(result.0, inputs) and is_permutation(result.1, outputs)
+
+  var left_in = copy inputs, left_out = copy outputs
+  var paired_in = List<Record>(), paired_out = List<Record>()
+  by_account = Spread.of(inputs).plus(Spread.of(outputs)) is :several
+
+  // The closest likeness would only find records that are the same.
+  for likeness in Likeness.ranking(by_account)[1..] {
+    // If nothing may change, a match in what's conserved is an exact one, which has been tried.
+    if likeness.compared == :conserved_measures and changeable.is_empty() { continue }
+
+    (alike_in, rest_in) = split_alike(left_in, left_out, likeness, changeable)
+    (alike_out, rest_out) = split_alike(left_out, left_in, likeness, changeable)
+    paired_in.append(alike_in)
+    paired_out.append(alike_out)
+    left_in = rest_in
+    left_out = rest_out
+  }
+
+  paired_in.append(left_in)
+  paired_out.append(left_out)
+  (paired_in, paired_out)
+}
+
+// Returns the copies that each have one of the others that's like them, and then the rest. Doing
+// that for both sides puts the first lists in matching order.
+fn split_alike(
+  copies: [Record],
+  others: [Record],
+  likeness: Likeness,
+  changeable: [Size],
+) -> (List<Record>, List<Record>) {
+  claim is_permutation(result.0 + result.1, copies)
+
+  var spare = Map<Traits, Int>()
+  for record in others { spare.increment(likeness.traits_of(record, changeable)) }
+
+  var alike = List<Record>(), rest = List<Record>()
+  for at, record in copies {
+    invariant is_permutation(alike + rest, copies[..at])
+
+    if edit spare.get(likeness.traits_of(record, changeable)) is some(count) and count > 0 {
+      count -= 1
+      alike.push(record)
+    } else {
+      rest.push(record)
+    }
+  }
+
+  alike.sort_by(record => likeness.traits_of(record, changeable))
+  (alike, rest)
+}
+
+// How many of the aligned copies are the same on both sides.
+internal fn Copies.untouched(self) -> Size {
+  proved require @is_aligned()
+  claim @is_aligned_at(result)
+
+  var same = 0
+  while same < min(@inputs.size, @outputs.size) and @inputs[same] == @outputs[same] { same += 1 }
+  same
+}
+
 internal fn Copies.pair_off(take self, edit links: List<Link>) {
   claim (old links).is_prefix_of(links) and (old self).is_paired_by(links[old links.size..])
 
@@ -122,12 +198,16 @@ internal spec fn Copies.all_have(self, id: Text) -> Bool {
   (every record in @inputs { record.id == id }) and every record in @outputs { record.id == id }
 }
 
+internal spec fn Copies.reorders(self, before: Copies) -> Bool {
+  is_permutation(@inputs, before.inputs) and is_permutation(@outputs, before.outputs)
+}
+
 internal spec fn Copies.is_aligned(self) -> Bool {
   @inputs.is_empty() or any same in 0..=min(@inputs.size, @outputs.size) { @is_aligned_at(same) }
 }
 
 // The two sides start alike, and have nothing in common after that.
-spec fn Copies.is_aligned_at(self, same: Int) -> Bool {
+internal spec fn Copies.is_aligned_at(self, same: Int) -> Bool {
   0 <= same <= min(@inputs.size, @outputs.size)
     and @inputs[..same] == @outputs[..same]
     and every record in @inputs[same..] { not @outputs[same..].has(record) }

@@ -1,20 +1,19 @@
 // Works out which of a stage's outputs came from which of its inputs. Each record ends up in
 // exactly one link, so that an error in one can't be offset by an error in another.
 
-import ./accounts { Spread }
+import ./choice { arrange, under }
 import ./clashes { clashes, share_out }
-import ./copies { Copies, Dealer, Side, gains, pairs_by_role, pairs_gain, pairs_take_all }
+import ./copies { Copies, Side, gains, pairs_by_role, pairs_gain, pairs_take_all }
 import ./links {
   Claimed, Link, Role, divides, is_matching, results_of, sources_of, tally, transfers_of,
   wastes_nothing,
 }
 import ./report { Transfer, is_claimed }
-import ./tangles { untangled }
-import ./totals { Record, Totals, is_in_order, with_id }
-import ./turns { Wish, do_accounts_differ, in_turn }
+import ./totals { Record, is_in_order }
 
-// The claims take their records first, and what's left is paired by id. `changeable` has the
-// positions of the measures that the stage may change.
+// The claims take their records first, and what's left is paired by id. Where several records have
+// one id, choice.stet decides which goes where. `changeable` has the positions of the measures that
+// the stage may change.
 internal fn link_records(
   inputs: [Record],
   outputs: [Record],
@@ -24,7 +23,7 @@ internal fn link_records(
   proved require is_in_order(inputs) and is_in_order(outputs)
   claim is_matching(result, inputs, outputs, transfers)
 
-  var pool = Pool.of(inputs, outputs, transfers, changeable)
+  var pool = Pool { by_id: arrange(inputs, outputs, transfers, changeable) }
   var links = pool.take_all_claimed(transfers, changeable)
   links.reserve(pool.by_id.size)
   pool.pair_off(edit links)
@@ -36,129 +35,6 @@ internal fn link_records(
 // The records that aren't in a link yet.
 type Pool { by_id: Map<Text, Copies> }
   claim every id, copies in @by_id { copies.all_have(id) }
-
-fn Pool.of(inputs: [Record], outputs: [Record], transfers: [Transfer], changeable: [Size]) -> Pool {
-  proved require is_in_order(inputs) and is_in_order(outputs)
-  claim files(result.by_id, inputs, outputs)
-  claim every id: Text {
-    is_claimed(transfers, id) or under(result.by_id, id).is_aligned()
-  }
-
-  var by_id = file_by_id(inputs, outputs)
-  spec filed = by_id
-  for _, edit copies in by_id {
-    invariant files(by_id, inputs, outputs)
-    invariant every id, each in by_id {
-      if _rest.has(id) { each == under(filed, id) } else { each.is_aligned() }
-    }
-
-    copies.align(changeable)
-  }
-
-  // The outputs are put in turn after the inputs, so that they follow what the inputs were given.
-  for side in Side.all {
-    invariant files(by_id, inputs, outputs)
-    invariant every id: Text { is_claimed(transfers, id) or under(by_id, id).is_aligned() }
-
-    for id, wished in wishes(by_id, transfers, side) {
-      invariant files(by_id, inputs, outputs)
-      invariant every other: Text {
-        is_claimed(transfers, other) or under(by_id, other).is_aligned()
-      }
-
-      edit copies = by_id.get(id) else panic("a wish is for a record")
-      by_account = do_accounts_differ(copies.on(side), wished)
-      queue = in_turn(copies.on(side), wished, changeable, by_account)
-      match side {
-        :inputs => copies.inputs = take queue.copies
-        :outputs => copies.outputs = take queue.copies
-      }
-    }
-  }
-
-  // That settles most claims, however many copies there are. The rest take a search.
-  for pile, records in untangled(by_id, transfers, changeable) {
-    invariant files(by_id, inputs, outputs)
-    invariant every id: Text { is_claimed(transfers, id) or under(by_id, id).is_aligned() }
-
-    edit copies = by_id.get(pile.id) else panic("a pile has records")
-    match pile.side {
-      :inputs => copies.inputs = records
-      :outputs => copies.outputs = records
-    }
-  }
-
-  Pool { by_id }
-}
-
-fn file_by_id(inputs: [Record], outputs: [Record]) -> Map<Text, Copies> {
-  proved require is_in_order(inputs) and is_in_order(outputs)
-  claim files(result, inputs, outputs)
-  claim every _, copies in result { is_in_order(copies.inputs) and is_in_order(copies.outputs) }
-
-  var by_id = Map<Text, Copies>()
-  by_id.reserve(max(inputs.size, outputs.size))
-  for at, record in inputs {
-    invariant every id: Text {
-      under(by_id, id).inputs == with_id(inputs[..at], id) and under(by_id, id).outputs.is_empty()
-    }
-
-    by_id.get_or_insert(record.id, Copies {}).inputs.push(record)
-  }
-
-  for at, record in outputs {
-    invariant every id: Text {
-      under(by_id, id).inputs == with_id(inputs, id)
-        and under(by_id, id).outputs == with_id(outputs[..at], id)
-    }
-
-    by_id.get_or_insert(record.id, Copies {}).outputs.push(record)
-  }
-
-  by_id
-}
-
-// For each id that has several copies on this side, returns a wish for each time a claim names it.
-fn wishes(by_id: Map<Text, Copies>, transfers: [Transfer], side: Side) -> Map<Text, List<Wish>> {
-  claim every id, _ in result { is_claimed(transfers, id) }
-
-  var by_shared_id = Map<Text, List<Wish>>()
-  if not by_id.any((_, copies) => copies.on(side).size > 1) { return by_shared_id }
-
-  other_side = if side == :inputs { Side.outputs } else { Side.inputs }
-  var dealer = Dealer(by_id)
-  for transfer in transfers {
-    (ids, other_ids) = if side == :inputs {
-      (transfer.sources[..], transfer.results[..])
-    } else {
-      (transfer.results[..], transfer.sources[..])
-    }
-
-    // A record that's alone on its side of a claim has to have the other side's total.
-    others = other_ids.filter_map(id => expected_copy(by_id, id, other_side, edit dealer))
-    is_known = ids.size == 1 and others.size == other_ids.size
-    account = Spread.of(others).only_account()
-    for id in ids {
-      copies = by_id.get(id) else continue
-      if copies.on(side).size < 2 { continue }
-      by_shared_id.get_or_insert(id, [])
-        .push(Wish { amounts: if is_known { amounts_of(others) } else { none }, account })
-    }
-  }
-
-  by_shared_id
-}
-
-// An id's only copy is expected by every claim that names it, even if an earlier one will take it.
-fn expected_copy(by_id: Map<Text, Copies>, id: Str, side: Side, edit dealer: Dealer) -> Record? {
-  records = (try by_id.get(id)).on(side)
-  if records.size < 2 { return records.first() }
-  records[try dealer.deal(id, side)]
-}
-
-fn amounts_of(records: [Record]) -> List<i128>? {
-  Totals.of(records, (try records.first()).amounts.size).amounts
-}
 
 // The claims take their copies in order, as a `Dealer` expects. Claims that clash are the
 // exception, since their outputs are put in a new order here.
@@ -355,16 +231,6 @@ fn Pool.pair_off(edit self, edit links: List<Link>) {
 // The claims above are written in terms of these definitions.
 
 spec fn Pool.at(self, id: Text) -> Copies { under(@by_id, id) }
-
-spec fn under(by_id: Map<Text, Copies>, id: Text) -> Copies { by_id.get(id) else Copies {} }
-
-// Each record is filed under its id, and nothing else is.
-spec fn files(by_id: Map<Text, Copies>, inputs: [Record], outputs: [Record]) -> Bool {
-  (every id, copies in by_id { copies.all_have(id) }) and every record: Record {
-    under(by_id, record.id).inputs.count_of(record) == inputs.count_of(record)
-      and under(by_id, record.id).outputs.count_of(record) == outputs.count_of(record)
-  }
-}
 
 spec fn Pool.has_shrunk(self, before: Pool) -> Bool {
   every id: Text {

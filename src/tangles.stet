@@ -112,9 +112,7 @@ fn shared_piles(by_id: Map<Text, Copies>, transfers: [Transfer]) -> Map<Pile, Li
   }
 
   var piles = Map<Pile, List<Record>>()
-  if not by_id.any((_, copies) => copies.inputs.size > 1 or copies.outputs.size > 1) {
-    return piles
-  }
+  if not by_id.any((_, copies) => copies.are_several()) { return piles }
 
   for transfer in transfers {
     for id in transfer.sources + transfer.results {

@@ -1,15 +1,61 @@
-// A report can't say which of several records with one id became which. This works that out from
-// the amounts, so that a stage isn't blamed for changing amounts that it kept. Where the amounts
-// don't settle it, it goes by the accounts, so that it isn't blamed for moves either.
+// A first guess at which of several records with one id each claim took. A claim wishes for a copy
+// that's like the records on its other side, and the closest matches are granted first.
 
 import ./accounts { Spread }
+import ./copies { Copies, Dealer, Side }
 import ./likeness { Likeness, Traits }
-import ./tangles { best_pairs }
-import ./totals { Record }
+import ./report { Transfer, is_claimed }
+import ./totals { Record, Totals }
 
 // The amounts that would make a claim balance, and the account that would spare it a move, as far
 // as those are known.
 internal data Wish { amounts: List<i128>? = none, account: Text? = none }
+
+// For each id that has several copies on this side, returns a wish for each time a claim names it.
+internal fn wishes_by_id(
+  by_id: Map<Text, Copies>,
+  transfers: [Transfer],
+  side: Side,
+) -> Map<Text, List<Wish>> {
+  claim every id, _ in result { is_claimed(transfers, id) }
+
+  var by_shared_id = Map<Text, List<Wish>>()
+  if not by_id.any((_, copies) => copies.on(side).size > 1) { return by_shared_id }
+
+  other_side = if side == :inputs { Side.outputs } else { Side.inputs }
+  var dealer = Dealer(by_id)
+  for transfer in transfers {
+    (ids, other_ids) = if side == :inputs {
+      (transfer.sources[..], transfer.results[..])
+    } else {
+      (transfer.results[..], transfer.sources[..])
+    }
+
+    // A record that's alone on its side of a claim has to have the other side's total.
+    others = other_ids.filter_map(id => expected_copy(by_id, id, other_side, edit dealer))
+    is_known = ids.size == 1 and others.size == other_ids.size
+    account = Spread.of(others).only_account()
+    for id in ids {
+      copies = by_id.get(id) else continue
+      if copies.on(side).size < 2 { continue }
+      by_shared_id.get_or_insert(id, [])
+        .push(Wish { amounts: if is_known { amounts_of(others) } else { none }, account })
+    }
+  }
+
+  by_shared_id
+}
+
+// An id's only copy is expected by every claim that names it, even if an earlier one will take it.
+fn expected_copy(by_id: Map<Text, Copies>, id: Str, side: Side, edit dealer: Dealer) -> Record? {
+  records = (try by_id.get(id)).on(side)
+  if records.size < 2 { return records.first() }
+  records[try dealer.deal(id, side)]
+}
+
+fn amounts_of(records: [Record]) -> List<i128>? {
+  Totals.of(records, (try records.first()).amounts.size).amounts
+}
 
 // Copies in the order that they're to be taken from the back, and whose turn it is each time.
 internal data Queue { copies: List<Record>, turns: List<Size> }
@@ -93,70 +139,4 @@ fn grant(
       unmet.push(turn)
     }
   }
-}
-
-// Puts inputs and outputs that are alike opposite each other, with the closest matches first. No
-// input may be the same as an output, since those are already paired.
-internal fn line_up(
-  inputs: [Record],
-  outputs: [Record],
-  changeable: [Size],
-) -> (List<Record>, List<Record>) {
-  claim is_permutation(result.0, inputs) and is_permutation(result.1, outputs)
-
-  var left_in = copy inputs, left_out = copy outputs
-  var paired_in = List<Record>(), paired_out = List<Record>()
-  by_account = Spread.of(inputs).plus(Spread.of(outputs)) is :several
-
-  // The closest likeness would only find records that are the same.
-  for likeness in Likeness.ranking(by_account)[1..] {
-    // If nothing may change, a match in what's conserved is an exact one, which has been tried.
-    if likeness.compared == :conserved_measures and changeable.is_empty() { continue }
-
-    (alike_in, rest_in) = split_alike(left_in, left_out, likeness, changeable)
-    (alike_out, rest_out) = split_alike(left_out, left_in, likeness, changeable)
-    paired_in.append(alike_in)
-    paired_out.append(alike_out)
-    left_in = rest_in
-    left_out = rest_out
-  }
-
-  paired_in.append(left_in)
-  paired_out.append(left_out)
-
-  // Those passes can't tell a change in one measure from changes in several.
-  if changeable.size > 1 {
-    best_pairs(paired_in, paired_out, changeable)
-  } else {
-    (paired_in, paired_out)
-  }
-}
-
-// Returns the copies that each have one of the others that's like them, and then the rest. Doing
-// that for both sides puts the first lists in matching order.
-fn split_alike(
-  copies: [Record],
-  others: [Record],
-  likeness: Likeness,
-  changeable: [Size],
-) -> (List<Record>, List<Record>) {
-  claim is_permutation(result.0 + result.1, copies)
-
-  var spare = Map<Traits, Int>()
-  for record in others { spare.increment(likeness.traits_of(record, changeable)) }
-
-  var alike = List<Record>(), rest = List<Record>()
-  for at, record in copies {
-    invariant is_permutation(alike + rest, copies[..at])
-
-    if edit spare.get(likeness.traits_of(record, changeable)) is some(count) and count > 0 {
-      count -= 1
-      alike.push(record)
-    } else {
-      rest.push(record)
-    }
-  }
-
-  alike.sort_by(record => likeness.traits_of(record, changeable))
-  (alike, rest)
 }
