@@ -17,7 +17,7 @@
 
 import ./copies { Copies, Side }
 import ./report { Transfer, is_claimed }
-import ./tangles { best_pairs, untangled }
+import ./tangles { Pile, best_pairs, untangled }
 import ./totals { Record, is_in_order, with_id }
 import ./wishes { do_accounts_differ, in_turn, wishes_by_id }
 
@@ -134,11 +134,11 @@ fn guess_claims(
 fn search_claims(edit by_id: Map<Text, Copies>, transfers: [Transfer], changeable: [Size]) {
   claim reorders_claimed(by_id, old by_id, transfers)
 
-  for pile, records in untangled(by_id, transfers, changeable) {
+  for Pile { id, side, records } in take untangled(by_id, transfers, changeable) {
     invariant reorders_claimed(by_id, old by_id, transfers)
 
-    edit copies = by_id.get(pile.id) else panic("a pile has records")
-    copies.set(pile.side, records)
+    edit copies = by_id.get(id) else panic("a pile has records")
+    copies.set(side, records)
   }
 }
 

@@ -1,5 +1,5 @@
 // Looks for a seating that meets a goal. It never tries two that differ only in the order of a
-// party's records, of parties that have the same shape, or of copies that are alike.
+// party's records, of parties that have the same needs, or of copies that are alike.
 
 part of tangles
 
@@ -31,14 +31,15 @@ fn Goal.is_met_by(self, flaws: Flaws) -> Bool {
 // Copies of one pile that the goal can't tell apart. `left` counts those that haven't been picked.
 data Kind { copy: Size, left: Size = 0 }
 
-// The parties from `next` up to `end` have one shape, and are to have exactly this many changes.
+// The parties from `next` up to `end` have the same needs, and are to have exactly this many
+// changes.
 data Turn { next: Size, end: Size, changes: Size = 0 }
 
 type Search {
   seating: read Seating,
   goal: Goal,
   referee: Referee,
-  kinds: List<List<Kind>>,     // Each pile's, under the number of its first seat.
+  kinds: List<List<Kind>>,     // Each pile's.
   picks: List<List<Size>>,     // The kind in each of each party's seats.
   lots: List<List<read Lot>>,  // Each party's lots, with those picks.
   turns: List<Turn>,
@@ -46,12 +47,12 @@ type Search {
   tries_left: Size = max_tries,
 }
 
-// Returns the number of the copy for each seat.
-fn search(seating: Seating, goal: Goal) -> List<Size>? {
+// Returns the copy for each of each pile's seats.
+fn search(seating: Seating, goal: Goal) -> List<List<Size>>? {
   (kinds, kind_of) = sort_into_kinds(seating, goal)
   var turns = List<Turn>()
   for at, party in seating.parties {
-    if at == 0 or party.shape != seating.parties[at - 1].shape {
+    if at == 0 or party.needs() != seating.parties[at - 1].needs() {
       turns.push(Turn { next: at, end: at })
     }
 
@@ -74,30 +75,28 @@ fn search(seating: Seating, goal: Goal) -> List<Size>? {
 
 // Returns each pile's kinds, and each copy's place among those. They're in the order that the
 // parties have them now, so that the search starts from the present seating.
-fn sort_into_kinds(seating: Seating, goal: Goal) -> (List<List<Kind>>, List<Size>) {
+fn sort_into_kinds(seating: Seating, goal: Goal) -> (List<List<Kind>>, List<List<Size>>) {
   ignored = if goal.changes is none {
     seating.referee.changeable
   } else {
     seating.referee.changeable[..0]
   }
 
-  var kinds = List.filled(seating.copies.size, List<Kind>())
-  var kind_of = List<Size>.filled(seating.copies.size, 0)
-  var ranks = List.filled(seating.copies.size, seating.parties.size)
-  for at, party in seating.parties {
-    for seat in party.seats { ranks[seating.seated[seat]] = at }
-  }
-
-  for _, pile in seating.spans {
+  var kinds = List.filled(seating.piles.size, List<Kind>())
+  var kind_of = seating.copies.map(lots => List<Size>.filled(lots.size, 0))
+  for pile, owners in seating.owners() {
     var by_traits = Map<Traits, Size>()
-    edit own = kinds[pile.start]
-    for number in seating.seated[pile.start..pile.end].sorted_by(number => ranks[number]) {
-      lot = seating.copies[number]
+    edit own = kinds[pile]
+    var seats = List<Size>.filled_by(owners.size, seat => seat)
+    seats.sort_by(seat => owners[seat] else seating.parties.size)
+    for seat in seats {
+      number = seating.seated[pile][seat]
+      lot = seating.copies[pile][number]
       account = if goal.accounts == :ignored { "" } else { lot.account[..] }
       kind = by_traits.get_or_insert((without(lot.rise, ignored), account), own.size)
       if kind == own.size { own.push(Kind { copy: number }) }
       own[kind].left += 1
-      kind_of[number] = kind
+      kind_of[pile][number] = kind
     }
   }
 
@@ -143,7 +142,7 @@ fn Search.most_changes(self, party: Size) -> Int {
 // next in their first seats.
 // allow(may-not-terminate): each call that goes deeper uses up a try.
 fn Search.fill(edit self, turn: Turn, at: Size, seat: Size, lowest: Size) -> Bool {
-  piles = @seating.parties[turn.next].shape.piles[..]
+  piles = @seating.parties[turn.next].piles[..]
   if seat == piles.size {
     rest = Turn { ..turn, next: turn.next + 1 }
     return @fits(turn) and @serve(rest, at, @picks[turn.next][0])
@@ -153,16 +152,16 @@ fn Search.fill(edit self, turn: Turn, at: Size, seat: Size, lowest: Size) -> Boo
   pile = piles[seat]
   same_pile = piles[seat..].count(each => each == pile)
   parties = if seat == 0 { max(turn.end - turn.next - @spare_changes, 1) } else { 1 }
-  for kind in lowest..leaving(@kinds[pile.start], same_pile * parties) {
-    if @kinds[pile.start][kind].left == 0 { continue }
+  for kind in lowest..leaving(@kinds[pile], same_pile * parties) {
+    if @kinds[pile][kind].left == 0 { continue }
     if @tries_left == 0 { break }
     @tries_left -= 1
 
-    @kinds[pile.start][kind].left -= 1
+    @kinds[pile][kind].left -= 1
     @picks[turn.next][seat] = kind
-    @lots[turn.next][seat] = @seating.copies[@kinds[pile.start][kind].copy]
+    @lots[turn.next][seat] = @seating.copies[pile][@kinds[pile][kind].copy]
     if @fill(turn, at, seat + 1, if same_pile > 1 { kind } else { 0 }) { return true }
-    @kinds[pile.start][kind].left += 1
+    @kinds[pile][kind].left += 1
   }
 
   false
@@ -180,7 +179,7 @@ fn leaving(kinds: [Kind], needed: Int) -> Size {
 }
 
 fn Search.fits(self, turn: Turn) -> Bool {
-  (lots, lacks_output) = (@lots[turn.next][..], @seating.parties[turn.next].shape.lacks_output)
+  (lots, lacks_output) = (@lots[turn.next][..], @seating.parties[turn.next].lacks_output)
 
   // The totals rule out most choices, and are much quicker to check than each account.
   totals = @referee.in_amounts(lots, lacks_output)
@@ -193,21 +192,23 @@ fn Search.fits(self, turn: Turn) -> Bool {
 }
 
 // Gives each seat a copy of the kind that was picked for it, and leaves the others where it can.
-fn reseated(seating: Seating, picks: [List<Size>], kind_of: [Size]) -> List<Size> {
-  var seated = seating.seated, wanted = List<Size?>.filled(seated.size, none)
+fn reseated(seating: Seating, picks: [List<Size>], kind_of: [List<Size>]) -> List<List<Size>> {
+  var wanted = seating.seated.map(seats => List<Size?>.filled(seats.size, none))
   for number, party in seating.parties {
-    for at, seat in party.seats { wanted[seat] = picks[number][at] }
+    for at, pile in party.piles { wanted[pile][party.seats[at]] = picks[number][at] }
   }
 
-  for _, pile in seating.spans {
-    for seat in pile.start..pile.end {
-      for other in pile.start..pile.end {
-        if wanted[seat] is none or wanted[seat] == kind_of[seated[seat]] { break }
-        kind = kind_of[seated[other]]
-        if wanted[seat] == kind and wanted[other] != kind { seated.swap(seat, other) }
-      }
+  var seated = seating.seated
+  for pile, edit seats in seated { fetch_wanted(edit seats, wanted[pile], kind_of[pile]) }
+  seated
+}
+
+fn fetch_wanted(edit seated: [Size], wanted: [Size?], kind_of: [Size]) {
+  for seat in 0..seated.size {
+    for other in 0..seated.size {
+      if wanted[seat] is none or wanted[seat] == kind_of[seated[seat]] { break }
+      kind = kind_of[seated[other]]
+      if wanted[seat] == kind and wanted[other] != kind { seated.swap(seat, other) }
     }
   }
-
-  seated
 }

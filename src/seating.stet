@@ -2,78 +2,73 @@
 
 part of tangles
 
-// The seats and the copies are numbered, pile by pile, so that a try looks nothing up by its id.
+// It numbers the tangle's piles from zero, in the order that the parties first use them.
 type Seating {
   referee: Referee,
-  spans: Map<Pile, Span>,
-  copies: List<Lot>,
-  seated: List<Size>,  // The number of the copy in each seat.
+  piles: List<Size>,         // The number that each pile has outside the tangle.
+  copies: List<List<Lot>>,   // Each pile's, in the order that it had them.
+  seated: List<List<Size>>,  // Which of those is in each of the pile's seats.
   parties: List<Party>,
   missed: List<Goal> = [],  // The goals that a search has already failed to reach.
 }
 
-// The numbers of one pile's seats, and of its copies.
-data Span { start: Size, end: Size }
-
-// A balance, with its seats numbered. Two that have the same shape are interchangeable.
-data Party { shape: Shape, seats: List<Size> }
-
-// `piles` has the pile of each seat. The order puts the shapes that are easiest to fill first.
-data Shape { lacks_output: Bool, size: Size, piles: List<Span>, fixed: List<Lot> }
-
-Span is Ordered
-Shape is Ordered
-
-fn Seating.new(piles: Map<Pile, List<Record>>, tangle: [Balance], changeable: [Size]) -> Seating {
+fn Seating.new(all_piles: [Pile], tangle: [Party], changeable: [Size]) -> Seating {
   from changeable
 
-  var spans = Map<Pile, Span>(), copies = List<Lot>(), parties = List<Party>()
-  for balance in tangle {
-    for seat in balance.seats {
-      if spans.has(seat.pile) { continue }
-      start = copies.size
-      for record in piles[seat.pile] { copies.push(Lot.of(record, seat.pile.side)) }
-      spans[seat.pile] = Span { start, end: copies.size }
+  var piles = List<Size>(), parties = copy tangle
+  for edit party in parties {
+    for edit pile in party.piles {
+      number = piles.find(pile) else piles.size
+      if number == piles.size { piles.push(pile) }
+      pile = number
     }
   }
+
+  copies = piles.map(number => {
+    Pile { side, records, .. } = all_piles[number]
+    records.map(record => Lot.of(record, side))
+  })
 
   // Each try would take too long if it had to look at thousands of accounts.
-  account = copies[0].account
-  by_account = tangle.all(balance => balance.fixed.size <= max_seats)
-    and (copies.any(lot => lot.account != account)
-      or tangle.any(balance => balance.fixed.any(lot => lot.account != account)))
+  account = copies[0][0].account
+  by_account = tangle.all(party => party.fixed.size <= max_seats)
+    and (copies.any(lots => lots.any(lot => lot.account != account))
+      or tangle.any(party => party.fixed.any(lot => lot.account != account)))
 
-  for balance in tangle {
-    shape = Shape {
-      lacks_output: balance.lacks_output,
-      size: balance.seats.size,
-      piles: balance.seats.map(seat => spans[seat.pile]),
-      fixed: if by_account or balance.fixed.is_empty() {
-        balance.fixed
-      } else {
-        [total_of(balance.fixed)]
-      },
-    }
-
-    seats = List<Size>.filled_by(shape.size, at => shape.piles[at].start + balance.seats[at].at)
-    parties.push(Party { shape, seats })
+  for edit party in parties {
+    if not by_account and party.fixed.size > 1 { party.fixed = [total_of(party.fixed)] }
   }
 
-  parties.sort_with((a, b) => a.shape < b.shape)
-  seated = List<Size>.filled_by(copies.size, at => at)
-  Seating { referee: Referee { changeable, by_account }, spans, copies, seated, parties }
+  parties.sort_with((a, b) => a.needs() < b.needs())
+  seated = copies.map(lots => List<Size>.filled_by(lots.size, at => at))
+  Seating { referee: Referee { changeable, by_account }, piles, copies, seated, parties }
+}
+
+// Two parties with the same needs are interchangeable. Those that are easiest to fill sort first.
+fn Party.needs(self) -> (Bool, Size, [Size], [Lot]) {
+  (@lacks_output, @piles.size, @piles[..], @fixed[..])
+}
+
+// The party that has each of each pile's seats, if one does.
+fn Seating.owners(self) -> List<List<Size?>> {
+  var owners = @seated.map(seats => List<Size?>.filled(seats.size, none))
+  for number, party in @parties {
+    for at, pile in party.piles { owners[pile][party.seats[at]] = number }
+  }
+
+  owners
 }
 
 fn Seating.lots_of(self, party: Party) -> List<read Lot> {
   var lots = List<read Lot>()
-  lots.reserve(party.seats.size + party.shape.fixed.size)
-  for seat in party.seats { lots.push(@copies[@seated[seat]]) }
-  for lot in party.shape.fixed { lots.push(lot) }
+  lots.reserve(party.seats.size + party.fixed.size)
+  for at, pile in party.piles { lots.push(@copies[pile][@seated[pile][party.seats[at]]]) }
+  for lot in party.fixed { lots.push(lot) }
   lots
 }
 
 fn Seating.flaws_of(self, party: Party) -> Flaws {
-  @referee.flaws(@lots_of(party), party.shape.lacks_output)
+  @referee.flaws(@lots_of(party), party.lacks_output)
 }
 
 fn Seating.flaws(self) -> Flaws {
@@ -119,11 +114,14 @@ fn Seating.least_changes(self) -> Size {
   if @flaws().changes == 0 { return 0 }
 
   var lots = List<read Lot>(), pairs = 0
-  for lot in @copies { lots.push(lot) }
+  for pile in @copies {
+    for lot in pile { lots.push(lot) }
+  }
+
   for party in @parties {
-    if not party.shape.lacks_output and @lots_of(party) is [a, b] and a.is_input != b.is_input {
+    if not party.lacks_output and @lots_of(party) is [a, b] and a.is_input != b.is_input {
       pairs += 1
-      for lot in party.shape.fixed { lots.push(lot) }
+      for lot in party.fixed { lots.push(lot) }
     }
   }
 
@@ -162,29 +160,25 @@ fn Seating.reach(edit self, wanted: Goal) -> Bool {
 
 // Exchanges two records of a pile whenever that leaves fewer flaws, until no exchange does.
 fn Seating.exchange(edit self) {
-  var owners = List<Size?>.filled(@seated.size, none)
-  for at, party in @parties {
-    for seat in party.seats { owners[seat] = at }
-  }
-
+  owners = @owners()
   var flaws = @parties.map(party => @flaws_of(party))
   var tries_left = max_tries, has_improved = true
   while has_improved {
     has_improved = false
     for own, party in @parties {
       for at, seat in party.seats {
-        pile = party.shape.piles[at]
-        for other in pile.start..pile.end {
+        pile = party.piles[at]
+        for other in 0..owners[pile].size {
           if flaws[own] == Flaws {} { break }
-          if owners[other] == own { continue }
+          if owners[pile][other] == own { continue }
           if tries_left == 0 { return }
           tries_left -= 1
 
-          @seated.swap(seat, other)
+          @seated[pile].swap(seat, other)
           mine = @flaws_of(party)
           if mine < flaws[own] {
             // The other record may have had no claim or pair.
-            rival = owners[other] else own
+            rival = owners[pile][other] else own
             theirs = @flaws_of(@parties[rival])
             if mine.plus(theirs) < flaws[own].plus(flaws[rival]) {
               flaws[own] = mine
@@ -194,7 +188,7 @@ fn Seating.exchange(edit self) {
             }
           }
 
-          @seated.swap(seat, other)
+          @seated[pile].swap(seat, other)
         }
       }
     }

@@ -1,5 +1,9 @@
-// Searches for the copies that claims mean, where one amount isn't enough to tell. Two splits of
-// one id into parts that also share their ids are an example: each choice depends on the others.
+// Carries out README.md's rule for records that share an id, as far as a search can. One choice can
+// depend on another, as when two splits of one id have parts that also share their ids, so the
+// claims and pairs that draw on the same records are solved together, as a tangle.
+//
+// This file finds the tangles. For each, seating.stet decides which goals to search for,
+// search.stet does the searching, and referee.stet scores each choice.
 
 part referee, seating, search
 
@@ -16,28 +20,30 @@ import ./totals { Record }
 const max_seats = 100
 const max_tries = 10_000
 
-// The records that have one id, on one side.
-internal data Pile { id: Text, side: Side }
+// The records that have one id, on one side. Each position in it is a seat.
+internal data Pile { id: Text, side: Side, records: List<Record> }
 
-// A position in a pile. Which seats a claim or a pair gets is fixed, so it's the records that move.
-data Seat { pile: Pile, at: Size }
-
-// A claim or a pair that may be listed with changes or moves. `seats` are those in which there's a
+// A claim or a pair that has a choice of records. Which seats it gets is fixed, so it's the records
+// that move. `piles` and `seats` give the pile and the position of each seat in which there's a
 // choice, and `fixed` totals its other records by account.
-data Balance { seats: List<Seat>, fixed: List<Lot> = [], lacks_output: Bool = false }
+data Party {
+  piles: List<Size> = [],
+  seats: List<Size> = [],
+  fixed: List<Lot> = [],
+  lacks_output: Bool = false,
+}
 
-// Returns the copies of each shared id that a claim names, in the order that README.md's rule gives
-// them, as far as a search can find it. A tangle is a group of balances that draw on the same
-// piles. `changeable` has the positions of the measures that the stage may change.
+// Returns the copies of each shared id that a claim names, in the order that the rule gives them.
+// `changeable` has the positions of the measures that the stage may change.
 internal fn untangled(
   by_id: Map<Text, Copies>,
   transfers: [Transfer],
   changeable: [Size],
-) -> Map<Pile, List<Record>> {
-  claim every pile, records in result {
+) -> List<Pile> {
+  claim every pile in result {
     is_claimed(transfers, pile.id)
       and by_id.get(pile.id) is some(copies)
-      and is_permutation(records, copies.on(pile.side))
+      and is_permutation(pile.records, copies.on(pile.side))
   }
 
   var piles = shared_piles(by_id, transfers)
@@ -45,14 +51,14 @@ internal fn untangled(
 
   // A claim that lacks an output has no amounts to balance. It joins in last, so that it can't tie
   // a tangle that has an answer to one that has none.
-  found = balances(by_id, transfers, piles)
-  for tangle in tangles(found.filter(balance => not balance.lacks_output)) {
+  parties = parties_of(by_id, transfers, piles)
+  for tangle in tangles(parties.filter(party => not party.lacks_output)) {
     untangle(edit piles, tangle, changeable)
   }
 
-  if found.any(balance => balance.lacks_output) {
-    for tangle in tangles(found) {
-      if tangle.any(balance => balance.lacks_output) { untangle(edit piles, tangle, changeable) }
+  if parties.any(party => party.lacks_output) {
+    for tangle in tangles(parties) {
+      if tangle.any(party => party.lacks_output) { untangle(edit piles, tangle, changeable) }
     }
   }
 
@@ -70,31 +76,29 @@ internal fn best_pairs(
   count = min(inputs.size, outputs.size)
   if count == 0 or max(inputs.size, outputs.size) == 1 { return (inputs, outputs) }
 
-  (before, after) = (Pile { id: "", side: :inputs }, Pile { id: "", side: :outputs })
-  var piles = Map<Pile, List<Record>>()
-  piles[before] = inputs
-  piles[after] = outputs
-  pairs = List.filled_by(count, at => Balance {
-    seats: [Seat { pile: before, at }, Seat { pile: after, at }],
-  })
-
+  id = copy inputs[0].id
+  var piles: List<Pile> = [
+    Pile { id, side: :inputs, records: inputs },
+    Pile { id, side: :outputs, records: outputs },
+  ]
+  pairs = List.filled_by(count, at => Party { piles: [0, 1], seats: [at, at] })
   untangle(edit piles, pairs, changeable)
-  (piles[before], piles[after])
+  (piles[0].records, piles[1].records)
 }
 
-fn untangle(edit piles: Map<Pile, List<Record>>, tangle: [Balance], changeable: [Size]) {
+fn untangle(edit piles: List<Pile>, tangle: [Party], changeable: [Size]) {
   claim is_reordering(piles, old piles)
 
-  if tangle.sum(balance => balance.seats.size) > max_seats { return }
+  if tangle.sum(party => party.seats.size) > max_seats { return }
   var seating = Seating(piles, tangle, changeable)
   seating.settle()
-  for pile, span in seating.spans {
-    seated = seating.seated[span.start..span.end]
-    if not seated.is_sorted() { piles[pile] = reordered(piles[pile], seated) }
+  for at, seated in seating.seated {
+    edit pile = piles[seating.piles[at]]
+    if not seated.is_sorted() { pile.records = reordered(pile.records, seated) }
   }
 }
 
-// `numbers` has the records' numbers in their new order. The lowest stands for the first record.
+// `numbers` has the records' present positions, in their new order.
 fn reordered(records: [Record], numbers: [Size]) -> List<Record> {
   claim is_permutation(result, records)
 
@@ -104,23 +108,22 @@ fn reordered(records: [Record], numbers: [Size]) -> List<Record> {
   placed.map(((_, record)) => record)
 }
 
-fn shared_piles(by_id: Map<Text, Copies>, transfers: [Transfer]) -> Map<Pile, List<Record>> {
-  claim every pile, records in result {
+fn shared_piles(by_id: Map<Text, Copies>, transfers: [Transfer]) -> List<Pile> {
+  claim every pile in result {
     is_claimed(transfers, pile.id)
       and by_id.get(pile.id) is some(copies)
-      and records == copies.on(pile.side)
+      and pile.records == copies.on(pile.side)
   }
 
-  var piles = Map<Pile, List<Record>>()
+  var piles = List<Pile>(), seen = Set<Text>()
   if not by_id.any((_, copies) => copies.are_several()) { return piles }
 
   for transfer in transfers {
     for id in transfer.sources + transfer.results {
       copies = by_id.get(id) else continue
+      if not copies.are_several() or not seen.add(id) { continue }
       for side in Side.all {
-        if copies.on(side).size > 1 and not piles.has(Pile { id, side }) {
-          piles[Pile { id, side }] = copies.on(side)
-        }
+        if copies.on(side).size > 1 { piles.push(Pile { id, side, records: copies.on(side) }) }
       }
     }
   }
@@ -128,78 +131,91 @@ fn shared_piles(by_id: Map<Text, Copies>, transfers: [Transfer]) -> Map<Pile, Li
   piles
 }
 
-// Deals out the seats as matching.stet will: each claim takes from the back, and the rest are
-// paired from the front. Returns the balances that have a choice in one of the `shared` piles.
-fn balances(
-  by_id: Map<Text, Copies>,
-  transfers: [Transfer],
-  shared: Map<Pile, List<Record>>,
-) -> List<Balance> {
-  var dealer = Dealer(by_id), found = List<Balance>()
+// Deals out the seats as matching.stet will, and returns the claims and pairs that have a choice.
+fn parties_of(by_id: Map<Text, Copies>, transfers: [Transfer], piles: [Pile]) -> List<Party> {
+  var numbers = Map<(Str, Side), Size>()
+  for number, pile in piles { numbers[(pile.id[..], pile.side)] = number }
+
+  var dealer = Dealer(by_id), parties = List<Party>()
   for transfer in transfers {
-    sources = transfer.sources.filter_map(id => next_seat(edit dealer, id, :inputs))
+    sources = deal_each(edit dealer, transfer.sources, :inputs)
     if sources.is_empty() and not transfer.sources.is_empty() { continue }
-    results = transfer.results.filter_map(id => next_seat(edit dealer, id, :outputs))
+    results = deal_each(edit dealer, transfer.results, :outputs)
     lacks_output = results.size < transfer.results.size
     if transfer.action is :reject(_) | :create(_) or (lacks_output and results.is_empty()) {
       continue
     }
 
-    if balance_of(by_id, sources + results) is some(balance) {
-      found.push(Balance { ..balance, lacks_output })
+    if Party.of(sources + results, by_id, numbers, lacks_output) is some(party) {
+      parties.push(party)
     }
   }
 
-  for id in Set.of(shared.map((pile, _) => pile.id)) {
-    (inputs, outputs) = (Pile { id, side: :inputs }, Pile { id, side: :outputs })
+  for id in Set.of(piles.map(pile => pile.id[..])) {
     for at in 0..min(dealer.left(id, :inputs), dealer.left(id, :outputs)) {
-      pair: List<Seat> = [Seat { pile: inputs, at }, Seat { pile: outputs, at }]
-      if balance_of(by_id, pair) is some(balance) { found.push(balance) }
+      pair = [Seat { id, side: :inputs, at }, Seat { id, side: :outputs, at }]
+      if Party.of(pair, by_id, numbers) is some(party) { parties.push(party) }
     }
   }
 
-  found
+  parties
 }
 
-fn next_seat(edit dealer: Dealer, id: Str, side: Side) -> Seat? {
-  Seat { pile: Pile { id, side }, at: try dealer.deal(id, side) }
+data Seat { id: Str, side: Side, at: Size }
+
+fn deal_each(edit dealer: Dealer, ids: [Text], side: Side) -> List<Seat> {
+  from ids
+
+  var seats = List<Seat>()
+  for id in ids {
+    if dealer.deal(id, side) is some(at) { seats.push(Seat { id, side, at }) }
+  }
+
+  seats
 }
 
 // There's no choice in a pile that's taken whole, since the order of a claim's records makes no
 // difference. Returns none if that's true of them all. Each pile's seats have to be together.
-fn balance_of(by_id: Map<Text, Copies>, seats: [Seat]) -> Balance? {
-  var open = List<Seat>(), fixed = List<Lot>()
-  for run in seats.chunks_by(seat => (seat.pile.id[..], seat.pile.side)) {
-    pile = run[0].pile
-    records = by_id[pile.id].on(pile.side)
+fn Party.of(
+  seats: [Seat],
+  by_id: Map<Text, Copies>,
+  pile_numbers: Map<(Str, Side), Size>,
+  lacks_output: Bool = false,
+) -> Party? {
+  var party = Party { lacks_output }, fixed = List<Lot>()
+  for run in seats.chunks_by(seat => (seat.id, seat.side)) {
+    Seat { id, side, .. } = run[0]
+    records = by_id[id].on(side)
     if run.size < records.size {
-      open.extend(run)
+      party.piles.grow_by(run.size, pile_numbers[(id, side)])
+      for seat in run { party.seats.push(seat.at) }
     } else {
-      for record in records { fixed.push(Lot.of(record, pile.side)) }
+      for record in records { fixed.push(Lot.of(record, side)) }
     }
   }
 
-  if open.is_empty() { none } else { Balance { seats: open, fixed: totals_by_account(fixed) } }
+  if party.seats.is_empty() { return none }
+  party.fixed = totals_by_account(fixed)
+  party
 }
 
-// Groups the balances that draw on the same piles, directly or through others.
-fn tangles(balances: [Balance]) -> List<List<Balance>> {
-  var groups = UnionFind(), first_user = Map<Pile, Size>()
-  for at, balance in balances {
-    for seat in balance.seats {
-      _ = groups.union(at, first_user.get_or_insert(seat.pile, at))
-    }
+// Groups the parties that draw on the same piles, directly or through others.
+fn tangles(parties: [Party]) -> List<List<Party>> {
+  var groups = UnionFind(), first_user = Map<Size, Size>()
+  for at, party in parties {
+    for pile in party.piles { _ = groups.union(at, first_user.get_or_insert(pile, at)) }
   }
 
-  var by_group = Map<Size, List<Balance>>()
-  for at, balance in balances { by_group.get_or_insert(groups.find(at), []).push(balance) }
+  var by_group = Map<Size, List<Party>>()
+  for at, party in parties { by_group.get_or_insert(groups.find(at), []).push(party) }
   by_group.values()
 }
 
 // The claims above are written in terms of this definition.
 
-spec fn is_reordering(now: Map<Pile, List<Record>>, before: Map<Pile, List<Record>>) -> Bool {
-  (every pile, _ in before { now.has(pile) }) and every pile, records in now {
-    before.get(pile) is some(was) and is_permutation(records, was)
+spec fn is_reordering(now: [Pile], before: [Pile]) -> Bool {
+  now.size == before.size and every at, pile in now {
+    (pile.id, pile.side) == (before[at].id, before[at].side)
+      and is_permutation(pile.records, before[at].records)
   }
 }
