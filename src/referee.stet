@@ -32,7 +32,7 @@ fn total_of(lots: [Lot]) -> Lot {
 
 // What a choice of records leaves to be listed, with what matters most first. `unbalanced` counts
 // the claims and pairs that change a measure that they may not, and `changes` each change of an
-// amount. `strays` counts those that rule 3 forbids for writing to another account.
+// amount. `strays` counts those that are forbidden for writing to a new account.
 data Flaws { unbalanced: Int = 0, changes: Int = 0, strays: Int = 0, moves: Int = 0 }
 
 Flaws is Ordered

@@ -7,7 +7,7 @@ part of tangles
 data Goal { changes: Size?, accounts: AccountRule }
 
 type AccountRule =
-  | ignored  // Only a claim's totals have to balance, even under rule 3.
+  | ignored  // Only a claim's totals have to balance, whatever its accounts.
   | any
   | no_strays
   | no_moves  // Nor any strays.
@@ -31,9 +31,9 @@ fn Goal.is_met_by(self, flaws: Flaws) -> Bool {
 // Copies of one pile that the goal can't tell apart. `left` counts those that haven't been picked.
 data Kind { copy: Size, left: Size = 0 }
 
-// The parties from `next` up to `end` have the same needs, and are to have exactly this many
-// changes.
-data Turn { next: Size, end: Size, changes: Size = 0 }
+// The search fills the parties in rounds. Those from `next` up to `end` have the same needs, and
+// are to have exactly this many changes.
+data Round { next: Size, end: Size, changes: Size = 0 }
 
 type Search {
   seating: read Seating,
@@ -42,7 +42,7 @@ type Search {
   kinds: List<List<Kind>>,     // Each pile's.
   picks: List<List<Size>>,     // The kind in each of each party's seats.
   lots: List<List<read Lot>>,  // Each party's lots, with those picks.
-  turns: List<Turn>,
+  rounds: List<Round>,
   spare_changes: Size,
   tries_left: Size = max_tries,
 }
@@ -50,13 +50,13 @@ type Search {
 // Returns the copy for each of each pile's seats.
 fn search(seating: Seating, goal: Goal) -> List<List<Size>>? {
   (kinds, kind_of) = sort_into_kinds(seating, goal)
-  var turns = List<Turn>()
+  var rounds = List<Round>()
   for at, party in seating.parties {
     if at == 0 or party.needs() != seating.parties[at - 1].needs() {
-      turns.push(Turn { next: at, end: at })
+      rounds.push(Round { next: at, end: at })
     }
 
-    turns[turns.size - 1].end += 1
+    rounds[rounds.size - 1].end += 1
   }
 
   var state = Search {
@@ -66,11 +66,11 @@ fn search(seating: Seating, goal: Goal) -> List<List<Size>>? {
     kinds,
     picks: seating.parties.map(party => party.seats),
     lots: seating.parties.map(party => seating.lots_of(party)),
-    turns,
+    rounds,
     spare_changes: goal.changes else 0,
   }
 
-  if state.start_turn(0) { reseated(seating, state.picks, kind_of) } else { none }
+  if state.start_round(0) { reseated(seating, state.picks, kind_of) } else { none }
 }
 
 // Returns each pile's kinds, and each copy's place among those. They're in the order that the
@@ -103,33 +103,33 @@ fn sort_into_kinds(seating: Seating, goal: Goal) -> (List<List<Kind>>, List<List
   (kinds, kind_of)
 }
 
-// In these methods, `at` is the turn's position in `turns`.
-fn Search.start_turn(edit self, at: Size) -> Bool {
-  turn = @turns.get(at) else return true
-  @serve(turn, at, 0)
+// In these methods, `at` is the round's position in `rounds`.
+fn Search.start_round(edit self, at: Size) -> Bool {
+  round = @rounds.get(at) else return true
+  @serve(round, at, 0)
 }
 
-// Fills the turn's next party, or else puts off all that remain until a later turn, in which each
+// Fills the round's next party, or else puts off all that remain until a later round, in which each
 // has one more change. Few choices leave an amount as it was, so those are cheapest to try first.
 // allow(may-not-terminate): each call that goes deeper uses up a try or a spare change.
-fn Search.serve(edit self, turn: Turn, at: Size, lowest: Size) -> Bool {
-  if turn.next == turn.end { return @start_turn(at + 1) }
-  if @fill(turn, at, 0, lowest) { return true }
+fn Search.serve(edit self, round: Round, at: Size, lowest: Size) -> Bool {
+  if round.next == round.end { return @start_round(at + 1) }
+  if @fill(round, at, 0, lowest) { return true }
 
-  waiting = turn.end - turn.next
-  if waiting > @spare_changes or turn.changes == @most_changes(turn.next) or @tries_left == 0 {
+  waiting = round.end - round.next
+  if waiting > @spare_changes or round.changes == @most_changes(round.next) or @tries_left == 0 {
     return false
   }
 
   @spare_changes -= waiting
-  @turns.push(Turn { ..turn, changes: turn.changes + 1 })
-  if @start_turn(at + 1) { return true }
-  _ = @turns.pop()
+  @rounds.push(Round { ..round, changes: round.changes + 1 })
+  if @start_round(at + 1) { return true }
+  _ = @rounds.pop()
   @spare_changes += waiting
   false
 }
 
-// Under rule 3, each account has changes of its own.
+// If a party has no home, each of its accounts has changes of its own.
 fn Search.most_changes(self, party: Size) -> Int {
   lots = @lots[party]
   inputs = lots.count(lot => lot.is_input)
@@ -138,29 +138,29 @@ fn Search.most_changes(self, party: Size) -> Int {
 }
 
 // Tries each kind from `lowest` on in one of the next party's seats, and goes on to the seats after
-// it. The kinds never fall within a party's seats in one pile, or from one party of a turn to the
+// it. The kinds never fall within a party's seats in one pile, or from one party of a round to the
 // next in their first seats.
 // allow(may-not-terminate): each call that goes deeper uses up a try.
-fn Search.fill(edit self, turn: Turn, at: Size, seat: Size, lowest: Size) -> Bool {
-  piles = @seating.parties[turn.next].piles[..]
+fn Search.fill(edit self, round: Round, at: Size, seat: Size, lowest: Size) -> Bool {
+  piles = @seating.parties[round.next].piles[..]
   if seat == piles.size {
-    rest = Turn { ..turn, next: turn.next + 1 }
-    return @fits(turn) and @serve(rest, at, @picks[turn.next][0])
+    rest = Round { ..round, next: round.next + 1 }
+    return @fits(round) and @serve(rest, at, @picks[round.next][0])
   }
 
   // There have to be enough copies for its other seats, and for the parties that can't be put off.
   pile = piles[seat]
   same_pile = piles[seat..].count(each => each == pile)
-  parties = if seat == 0 { max(turn.end - turn.next - @spare_changes, 1) } else { 1 }
+  parties = if seat == 0 { max(round.end - round.next - @spare_changes, 1) } else { 1 }
   for kind in lowest..leaving(@kinds[pile], same_pile * parties) {
     if @kinds[pile][kind].left == 0 { continue }
     if @tries_left == 0 { break }
     @tries_left -= 1
 
     @kinds[pile][kind].left -= 1
-    @picks[turn.next][seat] = kind
-    @lots[turn.next][seat] = @seating.copies[pile][@kinds[pile][kind].copy]
-    if @fill(turn, at, seat + 1, if same_pile > 1 { kind } else { 0 }) { return true }
+    @picks[round.next][seat] = kind
+    @lots[round.next][seat] = @seating.copies[pile][@kinds[pile][kind].copy]
+    if @fill(round, at, seat + 1, if same_pile > 1 { kind } else { 0 }) { return true }
     @kinds[pile][kind].left += 1
   }
 
@@ -178,17 +178,17 @@ fn leaving(kinds: [Kind], needed: Int) -> Size {
   0
 }
 
-fn Search.fits(self, turn: Turn) -> Bool {
-  (lots, lacks_output) = (@lots[turn.next][..], @seating.parties[turn.next].lacks_output)
+fn Search.fits(self, round: Round) -> Bool {
+  (lots, lacks_output) = (@lots[round.next][..], @seating.parties[round.next].lacks_output)
 
   // The totals rule out most choices, and are much quicker to check than each account.
   totals = @referee.in_amounts(lots, lacks_output)
-  if totals.unbalanced > 0 or (@goal.changes is not none and totals.changes > turn.changes) {
+  if totals.unbalanced > 0 or (@goal.changes is not none and totals.changes > round.changes) {
     return false
   }
 
   flaws = @referee.flaws(lots, lacks_output)
-  @goal.is_met_by(flaws) and (@goal.changes is none or flaws.changes == turn.changes)
+  @goal.is_met_by(flaws) and (@goal.changes is none or flaws.changes == round.changes)
 }
 
 // Gives each seat a copy of the kind that was picked for it, and leaves the others where it can.

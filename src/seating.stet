@@ -77,15 +77,19 @@ fn Seating.flaws(self) -> Flaws {
   flaws
 }
 
+// Moves the copies from the seats that were guessed to the best that can be found.
 fn Seating.settle(edit self) {
   if @flaws() == Flaws {} { return }
 
-  // These steps are the cheapest, and all that can be done beside a real error.
-  if @reach(Goal { changes: none, accounts: :ignored }) or @referee.by_account { @exchange() }
+  // Improve the guess first. These steps are the cheapest, and all that can be done beside a real
+  // error, where an exchange can still spare a move.
+  totals_balance = @search_for(Goal { changes: none, accounts: :ignored })
+  if totals_balance or @referee.by_account { @exchange() }
 
-  // A search may pick copies that need more moves than they have to.
   guess = @seated
   @follow_rule()
+
+  // A search may pick copies that need more moves than they have to.
   if @seated != guess { @exchange() }
 }
 
@@ -94,18 +98,21 @@ fn Seating.settle(edit self) {
 fn Seating.follow_rule(edit self) {
   // The strictest goal rules out the most choices, so it can be reached where the others can't.
   least = @least_changes()
-  if @reach(Goal { changes: least, accounts: :no_moves }) { return }
-  if not @reach(Goal { changes: none, accounts: :any }) { return }
+  is_best = @search_for(Goal { changes: least, accounts: :no_moves })
+  if is_best { return }
 
-  _ = @reach(Goal { changes: least, accounts: :any })
+  conserves = @search_for(Goal { changes: none, accounts: :any })
+  if not conserves { return }
+
+  _ = @search_for(Goal { changes: least, accounts: :any })
   while @flaws().changes > least {
-    if not @reach(Goal { changes: @flaws().changes - 1, accounts: :any }) { break }
+    has_fewer = @search_for(Goal { changes: @flaws().changes - 1, accounts: :any })
+    if not has_fewer { break }
   }
 
   changes = @flaws().changes
-  if not @reach(Goal { changes, accounts: :no_moves }) {
-    _ = @reach(Goal { changes, accounts: :no_strays })
-  }
+  needs_no_move = @search_for(Goal { changes, accounts: :no_moves })
+  if not needs_no_move { _ = @search_for(Goal { changes, accounts: :no_strays }) }
 }
 
 // No seating has fewer changes than this. A party of one input and one output changes a measure
@@ -145,8 +152,8 @@ fn matches(lots: [read Lot], measure: Size) -> Int {
   found
 }
 
-// Returns whether the seating meets the goal, after a search if it needed one.
-fn Seating.reach(edit self, wanted: Goal) -> Bool {
+// Reseats the copies to meet the goal, unless they already do. Returns false if it finds no way.
+fn Seating.search_for(edit self, wanted: Goal) -> Bool {
   goal = wanted.simplified(@referee)
   if goal.is_met_by(@flaws()) { return true }
   if @missed.has(goal) { return false }
