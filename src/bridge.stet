@@ -7,7 +7,8 @@ import ./books {
   AccountBridge, Book, Posting, are_postings_of, book_of, books_of, closing_total, has_item,
   opening_total,
 }
-import ./items { Checkpoint, Item, adjustment, adjustment_to, bridges_accounts }
+import ./checkpoint { Checkpoint }
+import ./items { Item, adjustment, adjustment_to, bridges_accounts }
 import ./lineage { Hop }
 import ./links { matching_balances, net, results_of, sources_of }
 import ./matching { link_records }

@@ -1,6 +1,6 @@
 // What a checkpoint's items have to say about its links. This is only here for claims.
 
-part of items
+part of checkpoint
 
 // A link, and the items that are about it alone.
 internal spec data Entry { link: Link, items: List<Item> }
@@ -86,7 +86,7 @@ spec fn Checkpoint.judges(self, claimed: Claimed, items: [Item]) -> Bool {
     and (claimed.unwritten.is_empty() or any item in items { item.cause is :unwritten(_) })
 }
 
-// The items show each change of an amount and each move, as README.md's three rules find them.
+// The items show each change of an amount and each move, as README.md's rules for moves find them.
 internal spec fn Checkpoint.shows_differences(
   self,
   sources: [Record],
@@ -149,10 +149,6 @@ spec fn Checkpoint.has_cause_in(self, item: Item, link: Link) -> Bool {
     :unwritten(ids) => link is :claimed(claimed) and ids == claimed.unwritten and not ids.is_empty()
     :shared_id => false
   }
-}
-
-internal spec fn Item.names(self, sources: [Record], results: [Record]) -> Bool {
-  @sources == ids_of(sources) and @results == ids_of(results)
 }
 
 internal spec fn Checkpoint.is_move_of(self, item: Item, link: Link) -> Bool {
@@ -258,17 +254,4 @@ internal spec fn Checkpoint.own(self, items: [Item]) -> [Item] {
 
 internal spec fn Checkpoint.allows(self, action: Action) -> Bool {
   @place == :within and @stage.may.has(action)
-}
-
-internal spec fn Item.rules_on(self, action: Action, is_permitted: Bool) -> Bool {
-  if is_permitted { @cause == :permitted(action) } else { @cause == :forbidden(action) }
-}
-
-// Whether the item stands for records that came or went. Others add remarks on the same records.
-internal spec fn Item.is_flow(self) -> Bool {
-  match @cause {
-    :permitted(action) | :forbidden(action) => action is not :change(_) | :move(_, _)
-    :lost | :unexpected | :duplicated => true
-    :shared_id | :unread(_) | :unwritten(_) => false
-  }
 }

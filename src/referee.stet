@@ -1,4 +1,4 @@
-// Counts what items.stet would list for a choice of records, without making the items.
+// Counts what judge.stet would list for a choice of records, without making the items.
 
 part of tangles
 

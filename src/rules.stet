@@ -3,9 +3,10 @@
 part proofs/rules, proofs/counts, proofs/changes, proofs/permitted, proofs/honest, proofs/clean
 
 import ./accounts { held_in, home_if_complete, strays }
-import ./items {
-  Checkpoint, Entry, Item, Listing, Place, items_of, links_of, still_shown, tells_of_unwritten,
+import ./checkpoint {
+  Checkpoint, Entry, Listing, items_of, links_of, still_shown, tells_of_unwritten,
 }
+import ./items { Item, Place }
 import ./links {
   Claimed, Link, Role, is_matching, matching_shows_each, results_of, sources_of, tally,
   transfers_of, wastes_nothing,

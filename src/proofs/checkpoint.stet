@@ -1,6 +1,6 @@
 // Why a checkpoint's items are justified, and add up to its difference.
 
-part of items
+part of checkpoint
 
 proof fn listed_items_balance(checkpoint: Checkpoint, listing: Listing, items: [Item]) {
   require checkpoint.lists(listing, items)
