@@ -3,40 +3,26 @@
 
 part of checkpoint
 
-// Nothing shows which of this claim's records went where, so each account has to balance by itself.
-fn Judge.judge_by_account(self, claimed: Claimed) -> List<Item> {
+// These are the items that `items_at_home` lists, each divided among the claim's accounts.
+fn Judge.items_by_account(self, claimed: Claimed) -> List<Item> {
   proved require claimed.is_well_formed() and Link.claimed(claimed).home() is none
   claim @here.tells(:claimed(claimed), result)
   claim bridges_accounts(result, claimed.sources, claimed.results)
 
-  Claimed { sources, results, unread, .. } = claimed
-  parts = divide(sources, results)
-  found = @judge_parts(claimed, parts)
-  if unread.is_empty() { return found }
+  parts = divide(claimed.sources, claimed.results)
+  var items = List<Item>()
+  if not claimed.unread.is_empty() { items.push(@here.unread_by_account(claimed, parts)) }
 
-  no_change = Totals.zero(@here.measures.size)
-  shares = parts.map(part => Share { account: part.account, change: no_change })
-  var items: List<Item> = [
-    @here.item(:unread(unread), sources, results, no_change).with_shares(shares),
-  ]
-  proof remarks_bridge_nothing(items)
-  proof bridges_join(items, [], [], found, sources, results)
-  items.append(found)
-  proof still_shown(@here, sources, results, items[1..], items)
-  items
-}
+  items.push(@own_item_by_account(claimed, parts))
+  if not claimed.unwritten.is_empty() {
+    shortfall = @here.unwritten_by_account(claimed, parts)
+    prove every record in claimed.sources {
+      not held_in(claimed.sources, record.account).is_empty()
+        and shortfall.belongs_to(record.account)
+    }
 
-fn Judge.judge_parts(self, claimed: Claimed, parts: [Part]) -> List<Item> {
-  proved require claimed.is_well_formed() and Link.claimed(claimed).home() is none
-  proved require is_division(parts, claimed.sources, claimed.results)
-  proved require are_totals_divided(parts, claimed.sources, claimed.results)
-  claim @here.judges(claimed, result) and shows_shortfall(claimed, result)
-  claim bridges_accounts(result, claimed.sources, claimed.results)
-  claim not claimed.unwritten.is_empty()
-    or @here.shows_differences(claimed.sources, claimed.results, result)
-
-  var items: List<Item> = [@claim_by_account(claimed, parts)]
-  if claimed.unwritten.is_empty() {
+    items.push(shortfall)
+  } else {
     changes = @changes_by_account(parts)
     prove every item in changes {
       @here.is_true_of(item, :claimed(claimed)) and not item.is_flow()
@@ -49,21 +35,22 @@ fn Judge.judge_parts(self, claimed: Claimed, parts: [Part]) -> List<Item> {
     }
 
     items.append(changes)
-  } else {
-    shortfall = @here.shortfall_by_account(claimed, parts)
-    prove every record in claimed.sources {
-      not held_in(claimed.sources, record.account).is_empty()
-        and shortfall.belongs_to(record.account)
-    }
-
-    items.push(shortfall)
   }
 
   items
 }
 
-// The claim's own item, which explains just the count.
-fn Judge.claim_by_account(self, claimed: Claimed, parts: [Part]) -> Item {
+fn Checkpoint.unread_by_account(self, claimed: Claimed, parts: [Part]) -> Item {
+  claim @has_found(result) and result.names(claimed.sources, claimed.results)
+  claim result.cause == :unread(claimed.unread) and result.changes_no_account()
+  claim every figure: Figure { result.change.figure(figure) == 0 }
+
+  change = Totals.zero(@measures.size)
+  @unread_item(claimed).with_shares(parts.map(part => Share { account: part.account, change }))
+}
+
+// Each account's share is its change in the count.
+fn Judge.own_item_by_account(self, claimed: Claimed, parts: [Part]) -> Item {
   proved require claimed.is_well_formed() and Link.claimed(claimed).home() is none
   proved require is_division(parts, claimed.sources, claimed.results)
   claim @here.has_found(result) and result.names(claimed.sources, claimed.results)
@@ -80,17 +67,10 @@ fn Judge.claim_by_account(self, claimed: Claimed, parts: [Part]) -> Item {
     }
   }
 
-  Claimed { transfer, sources, results, unwritten, .. } = claimed
-  cause = if transfer.is_hollow() or has_new_account(parts) {
-    Cause.forbidden(transfer.action)
-  } else {
-    @ruling(transfer.action)
-  }
-
-  change = @here.recount(results.size + unwritten.size - sources.size)
+  Claimed { sources, results, unwritten, .. } = claimed
   prove rise(sources, results, :count) == results.size - sources.size
-  @here.item(cause, sources, results, change)
-    .with_shares(counting(@here.recounts(parts), parts, unwritten.size))
+  @own_item(claimed, is_stray: has_new_account(parts))
+    .with_shares(with_unwritten(@here.recounts(parts), parts, unwritten.size))
 }
 
 // How each account's count changes, from the records that were found.
@@ -108,8 +88,8 @@ fn Checkpoint.recounts(self, parts: [Part]) -> List<Share> {
   shares
 }
 
-// The item for the outputs that were never written, which takes each account's missing amounts.
-fn Checkpoint.shortfall_by_account(self, claimed: Claimed, parts: [Part]) -> Item {
+// Each account's share is its own missing amounts.
+fn Checkpoint.unwritten_by_account(self, claimed: Claimed, parts: [Part]) -> Item {
   proved require is_division(parts, claimed.sources, claimed.results)
   claim result.is_shared_out() and every account: Text {
     every figure: Figure {
@@ -134,20 +114,17 @@ fn Checkpoint.shortfall_by_account(self, claimed: Claimed, parts: [Part]) -> Ite
       }
   }
 
-  Claimed { sources, results, unwritten, .. } = claimed
   shares = parts.map(part => Share {
     account: part.account,
     change: Totals { ..@difference(part.sources, part.results), records: 0 },
   })
 
-  shortfall = Totals { ..@difference(sources, results), records: -unwritten.size }
-  @item(:unwritten(unwritten), sources, results, shortfall)
-    .with_shares(counting(shares, parts, -unwritten.size))
+  @unwritten_item(claimed).with_shares(with_unwritten(shares, parts, -claimed.unwritten.size))
 }
 
-// Outputs that were never written have no account, so they're counted in the first that has an
-// input, or else in the first of all. There's a share for each part.
-fn counting(take shares: List<Share>, parts: [Part], unwritten: Int) -> List<Share> {
+// Adds the outputs that were never written to the count of one share. They have no account, so it's
+// the first that has an input, or else the first of all. There's a share for each part.
+fn with_unwritten(take shares: List<Share>, parts: [Part], unwritten: Int) -> List<Share> {
   proved require shares.size == parts.size
     and every at, share in shares { share.account == parts[at].account }
   claim result.size == parts.size

@@ -34,6 +34,7 @@ internal fn arrange(
   claim every id: Text { is_claimed(transfers, id) or under(result, id).is_aligned() }
 
   var by_id = file_by_id(inputs, outputs)
+  spec filed = by_id
   guess_pairs(edit by_id, changeable)
 
   // That guess only falls short where it has to tell a change in one measure from changes in
@@ -44,6 +45,7 @@ internal fn arrange(
   guess_claims(edit by_id, transfers, :inputs, changeable)
   guess_claims(edit by_id, transfers, :outputs, changeable)
   search_claims(edit by_id, transfers, changeable)
+  proof still_filed(by_id, filed, inputs, outputs)
   by_id
 }
 
@@ -168,5 +170,19 @@ spec fn reorders_claimed(
 ) -> Bool {
   reorders(now, before) and every id: Text {
     is_claimed(transfers, id) or under(now, id) == under(before, id)
+  }
+}
+
+proof fn still_filed(
+  now: Map<Text, Copies>,
+  before: Map<Text, Copies>,
+  inputs: [Record],
+  outputs: [Record],
+) {
+  require files(before, inputs, outputs), reorders(now, before)
+  claim files(now, inputs, outputs)
+
+  prove every id, copies in now { copies.all_have(id) } by {
+    prove copies.reorders(under(before, id)) and under(before, id).all_have(id)
   }
 }

@@ -76,16 +76,6 @@ internal spec fn Checkpoint.adds_up(self, link: Link, items: [Item]) -> Bool {
     }
 }
 
-// The same, for a claim that has some records, apart from its inputs that weren't read.
-spec fn Checkpoint.judges(self, claimed: Claimed, items: [Item]) -> Bool {
-  (every item in items { @is_true_of(item, :claimed(claimed)) })
-    and (every figure: Figure {
-      adjustment(items, figure) == rise(claimed.sources, claimed.results, figure)
-    })
-    and items.count(item => item.is_flow()) == 1
-    and (claimed.unwritten.is_empty() or any item in items { item.cause is :unwritten(_) })
-}
-
 // The items show each change of an amount and each move, as README.md's rules for moves find them.
 internal spec fn Checkpoint.shows_differences(
   self,

@@ -23,15 +23,15 @@ fn Judge.items_for(self, link: Link) -> List<Item> {
   claim bridges_accounts(result, link.sources(), link.results())
 
   match link {
-    :claimed(claimed) => @judge_claim(claimed)
-    :kept(before, after) => @judge_kept(before, after)
+    :claimed(claimed) => @items_for_claim(claimed)
+    :kept(before, after) => @items_for_pair(before, after)
     :lost(record) => [@here.whole_item(:lost, [record], []).in_account(record.account)]
     :unexpected(record) => [@here.whole_item(:unexpected, [], [record]).in_account(record.account)]
     :duplicated(record) => [@here.whole_item(:duplicated, [], [record]).in_account(record.account)]
   }
 }
 
-fn Judge.judge_kept(self, before: Record, after: Record) -> List<Item> {
+fn Judge.items_for_pair(self, before: Record, after: Record) -> List<Item> {
   proved require before.id == after.id
   claim @here.tells(:kept(before, after), result)
   claim bridges_accounts(result, [before], [after])
@@ -43,17 +43,17 @@ fn Judge.judge_kept(self, before: Record, after: Record) -> List<Item> {
   items
 }
 
-fn Judge.judge_claim(self, claimed: Claimed) -> List<Item> {
+fn Judge.items_for_claim(self, claimed: Claimed) -> List<Item> {
   proved require claimed.is_well_formed()
   claim @here.tells(:claimed(claimed), result)
   claim bridges_accounts(result, claimed.sources, claimed.results)
 
   Claimed { sources, results, unwritten, .. } = claimed
   account = home_of(sources, results, lacks_output: not unwritten.is_empty())
-    else return @judge_by_account(claimed)
+    else return @items_by_account(claimed)
   var items = @moves_in(sources, account)
   spec before = items
-  own = @judge_at_home(claimed, account)
+  own = @items_at_home(claimed, account)
   after = @moves_out(sources, results, account)
   proof moves_add_nothing(@here, :claimed(claimed), before, own, after)
   proof stay_in_account(own, account)
@@ -62,35 +62,37 @@ fn Judge.judge_claim(self, claimed: Claimed) -> List<Item> {
   items
 }
 
-// Judges a claim as if all its records were in one account.
-fn Judge.judge_at_home(self, claimed: Claimed, account: Str) -> List<Item> {
+// All of a claim's items but its moves, as if all its records were in this account.
+fn Judge.items_at_home(self, claimed: Claimed, account: Str) -> List<Item> {
   proved require claimed.is_well_formed() and Link.claimed(claimed).home() is not none
   claim @here.adds_up(:claimed(claimed), result) and are_all_in(result, account)
   claim not Link.claimed(claimed).must_conserve()
     or @here.shows_changes(claimed.sources, claimed.results, result)
 
-  Claimed { sources, results, unread, .. } = claimed
-  if unread.is_empty() { return @judge_found(claimed, account) }
+  Claimed { transfer, sources, results, unread, unwritten } = claimed
+  var items = List<Item>()
+  if not unread.is_empty() { items.push(@here.unread_item(claimed).in_account(account)) }
+  if claimed.is_made_up() { return items }
 
-  no_change = Totals.zero(@here.measures.size)
-  var items: List<Item> = [
-    @here.item(:unread(unread), sources, results, no_change).in_account(account),
-  ]
-  if sources.size + results.size > 0 { items.append(@judge_found(claimed, account)) }
+  items.push(@own_item(claimed, is_stray: false).in_account(account))
+  if not unwritten.is_empty() {
+    items.push(@here.unwritten_item(claimed).in_account(account))
+  } else if transfer.action is not :reject(_) | :create(_) {
+    items.append(@changed_amounts(sources, results, account))
+  }
+
   items
 }
 
-// Judges a claim by the inputs that were found for it.
-fn Judge.judge_found(self, claimed: Claimed, account: Str) -> List<Item> {
-  proved require Link.claimed(claimed).home() is not none
-  claim @here.judges(claimed, result) and are_all_in(result, account)
-  claim not Link.claimed(claimed).must_conserve()
-    or @here.shows_changes(claimed.sources, claimed.results, result)
+// The next three are a claim's items whether or not it has a home, so they're in no account yet.
 
+// The item for what the claim says that it did. It `is_stray` if it has no home, and writes to an
+// account that none of its inputs has.
+fn Judge.own_item(self, claimed: Claimed, is_stray: Bool) -> Item {
   Claimed { transfer, sources, results, unwritten, .. } = claimed
 
   // No stage may make a hollow claim, which would get round the need for a permitted reason.
-  cause = if transfer.is_hollow() {
+  cause = if transfer.is_hollow() or is_stray {
     Cause.forbidden(transfer.action)
   } else {
     @ruling(transfer.action)
@@ -98,19 +100,22 @@ fn Judge.judge_found(self, claimed: Claimed, account: Str) -> List<Item> {
 
   // Only a rejection or a creation explains amounts. Other claims explain just the count.
   if transfer.action is :reject(_) | :create(_) and unwritten.is_empty() {
-    return [@here.whole_item(cause, sources, results).in_account(account)]
-  }
-
-  claimed_change = @here.recount(results.size + unwritten.size - sources.size)
-  var items: List<Item> = [@here.item(cause, sources, results, claimed_change).in_account(account)]
-  if unwritten.is_empty() {
-    items.append(@changed_amounts(sources, results, account))
+    @here.whole_item(cause, sources, results)
   } else {
-    shortfall = @here.difference(sources, results).minus(claimed_change)
-    items.push(@here.item(:unwritten(unwritten), sources, results, shortfall).in_account(account))
+    @here.item(cause, sources, results, @here.recount(results.size + unwritten.size - sources.size))
   }
+}
 
-  items
+// The item for the inputs that weren't read, which changes nothing.
+fn Checkpoint.unread_item(self, claimed: Claimed) -> Item {
+  @item(:unread(claimed.unread), claimed.sources, claimed.results, Totals.zero(@measures.size))
+}
+
+// The item for the outputs that were never written, which takes the claim's missing amounts.
+fn Checkpoint.unwritten_item(self, claimed: Claimed) -> Item {
+  Claimed { sources, results, unwritten, .. } = claimed
+  shortfall = Totals { ..@difference(sources, results), records: -unwritten.size }
+  @item(:unwritten(unwritten), sources, results, shortfall)
 }
 
 // Returns an item for each measure whose total differs.
