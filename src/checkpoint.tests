@@ -11,7 +11,8 @@ fn judged(
 ) -> List<(Cause, Int, i128)> {
   checkpoint = Checkpoint { stage: Stage { name: "s", may }, place: :within, measures: ["cents"] }
   work = Report { stage: "s", inputs: rows(inputs), outputs: rows(outputs), claims }.work()
-  checkpoint.compare(link_records(work.inputs, work.outputs, work.transfers), work.outputs)
+  links = link_records(work.inputs, work.outputs, work.transfers, checkpoint.changeable())
+  checkpoint.compare(links, work.outputs)
     .map(item => (item.cause, item.change.records, item.change.amounts[0]))
 }
 
@@ -65,7 +66,7 @@ test "permission to change one measure covers no other, and nothing on arrival" 
   stage = Stage { name: "price", may: [:change("cents")] }
   before = [Record { id: "a", amounts: [10, 7] }]
   after = [Record { id: "a", amounts: [11, 6] }]
-  links = link_records(before, after, [])
+  links = link_records(before, after, [], changeable: [0])
   inside = Checkpoint { stage, place: :within, measures: ["cents", "kg"] }
   expect inside.compare(links, after).map(item => (item.cause, item.change.amounts))
     == [(:permitted(:change("cents")), [1, 0]), (:forbidden(:change("kg")), [0, -1])]

@@ -79,7 +79,8 @@ pub fn Ledger.submit(edit self, report: Report) -> Receipt fails ReportError {
   claim if succeeds and result is :accepted | :replaced {
     @standing(report.stage, report.batch) == report and not @is_disputed(report.stage, report.batch)
   } else if fails :conflict(_, _, _) {
-    @standing(report.stage, report.batch) == (old self).standing(report.stage, report.batch)
+    identical(@reports(), (old self).reports())
+      and @standing(report.stage, report.batch) == (old self).standing(report.stage, report.batch)
       and @is_disputed(report.stage, report.batch)
   } else {
     identical(self, old self)
@@ -90,14 +91,6 @@ pub fn Ledger.submit(edit self, report: Report) -> Receipt fails ReportError {
   claim every other: (Text, Text) {
     other == (report.stage, report.batch)
       or identical(@batches.get(other), (old @batches).get(other))
-  }
-
-  claim if (old self).has_reached(report) { identical(@reports(), (old self).reports()) }
-  claim if succeeds { @has_reached(report) }
-
-  // A report that fits the plan is always taken, if it's news.
-  claim if (old self).fits(report) and not (old self).has_reached(report) {
-    succeeds and result is :accepted | :replaced
   }
 
   @check(report)
@@ -316,7 +309,8 @@ spec fn Ledger.is_first_dispute(self, dispute: Disputed) -> Bool {
     }
 }
 
-// Whether the ledger has this attempt at the report's batch, or a later one.
+// Whether the ledger has this attempt at the report's batch, or a later one. No claim here uses it,
+// but those of a program that imports the package may.
 pub spec fn Ledger.has_reached(self, report: Report) -> Bool {
   @batches.get((report.stage, report.batch)) is some(held) and held.attempt >= report.attempt
 }

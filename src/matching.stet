@@ -18,7 +18,7 @@ internal fn link_records(
   inputs: [Record],
   outputs: [Record],
   transfers: [Transfer],
-  changeable: [Size] = [],
+  changeable: [Size],
 ) -> List<Link> {
   proved require is_in_order(inputs) and is_in_order(outputs)
   claim is_matching(result, inputs, outputs, transfers)

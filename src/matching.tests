@@ -3,7 +3,7 @@ import ./samples { rows }
 
 fn links(inputs: Str, outputs: Str, claims: [Claim] = []) -> List<Text> {
   work = Report { stage: "", inputs: rows(inputs), outputs: rows(outputs), claims }.work()
-  link_records(work.inputs, work.outputs, work.transfers).map(link => match link {
+  link_records(work.inputs, work.outputs, work.transfers, changeable: []).map(link => match link {
     :claimed(each) => "{listed(each.sources)} -> {listed(each.results)}"
       + each.unread.map(id => ", unread {id}").join("")
       + each.unwritten.map(id => ", unwritten {id}").join("")

@@ -4,7 +4,7 @@ import ./samples { rows }
 
 fn shared_by(inputs: Str, outputs: Str, claims: [Claim]) -> List<Text> {
   work = Report { stage: "", inputs: rows(inputs), outputs: rows(outputs), claims }.work()
-  newly_shared(link_records(work.inputs, work.outputs, work.transfers))
+  newly_shared(link_records(work.inputs, work.outputs, work.transfers, changeable: []))
 }
 
 expect shared_among(rows("a=1 a=2 a=2 b=1 c=1 c=1")) == ["a", "c"]
