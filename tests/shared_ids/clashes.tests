@@ -1,11 +1,12 @@
 // Several renames or merges name one new id, and fewer records were written with it.
 
 import reconcile { Action, Claim, Item, Record, Report, Totals }
-import ../src/samples { rows }
-import ./conversions { bridge_of, load }
+import ../../src/samples { rows }
+import ../conversions { blame, bridge_of, cents_and_kg, lines, load, may_reprice, pair }
+import ./helpers { renames_to_x, row }
 
 const may_clash: List<Action> = [:rename, :merge]
-const with_fee: List<Text> = ["cents", "fee"]
+const cents_and_fee: List<Text> = ["cents", "fee"]
 
 fn may_change(measures: [Text]) -> List<Action> {
   may_clash + measures.map(measure => Action.change(measure))
@@ -79,7 +80,7 @@ test "without an exact match, it's enough to match in what may not change" {
     outputs: [Record { id: "x", amounts: [250, 9] }],
   }
 
-  expect bridge_of([report], may_change(["fee"]), with_fee).items.map(line) == [
+  expect bridge_of([report], may_change(["fee"]), cents_and_fee).items.map(line) == [
     "load: renamed, a -> nothing: 0 [0, 0]",
     "load: never wrote x, which it claims to have made from a: -1 [-100, -1]",
     "load: renamed, b -> x: 0 [0, 0]",
@@ -120,6 +121,51 @@ test "a rename onto the id of a record that no claim names isn't a clash, and ta
     "load: changed cents without permission, b -> a: 0 [80]",
     "load: lost a: -1 [-100]",
   ]
+}
+
+test "of clashing claims with equal amounts, the one that needs no move gets the record" {
+  bridge = bridge_of([load("a=100@A b=100@B", "x=100@B", renames_to_x("a b"))], [:rename])
+  expect lines(bridge.discrepancies())
+    == ["load: never wrote x, which it claims to have made from a | A (-1, -100)"]
+  expect bridge.account("B")?.is_clean() == true
+}
+
+test "so it does if its rival's inputs are in several accounts" {
+  claims: List<Claim> = [:merged(["a", "b"], "x"), :renamed("c", "x")]
+  bridge = bridge_of([load("a=60@B b=40@C c=100@A", "x=100@A", claims)], [:merge, :rename])
+  expect lines(bridge.items) == [
+    "load: merged, a + b -> nothing | B (0, 0) | C (-1, 0)",
+    "load: never wrote x, which it claims to have made from a + b | B (-1, -60) | C (0, -40)",
+    "load: renamed, c -> x | A (0, 0)",
+  ]
+  expect bridge.discrepancies().map(item => pair(item.change)) == ["(-1, -100)"]
+  expect bridge.account("A")?.is_clean() == true and bridge.trail("c")?.closing_ids == ["x"]
+}
+
+test "amounts come first in a clash, and accounts before the order of the ids" {
+  expect blame(load("a=100@A b=250@B", "x=100@B", renames_to_x("a b"))) == [
+    "load: moved x from A to B without permission | A (-1, -100) | B (1, 100)",
+    "load: never wrote x, which it claims to have made from b | B (-1, -250)",
+  ]
+  expect blame(load("a=100@A b=250@B", "x=251@B", renames_to_x("a b"))) == [
+    "load: never wrote x, which it claims to have made from a | A (-1, -100)",
+    "load: changed cents in B without permission, b -> x | B (0, 1)",
+  ]
+  expect blame(load("a=100@A b=100@B", "x=100@C", renames_to_x("a b"))) == [
+    "load: moved x from A to C without permission | A (-1, -100) | C (1, 100)",
+    "load: never wrote x, which it claims to have made from b | B (-1, -100)",
+  ]
+}
+
+test "a clash goes by an exact match, then by what's conserved, and then by account" {
+  inputs = [row("a", 1, 5, "A"), row("b", 2, 5, "B"), row("c", 3, 6, "C")]
+  (written, chosen) =
+    each((row("x", 1, 5, "B"), "a"), (row("x", 9, 5, "B"), "b"), (row("x", 3, 5, "C"), "a"))
+  expect not blame(
+    Report { stage: "load", inputs, outputs: [written], claims: renames_to_x("a b c") },
+    may_reprice,
+    cents_and_kg,
+  ).any(line => line.contains("from {chosen} |"))
 }
 
 // With so few amounts, ties are common, and so are matches in cents alone.
@@ -184,7 +230,7 @@ test "a stage that overwrites records is charged with just those, and with no ch
   }
 
   changes: List<Text> = if may_change_fee { ["fee"] } else { [] }
-  items = bridge_of([report], may_change(changes), with_fee).items
+  items = bridge_of([report], may_change(changes), cents_and_fee).items
   expect not items.any(item => item.cause is :permitted(:change(_)) | :forbidden(:change(_)))
   expect items.filter(item => item.cause is :unwritten(_)).map(item => item.change.amounts).sorted()
     == gone.sorted()
@@ -244,7 +290,7 @@ test "each written record goes to the claim that the rule gives it to" (
   changes: List<Text> = if may_change_fee { ["fee"] } else { [] }
   for count in 0..named.size {
     report.outputs = written[..count].map(row => row.record("x"))
-    items = bridge_of([report], may_change(changes), with_fee).items
+    items = bridge_of([report], may_change(changes), cents_and_fee).items
     expect rivals.map(
       rival => fit_shown(
         items.filter(item => item.sources == rival.inputs.map(record => record.id))
@@ -285,7 +331,7 @@ test "claims that fit a record equally well get it by their accounts, and then b
   changes: List<Text> = if may_change_fee { ["fee"] } else { [] }
   for count in 1..rivals.size {
     report.outputs = List.filled(count, record)
-    items = bridge_of([report], may_change(changes), with_fee).items
+    items = bridge_of([report], may_change(changes), cents_and_fee).items
     expect items.filter(item => item.cause is :unwritten(_)).map(item => item.sources)
       == ranked[count..].map(rival => rival.ids).sorted()
   }

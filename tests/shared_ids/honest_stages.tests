@@ -1,7 +1,7 @@
 // Draws stages that do every kind of thing to records that share ids, and do it correctly.
 
 import reconcile { Action, Claim, Record, Report }
-import ./conversions { blame, cents_and_kg, claims_only }
+import ../conversions { blame, cents_and_kg, claims_only }
 
 // With so few ids and amounts, copies are common, and so are wrong choices that happen to balance.
 type Id = a | b
@@ -87,7 +87,6 @@ test "nor is one that reprices them as well" (steps: [Step; 4], prices: [Amount;
   expect blame(report, claims_only + [Action.change("cents")], cents_and_kg) == []
 }
 
-// This took too many tries, when copies with the same weight were each tried in turn.
 test "copies that only differ in price don't use up the search" {
   (one, two) = (Row { id: :a, cents: 0, kg: 1 }, Row { id: :a, cents: 0, kg: 2 })
   var report = report_of([

@@ -1,7 +1,7 @@
 // Compares the choice among records that share an id with a model that tries every one.
 
 import reconcile { Action, Bridge, Claim, Record, Report }
-import ./conversions { bridge_of }
+import ../conversions { bridge_of }
 
 // With so few of each, copies are common, and so are wrong choices that happen to balance.
 type Id = a | b
@@ -106,7 +106,8 @@ fn permissions(changeable: [Int]) -> List<Action> {
   claims + changeable.map(at => Action.change(measures[at]))
 }
 
-// A claim that rule 3 forbids has moved something too, though it's worse not to know what.
+// A claim that's forbidden for writing to a new account has moved something too, and it's worse
+// not to know what.
 type Moves = no_move | listed | forbidden_claim
 
 data Outcome { changes: Int, moves: Moves }
@@ -153,7 +154,8 @@ test "a stage that changed and moved nothing is shown neither, whatever it may d
 
 fn accounts_of(records: [Record]) -> Set<Text> { Set.of(records.map(record => record.account)) }
 
-// What README.md's three rules list for a group. Returns none if it doesn't conserve what it must.
+// What README.md's rules for moves list for a group. Returns none if it doesn't conserve what it
+// must.
 fn judged(inputs: [Record], outputs: [Record], lacks_output: Bool, changeable: [Int]) -> Outcome? {
   (read_in, written_in) = (accounts_of(inputs), accounts_of(outputs))
   all = read_in.union(written_in)
