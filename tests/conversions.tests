@@ -40,6 +40,11 @@ pub fn blame(
   lines(bridge_of([report], may, measures).discrepancies().filter(item => item.place == :within))
 }
 
+// Adds up totals that have one measure.
+pub fn sum(list: [Totals]) -> Totals {
+  Totals { records: list.sum(each => each.records), amounts: [list.sum(each => each.amounts[0])] }
+}
+
 // Shows the count and the first amount.
 pub fn pair(totals: Totals) -> Text { "({totals.records}, {totals.amounts[0]})" }
 

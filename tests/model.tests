@@ -2,7 +2,8 @@
 
 import reconcile { Action, Claim, Item, Place, Record, Report, Totals }
 import ../src/samples { rows }
-import ./conversions { bridge_of }
+import ./conversions { bridge_of, sum }
+import ./jumbles { Jumble, all_but_change }
 
 fn parts(stated: Claim) -> (Action, List<Text>, List<Text>) {
   match stated {
@@ -74,15 +75,6 @@ fn up_to_two<T: Owned + Copy>(choices: [T]) -> List<List<T>> {
   lists
 }
 
-const all_but_change: List<Action> = [
-  :rename,
-  :split,
-  :merge,
-  :regroup,
-  :reject("ok"),
-  :create("ok"),
-]
-
 test "a small report is clean exactly when it's sound" {
   set_time_limit(120s)
   records = ["a", "b"].flat_map(id => [1, 2].map(amount => Record { id, amounts: [amount] }))
@@ -143,41 +135,6 @@ test "so is one whose records have accounts" {
   expect clean_count > 5
 }
 
-// With so few ids, they're often repeated, and claims often overlap.
-type Id = a | b | c | d
-type Said = renamed(Id, Id) | regrouped(List<Id>, List<Id>) | rejected(Id) | created(Id)
-type Account = north | south | west
-
-data Row { id: Id, cents: Int, account: Account? }
-data Jumble { inputs: List<Row>, outputs: List<Row>, claims: List<Said> }
-
-fn Row.record(self) -> Record {
-  Record { id: @id.name, amounts: [@cents], account: @account?.name else "" }
-}
-
-// Puts every record in one account.
-fn Jumble.all_in(self, account: Account?) -> Jumble {
-  Jumble {
-    ..self,
-    inputs: @inputs.map(row => Row { ..row, account }),
-    outputs: @outputs.map(row => Row { ..row, account }),
-  }
-}
-
-fn Jumble.report(self, stage: Str) -> Report {
-  Report {
-    stage,
-    inputs: @inputs.map(row => row.record()),
-    outputs: @outputs.map(row => row.record()),
-    claims: @claims.map(said => match said {
-      :renamed(from, to) => Claim.renamed(from.name, to.name)
-      :regrouped(from, into) => Claim.regrouped(from.map(id => "{id}"), into.map(id => "{id}"))
-      :rejected(id) => Claim.rejected(id.name, "ok")
-      :created(id) => Claim.created(id.name, "ok")
-    }),
-  }
-}
-
 test "the items lead from the opening to each list that was reported" (
   first: Jumble,
   second: Jumble,
@@ -202,10 +159,6 @@ test "the items lead from the opening to each list that was reported" (
 
 fn totals_of(records: [Record]) -> Totals {
   Totals { records: records.size, amounts: [cents(records)] }
-}
-
-fn sum(list: [Totals]) -> Totals {
-  Totals { records: list.sum(each => each.records), amounts: [list.sum(each => each.amounts[0])] }
 }
 
 test "and each account's lead to its part of each list" (first: Jumble, second: Jumble) {
@@ -296,121 +249,4 @@ test "the order within a report makes no difference" (jumble: Jumble) {
 
   expect bridge_of([jumble.report("s")], all_but_change).items
     == bridge_of([backward.report("s")], all_but_change).items
-}
-
-test "a statement has a line for each discrepancy, and its lines add up" (
-  first: Jumble,
-  second: Jumble,
-) {
-  bridge = bridge_of([first.report("1"), second.report("2")], all_but_change)
-  check_statement(bridge.statement(), bridge.discrepancies(), bridge.closing)
-  for row in bridge.summary().rows {
-    account = try bridge.account(row.account)
-    check_statement(account.statement(), account.discrepancies(), account.closing)
-  }
-}
-
-fn check_statement(statement: Str, discrepancies: [Item], closing: Totals) {
-  expect statement.lines().filter_map(line => line.cut_text("! ").1).map(label => "{label}")
-    == discrepancies.map(item => "{item}")
-  check_sums(statement, closing)
-}
-
-fn check_sums(statement: Str, closing: Totals) {
-  var records = i128(0), amount = i128(0)
-  for row in rows_of(statement) {
-    if row.label.starts_with("After") or row.label == "Closing" {
-      expect (row.records, row.cents) == (records, amount)
-    } else {
-      records += row.records
-      amount += row.cents
-    }
-  }
-
-  expect records == closing.records and [amount] == closing.amounts
-}
-
-data Printed { records: i128, cents: i128, label: Text }
-
-// The rows between a statement's heading and its foot.
-fn rows_of(statement: Str) -> List<Printed> {
-  lines = statement.lines()
-  lines[1..lines.size - 1].map(line => {
-    cells = line.words().list()
-    Printed {
-      records: figure_in(cells[0]),
-      cents: figure_in(cells[1]),
-      label: cells[2..].join(" "),
-    }
-  })
-}
-
-fn figure_in(cell: Str) -> i128 {
-  var size = i128(0)
-  for digit in cell.trim_chars(ascii_set("+-")).bytes { size = size * 10 + (digit - '0') }
-  if cell.starts_with("-") { -size } else { size }
-}
-
-test "a short statement is the full one, with discrepancies gathered and padding left out" (
-  first: Jumble,
-  second: Jumble,
-) {
-  may = each(all_but_change, [:change("cents"), :move("north", "south"), :move("south", "north")])
-  bridge = bridge_of([first.report("1"), second.report("2")], may)
-  check_short(bridge.short_statement(), bridge.statement(), bridge.discrepancies(), false)
-  check_sums(bridge.short_statement(), bridge.closing)
-  for row in bridge.summary().rows {
-    account = try bridge.account(row.account)
-    check_short(account.short_statement(), account.statement(), account.discrepancies(), true)
-    check_sums(account.short_statement(), account.closing)
-  }
-}
-
-fn check_short(short: Str, full: Str, discrepancies: [Item], is_account: Bool) {
-  var expected = List<Printed>(), seen = 0
-  for row in rows_of(full) {
-    if not row.label.starts_with("!") {
-      is_total = row.label.starts_with("After") or row.label is "Opening" | "Closing"
-      if is_total or row.records != 0 or row.cents != 0 { expected.push(row) }
-      continue
-    }
-
-    label = shared_label(discrepancies[seen], is_account)
-    alike = discrepancies.filter(item => shared_label(item, is_account) == label)
-    if alike.size == 1 {
-      expected.push(row)
-    } else if discrepancies[..seen].all(item => shared_label(item, is_account) != label) {
-      change = sum(alike.map(item => item.change))
-      expected.push(Printed {
-        records: change.records,
-        cents: change.amounts[0],
-        label: "{label}, {alike.size.with_commas()} times",
-      })
-    }
-
-    seen += 1
-  }
-
-  expect rows_of(short) == expected
-  expect short.lines().last() == full.lines().last()
-}
-
-fn shared_label(item: Item, is_account: Bool) -> Text {
-  kind: Text = match item.cause {
-    :permitted(_) => panic("it's a discrepancy")
-    :forbidden(:move(_, _)) if not is_account => "moved between accounts without permission"
-    :forbidden(action) => "{action} without permission"
-    :lost => "lost"
-    :unexpected => "came from nowhere"
-    :duplicated => "an extra copy"
-    :shared_id => "several records have one id"
-    :unread(_) => "claims what it didn't read or has already accounted for"
-    :unwritten(_) => "never wrote what it claims to have made"
-  }
-
-  if item.place == :arrival {
-    "! {item.stage}, on arrival: {kind}"
-  } else {
-    "! {item.stage}: {kind}"
-  }
 }

@@ -1,7 +1,9 @@
 // The statement that fits on a page.
 
-import reconcile { Ledger, Plan, Record, Report, Stage }
-import ./conversions { bridge_of, load, passed }
+import reconcile { Item, Ledger, Plan, Record, Report, Stage }
+import ./conversions { bridge_of, load, passed, sum }
+import ./jumbles { Jumble, all_but_change }
+import ./statement_reader { Printed, check_sums, rows_of }
 
 test "discrepancies of one kind share a line, but not in the full statement" {
   bridge = bridge_of([load("a=100 b=20 c=3 d=7", "d=7")])
@@ -246,4 +248,68 @@ test "a discrepancy that adjusts nothing is still listed at its stage" {
     5 discrepancies
 
     """
+}
+
+test "a short statement is the full one, with discrepancies gathered and padding left out" (
+  first: Jumble,
+  second: Jumble,
+) {
+  may = each(all_but_change, [:change("cents"), :move("north", "south"), :move("south", "north")])
+  bridge = bridge_of([first.report("1"), second.report("2")], may)
+  check_short(bridge.short_statement(), bridge.statement(), bridge.discrepancies(), false)
+  check_sums(bridge.short_statement(), bridge.closing)
+  for row in bridge.summary().rows {
+    account = try bridge.account(row.account)
+    check_short(account.short_statement(), account.statement(), account.discrepancies(), true)
+    check_sums(account.short_statement(), account.closing)
+  }
+}
+
+fn check_short(short: Str, full: Str, discrepancies: [Item], is_account: Bool) {
+  var expected = List<Printed>(), seen = 0
+  for row in rows_of(full) {
+    if not row.label.starts_with("!") {
+      is_total = row.label.starts_with("After") or row.label is "Opening" | "Closing"
+      if is_total or row.records != 0 or row.cents != 0 { expected.push(row) }
+      continue
+    }
+
+    label = shared_label(discrepancies[seen], is_account)
+    alike = discrepancies.filter(item => shared_label(item, is_account) == label)
+    if alike.size == 1 {
+      expected.push(row)
+    } else if discrepancies[..seen].all(item => shared_label(item, is_account) != label) {
+      change = sum(alike.map(item => item.change))
+      expected.push(Printed {
+        records: change.records,
+        cents: change.amounts[0],
+        label: "{label}, {alike.size.with_commas()} times",
+      })
+    }
+
+    seen += 1
+  }
+
+  expect rows_of(short) == expected
+  expect short.lines().last() == full.lines().last()
+}
+
+fn shared_label(item: Item, is_account: Bool) -> Text {
+  kind: Text = match item.cause {
+    :permitted(_) => panic("it's a discrepancy")
+    :forbidden(:move(_, _)) if not is_account => "moved between accounts without permission"
+    :forbidden(action) => "{action} without permission"
+    :lost => "lost"
+    :unexpected => "came from nowhere"
+    :duplicated => "an extra copy"
+    :shared_id => "several records have one id"
+    :unread(_) => "claims what it didn't read or has already accounted for"
+    :unwritten(_) => "never wrote what it claims to have made"
+  }
+
+  if item.place == :arrival {
+    "! {item.stage}, on arrival: {kind}"
+  } else {
+    "! {item.stage}: {kind}"
+  }
 }

@@ -1,6 +1,10 @@
-import reconcile { Bridge, Ledger, Plan, Record, Report, Stage }
-import ./conversions { bridge_of, load }
+// The full statement.
+
+import reconcile { Bridge, Item, Ledger, Plan, Record, Report, Stage, Totals }
 import ../src/samples { rows }
+import ./conversions { bridge_of, load }
+import ./jumbles { Jumble, all_but_change }
+import ./statement_reader { check_sums }
 
 test "a statement totals what's permitted, and lists each discrepancy" {
   var ledger = Ledger(Plan {
@@ -119,4 +123,22 @@ test "without accounts, the empty account's statement is the whole one" {
   bridge = bridge_of([load("a=1 b=2 t=3", "a=2 z=1", [:rejected("t", "test")])], [:reject("test")])
   expect bridge.account("")?.statement() == bridge.statement()
   expect bridge.account("")?.items() == bridge.items
+}
+
+test "a statement has a line for each discrepancy, and its lines add up" (
+  first: Jumble,
+  second: Jumble,
+) {
+  bridge = bridge_of([first.report("1"), second.report("2")], all_but_change)
+  check_statement(bridge.statement(), bridge.discrepancies(), bridge.closing)
+  for row in bridge.summary().rows {
+    account = try bridge.account(row.account)
+    check_statement(account.statement(), account.discrepancies(), account.closing)
+  }
+}
+
+fn check_statement(statement: Str, discrepancies: [Item], closing: Totals) {
+  expect statement.lines().filter_map(line => line.cut_text("! ").1).map(label => "{label}")
+    == discrepancies.map(item => "{item}")
+  check_sums(statement, closing)
 }

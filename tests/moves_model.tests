@@ -1,4 +1,4 @@
-// Compares each account's items with a plain model of the three rules for what has moved.
+// Compares each account's items with a plain model of README.md's rules for what has moved.
 
 import reconcile { Action, Bridge, Cause, Claim, Record, Report }
 import ./conversions { bridge_of }
