@@ -40,7 +40,7 @@ test "a higher attempt settles a dispute, or keeps it from starting" {
   }
 }
 
-test "nothing else settles a dispute" {
+test "nothing but a higher attempt at its batch settles a dispute" {
   var ledger = new_ledger()
   _ = ledger.submit(good())
   expect ledger.submit(bad()) fails :conflict("load", "b1", 1)

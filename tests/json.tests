@@ -22,7 +22,7 @@ test "a record only has an account in JSON if it names one" {
   expect json.encode(rows("a=1 b=2@B")) == text
 }
 
-test "an item from before there were accounts still reads, and belongs to the empty one" {
+test "an item that has no shares in JSON belongs to the empty account" {
   item = json.decode_strict<Item>(
     `{"stage":"s","place":"within","cause":"lost","sources":["b"],"results":[],`
       + `"change":{"records":-1,"amounts":["-2"]}}`

@@ -111,7 +111,7 @@ test "a small report is clean exactly when it's sound" {
   expect clean_count > 10
 }
 
-test "so is one whose records have accounts" {
+test "a small report whose records have accounts is clean exactly when it's sound" {
   set_time_limit(120s)
   records = ["a", "b"].flat_map(id => rows("{id}=0@A {id}=1@A {id}=0@B {id}=1@B {id}=0@C"))
   stated: List<Claim> = each(
@@ -161,7 +161,10 @@ fn totals_of(records: [Record]) -> Totals {
   Totals { records: records.size, amounts: [cents(records)] }
 }
 
-test "and each account's lead to its part of each list" (first: Jumble, second: Jumble) {
+test "each account's items lead from its opening to its part of each list that was reported" (
+  first: Jumble,
+  second: Jumble,
+) {
   reports = [first.report("1"), second.report("2")]
   bridge = bridge_of(reports, all_but_change + [Action.move("north", "south")])
   for name in ["", "north", "south", "west"] {

@@ -147,7 +147,7 @@ fn listed_by_account(bridge: Bridge) -> List<Text> {
   })
 }
 
-test "each account lists what the rules say" (
+test "each account lists what the rules for what has moved say" (
   steps: [Step; 3],
   moves: List<(Account, Account)>,
   may_change: Bool,

@@ -22,7 +22,7 @@ test "a claim's items belong to the account of its records" {
   ]
 }
 
-test "so does an item that no claim explains" {
+test "an item that no claim explains belongs to the account of its record" {
   expect lines(bridge_of([load("a=1@A b=2@B", "b=2@B b=2@D c=3@C")]).items) == [
     "load: lost a | A (-1, -1)",
     "load: an extra copy of b | D (1, 2)",
@@ -63,7 +63,7 @@ test "a regrouping across accounts is clean if each account balances" {
   expect lines(bridge.items) == ["load: regrouped, a + b -> c + d + e | A (1, 0) | B (0, 0)"]
 }
 
-test "each account's change is an item of its own, and no move is listed" {
+test "a regrouping across accounts lists each account's change by itself, and no move" {
   bridge = regrouping("c=70@A d=20@A e=60@B")
   expect lines(bridge.items) == [
     "load: regrouped, a + b -> c + d + e | A (1, 0) | B (0, 0)",
@@ -74,7 +74,7 @@ test "each account's change is an item of its own, and no move is listed" {
   expect regrouping("c=70@A d=20@A e=60@B", [:regroup, :change("cents")]).is_clean()
 }
 
-test "it may not write to an account that none of its inputs has" {
+test "a regrouping across accounts may not write to one that none of its inputs has" {
   bridge = regrouping("c=70@A d=30@C e=50@B")
   expect lines(bridge.items) == [
     "load: regrouped without permission, a + b -> c + d + e | A (0, 0) | B (0, 0) | C (1, 0)",
@@ -94,7 +94,7 @@ test "outputs that were never written are counted in the inputs' account that so
   ]
 }
 
-test "an output's account that sorts earlier doesn't get them, unless there are no inputs" {
+test "unwritten outputs are only counted in an output's account if the claim has no inputs" {
   report = load("b=1@B c=2@C", "x=4@A y=2@C", [:regrouped(["b", "c", "d"], ["x", "y", "z"])])
   expect lines(bridge_of([report], [:regroup]).items) == [
     "load: claims d, which it didn't read or has already accounted for | A (0, 0) | B (0, 0) | C (0, 0)",
@@ -126,7 +126,7 @@ test "a claim that lacks an output, and stays in its inputs' accounts, moves not
   expect bridge.account("A")?.is_clean() == false and bridge.account("B")?.is_clean() == false
 }
 
-test "if it only writes to another account, its inputs move there" {
+test "a claim that lacks an output, and only writes to another account, moves its inputs there" {
   expect lines(without_y("x=100@C", [:move("A", "C"), :move("B", "C")]).items) == [
     "load: moved a from A to C | A (-1, -100) | C (1, 100)",
     "load: moved b from B to C | B (-1, -20) | C (1, 20)",

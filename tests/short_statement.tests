@@ -19,7 +19,7 @@ test "discrepancies of one kind share a line, but not in the full statement" {
     """
 }
 
-test "each place has its own line" {
+test "losses on arrival and within a stage have separate lines" {
   reports = [passed("extract", "a=1 b=2 c=4 d=8 e=16"), load("c=4 d=8 e=16", "e=16")]
   expect bridge_of(reports).short_statement() == """
     records  cents
@@ -34,7 +34,7 @@ test "each place has its own line" {
     """
 }
 
-test "so does each measure, and a kind that occurs once keeps its ids" {
+test "each measure has its own line, and a kind that occurs once keeps its ids" {
   var ledger = Ledger(Plan { measures: ["cents", "kg"], stages: [Stage { name: "load" }] })
   _ = ledger.submit(Report {
     stage: "load",
@@ -54,7 +54,7 @@ test "so does each measure, and a kind that occurs once keeps its ids" {
     """
 }
 
-test "so does each reason, where its first item would be" {
+test "each reason has its own line, where its first item would be" {
   report = load("a=1 b=2 c=4 d=8", "", [
     :rejected("a", "old"),
     :rejected("b", "bad"),
@@ -215,7 +215,7 @@ test "two errors that cancel are still reported" {
     """
 }
 
-test "so are two wrong moves that cancel, in the whole bridge and in both accounts" {
+test "two wrong moves that cancel are still reported, in the whole bridge and in both accounts" {
   bridge = bridge_of([load("a=5@A b=5@B", "a=5@B b=5@A")])
   expect bridge.short_statement() == """
     records  cents

@@ -102,7 +102,7 @@ test "in the whole statement, a stage's permitted moves share a line" {
     """
 }
 
-test "in an account's statement, each pair of accounts has its own" {
+test "in an account's statement, permitted moves have a line for each pair of accounts" {
   expect remapped().account("B")?.statement() == """
     records  cents
           3     52  Opening

@@ -68,7 +68,7 @@ test "a permission to change cents that isn't used makes no difference to a reje
     ]
 }
 
-test "nor to two merges" {
+test "a permission to change cents that isn't used makes no difference to two merges" {
   claims: List<Claim> = [:merged(["k", "a"], "x"), :merged(["k", "b"], "y")]
   expect both_ways(load("k=10 k=400 a=1 b=2", "x=11 y=402", claims)) == [
     "load, on arrival: several records have the id k |  (0, 0)",
@@ -77,7 +77,7 @@ test "nor to two merges" {
   ]
 }
 
-test "nor does it get a stage charged with a move" {
+test "a permission to change cents that isn't used doesn't get a stage charged with a move" {
   claims: List<Claim> = [:rejected("d", "x"), :renamed("a", "d")]
   expect both_ways(load("a=1@B d=1@B d=321@A", "d=1@B d=321@A", claims)) == [
     "load, on arrival: several records have the id d | A (0, 0) | B (0, 0)",
@@ -155,7 +155,7 @@ test "a creation is whichever copy spares the others a move" {
   ]
 }
 
-test "a claim that lacks an output takes the copy that needs no move, too" {
+test "a claim that lacks an output takes the copy that needs no move" {
   expect both_ways(load("k=3@B k=4@A", "x=1@B", [:split("k", ["x", "y"])])) == [
     "load, on arrival: several records have the id k | A (0, 0) | B (0, 0)",
     "load: split, k -> x | B (1, 0)",
@@ -164,7 +164,7 @@ test "a claim that lacks an output takes the copy that needs no move, too" {
   ]
 }
 
-test "two parts can both be in the wrong split" {
+test "each split takes the parts in its own account, even if both have to change places" {
   splits = List.filled(2, Claim.split("k", ["x", "y"]))
   expect blame(
     load("k=5@A k=5@B k=9@C", "x=1@B y=4@B x=2@A y=3@A", splits + [Claim.rejected("k", "copy")])

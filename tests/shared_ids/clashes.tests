@@ -73,7 +73,7 @@ test "a merge is matched by the total of its inputs" {
   ]
 }
 
-test "without an exact match, it's enough to match in what may not change" {
+test "a clash with no exact match goes by the measures that may not change" {
   report = Report {
     ..renames("a=0 b=0", ""),
     inputs: [Record { id: "a", amounts: [100, 1] }, Record { id: "b", amounts: [250, 2] }],
@@ -88,7 +88,7 @@ test "without an exact match, it's enough to match in what may not change" {
   ]
 }
 
-test "one of the records may have had the id already, if a claim names it" {
+test "a record that already had the new id is part of the clash, if a claim names it" {
   (written, gone, kept) = each(("x=1", "x", "a"), ("x=2", "a", "x"))
   bridge = bridge_of([renames("a=1 x=2", written)], may_clash)
   expect bridge.discrepancies().map(item => bridge.origins(item)) == [[gone]]
@@ -130,7 +130,7 @@ test "of clashing claims with equal amounts, the one that needs no move gets the
   expect bridge.account("B")?.is_clean() == true
 }
 
-test "so it does if its rival's inputs are in several accounts" {
+test "a clashing claim that needs no move beats one whose inputs are in several accounts" {
   claims: List<Claim> = [:merged(["a", "b"], "x"), :renamed("c", "x")]
   bridge = bridge_of([load("a=60@B b=40@C c=100@A", "x=100@A", claims)], [:merge, :rename])
   expect lines(bridge.items) == [

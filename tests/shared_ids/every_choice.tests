@@ -226,7 +226,9 @@ fn Work.check(self, changeable: [Int]) {
     == best(@groups, @report.inputs, @report.outputs, changeable)
 }
 
-test "that goes for copies that no claim names, too" (copies: [(Row, Account, Twist); 4]) {
+test "copies that no claim names are paired with the fewest changes, and then no move" (
+  copies: [(Row, Account, Twist); 4],
+) {
   var work = Work {}
   for (row, account, twist) in copies {
     work.add(:keep(Row { ..row, id: :a }), account, twist, [0, 1])

@@ -81,7 +81,10 @@ test "an honest stage isn't blamed, whatever it does with copies" (steps: [Step;
   expect blame(report_of(steps), claims_only, cents_and_kg) == []
 }
 
-test "nor is one that reprices them as well" (steps: [Step; 4], prices: [Amount; 8]) {
+test "an honest stage isn't blamed if it reprices the copies as well" (
+  steps: [Step; 4],
+  prices: [Amount; 8],
+) {
   var report = report_of(steps)
   for at, edit output in report.outputs { output.amounts[0] = prices[at] }
   expect blame(report, claims_only + [Action.change("cents")], cents_and_kg) == []
@@ -121,7 +124,7 @@ fn report_in(steps: [(Step, Account, Account?)]) -> Report {
   whole
 }
 
-test "one that keeps each copy in its account is charged with no move" (
+test "a stage that keeps each copy in its account is charged with no move" (
   steps: [(Step, Account); 4],
 ) {
   expect blame(
@@ -131,7 +134,7 @@ test "one that keeps each copy in its account is charged with no move" (
   ) == []
 }
 
-test "one that may move copies anywhere isn't blamed for their amounts" (
+test "a stage that may move copies anywhere isn't blamed for their amounts" (
   steps: [(Step, Account, Account?); 3],
 ) {
   moves = Account.all.flat_map(from => Account.all.map(to => Action.move(from.name, to.name)))

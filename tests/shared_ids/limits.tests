@@ -53,7 +53,7 @@ test "a hundred merges can each take one of the copies, and those that are rejec
   expect is_shown_nothing(report)
 }
 
-test "a claim's other records don't count either, however many accounts they're in" {
+test "a claim's records with ids of their own don't count toward the limit, in any accounts" {
   accounts = each(1, 200)
   others =
     List.filled_by(200, at => Record { id: "b{at}", amounts: [1], account: "{at % accounts}" })

@@ -12,7 +12,7 @@ test "a copy that keeps its id through a merge or a regrouping doesn't share it 
     == []
 }
 
-test "a stage is still blamed for giving a shared id to another record" {
+test "a stage is blamed for giving an id that's already shared to another record" {
   again: List<Text> = ["load: several records have the id a |  (0, 0)"]
   expect blame(load("a=1 a=1 b=10", "a=1 a=10", [:rejected("a", "copy"), :renamed("b", "a")]))
     == again
