@@ -1,9 +1,7 @@
 // Merges the lines of many invoices, where each line has its invoice's id. It fails if that's slow.
 
 import reconcile { Action, Bridge, Cause, Claim, Ledger, Plan, Record, Report, Stage, Totals }
-
-data WrongAnswer { case: Text }
-data TooSlow { case: Text, took: Duration }
+import ./harness { WrongAnswer, check_time }
 
 const permissions: List<Action> = [:merge, :move("A", "B")]
 const with_change: List<Action> = [:merge, :move("A", "B"), :change("cents")]
@@ -46,7 +44,7 @@ fn check_whole(error: Int, account: Str, may: [Action], others: [Cause]) {
       item => item.change.amounts[0] == if is_change(item.cause) { 1 } else { 0 }
     )
   if not is_right { fail WrongAnswer { case } }
-  if took > 5s { fail TooSlow { case, took } }
+  check_time(case, took, limit: 5s)
 }
 
 fn is_change(cause: Cause) -> Bool { cause is :permitted(:change(_)) | :forbidden(:change(_)) }
@@ -96,7 +94,7 @@ fn check_layout(layout: Layout) {
           fail WrongAnswer { case }
         }
 
-        if took > 2s { fail TooSlow { case, took } }
+        check_time(case, took, limit: 2s)
         slowest = max(slowest, took)
       }
     }

@@ -2,14 +2,11 @@
 // It takes the number of rows as an optional argument.
 
 import reconcile { Action, Bridge, Claim, Ledger, Plan, Record, Report, Stage }
-
-data WrongAnswer { case: Text }
+import ./harness { check, ids, row_count }
 
 fn rows(prefix: Str, count: Size) -> List<Record> {
   List.filled_by(count, at => Record { id: "{prefix}{at}", amounts: [at] })
 }
-
-fn ids(records: [Record]) -> List<Text> { records.map(record => record.id) }
 
 fn bridge_of(
   reports: [Report],
@@ -146,19 +143,8 @@ fn is_second_blamed(bridge: Bridge) -> Bool {
   bridge.discrepancies().any(item => item.stage == "second")
 }
 
-fn check<E>(case: Str, run: fn() -> Bool fails E) {
-  start = Clock.monotonic()
-  if not run() { fail WrongAnswer { case } }
-  Console.print("{case}: {Clock.monotonic() - start}")
-}
-
 fn main() {
-  count = if Env.args() is [arg] {
-    Size.of(arg.to_int() else -1) else panic("not a count")
-  } else {
-    100_000
-  }
-
+  count = row_count(usual: 100_000)
   check("renames and losses", () => renames_and_losses(count))
   check("one merge and one split", () => one_merge_and_one_split(count))
   check("one id for every row", () => one_id_for_every_row(count))

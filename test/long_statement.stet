@@ -2,9 +2,7 @@
 // optional argument.
 
 import reconcile { Ledger, Plan, Record, Report, Stage }
-
-data WrongAnswer { statement: Text }
-data TooSlow { short: Duration, full: Duration }
+import ./harness { WrongAnswer, check_time, row_count }
 
 fn rows(count: Size, cents: Int) -> List<Record> {
   List.filled_by(count, at => Record { id: "a{at}", amounts: [cents] })
@@ -23,12 +21,7 @@ fn time_of(write: fn() -> Text) -> Duration {
 }
 
 fn main() {
-  count = if Env.args() is [arg] {
-    Size.of(arg.to_int() else -1) else panic("not a count")
-  } else {
-    200_000
-  }
-
+  count = row_count(usual: 200_000)
   var ledger = Ledger(Plan { measures: ["cents"], stages: [Stage { name: "load" }] })
   _ = ledger.submit(Report { stage: "load", inputs: rows(count, 1), outputs: rows(count, 2) })
   bridge = ledger.bridge()
@@ -43,10 +36,10 @@ fn main() {
     "{count.with_commas()} discrepancies",
   ]
   if statement.lines().map(line => line.words().list().join(" ")) != expected {
-    fail WrongAnswer { statement }
+    fail WrongAnswer { case: statement }
   }
 
   (short, full) = (time_of(() => bridge.short_statement()), time_of(() => bridge.statement()))
-  if short > full { fail TooSlow { short, full } }
+  check_time("the short statement", short, limit: full)
   Console.print("short: {short}, full: {full}")
 }

@@ -2,8 +2,7 @@
 // statements. It takes the number of rows as an optional argument, with an account for each forty.
 
 import reconcile { Action, Bridge, Claim, Ledger, Plan, Record, Report, Stage }
-
-data WrongAnswer { case: Text }
+import ./harness { check, ids, row_count }
 
 const rows_per_account = 40
 
@@ -16,8 +15,6 @@ fn rows(prefix: Str, count: Size, chart: Str) -> List<Record> {
     account: "{chart}{at % accounts}",
   })
 }
-
-fn ids(records: [Record]) -> List<Text> { records.map(record => record.id) }
 
 // Each old account may be moved to the new one with its number.
 fn bridge_of(inputs: [Record], outputs: [Record], claims: [Claim] = []) -> Bridge {
@@ -93,19 +90,8 @@ fn shared_ids_mapped(count: Size, copies: Size) -> Bool {
   sign_off(bridge).1 > 0 and bridge.discrepancies().all(item => item.cause == :shared_id)
 }
 
-fn check<E>(case: Str, run: fn() -> Bool fails E) {
-  start = Clock.monotonic()
-  if not run() { fail WrongAnswer { case } }
-  Console.print("{case}: {Clock.monotonic() - start}")
-}
-
 fn main() {
-  count = if Env.args() is [arg] {
-    Size.of(arg.to_int() else -1) else panic("not a count")
-  } else {
-    200_000
-  }
-
+  count = row_count(usual: 200_000)
   check("mapped", () => mapped(count))
   check("renamed and misplaced", () => renamed_and_misplaced(count))
   check("one regrouping", () => one_regrouping(count, 0))
