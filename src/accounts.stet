@@ -33,16 +33,17 @@ internal fn Spread.only_account(self) -> Str? {
 
 // A claim's home is the account that its items belong to: the one that has all its inputs, or else
 // the one that has all its outputs. Returns none if neither side shows what went where, and the
-// claim is then checked account by account.
+// claim is then checked account by account. The search calls this for each try, so it only asks for
+// what it needs.
 internal fn choose_home(
   inputs: Spread,
-  outputs: Spread,
+  find_outputs: fn() -> Spread,
   lacks_output: Bool,
   has_input_in: fn(Str) -> Bool,
 ) -> Str? {
-  from inputs, outputs
-
   if inputs is :one(account) { return account }
+
+  outputs = find_outputs()
   if inputs is :nowhere and outputs is :nowhere { return "" }
 
   // The inputs in other accounts may have gone no further than an output that was never written.
@@ -59,7 +60,7 @@ internal fn home_of(sources: [Record], results: [Record], lacks_output: Bool) ->
 
   choose_home(
     Spread.of(sources),
-    Spread.of(results),
+    () => Spread.of(results),
     lacks_output,
     account => sources.any(record => record.account == account),
   )

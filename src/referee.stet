@@ -83,16 +83,19 @@ fn Referee.in_amounts(self, lots: [read Lot], lacks_output: Bool) -> Flaws {
 }
 
 fn home_among(lots: [read Lot], lacks_output: Bool) -> Str? {
-  var inputs = Spread.nowhere, outputs = Spread.nowhere
-  for lot in lots {
-    edit side = if lot.is_input { inputs } else { outputs }
-    side = side.plus(:one(lot.account))
-  }
-
   choose_home(
-    inputs,
-    outputs,
+    spread_of(lots, is_input: true),
+    () => spread_of(lots, is_input: false),
     lacks_output,
     account => lots.any(lot => lot.is_input and lot.account == account),
   )
+}
+
+fn spread_of(lots: [read Lot], is_input: Bool) -> Spread {
+  var spread = Spread.nowhere
+  for lot in lots {
+    if lot.is_input == is_input { spread = spread.plus(:one(lot.account)) }
+  }
+
+  spread
 }
