@@ -1,7 +1,10 @@
 # reconcile
-A Stet package that accounts for every record in a conversion, such as a data migration. Each stage reports its inputs, its outputs and its claims, such as "these two were merged". The package checks them, and returns a bridge from the opening totals to the closing ones, with each discrepancy under the first stage where it appears. If the records name their accounts, each account gets a bridge too.
+This Stet package accounts for every record in a conversion, such as a data migration. Use it when someone has to explain why ten thousand input rows became nine thousand output rows.
 
-Add it to your project with `stet add PATH_TO_THIS_FOLDER local/reconcile`.
+Each stage of the conversion reports what it read, what it wrote, and its claims, such as "these two were merged". The package checks those against what the stage may do. It returns a bridge, which is a list of items that lead from the opening totals to the closing ones. An item that isn't permitted is a discrepancy, and is listed under the first stage where it appears.
+
+## Reconciling a conversion
+Add the package to your project with `stet add PATH_TO_THIS_FOLDER local/reconcile`. Then make a ledger from a plan of the stages, submit each stage's report, and ask for the bridge. In this example, load gets two amounts wrong, and no total would show it.
 
 ```stet
 import local/reconcile { Ledger, Plan, Record, Report, Stage }
@@ -51,8 +54,26 @@ load went wrong with c
 ```
 For a migration of 10,000 rows, run `stet run demo/main.stet`.
 
+## What's proved
+These hold for any plan and any reports, in every call that returns. [More of what's proved](#more-of-whats-proved), at the end, has the finer points.
+
+- **The totals always reconcile.** The opening count and amounts are those that the first stage read. Adjusted by every item, they equal exactly what the last stage wrote. The same goes for each account, and the accounts add up to the whole.
+- **A report that's sent again never counts twice.** Once the ledger has taken it, submitting it again changes nothing, whatever was submitted in between.
+- **Nothing is shown as permitted unless its stage may do it.**
+- **Errors in separate records or claims can't cancel.** Each claim, and each record that no claim takes, has items of its own for its own difference. Errors inside one split, merge or regrouping can cancel, since only its totals are checked.
+- **An error isn't listed again by a stage that only carries it along.** If the records with some id pass unchanged through a stage, or reach the next one unchanged, and no claim there names them, then no item there has them as its sources or results.
+- **A bridge is clean exactly when the conversion was honest.** That means that the opening records have ids of their own, and each stage reads what the one before it wrote, does only what it may, says so, and gives no two outputs one id. One exception is under Limits: a regrouping that maps several accounts at once is blamed even for moves that its stage may make.
+
+## What's only tested
+- It's only tested that no call panics. Totals are 128 bits wide, and their arithmetic and the indexes are checked at run time.
+- When several records have one id, or several claims name one, the choice of which record goes with which claim or output is only tested. Whatever is chosen, each record is counted once.
+- Following records by `origins` and `trail` is only tested.
+- The order of the items is only tested, and so is all that's printed: the statements, the summary's table, the failures' texts and JSON.
+
+The tests plant faults in made-up conversions, and compare some 80,000 small reports with a plain model. Other models check moves, clashes and the short statement, and one tries every choice among records that share an id.
+
 ## Plans and reports
-A plan lists the stages in order, and names the measures. A record has an id, and a whole-number amount for each measure, in the plan's order. It may also name its `account`. Use a measure for each currency, and row numbers as ids if the source has no unique key.
+A plan lists the stages in order, and names the measures. A record has an id, and a whole-number amount for each measure, in the plan's order. Use a measure for each currency, and row numbers as ids if the source has no unique key.
 
 A record that no claim names has to come out with the id, amounts and account that it went in with. Anything else needs permission:
 
@@ -91,13 +112,13 @@ It also fails for an unknown stage, or a record with the wrong number of amounts
 | `opening`, `closing` | The count and amounts that the first stage read, and that the last one wrote |
 | `items` | Each adjustment: its `stage`, `place`, `cause`, the ids that went in and came out, and its `change` to the totals |
 | `discrepancies()`, `is_clean()` | The items that aren't permitted, and whether there are none |
-| `statement()` | The table above |
-| `short_statement()` | The same totals in fewer lines. See below. |
-| `origins(item)` | The ids of the opening records behind an item |
+| `statement()` | The table in the example |
+| `short_statement()` | The same totals in fewer lines |
+| `origins(item)` | The ids of the opening records behind an item. It panics if the item's stage isn't in the plan. |
 | `trail(id)` | What happened to an opening record, and which closing records it ended up in |
-| `account(name)`, `summary()` | One account's bridge, and a row for every account. See Accounts, below. |
+| `account(name)`, `summary()` | One account's bridge, and a row for every account |
 
-An item's place is `:within` its stage, or `:arrival` if the stage didn't read what the one before it wrote. Its cause is `:permitted(action)`, or one of these discrepancies:
+An item's place is `:within` its stage, or `:arrival` if the stage didn't read what the one before it wrote, whichever of the two was at fault. Its cause is `:permitted(action)`, or one of these discrepancies:
 
 | Cause | Meaning |
 |-|-|
@@ -107,12 +128,8 @@ An item's place is `:within` its stage, or `:arrival` if the stage didn't read w
 | `:unread(ids)` | A claim names inputs that weren't read, or that another claim has used. |
 | `:shared_id` | Different records have the same id. |
 
-If several records have one id, a report can't say which of them a claim took, or which became which. Of the choices that conserve every measure that the stage may not change, the package takes one with the fewest changes of amount, counting those of records that no claim takes. Of those, it takes one that needs no move, if there is one. That takes a search, and past the limits under Limits, below, the choice is a guess.
-
-Renames and merges clash if several name one new id, and fewer records were written with it. Each written record then goes to a claim whose inputs add up to its amounts: first in every measure, and failing that in every measure that the stage may not change. Ties, and records that match no claim, go to a remaining claim whose inputs are in the record's account, and then to the one whose ids sort first. The claims left over are `:unwritten`, and `origins` and `trail` follow the same choice. That takes no search, so it holds however many claims clash.
-
 ### The short statement
-`short_statement()` has the totals of `statement()`, and the same number of discrepancies at its foot. Discrepancies of one kind, at the same stage and place, share a line, and a permitted line whose figures are all zero is left out. Here, load has also renamed some records, as it may.
+`short_statement()` has the totals of `statement()`, and the same number of discrepancies at its foot. Discrepancies of one kind, at the same stage and place, share a line. Here, load has also renamed some records, as it may.
 
 ```text
 records   cents
@@ -126,10 +143,10 @@ records   cents
 ```
 A kind is a cause, whatever ids it names. Each forbidden action, with its reason or measure, is a kind of its own. Wrong moves share one line in the whole bridge, and have one for each pair and direction in an account. A kind that occurs once keeps its ids.
 
-A line marked "!" stays even if it comes to zero, since errors can cancel, and some change no total. For the amounts that make up a shared line, see the full statement.
+A permitted line whose figures all come to zero is left out, even if its items only cancel. A line marked "!" always stays.
 
 ## Accounts
-A record that names no account is in the one whose name is empty. Here, load may move records from A to B, and one of its two records goes to C instead.
+A record may name its `account`, and each account then gets a bridge too. A record that names none is in the empty account. Here, load may move records from A to B, and one of its two records goes to C instead.
 
 ```stet
 import local/reconcile { Ledger, Plan, Record, Report, Stage }
@@ -176,36 +193,25 @@ records  cents
 ### What has moved
 A move takes one record and its amounts from one account, adds them to another, and changes no overall total. It's a discrepancy unless the stage may make it, and always on arrival. In the whole statement, a stage's permitted moves share one line.
 
-A claim is judged by the records that were found for it, and a record that keeps its id like a rename. The first rule that fits applies:
-1. It has inputs, all in one account. Its items belong there. Each output in another account then moves, with the amounts that were written.
-2. It has outputs, all in one account. Each input in another account first moves there, with the amounts that were read. Its items belong there. This rule is skipped if the claim lacks an output, and one of its inputs is in that account.
-3. Otherwise nothing shows what went where, so no move is listed, and it's checked account by account. Each account's change of an amount is an item of its own. The claim is forbidden if it writes to an account that none of its inputs has. Outputs that were never written are counted in the inputs' account that sorts first.
+A claim's items belong to one account, its home, if the records that were found for it show which. A record that keeps its id is treated like a rename.
+- **If its inputs are all in one account,** that's its home. Each output in another account then moves, with the amounts that were written.
+- **Otherwise, if its outputs are all in one account,** that's its home. Each input in another account first moves there, with the amounts that were read. This doesn't apply if the claim lacks an output and one of its inputs is in that account.
+- **Otherwise it's checked account by account.** Nothing shows what went where, so no move is listed, and each account's change of an amount is an item of its own. The claim is forbidden if it writes to an account that none of its inputs has. Outputs that were never written are counted in the inputs' account that sorts first.
 
 Any other item belongs to the accounts of its records, or to the empty account if it has none.
 
 The move of an input has that record as its one source, and no results. The move of an output has it as its one result, and has the inputs that it was made from as its sources, unless its claim had several records on both sides. `origins` finds those either way.
 
-Among clashing claims, and among records that share an id, amounts decide. Where they don't settle it, a choice that needs no move is preferred. A claim's inputs are only in a record's account if they all are.
+## Shared ids
+You can skip this section if every record has an id of its own, and no two claims name the same one.
 
-## Limits
-- Stages form one line, so a conversion can't branch.
-- A report is known by its stage, batch and attempt, so one that's sent again under another batch name counts twice. Its records are then listed as sharing their ids.
-- A record that's lost between two stages is listed on arrival at the second, whichever was at fault.
-- Only the total of a split, merge or regrouping is checked, so two of its outputs can be out by opposite amounts unseen.
-- Under rule 3, only each account's total is checked. Two records with equal amounts can change places unseen, and so can any amounts that leave each account as it was. If the stage may change a measure, then an amount that crosses between accounts shows as two permitted changes.
-- If a claim lacks an output, and its inputs are all in one account or it writes only to one that none of them has, rule 1 or 2 still applies. So if `a@A` and `b@B` are regrouped into x and y, and only `x@C` is written, both inputs move to C and the loss is listed there. If those moves are permitted, A and B are clean.
-- Rule 3 takes no notice of permitted moves, so a regrouping that maps several accounts at once is blamed. Claim each account's records separately, or map the accounts in a stage of their own.
-- Under rule 3, a claim's own item and those for its missing ids name all its records, in every account. If one of those is a discrepancy, printing every account's statement takes time that grows as the claim's records times its accounts: half a second for 20,000 rows and 1,000 accounts.
-- The rule for records that share an id only holds within the search's limits, which are below.
-- That rule can't tell what really happened. If two equal records with one id change places, or a clash's survivor moves into its rival's account, no move is seen. Amounts come first, so copies that are repriced to each other's amounts look as if they moved.
-- It doesn't look at which moves are permitted. If every choice needs a move, the one that's taken is a guess, and can list more moves than happened, or between the wrong accounts.
-- An input that two claims name goes to the one whose ids sort first, whatever the amounts.
-- The rule for clashes doesn't cover an id that a split, regrouping or creation also names, inputs that share an id or are claimed twice, or a rename onto the id of a record that no claim names. There, the wrong record may be called never written, and a change or a move may be listed that didn't happen.
+### Records that share an id
+A shared id is a discrepancy. A report can't say which of those records a claim took, or which became which, so the package has to choose. Of the choices that conserve every measure that the stage may not change, it takes one with the fewest changes of amount, counting those of records that no claim takes. Of those, it takes one that needs no move, if there is one.
 
-Everything is kept in memory. Two stages of 10,000 rows take about 50 ms, and of a million about 10 s and 3 GB. Taking 200,000 rows through a map of 5,000 accounts, with the summary and every account's statement, takes about a second. A short statement of 200,000 discrepancies of one kind takes about 15 ms, against 120 ms for the full one. If no two of them are of one kind, it's no shorter, and looking for matches makes it some 15% slower than the full one. Merging and moving 25,000 invoices of 8 lines, each with its invoice's id, takes about half a second.
+That can't tell what really happened. If two equal records change places, no move is seen, and records that are repriced to each other's amounts look as if they moved. Nor does it look at which moves are permitted. So if every choice needs a move, it can list more moves than happened, or between the wrong accounts.
 
 ### The search's limits
-Claims that name the same shared ids, directly or through other claims, are solved as a group, along with the records that keep those ids. In these cases the choice is a guess, which may list changes and moves that didn't happen. Nothing in the bridge says that it guessed, though the shared ids are always a discrepancy.
+That choice takes a search. Claims that name the same shared ids, directly or through other claims, are solved as a group, along with the records that keep those ids. In the cases below, the choice is a guess, which may list changes and moves that didn't happen. Nothing in the bridge says that it guessed.
 - **No choice conserves what it must,** because of a real error anywhere in the group.
 - **The group has over 100 records to choose.** Each input or output with a shared id counts, even if it passes through untouched. One that's rejected, created, lost or extra doesn't, and nor do those of a claim that takes every input, or every output, with their id. So if records with one id are each split into the same two ids, 33 of them are searched, and 34 aren't.
 - **A search needs over 10,000 tries,** where a try puts one record in one place. That's usually the first limit to be met, and it depends on the amounts. Fourteen lines with one id can be divided between two merges, but with sixteen it fails about half the time. In random groups with one or two ids, counting inputs and outputs, a stage that changed and moved nothing was never shown otherwise with up to 20 records. With 30, about one in 25 was. Where amounts really changed, the first misses came at 16 records. A search that uses all its tries takes about a millisecond, and a group may need several.
@@ -213,60 +219,52 @@ Claims that name the same shared ids, directly or through other claims, are solv
 
 Records with an id that no claim names need no search, however many there are, unless the stage may change several measures.
 
-## What's proved
-These hold for every call that returns. They're about the reports that `Ledger.submit` was given and the bridge that `Ledger.bridge` returns, and src/rules.stet has the definitions. That a call doesn't panic is only tested.
+### Claims that clash
+Renames and merges clash if several name one new id, and fewer records were written with it. Each written record then goes to a claim whose inputs add up to its amounts: first in every measure, and failing that in every measure that the stage may not change. Ties, and records that match no claim, go to a remaining claim whose inputs are all in the record's account, and then to the one whose ids sort first. So if the record that survived moved into its rival's account, that move may not be seen. The claims left over are `:unwritten`, and `origins` and `trail` follow the same choice. This takes no search, so it holds however many claims clash.
 
-A split, merge or regrouping is only judged by its totals, as the three rules under What has moved say. So wrong amounts can cancel inside one, and under rule 3 so can wrong moves. Nothing below rules that out.
+It doesn't cover an id that a split, regrouping or creation also names, inputs that share an id or are claimed twice, or a rename onto the id of a record that no claim names. There, the wrong record may be called lost or never written, and a change or a move may be listed that didn't happen.
 
-**Reports**
-- `submit` answers just as its table says, so only a report with the same contents is `:repeated`. Once a report has been taken, submitting it again changes nothing, whatever was submitted in between. No report disturbs another batch.
-- Only a conflict starts a dispute, and only a higher attempt ends one. `bridge` fails exactly when a stage hasn't reported or a batch is in dispute, and names the dispute that's described above.
-- After any run of reports that fit the plan, in any order, there's no bridge if two reports of a batch's highest attempt disagree, and nothing else is called a dispute.
-- Each stage is judged on exactly the records and claims of the reports that stand, one for each batch. The order of those records and claims, and how they're divided among batches, make no difference to the bridge.
+An input that two claims name goes to the one whose ids sort first, whatever the amounts.
 
-**Totals**
-- The opening count and amounts, adjusted by every item, equal the closing ones exactly. The opening figures total what the first stage read, and the closing ones what the last stage wrote.
+## Limits
+- Stages form one line, so a conversion can't branch. Report the records that leave the line as rejections, and those that join it as creations.
+- A report is known by its stage, batch and attempt, so one that's sent again under another batch name counts twice. Its records are then listed as sharing their ids.
+- A retry that's refused for its amounts leaves the old attempt standing, so the bridge can be clean.
+- A record that's claimed twice can be a discrepancy in the empty account, and leave its own account clean.
+- Two outputs of one split or regrouping can be out by opposite amounts unseen. So 100 cents can be split into 1,000 and -900.
+- If a claim is checked account by account, records can change places unseen, so long as each account's total stays as it was. If the stage may change a measure, an amount that crosses between accounts shows as two permitted changes.
+- That check takes no notice of permitted moves, so a regrouping that maps several accounts at once is blamed. Claim each account's records separately, or map the accounts in a stage of their own.
+- A claim that lacks an output can still have a home. If `a` in A and `b` in B are regrouped into `x` and `y`, and only `x` is written, in C, then both inputs move to C and the loss is listed there. If those moves are permitted, A and B are clean.
 
-**Accounts**
-- Each account opens with what the first stage read in it, and closes with what the last wrote in it. Its items bridge the two exactly, in `account(name)` and in its row of the summary.
-- The accounts add up to the whole bridge, in their openings, their closings and their shares of each item.
-- An account has a bridge and a row exactly when an opening record, a closing record or an item has it. It's clean exactly when no discrepancy belongs to it.
-- A wrong move is a discrepancy in both its accounts, and no other move can cancel it. That's proved for a record that has an id to itself, which no claim names.
-- Each move that rules 1 and 2 find for a claim is listed too, if each of the claim's ids has one record that no other claim names.
-- If a claim lacks an output, and writes only to its inputs' accounts, none of those is clean. That's proved where no record was written with the missing id, and each input has an id to itself that no other claim names. Otherwise it holds for the records that the claim was given.
-- A permitted move has the id and amounts of a record that was read in its first account or written in its second, and changes no overall total.
+### Time and memory
+Everything is kept in memory.
 
-**Statements.** These are about the figures in a full or short statement, of the bridge or of an account. Labeling and printing them is only tested.
-- The opening totals and the lines add up exactly to each stage's totals, and to the closing ones. A stage's totals are the opening ones adjusted by every item listed so far, so they're the same in both statements.
-- Every discrepancy that's listed for a stage is counted in one of its "!" lines, even if that line comes to zero.
+| The job | Takes about |
+|-|-|
+| Two stages of 10,000 rows | 50 ms |
+| Two stages of a million rows | 10 s and 3 GB |
+| 200,000 rows through a map of 5,000 accounts, with the summary and every account's statement | 1 s |
+| Merging and moving 25,000 invoices of 8 lines, where each line has its invoice's id | 0.5 s |
+| A statement of 200,000 discrepancies of one kind | 120 ms, or 15 ms for the short one |
 
-**Errors in separate records or claims can't cancel.** Within each stage, and between each and the next:
-- Every record and every claim belongs to exactly one group: a claim with its records, an input and an output with the same id, or a record by itself. Each group has items of its own, which add up to its own difference.
-- The count balances for each id by itself, so an extra copy is listed, and so is the loss of one of two equal copies.
-- If no claim names a record's id, and it doesn't come out just as it went in, it gets an item: a discrepancy, or a permitted move or change of an amount. So does an output that matches no input.
-- A rename, split, merge or regrouping that doesn't conserve a measure gets an item with the exact difference, if each of its ids has one record that no other claim names. Under rule 3, each account's difference gets its own. Where ids are shared or claimed twice, the difference is that of the records that the claim was given.
+Some jobs are slower than you might expect:
+- Following every record of a large merge by `trail`, or every loss of a much-shared id by `origins`, takes time that grows as the square of the rows.
+- If a claim is checked account by account, its own item and those for its missing ids name all its records, in every account. If one of those is a discrepancy, printing every account's statement takes time that grows as the claim's records times its accounts: half a second for 20,000 rows and 1,000 accounts.
+- If no two discrepancies are of one kind, the short statement is no shorter than the full one, and is some 15% slower.
 
-**Permitted items**
-- An item is only shown as permitted if its stage may do that. Unless it's a move or a change of an amount, the stage also made that claim about those ids, and no action is shown more often than it was claimed.
-- A permitted rejection or creation has the amounts of a record with the id that it names, or none if the created record was never written. A permitted rename, split, merge or regrouping changes no amount, and a permitted change of one measure changes no other.
-- A permitted claim changes the count by the outputs that it claimed, less the inputs that were found for it. If any of its ids had no record, a discrepancy says so.
+## More of what's proved
+`stet prove --list-claims` lists every claim, and src/rules.stet has the main definitions.
 
-**Blame**
-- A bridge is clean exactly when the conversion was honest: the opening records have ids of their own, each stage reads what the one before it wrote, and each does only what it may, says so, and gives no two outputs one id. Under rule 3, a regrouping can be blamed even for moves that its stage may make.
-- A stage that does only what it may with the records it read, and says so, has no discrepancy within it, whatever went wrong before. That's only proved if it leaves alone any records that share an id.
-- `:shared_id` is only listed within a stage if one of its claims gave that id to a record that came in without it.
-- If the records with some id pass unchanged through a stage or reach the next unchanged, and no claim there names them, then no item there has them as its sources or results. So an earlier error in those records isn't listed again.
+**Reports.** It's proved that `submit` answers as its table says, that disputes start, end and are named as described, and that no run of reports gets a bridge while a batch's highest attempt is in dispute. Each stage is judged on exactly the reports that stand, however their contents are ordered or divided among batches. It's only tested that whole runs in different orders end in the very same bridge or failure.
 
-## What's only tested
-- Which of several records with one id is taken by a claim, or paired with a changed output. That includes the rule of fewest changes, and that a stage that changed and moved nothing is shown neither. In the cases under Limits, an honest stage can be shown a change or a move that it never made.
-- Which of the claims that clash on an id gets each written record. That each record goes to just one, and that the totals still balance, is proved.
-- Which accounts list an item that doesn't change them, such as a shared id, apart from the missing outputs above, and how an account's change is divided among a claim's items. That includes where unwritten outputs are counted, and the moves of a claim that lacks some of its records.
-- That an account lists each of its items just once, with the right change, in `items()`, `discrepancies()` and its statements. Their sum is proved.
-- A summary row's `discrepancy_count`, and how the row divides its change between `permitted` and `discrepancies`.
+**Items.** It's proved that the count balances for each id by itself, and that a record that no claim names gets an item unless it comes out just as it went in. A rename, split, merge or regrouping that has its outputs gets an item for the exact difference in each measure. Where ids are shared or claimed twice, that's the difference of the records that were chosen. A permitted claim was really made, is shown no more often than it was made, and only changes an amount by that of the record that it rejects or creates. If any of its ids had no record, a discrepancy says so. It's only tested whether an extra output is called `:unexpected` or `:duplicated`.
+
+**Blame.** It's proved that an honest stage has no discrepancy within it, whatever went wrong before, if it leaves alone any records that share an id. `:shared_id` is only listed within a stage whose claim gave that id to a record that came in without it. Whether a stage that got a shared id is also told of a new one is only tested.
+
+**Accounts.** It's proved that an account has a bridge and a row of the summary exactly when an opening record, a closing record or an item has it, and that it's clean exactly when no discrepancy belongs to it. Where each record has an id to itself that no other claim names, two more things are proved. The moves of a pair, or of a claim that has all its records, are listed in both accounts. And if no record was written with one of a claim's ids, and it writes only to its inputs' accounts, none of those is clean. These are only tested:
+- How an account's change is divided among its items, that it lists each just once, and which other accounts list an item that doesn't change them.
+- The moves of a claim that lacks some of its records.
 - That an account gets a bridge if only a stage in the middle has it.
-- Whether an extra output is called `:unexpected` or `:duplicated`, whether a stage that got records with a shared id is also told of a new one, and the order of the items.
-- That whole runs of reports in different orders end in the very same bridge or failure. Each `submit` is proved, and so is whether a run ends in a dispute, as above.
-- Which items share a line in a statement, and that each line shows the sum of its own items. Also the order and text of the lines, the number at the foot, and that a short statement leaves out every permitted line of zeros.
-- `origins`, `trail`, the summary's order and table, the failures' texts and JSON.
+- A summary's order, its `discrepancy_count`, and how a row divides its change between `permitted` and `discrepancies`.
 
-The tests plant faults in made-up conversions, and compare some 80,000 small reports with a plain model. Other models check the three rules for what has moved, the clashes and the short statement, and one tries every choice among records that share an id. Totals are 128 bits wide, and their arithmetic and the indexes are checked at run time. `origins` panics if an item's stage isn't in the plan.
+**Statements.** It's proved, of the figures behind a full or short statement, that the lines add up exactly to each stage's totals and to the closing ones. Each discrepancy is counted in one of its stage's "!" lines. It's only tested which items share a line, that each line shows the sum of its own, that the number at the foot is right, and that a short statement leaves out every permitted line of zeros.
