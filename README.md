@@ -60,9 +60,9 @@ These hold for any plan and any reports, in every call that returns. [More of wh
 - **The totals always reconcile.** The opening count and amounts are those that the first stage read. Adjusted by every item, they equal exactly what the last stage wrote. The same goes for each account, and the accounts add up to the whole.
 - **A report that's sent again never counts twice.** Once the ledger has taken it, submitting it again changes nothing, whatever was submitted in between.
 - **Nothing is shown as permitted unless its stage may do it.**
-- **Errors in separate records or claims can't cancel.** Each claim, and each record that no claim takes, has items of its own for its own difference. Errors inside one split, merge or regrouping can cancel, since only its totals are checked.
+- **Errors in separate records or claims can't cancel.** Each claim, and each record that no claim takes, has items of its own for its own difference. Errors inside one split, merge or regrouping can cancel, since only its totals are checked, so 100 cents can be split into 1,000 and -900 unseen.
 - **An error isn't listed again by a stage that only carries it along.** If the records with some id pass unchanged through a stage, or reach the next one unchanged, and no claim there names them, then no item there has them as its sources or results.
-- **A bridge is clean exactly when the conversion was honest.** That means that the opening records have ids of their own, and each stage reads what the one before it wrote, does only what it may, says so, and gives no two outputs one id. One exception is under Limits: a regrouping that maps several accounts at once is blamed even for moves that its stage may make.
+- **A bridge is clean exactly when the conversion was honest.** That means that the opening records have ids of their own, and each stage reads what the one before it wrote, does only what it may, says so, and gives no two outputs one id. The one catch is that a regrouping that maps several accounts at once can be blamed even for moves that its stage may make.
 
 ## What's only tested
 - It's only tested that no call panics. Totals are 128 bits wide, and their arithmetic and the indexes are checked at run time.
@@ -231,7 +231,6 @@ An input that two claims name goes to the one whose ids sort first, whatever the
 - A report is known by its stage, batch and attempt, so one that's sent again under another batch name counts twice. Its records are then listed as sharing their ids.
 - A retry that's refused for its amounts leaves the old attempt standing, so the bridge can be clean.
 - A record that's claimed twice can be a discrepancy in the empty account, and leave its own account clean.
-- Two outputs of one split or regrouping can be out by opposite amounts unseen. So 100 cents can be split into 1,000 and -900.
 - If a claim is checked account by account, records can change places unseen, so long as each account's total stays as it was. If the stage may change a measure, an amount that crosses between accounts shows as two permitted changes.
 - That check takes no notice of permitted moves, so a regrouping that maps several accounts at once is blamed. Claim each account's records separately, or map the accounts in a stage of their own.
 - A claim that lacks an output can still have a home. If `a` in A and `b` in B are regrouped into `x` and `y`, and only `x` is written, in C, then both inputs move to C and the loss is listed there. If those moves are permitted, A and B are clean.
@@ -261,7 +260,7 @@ Some jobs are slower than you might expect:
 
 **Blame.** It's proved that an honest stage has no discrepancy within it, whatever went wrong before, if it leaves alone any records that share an id. `:shared_id` is only listed within a stage whose claim gave that id to a record that came in without it. Whether a stage that got a shared id is also told of a new one is only tested.
 
-**Accounts.** It's proved that an account has a bridge and a row of the summary exactly when an opening record, a closing record or an item has it, and that it's clean exactly when no discrepancy belongs to it. Where each record has an id to itself that no other claim names, two more things are proved. The moves of a pair, or of a claim that has all its records, are listed in both accounts. And if no record was written with one of a claim's ids, and it writes only to its inputs' accounts, none of those is clean. These are only tested:
+**Accounts.** It's proved that an account has a bridge and a row of the summary exactly when an opening record, a closing record or an item has it, and that it's clean exactly when no discrepancy belongs to it. Where each record has an id to itself that no other claim names, two more things are proved. Each move is listed in both its accounts, if its record kept its id or its claim has all its records. And if no record was written with one of a claim's new ids, and it writes only to its inputs' accounts, none of those is clean. These are only tested:
 - How an account's change is divided among its items, that it lists each just once, and which other accounts list an item that doesn't change them.
 - The moves of a claim that lacks some of its records.
 - That an account gets a bridge if only a stage in the middle has it.

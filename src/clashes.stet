@@ -53,7 +53,8 @@ internal fn share_out(
   width = written[0].amounts.size
   wishes = line.map(at => wish(claims[at], width))
 
-  // A rival whose inputs are in several accounts wishes for none, and so yields to one that does.
+  // The wishes don't show whether accounts matter. A rival whose inputs are in several wishes for
+  // none, but still has to yield to one whose inputs are all in the record's account.
   var spread = Spread.of(written)
   for at in rivals { spread = spread.plus(Spread.of(claims[at].sources)) }
   queue = in_turn(written, wishes, changeable, by_account: spread is :several)
