@@ -181,8 +181,4 @@ proof fn still_filed(
 ) {
   require files(before, inputs, outputs), reorders(now, before)
   claim files(now, inputs, outputs)
-
-  prove every id, copies in now { copies.all_have(id) } by {
-    prove copies.reorders(under(before, id)) and under(before, id).all_have(id)
-  }
 }
